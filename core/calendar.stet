@@ -1,0 +1,102 @@
+// The Gregorian calendar, one date at a time. Vector loops inline these functions into each lane,
+// so they use narrow integers, and no tables or early exits.
+//
+// A lane may hold a date that's about to be refused, so the arithmetic has to be safe for those
+// too.
+
+// Day numbers count from 1 March of the year -400. That keeps them positive, and puts each leap day
+// at the end of a counted year.
+pub const first_day = 146_037   // 0000-01-01
+pub const epoch_day = 865_565   // 1970-01-01
+pub const last_day = 3_798_461  // 9999-12-31
+
+pub data Date { year: u16, month: u16, day: u16 }
+
+// The calendar as it's taught, for the claims.
+pub spec fn exists(year: Int, month: Int, day: Int) -> Bool {
+  has_leap_day = year % 4 == 0 and (year % 100 != 0 or year % 400 == 0)
+  length = match month {
+    2 => if has_leap_day { 29 } else { 28 }
+    4 | 6 | 9 | 11 => 30
+    else => 31
+  }
+
+  1 <= month <= 12 and 1 <= day <= length
+}
+
+pub inline fn is_month(month: u16) -> Bool { (month >= 1) & (month <= 12) }
+
+pub inline fn is_date(year: u16, month: u16, day: u16) -> Bool {
+  claim result == exists(year, month, day)
+
+  // A multiple of 100 is a multiple of 400 exactly when it's a multiple of 16.
+  leap_mask: u16 = if year % 100 == 0 { 15 } else { 3 }
+  february: u16 = if (year & leap_mask) == 0 { 29 } else { 28 }
+  length = if month == 2 { february } else { 30 + ((month ^ (month >> 3)) & 1) }
+  is_month(month) & (day >= 1) & (day <= length)
+}
+
+pub inline fn day_number(year: u16, month: u16, day: u16) -> u32 {
+  require year < 32_768, month < 256, day < 256
+
+  years = if month <= 2 { year + 399 } else { year + 400 }
+  months = if month <= 2 { month + 9 } else { month - 3 }
+  centuries = years / 100
+  leap_days = years / 4 - centuries + centuries / 4
+  u32(years) * 365 + u32(leap_days + (153 * months + 2) / 5 + day) - 1
+}
+
+// The steps are Neri and Schneider's, in "Euclidean affine functions and their application to
+// calendar algorithms".
+pub inline fn date_of(number: u32) -> Date {
+  require first_day <= number <= last_day
+
+  quarters = 4 * number + 3
+  centuries = quarters / 146_097
+  century_quarters = (quarters - centuries * 146_097) / 4 * 4 + 3
+  years = century_quarters / 1461
+  days = u16((century_quarters - years * 1461) / 4)
+  months = (5 * days + 2) / 153
+  year = u16(centuries * 100 + years)
+  Date {
+    year: if months >= 10 { year - 399 } else { year - 400 },
+    month: if months >= 10 { months - 9 } else { months + 3 },
+    day: days - (153 * months + 2) / 5 + 1,
+  }
+}
+
+// Returns the year that ends in `digits`, among the hundred that begin with `first_year`.
+pub inline fn year_in_window(digits: u16, first_year: u16) -> u16 {
+  require digits < 256, first_year <= 9900
+  claim if digits < 100 {
+    first_year <= result <= first_year + 99 and result % 100 == digits
+  }
+
+  year = first_year / 100 * 100 + digits
+  if year < first_year { year + 100 } else { year }
+}
+
+// Together, these say that day numbers count real days from the epoch.
+pub proof fn days_are_counted_in_order(year: u16, month: u16, day: u16) {
+  require year <= 9999, exists(year, month, day)
+
+  spec tomorrow = day_number(year, month, day) + 1
+
+  claim day_number(1970, 1, 1) == epoch_day
+  claim if exists(year, month, day + 1) {
+    day_number(year, month, day + 1) == tomorrow
+  } else if month < 12 {
+    day_number(year, month + 1, 1) == tomorrow
+  } else {
+    day_number(year + 1, 1, 1) == tomorrow
+  }
+}
+
+pub proof fn date_of_undoes_day_number(number: u32) {
+  require first_day <= number <= last_day
+
+  spec date = date_of(number)
+
+  claim date.year <= 9999 and exists(date.year, date.month, date.day)
+  claim day_number(date.year, date.month, date.day) == number
+}
