@@ -1,0 +1,58 @@
+data Gathered { digits: Digits, is_match: Bool }
+
+fn gathered(pattern: Str, text: [u8]) -> Gathered {
+  var digits = Digits {}, mismatches = [u16(0); block_rows]
+  padded = concat([text, "................"])
+  Gather(Pattern.parse(pattern)).run(padded, text.size, 1, edit digits, edit mismatches)
+  Gathered { digits, is_match: mismatches[0] == 0 }
+}
+
+fn scattered(pattern: Str, digits: Digits) -> Text {
+  var out = List<u8>()
+  Scatter(Pattern.parse(pattern)).run(digits, 1, edit out)
+  out.utf8_lossy()
+}
+
+const widest = "YYYY-MM-DDThh:mm:ss.fffffffff+zz:zz"
+const sample = "2024-03-17T08:45:59.123456789-05:30"
+
+test "digits are gathered into their standard slots" {
+  found = gathered(widest, sample)
+  expect found.is_match
+  expect found.digits.main[..16] == [2, 0, 2, 4, 0, 3, 1, 7, 0, 8, 4, 5, 5, 9, 0, 0]
+  expect found.digits.fine[..16] == [0, 1, 2, 3, 0, 4, 5, 6, minus, 7, 8, 9, 0, 5, 3, 0]
+}
+
+test "absent fields are those of the epoch" {
+  expect scattered("YYYYMMDDhhmmss", gathered("hh:mm", "08:45").digits) == "19700101084500"
+  expect scattered("YYYYMMDDhhmmss", gathered("MM/YYYY", "03/2024").digits) == "20240301000000"
+}
+
+test "digits are scattered among other punctuation" {
+  digits = gathered(widest, sample).digits
+  expect scattered(widest, digits) == sample
+  expect scattered("ss,ff mm hh DD.MM.YY +zzzz", digits) == "59,12 45 08 17.03.24 -0530"
+}
+
+test "a column accepts only its own bytes" {
+  column = each(0..sample.size)
+  for byte in 0..256 {
+    var text = copy sample.bytes
+    text[column] = u8(byte)
+    is_allowed = match widest[column] {
+      '-' | ':' | '.' | 'T' => byte == sample[column]
+      '+' => '+' <= byte <= '-'
+      else => '0' <= byte <= '9'
+    }
+
+    expect gathered(widest, text).is_match == is_allowed
+  }
+}
+
+test "rows are written one after another, each with its ending" {
+  var digits = Digits {}, mismatches = [u16(0); block_rows], out = copy "> ".bytes
+  Gather(Pattern.parse("hhmm"))
+    .run("0102 0304 0506 ...........", 5, 3, edit digits, edit mismatches)
+  Scatter(Pattern.parse("hh:mm")).followed_by("\r\n").run(digits, 3, edit out)
+  expect out == "> 01:02\r\n03:04\r\n05:06\r\n".bytes
+}
