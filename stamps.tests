@@ -1,0 +1,94 @@
+const iso = "YYYY-MM-DD hh:mm:ss"
+const widest = "YYYY-MM-DDThh:mm:ss.fffffffff+zz:zz"
+
+fn read_one(layout: Layout, text: Str, unit: Unit = :seconds) -> Int {
+  layout.read([text], unit).get(0)
+}
+
+fn reasons(refused: [Refusal]) -> List<(Int, Reason)> {
+  refused.map(refusal => (Int(refusal.row), refusal.reason))
+}
+
+test "timestamps are read in any order of fields" {
+  expect read_one(Layout(iso), "2024-02-29 12:34:56") == 1_709_210_096
+  expect read_one(Layout("ss:mm:hh DD.MM.YYYY"), "56:34:12 29.02.2024") == 1_709_210_096
+  expect read_one(Layout("MMDDYYYY"), "02292024") == 1_709_164_800
+  expect read_one(Layout("hh:mm"), "12:34") == 45_240
+  expect read_one(Layout(iso), "0000-01-01 00:00:00") == -62_167_219_200
+  expect read_one(Layout(iso), "9999-12-31 23:59:59") == 253_402_300_799
+}
+
+test "impossible dates are refused one by one" {
+  column = Layout(iso).read([
+    "1970-01-01 00:00:01",
+    "2023-02-29 00:00:00",
+    "2023-13-01 00:00:00",
+    "2023-01-01 24:00:00",
+    "2023-01-01 00:60:00",
+    "2016-12-31 23:59:60",
+    "2023/01/01 00:00:00",
+    "",
+    "2023-01-01 00:00:000",
+    "1970-01-01 00:00:02",
+  ])
+  expect reasons(column.refusals) == [
+    (1, :no_such_day),
+    (2, :no_such_month),
+    (3, :no_such_hour),
+    (4, :no_such_minute),
+    (5, :no_such_second),
+    (6, :wrong_character),
+    (7, :wrong_width),
+    (8, :wrong_width),
+  ]
+  expect column.all_lossy() == [1, 0, 0, 0, 0, 0, 0, 0, 0, 2]
+  expect column.get(9) == 2
+  expect column.get(2) fails Refusal { row: 2, reason: :no_such_month }
+  expect column.all() fails Refusal { row: 1, reason: :no_such_day }
+}
+
+test "two-digit years follow the century window" {
+  expect Layout("DD/MM/YY") fails OptionError.no_century_window
+  expect Layout("YY", 1970).read(["70", "69"]).all() == Layout("YYYY").read(["1970", "2069"]).all()
+  expect read_one(Layout("YYMMDD", 1901), "000229") == 951_782_400
+  expect read_one(Layout("YYMMDD", 1900), "000229") fails Refusal { reason: :no_such_day, .. }
+  expect read_one(Layout("YYYY", 2000), "1970") == 0
+}
+
+test "a row's own offset comes before the caller's" {
+  expect read_one(Layout("hh:mm", offset_minutes: 90), "02:00") == 1800
+  expect read_one(Layout("hh:mmZ", offset_minutes: 90), "02:00Z") == 7200
+  expect read_one(Layout("hh:mm+zz:zz", offset_minutes: 90), "02:00-00:30") == 9000
+  expect read_one(Layout("hh:mm GMT+zz"), "02:00 GMT+03") == -3600
+  expect reasons(Layout("hh+zzzz").read(["00+2400", "00-0060", "00,0000", "00-2359"]).refusals)
+    == [(0, :no_such_offset), (1, :no_such_offset), (2, :wrong_character)]
+}
+
+test "a fraction is rounded down to the unit" {
+  text = "1969-12-31T23:59:59.123456789+00:00"
+  expect Unit.all.map(unit => read_one(Layout(widest), text, unit))
+    == [-1, -877, -876_544, -876_543_211]
+}
+
+test "nanoseconds are read up to the limits of an Int" {
+  column = Layout(widest).read(
+    [
+      "2262-04-11T23:47:16.854775807+00:00", "2262-04-11T23:47:16.854775808+00:00",
+      "1677-09-21T00:12:43.145224192+00:00", "1677-09-21T00:12:43.145224191+00:00",
+      "2600-01-01T00:00:00.000000000+00:00", "1300-01-01T00:00:00.000000000+00:00",
+    ],
+    :nanoseconds,
+  )
+  expect column.all_lossy() == [Int.max_value(), 0, Int.min_value(), 0, 0, 0]
+  expect reasons(column.refusals) == [1, 3, 4, 5].map(row => (row, Reason.too_far_for_unit))
+}
+
+test "records are read where they lie" {
+  layout = Layout("hh:mm")
+  expect layout.read_records(Records { bytes: "a,00:01\nb,00:02", stride: 8, start: 2 }).all()
+    == [60, 120]
+  expect layout.read_records(Records { bytes: "", stride: 8 }).size() == 0
+  expect reasons(layout.read_records(Records { bytes: "00:01\n00:", stride: 6 }).refusals)
+    == [(1, :wrong_width)]
+  expect layout.read_records(Records { bytes: "00:01".repeat(400), stride: 4 }).refusals.size == 500
+}
