@@ -49,7 +49,6 @@ pub fn Layout.new(
   if has_short_year and century_window is none { fail OptionError.no_century_window }
 
   has_offset = parsed.has(:offset_sign)
-
   Layout {
     pattern: text,
     reader: Reader {

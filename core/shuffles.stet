@@ -140,6 +140,8 @@ pub simd fn Gather.run(
   edit digits: Digits,
   edit mismatches: [u16; block_rows],
 ) {
+  require count == 0 or (count - 1) * stride + @reach <= text.size
+
   pieces = @pieces[..]
   for row in 0..count {
     source = text[row * stride..][..@reach]

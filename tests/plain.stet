@@ -1,0 +1,88 @@
+// The plain version that the shuffles are tested against. It takes one character at a time, and
+// gets its calendar from the standard library. It shares no code with the package.
+//
+// Its patterns have no escapes, so each is exactly as wide as its timestamps.
+
+import stamps { Reason }
+import time
+
+pub data Format { pattern: Text, century_window: Int = 1970, offset_minutes: Int = 0 }
+
+pub data Instant { seconds: Int, nanoseconds: Int, offset_minutes: Int }
+
+pub type Outcome<T> = accepted(T) | refused(Reason)
+
+// Runs `work`, and returns its refusal as a value, for comparing.
+pub fn outcome<T>(work: fn() -> T fails Reason) -> Outcome<T> {
+  :accepted(work() catch reason { return :refused(reason) })
+}
+
+pub fn parse(format: Format, text: [u8]) -> Instant fails Reason {
+  pattern = format.pattern
+  if text.size != pattern.size { fail Reason.wrong_width }
+  for at, byte in text {
+    is_right = if is_digit_at(pattern, at) {
+      byte.is_digit()
+    } else if is_sign_at(pattern, at) {
+      byte == '+' or byte == '-'
+    } else {
+      byte == pattern[at]
+    }
+
+    if not is_right { fail Reason.wrong_character }
+  }
+
+  var year = number(pattern, text, "YYYY") else 1970
+  if not pattern.contains("YYYY") and number(pattern, text, "YY") is some(digits) {
+    year = format.century_window
+    while year % 100 != digits { year += 1 }
+  }
+
+  month = number(pattern, text, "MM") else 1
+  if month < 1 or month > 12 { fail Reason.no_such_month }
+  date = time.Date.of(year, month, number(pattern, text, "DD") else 1) else fail Reason.no_such_day
+  hour = number(pattern, text, "hh") else 0
+  if hour > 23 { fail Reason.no_such_hour }
+  minute = number(pattern, text, "mm") else 0
+  if minute > 59 { fail Reason.no_such_minute }
+  second = number(pattern, text, "ss") else 0
+  if second > 59 { fail Reason.no_such_second }
+
+  var nanoseconds = 0, place = 100_000_000
+  for at, symbol in pattern.bytes {
+    if symbol != 'f' { continue }
+    nanoseconds += Int(text[at] - '0') * place
+    place /= 10
+  }
+
+  offset_minutes = stated_offset(pattern, text) else usual_offset(format)
+  local = date.day_number() * 86_400 + hour * 3600 + minute * 60 + second
+  Instant { seconds: local - offset_minutes * 60, nanoseconds, offset_minutes }
+}
+
+pub fn read(format: Format, text: [u8], per_second: Int) -> Int fails Reason {
+  instant = parse(format, text)
+  exact = i128(instant.seconds) * per_second + instant.nanoseconds * per_second / 1_000_000_000
+  Int.of(exact) else fail Reason.too_far_for_unit
+}
+
+fn is_digit_at(pattern: Str, at: Int) -> Bool { "YMDhmsfz".has(pattern[at]) }
+
+fn is_sign_at(pattern: Str, at: Int) -> Bool { pattern.bytes[at..].starts_with("+zz") }
+
+fn number(pattern: Str, text: [u8], symbol: Str) -> Int? {
+  at = try pattern.find_bytes(symbol)
+  text[at..at + symbol.size].to_int()
+}
+
+fn stated_offset(pattern: Str, text: [u8]) -> Int? fails Reason {
+  at = try pattern.find_bytes("+zz")
+  hours = try number(pattern, text, "zz")
+  minutes = number(pattern[at + 3..], text[at + 3..], "zz") else 0
+  if hours > 23 or minutes > 59 { fail Reason.no_such_offset }
+  (hours * 60 + minutes) * if text[at] == '-' { -1 } else { 1 }
+}
+
+fn usual_offset(format: Format) -> Int {
+  if format.pattern.has('Z') and not format.pattern.has('z') { 0 } else { format.offset_minutes }
+}

@@ -1,0 +1,156 @@
+// Compares the package with the plain version, on random layouts and rows. The tests and the script
+// in test/ both run these, since only a built program uses the processor's vector instructions.
+
+import random { Rng }
+import stamps { Layout, Records, Refusal, Unit }
+import ./plain { Format, Outcome }
+
+pub type Disagreement { details: Text }
+
+Disagreement is Shown {
+  fn text(self) -> Text { @details }
+}
+
+pub fn try_reading(seed: Int) {
+  var rng = random.new(u64.wrap(seed))
+  format = any_format(edit rng)
+  layout = compile(format)
+  unit = one_of(edit rng, Unit.all)
+  rows = any_rows(edit rng, format)
+  column = layout.read(rows.map(row => row[..]), unit)
+  expected = rows.map(row => plain.outcome(() => plain.read(format, row, unit.per_second)))
+  compare("reading {format}", column.size(), row => column.get(row), expected)
+
+  packed = pack(edit rng, rows, layout.width())
+  in_place = layout.read_records(packed.records(), unit)
+  compare(
+    "reading records of {format}",
+    in_place.size(),
+    row => in_place.get(row),
+    packed.kept(expected),
+  )
+}
+
+fn compile(format: Format) -> Layout {
+  Layout(format.pattern, format.century_window, format.offset_minutes)
+}
+
+fn compare<T: Equal + Shown>(
+  job: Str,
+  size: Size,
+  get: fn(Size) -> T fails Refusal,
+  expected: [Outcome<T>],
+) {
+  if size != expected.size {
+    fail Disagreement { details: "{job} gave {size} of {expected.size} rows" }
+  }
+
+  for row, wanted in expected {
+    found = plain.outcome(() => get(row) catch refusal { fail refusal.reason })
+    if found != wanted {
+      fail Disagreement { details: "{job} gave {found} for row {row}, and not {wanted}" }
+    }
+  }
+}
+
+fn one_of<T: Copy>(edit rng: Rng, items: [T]) -> T { items[rng.below(items.size)] }
+
+// Any run of fields, in any order, from 2 to over 100 bytes wide.
+fn any_format(edit rng: Rng) -> Format {
+  all: List<Text> = [
+    one_of(edit rng, ["YY", "YYYY"]),
+    "MM",
+    "DD",
+    "hh",
+    "mm",
+    "ss",
+    "f".repeat(1 + rng.below(9)),
+  ]
+  first = one_of(edit rng, [0, 0, 0, 3])
+  var fields = copy all[first..min(first + 1 + rng.below(12), all.size)]
+  if rng.below(2) == 0 { fields.push(one_of(edit rng, ["+zz", "+zzzz", "+zz:zz"])) }
+  if rng.below(6) == 0 { fields.push("Z") }
+  rng.shuffle(edit fields)
+
+  var pattern = ""
+  for field in fields {
+    pattern.add(one_of(edit rng, [
+      "", "", "", "", "-", "/", ".", " ", "T", "+", "年", " <----------> ",
+    ]))
+    pattern.add(field)
+  }
+
+  Format {
+    pattern,
+    century_window: one_of(edit rng, [0, 1900, 1950, 1969, 2000, 2001, 9900, rng.below(9901)]),
+    offset_minutes: one_of(edit rng, [0, 0, 60, -300, 330, -1439, 1439, rng.below(2879) - 1439]),
+  }
+}
+
+// Up to a few blocks of rows, often with a count at the edge of a block or of a vector.
+fn any_count(edit rng: Rng) -> Size { one_of(edit rng, [0, 1, 17, 64, 65, 128, rng.below(200)]) }
+
+fn any_rows(edit rng: Rng, format: Format) -> List<Text> {
+  List.filled_by(any_count(edit rng), _ => any_row(edit rng, format.pattern))
+}
+
+// Fields are often at their limits or just past them, and some rows have a wrong byte or width.
+fn any_row(edit rng: Rng, pattern: Str) -> Text {
+  year = one_of(edit rng, [0, 1677, 1900, 1969, 2000, 2024, 2262, 9999, rng.below(10_000)])
+  var row = pattern.replace("YYYY", year.zero_pad(4)).replace("YY", rng.below(100).zero_pad(2))
+  row = row.replace("+zz", one_of(edit rng, ["+", "-"]) + any_pair(edit rng, 0, 23))
+  row = row.replace("MM", any_pair(edit rng, 1, 12))
+  row = row.replace("DD", any_pair(edit rng, 1, 28 + rng.below(4)))
+  row = row.replace("hh", any_pair(edit rng, 0, 23))
+  for symbol in ["mm", "ss", "zz"] { row = row.replace(symbol, any_pair(edit rng, 0, 59)) }
+  while row.has('f') { row = row.replace_first("f", "{rng.below(10)}") }
+
+  var bytes = row.into_bytes()
+  match rng.below(32) {
+    0 => bytes.push('0')
+    1 => _ = bytes.pop()
+    2 => bytes[rng.below(bytes.size)] = u8(rng.below(128))
+    3 => bytes[rng.below(bytes.size)] = one_of(edit rng, ",/:9".bytes)
+    else => {}
+  }
+
+  bytes.utf8_lossy()
+}
+
+fn any_pair(edit rng: Rng, low: Int, high: Int) -> Text {
+  value = match rng.below(48) {
+    0 => rng.below(100)
+    1 => high + 1
+    2..=8 => low
+    9..=16 => high
+    else => low + rng.below(high - low + 1)
+  }
+
+  value.zero_pad(2)
+}
+
+// The rows that have the right width, as records with random bytes around each timestamp.
+data Packed { bytes: List<u8>, stride: Size, start: Size, rows: List<Size> }
+
+fn pack(edit rng: Rng, rows: [Text], width: Size) -> Packed {
+  start = one_of(edit rng, [0, 0, 3, 20])
+  after = one_of(edit rng, [0, 1, 2, 20])
+  var packed = Packed { bytes: [], stride: start + width + after, start, rows: [] }
+  for number, row in rows {
+    if row.size != width { continue }
+    packed.rows.push(number)
+    for _ in 0..start { packed.bytes.push(u8(rng.below(256))) }
+    packed.bytes.extend(row)
+    for _ in 0..after { packed.bytes.push(u8(rng.below(256))) }
+  }
+
+  if not packed.rows.is_empty() {
+    packed.bytes.truncate(packed.bytes.size - rng.below(after + 1))
+  }
+
+  packed
+}
+
+fn Packed.records(self) -> Records { Records { bytes: @bytes, stride: @stride, start: @start } }
+
+fn Packed.kept<T: Copy>(self, items: [T]) -> List<T> { @rows.map(row => items[row]) }

@@ -1,0 +1,1 @@
+test "reading agrees with the plain version" (seed: Int) { expect try_reading(seed) succeeds }
