@@ -23,6 +23,45 @@ pub fn IntColumn.all(self) -> [Int] fails Refusal {
 // Returns every row's integer, with 0 for each row that `refusals` lists.
 pub fn IntColumn.all_lossy(self) -> [Int] { @values }
 
+// Timestamps of one width, each followed by the same ending. `refusals` is in the order of its
+// rows.
+pub type TextColumn {
+  bytes: List<u8>,
+  width: Size,
+  stride: Stride,
+  pub readonly refusals: List<Refusal>,
+}
+
+fn text_column(
+  take bytes: List<u8>,
+  width: Size,
+  stride: Stride,
+  take refused: List<Refusal>,
+) -> TextColumn {
+  for refusal in refused { bytes[refusal.row * stride..][..width].fill(' ') }
+  TextColumn { bytes, width, stride, refusals: refused }
+}
+
+pub fn TextColumn.size(self) -> Size { @bytes.size / @stride }
+
+// Returns a row's timestamp, without its ending.
+pub fn TextColumn.get(self, row: Size) -> Str fails Refusal {
+  require row < @size()
+
+  check_row(@refusals, row)
+  @bytes[row * @stride..][..@width].utf8()
+    else panic("a timestamp is its pattern's text, and digits")
+}
+
+// Returns all the rows as UTF-8, or fails with the first refusal.
+pub fn TextColumn.all(self) -> [u8] fails Refusal {
+  if @refusals.first() is some(refusal) { fail refusal }
+  @bytes
+}
+
+// Returns all the rows as UTF-8, with spaces for each timestamp that `refusals` lists.
+pub fn TextColumn.all_lossy(self) -> [u8] { @bytes }
+
 fn check_row(refused: [Refusal], row: Size) fails Refusal {
   next = refused.get(refused.partition_point(refusal => refusal.row < row)) else return
   if next.row == row { fail next }

@@ -1,5 +1,5 @@
-// Compiles fixed-width timestamp layouts into vector shuffles, and reads columns of timestamps with
-// them. An integer timestamp counts units since 1970-01-01T00:00:00Z.
+// Compiles fixed-width timestamp layouts into vector shuffles, and reads and writes columns of
+// timestamps with them. An integer timestamp counts units since 1970-01-01T00:00:00Z.
 
 pub module
 
@@ -9,7 +9,8 @@ import ./core/block
 import ./core/pattern
 import ./core/reader { Reader, Rows }
 import ./core/refusals
-import ./core/shuffles { Gather }
+import ./core/shuffles { Gather, block_rows }
+import ./core/writer { Writer }
 
 pub type Stride = reader.Stride
 
@@ -23,22 +24,24 @@ pub type Field = pattern.Field
 pub type PatternError = pattern.PatternError
 
 // The options don't suit the pattern.
-pub type OptionError = no_century_window
+pub type OptionError = no_century_window | offset_needs_minutes
 
 OptionError is Shown {
   fn text(self) -> Text {
     match self {
       :no_century_window => "a two-digit year needs a century_window"
+      :offset_needs_minutes => "+zz can't show an offset_minutes that isn't whole hours"
     }
   }
 }
 
-pub type Layout { pub readonly pattern: Text, reader: Reader }
+pub type Layout { pub readonly pattern: Text, reader: Reader, writer: Writer }
 
 // Compiles a pattern such as "YYYY-MM-DDThh:mm:ss.fff+zz:zz". README.md lists the symbols.
 //
 // `century_window` is the first of the hundred years that YY stands for, and has no default.
 // `offset_minutes` is how far the timestamps are ahead of universal time, if they don't say.
+// It's also the offset that's written, if the pattern has a field for one.
 pub fn Layout.new(
   text: Str,
   century_window: CenturyWindow? = none,
@@ -49,15 +52,22 @@ pub fn Layout.new(
   if has_short_year and century_window is none { fail OptionError.no_century_window }
 
   has_offset = parsed.has(:offset_sign)
+  if has_offset and not parsed.has(:offset_minute) and offset_minutes % 60 != 0 {
+    fail OptionError.offset_needs_minutes
+  }
+
+  window = if has_short_year { century_window } else { none }
+  offset = if parsed.says_universal and not has_offset { 0 } else { offset_minutes }
   Layout {
     pattern: text,
     reader: Reader {
       gather: Gather(parsed),
       width: parsed.width(),
       has_fine: shuffles.uses_fine_plane(parsed),
-      window: if has_short_year { century_window } else { none },
-      offset: if has_offset or parsed.says_universal { 0 } else { offset_minutes },
+      window,
+      offset: if has_offset { 0 } else { offset },
     },
+    writer: Writer(parsed, window, offset),
   }
 }
 
@@ -84,4 +94,19 @@ fn Layout.read_rows(self, rows: Rows, unit: Unit) -> IntColumn {
 
   for refusal in refused { values[refusal.row] = 0 }
   IntColumn { values, refusals: refused }
+}
+
+// Writes each value as a timestamp, followed by `ending`. Whatever is finer than the layout's last
+// field is dropped.
+pub fn Layout.write(self, values: [Int], unit: Unit = :seconds, ending: Str = "\n") -> TextColumn {
+  scatter = @writer.scatter.followed_by(ending)
+  var bytes = List<u8>(), refused = List<Refusal>(), each = block.Block {}
+  bytes.reserve(values.size * scatter.width + shuffles.vector_size)
+  for first_row in 0..values.size by block_rows {
+    @writer.encode_values(values[first_row..].first_items(block_rows), unit, edit each)
+    scatter.run(each.digits, each.count, edit bytes)
+    each.list_refusals(first_row, edit refused)
+  }
+
+  text_column(bytes, @width(), scatter.width, refused)
 }

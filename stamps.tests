@@ -92,3 +92,36 @@ test "records are read where they lie" {
     == [(1, :wrong_width)]
   expect layout.read_records(Records { bytes: "00:01".repeat(400), stride: 4 }).refusals.size == 500
 }
+
+fn write_one(layout: Layout, value: Int, unit: Unit = :seconds) -> Text {
+  layout.write([value], unit).get(0)
+}
+
+test "values are written with their endings" {
+  expect Layout(iso).write([0, 1_709_210_096]).all()
+    == "1970-01-01 00:00:00\n2024-02-29 12:34:56\n".bytes
+  expect Layout("YYYY年MM月").write([0, -1], ending: "").all() == "1970年01月1969年12月".bytes
+  expect Layout(iso).write([]).size() == 0
+  expect write_one(Layout(widest), Int.min_value(), :nanoseconds)
+    == "1677-09-21T00:12:43.145224192+00:00"
+  expect write_one(Layout("hh:mm:ss.f"), -1, :milliseconds) == "23:59:59.9"
+}
+
+test "the caller's offset is applied and written" {
+  expect write_one(Layout("YYYY-MM-DD hh:mm+zz:zz", offset_minutes: -210), 0)
+    == "1969-12-31 20:30-03:30"
+  expect write_one(Layout("hh:mm", offset_minutes: 60), 0) == "01:00"
+  expect write_one(Layout("hh:mmZ", offset_minutes: 60), 0) == "00:00Z"
+  expect Layout("hh+zz", offset_minutes: 330) fails OptionError.offset_needs_minutes
+}
+
+test "a year that would read back as another is refused" {
+  end_of_2069 = 3_155_759_999
+  column = Layout("YY-MM-DD", 1970).write([-1, 0, end_of_2069, end_of_2069 + 1], ending: ";")
+  expect column.all_lossy() == "        ;70-01-01;69-12-31;        ;".bytes
+  expect reasons(column.refusals) == [(0, :year_does_not_fit), (3, :year_does_not_fit)]
+  expect column.all() fails Refusal { row: 0, .. }
+
+  far = each(Int.min_value(), -62_167_219_201, 253_402_300_800, Int.max_value())
+  expect write_one(Layout(iso), far) fails Refusal { reason: :year_does_not_fit, .. }
+}

@@ -20,8 +20,8 @@ pub type CenturyWindow = Int where 0 <= it <= 9900
 // Minutes ahead of universal time, up to 23:59 either way.
 pub type Offset = Int where -1439 <= it <= 1439
 
-const lanes = 16
-const seconds_per_day = 86_400
+pub const lanes = 16
+pub const seconds_per_day = 86_400
 
 pub data Block {
   count: RowCount = 0,
@@ -38,7 +38,7 @@ pub data Block {
 
 // Returns the number that two slots spell. The product has ten times the first, plus the second, in
 // its high byte.
-inline fn load_pair(plane: Plane, row: Size, slot: Size) -> u16 {
+pub inline fn load_pair(plane: Plane, row: Size, slot: Size) -> u16 {
   require row < block_rows, slot <= vector_size - 2
 
   ((plane.load_le16(row * vector_size + slot) & 0x0f0f) *% (10 * 256 + 1)) >> 8
@@ -111,7 +111,7 @@ pub simd fn Block.count_units(edit self, unit: Unit, edit out: List<Int>) {
   out.extend(values[..@count])
 }
 
-inline fn Block.seconds_since_epoch(self, row: Size) -> Int {
+pub inline fn Block.seconds_since_epoch(self, row: Size) -> Int {
   require row < block_rows
 
   Int(@days[row]) * seconds_per_day + @seconds[row] - calendar.epoch_day * seconds_per_day

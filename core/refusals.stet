@@ -1,14 +1,15 @@
 // Why a row is refused. If several reasons apply, the first is given.
-pub table Reason   | description: Str {
-  wrong_width      | "it isn't as wide as the layout"
-  wrong_character  | "a character doesn't match the layout"
-  no_such_month    | "there's no such month"
-  no_such_day      | "the month has no such day"
-  no_such_hour     | "there's no such hour"
-  no_such_minute   | "there's no such minute"
-  no_such_second   | "there's no such second"
-  no_such_offset   | "there's no such offset from universal time"
-  too_far_for_unit | "it's too far from 1970 to count in nanoseconds"
+pub table Reason    | description: Str {
+  wrong_width       | "it isn't as wide as the layout"
+  wrong_character   | "a character doesn't match the layout"
+  no_such_month     | "there's no such month"
+  no_such_day       | "the month has no such day"
+  no_such_hour      | "there's no such hour"
+  no_such_minute    | "there's no such minute"
+  no_such_second    | "there's no such second"
+  no_such_offset    | "there's no such offset from universal time"
+  too_far_for_unit  | "it's too far from 1970 to count in nanoseconds"
+  year_does_not_fit | "its year is outside those that the layout can show"
 }
 
 // Rows are numbered from 0.

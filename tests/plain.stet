@@ -66,6 +66,43 @@ pub fn read(format: Format, text: [u8], per_second: Int) -> Int fails Reason {
   Int.of(exact) else fail Reason.too_far_for_unit
 }
 
+pub fn write(format: Format, value: Int, per_second: Int) -> Text fails Reason {
+  nanoseconds = value.floor_mod(per_second) * (1_000_000_000 / per_second)
+  show(format, Instant {
+    seconds: value.floor_div(per_second),
+    nanoseconds,
+    offset_minutes: usual_offset(format),
+  })
+}
+
+fn show(format: Format, instant: Instant) -> Text fails Reason {
+  offset = instant.offset_minutes
+  local = instant.seconds.checked_add(offset * 60) else fail Reason.year_does_not_fit
+  day = time.DayNumber.of(local.floor_div(86_400)) else fail Reason.year_does_not_fit
+  date = time.Date.from_day_number(day)
+  second = local.floor_mod(86_400)
+
+  var text = format.pattern.replace("YYYY", date.year.zero_pad(4))
+  if text.contains("YY")
+      and not (format.century_window <= date.year < format.century_window + 100) {
+    fail Reason.year_does_not_fit
+  }
+
+  text = text.replace("+zz", (if offset < 0 { "-" } else { "+" }) + (offset.abs() / 60).zero_pad(2))
+  fields: List<(Str, Int)> = [
+    ("YY", date.year % 100),
+    ("MM", date.month),
+    ("DD", date.day),
+    ("hh", second / 3600),
+    ("mm", second / 60 % 60),
+    ("ss", second % 60),
+    ("zz", offset.abs() % 60),
+  ]
+  for (symbol, value) in fields { text = text.replace(symbol, value.zero_pad(2)) }
+  for digit in instant.nanoseconds.zero_pad(9).chars { text = text.replace_first("f", "{digit}") }
+  text
+}
+
 fn is_digit_at(pattern: Str, at: Int) -> Bool { "YMDhmsfz".has(pattern[at]) }
 
 fn is_sign_at(pattern: Str, at: Int) -> Bool { pattern.bytes[at..].starts_with("+zz") }

@@ -2,7 +2,8 @@
 // in test/ both run these, since only a built program uses the processor's vector instructions.
 
 import random { Rng }
-import stamps { Layout, Records, Refusal, Unit }
+import stamps { Layout, Records, Refusal, TextColumn, Unit }
+import time
 import ./plain { Format, Outcome }
 
 pub type Disagreement { details: Text }
@@ -29,6 +30,37 @@ pub fn try_reading(seed: Int) {
     row => in_place.get(row),
     packed.kept(expected),
   )
+}
+
+pub fn try_writing(seed: Int) {
+  var rng = random.new(u64.wrap(seed))
+  format = any_format(edit rng)
+  unit = one_of(edit rng, Unit.all)
+  values = List.filled_by(any_count(edit rng), _ => any_value(edit rng, format, unit.per_second))
+  ending = one_of(edit rng, ["", "\n", "\r\n", " and then a long ending\n"])
+  expected = values.map(value => plain.outcome(() => plain.write(format, value, unit.per_second)))
+  compare_text(
+    "writing {format}",
+    compile(format).write(values, unit, ending),
+    expected,
+    format,
+    ending,
+  )
+}
+
+fn compare_text(
+  job: Str,
+  column: TextColumn,
+  expected: [Outcome<Text>],
+  format: Format,
+  ending: Str,
+) {
+  compare(job, column.size(), row => copy column.get(row), expected)
+  blank = " ".repeat(format.pattern.size)
+  lines = expected.map(row => (if row is :accepted(text) { text } else { blank }) + ending)
+  if column.all_lossy() != lines.join("").bytes {
+    fail Disagreement { details: "{job} gave wrong endings or blanks" }
+  }
 }
 
 fn compile(format: Format) -> Layout {
@@ -80,10 +112,12 @@ fn any_format(edit rng: Rng) -> Format {
     pattern.add(field)
   }
 
+  offset = one_of(edit rng, [0, 0, 60, -300, 330, -1439, 1439, rng.below(2879) - 1439])
   Format {
     pattern,
     century_window: one_of(edit rng, [0, 1900, 1950, 1969, 2000, 2001, 9900, rng.below(9901)]),
-    offset_minutes: one_of(edit rng, [0, 0, 60, -300, 330, -1439, 1439, rng.below(2879) - 1439]),
+    // A layout with +zz refuses any other offset than whole hours.
+    offset_minutes: if fields.has("+zz") { offset / 60 * 60 } else { offset },
   }
 }
 
@@ -127,6 +161,17 @@ fn any_pair(edit rng: Rng, low: Int, high: Int) -> Text {
   }
 
   value.zero_pad(2)
+}
+
+// Values are often near the first or last instant that a layout can show, and some are far beyond.
+fn any_value(edit rng: Rng, format: Format, per_second: Int) -> Int {
+  year = one_of(edit rng, [0, 1970, 10_000, format.century_window, format.century_window + 100])
+  day = if time.Date.of(year, 1, 1) is some(date) { date.day_number() } else { 2_932_897 }
+  reach = one_of(edit rng, [2, 100_000, 3_000_000_000, 300_000_000_000])
+  second = day * 86_400 - format.offset_minutes * 60 + rng.below(2 * reach) - reach
+  exact = i128(second) * per_second + one_of(edit rng, [0, per_second - 1, rng.below(per_second)])
+  wild = one_of(edit rng, [Int.min_value(), Int.max_value(), Int.wrap(rng.next())])
+  if rng.below(16) == 0 { wild } else { Int.of(exact) else wild }
 }
 
 // The rows that have the right width, as records with random bytes around each timestamp.

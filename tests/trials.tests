@@ -1,1 +1,3 @@
 test "reading agrees with the plain version" (seed: Int) { expect try_reading(seed) succeeds }
+
+test "writing agrees with the plain version" (seed: Int) { expect try_writing(seed) succeeds }
