@@ -1,5 +1,5 @@
-// Compiles fixed-width timestamp layouts into vector shuffles, and reads and writes columns of
-// timestamps with them. An integer timestamp counts units since 1970-01-01T00:00:00Z.
+// Compiles fixed-width timestamp layouts into vector shuffles, and reads, writes and converts
+// columns of timestamps with them. An integer timestamp counts units since 1970-01-01T00:00:00Z.
 
 pub module
 
@@ -35,7 +35,15 @@ OptionError is Shown {
   }
 }
 
-pub type Layout { pub readonly pattern: Text, reader: Reader, writer: Writer }
+// Each case can show any offset that the ones before it can.
+type OffsetField = absent | hours | hours_and_minutes
+
+pub type Layout {
+  pub readonly pattern: Text,
+  offset_field: OffsetField,
+  reader: Reader,
+  writer: Writer,
+}
 
 // Compiles a pattern such as "YYYY-MM-DDThh:mm:ss.fff+zz:zz". README.md lists the symbols.
 //
@@ -52,14 +60,21 @@ pub fn Layout.new(
   if has_short_year and century_window is none { fail OptionError.no_century_window }
 
   has_offset = parsed.has(:offset_sign)
-  if has_offset and not parsed.has(:offset_minute) and offset_minutes % 60 != 0 {
-    fail OptionError.offset_needs_minutes
+  offset_field: OffsetField = if not has_offset {
+    :absent
+  } else if parsed.has(:offset_minute) {
+    :hours_and_minutes
+  } else {
+    :hours
   }
+
+  if offset_field is :hours and offset_minutes % 60 != 0 { fail OptionError.offset_needs_minutes }
 
   window = if has_short_year { century_window } else { none }
   offset = if parsed.says_universal and not has_offset { 0 } else { offset_minutes }
   Layout {
     pattern: text,
+    offset_field,
     reader: Reader {
       gather: Gather(parsed),
       width: parsed.width(),
@@ -109,4 +124,48 @@ pub fn Layout.write(self, values: [Int], unit: Unit = :seconds, ending: Str = "\
   }
 
   text_column(bytes, @width(), scatter.width, refused)
+}
+
+// Rewrites each cell's timestamp in the target's layout, followed by `ending`. A row keeps its own
+// offset if the target has a field with room for it, and is otherwise moved to the target's offset.
+pub fn Layout.convert(self, cells: [Str], target: Layout, ending: Str = "\n") -> TextColumn {
+  @convert_rows(:cells(cells), target, ending)
+}
+
+// Like `convert`, for timestamps that lie in records.
+pub fn Layout.convert_records(
+  self,
+  records: Records,
+  target: Layout,
+  ending: Str = "\n",
+) -> TextColumn {
+  @convert_rows(:records(records), target, ending)
+}
+
+fn Layout.convert_rows(self, rows: Rows, target: Layout, ending: Str) -> TextColumn {
+  scatter = target.writer.scatter.followed_by(ending)
+  keeps_digits = @shares_clock_with(target)
+  var bytes = List<u8>(), refused = List<Refusal>()
+  bytes.reserve(rows.count() * scatter.width + shuffles.vector_size)
+  @reader.each_block(rows, (first_row, edit each) => {
+    if keeps_digits {
+      target.writer.keep_digits(@reader.window, edit each)
+    } else {
+      target.writer.encode_decoded(edit each)
+    }
+
+    scatter.run(each.digits, each.count, edit bytes)
+    each.list_refusals(first_row, edit refused)
+  })
+
+  text_column(bytes, target.width(), scatter.width, refused)
+}
+
+// Says whether a row shows the same time in both layouts, so that its digits only have to move.
+fn Layout.shares_clock_with(self, target: Layout) -> Bool {
+  if @offset_field is :absent {
+    target.offset_field is :absent and @writer.offset == target.writer.offset
+  } else {
+    Int(target.offset_field) >= Int(@offset_field)
+  }
 }

@@ -125,3 +125,43 @@ test "a year that would read back as another is refused" {
   far = each(Int.min_value(), -62_167_219_201, 253_402_300_800, Int.max_value())
   expect write_one(Layout(iso), far) fails Refusal { reason: :year_does_not_fit, .. }
 }
+
+fn convert_one(source: Layout, text: Str, target: Layout) -> Text {
+  source.convert([text], target).get(0)
+}
+
+test "converting moves the digits, and refuses impossible dates" {
+  column =
+    Layout("DD/MM/YY", 1950).convert(["31/12/49", "31/11/49", "01/01/50"], Layout("YYYY-MM-DD"))
+  expect column.all_lossy() == "2049-12-31\n          \n1950-01-01\n".bytes
+  expect reasons(column.refusals) == [(1, :no_such_day)]
+}
+
+test "converting never moves a year to another century" {
+  column = Layout("YY", 1950).convert(["69", "70"], Layout("YY", 1970))
+  expect reasons(column.refusals) == [(0, :year_does_not_fit)] and column.get(1) == "70"
+  expect convert_one(
+    Layout("YYYY-MM-DD hh+zz"),
+    "1970-01-01 00+01",
+    Layout("YY", 1970),
+  ) fails Refusal { reason: :year_does_not_fit, .. }
+}
+
+test "a row keeps its offset if there's room for it, and is otherwise moved" {
+  source = Layout("YYYY-MM-DD hh:mm+zz:zz")
+  text = "2024-03-01 02:00+05:30"
+  expect convert_one(source, text, Layout("YYYYMMDDhhmm+zzzz")) == "202403010200+0530"
+  expect convert_one(source, text, Layout("YYYYMMDDhhmm+zz")) == "202402292030+00"
+  expect convert_one(source, text, Layout("YYYYMMDDhhmmZ")) == "202402292030Z"
+  expect convert_one(Layout("hh", offset_minutes: 60), "12", Layout("hh+zz", offset_minutes: -60))
+    == "10-01"
+}
+
+test "what's written reads back as the same instant" (value: Int, offset: Offset) {
+  layout = Layout(widest, offset_minutes: offset)
+  text = write_one(layout, value, :nanoseconds)
+  expect read_one(layout, text, :nanoseconds) == value
+
+  other = Layout("fffffffff ss mm hh DD MM YYYY", offset_minutes: -offset)
+  expect read_one(other, convert_one(layout, text, other), :nanoseconds) == value
+}

@@ -1,6 +1,6 @@
 // Turns instants into standard digits, with a timestamp in each lane of a vector.
 
-import ./block { Block, CenturyWindow, Offset, Unit, lanes, seconds_per_day }
+import ./block { Block, CenturyWindow, Offset, Unit, lanes, load_pair, seconds_per_day }
 import ./calendar
 import ./pattern { Pattern }
 import ./refusals { fault_if }
@@ -10,7 +10,7 @@ type DayNumber = u32 where calendar.first_day <= it <= calendar.last_day
 
 pub type Writer {
   pub readonly scatter: Scatter,
-  offset: Offset,
+  pub readonly offset: Offset,
   has_fine: Bool,
 
   // The dates that the layout's year can show.
@@ -59,6 +59,31 @@ inline fn split_seconds(
     instants[row] = value.floor_div(per_second)
     block.nanoseconds[row] = u32(value.floor_mod(per_second) * (1_000_000_000 / per_second))
   }
+}
+
+// Replaces a decoded block's digits with those of the same instants, at this layout's offset.
+pub simd fn Writer.encode_decoded(self, edit block: Block) {
+  var instants = [0; block_rows]
+  for row in 0..block_rows { instants[row] = block.seconds_since_epoch(row) }
+  @encode(instants, edit block)
+}
+
+// Readies a decoded block to be scattered with the digits that it was read with. `source_window` is
+// for a year that was read from two digits.
+pub simd fn Writer.keep_digits(self, source_window: CenturyWindow?, edit block: Block) {
+  (first_day, last_day) = (@first_day, @last_day)
+  for row in 0..block_rows {
+    fits = (block.days[row] >= first_day) & (block.days[row] <= last_day)
+    block.faults[row] |= fault_if(not fits, :year_does_not_fit)
+  }
+
+  first_year = u16(source_window else return)
+  var centuries = [u16(0); block_rows]
+  for row in 0..block_rows {
+    centuries[row] = calendar.year_in_window(load_pair(block.digits.main, row, 2), first_year) / 100
+  }
+
+  for row in 0..block_rows { store_pair(edit block.digits.main, row, 0, centuries[row]) }
 }
 
 // `instants` are in seconds since the epoch, and their fractions are in the block.

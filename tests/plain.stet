@@ -75,6 +75,23 @@ pub fn write(format: Format, value: Int, per_second: Int) -> Text fails Reason {
   })
 }
 
+pub fn convert(source: Format, target: Format, text: [u8]) -> Text fails Reason {
+  instant = parse(source, text)
+  offset_digits = source.pattern.count("z")
+  if offset_digits == 0 or target.pattern.count("z") < offset_digits {
+    return show(target, Instant { ..instant, offset_minutes: usual_offset(target) })
+  }
+
+  // The row keeps its offset as it was written, even if that's -00:00.
+  var bytes = show(target, instant).into_bytes()
+  bytes[sign_column(target)] = text[sign_column(source)]
+  bytes.utf8_lossy()
+}
+
+fn sign_column(format: Format) -> Int {
+  format.pattern.find_bytes("+zz") else panic("the pattern has an offset")
+}
+
 fn show(format: Format, instant: Instant) -> Text fails Reason {
   offset = instant.offset_minutes
   local = instant.seconds.checked_add(offset * 60) else fail Reason.year_does_not_fit

@@ -48,6 +48,25 @@ pub fn try_writing(seed: Int) {
   )
 }
 
+pub fn try_converting(seed: Int) {
+  var rng = random.new(u64.wrap(seed))
+  source = any_format(edit rng)
+  var target = any_format(edit rng)
+  if rng.below(2) == 0 and source.offset_minutes % 60 == 0 {
+    target.offset_minutes = source.offset_minutes
+  }
+
+  rows = any_rows(edit rng, source)
+  expected = rows.map(row => plain.outcome(() => plain.convert(source, target, row)))
+  job = "converting {source} to {target}"
+  column = compile(source).convert(rows.map(row => row[..]), compile(target))
+  compare_text(job, column, expected, target, "\n")
+
+  packed = pack(edit rng, rows, source.pattern.size)
+  in_place = compile(source).convert_records(packed.records(), compile(target), "")
+  compare_text(job, in_place, packed.kept(expected), target, "")
+}
+
 fn compare_text(
   job: Str,
   column: TextColumn,
