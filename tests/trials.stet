@@ -6,7 +6,7 @@ import stamps { Layout, Records, Refusal, TextColumn, Unit }
 import time
 import ./plain { Format, Outcome }
 
-pub type Disagreement { details: Text }
+pub data Disagreement { details: Text }
 
 Disagreement is Shown {
   fn text(self) -> Text { @details }
