@@ -36,29 +36,48 @@ pub data Block {
   nanoseconds: [u32; block_rows] = [0; block_rows],
 }
 
-// Returns the number that two slots spell. The product has ten times the first, plus the second, in
-// its high byte.
-pub inline fn load_pair(plane: Plane, row: Size, slot: Size) -> u16 {
-  require row < block_rows, slot <= vector_size - 2
+// A group of rows, turned so that each row has a lane. Item `n` has slots `2 * n` and `2 * n + 1`
+// of every row, with the first in the low byte.
+pub type SlotPairs = [[u16; lanes]; 8]
+pub type Group = Int where 0 <= it < block_rows / lanes
 
-  ((plane.load_le16(row * vector_size + slot) & 0x0f0f) *% (10 * 256 + 1)) >> 8
+// Loading 32 bits at a time gets a much shorter transposition than 16 would.
+pub inline fn load_group(plane: Plane, group: Group) -> SlotPairs {
+  var words = [[u32(0); lanes]; 4], pairs = [[u16(0); lanes]; 8]
+  for lane in 0..lanes {
+    for n in 0..4 {
+      words[n][lane] = plane.load_le32((group * lanes + lane) * vector_size + 4 * n)
+    }
+  }
+
+  for n in 0..4 {
+    for lane in 0..lanes { pairs[2 * n][lane] = u16.wrap(words[n][lane]) }
+    for lane in 0..lanes { pairs[2 * n + 1][lane] = u16(words[n][lane] >> 16) }
+  }
+
+  pairs
 }
 
-// Checks and decodes the main plane. `window` is for a year of two digits.
+// Returns the number that two slots spell. The product has ten times the first, plus the second, in
+// its high byte.
+pub inline fn spelled(pair: u16) -> u16 { (pair *% (10 * 256 + 1)) >> 8 }
+
+// Checks and decodes the main plane. `window` is for a year of two digits, whose century's slots
+// are 0. A year of four digits gets the window that starts at 0, which leaves its last two as they
+// are.
 pub simd fn Block.decode_main(edit self, window: CenturyWindow?, offset: Offset) {
-  has_window = window is not none
   first_year = u16(window else 0)
   for group in 0..@count.ceil_div(lanes) {
+    pairs = load_group(@digits.main, group)
     for lane in 0..lanes {
       row = group * lanes + lane
-      short_year = load_pair(@digits.main, row, 2)
-      long_year = load_pair(@digits.main, row, 0) * 100 + short_year
-      year = if has_window { calendar.year_in_window(short_year, first_year) } else { long_year }
-      month = load_pair(@digits.main, row, 4)
-      day = load_pair(@digits.main, row, 6)
-      hour = load_pair(@digits.main, row, 8)
-      minute = load_pair(@digits.main, row, 10)
-      second = load_pair(@digits.main, row, 12)
+      year =
+        spelled(pairs[0][lane]) * 100 + calendar.year_in_window(spelled(pairs[1][lane]), first_year)
+      month = spelled(pairs[2][lane])
+      day = spelled(pairs[3][lane])
+      hour = spelled(pairs[4][lane])
+      minute = spelled(pairs[5][lane])
+      second = spelled(pairs[6][lane])
 
       @faults[row] = fault_if(@mismatches[row] != 0, :wrong_character)
         | fault_if(not calendar.is_month(month), :no_such_month)
@@ -75,15 +94,15 @@ pub simd fn Block.decode_main(edit self, window: CenturyWindow?, offset: Offset)
 // Checks and decodes the fine plane, after the main one.
 pub simd fn Block.decode_fine(edit self) {
   for group in 0..@count.ceil_div(lanes) {
+    pairs = load_group(@digits.fine, group)
     for lane in 0..lanes {
       row = group * lanes + lane
-      sign_and_digit = @digits.fine.load_le16(row * vector_size + 8)
-      sign = sign_and_digit & 0xff
-      milli = load_pair(@digits.fine, row, 0) * 100 + load_pair(@digits.fine, row, 2)
-      micro = load_pair(@digits.fine, row, 4) * 100 + load_pair(@digits.fine, row, 6)
-      nano = (sign_and_digit >> 8) * 100 + load_pair(@digits.fine, row, 10)
-      hours = load_pair(@digits.fine, row, 12)
-      minutes = load_pair(@digits.fine, row, 14)
+      sign = pairs[4][lane] & 0xff
+      milli = (pairs[0][lane] >> 8) * 100 + spelled(pairs[1][lane])
+      micro = (pairs[2][lane] >> 8) * 100 + spelled(pairs[3][lane])
+      nano = (pairs[4][lane] >> 8) * 100 + spelled(pairs[5][lane])
+      hours = spelled(pairs[6][lane])
+      minutes = spelled(pairs[7][lane])
 
       @faults[row] |= fault_if(sign == shuffles.comma, :wrong_character)
         | fault_if((hours > 23) | (minutes > 59), :no_such_offset)
@@ -118,9 +137,12 @@ pub inline fn Block.seconds_since_epoch(self, row: Size) -> Int {
 }
 
 inline fn Block.count_in(self, per_second: u32, edit values: [Int; block_rows]) {
-  for row in 0..@count {
-    fraction = @nanoseconds[row] / (1_000_000_000 / per_second)
-    values[row] = @seconds_since_epoch(row) *% Int(per_second) +% Int(fraction)
+  for group in 0..@count.ceil_div(lanes) {
+    for lane in 0..lanes {
+      row = group * lanes + lane
+      fraction = if per_second == 1 { 0 } else { @nanoseconds[row] / (1_000_000_000 / per_second) }
+      values[row] = @seconds_since_epoch(row) *% Int(per_second) +% Int(fraction)
+    }
   }
 }
 

@@ -29,15 +29,16 @@ pub inline fn is_month(month: u16) -> Bool { (month >= 1) & (month <= 12) }
 pub inline fn is_date(year: u16, month: u16, day: u16) -> Bool {
   claim result == exists(year, month, day)
 
-  // A multiple of 100 is a multiple of 400 exactly when it's a multiple of 16.
-  leap_mask: u16 = if year % 100 == 0 { 15 } else { 3 }
-  february: u16 = if (year & leap_mask) == 0 { 29 } else { 28 }
-  length = if month == 2 { february } else { 30 + ((month ^ (month >> 3)) & 1) }
-  is_month(month) & (day >= 1) & (day <= length)
+  // Multiplying by the inverse of 25 takes its multiples to the lowest numbers. Such a year is a
+  // leap year if it's a multiple of 16 too, and any other if it's a multiple of 4.
+  leap_mask: u16 = if year *% 23_593 <= 65_535 / 25 { 15 } else { 3 }
+  is_leap_day = (month == 2) & (day == 29) & ((year & leap_mask) == 0)
+  length = if month == 2 { 28 } else { 30 + ((month ^ (month >> 3)) & 1) }
+  is_month(month) & (day >= 1) & ((day <= length) | is_leap_day)
 }
 
 pub inline fn day_number(year: u16, month: u16, day: u16) -> u32 {
-  require year < 32_768, month < 256, day < 256
+  require year < 65_000, month < 256, day < 256
 
   years = if month <= 2 { year + 399 } else { year + 400 }
   months = if month <= 2 { month + 9 } else { month - 3 }

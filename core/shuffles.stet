@@ -80,12 +80,13 @@ inline fn shuffled(source: Vector, shuffle: Shuffle, lane: Int) -> u8 {
 
 // Lanes past the end of a narrow timestamp keep these defaults, which accept any byte and drop it.
 data GatherPiece {
-  start: Size,
   lowest: Vector = [0; vector_size],
   range: Vector = [255; vector_size],
   to_main: Shuffle = [blank; vector_size],
   to_fine: Shuffle = [blank; vector_size],
 }
+
+type Reach = Size where it >= vector_size
 
 pub type Gather {
   pieces: List<GatherPiece>,
@@ -95,16 +96,14 @@ pub type Gather {
   implied: Vector,
 
   // How many bytes are loaded for each row, which is more than a narrow timestamp has.
-  pub readonly reach: Size,
+  pub readonly reach: Reach,
 }
 
 pub fn Gather.new(pattern: Pattern) -> Gather {
   columns = columns_of(pattern)
   reach = max(columns.size, vector_size)
-
-  // The last piece overlaps the one before it, so that it stays inside the timestamp.
   pieces = List.filled_by(reach.ceil_div(vector_size), number => {
-    gather_piece(columns, min(number * vector_size, reach - vector_size))
+    gather_piece(columns, piece_start(number, reach))
   })
 
   var implied: Vector = [0; vector_size]
@@ -114,8 +113,13 @@ pub fn Gather.new(pattern: Pattern) -> Gather {
   Gather { pieces, has_fine: uses_fine_plane(pattern), implied, reach }
 }
 
+// The last piece overlaps the one before it, so that it stays inside the timestamp.
+inline fn piece_start(number: Size, reach: Reach) -> Size {
+  min(number * vector_size, reach - vector_size)
+}
+
 fn gather_piece(columns: [Column], start: Size) -> GatherPiece {
-  var piece = GatherPiece { start }
+  var piece = GatherPiece {}
   for lane, column in columns[start..].first_items(vector_size) {
     piece.lowest[lane] = column.lowest
     piece.range[lane] = column.range
@@ -142,14 +146,38 @@ pub simd fn Gather.run(
 ) {
   require count == 0 or (count - 1) * stride + @reach <= text.size
 
-  pieces = @pieces[..]
+  // Each arm gets its own copy of the loop, which is unrolled for that many pieces.
+  match (@pieces.size, @has_fine) {
+    (1, false) => @run_with(@pieces[..1], false, text, stride, count, edit digits, edit mismatches)
+    (2, false) => @run_with(@pieces[..2], false, text, stride, count, edit digits, edit mismatches)
+    (2, true) => @run_with(@pieces[..2], true, text, stride, count, edit digits, edit mismatches)
+    (3, true) => @run_with(@pieces[..3], true, text, stride, count, edit digits, edit mismatches)
+    else => @run_with(@pieces, @has_fine, text, stride, count, edit digits, edit mismatches)
+  }
+}
+
+inline fn Gather.run_with(
+  self,
+  pieces: [GatherPiece],
+  has_fine: Bool,
+  text: [u8],
+  stride: Size,
+  count: RowCount,
+  edit digits: Digits,
+  edit mismatches: [u16; block_rows],
+) {
+  reach = @reach
+  implied = @implied
   for row in 0..count {
-    source = text[row * stride..][..@reach]
-    var main = @implied, fine: Vector = [0; vector_size], excess: Vector = [0; vector_size]
-    for piece in pieces {
-      bytes = source[piece.start..][..vector_size]
+    // The next blocks arrive from memory while this one is decoded.
+    text.prefetch((row + 2 * block_rows) *% stride)
+    source = text[row * stride..][..reach]
+    var main = implied, fine: Vector = [0; vector_size], excess: Vector = [0; vector_size]
+    for number in 0..pieces.size {
+      piece = pieces[number]
+      start = piece_start(number, reach)
       var values: Vector = [0; vector_size]
-      for k in 0..vector_size { values[k] = bytes[k] -% piece.lowest[k] }
+      for k in 0..vector_size { values[k] = source[start + k] -% piece.lowest[k] }
       for k in 0..vector_size { excess[k] |= values[k].saturating_sub(piece.range[k]) }
       for k in 0..vector_size { main[k] |= shuffled(values, piece.to_main, k) }
       for k in 0..vector_size { fine[k] |= shuffled(values, piece.to_fine, k) }
@@ -157,7 +185,7 @@ pub simd fn Gather.run(
 
     mismatches[row] = masks.bitmask_x16(k => excess[k] != 0)
     for k in 0..vector_size { digits.main[row * vector_size + k] = main[k] }
-    if @has_fine {
+    if has_fine {
       for k in 0..vector_size { digits.fine[row * vector_size + k] = fine[k] }
     }
   }
@@ -169,10 +197,10 @@ data ScatterPiece {
   from_fine: Shuffle = [blank; vector_size],
 }
 
-pub type Scatter { pieces: List<ScatterPiece> = [], pub readonly width: Size = 0 }
+pub type Scatter { pieces: List<ScatterPiece> = [], has_fine: Bool, pub readonly width: Size = 0 }
 
 pub fn Scatter.new(pattern: Pattern) -> Scatter {
-  var scatter = Scatter {}
+  var scatter = Scatter { has_fine: uses_fine_plane(pattern) }
   for column in columns_of(pattern) { scatter.add_column(column) }
   scatter
 }
@@ -203,21 +231,39 @@ pub simd fn Scatter.run(self, digits: Digits, count: RowCount, edit out: List<u8
   // A row's last piece spills into the next row, which then overwrites it.
   start = out.size
   out.grow_by(count * @width + vector_size, 0)
-  for row in 0..count {
-    var main: Vector = [0; vector_size], fine: Vector = [0; vector_size]
-    for k in 0..vector_size { main[k] = digits.main[row * vector_size + k] }
-    for k in 0..vector_size { fine[k] = digits.fine[row * vector_size + k] }
-    for number, piece in @pieces {
-      var bytes: Vector = [0; vector_size]
-      for k in 0..vector_size {
-        value = shuffled(main, piece.from_main, k) | shuffled(fine, piece.from_fine, k)
-        bytes[k] = piece.lowest[k] +% value
-      }
-
-      at = start + row * @width + number * vector_size
-      out[at..at + vector_size].copy_from(bytes)
-    }
+  match (@pieces.size, @has_fine) {
+    (1, false) => scatter_rows(@pieces[..1], false, @width, digits, count, edit out[start..])
+    (2, false) => scatter_rows(@pieces[..2], false, @width, digits, count, edit out[start..])
+    (2, true) => scatter_rows(@pieces[..2], true, @width, digits, count, edit out[start..])
+    (3, true) => scatter_rows(@pieces[..3], true, @width, digits, count, edit out[start..])
+    else => scatter_rows(@pieces, @has_fine, @width, digits, count, edit out[start..])
   }
 
   out.truncate(start + count * @width)
+}
+
+inline fn scatter_rows(
+  pieces: [ScatterPiece],
+  has_fine: Bool,
+  width: Size,
+  digits: Digits,
+  count: RowCount,
+  edit out: [u8],
+) {
+  for row in 0..count {
+    edit target = out[row * width..][..pieces.size * vector_size]
+    var main: Vector = [0; vector_size], fine: Vector = [0; vector_size]
+    for k in 0..vector_size { main[k] = digits.main[row * vector_size + k] }
+    for k in 0..vector_size { fine[k] = digits.fine[row * vector_size + k] }
+    for number in 0..pieces.size {
+      piece = pieces[number]
+      var bytes = piece.lowest
+      for k in 0..vector_size { bytes[k] = bytes[k] +% shuffled(main, piece.from_main, k) }
+      if has_fine {
+        for k in 0..vector_size { bytes[k] = bytes[k] +% shuffled(fine, piece.from_fine, k) }
+      }
+
+      for k in 0..vector_size { target[number * vector_size + k] = bytes[k] }
+    }
+  }
 }

@@ -1,6 +1,8 @@
 // Turns instants into standard digits, with a timestamp in each lane of a vector.
 
-import ./block { Block, CenturyWindow, Offset, Unit, lanes, load_pair, seconds_per_day }
+import ./block {
+  Block, CenturyWindow, Offset, Unit, Group, SlotPairs, lanes, load_group, seconds_per_day, spelled,
+}
 import ./calendar
 import ./pattern { Pattern }
 import ./refusals { fault_if }
@@ -78,84 +80,90 @@ pub simd fn Writer.keep_digits(self, source_window: CenturyWindow?, edit block: 
   }
 
   first_year = u16(source_window else return)
-  var centuries = [u16(0); block_rows]
-  for row in 0..block_rows {
-    centuries[row] = calendar.year_in_window(load_pair(block.digits.main, row, 2), first_year) / 100
-  }
+  for group in 0..block.count.ceil_div(lanes) {
+    var pairs = load_group(block.digits.main, group)
+    for lane in 0..lanes {
+      pairs[0][lane] = spelling(calendar.year_in_window(spelled(pairs[1][lane]), first_year) / 100)
+    }
 
-  for row in 0..block_rows { store_pair(edit block.digits.main, row, 0, centuries[row]) }
+    store_group(edit block.digits.main, group, pairs)
+  }
 }
 
 // `instants` are in seconds since the epoch, and their fractions are in the block.
 simd fn Writer.encode(self, instants: [Int; block_rows], edit block: Block) {
-  @split_days(instants, edit block)
-  encode_main(edit block)
+  @encode_main(instants, edit block)
   if @has_fine { encode_fine(@offset, edit block) }
 }
 
-// Sets each row's local day and time of day. A row that the layout can't show gets its first day.
-simd fn Writer.split_days(self, instants: [Int; block_rows], edit block: Block) {
+// A row that the layout can't show is encoded as the earliest one that it can.
+simd fn Writer.encode_main(self, instants: [Int; block_rows], edit block: Block) {
   first_day = @first_day
   earliest = (Int(first_day) - calendar.epoch_day) * seconds_per_day - @offset * 60
   latest = (Int(@last_day) + 1 - calendar.epoch_day) * seconds_per_day - @offset * 60 - 1
   for group in 0..block.count.ceil_div(lanes) {
+    var pairs = [[u16(0); lanes]; 8]
     for lane in 0..lanes {
       row = group * lanes + lane
       fits = (instants[row] >= earliest) & (instants[row] <= latest)
-      elapsed = if fits { instants[row] -% earliest } else { 0 }
-
-      // A day is 128 * 675 seconds, and the shift leaves a number that a 32-bit lane can divide.
-      days = u32.wrap(elapsed >> 7) / 675
-      block.days[row] = first_day + days
-      block.seconds[row] = i32.wrap(u32.wrap(elapsed) -% days *% seconds_per_day)
+      elapsed = if fits { instants[row] - earliest } else { 0 }
       block.faults[row] |= fault_if(not fits, :year_does_not_fit)
+
+      // Each division starts with a shift, which leaves a number that a narrower lane can finish. A
+      // day is 128 * 675 seconds, and a minute is 4 * 15.
+      days = u32(elapsed >> 7) / 675
+      seconds = u32.wrap(elapsed) -% days *% seconds_per_day
+      minutes = u16.wrap(seconds >> 2) / 15
+      date = calendar.date_of(first_day + days)
+      pairs[0][lane] = spelling(date.year / 100)
+      pairs[1][lane] = spelling(date.year % 100)
+      pairs[2][lane] = spelling(date.month)
+      pairs[3][lane] = spelling(date.day)
+      pairs[4][lane] = spelling(minutes / 60)
+      pairs[5][lane] = spelling(minutes % 60)
+      pairs[6][lane] = spelling(u16.wrap(seconds) -% minutes *% 60)
     }
-  }
-}
 
-inline fn store_pair(edit plane: Plane, row: Size, slot: Size, value: u16) {
-  require row < block_rows, slot <= vector_size - 2
-
-  tens = value / 10
-  plane.store_le16(row * vector_size + slot, tens | ((value - tens * 10) << 8))
-}
-
-simd fn encode_main(edit block: Block) {
-  for group in 0..block.count.ceil_div(lanes) {
-    for lane in 0..lanes {
-      row = group * lanes + lane
-      date = calendar.date_of(block.days[row])
-      minutes = u16.wrap(block.seconds[row] >> 2) / 15
-      store_pair(edit block.digits.main, row, 0, date.year / 100)
-      store_pair(edit block.digits.main, row, 2, date.year % 100)
-      store_pair(edit block.digits.main, row, 4, date.month)
-      store_pair(edit block.digits.main, row, 6, date.day)
-      store_pair(edit block.digits.main, row, 8, minutes / 60)
-      store_pair(edit block.digits.main, row, 10, minutes % 60)
-      store_pair(edit block.digits.main, row, 12, u16.wrap(block.seconds[row]) -% minutes *% 60)
-      store_pair(edit block.digits.main, row, 14, 0)
-    }
+    store_group(edit block.digits.main, group, pairs)
   }
 }
 
 simd fn encode_fine(offset: Offset, edit block: Block) {
   sign: u16 = if offset < 0 { shuffles.minus } else { shuffles.plus }
-  distance = u16(offset.abs())
+  hours = spelling(u16(offset.abs() / 60))
+  minutes = spelling(u16(offset.abs() % 60))
   for group in 0..block.count.ceil_div(lanes) {
+    var pairs = [[u16(0); lanes]; 8]
     for lane in 0..lanes {
-      row = group * lanes + lane
-      nanoseconds = block.nanoseconds[row]
-      milli = u16(nanoseconds / 1_000_000)
-      micro = u16(nanoseconds / 1000 % 1000)
-      nano = u16(nanoseconds % 1000)
-      store_pair(edit block.digits.fine, row, 0, milli / 100)
-      store_pair(edit block.digits.fine, row, 2, milli % 100)
-      store_pair(edit block.digits.fine, row, 4, micro / 100)
-      store_pair(edit block.digits.fine, row, 6, micro % 100)
-      block.digits.fine.store_le16(row * vector_size + 8, sign | ((nano / 100) << 8))
-      store_pair(edit block.digits.fine, row, 10, nano % 100)
-      store_pair(edit block.digits.fine, row, 12, distance / 60)
-      store_pair(edit block.digits.fine, row, 14, distance % 60)
+      nanoseconds = block.nanoseconds[group * lanes + lane]
+      microseconds = nanoseconds / 1000
+      milli = u16(microseconds / 1000)
+      micro = u16.wrap(microseconds) -% milli *% 1000
+      nano = u16.wrap(nanoseconds) -% u16.wrap(microseconds) *% 1000
+      pairs[0][lane] = (milli / 100) <<% 8
+      pairs[1][lane] = spelling(milli % 100)
+      pairs[2][lane] = (micro / 100) <<% 8
+      pairs[3][lane] = spelling(micro % 100)
+      pairs[4][lane] = sign | ((nano / 100) <<% 8)
+      pairs[5][lane] = spelling(nano % 100)
+      pairs[6][lane] = hours
+      pairs[7][lane] = minutes
+    }
+
+    store_group(edit block.digits.fine, group, pairs)
+  }
+}
+
+// Returns the two slots that spell a number below 100.
+inline fn spelling(number: u16) -> u16 {
+  tens = number / 10
+  tens | ((number - tens * 10) << 8)
+}
+
+inline fn store_group(edit plane: Plane, group: Group, pairs: SlotPairs) {
+  for lane in 0..lanes {
+    for n in 0..8 {
+      plane.store_le16((group * lanes + lane) * vector_size + 2 * n, pairs[n][lane])
     }
   }
 }
