@@ -1,0 +1,148 @@
+// Proposes the patterns that a sample could have, going only by where its digits and punctuation
+// are. Whether its numbers are in range is left to the layouts that the patterns compile to.
+
+import ./pattern { universal_marks }
+
+// The pattern symbols that a timestamp might have, in order. An offset follows the time, if any.
+data Plan { date: List<Text>, time: List<Text>, offset: List<Text>, is_time_first: Bool }
+
+// A symbol, and the text between it and the digits before it.
+data Placed { gap: Str, symbol: Str }
+
+const plans = all_plans()
+
+pub fn patterns_for(sample: Str) -> List<Text> {
+  if has_unknown_words(sample) { return [] }
+
+  digits = sample.bytes.count(byte => byte.is_digit())
+  plans.filter_map(plan => if plan.digits() == digits { plan.pattern_for(sample) } else { none })
+}
+
+// Taking "PM", "EST" or "Jan" for punctuation would give a layout that fits, and reads wrong times.
+fn has_unknown_words(sample: Str) -> Bool {
+  if not sample.is_ascii() { return true }
+
+  words = sample.bytes.split_where(byte => not byte.is_letter())
+  not words.all(
+    word => word.is_empty() or word == "T".bytes or universal_marks.any(mark => mark.bytes == word)
+  )
+}
+
+fn all_plans() -> List<Plan> {
+  var days = List<Text>(), months: List<Text> = ["YYYY"]
+  for year in ["YYYY", "YY"] {
+    days += ["{year} MM DD", "{year} DD MM", "DD MM {year}", "MM DD {year}"]
+    months += ["{year} MM", "MM {year}"]
+  }
+
+  var times: List<Text> = ["hh mm", "hh mm ss"]
+  for places in 1..=9 { times.push("hh mm ss " + "f".repeat(places)) }
+
+  var all = months.map(month => Plan(month, "", ""))
+  for offset in ["", "zz", "zz zz"] {
+    for day in days {
+      all += [Plan(day, "", offset), Plan(day, "hh", offset)]
+      for time in times {
+        all += [Plan(day, time, offset), Plan(day, time, offset, is_time_first: true)]
+      }
+    }
+
+    for time in times { all.push(Plan("", time, offset)) }
+  }
+
+  all
+}
+
+fn Plan.new(date: Str, time: Str, offset: Str, is_time_first: Bool = false) -> Plan {
+  Plan { date: symbols(date), time: symbols(time), offset: symbols(offset), is_time_first }
+}
+
+fn symbols(text: Str) -> List<Text> { text.words().map(word => copy word) }
+
+fn Plan.digits(self) -> Int { digits_in(@date) + digits_in(@time) + digits_in(@offset) }
+
+fn digits_in(part: [Text]) -> Int { part.sum(symbol => symbol.size) }
+
+fn Plan.pattern_for(self, sample: Str) -> Text? {
+  var rest = sample
+  early_date = try place(if @is_time_first { [] } else { @date[..] }, edit rest)
+  time = try place(@time, edit rest)
+  offset = try place(@offset, edit rest)
+  late_date = try place(if @is_time_first { @date[..] } else { [] }, edit rest)
+
+  date = early_date + late_date
+  if not (could_be_date(date) and could_be_time(time, date) and could_be_offset(offset)) {
+    return none
+  }
+
+  if not could_be_together(date, time, @is_time_first) { return none }
+
+  var text = ""
+  for each in early_date + time + offset + late_date { text.add(each.gap + each.symbol) }
+
+  // The sample's sign is only one of the two that the column may hold.
+  (text + rest).replace("-zz", "+zz").replace(`\`, `\\`)
+}
+
+// Takes each symbol's digits from the front of `rest`, or returns none if punctuation divides some.
+fn place(part: [Text], edit rest: Str) -> List<Placed>? {
+  var placed = List<Placed>()
+  for symbol in part {
+    start = try rest.bytes.find_where(byte => byte.is_digit())
+    digits = try rest.bytes.slice(start, start + symbol.size)
+    if not digits.all(byte => byte.is_digit()) { return none }
+    placed.push(Placed { gap: rest[..start], symbol })
+    rest = rest[start + symbol.size..]
+  }
+
+  placed
+}
+
+// The rules below keep out readings that nobody means, such as a date in "10:20:30". Without them,
+// no amount of samples would narrow the usual layouts down to one.
+
+fn could_be_date(date: [Placed]) -> Bool {
+  // Cameras write YYYY:MM:DD.
+  forbidden = if date.any(each => each.symbol == "YYYY") { "+" } else { "+:" }
+  is_evenly_divided(date, forbidden)
+}
+
+fn could_be_time(time: [Placed], date: [Placed]) -> Bool {
+  // File names have 10-20-30 after a date. Any other minus sign begins an offset.
+  is_dashed = not date.is_empty() and time.get(1)?.gap == "-"
+  if not is_evenly_divided(time.first_items(3), if is_dashed { "+/" } else { "+/-" }) {
+    return false
+  }
+
+  fraction = time.get(3) else return true
+  match fraction.gap {
+    "." | "," | ":" | "_" => true
+    "-" => is_dashed
+    "" => not date.is_empty()
+    else => false
+  }
+}
+
+// A time comes first only if it has colons, and touches its date only if the date's own fields
+// touch.
+fn could_be_together(date: [Placed], time: [Placed], is_time_first: Bool) -> Bool {
+  if date.is_empty() or time.is_empty() { return true }
+  if is_time_first { return time[1].gap == ":" and date[0].gap != "" }
+  time[0].gap != "" or date[1].gap == ""
+}
+
+fn could_be_offset(offset: [Placed]) -> Bool {
+  hours = offset.first() else return true
+  (hours.gap.ends_with("+") or hours.gap.ends_with("-"))
+    and offset[1..].all(minutes => minutes.gap == "" or minutes.gap == ":")
+}
+
+// Says whether the fields all touch, or all have punctuation between them that isn't forbidden.
+fn is_evenly_divided(fields: [Placed], forbidden: Str) -> Bool {
+  if fields.is_empty() { return true }
+
+  later = fields[1..]
+  later.all(each => each.gap == "") or later.all(each => {
+    each.gap != "" and not each.gap.bytes.any(byte => byte.is_letter() or forbidden.has(byte))
+  })
+}
