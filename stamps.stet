@@ -3,9 +3,10 @@
 
 pub module
 
-part columns
+part columns, inference
 
 import ./core/block
+import ./core/guesses
 import ./core/pattern
 import ./core/reader { Reader, Rows }
 import ./core/refusals

@@ -1,0 +1,108 @@
+import stamps { Inference, Layout, Reason, infer, narrow }
+import ./plain { Format }
+
+fn fitting(inference: Inference) -> List<Text> { inference.fits.map(layout => layout.pattern) }
+
+fn ruled_out(inference: Inference) -> List<(Text, Int, Reason)> {
+  inference.ruled_out.map(each => (each.pattern, Int(each.refusal.row), each.refusal.reason))
+}
+
+test "day-first and month-first are both reported while both fit" {
+  inference = infer(["01/02/2024", "12/11/2024"], 1970)
+  expect fitting(inference) == ["DD/MM/YYYY", "MM/DD/YYYY"] and inference.ruled_out.is_empty()
+  expect inference.only() fails :ambiguous(_)
+}
+
+test "the row that rules a layout out is named" {
+  var samples = List<Str>.filled(1000, "01/02/2024")
+  row = each(0, 255, 256, 999)
+  samples[row] = "13/02/2024"
+  inference = infer(samples, 1970)
+  expect inference.only().pattern == "DD/MM/YYYY"
+  expect ruled_out(inference) == [("MM/DD/YYYY", row, :no_such_month)]
+}
+
+test "a row of another shape rules everything out, wherever it is" {
+  inference = infer(["10:20", "13/02/2024", "n/a"], 1970)
+  expect inference.only() fails :no_layout_fits
+  expect ruled_out(inference) == [
+    ("hh:mm", 1, :wrong_width),
+    ("DD/MM/YYYY", 0, :wrong_width),
+    ("MM/DD/YYYY", 0, :wrong_width),
+  ]
+}
+
+test "with no samples there's nothing to propose, and nothing to rule out" {
+  expect infer([], 1970).only() fails :no_layout_fits
+  expect fitting(narrow([Layout("hh")], [])) == ["hh"]
+}
+
+test "the caller's window and offset go to the layouts" {
+  expect fitting(infer(["29/02/00"], 1950)) == ["DD/MM/YY"]
+  expect fitting(infer(["29/02/00"], 1900)) == []
+  expect infer(["10:00"], 1970, 330).only().read(["10:00"]).all() == [16_200]
+  expect infer(["10:00+01", "10:00-01"], 1970, 330).only().read(["10:00+01"]).all() == [32_400]
+}
+
+test "a caller's own layouts can be narrowed" {
+  inference = narrow([Layout("YYYY年MM月DD日"), Layout("YYYY年DD月MM日")], ["2024年01月31日"])
+  expect fitting(inference) == ["YYYY年MM月DD日"]
+  expect ruled_out(inference) == [("YYYY年DD月MM日", 0, :no_such_month)]
+}
+
+const dates: [Str; 8] = [
+  "YYYY-MM-DD", "DD/MM/YYYY", "MM-DD-YYYY", "DD.MM.YY", "MM/DD/YY", "YYYYMMDD", "DDMMYYYY",
+  "YYMMDD",
+]
+
+const times: [Str; 10] = [
+  "",
+  " hh",
+  " hh:mm",
+  "Thh:mm:ssZ",
+  "Thhmmss+zzzz",
+  "_hh-mm-ss",
+  " hh:mm:ss,fff",
+  " hh:mm:ss+zz",
+  "Thh:mm:ss.fffffffff+zz:zz",
+  "-hh.mm.ss.ffffff UTC",
+]
+
+fn samples_of(pattern: Str, seconds: [u32]) -> List<Text> {
+  format = Format { pattern, offset_minutes: -300 }
+  seconds.map(second => plain.write(format, 86_400 + Int(second) % 3_000_000_000, 1))
+}
+
+fn plainly_refused(pattern: Str, samples: [Text]) -> (Int, Reason)? {
+  for row, sample in samples {
+    _ = plain.parse(Format { pattern }, sample) catch reason { return (row, reason) }
+  }
+
+  none
+}
+
+test "the true layout is found, and every verdict is the plain parser's" (
+  date: u8,
+  time: u8,
+  first: u32,
+  others: List<u32>,
+) {
+  pattern = dates[date % dates.size] + times[time % times.size]
+  samples = samples_of(pattern, [first] + others)
+  inference = infer(samples.map(sample => sample[..]), 1970)
+  expect fitting(inference).has(pattern)
+  for each in fitting(inference) { expect plainly_refused(each, samples) is none }
+  for (each, row, reason) in ruled_out(inference) {
+    expect plainly_refused(each, samples) == (row, reason)
+  }
+
+  // The other order of day and month is reported exactly when it fits too.
+  swapped = pattern.replace("DD", "??").replace("MM", "DD").replace("??", "MM")
+  expect fitting(inference).has(swapped) == (plainly_refused(swapped, samples) is none)
+}
+
+test "enough varied samples leave only the true layout" {
+  pattern = each(dates) + each(times)
+  samples = samples_of(pattern, List.filled_by(100, row => u32(row * 29_876_543)))
+  expect fitting(infer(samples.map(sample => sample[..]), 1970)) == [pattern]
+}
