@@ -21,6 +21,7 @@ fn main() {
   )
   time_layout(Layout("YYYY-MM-DDThh:mm:ss.fffffffff+zz:zz"), nanoseconds, :nanoseconds)
   time_standard_library(seconds)
+  time_inference(seconds)
 }
 
 fn time_layout(layout: Layout, values: [Int], unit: Unit) {
@@ -53,6 +54,16 @@ fn time_standard_library(seconds: [Int]) {
   })
 
   Console.print("time.Timestamp.parse, to compare".pad_end(44) + reading)
+}
+
+fn time_inference(seconds: [Int]) {
+  written = Layout("DD/MM/YYYY hh:mm:ss").write(seconds)
+  cells = (written.all().utf8() else panic("timestamps are text")).lines()
+  start = Clock.monotonic()
+  layout = stamps.infer(cells, 1970).only()
+  Console.print(
+    "inferred {layout.pattern} from all {cells.size.with_commas()} in {Clock.monotonic() - start}"
+  )
 }
 
 fn records(text: [u8], stride: Size, batch: Size) -> Records {
