@@ -13,3 +13,15 @@
 4. What's written or converted reads back as the same instant, apart from the fields that the layout doesn't have.
 5. If day-first and month-first both fit all my samples, I'm told of both.
 6. A layout that's said to fit reads every sample, and one that's ruled out comes with a row that it can't read.
+
+## Other rules
+- If a row has several faults, the reason given is the first of: width, character, month, day, hour, minute, second, offset, range.
+- Cells aren't trimmed. A cell of another width is refused, so `Z` and `+02:00` can't share a column.
+- A record that's too short for its timestamp is refused as the wrong width. Nothing outside the timestamp is checked.
+- In nanoseconds, an instant outside 1677-09-21 to 2262-04-11 is refused, since it doesn't fit in an Int.
+- The century window applies to the year as it's written, before any offset.
+- Writing and converting refuse a year outside 0000 to 9999, even for a layout that has no date.
+- A layout with `+zz` refuses an `offset_minutes` that isn't whole hours.
+- The offset `-00:00` is read as zero. A conversion that keeps a row's offset keeps that sign.
+- `infer` gives its `offset_minutes` only to layouts that have no offset field.
+- `infer` leaves out readings that nobody means, such as a date in `10:20:30`, or one whose fields partly touch.
