@@ -165,3 +165,12 @@ test "what's written reads back as the same instant" (value: Int, offset: Offset
   other = Layout("fffffffff ss mm hh DD MM YYYY", offset_minutes: -offset)
   expect read_one(other, convert_one(layout, text, other), :nanoseconds) == value
 }
+
+test "failures explain themselves" {
+  expect "{PatternError.unknown_symbol(3)}" == "the pattern has an unknown symbol at byte 3"
+  expect "{PatternError.missing_field(:day)}" == "the pattern has no day"
+  expect "{OptionError.no_century_window}" == "a two-digit year needs a century_window"
+  expect "{Refusal { row: 2, reason: :no_such_hour }}" == "row 2 is refused: there's no such hour"
+  expect "{Undecided.ambiguous(["MM/YY", "YY/MM"])}"
+    == "several layouts fit every sample: MM/YY or YY/MM"
+}

@@ -39,6 +39,8 @@ PatternError is Shown {
 pub const universal_marks: [Str; 3] = ["Z", "UTC", "GMT"]
 
 pub fn Pattern.parse(text: Str) -> Pattern fails PatternError {
+  claim terminates
+
   var pattern = Pattern {}, at: Size = 0
   while at < text.size {
     decreases text.size - at
