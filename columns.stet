@@ -3,14 +3,18 @@
 part of stamps
 
 // `refusals` is in the order of its rows.
-pub type IntColumn { values: List<Int>, pub readonly refusals: List<Refusal> }
+pub type IntColumn {
+  values: List<Int>,
+  verdicts: List<Verdict>,
+  pub readonly refusals: List<Refusal>,
+} where verdicts.size == values.size
 
 pub fn IntColumn.size(self) -> Size { @values.size }
 
 pub fn IntColumn.get(self, row: Size) -> Int fails Refusal {
   require row < @size()
 
-  check_row(@refusals, row)
+  refusals.check(row, @verdicts[row])
   @values[row]
 }
 
@@ -29,6 +33,7 @@ pub type TextColumn {
   bytes: List<u8>,
   width: Size,
   stride: Stride,
+  verdicts: List<Verdict>,
   pub readonly refusals: List<Refusal>,
 }
 
@@ -39,16 +44,22 @@ fn text_column(
   take refused: List<Refusal>,
 ) -> TextColumn {
   for refusal in refused { bytes[refusal.row * stride..][..width].fill(' ') }
-  TextColumn { bytes, width, stride, refusals: refused }
+  TextColumn {
+    bytes,
+    width,
+    stride,
+    verdicts: verdicts_of(refused, bytes.size / stride),
+    refusals: refused,
+  }
 }
 
-pub fn TextColumn.size(self) -> Size { @bytes.size / @stride }
+pub fn TextColumn.size(self) -> Size { @verdicts.size }
 
 // Returns a row's timestamp, without its ending.
 pub fn TextColumn.get(self, row: Size) -> Str fails Refusal {
   require row < @size()
 
-  check_row(@refusals, row)
+  refusals.check(row, @verdicts[row])
   @bytes[row * @stride..][..@width].utf8()
     else panic("a timestamp is its pattern's text, and digits")
 }
@@ -62,7 +73,8 @@ pub fn TextColumn.all(self) -> [u8] fails Refusal {
 // Returns all the rows as UTF-8, with spaces for each timestamp that `refusals` lists.
 pub fn TextColumn.all_lossy(self) -> [u8] { @bytes }
 
-fn check_row(refused: [Refusal], row: Size) fails Refusal {
-  next = refused.get(refused.partition_point(refusal => refusal.row < row)) else return
-  if next.row == row { fail next }
+fn verdicts_of(refused: [Refusal], rows: Size) -> List<Verdict> {
+  var verdicts = List<Verdict>.filled(rows, refusals.accepted)
+  for refusal in refused { verdicts[refusal.row] = refusals.refused(refusal.reason) }
+  verdicts
 }

@@ -9,7 +9,7 @@ import ./core/block
 import ./core/guesses
 import ./core/pattern
 import ./core/reader { Reader, Rows }
-import ./core/refusals
+import ./core/refusals { Verdict }
 import ./core/shuffles { Gather, block_rows }
 import ./core/writer { Writer }
 
@@ -109,7 +109,7 @@ fn Layout.read_rows(self, rows: Rows, unit: Unit) -> IntColumn {
   })
 
   for refusal in refused { values[refusal.row] = 0 }
-  IntColumn { values, refusals: refused }
+  IntColumn { values, verdicts: verdicts_of(refused, rows.count()), refusals: refused }
 }
 
 // Writes each value as a timestamp, followed by `ending`. Whatever is finer than the layout's last

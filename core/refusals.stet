@@ -31,3 +31,14 @@ pub fn first_reason(faults: Faults) -> Reason {
 
   Reason.all[faults.trailing_zeros()]
 }
+
+// What became of a row, in a byte: `accepted`, or one more than the position of its Reason.
+pub type Verdict = u8 where it <= 10
+
+pub const accepted: Verdict = 0
+
+pub inline fn refused(reason: Reason) -> Verdict { u8(Int(reason) + 1) }
+
+pub inline fn check(row: Size, verdict: Verdict) fails Refusal {
+  if verdict != accepted { fail Refusal { row, reason: Reason.all[verdict - 1] } }
+}
