@@ -80,17 +80,7 @@ fn Layout.first_refusal(self, samples: [Str]) -> Refusal? {
 // Every sample gets to propose, so that an odd first row doesn't hide the layout of all the others.
 // Samples that differ only in their digits propose the same patterns, so just one of them is asked.
 fn candidate_patterns(samples: [Str]) -> Set<Text> {
-  var patterns = Set<Text>(), shapes = Set<List<u8>>(), shape = List<u8>()
-  for sample in samples {
-    shape.clear()
-    for byte in sample.bytes {
-      shape.push(if byte.is_digit() { '0' } else { byte })
-    }
-
-    if shapes.has(shape) { continue }
-    shapes.add(shape)
-    patterns.extend(guesses.patterns_for(sample))
-  }
-
+  var patterns = Set<Text>()
+  for sample in shapes.one_of_each(samples) { patterns.extend(guesses.patterns_for(sample)) }
   patterns
 }

@@ -10,6 +10,7 @@ import ./core/guesses
 import ./core/pattern
 import ./core/reader { Reader, Rows }
 import ./core/refusals { Verdict }
+import ./core/shapes
 import ./core/shuffles { Gather, block_rows }
 import ./core/writer { Writer }
 

@@ -9,13 +9,35 @@ data Plan { date: List<Text>, time: List<Text>, offset: List<Text>, is_time_firs
 // A symbol, and the text between it and the digits before it.
 data Placed { gap: Str, symbol: Str }
 
+// Bit `n` stands for the place that has `n` digits before it.
+type Breaks = u32
+
+// `breaks` has the places where a symbol begins.
+data Listed { plan: Plan, breaks: Breaks }
+
+const most_digits = 27
+const plans_by_digits = List.filled_by(most_digits + 1, digits => plans_with(digits))
 const plans = all_plans()
 
 pub fn patterns_for(sample: Str) -> List<Text> {
+  var digits = 0, breaks: Breaks = 0
+  for at, byte in sample.bytes {
+    if not byte.is_digit() { continue }
+    if digits == most_digits { return [] }
+    if at > 0 and not sample[at - 1].is_digit() { breaks |= u32(1) << digits }
+    digits += 1
+  }
+
   if has_unknown_words(sample) { return [] }
 
-  digits = sample.bytes.count(byte => byte.is_digit())
-  plans.filter_map(plan => if plan.digits() == digits { plan.pattern_for(sample) } else { none })
+  // Most plans would have punctuation inside a symbol, and needn't be tried.
+  plans_by_digits[digits].filter_map(listed => {
+    if breaks & ~listed.breaks == 0 { listed.plan.pattern_for(sample) } else { none }
+  })
+}
+
+fn plans_with(digits: Int) -> List<Listed> {
+  plans.filter(plan => plan.digits() == digits).map(plan => Listed { plan, breaks: plan.breaks() })
 }
 
 // Taking "PM", "EST" or "Jan" for punctuation would give a layout that fits, and reads wrong times.
@@ -62,6 +84,17 @@ fn symbols(text: Str) -> List<Text> { text.words().map(word => copy word) }
 fn Plan.digits(self) -> Int { digits_in(@date) + digits_in(@time) + digits_in(@offset) }
 
 fn digits_in(part: [Text]) -> Int { part.sum(symbol => symbol.size) }
+
+fn Plan.breaks(self) -> Breaks {
+  in_order = if @is_time_first { @time + @offset + @date } else { @date + @time + @offset }
+  var breaks: Breaks = 0, digits = 0
+  for symbol in in_order {
+    breaks |= u32(1) << digits
+    digits += symbol.size
+  }
+
+  breaks
+}
 
 fn Plan.pattern_for(self, sample: Str) -> Text? {
   var rest = sample

@@ -30,3 +30,22 @@ test "every proposal is a pattern as wide as its sample" (pieces: List<u8>) {
     expect [sample.size, sample.size + 10].has(pattern.Pattern.parse(text).width())
   }
 }
+
+expect plans.map(plan => plan.digits()).max() == most_digits
+
+fn plain_patterns_for(sample: Str) -> List<Text> {
+  if has_unknown_words(sample) { return [] }
+
+  digits = sample.bytes.count(byte => byte.is_digit())
+  plans.filter_map(plan => if plan.digits() == digits { plan.pattern_for(sample) } else { none })
+}
+
+test "no plan that's skipped would have proposed anything" (start: u8, pieces: List<u8>) {
+  starts = ["", "20240102", "01/02/03 10", "10:20:30", "10:20+01 01.02.", "2024-01-02T10:20:30."]
+  texts = ["2024", "01", "02", "123", "-05", "+01", ":30", ".", " ", "T", "Z"]
+  var sample = copy starts[start % starts.size]
+  for piece in pieces.first_items(8) {
+    sample.add(texts[piece % texts.size])
+    expect patterns_for(sample) == plain_patterns_for(sample)
+  }
+}
