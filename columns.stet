@@ -41,16 +41,11 @@ fn text_column(
   take bytes: List<u8>,
   width: Size,
   stride: Stride,
-  take refused: List<Refusal>,
+  take verdicts: List<Verdict>,
 ) -> TextColumn {
+  refused = refusals.list(verdicts)
   for refusal in refused { bytes[refusal.row * stride..][..width].fill(' ') }
-  TextColumn {
-    bytes,
-    width,
-    stride,
-    verdicts: verdicts_of(refused, bytes.size / stride),
-    refusals: refused,
-  }
+  TextColumn { bytes, width, stride, verdicts, refusals: refused }
 }
 
 pub fn TextColumn.size(self) -> Size { @verdicts.size }
@@ -72,9 +67,3 @@ pub fn TextColumn.all(self) -> [u8] fails Refusal {
 
 // Returns all the rows as UTF-8, with spaces for each timestamp that `refusals` lists.
 pub fn TextColumn.all_lossy(self) -> [u8] { @bytes }
-
-fn verdicts_of(refused: [Refusal], rows: Size) -> List<Verdict> {
-  var verdicts = List<Verdict>.filled(rows, refusals.accepted)
-  for refusal in refused { verdicts[refusal.row] = refusals.refused(refusal.reason) }
-  verdicts
-}

@@ -102,30 +102,20 @@ pub fn Layout.read_records(self, records: Records, unit: Unit = :seconds) -> Int
 }
 
 fn Layout.read_rows(self, rows: Rows, unit: Unit) -> IntColumn {
-  var values = List<Int>(), refused = List<Refusal>()
-  values.reserve(rows.count())
-  @reader.each_block(rows, (first_row, edit each) => {
-    each.count_units(unit, edit values)
-    each.list_refusals(first_row, edit refused)
-  })
-
-  for refusal in refused { values[refusal.row] = 0 }
-  IntColumn { values, verdicts: verdicts_of(refused, rows.count()), refusals: refused }
+  var values = List.filled(rows.count(), 0)
+  var verdicts = List<Verdict>.filled(values.size, refusals.accepted)
+  @reader.read(rows, unit, edit values, edit verdicts)
+  IntColumn { refusals: refusals.list(verdicts), values, verdicts }
 }
 
 // Writes each value as a timestamp, followed by `ending`. Whatever is finer than the layout's last
 // field is dropped.
 pub fn Layout.write(self, values: [Int], unit: Unit = :seconds, ending: Str = "\n") -> TextColumn {
   scatter = @writer.scatter.followed_by(ending)
-  var bytes = List<u8>(), refused = List<Refusal>(), each = block.Block {}
+  var bytes = List<u8>(), verdicts = List<Verdict>.filled(values.size, refusals.accepted)
   bytes.reserve(values.size * scatter.width + shuffles.vector_size)
-  for first_row in 0..values.size by block_rows {
-    @writer.encode_values(values[first_row..].first_items(block_rows), unit, edit each)
-    scatter.run(each.digits, each.count, edit bytes)
-    each.list_refusals(first_row, edit refused)
-  }
-
-  text_column(bytes, @width(), scatter.width, refused)
+  @writer.write(values, unit, scatter, edit bytes, edit verdicts)
+  text_column(bytes, @width(), scatter.width, verdicts)
 }
 
 // Rewrites each cell's timestamp in the target's layout, followed by `ending`. A row keeps its own
@@ -146,21 +136,17 @@ pub fn Layout.convert_records(
 
 fn Layout.convert_rows(self, rows: Rows, target: Layout, ending: Str) -> TextColumn {
   scatter = target.writer.scatter.followed_by(ending)
-  keeps_digits = @shares_clock_with(target)
-  var bytes = List<u8>(), refused = List<Refusal>()
+  var bytes = List<u8>(), verdicts = List<Verdict>.filled(rows.count(), refusals.accepted)
   bytes.reserve(rows.count() * scatter.width + shuffles.vector_size)
-  @reader.each_block(rows, (first_row, edit each) => {
-    if keeps_digits {
-      target.writer.keep_digits(@reader.window, edit each)
-    } else {
-      target.writer.encode_decoded(edit each)
-    }
-
-    scatter.run(each.digits, each.count, edit bytes)
-    each.list_refusals(first_row, edit refused)
-  })
-
-  text_column(bytes, target.width(), scatter.width, refused)
+  target.writer.convert(
+    @reader,
+    rows,
+    @shares_clock_with(target),
+    scatter,
+    edit bytes,
+    edit verdicts,
+  )
+  text_column(bytes, target.width(), scatter.width, verdicts)
 }
 
 // Says whether a row shows the same time in both layouts, so that its digits only have to move.

@@ -2,10 +2,9 @@
 //
 // A faulty row goes through all the same arithmetic as the others, and its result is dropped later.
 
-import masks
 import ./calendar
-import ./refusals { Faults, Refusal, fault_if, first_reason }
-import ./shuffles { Digits, Plane, RowCount, block_rows, vector_size }
+import ./refusals { Reason, Verdict, accepted, refused }
+import ./shuffles { Digits, Lanes, Plane, Row, block_rows, place_of }
 
 pub table Unit | per_second: u32 {
   seconds      | 1
@@ -20,150 +19,179 @@ pub type CenturyWindow = Int where 0 <= it <= 9900
 // Minutes ahead of universal time, up to 23:59 either way.
 pub type Offset = Int where -1439 <= it <= 1439
 
-pub const lanes = 16
 pub const seconds_per_day = 86_400
 
-pub data Block {
-  count: RowCount = 0,
-  digits: Digits = Digits {},
-  mismatches: [u16; block_rows] = [0; block_rows],
-  faults: [Faults; block_rows] = [0; block_rows],
+// A Verdict, as wide as the numbers that decide it.
+pub type LaneVerdict = u16 where it <= 10
 
-  // An instant is a day number, and the universal time from that day's start. An offset can take
-  // the seconds outside the day.
-  days: [u32; block_rows] = [0; block_rows],
-  seconds: [i32; block_rows] = [0; block_rows],
-  nanoseconds: [u32; block_rows] = [0; block_rows],
+// A block's fields, with a lane for each row.
+pub data Block {
+  verdict: [LaneVerdict; block_rows] = [0; block_rows],
+  year: [Year; block_rows] = [0; block_rows],
+  month: Numbers = [0; block_rows],
+  day: Numbers = [0; block_rows],
+  second: Numbers = [0; block_rows],
+
+  // Universal time, from the start of the date. An offset can take it outside the day.
+  minutes: [i16; block_rows] = [0; block_rows],
+
+  milli: Lanes = [0; block_rows],
+  micro: Lanes = [0; block_rows],
+  nano: Lanes = [0; block_rows],
 }
 
-// A group of rows, turned so that each row has a lane. Item `n` has slots `2 * n` and `2 * n + 1`
-// of every row, with the first in the low byte.
-pub type SlotPairs = [[u16; lanes]; 8]
-pub type Group = Int where 0 <= it < block_rows / lanes
+// Two slots spell up to 99, and more in a faulty row.
+type Number = u16 where it < 256
+type Year = u16 where it < 40_000
+type Numbers = [Number; block_rows]
 
-// Loading 32 bits at a time gets a much shorter transposition than 16 would.
-pub inline fn load_group(plane: Plane, group: Group) -> SlotPairs {
-  var words = [[u32(0); lanes]; 4], pairs = [[u16(0); lanes]; 8]
-  for lane in 0..lanes {
-    for n in 0..4 {
-      words[n][lane] = plane.load_le32((group * lanes + lane) * vector_size + 4 * n)
-    }
+// A plane, turned so that each row has a lane. Item `n` has slots `2 * n` and `2 * n + 1` of every
+// row, with the first in the low byte.
+pub type SlotPairs = [Lanes; 8]
+
+pub inline fn load_pairs(plane: Plane) -> SlotPairs {
+  var quads = [[u16(0); block_rows]; 8]
+  for n in 0..8 {
+    for k in 0..block_rows { quads[n][k] = plane.load_le16(n * 64 + 2 * k) }
   }
 
-  for n in 0..4 {
-    for lane in 0..lanes { pairs[2 * n][lane] = u16.wrap(words[n][lane]) }
-    for lane in 0..lanes { pairs[2 * n + 1][lane] = u16(words[n][lane] >> 16) }
+  transposed(quads)
+}
+
+pub inline fn store_pairs(edit plane: Plane, pairs: SlotPairs) {
+  quads = transposed(pairs)
+  for n in 0..8 {
+    for k in 0..block_rows { plane.store_le16(n * 64 + 2 * k, quads[n][k]) }
+  }
+}
+
+// Transposes four squares of 8 by 8, which lie side by side.
+inline fn transposed(rows: [Lanes; 8]) -> [Lanes; 8] {
+  var turned = [[u16(0); block_rows]; 8]
+  for n in 0..8 {
+    for k in 0..block_rows { turned[n][k] = rows[k % 8][k / 8 * 8 + n] }
   }
 
-  pairs
+  turned
 }
 
 // Returns the number that two slots spell. The product has ten times the first, plus the second, in
 // its high byte.
-pub inline fn spelled(pair: u16) -> u16 { (pair *% (10 * 256 + 1)) >> 8 }
+inline fn spelled(pair: u16) -> Number { (pair *% (10 * 256 + 1)) >> 8 }
 
-// Checks and decodes the main plane. `window` is for a year of two digits, whose century's slots
-// are 0. A year of four digits gets the window that starts at 0, which leaves its last two as they
-// are.
-pub simd fn Block.decode_main(edit self, window: CenturyWindow?, offset: Offset) {
-  first_year = u16(window else 0)
-  for group in 0..@count.ceil_div(lanes) {
-    pairs = load_group(@digits.main, group)
-    for lane in 0..lanes {
-      row = group * lanes + lane
-      year =
-        spelled(pairs[0][lane]) * 100 + calendar.year_in_window(spelled(pairs[1][lane]), first_year)
-      month = spelled(pairs[2][lane])
-      day = spelled(pairs[3][lane])
-      hour = spelled(pairs[4][lane])
-      minute = spelled(pairs[5][lane])
-      second = spelled(pairs[6][lane])
+// Overrules the row's verdict, so a row's reasons are tried from the last to the first.
+inline fn Block.refuse_if(edit self, row: Row, is_faulty: Bool, reason: Reason) {
+  @verdict[row] = if is_faulty { refused(reason) } else { @verdict[row] }
+}
 
-      @faults[row] = fault_if(@mismatches[row] != 0, :wrong_character)
-        | fault_if(not calendar.is_month(month), :no_such_month)
-        | fault_if(not calendar.is_date(year, month, day), :no_such_day)
-        | fault_if(hour > 23, :no_such_hour)
-        | fault_if(minute > 59, :no_such_minute)
-        | fault_if(second > 59, :no_such_second)
-      @days[row] = calendar.day_number(year, month, day)
-      @seconds[row] = i32(hour * 60 + minute) * 60 + i32(second) - i32(offset * 60)
-    }
+// The same, for a reason that comes after all those that `decode` gives.
+pub inline fn Block.refuse_last_if(edit self, row: Row, is_faulty: Bool, reason: Reason) {
+  @refuse_if(row, is_faulty & (@verdict[row] == accepted), reason)
+}
+
+// Checks and decodes what was gathered. `first_year` is the window for a year of two digits, whose
+// century's slots are 0. A year of four digits gets 0, which leaves its last two as they are.
+pub inline fn decode(
+  digits: Digits,
+  mismatches: Lanes,
+  has_fine: Bool,
+  first_year: CenturyWindow,
+  offset: Offset,
+) -> Block {
+  var block = Block { minutes: [i16(-offset); block_rows] }, strays = mismatches
+  if has_fine { block.decode_fine(load_pairs(digits.fine), edit strays) }
+
+  pairs = load_pairs(digits.main)
+  for row in 0..block_rows {
+    year = spelled(pairs[0][row]) * 100
+      + calendar.year_in_window(spelled(pairs[1][row]), u16(first_year))
+    month = spelled(pairs[2][row])
+    day = spelled(pairs[3][row])
+    hour = spelled(pairs[4][row])
+    minute = spelled(pairs[5][row])
+    second = spelled(pairs[6][row])
+
+    block.refuse_if(row, second > 59, :no_such_second)
+    block.refuse_if(row, minute > 59, :no_such_minute)
+    block.refuse_if(row, hour > 23, :no_such_hour)
+    block.refuse_if(row, not calendar.is_date(year, month, day), :no_such_day)
+    block.refuse_if(row, not calendar.is_month(month), :no_such_month)
+    block.refuse_if(row, strays[row] != 0, :wrong_character)
+
+    (block.year[row], block.month[row], block.day[row]) = (year, month, day)
+    block.minutes[row] += i16(hour * 60 + minute)
+    block.second[row] = second
+  }
+
+  block
+}
+
+inline fn Block.decode_fine(edit self, pairs: SlotPairs, edit strays: Lanes) {
+  for row in 0..block_rows {
+    @milli[row] = (pairs[0][row] >> 8) * 100 + spelled(pairs[1][row])
+    @micro[row] = (pairs[2][row] >> 8) * 100 + spelled(pairs[3][row])
+    @nano[row] = (pairs[4][row] >> 8) * 100 + spelled(pairs[5][row])
+
+    sign = pairs[4][row] & 0xff
+    hours = spelled(pairs[6][row])
+    minutes = spelled(pairs[7][row])
+    strays[row] |= sign & shuffles.comma
+    @refuse_if(row, (hours > 23) | (minutes > 59), :no_such_offset)
+    distance = i16(hours * 60 + minutes)
+    @minutes[row] += if sign == shuffles.minus { distance } else { -distance }
   }
 }
 
-// Checks and decodes the fine plane, after the main one.
-pub simd fn Block.decode_fine(edit self) {
-  for group in 0..@count.ceil_div(lanes) {
-    pairs = load_group(@digits.fine, group)
-    for lane in 0..lanes {
-      row = group * lanes + lane
-      sign = pairs[4][lane] & 0xff
-      milli = (pairs[0][lane] >> 8) * 100 + spelled(pairs[1][lane])
-      micro = (pairs[2][lane] >> 8) * 100 + spelled(pairs[3][lane])
-      nano = (pairs[4][lane] >> 8) * 100 + spelled(pairs[5][lane])
-      hours = spelled(pairs[6][lane])
-      minutes = spelled(pairs[7][lane])
-
-      @faults[row] |= fault_if(sign == shuffles.comma, :wrong_character)
-        | fault_if((hours > 23) | (minutes > 59), :no_such_offset)
-      distance = i16(hours * 60 + minutes)
-      offset = if sign == shuffles.minus { -distance } else { distance }
-      @seconds[row] = @seconds[row] -% i32(offset) * 60
-      @nanoseconds[row] = (u32(milli) * 1000 + u32(micro)) *% 1000 +% u32(nano)
-    }
+// Returns each row's count of units since the epoch, rounded down.
+pub inline fn Block.count_units(edit self, unit: Unit) -> [Int; block_rows] {
+  var seconds = [0; block_rows], values = [0; block_rows]
+  for row in 0..block_rows {
+    days = calendar.day_number(@year[row], @month[row], @day[row])
+    time = i32(@minutes[row]) * 60 + i32(@second[row])
+    seconds[row] = Int(u64(days) * seconds_per_day) + time - calendar.epoch_day * seconds_per_day
   }
-}
 
-// Appends each row's count of units since the epoch, rounded down.
-pub simd fn Block.count_units(edit self, unit: Unit, edit out: List<Int>) {
-  var values = [0; block_rows]
   match unit {
-    :seconds => @count_in(1, edit values)
-    :milliseconds => @count_in(1000, edit values)
-    :microseconds => @count_in(1_000_000, edit values)
+    :seconds => values = seconds
+    :milliseconds => {
+      for row in 0..block_rows { values[row] = seconds[row] *% 1000 +% Int(@milli[row]) }
+    }
+    :microseconds => {
+      for row in 0..block_rows {
+        values[row] = seconds[row] *% 1_000_000 +% Int(@microseconds(row))
+      }
+    }
     :nanoseconds => {
-      @count_in(1_000_000_000, edit values)
-      @refuse_wrapped(values)
+      // Only these can overflow. Within a second of either limit, a count that did has the wrong
+      // sign.
+      last_second = Int.max_value() / 1_000_000_000
+      for row in 0..block_rows {
+        fraction = @microseconds(row) *% 1000 +% u32(@nano[row])
+        values[row] = seconds[row] *% 1_000_000_000 +% Int(fraction)
+        is_far = (seconds[row] > last_second) | (seconds[row] < -last_second - 1)
+        @refuse_last_if(row, is_far | ((seconds[row] ^ values[row]) < 0), :too_far_for_unit)
+      }
     }
   }
 
-  out.extend(values[..@count])
+  values
 }
 
-pub inline fn Block.seconds_since_epoch(self, row: Size) -> Int {
-  require row < block_rows
+inline fn Block.microseconds(self, row: Row) -> u32 { u32(@milli[row]) * 1000 + u32(@micro[row]) }
 
-  Int(@days[row]) * seconds_per_day + @seconds[row] - calendar.epoch_day * seconds_per_day
+pub inline fn Block.put_verdicts(self, edit out: [Verdict]) {
+  var verdicts: [Verdict; block_rows] = [0; block_rows]
+  for row in 0..block_rows { verdicts[row] = u8(@verdict[row]) }
+  put(verdicts, edit out)
 }
 
-inline fn Block.count_in(self, per_second: u32, edit values: [Int; block_rows]) {
-  for group in 0..@count.ceil_div(lanes) {
-    for lane in 0..lanes {
-      row = group * lanes + lane
-      fraction = if per_second == 1 { 0 } else { @nanoseconds[row] / (1_000_000_000 / per_second) }
-      values[row] = @seconds_since_epoch(row) *% Int(per_second) +% Int(fraction)
-    }
-  }
-}
-
-// Only nanoseconds can overflow. Within a second of either limit, a count that did has the wrong
-// sign.
-inline fn Block.refuse_wrapped(edit self, values: [Int; block_rows]) {
-  last_second = Int.max_value() / 1_000_000_000
-  for row in 0..@count {
-    seconds = @seconds_since_epoch(row)
-    is_far = (seconds > last_second) | (seconds < -last_second - 1)
-    @faults[row] |= fault_if(is_far | ((seconds ^ values[row]) < 0), :too_far_for_unit)
-  }
-}
-
-// Appends the block's faulty rows, numbering them from `first_row`.
-pub simd fn Block.list_refusals(self, first_row: Size, edit refusals: List<Refusal>) {
-  var faulty = masks.bitmask_x64(row => @faults[row] != 0)
-  while faulty != 0 {
-    row = masks.first_set_bit(faulty)
-    if row >= @count { return }
-    refusals.push(Refusal { row: first_row + row, reason: first_reason(@faults[row]) })
-    faulty = masks.clear_first_set_bit(faulty)
+// Stores as many of a block's items as `out` has room for.
+pub inline fn put<T: Plain>(items: [T; block_rows], edit out: [T]) {
+  if out.size >= block_rows {
+    for row in 0..block_rows { out[row] = items[row] }
+  } else {
+    // Slicing a copy lets `items` stay in registers.
+    var spare = copy items
+    out.copy_from(spare[..out.size])
   }
 }

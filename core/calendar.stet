@@ -29,12 +29,33 @@ pub inline fn is_month(month: u16) -> Bool { (month >= 1) & (month <= 12) }
 pub inline fn is_date(year: u16, month: u16, day: u16) -> Bool {
   claim result == exists(year, month, day)
 
+  is_month(month) & (day >= 1) & (day <= month_length(year, month))
+}
+
+inline fn month_length(year: u16, month: u16) -> u16 {
   // Multiplying by the inverse of 25 takes its multiples to the lowest numbers. Such a year is a
   // leap year if it's a multiple of 16 too, and any other if it's a multiple of 4.
   leap_mask: u16 = if year *% 23_593 <= 65_535 / 25 { 15 } else { 3 }
-  is_leap_day = (month == 2) & (day == 29) & ((year & leap_mask) == 0)
-  length = if month == 2 { 28 } else { 30 + ((month ^ (month >> 3)) & 1) }
-  is_month(month) & (day >= 1) & ((day <= length) | is_leap_day)
+  february: u16 = if year & leap_mask == 0 { 29 } else { 28 }
+  if month == 2 { february } else { 30 + ((month ^ (month >> 3)) & 1) }
+}
+
+// Returns the date that's up to four weeks after another, or before it. The year before 0 is
+// 65,535.
+pub inline fn nearby(date: Date, days: i16) -> Date {
+  day = i16.wrap(date.day) +% days
+  length = month_length(date.year, date.month)
+  is_earlier = day < 1
+  is_later = day > i16(length)
+  before = if date.month == 1 { 12 } else { date.month -% 1 }
+  after = if date.month == 12 { 1 } else { date.month +% 1 }
+  Date {
+    year: date.year -% u16(is_earlier & (date.month == 1)) +% u16(is_later & (date.month == 12)),
+    month: if is_earlier { before } else if is_later { after } else { date.month },
+    day: u16.wrap(day)
+      +% (if is_earlier { month_length(date.year, before) } else { 0 })
+      -% (if is_later { length } else { 0 }),
+  }
 }
 
 pub inline fn day_number(year: u16, month: u16, day: u16) -> u32 {

@@ -30,3 +30,12 @@ test "days are numbered as the standard library numbers them" (day: time.DayNumb
   expect day_number(date.year, date.month, date.day) == day + epoch_day
   expect date_of(u32(day + epoch_day)) == date
 }
+
+test "a nearby date is the one that the day numbers give" {
+  year = each(u16(1), 1900, 2000, 2023, 2024, 9998)
+  for number in Int(day_number(year, 1, 1))..=Int(day_number(year, 12, 31)) {
+    for days in [-28, -2, -1, 0, 1, 2, 28] {
+      expect nearby(date_of(u32(number)), i16(days)) == date_of(u32(number + days))
+    }
+  }
+}

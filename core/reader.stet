@@ -1,8 +1,9 @@
 // Feeds a caller's rows through a layout's shuffles, a block at a time.
 
-import ./block { Block, CenturyWindow, Offset }
-import ./refusals { fault_if }
-import ./shuffles { Gather, block_rows }
+import cpu/simd512
+import ./block { Block, CenturyWindow, Offset, Unit }
+import ./refusals { Verdict }
+import ./shuffles { Digits, Gather, Lanes, block_rows }
 
 pub type Stride = Size where it > 0
 
@@ -42,52 +43,75 @@ pub data Reader {
   offset: Offset,
 }
 
-// Checks and decodes all the rows, and calls `visit` with each block and the number of its first
-// row.
-pub inline fn Reader.each_block(self, rows: Rows, visit: fn(Size, edit Block)) {
-  var block = Block {}, staging = List<u8>()
-  total = rows.count()
-  for first in 0..total by block_rows {
-    block.count = min(block_rows, total - first)
-    @load(rows, first, edit staging, edit block)
-    visit(first, edit block)
+pub simd fn Reader.read(
+  self,
+  rows: Rows,
+  unit: Unit,
+  edit values: [Int],
+  edit verdicts: [Verdict],
+) {
+  require values.size == verdicts.size
+
+  simd512.enable()
+  var gathered = Gathered {}
+  for first in 0..values.size by block_rows {
+    var each = @load(rows, first, edit gathered)
+    block.put(each.count_units(unit), edit values[first..])
+    each.put_verdicts(edit verdicts[first..])
   }
+
+  @finish(rows, edit verdicts, row => { values[row] = 0 })
 }
 
-fn Reader.load(self, rows: Rows, first: Size, edit staging: List<u8>, edit block: Block) {
-  if rows is :records(records) and @loads_in_place(records, first + block.count - 1) {
-    @decode(records.bytes[first * records.stride + records.start..], records.stride, edit block)
-    return
-  }
+pub data Gathered {
+  digits: Digits = Digits {},
+  mismatches: Lanes = [0; block_rows],
+  staging: List<u8> = [],
+}
 
-  // Anything else is packed into a padded buffer first.
-  staging.grow_to(block.count * @width + @gather.reach, 0)
-  var misfits: u64 = 0
-  for row in 0..block.count {
-    cell = rows.cell(first + row, @width)
-    if cell.size == @width {
-      staging[row * @width..][..@width].copy_from(cell)
-    } else {
-      misfits |= u64(1) << row
+// Checks and decodes the block that begins with row `first`. Until `finish`, a row of the wrong
+// width is refused for its characters.
+pub inline fn Reader.load(self, rows: Rows, first: Size, edit into: Gathered) -> Block {
+  match rows {
+    :cells(cells) if cells.size - first >= block_rows and @width == @gather.misfit.size => {
+      @gather.run_cells(cells[first..], edit into.digits, edit into.mismatches)
+    }
+    :records(records) if @loads_in_place(records, first + block_rows - 1) => {
+      text = records.bytes[first * records.stride + records.start..]
+      @gather.run_records(text, records.stride, edit into.digits, edit into.mismatches)
+    }
+    else => {
+      @pack(rows, first, edit into.staging)
+      @gather.run_records(into.staging, @width, edit into.digits, edit into.mismatches)
     }
   }
 
-  @decode(staging, @width, edit block)
-  if misfits == 0 { return }
-  for row in 0..block.count {
-    block.faults[row] |= fault_if((misfits >> row) & 1 == 1, :wrong_width)
-  }
+  block.decode(into.digits, into.mismatches, @has_fine, @window else 0, @offset)
 }
 
 // Says whether every record up to `last_row` has a whole timestamp, and all the bytes that are
 // loaded.
 fn Reader.loads_in_place(self, records: Records, last_row: Size) -> Bool {
   records.start + @width <= records.stride
-    and last_row * records.stride + records.start + @gather.reach <= records.bytes.size
+    and last_row * records.stride + records.start + @gather.misfit.size <= records.bytes.size
 }
 
-fn Reader.decode(self, text: [u8], stride: Size, edit block: Block) {
-  @gather.run(text, stride, block.count, edit block.digits, edit block.mismatches)
-  block.decode_main(@window, @offset)
-  if @has_fine { block.decode_fine() }
+// Copies a block that can't be loaded where it lies into a padded buffer.
+fn Reader.pack(self, rows: Rows, first: Size, edit staging: List<u8>) {
+  misfit = @gather.misfit[..]
+  staging.grow_to(block_rows * misfit.size, 0)
+  for row in 0..min(block_rows, rows.count() - first) {
+    cell = rows.cell(first + row, @width)
+    staging.chunk(row, @width).copy_from(if cell.size == @width { cell } else { misfit[..@width] })
+  }
+}
+
+// Finds which of the refused rows have the wrong width, and has `clear` remove each one's answer.
+pub inline fn Reader.finish(self, rows: Rows, edit verdicts: [Verdict], clear: fn(Size)) {
+  for refusal in refusals.list(verdicts) {
+    clear(refusal.row)
+    if rows.cell(refusal.row, @width).size != @width {
+      verdicts[refusal.row] = refusals.refused(:wrong_width)
+    }
+  }
 }

@@ -1,3 +1,5 @@
+import masks
+
 // Why a row is refused. If several reasons apply, the first is given.
 pub table Reason    | description: Str {
   wrong_width       | "it isn't as wide as the layout"
@@ -19,19 +21,6 @@ Refusal is Shown {
   fn text(self) -> Text { "row {@row} is refused: {@reason.description}" }
 }
 
-// A set of reasons, with a bit for each, so that a lane can collect them without branching.
-pub type Faults = u16
-
-pub inline fn fault_if(is_faulty: Bool, reason: Reason) -> Faults {
-  if is_faulty { u16(1) << Int(reason) } else { 0 }
-}
-
-pub fn first_reason(faults: Faults) -> Reason {
-  require faults != 0
-
-  Reason.all[faults.trailing_zeros()]
-}
-
 // What became of a row, in a byte: `accepted`, or one more than the position of its Reason.
 pub type Verdict = u8 where it <= 10
 
@@ -41,4 +30,27 @@ pub inline fn refused(reason: Reason) -> Verdict { u8(Int(reason) + 1) }
 
 pub inline fn check(row: Size, verdict: Verdict) fails Refusal {
   if verdict != accepted { fail Refusal { row, reason: Reason.all[verdict - 1] } }
+}
+
+// Calls `visit` with each refused row, in order.
+pub inline fn each_refused(verdicts: [Verdict], visit: fn(Size)) {
+  whole = verdicts.size / 64 * 64
+  for first in 0..whole by 64 {
+    group = verdicts[first..][..64]
+    var rows = masks.bitmask_x64(row => group[row] != accepted)
+    while rows != 0 {
+      visit(first + masks.first_set_bit(rows))
+      rows = masks.clear_first_set_bit(rows)
+    }
+  }
+
+  for row in whole..verdicts.size {
+    if verdicts[row] != accepted { visit(row) }
+  }
+}
+
+pub simd fn list(verdicts: [Verdict]) -> List<Refusal> {
+  var found = List<Refusal>()
+  each_refused(verdicts, row => found.push(Refusal { row, reason: Reason.all[verdicts[row] - 1] }))
+  found
 }

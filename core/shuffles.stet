@@ -1,14 +1,27 @@
 // Compiles a pattern into byte shuffles, which move digits between a timestamp's columns and their
 // standard slots. A timestamp is handled in pieces of 16 bytes, so it can have any width.
 
-import masks
+import cpu/simd512
 import ./pattern { Pattern, Span }
 
-pub const block_rows = 64
+pub const block_rows = 32
 pub const vector_size = 16
 
 pub type RowCount = Int where 0 <= it <= block_rows
+pub type Row = Int where 0 <= it < block_rows
+
+// A number for each row of a block.
+pub type Lanes = [u16; block_rows]
+
+// Sixteen bytes from each of four rows.
+type Quad = [u8; 4 * vector_size]
+
+// Eight quads. Quad `n` has rows `n`, `n + 8`, `n + 16` and `n + 24`, since turning that order into
+// lanes moves no byte out of its quarter of a vector.
 pub type Plane = [u8; block_rows * vector_size]
+
+// Returns where a row's slots begin in a plane.
+pub inline fn place_of(row: Row) -> Size { (row % 8 * 4 + row / 8) * vector_size }
 
 // A block of timestamps in standard form. Each has 16 slots in each plane, and each slot holds the
 // value of one digit.
@@ -78,117 +91,221 @@ inline fn shuffled(source: Vector, shuffle: Shuffle, lane: Int) -> u8 {
   if shuffle[lane] >= blank { 0 } else { source[Int(shuffle[lane] & 15)] }
 }
 
-// Lanes past the end of a narrow timestamp keep these defaults, which accept any byte and drop it.
+type Position = u8 where it < vector_size
+
+// Each slot takes the byte at its position in `from`, under its `mask`.
+data Pick { from: [Position; 64] = [0; 64], mask: Quad = [0; 64] }
+
+// Each array has the same 16 items four times. Those past the end of a very narrow timestamp keep
+// these defaults, which accept any byte and drop it.
 data GatherPiece {
-  lowest: Vector = [0; vector_size],
-  range: Vector = [255; vector_size],
-  to_main: Shuffle = [blank; vector_size],
-  to_fine: Shuffle = [blank; vector_size],
+  lowest: Quad = [0; 64],
+  range: Quad = [255; 64],
+  to_main: Pick = Pick {},
+  to_fine: Pick = Pick {},
 }
 
-type Reach = Size where it >= vector_size
+const half = vector_size / 2
 
 pub type Gather {
   pieces: List<GatherPiece>,
   has_fine: Bool,
 
   // The digits of the fields that the layout lacks: 1970-01-01, at midnight.
-  implied: Vector,
+  implied: Quad,
 
-  // How many bytes are loaded for each row, which is more than a narrow timestamp has.
-  pub readonly reach: Reach,
+  // This stands in for a row of the wrong width. It's as long as what's loaded for each row, which
+  // is more than a very narrow timestamp has, and no column allows its bytes.
+  pub readonly misfit: List<u8> where it.size >= half,
 }
 
 pub fn Gather.new(pattern: Pattern) -> Gather {
   columns = columns_of(pattern)
-  reach = max(columns.size, vector_size)
-  pieces = List.filled_by(reach.ceil_div(vector_size), number => {
-    gather_piece(columns, piece_start(number, reach))
-  })
+  reach = max(columns.size, half)
+  pieces =
+    List.filled_by(reach.ceil_div(vector_size), number => gather_piece(columns, number, reach))
 
-  var implied: Vector = [0; vector_size]
+  var implied: Quad = [0; 64]
   if not pattern.has(:year) { implied[..4].copy_from([1, 9, 7, 0]) }
   if not pattern.has(:month) { implied[5] = 1 }
   if not pattern.has(:day) { implied[7] = 1 }
-  Gather { pieces, has_fine: uses_fine_plane(pattern), implied, reach }
+  repeat_quarter(edit implied)
+  Gather { pieces, has_fine: uses_fine_plane(pattern), implied, misfit: List.filled(reach, 0xff) }
 }
 
 // The last piece overlaps the one before it, so that it stays inside the timestamp.
-inline fn piece_start(number: Size, reach: Reach) -> Size {
+inline fn piece_start(number: Size, reach: Size) -> Size {
+  require reach >= vector_size
+
   min(number * vector_size, reach - vector_size)
 }
 
-fn gather_piece(columns: [Column], start: Size) -> GatherPiece {
+// A timestamp that has only one piece is loaded as its first 8 bytes and its last 8.
+fn column_at(number: Size, lane: Size, reach: Size) -> Size {
+  if reach > vector_size { return piece_start(number, reach) + lane }
+  if lane < half { lane } else { reach - vector_size + lane }
+}
+
+fn gather_piece(columns: [Column], number: Size, reach: Size) -> GatherPiece {
   var piece = GatherPiece {}
-  for lane, column in columns[start..].first_items(vector_size) {
+  for lane in 0..vector_size {
+    column = columns.get(column_at(number, lane, reach)) else continue
     piece.lowest[lane] = column.lowest
     piece.range[lane] = column.range
     slot = column.slot else continue
-    if slot < vector_size {
-      piece.to_main[slot] = u8(lane)
-    } else {
-      piece.to_fine[slot - vector_size] = u8(lane)
-    }
+    edit pick = if slot < vector_size { piece.to_main } else { piece.to_fine }
+    pick.from[slot % vector_size] = u8(lane)
+    pick.mask[slot % vector_size] = 0xff
   }
 
+  repeat_quarter(edit piece.lowest)
+  repeat_quarter(edit piece.range)
+  piece.to_main.repeat()
+  piece.to_fine.repeat()
   piece
 }
 
-// Gathers `count` timestamps that begin `stride` bytes apart. A row's item of `mismatches` is 0
-// only if all its bytes are ones that their columns allow.
-pub simd fn Gather.run(
+fn Pick.repeat(edit self) {
+  repeat_quarter(edit @from)
+  repeat_quarter(edit @mask)
+}
+
+fn repeat_quarter<T: Plain>(edit items: [T; 64]) {
+  for quarter in 1..4 { items.copy_items(0, quarter * vector_size, vector_size) }
+}
+
+// Gathers a block of cells. A row's item of `mismatches` is 0 only if it has the right width, and
+// all its bytes are ones that their columns allow.
+pub simd fn Gather.run_cells(self, cells: [Str], edit digits: Digits, edit mismatches: Lanes) {
+  require cells.size >= block_rows
+
+  simd512.enable()
+  misfit = @misfit[..]
+  ahead = cells[min(2 * block_rows, cells.size - block_rows)..][..block_rows]
+  @run(edit digits, edit mismatches, row => {
+    if row % 4 == 0 { cells.prefetch(row + 6 * block_rows) }
+    ahead[row].bytes.prefetch(0)
+    if cells[row].size == misfit.size { cells[row].bytes } else { misfit }
+  })
+}
+
+// The same, for timestamps that begin `stride` bytes apart.
+pub simd fn Gather.run_records(
   self,
   text: [u8],
   stride: Size,
-  count: RowCount,
   edit digits: Digits,
-  edit mismatches: [u16; block_rows],
+  edit mismatches: Lanes,
 ) {
-  require count == 0 or (count - 1) * stride + @reach <= text.size
+  require (block_rows - 1) * stride + @misfit.size <= text.size
 
+  simd512.enable()
+  reach = @misfit.size
+  @run(edit digits, edit mismatches, row => {
+    source = text[row * stride..][..reach]
+    source.prefetch(2 * block_rows * stride)
+    source
+  })
+}
+
+inline fn Gather.run(self, edit digits: Digits, edit mismatches: Lanes, text_of: fn(Row) -> [u8]) {
   // Each arm gets its own copy of the loop, which is unrolled for that many pieces.
-  match (@pieces.size, @has_fine) {
-    (1, false) => @run_with(@pieces[..1], false, text, stride, count, edit digits, edit mismatches)
-    (2, false) => @run_with(@pieces[..2], false, text, stride, count, edit digits, edit mismatches)
-    (2, true) => @run_with(@pieces[..2], true, text, stride, count, edit digits, edit mismatches)
-    (3, true) => @run_with(@pieces[..3], true, text, stride, count, edit digits, edit mismatches)
-    else => @run_with(@pieces, @has_fine, text, stride, count, edit digits, edit mismatches)
+  match (@misfit.size, @has_fine) {
+    (0..=16, false) => @run_with(1, false, edit digits, edit mismatches, text_of)
+    (0..=16, true) => @run_with(1, true, edit digits, edit mismatches, text_of)
+    (17..=32, false) => @run_with(2, false, edit digits, edit mismatches, text_of)
+    else => @run_with(2, true, edit digits, edit mismatches, text_of)
   }
 }
 
 inline fn Gather.run_with(
   self,
-  pieces: [GatherPiece],
+  count: Size,
   has_fine: Bool,
-  text: [u8],
-  stride: Size,
-  count: RowCount,
   edit digits: Digits,
-  edit mismatches: [u16; block_rows],
+  edit mismatches: Lanes,
+  text_of: fn(Row) -> [u8],
 ) {
-  reach = @reach
-  implied = @implied
-  for row in 0..count {
-    // The next blocks arrive from memory while this one is decoded.
-    text.prefetch((row + 2 * block_rows) *% stride)
-    source = text[row * stride..][..reach]
-    var main = implied, fine: Vector = [0; vector_size], excess: Vector = [0; vector_size]
-    for number in 0..pieces.size {
-      piece = pieces[number]
-      start = piece_start(number, reach)
-      var values: Vector = [0; vector_size]
-      for k in 0..vector_size { values[k] = source[start + k] -% piece.lowest[k] }
-      for k in 0..vector_size { excess[k] |= values[k].saturating_sub(piece.range[k]) }
-      for k in 0..vector_size { main[k] |= shuffled(values, piece.to_main, k) }
-      for k in 0..vector_size { fine[k] |= shuffled(values, piece.to_fine, k) }
+  reach = @misfit.size
+  (first, last) = (@pieces[0], @pieces[@pieces.size - 1])
+  var excesses = [[u16(0); block_rows]; 8]
+  for n in 0..8 {
+    rows = [text_of(n), text_of(n + 8), text_of(n + 16), text_of(n + 24)]
+    var found = Found { main: @implied }, bytes: Quad = [0; 64]
+    if count == 1 {
+      for quarter in 0..4 {
+        for k in 0..half { bytes[quarter * vector_size + k] = rows[quarter][k] }
+        for k in 0..half {
+          bytes[quarter * vector_size + half + k] = rows[quarter][reach - half + k]
+        }
+      }
+
+      found.add(first, bytes)
+    } else {
+      found.add(first, load_quad(rows, 0))
+      found.add(last, load_quad(rows, reach - vector_size))
+      if has_fine {
+        for number in 1..@pieces.size - 1 {
+          found.add(@pieces[number], load_quad(rows, number * vector_size))
+        }
+      }
     }
 
-    mismatches[row] = masks.bitmask_x16(k => excess[k] != 0)
-    for k in 0..vector_size { digits.main[row * vector_size + k] = main[k] }
+    for k in 0..32 { excesses[n][k] = found.excess.load_le16(2 * k) }
+    for k in 0..64 { digits.main[n * 64 + k] = found.main[k] }
     if has_fine {
-      for k in 0..vector_size { digits.fine[row * vector_size + k] = fine[k] }
+      for k in 0..64 { digits.fine[n * 64 + k] = found.fine[k] }
     }
   }
+
+  all = merged(
+    merged(merged(excesses[0], excesses[1], 1), merged(excesses[2], excesses[3], 1), 2),
+    merged(merged(excesses[4], excesses[5], 1), merged(excesses[6], excesses[7], 1), 2),
+    4,
+  )
+  for row in 0..block_rows { mismatches[row] = all[row] }
+}
+
+inline fn load_quad(rows: [[u8]; 4], start: Size) -> Quad {
+  var bytes: Quad = [0; 64]
+  for quarter in 0..4 {
+    piece = rows[quarter][start..][..vector_size]
+    for k in 0..vector_size { bytes[quarter * vector_size + k] = piece[k] }
+  }
+
+  bytes
+}
+
+// What's been gathered of four rows. `excess` is 0 where every byte has been in its range.
+data Found { main: Quad, fine: Quad = [0; 64], excess: Quad = [0; 64] }
+
+inline fn Found.add(edit self, piece: GatherPiece, bytes: Quad) {
+  var values: Quad = [0; 64]
+  for k in 0..64 { values[k] = bytes[k] -% piece.lowest[k] }
+  for k in 0..64 { @excess[k] |= values[k].saturating_sub(piece.range[k]) }
+  for k in 0..64 {
+    @main[k] |= values[(k & 48) + Int(piece.to_main.from[k])] & piece.to_main.mask[k]
+  }
+
+  for k in 0..64 {
+    @fine[k] |= values[(k & 48) + Int(piece.to_fine.from[k])] & piece.to_fine.mask[k]
+  }
+}
+
+// Folds each quarter of `a` and of `b` in half, and interleaves the two in runs of `run` lanes.
+inline fn merged(a: Lanes, b: Lanes, run: Size) -> Lanes {
+  both = [a, b]
+  var low: Lanes = [0; 32], high: Lanes = [0; 32]
+  for k in 0..32 {
+    low[k] = both[k / run % 2][k / 8 * 8 + k % 8 / (2 * run) * run + k % run]
+  }
+
+  for k in 0..32 {
+    high[k] = both[k / run % 2][k / 8 * 8 + k % 8 / (2 * run) * run + k % run + 4]
+  }
+
+  for k in 0..32 { low[k] |= high[k] }
+  low
 }
 
 data ScatterPiece {
@@ -253,8 +370,8 @@ inline fn scatter_rows(
   for row in 0..count {
     edit target = out[row * width..][..pieces.size * vector_size]
     var main: Vector = [0; vector_size], fine: Vector = [0; vector_size]
-    for k in 0..vector_size { main[k] = digits.main[row * vector_size + k] }
-    for k in 0..vector_size { fine[k] = digits.fine[row * vector_size + k] }
+    for k in 0..vector_size { main[k] = digits.main[place_of(row) + k] }
+    for k in 0..vector_size { fine[k] = digits.fine[place_of(row) + k] }
     for number in 0..pieces.size {
       piece = pieces[number]
       var bytes = piece.lowest

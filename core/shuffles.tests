@@ -2,8 +2,8 @@ data Gathered { digits: Digits, is_match: Bool }
 
 fn gathered(pattern: Str, text: [u8]) -> Gathered {
   var digits = Digits {}, mismatches = [u16(0); block_rows]
-  padded = concat([text, "................"])
-  Gather(Pattern.parse(pattern)).run(padded, text.size, 1, edit digits, edit mismatches)
+  padded = concat([text, "........"])
+  Gather(Pattern.parse(pattern)).run_records(padded, 0, edit digits, edit mismatches)
   Gathered { digits, is_match: mismatches[0] == 0 }
 }
 
@@ -52,7 +52,7 @@ test "a column accepts only its own bytes" {
 test "rows are written one after another, each with its ending" {
   var digits = Digits {}, mismatches = [u16(0); block_rows], out = copy "> ".bytes
   Gather(Pattern.parse("hhmm"))
-    .run("0102 0304 0506 ...........", 5, 3, edit digits, edit mismatches)
+    .run_records("0102 0304 0506 ".repeat(11), 5, edit digits, edit mismatches)
   Scatter(Pattern.parse("hh:mm")).followed_by("\r\n").run(digits, 3, edit out)
   expect out == "> 01:02\r\n03:04\r\n05:06\r\n".bytes
 }

@@ -1,13 +1,14 @@
 // Turns instants into standard digits, with a timestamp in each lane of a vector.
 
-import ./block {
-  Block, CenturyWindow, Offset, Unit, Group, SlotPairs, lanes, load_group, seconds_per_day, spelled,
-}
-import ./calendar
+import cpu/simd512
+import ./block { Block, CenturyWindow, Offset, SlotPairs, Unit, seconds_per_day, store_pairs }
+import ./calendar { Date }
 import ./pattern { Pattern }
-import ./refusals { fault_if }
-import ./shuffles { Plane, Scatter, block_rows, vector_size }
+import ./reader { Gathered, Reader, Rows }
+import ./refusals { Verdict, accepted, refused }
+import ./shuffles { Digits, Lanes, Row, Scatter, block_rows }
 
+type Year = u16 where it <= 9999
 type DayNumber = u32 where calendar.first_day <= it <= calendar.last_day
 
 pub type Writer {
@@ -15,7 +16,9 @@ pub type Writer {
   pub readonly offset: Offset,
   has_fine: Bool,
 
-  // The dates that the layout's year can show.
+  // The years that the layout can show, and their first and last days.
+  first_year: Year,
+  last_year: Year,
   first_day: DayNumber,
   last_day: DayNumber,
 }
@@ -27,143 +30,201 @@ pub fn Writer.new(pattern: Pattern, window: CenturyWindow?, offset: Offset) -> W
     scatter: Scatter(pattern),
     offset,
     has_fine: shuffles.uses_fine_plane(pattern),
+    first_year: u16(first_year),
+    last_year: u16(last_year),
     first_day: calendar.day_number(u16(first_year), 1, 1),
     last_day: calendar.day_number(u16(last_year), 12, 31),
   }
 }
 
-// Fills the block with the digits of `values`.
-pub simd fn Writer.encode_values(self, values: [Int], unit: Unit, edit block: Block) {
-  require values.size <= block_rows
-
-  block.count = values.size
-  block.faults.fill(0)
-  var instants = [0; block_rows]
-  match unit {
-    :seconds => split_seconds(values, 1, edit instants, edit block)
-    :milliseconds => split_seconds(values, 1000, edit instants, edit block)
-    :microseconds => split_seconds(values, 1_000_000, edit instants, edit block)
-    :nanoseconds => split_seconds(values, 1_000_000_000, edit instants, edit block)
-  }
-
-  @encode(instants, edit block)
-}
-
-inline fn split_seconds(
+pub simd fn Writer.write(
+  self,
   values: [Int],
-  per_second: Int,
-  edit instants: [Int; block_rows],
-  edit block: Block,
+  unit: Unit,
+  scatter: Scatter,
+  edit out: List<u8>,
+  edit verdicts: [Verdict],
 ) {
-  require values.size <= block_rows, per_second > 0
+  require values.size == verdicts.size
 
-  for row, value in values {
-    instants[row] = value.floor_div(per_second)
-    block.nanoseconds[row] = u32(value.floor_mod(per_second) * (1_000_000_000 / per_second))
-  }
-}
+  simd512.enable()
+  var digits = Digits {}, padded = [0; block_rows]
+  for first in 0..values.size by block_rows {
+    rest = values[first..]
+    if rest.size < block_rows { padded[..rest.size].copy_from(rest) }
+    whole = if rest.size < block_rows { padded[..] } else { rest[..block_rows] }
+    edit decided = verdicts[first..]
+    match unit {
+      :seconds => @encode(whole, 1, [0; block_rows], edit digits, edit decided)
+      :milliseconds => @encode(whole, 1000, [0; block_rows], edit digits, edit decided)
+      :microseconds => @encode(whole, 1_000_000, [0; block_rows], edit digits, edit decided)
+      :nanoseconds => {
+        var microseconds = [0; block_rows], nano: Lanes = [0; block_rows]
+        for row, value in rest.first_items(block_rows) {
+          microseconds[row] = value.floor_div(1000)
+          nano[row] = u16(value.floor_mod(1000))
+        }
 
-// Replaces a decoded block's digits with those of the same instants, at this layout's offset.
-pub simd fn Writer.encode_decoded(self, edit block: Block) {
-  var instants = [0; block_rows]
-  for row in 0..block_rows { instants[row] = block.seconds_since_epoch(row) }
-  @encode(instants, edit block)
-}
-
-// Readies a decoded block to be scattered with the digits that it was read with. `source_window` is
-// for a year that was read from two digits.
-pub simd fn Writer.keep_digits(self, source_window: CenturyWindow?, edit block: Block) {
-  (first_day, last_day) = (@first_day, @last_day)
-  for row in 0..block_rows {
-    fits = (block.days[row] >= first_day) & (block.days[row] <= last_day)
-    block.faults[row] |= fault_if(not fits, :year_does_not_fit)
-  }
-
-  first_year = u16(source_window else return)
-  for group in 0..block.count.ceil_div(lanes) {
-    var pairs = load_group(block.digits.main, group)
-    for lane in 0..lanes {
-      pairs[0][lane] = spelling(calendar.year_in_window(spelled(pairs[1][lane]), first_year) / 100)
+        @encode(microseconds, 1_000_000, nano, edit digits, edit decided)
+      }
     }
 
-    store_group(edit block.digits.main, group, pairs)
+    scatter.run(digits, min(rest.size, block_rows), edit out)
   }
-}
-
-// `instants` are in seconds since the epoch, and their fractions are in the block.
-simd fn Writer.encode(self, instants: [Int; block_rows], edit block: Block) {
-  @encode_main(instants, edit block)
-  if @has_fine { encode_fine(@offset, edit block) }
 }
 
 // A row that the layout can't show is encoded as the earliest one that it can.
-simd fn Writer.encode_main(self, instants: [Int; block_rows], edit block: Block) {
+inline fn Writer.encode(
+  self,
+  values: [Int],
+  per_second: Int,
+  nano: Lanes,
+  edit digits: Digits,
+  edit verdicts: [Verdict],
+) {
+  require values.size == block_rows
+
   first_day = @first_day
-  earliest = (Int(first_day) - calendar.epoch_day) * seconds_per_day - @offset * 60
-  latest = (Int(@last_day) + 1 - calendar.epoch_day) * seconds_per_day - @offset * 60 - 1
-  for group in 0..block.count.ceil_div(lanes) {
-    var pairs = [[u16(0); lanes]; 8]
-    for lane in 0..lanes {
-      row = group * lanes + lane
-      fits = (instants[row] >= earliest) & (instants[row] <= latest)
-      elapsed = if fits { instants[row] - earliest } else { 0 }
-      block.faults[row] |= fault_if(not fits, :year_does_not_fit)
+  earliest = ((Int(first_day) - calendar.epoch_day) * seconds_per_day - @offset * 60) * per_second
+  span = u64((Int(@last_day) + 1 - first_day) * seconds_per_day * per_second)
 
-      // Each division starts with a shift, which leaves a number that a narrower lane can finish. A
-      // day is 128 * 675 seconds, and a minute is 4 * 15.
-      days = u32(elapsed >> 7) / 675
-      seconds = u32.wrap(elapsed) -% days *% seconds_per_day
-      minutes = u16.wrap(seconds >> 2) / 15
-      date = calendar.date_of(first_day + days)
-      pairs[0][lane] = spelling(date.year / 100)
-      pairs[1][lane] = spelling(date.year % 100)
-      pairs[2][lane] = spelling(date.month)
-      pairs[3][lane] = spelling(date.day)
-      pairs[4][lane] = spelling(minutes / 60)
-      pairs[5][lane] = spelling(minutes % 60)
-      pairs[6][lane] = spelling(u16.wrap(seconds) -% minutes *% 60)
-    }
+  var each = Block {}, main: SlotPairs = [[0; block_rows]; 8], fractions = [u32(0); block_rows]
+  for row in 0..block_rows {
+    // An instant before the earliest wraps to beyond the span.
+    elapsed = u64.wrap(values[row] -% earliest)
+    each.verdict[row] = if elapsed < span { accepted } else { refused(:year_does_not_fit) }
+    parts = split(if elapsed < span { elapsed } else { 0 }, per_second)
+    fractions[row] = parts.fraction
 
-    store_group(edit block.digits.main, group, pairs)
+    // A minute is 4 * 15 seconds, and the shift leaves a number that a narrower lane can divide.
+    minutes = u16.wrap(parts.seconds >> 2) / 15
+    spell(edit main, row, calendar.date_of(first_day + parts.days), minutes)
+    main[6][row] = spelling(u16.wrap(parts.seconds) -% minutes *% 60)
+  }
+
+  each.put_verdicts(edit verdicts)
+  store_pairs(edit digits.main, main)
+  if not @has_fine { return }
+
+  var fine: SlotPairs = [[0; block_rows]; 8]
+  for row in 0..block_rows {
+    milli = u16.wrap(if per_second > 1000 { fractions[row] / 1000 } else { fractions[row] })
+    micro = if per_second > 1000 { u16.wrap(fractions[row]) -% milli *% 1000 } else { 0 }
+    (fine[0][row], fine[1][row]) = long_spelling(milli)
+    (fine[2][row], fine[3][row]) = long_spelling(micro)
+    (fine[4][row], fine[5][row]) = long_spelling(nano[row])
+  }
+
+  @spell_offset(edit fine)
+  store_pairs(edit digits.fine, fine)
+}
+
+inline fn Writer.spell_offset(self, edit fine: SlotPairs) {
+  sign: u16 = if @offset < 0 { shuffles.minus } else { shuffles.plus }
+  for row in 0..block_rows {
+    fine[4][row] = (fine[4][row] & 0xff00) | sign
+    fine[6][row] = spelling(u16(@offset.abs() / 60))
+    fine[7][row] = spelling(u16(@offset.abs() % 60))
   }
 }
 
-simd fn encode_fine(offset: Offset, edit block: Block) {
-  sign: u16 = if offset < 0 { shuffles.minus } else { shuffles.plus }
-  hours = spelling(u16(offset.abs() / 60))
-  minutes = spelling(u16(offset.abs() % 60))
-  for group in 0..block.count.ceil_div(lanes) {
-    var pairs = [[u16(0); lanes]; 8]
-    for lane in 0..lanes {
-      nanoseconds = block.nanoseconds[group * lanes + lane]
-      microseconds = nanoseconds / 1000
-      milli = u16(microseconds / 1000)
-      micro = u16.wrap(microseconds) -% milli *% 1000
-      nano = u16.wrap(nanoseconds) -% u16.wrap(microseconds) *% 1000
-      pairs[0][lane] = (milli / 100) <<% 8
-      pairs[1][lane] = spelling(milli % 100)
-      pairs[2][lane] = (micro / 100) <<% 8
-      pairs[3][lane] = spelling(micro % 100)
-      pairs[4][lane] = sign | ((nano / 100) <<% 8)
-      pairs[5][lane] = spelling(nano % 100)
-      pairs[6][lane] = hours
-      pairs[7][lane] = minutes
-    }
+data Parts { days: u32, seconds: u32, fraction: u32 }
 
-    store_group(edit block.digits.fine, group, pairs)
+// Splits up to 10,000 years of seconds, milliseconds or microseconds. Vectors can't divide 64 bits,
+// so this estimates the days from the high 32, and is at most one short. What's left over fits in
+// 32 bits, if microseconds are counted in ticks of 64.
+inline fn split(elapsed: u64, per_second: Int) -> Parts {
+  (dropped_bits, tick_bits) = match per_second {
+    1 => (7, 0)
+    1000 => (17, 0)
+    else => (27, 6)
   }
+
+  ticks_per_second = u32(per_second >> tick_bits)
+  ticks_per_day = ticks_per_second * seconds_per_day
+  inverse = (u64(1) << (41 + dropped_bits - tick_bits)) / ticks_per_day
+  estimate = u32((u64(u32.wrap(elapsed >> dropped_bits)) * inverse) >> 41)
+  left = u32.wrap(elapsed >> tick_bits) -% estimate *% ticks_per_day
+  is_short = left >= ticks_per_day
+  days = if is_short { estimate + 1 } else { estimate }
+  seconds = (if is_short { left - ticks_per_day } else { left }) / ticks_per_second
+  fraction = u32.wrap(elapsed) -% (days *% seconds_per_day +% seconds) *% u32(per_second)
+  Parts { days, seconds, fraction: if per_second == 1 { 0 } else { fraction } }
 }
 
-// Returns the two slots that spell a number below 100.
+// Rewrites the rows that `source` reads. If they show the same clock in both layouts, their digits
+// only have to move.
+pub simd fn Writer.convert(
+  self,
+  source: Reader,
+  rows: Rows,
+  shares_clock: Bool,
+  scatter: Scatter,
+  edit out: List<u8>,
+  edit verdicts: [Verdict],
+) {
+  simd512.enable()
+  var gathered = Gathered {}
+  for first in 0..verdicts.size by block_rows {
+    var each = source.load(rows, first, edit gathered), years: Lanes = [0; block_rows]
+    for row in 0..block_rows { years[row] = each.year[row] }
+    if not shares_clock {
+      var main: SlotPairs = [[0; block_rows]; 8]
+      for row in 0..block_rows {
+        // Counting from two days before keeps the time positive, whatever the two offsets are.
+        minutes = u16.wrap(each.minutes[row]) +% u16(@offset + 2 * 1440)
+        read = Date { year: each.year[row], month: each.month[row], day: each.day[row] }
+        date = calendar.nearby(read, i16(minutes / 1440) - 2)
+        years[row] = date.year
+        spell(edit main, row, date, minutes % 1440)
+        main[6][row] = spelling(each.second[row])
+      }
+
+      store_pairs(edit gathered.digits.main, main)
+      if @has_fine {
+        var fine = block.load_pairs(gathered.digits.fine)
+        @spell_offset(edit fine)
+        store_pairs(edit gathered.digits.fine, fine)
+      }
+    } else if source.window is not none {
+      var main = block.load_pairs(gathered.digits.main)
+      for row in 0..block_rows { main[0][row] = spelling(years[row] / 100) }
+      store_pairs(edit gathered.digits.main, main)
+    }
+
+    for row in 0..block_rows {
+      each.refuse_last_if(
+        row,
+        (years[row] < @first_year) | (years[row] > @last_year),
+        :year_does_not_fit,
+      )
+    }
+
+    each.put_verdicts(edit verdicts[first..])
+    scatter.run(gathered.digits, min(verdicts.size - first, block_rows), edit out)
+  }
+
+  source.finish(rows, edit verdicts, _ => {})
+}
+
+// Fills a row's slots, from its year to its minute.
+inline fn spell(edit main: SlotPairs, row: Row, date: Date, minutes: u16) {
+  main[0][row] = spelling(date.year / 100)
+  main[1][row] = spelling(date.year % 100)
+  main[2][row] = spelling(date.month)
+  main[3][row] = spelling(date.day)
+  main[4][row] = spelling(minutes / 60)
+  main[5][row] = spelling(minutes % 60)
+}
+
+// Returns the two slots that spell a number below 100. The factor is a tenth of 2^16, rounded up,
+// and the last line is `tens + 256 * (number - 10 * tens)`.
 inline fn spelling(number: u16) -> u16 {
-  tens = number / 10
-  tens | ((number - tens * 10) << 8)
+  tens = u16((u32(number) * 6554) >> 16)
+  (number <<% 8) -% tens *% (10 * 256 - 1)
 }
 
-inline fn store_group(edit plane: Plane, group: Group, pairs: SlotPairs) {
-  for lane in 0..lanes {
-    for n in 0..8 {
-      plane.store_le16((group * lanes + lane) * vector_size + 2 * n, pairs[n][lane])
-    }
-  }
+// Returns the four slots that spell a number below 1,000.
+inline fn long_spelling(number: u16) -> (u16, u16) {
+  ((number / 100) <<% 8, spelling(number % 100))
 }
