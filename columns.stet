@@ -27,25 +27,37 @@ pub fn IntColumn.all(self) -> [Int] fails Refusal {
 // Returns every row's integer, with 0 for each row that `refusals` lists.
 pub fn IntColumn.all_lossy(self) -> [Int] { @values }
 
+type Lines = ascii(List<Ascii>) | utf8(List<u8>)
+
 // Timestamps of one width, each followed by the same ending. `refusals` is in the order of its
 // rows.
 pub type TextColumn {
-  bytes: List<u8>,
+  lines: Lines,
   width: Size,
   stride: Stride,
   verdicts: List<Verdict>,
   pub readonly refusals: List<Refusal>,
-}
+} where width <= stride
 
 fn text_column(
-  take bytes: List<u8>,
+  rows: Size,
   width: Size,
-  stride: Stride,
-  take verdicts: List<Verdict>,
+  line: Scatter,
+  fill: fn(edit [Ascii], edit [Verdict]),
 ) -> TextColumn {
+  var lines = List<Ascii>.filled(rows * line.width, 0)
+  var verdicts = List<Verdict>.filled(rows, refusals.accepted)
+  fill(edit lines, edit verdicts)
   refused = refusals.list(verdicts)
-  for refusal in refused { bytes[refusal.row * stride..][..width].fill(' ') }
-  TextColumn { bytes, width, stride, verdicts, refusals: refused }
+  finished: Lines = if line.is_ascii {
+    :ascii(lines)
+  } else {
+    var bytes = line.with_high_bits(lines)
+    for refusal in refused { bytes[refusal.row * line.width..][..width].fill(' ') }
+    :utf8(bytes)
+  }
+
+  TextColumn { lines: finished, width, stride: line.width, verdicts, refusals: refused }
 }
 
 pub fn TextColumn.size(self) -> Size { @verdicts.size }
@@ -55,15 +67,26 @@ pub fn TextColumn.get(self, row: Size) -> Str fails Refusal {
   require row < @size()
 
   refusals.check(row, @verdicts[row])
-  @bytes[row * @stride..][..@width].utf8()
+  :ascii(lines) = @lines else return @get_utf8(row)
+  lines.chunk(row, @stride)[..@width].as_str()
+}
+
+fn TextColumn.get_utf8(self, row: Size) -> Str {
+  hint.no_inline()
+  @all_lossy().chunk(row, @stride)[..@width].utf8()
     else panic("a timestamp is its pattern's text, and digits")
 }
 
 // Returns all the rows as UTF-8, or fails with the first refusal.
 pub fn TextColumn.all(self) -> [u8] fails Refusal {
   if @refusals.first() is some(refusal) { fail refusal }
-  @bytes
+  @all_lossy()
 }
 
 // Returns all the rows as UTF-8, with spaces for each timestamp that `refusals` lists.
-pub fn TextColumn.all_lossy(self) -> [u8] { @bytes }
+pub fn TextColumn.all_lossy(self) -> [u8] {
+  match @lines {
+    :ascii(lines) => lines.as_str().bytes
+    :utf8(bytes) => bytes
+  }
+}

@@ -5,11 +5,13 @@ pub module
 
 part columns, inference
 
+import hint
 import ./core/block
 import ./core/guesses
 import ./core/pattern
 import ./core/reader { Reader, Rows }
 import ./core/refusals { Verdict }
+import ./core/scatter { Scatter }
 import ./core/shapes
 import ./core/shuffles { Gather, block_rows }
 import ./core/writer { Writer }
@@ -111,11 +113,10 @@ fn Layout.read_rows(self, rows: Rows, unit: Unit) -> IntColumn {
 // Writes each value as a timestamp, followed by `ending`. Whatever is finer than the layout's last
 // field is dropped.
 pub fn Layout.write(self, values: [Int], unit: Unit = :seconds, ending: Str = "\n") -> TextColumn {
-  scatter = @writer.scatter.followed_by(ending)
-  var bytes = List<u8>(), verdicts = List<Verdict>.filled(values.size, refusals.accepted)
-  bytes.reserve(values.size * scatter.width + shuffles.vector_size)
-  @writer.write(values, unit, scatter, edit bytes, edit verdicts)
-  text_column(bytes, @width(), scatter.width, verdicts)
+  line = @writer.line(ending)
+  text_column(values.size, @width(), line, (edit out, edit verdicts) => {
+    @writer.write(values, unit, line, edit out, edit verdicts)
+  })
 }
 
 // Rewrites each cell's timestamp in the target's layout, followed by `ending`. A row keeps its own
@@ -135,18 +136,11 @@ pub fn Layout.convert_records(
 }
 
 fn Layout.convert_rows(self, rows: Rows, target: Layout, ending: Str) -> TextColumn {
-  scatter = target.writer.scatter.followed_by(ending)
-  var bytes = List<u8>(), verdicts = List<Verdict>.filled(rows.count(), refusals.accepted)
-  bytes.reserve(rows.count() * scatter.width + shuffles.vector_size)
-  target.writer.convert(
-    @reader,
-    rows,
-    @shares_clock_with(target),
-    scatter,
-    edit bytes,
-    edit verdicts,
-  )
-  text_column(bytes, target.width(), scatter.width, verdicts)
+  shares_clock = @shares_clock_with(target)
+  line = target.writer.line(ending, keeps_offsets: shares_clock)
+  text_column(rows.count(), target.width(), line, (edit out, edit verdicts) => {
+    target.writer.convert(@reader, rows, shares_clock, line, edit out, edit verdicts)
+  })
 }
 
 // Says whether a row shows the same time in both layouts, so that its digits only have to move.

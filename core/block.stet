@@ -4,7 +4,7 @@
 
 import ./calendar
 import ./refusals { Reason, Verdict, accepted, refused }
-import ./shuffles { Digits, Lanes, Plane, Row, block_rows, place_of }
+import ./shuffles { Digits, Lanes, Plane, Row, block_rows }
 
 pub table Unit | per_second: u32 {
   seconds      | 1
@@ -182,16 +182,5 @@ inline fn Block.microseconds(self, row: Row) -> u32 { u32(@milli[row]) * 1000 + 
 pub inline fn Block.put_verdicts(self, edit out: [Verdict]) {
   var verdicts: [Verdict; block_rows] = [0; block_rows]
   for row in 0..block_rows { verdicts[row] = u8(@verdict[row]) }
-  put(verdicts, edit out)
-}
-
-// Stores as many of a block's items as `out` has room for.
-pub inline fn put<T: Plain>(items: [T; block_rows], edit out: [T]) {
-  if out.size >= block_rows {
-    for row in 0..block_rows { out[row] = items[row] }
-  } else {
-    // Slicing a copy lets `items` stay in registers.
-    var spare = copy items
-    out.copy_from(spare[..out.size])
-  }
+  shuffles.put(verdicts, edit out)
 }

@@ -62,6 +62,22 @@ pub fn Pattern.size_of(self, field: Field) -> Size {
 
 pub fn Pattern.has(self, field: Field) -> Bool { @size_of(field) > 0 }
 
+// Returns the pattern of those timestamps that state this offset, which then counts as punctuation.
+pub fn Pattern.at_offset(self, minutes: Int) -> Pattern {
+  var fixed = Pattern { ..self, spans: [] }
+  for span in @spans {
+    edit columns = fixed.picture[span.start..][..span.size]
+    match span.field {
+      :offset_sign => columns.fill(if minutes < 0 { '-' } else { '+' })
+      :offset_hour => columns.copy_from((minutes.abs() / 60).zero_pad(2))
+      :offset_minute => columns.copy_from((minutes.abs() % 60).zero_pad(2))
+      else => fixed.spans.push(span)
+    }
+  }
+
+  fixed
+}
+
 // Adds the symbol that `rest` begins with, and returns how much of `rest` it took.
 fn Pattern.add_symbol(edit self, rest: [u8]) -> Size? {
   require not rest.is_empty()

@@ -56,7 +56,7 @@ pub simd fn Reader.read(
   var gathered = Gathered {}
   for first in 0..values.size by block_rows {
     var each = @load(rows, first, edit gathered)
-    block.put(each.count_units(unit), edit values[first..])
+    shuffles.put(each.count_units(unit), edit values[first..])
     each.put_verdicts(edit verdicts[first..])
   }
 

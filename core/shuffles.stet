@@ -41,13 +41,16 @@ pub const plus = 0
 pub const comma = 1
 pub const minus = 2
 
-type Vector = [u8; vector_size]
-
-// For each byte of a result, the byte of the source that goes there.
-type Shuffle = [u8; vector_size]
-
-// In a Shuffle, this asks for a zero, as it does in the processor's own instruction.
-const blank: u8 = 0x80
+// Stores as many of a vector's items as `out` has room for.
+pub inline fn put<T: Plain, n>(items: [T; n], edit out: [T]) {
+  if out.size >= n {
+    for k in 0..n { out[k] = items[k] }
+  } else {
+    // Slicing a copy lets `items` stay in registers.
+    var spare = copy items
+    out.copy_from(spare[..out.size])
+  }
+}
 
 // The main plane has slots 0 to 15, and the fine one 16 to 31.
 fn slot_of(span: Span, digit: Size) -> Size {
@@ -66,9 +69,9 @@ fn slot_of(span: Span, digit: Size) -> Size {
 }
 
 // A column may hold any byte from `lowest` to `lowest + range`.
-data Column { lowest: u8, range: u8 = 0, slot: Size? = none }
+pub data Column { lowest: u8, range: u8 = 0, slot: Size? = none }
 
-fn columns_of(pattern: Pattern) -> List<Column> {
+pub fn columns_of(pattern: Pattern) -> List<Column> {
   var columns = pattern.picture.map(byte => Column { lowest: byte })
   for span in pattern.spans {
     for digit in 0..span.size {
@@ -83,12 +86,6 @@ fn columns_of(pattern: Pattern) -> List<Column> {
 
 pub fn uses_fine_plane(pattern: Pattern) -> Bool {
   pattern.has(:fraction) or pattern.has(:offset_sign)
-}
-
-inline fn shuffled(source: Vector, shuffle: Shuffle, lane: Int) -> u8 {
-  require 0 <= lane < vector_size
-
-  if shuffle[lane] >= blank { 0 } else { source[Int(shuffle[lane] & 15)] }
 }
 
 type Position = u8 where it < vector_size
@@ -306,81 +303,4 @@ inline fn merged(a: Lanes, b: Lanes, run: Size) -> Lanes {
 
   for k in 0..32 { low[k] |= high[k] }
   low
-}
-
-data ScatterPiece {
-  lowest: Vector = [0; vector_size],
-  from_main: Shuffle = [blank; vector_size],
-  from_fine: Shuffle = [blank; vector_size],
-}
-
-pub type Scatter { pieces: List<ScatterPiece> = [], has_fine: Bool, pub readonly width: Size = 0 }
-
-pub fn Scatter.new(pattern: Pattern) -> Scatter {
-  var scatter = Scatter { has_fine: uses_fine_plane(pattern) }
-  for column in columns_of(pattern) { scatter.add_column(column) }
-  scatter
-}
-
-pub fn Scatter.followed_by(self, text: [u8]) -> Scatter {
-  var longer = self
-  for byte in text { longer.add_column(Column { lowest: byte }) }
-  longer
-}
-
-fn Scatter.add_column(edit self, column: Column) {
-  lane = @width % vector_size
-  if lane == 0 { @pieces.push(ScatterPiece {}) }
-  @width += 1
-
-  edit piece = @pieces[@pieces.size - 1]
-  piece.lowest[lane] = column.lowest
-  slot = column.slot else return
-  if slot < vector_size {
-    piece.from_main[lane] = u8(slot)
-  } else {
-    piece.from_fine[lane] = u8(slot - vector_size)
-  }
-}
-
-// Appends the first `count` timestamps to `out`.
-pub simd fn Scatter.run(self, digits: Digits, count: RowCount, edit out: List<u8>) {
-  // A row's last piece spills into the next row, which then overwrites it.
-  start = out.size
-  out.grow_by(count * @width + vector_size, 0)
-  match (@pieces.size, @has_fine) {
-    (1, false) => scatter_rows(@pieces[..1], false, @width, digits, count, edit out[start..])
-    (2, false) => scatter_rows(@pieces[..2], false, @width, digits, count, edit out[start..])
-    (2, true) => scatter_rows(@pieces[..2], true, @width, digits, count, edit out[start..])
-    (3, true) => scatter_rows(@pieces[..3], true, @width, digits, count, edit out[start..])
-    else => scatter_rows(@pieces, @has_fine, @width, digits, count, edit out[start..])
-  }
-
-  out.truncate(start + count * @width)
-}
-
-inline fn scatter_rows(
-  pieces: [ScatterPiece],
-  has_fine: Bool,
-  width: Size,
-  digits: Digits,
-  count: RowCount,
-  edit out: [u8],
-) {
-  for row in 0..count {
-    edit target = out[row * width..][..pieces.size * vector_size]
-    var main: Vector = [0; vector_size], fine: Vector = [0; vector_size]
-    for k in 0..vector_size { main[k] = digits.main[place_of(row) + k] }
-    for k in 0..vector_size { fine[k] = digits.fine[place_of(row) + k] }
-    for number in 0..pieces.size {
-      piece = pieces[number]
-      var bytes = piece.lowest
-      for k in 0..vector_size { bytes[k] = bytes[k] +% shuffled(main, piece.from_main, k) }
-      if has_fine {
-        for k in 0..vector_size { bytes[k] = bytes[k] +% shuffled(fine, piece.from_fine, k) }
-      }
-
-      for k in 0..vector_size { target[number * vector_size + k] = bytes[k] }
-    }
-  }
 }

@@ -1,3 +1,5 @@
+import ./scatter { Scatter }
+
 data Gathered { digits: Digits, is_match: Bool }
 
 fn gathered(pattern: Str, text: [u8]) -> Gathered {
@@ -7,10 +9,11 @@ fn gathered(pattern: Str, text: [u8]) -> Gathered {
   Gathered { digits, is_match: mismatches[0] == 0 }
 }
 
-fn scattered(pattern: Str, digits: Digits) -> Text {
-  var out = List<u8>()
-  Scatter(Pattern.parse(pattern)).run(digits, 1, edit out)
-  out.utf8_lossy()
+fn scattered(pattern: Str, digits: Digits, count: RowCount = 1, ending: Str = "") -> Text {
+  line = Scatter(Pattern.parse(pattern)).followed_by(ending)
+  var out = List<Ascii>.filled(count * line.width, 0)
+  line.run(digits, count, edit out)
+  line.with_high_bits(out).utf8_lossy()
 }
 
 const widest = "YYYY-MM-DDThh:mm:ss.fffffffff+zz:zz"
@@ -50,9 +53,9 @@ test "a column accepts only its own bytes" {
 }
 
 test "rows are written one after another, each with its ending" {
-  var digits = Digits {}, mismatches = [u16(0); block_rows], out = copy "> ".bytes
+  var digits = Digits {}, mismatches = [u16(0); block_rows]
   Gather(Pattern.parse("hhmm"))
     .run_records("0102 0304 0506 ".repeat(11), 5, edit digits, edit mismatches)
-  Scatter(Pattern.parse("hh:mm")).followed_by("\r\n").run(digits, 3, edit out)
-  expect out == "> 01:02\r\n03:04\r\n05:06\r\n".bytes
+  expect scattered("hh:mm", digits, 3, "\r\n") == "01:02\r\n03:04\r\n05:06\r\n"
+  expect scattered("hh時mm", digits, 3, "。") == "01時02。03時04。05時06。"
 }

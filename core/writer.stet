@@ -6,15 +6,19 @@ import ./calendar { Date }
 import ./pattern { Pattern }
 import ./reader { Gathered, Reader, Rows }
 import ./refusals { Verdict, accepted, refused }
-import ./shuffles { Digits, Lanes, Row, Scatter, block_rows }
+import ./scatter { Scatter }
+import ./shuffles { Digits, Lanes, Row, block_rows }
 
 type Year = u16 where it <= 9999
 type DayNumber = u32 where calendar.first_day <= it <= calendar.last_day
 
 pub type Writer {
-  pub readonly scatter: Scatter,
+  // The first shows `offset`. The second shows each row's own, if the layout has a field for one.
+  scatter: Scatter,
+  keeping_scatter: Scatter?,
+
   pub readonly offset: Offset,
-  has_fine: Bool,
+  has_fraction: Bool,
 
   // The years that the layout can show, and their first and last days.
   first_year: Year,
@@ -26,10 +30,12 @@ pub type Writer {
 // `window` is for a year of two digits.
 pub fn Writer.new(pattern: Pattern, window: CenturyWindow?, offset: Offset) -> Writer {
   (first_year, last_year) = if window is some(year) { (year, year + 99) } else { (0, 9999) }
+  has_offset = pattern.has(:offset_sign)
   Writer {
-    scatter: Scatter(pattern),
+    scatter: if has_offset { Scatter(pattern.at_offset(offset)) } else { Scatter(pattern) },
+    keeping_scatter: if has_offset { Scatter(pattern) } else { none },
     offset,
-    has_fine: shuffles.uses_fine_plane(pattern),
+    has_fraction: pattern.has(:fraction),
     first_year: u16(first_year),
     last_year: u16(last_year),
     first_day: calendar.day_number(u16(first_year), 1, 1),
@@ -37,12 +43,18 @@ pub fn Writer.new(pattern: Pattern, window: CenturyWindow?, offset: Offset) -> W
   }
 }
 
+// Returns the shuffles for a timestamp and its ending.
+pub fn Writer.line(self, ending: Str, keeps_offsets: Bool = false) -> Scatter {
+  if keeps_offsets and @keeping_scatter is some(keeping) { return keeping.followed_by(ending) }
+  @scatter.followed_by(ending)
+}
+
 pub simd fn Writer.write(
   self,
   values: [Int],
   unit: Unit,
-  scatter: Scatter,
-  edit out: List<u8>,
+  line: Scatter,
+  edit out: [Ascii],
   edit verdicts: [Verdict],
 ) {
   require values.size == verdicts.size
@@ -69,9 +81,13 @@ pub simd fn Writer.write(
       }
     }
 
-    scatter.run(digits, min(rest.size, block_rows), edit out)
+    line.run(digits, min(rest.size, block_rows), edit out[first * line.width..])
   }
+
+  refusals.each_refused(verdicts, row => @blank(edit out[row * line.width..]))
 }
+
+fn Writer.blank(self, edit line: [Ascii]) { line[..@scatter.width].fill(' ') }
 
 // A row that the layout can't show is encoded as the earliest one that it can.
 inline fn Writer.encode(
@@ -104,7 +120,7 @@ inline fn Writer.encode(
 
   each.put_verdicts(edit verdicts)
   store_pairs(edit digits.main, main)
-  if not @has_fine { return }
+  if not @has_fraction { return }
 
   var fine: SlotPairs = [[0; block_rows]; 8]
   for row in 0..block_rows {
@@ -115,17 +131,7 @@ inline fn Writer.encode(
     (fine[4][row], fine[5][row]) = long_spelling(nano[row])
   }
 
-  @spell_offset(edit fine)
   store_pairs(edit digits.fine, fine)
-}
-
-inline fn Writer.spell_offset(self, edit fine: SlotPairs) {
-  sign: u16 = if @offset < 0 { shuffles.minus } else { shuffles.plus }
-  for row in 0..block_rows {
-    fine[4][row] = (fine[4][row] & 0xff00) | sign
-    fine[6][row] = spelling(u16(@offset.abs() / 60))
-    fine[7][row] = spelling(u16(@offset.abs() % 60))
-  }
 }
 
 data Parts { days: u32, seconds: u32, fraction: u32 }
@@ -159,8 +165,8 @@ pub simd fn Writer.convert(
   source: Reader,
   rows: Rows,
   shares_clock: Bool,
-  scatter: Scatter,
-  edit out: List<u8>,
+  line: Scatter,
+  edit out: [Ascii],
   edit verdicts: [Verdict],
 ) {
   simd512.enable()
@@ -181,11 +187,6 @@ pub simd fn Writer.convert(
       }
 
       store_pairs(edit gathered.digits.main, main)
-      if @has_fine {
-        var fine = block.load_pairs(gathered.digits.fine)
-        @spell_offset(edit fine)
-        store_pairs(edit gathered.digits.fine, fine)
-      }
     } else if source.window is not none {
       var main = block.load_pairs(gathered.digits.main)
       for row in 0..block_rows { main[0][row] = spelling(years[row] / 100) }
@@ -201,10 +202,14 @@ pub simd fn Writer.convert(
     }
 
     each.put_verdicts(edit verdicts[first..])
-    scatter.run(gathered.digits, min(verdicts.size - first, block_rows), edit out)
+    line.run(
+      gathered.digits,
+      min(verdicts.size - first, block_rows),
+      edit out[first * line.width..],
+    )
   }
 
-  source.finish(rows, edit verdicts, _ => {})
+  source.finish(rows, edit verdicts, row => @blank(edit out[row * line.width..]))
 }
 
 // Fills a row's slots, from its year to its minute.
