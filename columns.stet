@@ -29,6 +29,13 @@ pub fn IntColumn.all_lossy(self) -> [Int] { @values }
 
 type Lines = ascii(List<Ascii>) | utf8(List<u8>)
 
+fn Lines.size(self) -> Size {
+  match self {
+    :ascii(lines) => lines.size
+    :utf8(bytes) => bytes.size
+  }
+}
+
 // Timestamps of one width, each followed by the same ending. `refusals` is in the order of its
 // rows.
 pub type TextColumn {
@@ -37,7 +44,7 @@ pub type TextColumn {
   stride: Stride,
   verdicts: List<Verdict>,
   pub readonly refusals: List<Refusal>,
-} where width <= stride
+} where width <= stride and lines.size() == verdicts.size * stride
 
 fn text_column(
   rows: Size,
@@ -68,7 +75,7 @@ pub fn TextColumn.get(self, row: Size) -> Str fails Refusal {
 
   refusals.check(row, @verdicts[row])
   :ascii(lines) = @lines else return @get_utf8(row)
-  lines.chunk(row, @stride)[..@width].as_str()
+  lines[row * @stride..][..@width].as_str()
 }
 
 fn TextColumn.get_utf8(self, row: Size) -> Str {

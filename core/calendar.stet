@@ -68,20 +68,35 @@ pub inline fn day_number(year: u16, month: u16, day: u16) -> u32 {
   u32(years) * 365 + u32(leap_days + (153 * months + 2) / 5 + day) - 1
 }
 
-// The steps are Neri and Schneider's, in "Euclidean affine functions and their application to
-// calendar algorithms".
+// Finding a date takes two steps, since only the first needs lanes of 32 bits.
 pub inline fn date_of(number: u32) -> Date {
   require first_day <= number <= last_day
 
+  (centuries, day) = split_centuries(number)
+  date_in_century(centuries, day)
+}
+
+pub type Centuries = u16 where it < 500
+pub type DayOfCentury = u16 where it <= 36_524
+
+// The steps are mostly Neri and Schneider's, in "Euclidean affine functions and their application
+// to calendar algorithms".
+pub inline fn split_centuries(number: u32) -> (Centuries, DayOfCentury) {
+  require number < 1 << 24
+
   quarters = 4 * number + 3
-  centuries = quarters / 146_097
-  century_quarters = (quarters - centuries * 146_097) / 4 * 4 + 3
-  years = century_quarters / 1461
-  days = u16((century_quarters - years * 1461) / 4)
+  (u16(quarters / 146_097), u16(quarters % 146_097 / 4))
+}
+
+// As in `nearby`, the year before 0 is 65,535.
+pub inline fn date_in_century(centuries: Centuries, day: DayOfCentury) -> Date {
+  leap_cycles = day / 1461
+  quarters = day % 1461 * 4 + 3
+  days = quarters % 1461 / 4
   months = (5 * days + 2) / 153
-  year = u16(centuries * 100 + years)
+  year = centuries * 100 + leap_cycles * 4 + quarters / 1461
   Date {
-    year: if months >= 10 { year - 399 } else { year - 400 },
+    year: if months >= 10 { year -% 399 } else { year -% 400 },
     month: if months >= 10 { months - 9 } else { months + 3 },
     day: days - (153 * months + 2) / 5 + 1,
   }

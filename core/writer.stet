@@ -5,7 +5,7 @@ import ./block { Block, CenturyWindow, Offset, SlotPairs, Unit, seconds_per_day,
 import ./calendar { Date }
 import ./pattern { Pattern }
 import ./reader { Gathered, Reader, Rows }
-import ./refusals { Verdict, accepted, refused }
+import ./refusals { Verdict }
 import ./scatter { Scatter }
 import ./shuffles { Digits, Lanes, Row, block_rows }
 
@@ -89,7 +89,6 @@ pub simd fn Writer.write(
 
 fn Writer.blank(self, edit line: [Ascii]) { line[..@scatter.width].fill(' ') }
 
-// A row that the layout can't show is encoded as the earliest one that it can.
 inline fn Writer.encode(
   self,
   values: [Int],
@@ -104,18 +103,37 @@ inline fn Writer.encode(
   earliest = ((Int(first_day) - calendar.epoch_day) * seconds_per_day - @offset * 60) * per_second
   span = u64((Int(@last_day) + 1 - first_day) * seconds_per_day * per_second)
 
-  var each = Block {}, main: SlotPairs = [[0; block_rows]; 8], fractions = [u32(0); block_rows]
+  // Each loop has narrower numbers than the one before, and so more rows in a vector.
+  var days: [DayCount; block_rows] = [0; block_rows], ticks: Wide = [0; block_rows]
+  var lows: Wide = [0; block_rows]
   for row in 0..block_rows {
-    // An instant before the earliest wraps to beyond the span.
-    elapsed = u64.wrap(values[row] -% earliest)
-    each.verdict[row] = if elapsed < span { accepted } else { refused(:year_does_not_fit) }
-    parts = split(if elapsed < span { elapsed } else { 0 }, per_second)
-    fractions[row] = parts.fraction
+    // An instant before the earliest wraps to beyond the span. Any that the layout can't show
+    // becomes the start of the year after its last, and is refused for that below.
+    elapsed = min(u64.wrap(values[row] -% earliest), span)
+    (days[row], ticks[row], lows[row]) = narrowed(elapsed, per_second)
+  }
 
-    // A minute is 4 * 15 seconds, and the shift leaves a number that a narrower lane can divide.
-    minutes = u16.wrap(parts.seconds >> 2) / 15
-    spell(edit main, row, calendar.date_of(first_day + parts.days), minutes)
-    main[6][row] = spelling(u16.wrap(parts.seconds) -% minutes *% 60)
+  var centuries: [calendar.Centuries; block_rows] = [0; block_rows]
+  var century_days: [calendar.DayOfCentury; block_rows] = [0; block_rows]
+  var each = Block {}, fours: Lanes = [0; block_rows], seconds: Lanes = [0; block_rows]
+  for row in 0..block_rows {
+    parts = split((days[row], ticks[row], lows[row]), per_second)
+    (centuries[row], century_days[row]) = calendar.split_centuries(first_day + parts.days)
+    (fours[row], seconds[row]) = (u16.wrap(parts.seconds / 4), u16.wrap(parts.seconds))
+    milli = u16.wrap(if per_second > 1000 { parts.fraction / 1000 } else { parts.fraction })
+    each.milli[row] = milli
+    each.micro[row] = if per_second > 1000 { u16.wrap(parts.fraction) -% milli *% 1000 } else { 0 }
+  }
+
+  var main: SlotPairs = [[0; block_rows]; 8]
+  for row in 0..block_rows {
+    date = calendar.date_in_century(centuries[row], century_days[row])
+    each.refuse_last_if(row, date.year > @last_year, :year_does_not_fit)
+
+    // A day has too many seconds for these lanes, so its minutes come from their count in fours.
+    minutes = fours[row] / 15
+    spell(edit main, row, date, minutes)
+    main[6][row] = spelling(seconds[row] -% minutes *% 60)
   }
 
   each.put_verdicts(edit verdicts)
@@ -124,37 +142,45 @@ inline fn Writer.encode(
 
   var fine: SlotPairs = [[0; block_rows]; 8]
   for row in 0..block_rows {
-    milli = u16.wrap(if per_second > 1000 { fractions[row] / 1000 } else { fractions[row] })
-    micro = if per_second > 1000 { u16.wrap(fractions[row]) -% milli *% 1000 } else { 0 }
-    (fine[0][row], fine[1][row]) = long_spelling(milli)
-    (fine[2][row], fine[3][row]) = long_spelling(micro)
+    (fine[0][row], fine[1][row]) = long_spelling(each.milli[row])
+    (fine[2][row], fine[3][row]) = long_spelling(each.micro[row])
     (fine[4][row], fine[5][row]) = long_spelling(nano[row])
   }
 
   store_pairs(edit digits.fine, fine)
 }
 
+type Wide = [u32; block_rows]
+type DayCount = u32 where it < 1 << 23
+
+// A tick is a unit, or 64 microseconds, so that two days of them fit in 32 bits.
+inline fn tick_bits(per_second: Int) -> Int {
+  if per_second > 1000 { 6 } else { 0 }
+}
+
+// Takes up to 10,000 years of seconds, milliseconds or microseconds. Returns their days, which may
+// be one short, and the low 32 bits of their ticks and of themselves. Vectors can't divide 64 bits,
+// so the days come from the high 32.
+inline fn narrowed(elapsed: u64, per_second: Int) -> (DayCount, u32, u32) {
+  dropped_bits = if per_second == 1 { 7 } else if per_second == 1000 { 17 } else { 27 }
+  ticks_per_day = u64((per_second >> tick_bits(per_second)) * seconds_per_day)
+  inverse = (u64(1) << (41 + dropped_bits - tick_bits(per_second))) / ticks_per_day
+  days = u32((u64(u32.wrap(elapsed >> dropped_bits)) * inverse) >> 41)
+  (days, u32.wrap(elapsed >> tick_bits(per_second)), u32.wrap(elapsed))
+}
+
 data Parts { days: u32, seconds: u32, fraction: u32 }
 
-// Splits up to 10,000 years of seconds, milliseconds or microseconds. Vectors can't divide 64 bits,
-// so this estimates the days from the high 32, and is at most one short. What's left over fits in
-// 32 bits, if microseconds are counted in ticks of 64.
-inline fn split(elapsed: u64, per_second: Int) -> Parts {
-  (dropped_bits, tick_bits) = match per_second {
-    1 => (7, 0)
-    1000 => (17, 0)
-    else => (27, 6)
-  }
-
-  ticks_per_second = u32(per_second >> tick_bits)
+// Finishes dividing what `narrowed` returned.
+inline fn split(narrow: (DayCount, u32, u32), per_second: Int) -> Parts {
+  (estimate, ticks, low) = narrow
+  ticks_per_second = u32(per_second >> tick_bits(per_second))
   ticks_per_day = ticks_per_second * seconds_per_day
-  inverse = (u64(1) << (41 + dropped_bits - tick_bits)) / ticks_per_day
-  estimate = u32((u64(u32.wrap(elapsed >> dropped_bits)) * inverse) >> 41)
-  left = u32.wrap(elapsed >> tick_bits) -% estimate *% ticks_per_day
+  left = ticks -% estimate *% ticks_per_day
   is_short = left >= ticks_per_day
   days = if is_short { estimate + 1 } else { estimate }
   seconds = (if is_short { left - ticks_per_day } else { left }) / ticks_per_second
-  fraction = u32.wrap(elapsed) -% (days *% seconds_per_day +% seconds) *% u32(per_second)
+  fraction = low -% (days *% seconds_per_day +% seconds) *% u32(per_second)
   Parts { days, seconds, fraction: if per_second == 1 { 0 } else { fraction } }
 }
 
