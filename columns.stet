@@ -46,16 +46,15 @@ pub type TextColumn {
   pub readonly refusals: List<Refusal>,
 } where width <= stride and lines.size() == verdicts.size * stride
 
-fn text_column(
+inline fn text_column(
   rows: Size,
   width: Size,
   line: Scatter,
-  fill: fn(edit [Ascii], edit [Verdict]),
+  is_shared: Bool,
+  work: pure fn(Size, edit [Ascii], edit [Verdict]) -> List<Refusal>,
 ) -> TextColumn {
-  var lines = List<Ascii>.filled(rows * line.width, 0)
-  var verdicts = List<Verdict>.filled(rows, refusals.accepted)
-  fill(edit lines, edit verdicts)
-  refused = refusals.list(verdicts)
+  filled = sharing.fill<Ascii>(rows, line.width, 0, is_shared, work)
+  sharing.Filled { items: lines, verdicts, refusals: refused } = take filled
   finished: Lines = if line.is_ascii {
     :ascii(lines)
   } else {

@@ -13,6 +13,7 @@ import ./core/reader { Reader, Rows }
 import ./core/refusals { Verdict }
 import ./core/scatter { Scatter }
 import ./core/shapes
+import ./core/sharing
 import ./core/shuffles { Gather, block_rows }
 import ./core/writer { Writer }
 
@@ -104,18 +105,30 @@ pub fn Layout.read_records(self, records: Records, unit: Unit = :seconds) -> Int
 }
 
 fn Layout.read_rows(self, rows: Rows, unit: Unit) -> IntColumn {
-  var values = List.filled(rows.count(), 0)
-  var verdicts = List<Verdict>.filled(values.size, refusals.accepted)
-  @reader.read(rows, unit, edit values, edit verdicts)
-  IntColumn { refusals: refusals.list(verdicts), values, verdicts }
+  filled = sharing.fill(
+    rows.count(),
+    1,
+    0,
+    rows.is_worth_sharing(),
+    (first, edit values, edit verdicts) => {
+      @reader.read(rows.part(first, verdicts.size), unit, edit values, edit verdicts)
+    },
+  )
+
+  IntColumn {
+    values: take filled.items,
+    verdicts: take filled.verdicts,
+    refusals: take filled.refusals,
+  }
 }
 
 // Writes each value as a timestamp, followed by `ending`. Whatever is finer than the layout's last
 // field is dropped.
 pub fn Layout.write(self, values: [Int], unit: Unit = :seconds, ending: Str = "\n") -> TextColumn {
   line = @writer.line(ending)
-  text_column(values.size, @width(), line, (edit out, edit verdicts) => {
-    @writer.write(values, unit, line, edit out, edit verdicts)
+  is_shared = values.size >= sharing.least_shared_rows
+  text_column(values.size, @width(), line, is_shared, (first, edit out, edit verdicts) => {
+    @writer.write(values[first..][..verdicts.size], unit, line, edit out, edit verdicts)
   })
 }
 
@@ -138,9 +151,22 @@ pub fn Layout.convert_records(
 fn Layout.convert_rows(self, rows: Rows, target: Layout, ending: Str) -> TextColumn {
   shares_clock = @shares_clock_with(target)
   line = target.writer.line(ending, keeps_offsets: shares_clock)
-  text_column(rows.count(), target.width(), line, (edit out, edit verdicts) => {
-    target.writer.convert(@reader, rows, shares_clock, line, edit out, edit verdicts)
-  })
+  text_column(
+    rows.count(),
+    target.width(),
+    line,
+    rows.is_worth_sharing(),
+    (first, edit out, edit verdicts) => {
+      target.writer.convert(
+        @reader,
+        rows.part(first, verdicts.size),
+        shares_clock,
+        line,
+        edit out,
+        edit verdicts,
+      )
+    },
+  )
 }
 
 // Says whether a row shows the same time in both layouts, so that its digits only have to move.

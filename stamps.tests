@@ -166,6 +166,26 @@ test "what's written reads back as the same instant" (value: Int, offset: Offset
   expect read_one(other, convert_one(layout, text, other), :nanoseconds) == value
 }
 
+test "a column that's done in parts numbers its refusals from its own start" {
+  layout = Layout("YYYYMMDD")
+  var cells = List<Str>.filled(sharing.least_shared_rows + 1, "19700102")
+  (cells[511], cells[512], cells[4096]) = ("", "19700230", "1970010x")
+  expected: List<(Int, Reason)> = [
+    (511, :wrong_width),
+    (512, :no_such_day),
+    (4096, :wrong_character),
+  ]
+
+  column = layout.read(cells)
+  expect reasons(column.refusals) == expected
+  expect column.all_lossy() == cells.map(cell => if cell == cells[0] { 86_400 } else { 0 })
+
+  converted = layout.convert(cells, Layout("YY/MM", 1970), ";")
+  expect reasons(converted.refusals) == expected
+  expect converted.all_lossy().utf8_lossy()
+    == cells.map(cell => if cell == cells[0] { "70/01;" } else { "     ;" }).join("")
+}
+
 test "failures explain themselves" {
   expect "{PatternError.unknown_symbol(3)}" == "the pattern has an unknown symbol at byte 3"
   expect "{PatternError.missing_field(:day)}" == "the pattern has no day"

@@ -2,7 +2,8 @@
 
 import cpu/simd512
 import ./block { Block, CenturyWindow, Offset, Unit }
-import ./refusals { Verdict }
+import ./refusals { Refusal, Verdict }
+import ./sharing
 import ./shuffles { Digits, Gather, Lanes, block_rows }
 
 pub type Stride = Size where it > 0
@@ -18,6 +19,21 @@ pub fn Rows.count(self) -> Size {
     :cells(cells) => cells.size
     :records(records) => records.bytes.size.ceil_div(records.stride)
   }
+}
+
+pub fn Rows.part(self, first: Size, count: Size) -> Rows {
+  match self {
+    :cells(cells) => :cells(cells[first..][..count])
+    :records(records) => {
+      bytes = records.bytes[first * records.stride..].first_items(count * records.stride)
+      :records(Records { ..records, bytes })
+    }
+  }
+}
+
+pub fn Rows.is_worth_sharing(self) -> Bool {
+  if self is :records(records) and records.bytes.size >= sharing.least_shared_bytes { return true }
+  @count() >= sharing.least_shared_rows
 }
 
 // Returns the bytes where a row's timestamp should be, which may be more or fewer than `width`.
@@ -49,7 +65,7 @@ pub simd fn Reader.read(
   unit: Unit,
   edit values: [Int],
   edit verdicts: [Verdict],
-) {
+) -> List<Refusal> {
   require values.size == verdicts.size
 
   simd512.enable()
@@ -106,12 +122,20 @@ fn Reader.pack(self, rows: Rows, first: Size, edit staging: List<u8>) {
   }
 }
 
-// Finds which of the refused rows have the wrong width, and has `clear` remove each one's answer.
-pub inline fn Reader.finish(self, rows: Rows, edit verdicts: [Verdict], clear: fn(Size)) {
-  for refusal in refusals.list(verdicts) {
+// Lists the refused rows, finds which have the wrong width, and has `clear` remove their answers.
+pub inline fn Reader.finish(
+  self,
+  rows: Rows,
+  edit verdicts: [Verdict],
+  clear: fn(Size),
+) -> List<Refusal> {
+  var refused = refusals.list(verdicts)
+  for edit refusal in refused {
     clear(refusal.row)
-    if rows.cell(refusal.row, @width).size != @width {
-      verdicts[refusal.row] = refusals.refused(:wrong_width)
-    }
+    has_width = rows.cell(refusal.row, @width).size == @width
+    refusal.reason = if has_width { refusal.reason } else { :wrong_width }
+    verdicts[refusal.row] = refusals.refused(refusal.reason)
   }
+
+  refused
 }

@@ -33,7 +33,7 @@ pub inline fn check(row: Size, verdict: Verdict) fails Refusal {
 }
 
 // Calls `visit` with each refused row, in order.
-pub inline fn each_refused(verdicts: [Verdict], visit: fn(Size)) {
+inline fn each_refused(verdicts: [Verdict], visit: fn(Size)) {
   whole = verdicts.size / 64 * 64
   for first in 0..whole by 64 {
     group = verdicts[first..][..64]
@@ -51,6 +51,10 @@ pub inline fn each_refused(verdicts: [Verdict], visit: fn(Size)) {
 
 pub simd fn list(verdicts: [Verdict]) -> List<Refusal> {
   var found = List<Refusal>()
+  count = verdicts.count(verdict => verdict != accepted)
+  if count == 0 { return found }
+
+  found.reserve_exact(count)
   each_refused(verdicts, row => found.push(Refusal { row, reason: Reason.all[verdicts[row] - 1] }))
   found
 }

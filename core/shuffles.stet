@@ -178,6 +178,9 @@ pub simd fn Gather.run_cells(self, cells: [Str], edit digits: Digits, edit misma
 
   simd512.enable()
   misfit = @misfit[..]
+
+  // Later blocks arrive from memory while this one is decoded: first their cells, and then the text
+  // that those point to.
   ahead = cells[min(2 * block_rows, cells.size - block_rows)..][..block_rows]
   @run(edit digits, edit mismatches, row => {
     if row % 4 == 0 { cells.prefetch(row + 6 * block_rows) }
@@ -198,9 +201,12 @@ pub simd fn Gather.run_records(
 
   simd512.enable()
   reach = @misfit.size
+
+  // At the end of the text, what comes next is another core's.
+  ahead = if 2 * block_rows * stride < text.size { 2 * block_rows * stride } else { 0 }
   @run(edit digits, edit mismatches, row => {
     source = text[row * stride..][..reach]
-    source.prefetch(2 * block_rows * stride)
+    source.prefetch(ahead)
     source
   })
 }

@@ -5,7 +5,7 @@ import ./block { Block, CenturyWindow, Offset, SlotPairs, Unit, seconds_per_day,
 import ./calendar { Date }
 import ./pattern { Pattern }
 import ./reader { Gathered, Reader, Rows }
-import ./refusals { Verdict }
+import ./refusals { Refusal, Verdict }
 import ./scatter { Scatter }
 import ./shuffles { Digits, Lanes, Row, block_rows }
 
@@ -56,7 +56,7 @@ pub simd fn Writer.write(
   line: Scatter,
   edit out: [Ascii],
   edit verdicts: [Verdict],
-) {
+) -> List<Refusal> {
   require values.size == verdicts.size
 
   simd512.enable()
@@ -84,7 +84,9 @@ pub simd fn Writer.write(
     line.run(digits, min(rest.size, block_rows), edit out[first * line.width..])
   }
 
-  refusals.each_refused(verdicts, row => @blank(edit out[row * line.width..]))
+  refused = refusals.list(verdicts)
+  for refusal in refused { @blank(edit out[refusal.row * line.width..]) }
+  refused
 }
 
 fn Writer.blank(self, edit line: [Ascii]) { line[..@scatter.width].fill(' ') }
@@ -194,7 +196,7 @@ pub simd fn Writer.convert(
   line: Scatter,
   edit out: [Ascii],
   edit verdicts: [Verdict],
-) {
+) -> List<Refusal> {
   simd512.enable()
   var gathered = Gathered {}
   for first in 0..verdicts.size by block_rows {

@@ -1,6 +1,6 @@
 // Runs the package as a built program, on this processor's vector instructions.
 
-import stamps { Layout, Records }
+import stamps { Layout, Records, Unit }
 import time
 import ./trials
 
@@ -11,7 +11,16 @@ fn main() {
     trials.try_converting(seed)
   }
 
+  // These are large enough to be shared among the cores.
+  for seed in 0..200 {
+    extra_rows = if seed % 2 == 0 { 4096 } else { 50 * seed }
+    trials.try_reading(seed, extra_rows)
+    trials.try_writing(seed, extra_rows)
+    trials.try_converting(seed, extra_rows)
+  }
+
   try_every_date()
+  try_every_midnight()
 }
 
 // Reads one column of 4.6 million rows: every year, with months 0 to 13 and days 0 to 32.
@@ -39,8 +48,32 @@ fn try_every_date() {
   check(layout.write(values).all() == valid_text.bytes, "writing dates")
 }
 
+// Writes the instants on both sides of every midnight, and moves them across it by converting.
+fn try_every_midnight() {
+  (first_day, last_day) = (-719_528, 2_932_896)
+  pattern = "YYYYMMDDhhmmssffffff"
+  universal = Layout(pattern)
+  (east, west) = (Layout(pattern, offset_minutes: 1439), Layout(pattern, offset_minutes: -1439))
+  for unit in [Unit.seconds, Unit.milliseconds, Unit.microseconds] {
+    for start in first_day + 1..last_day + 1 by 50_000 {
+      values = List.filled_by(2 * min(50_000, last_day + 1 - start), at => {
+        (start + at / 2) * 86_400 * Int(unit.per_second) - at % 2
+      })
+
+      written = universal.write(values, unit)
+      back = universal.read_records(Records { bytes: written.all(), stride: 21 }, unit)
+      check(back.all() == values, "writing midnights")
+
+      (eastern, western) = (east.write(values, unit), west.write(values, unit))
+      to_west = east.convert_records(Records { bytes: eastern.all(), stride: 21 }, west)
+      to_east = west.convert_records(Records { bytes: western.all(), stride: 21 }, east)
+      check(to_west.all() == western.all() and to_east.all() == eastern.all(), "moving midnights")
+    }
+  }
+}
+
 fn check(holds: Bool, job: Str) {
   if not holds {
-    fail trials.Disagreement { details: "{job} disagrees with the standard library" }
+    fail trials.Disagreement { details: "{job} gave a wrong answer" }
   }
 }

@@ -12,12 +12,12 @@ Disagreement is Shown {
   fn text(self) -> Text { @details }
 }
 
-pub fn try_reading(seed: Int) {
+pub fn try_reading(seed: Int, extra_rows: Size = 0) {
   var rng = random.new(u64.wrap(seed))
   format = any_format(edit rng)
   layout = compile(format)
   unit = one_of(edit rng, Unit.all)
-  rows = any_rows(edit rng, format)
+  rows = any_rows(edit rng, format, extra_rows)
   column = layout.read(rows.map(row => row[..]), unit)
   expected = rows.map(row => plain.outcome(() => plain.read(format, row, unit.per_second)))
   compare("reading {format}", column.size(), row => column.get(row), expected)
@@ -32,12 +32,15 @@ pub fn try_reading(seed: Int) {
   )
 }
 
-pub fn try_writing(seed: Int) {
+pub fn try_writing(seed: Int, extra_rows: Size = 0) {
   var rng = random.new(u64.wrap(seed))
   format = any_format(edit rng)
   unit = one_of(edit rng, Unit.all)
-  values = List.filled_by(any_count(edit rng), _ => any_value(edit rng, format, unit.per_second))
-  ending = one_of(edit rng, ["", "\n", "\r\n", " and then a long ending\n"])
+  values = List.filled_by(
+    any_count(edit rng) + extra_rows,
+    _ => any_value(edit rng, format, unit.per_second),
+  )
+  ending = one_of(edit rng, ["", "\n", "\r\n", "。", " and then a long ending\n"])
   expected = values.map(value => plain.outcome(() => plain.write(format, value, unit.per_second)))
   compare_text(
     "writing {format}",
@@ -48,7 +51,7 @@ pub fn try_writing(seed: Int) {
   )
 }
 
-pub fn try_converting(seed: Int) {
+pub fn try_converting(seed: Int, extra_rows: Size = 0) {
   var rng = random.new(u64.wrap(seed))
   source = any_format(edit rng)
   var target = any_format(edit rng)
@@ -56,7 +59,7 @@ pub fn try_converting(seed: Int) {
     target.offset_minutes = source.offset_minutes
   }
 
-  rows = any_rows(edit rng, source)
+  rows = any_rows(edit rng, source, extra_rows)
   expected = rows.map(row => plain.outcome(() => plain.convert(source, target, row)))
   job = "converting {source} to {target}"
   column = compile(source).convert(rows.map(row => row[..]), compile(target))
@@ -141,10 +144,12 @@ fn any_format(edit rng: Rng) -> Format {
 }
 
 // Up to a few blocks of rows, often with a count at the edge of a block or of a vector.
-fn any_count(edit rng: Rng) -> Size { one_of(edit rng, [0, 1, 17, 64, 65, 128, rng.below(200)]) }
+fn any_count(edit rng: Rng) -> Size {
+  one_of(edit rng, [0, 1, 17, 31, 32, 33, 64, 65, 128, rng.below(200)])
+}
 
-fn any_rows(edit rng: Rng, format: Format) -> List<Text> {
-  List.filled_by(any_count(edit rng), _ => any_row(edit rng, format.pattern))
+fn any_rows(edit rng: Rng, format: Format, extra_rows: Size) -> List<Text> {
+  List.filled_by(any_count(edit rng) + extra_rows, _ => any_row(edit rng, format.pattern))
 }
 
 // Fields are often at their limits or just past them, and some rows have a wrong byte or width.
