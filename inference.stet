@@ -64,14 +64,21 @@ fn Inference.consider(edit self, take layout: Layout, samples: [Str]) {
   }
 }
 
-// Most candidates are refused early, so this reads a few blocks at a time.
+// Most candidates are refused early, so this reads one block, and then larger and larger batches.
 fn Layout.first_refusal(self, samples: [Str]) -> Refusal? {
-  batch_rows = 4 * block_rows
-  for first_row in 0..samples.size by batch_rows {
+  if (try samples.first()).size != @width() { return Refusal { row: 0, reason: :wrong_width } }
+
+  var first_row: Size = 0, batch_rows: Size = block_rows
+  while first_row < samples.size {
+    decreases samples.size - first_row
+
     column = @read(samples[first_row..].first_items(batch_rows))
     if column.refusals.first() is some(refusal) {
       return Refusal { ..refusal, row: first_row + refusal.row }
     }
+
+    first_row += batch_rows
+    batch_rows = min(32 * batch_rows, 32_768)
   }
 
   none
