@@ -5,14 +5,11 @@
 // `with_high_bits` adds the rest, for the few layouts that have any.
 
 import ./pattern { Pattern }
-import ./shuffles { Column, Digits, Plane, RowCount, block_rows, place_of, vector_size }
+import ./shuffles { Column, Digits, Plane, RowCount, blank, block_rows, place_of, vector_size }
 
 const piece_size = 32
 
 type Vector = [u8; piece_size]
-
-// In a shuffle, this asks for a zero, as it does in the processor's own instruction.
-const blank: u8 = 0x80
 
 // The shuffles say which slot is added to each byte of `lowest`.
 data Piece {
@@ -120,10 +117,7 @@ inline fn add_slots(edit bytes: Vector, plane: Plane, place: Size, shuffle: Vect
     for k in 0..vector_size { slots[half * vector_size + k] = plane[place + k] }
   }
 
-  for k in 0..piece_size {
-    bytes[k] = bytes[k]
-      +% if shuffle[k] >= blank { 0 } else { slots[(k & 16) + Int(shuffle[k] & 15)] }
-  }
+  for k in 0..piece_size { bytes[k] = bytes[k] +% shuffles.shuffled(slots, shuffle, k) }
 }
 
 // Completes the lines that `run` wrote, in the same memory.

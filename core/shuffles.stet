@@ -1,4 +1,4 @@
-// Compiles a pattern into byte shuffles, which move digits between a timestamp's columns and their
+// Compiles a pattern into byte shuffles, which move digits from a timestamp's columns to their
 // standard slots. A timestamp is handled in pieces of 16 bytes, so it can have any width.
 
 import cpu/simd512
@@ -37,7 +37,6 @@ pub data Digits {
 }
 
 // A sign's slot holds its distance from '+'. A comma lies between the two, and gets past `gather`.
-pub const plus = 0
 pub const comma = 1
 pub const minus = 2
 
@@ -88,18 +87,24 @@ pub fn uses_fine_plane(pattern: Pattern) -> Bool {
   pattern.has(:fraction) or pattern.has(:offset_sign)
 }
 
-type Position = u8 where it < vector_size
+// In a shuffle, this asks for a zero, as it does in the processor's own instruction.
+pub const blank: u8 = 0x80
 
-// Each slot takes the byte at its position in `from`, under its `mask`.
-data Pick { from: [Position; 64] = [0; 64], mask: Quad = [0; 64] }
+// Returns byte `k` of a shuffle's result. Each 16 bytes are shuffled among themselves. Without the
+// `& 15`, the code for AVX2 is several times slower.
+pub inline fn shuffled<n>(source: [u8; n], shuffle: [u8; n], k: Size) -> u8 {
+  require k < n, n == 32 or n == 64
+
+  if shuffle[k] >= blank { 0 } else { source[(k & (n - 16)) + Int(shuffle[k] & 15)] }
+}
 
 // Each array has the same 16 items four times. Those past the end of a very narrow timestamp keep
 // these defaults, which accept any byte and drop it.
 data GatherPiece {
   lowest: Quad = [0; 64],
   range: Quad = [255; 64],
-  to_main: Pick = Pick {},
-  to_fine: Pick = Pick {},
+  to_main: Quad = [blank; 64],
+  to_fine: Quad = [blank; 64],
 }
 
 const half = vector_size / 2
@@ -150,24 +155,18 @@ fn gather_piece(columns: [Column], number: Size, reach: Size) -> GatherPiece {
     piece.lowest[lane] = column.lowest
     piece.range[lane] = column.range
     slot = column.slot else continue
-    edit pick = if slot < vector_size { piece.to_main } else { piece.to_fine }
-    pick.from[slot % vector_size] = u8(lane)
-    pick.mask[slot % vector_size] = 0xff
+    edit shuffle = if slot < vector_size { piece.to_main } else { piece.to_fine }
+    shuffle[slot % vector_size] = u8(lane)
   }
 
   repeat_quarter(edit piece.lowest)
   repeat_quarter(edit piece.range)
-  piece.to_main.repeat()
-  piece.to_fine.repeat()
+  repeat_quarter(edit piece.to_main)
+  repeat_quarter(edit piece.to_fine)
   piece
 }
 
-fn Pick.repeat(edit self) {
-  repeat_quarter(edit @from)
-  repeat_quarter(edit @mask)
-}
-
-fn repeat_quarter<T: Plain>(edit items: [T; 64]) {
+fn repeat_quarter(edit items: Quad) {
   for quarter in 1..4 { items.copy_items(0, quarter * vector_size, vector_size) }
 }
 
@@ -211,19 +210,22 @@ pub simd fn Gather.run_records(
   })
 }
 
+// A row is loaded as two halves of one piece, as two pieces, or as any number of them.
+type Loads = halves | ends | any
+
 inline fn Gather.run(self, edit digits: Digits, edit mismatches: Lanes, text_of: fn(Row) -> [u8]) {
-  // Each arm gets its own copy of the loop, which is unrolled for that many pieces.
+  // Each arm gets its own copy of the loop.
   match (@misfit.size, @has_fine) {
-    (0..=16, false) => @run_with(1, false, edit digits, edit mismatches, text_of)
-    (0..=16, true) => @run_with(1, true, edit digits, edit mismatches, text_of)
-    (17..=32, false) => @run_with(2, false, edit digits, edit mismatches, text_of)
-    else => @run_with(2, true, edit digits, edit mismatches, text_of)
+    (0..=16, false) => @run_with(:halves, false, edit digits, edit mismatches, text_of)
+    (0..=16, true) => @run_with(:halves, true, edit digits, edit mismatches, text_of)
+    (17..=32, false) => @run_with(:ends, false, edit digits, edit mismatches, text_of)
+    else => @run_with(:any, true, edit digits, edit mismatches, text_of)
   }
 }
 
 inline fn Gather.run_with(
   self,
-  count: Size,
+  loads: Loads,
   has_fine: Bool,
   edit digits: Digits,
   edit mismatches: Lanes,
@@ -235,7 +237,7 @@ inline fn Gather.run_with(
   for n in 0..8 {
     rows = [text_of(n), text_of(n + 8), text_of(n + 16), text_of(n + 24)]
     var found = Found { main: @implied }, bytes: Quad = [0; 64]
-    if count == 1 {
+    if loads is :halves {
       for quarter in 0..4 {
         for k in 0..half { bytes[quarter * vector_size + k] = rows[quarter][k] }
         for k in 0..half {
@@ -247,7 +249,7 @@ inline fn Gather.run_with(
     } else {
       found.add(first, load_quad(rows, 0))
       found.add(last, load_quad(rows, reach - vector_size))
-      if has_fine {
+      if loads is :any {
         for number in 1..@pieces.size - 1 {
           found.add(@pieces[number], load_quad(rows, number * vector_size))
         }
@@ -286,13 +288,8 @@ inline fn Found.add(edit self, piece: GatherPiece, bytes: Quad) {
   var values: Quad = [0; 64]
   for k in 0..64 { values[k] = bytes[k] -% piece.lowest[k] }
   for k in 0..64 { @excess[k] |= values[k].saturating_sub(piece.range[k]) }
-  for k in 0..64 {
-    @main[k] |= values[(k & 48) + Int(piece.to_main.from[k])] & piece.to_main.mask[k]
-  }
-
-  for k in 0..64 {
-    @fine[k] |= values[(k & 48) + Int(piece.to_fine.from[k])] & piece.to_fine.mask[k]
-  }
+  for k in 0..64 { @main[k] |= shuffled(values, piece.to_main, k) }
+  for k in 0..64 { @fine[k] |= shuffled(values, piece.to_fine, k) }
 }
 
 // Folds each quarter of `a` and of `b` in half, and interleaves the two in runs of `run` lanes.
