@@ -77,8 +77,8 @@ pub fn TextColumn.get(self, row: Size) -> Str fails Refusal {
   lines[row * @stride..][..@width].as_str()
 }
 
-fn TextColumn.get_utf8(self, row: Size) -> Str {
-  hint.no_inline()
+// `simd` keeps this from being inlined, which would slow a caller's loop over ASCII rows.
+simd fn TextColumn.get_utf8(self, row: Size) -> Str {
   @all_lossy().chunk(row, @stride)[..@width].utf8()
     else panic("a timestamp is its pattern's text, and digits")
 }

@@ -5,7 +5,6 @@ pub module
 
 part columns, inference
 
-import hint
 import ./core/block
 import ./core/guesses
 import ./core/pattern

@@ -1,6 +1,5 @@
 // Feeds a caller's rows through a layout's shuffles, a block at a time.
 
-import cpu/simd512
 import ./block { Block, CenturyWindow, Offset, Unit }
 import ./refusals { Refusal, Verdict }
 import ./sharing
@@ -68,7 +67,6 @@ pub simd fn Reader.read(
 ) -> List<Refusal> {
   require values.size == verdicts.size
 
-  simd512.enable()
   var gathered = Gathered {}
   for first in 0..values.size by block_rows {
     var each = @load(rows, first, edit gathered)

@@ -1,7 +1,6 @@
 // Compiles a pattern into byte shuffles, which move digits from a timestamp's columns to their
 // standard slots. A timestamp is handled in pieces of 16 bytes, so it can have any width.
 
-import cpu/simd512
 import ./pattern { Pattern, Span }
 
 pub const block_rows = 32
@@ -175,7 +174,6 @@ fn repeat_quarter(edit items: Quad) {
 pub simd fn Gather.run_cells(self, cells: [Str], edit digits: Digits, edit mismatches: Lanes) {
   require cells.size >= block_rows
 
-  simd512.enable()
   misfit = @misfit[..]
 
   // Later blocks arrive from memory while this one is decoded: first their cells, and then the text
@@ -198,7 +196,6 @@ pub simd fn Gather.run_records(
 ) {
   require (block_rows - 1) * stride + @misfit.size <= text.size
 
-  simd512.enable()
   reach = @misfit.size
 
   // At the end of the text, what comes next is another core's.

@@ -1,6 +1,5 @@
 // Turns instants into standard digits, with a timestamp in each lane of a vector.
 
-import cpu/simd512
 import ./block { Block, CenturyWindow, Offset, SlotPairs, Unit, seconds_per_day, store_pairs }
 import ./calendar { Date }
 import ./pattern { Pattern }
@@ -59,7 +58,6 @@ pub simd fn Writer.write(
 ) -> List<Refusal> {
   require values.size == verdicts.size
 
-  simd512.enable()
   var digits = Digits {}, padded = [0; block_rows]
   for first in 0..values.size by block_rows {
     rest = values[first..]
@@ -197,7 +195,6 @@ pub simd fn Writer.convert(
   edit out: [Ascii],
   edit verdicts: [Verdict],
 ) -> List<Refusal> {
-  simd512.enable()
   var gathered = Gathered {}
   for first in 0..verdicts.size by block_rows {
     var each = source.load(rows, first, edit gathered), years: Lanes = [0; block_rows]
