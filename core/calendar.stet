@@ -137,3 +137,14 @@ pub proof fn date_of_undoes_day_number(number: u32) {
   claim date.year <= 9999 and exists(date.year, date.month, date.day)
   claim day_number(date.year, date.month, date.day) == number
 }
+
+// With `days_are_counted_in_order`, this says that converting moves a date by the days it should.
+pub proof fn nearby_counts_days(date: Date, days: i16) {
+  require 1 <= date.year <= 9999, exists(date.year, date.month, date.day), -28 <= days <= 28
+
+  spec moved = nearby(date, days)
+
+  claim exists(moved.year, moved.month, moved.day) and moved.year <= 10_000
+  claim Int(day_number(moved.year, moved.month, moved.day))
+    == Int(day_number(date.year, date.month, date.day)) + days
+}
