@@ -55,24 +55,29 @@ The first four return a column. Its `refusals` lists each refused row, counted f
 `infer` tries dates in the orders year-month-day, year-day-month, day-month-year and month-day-year, with two or four digits of year. A date may have a time after it, or one with colons before it, and then an offset. It also tries a time, a year, or a year and month alone. It proposes nothing for a sample with non-ASCII text, or with words other than T, Z, UTC and GMT, since "PM" or "EST" would change the time.
 
 ## Speed
-A layout compiles to one or two shuffles for each 16 bytes of its width, which move digits to and from standard slots. The calendar is then worked out for 16 rows at a time. If two layouts show the same clock, converting checks the digits and moves them, with no integer in between.
+A layout compiles to one or two shuffles for each 16 bytes that it reads, and for each 32 that it writes, which move digits to and from standard slots. The calendar is then worked out for 32 rows at a time. Converting has no integer in between, and if two layouts show the same clock, it only checks the digits and moves them.
 
-These are nanoseconds for each of ten million rows, on one core of a 2.1 GHz Xeon. The standard library's parser takes 11 for a cell like the second row's. To measure your own, run `stet build bench/main.stet -o tmp/bench && tmp/bench`.
+A call with 4,096 rows or more, or with over 256 records that fill 64 KiB, is shared among the cores. That gives the same answers sooner, and uses more processor time. `STET_CORES=1` turns it off.
 
-| Layout | `read_records` | `read` | `write` | `convert_records` to ISO 8601 |
+These are nanoseconds for each of ten million rows, which come from main memory, with one in a hundred refused. Each pair is for batches of 1,000 and of 65,536, on four cores of a 2.7 GHz Xeon with AVX-512.
+
+| Layout | `read` | `read_records`, of 100 bytes | `write` | `convert` to ISO 8601 |
 |-|-:|-:|-:|-:|
-| `DD/MM/YY` | 3 | 5 | 5 | 5 |
-| `YYYY-MM-DD hh:mm:ss` | 3.5 | 6 | 5.5 | 5 |
-| `YYYY-MM-DDThh:mm:ss.fffffffff+zz:zz` | 6 | 11 | 9 | 11 |
+| `YYYYMMDD` | 3.5, 2.2 | 7.5, 3.5 | 3.1, 1.4 | 3.3, 2.5 |
+| `YYYY-MM-DD hh:mm:ss` | 3.8, 2.3 | 7.5, 3.8 | 3.1, 2.1 | 3.1, 2.5 |
+| `YYYY-MM-DDThh:mm:ss.ffffff+zz:zz` | 5.4, 2.8 | 7.5, 4.2 | 4.3, 2.3 | 4.2, 3.0 |
 
-A call costs about 100 ns by itself, so pass whole columns.
+Wide records mostly wait for memory. From the cache, one core reads a row in about 2 ns. `get(row)` takes about 1 ns or less, and a call costs 100 to 200 ns by itself, so pass whole columns. Besides its answers, a column holds a byte for each row, and its refusals.
+
+To measure your own, run `stet build bench/import.stet -o tmp/import && tmp/import`, which needs 1.5 GB for its input. bench/main.stet times packed records, and the standard library's parser.
 
 ## What's proved, and what's tested
 The calendar arithmetic that each lane runs is proved, for the years 0 to 9999:
 - Its date check accepts exactly the dates that exist.
 - Its day numbers go up by one from each date to the next, and each number turns back into its date.
+- Moving a date from the year 1 on by a few days, as converting to another offset does, agrees with the day numbers.
 - The year that it gives for two digits ends in them, and is in the century window.
 
 It's also proved that `only()` succeeds exactly when `fits` has one layout.
 
-Everything else is only tested, including the patterns, the shuffles, times, offsets, the code that feeds the calendar, and inference. Reading, writing and converting are compared with a plain version (tests/plain.stet) on random layouts and rows, and with the standard library on every date. Both comparisons run in an optimized build, which uses the real vector instructions. Inference's verdicts are compared with the plain parser's. Indexes and sums that the compiler can't prove safe are checked at run time.
+Everything else is only tested, including the patterns, the shuffles, times, offsets, the code that feeds the calendar, sharing among cores, and inference. Reading, writing and converting are compared with a plain version (tests/plain.stet) on random layouts and rows, and with the standard library on every date. Both comparisons run in an optimized build, which uses the real vector instructions and threads. Inference's verdicts are compared with the plain parser's. Indexes and sums that the compiler can't prove safe are checked at run time.

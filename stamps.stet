@@ -98,7 +98,7 @@ pub fn Layout.read(self, cells: [Str], unit: Unit = :seconds) -> IntColumn {
   @read_rows(:cells(cells), unit)
 }
 
-// Reads a timestamp from each record, where it lies. This is the fastest way to read.
+// Reads a timestamp from each record, where it lies.
 pub fn Layout.read_records(self, records: Records, unit: Unit = :seconds) -> IntColumn {
   @read_rows(:records(records), unit)
 }
