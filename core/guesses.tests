@@ -31,6 +31,33 @@ test "every proposal is a pattern as wide as its sample" (pieces: List<u8>) {
   }
 }
 
+// Puts the day where the month was, and the month where the day was.
+fn swapped(text: Str) -> Text {
+  text.replace("DD", "??").replace("MM", "DD").replace("??", "MM")
+}
+
+test "day-first and month-first are always proposed together" (start: u8, pieces: List<u8>) {
+  starts = ["", "20240102", "01/02/03", "01.02.2024", "10:20 01-02-", "2024:01:02 10:20:30"]
+  texts = ["2024", "01", "02", "123", "-05", "+01", ":30", ".", "/", "-", " ", "T", "GMT", `\`]
+  var sample = copy starts[start % starts.size]
+  for piece in pieces.first_items(10) {
+    proposed = patterns_for(sample)
+    for text in proposed {
+      if text.contains("DD") { expect proposed.has(swapped(text)) }
+    }
+
+    sample.add(texts[piece % texts.size])
+  }
+}
+
+test "each plan with a day has a twin with the day and the month swapped" {
+  for plan in plans {
+    if plan.date.has("DD") {
+      expect plans.has(Plan { ..plan, date: plan.date.map(swapped) })
+    }
+  }
+}
+
 expect plans.map(plan => plan.digits()).max() == most_digits
 
 fn plain_patterns_for(sample: Str) -> List<Text> {

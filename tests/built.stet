@@ -21,6 +21,7 @@ fn main() {
 
   try_every_date()
   try_every_midnight()
+  try_every_bad_sample()
 }
 
 // Reads one column of 4.6 million rows: every year, with months 0 to 13 and days 0 to 32.
@@ -69,6 +70,21 @@ fn try_every_midnight() {
       to_east = west.convert_records(Records { bytes: western.all(), stride: 21 }, east)
       check(to_west.all() == western.all() and to_east.all() == eastern.all(), "moving midnights")
     }
+  }
+}
+
+// Puts the one sample that rules month-first out in each of the first 2,000 rows in turn, and then
+// around each multiple of 1,024 rows that follows the first batch.
+fn try_every_bad_sample() {
+  var samples = List<Str>.filled(140_000, "01/02/2024")
+  for row in 0..samples.size {
+    if row >= 2000 and not (30 <= row % 1024 <= 34) { continue }
+
+    samples[row] = "13/02/2024"
+    inference = stamps.infer(samples.first_items(row + 1 + row % 100), 1970)
+    check(inference.only().pattern == "DD/MM/YYYY", "inferring")
+    check(inference.ruled_out.map(each => Int(each.refusal.row)) == [row], "ruling out")
+    samples[row] = "01/02/2024"
   }
 }
 

@@ -22,6 +22,23 @@ test "the row that rules a layout out is named" {
   expect ruled_out(inference) == [("MM/DD/YYYY", row, :no_such_month)]
 }
 
+test "a bad sample is found at either end of every batch" {
+  // Samples are read in batches of 32, 1,024, and then 32,768 at a time.
+  row = each(31, 32, 1055, 1056, 33_823, 33_824, 66_591, 66_592)
+  var samples = List<Str>.filled(row + each(1, 40), "01/02/2024")
+  samples[row] = "13/02/2024"
+  inference = narrow([Layout("DD/MM/YYYY"), Layout("MM/DD/YYYY")], samples)
+  expect fitting(inference) == ["DD/MM/YYYY"]
+  expect ruled_out(inference) == [("MM/DD/YYYY", row, :no_such_month)]
+}
+
+test "a late sample of another shape proposes its layouts too" {
+  var samples = List<Str>.filled(2000, "10:20")
+  samples.push("01/2024")
+  expect ruled_out(infer(samples, 1970))
+    == [("hh:mm", 2000, :wrong_width), ("MM/YYYY", 0, :wrong_width)]
+}
+
 test "a row of another shape rules everything out, wherever it is" {
   inference = infer(["10:20", "13/02/2024", "n/a"], 1970)
   expect inference.only() fails :no_layout_fits
