@@ -9,6 +9,7 @@ fn main() {
     trials.try_reading(seed)
     trials.try_writing(seed)
     trials.try_converting(seed)
+    trials.try_odd_records(seed)
   }
 
   // These are large enough to be shared among the cores.
@@ -17,6 +18,7 @@ fn main() {
     trials.try_reading(seed, extra_rows)
     trials.try_writing(seed, extra_rows)
     trials.try_converting(seed, extra_rows)
+    trials.try_odd_records(seed, extra_rows)
   }
 
   try_every_date()

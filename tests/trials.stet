@@ -2,7 +2,7 @@
 // in test/ both run these, since only a built program uses the processor's vector instructions.
 
 import random { Rng }
-import stamps { Layout, Records, Refusal, TextColumn, Unit }
+import stamps { IntColumn, Layout, Records, Refusal, TextColumn, Unit }
 import time
 import ./plain { Format, Outcome }
 
@@ -20,16 +20,11 @@ pub fn try_reading(seed: Int, extra_rows: Size = 0) {
   rows = any_rows(edit rng, format, extra_rows)
   column = layout.read(rows.map(row => row[..]), unit)
   expected = rows.map(row => plain.outcome(() => plain.read(format, row, unit.per_second)))
-  compare("reading {format}", column.size(), row => column.get(row), expected)
+  compare_ints("reading {format}", column, expected)
 
   packed = pack(edit rng, rows, layout.width())
   in_place = layout.read_records(packed.records(), unit)
-  compare(
-    "reading records of {format}",
-    in_place.size(),
-    row => in_place.get(row),
-    packed.kept(expected),
-  )
+  compare_ints("reading records of {format}", in_place, packed.kept(expected))
 }
 
 pub fn try_writing(seed: Int, extra_rows: Size = 0) {
@@ -70,6 +65,58 @@ pub fn try_converting(seed: Int, extra_rows: Size = 0) {
   compare_text(job, in_place, packed.kept(expected), target, "")
 }
 
+// Records may be cut short, may have no room for a timestamp, and may be longer than the buffer.
+pub fn try_odd_records(seed: Int, extra_rows: Size = 0) {
+  var rng = random.new(u64.wrap(seed))
+  (source, target) = (any_format(edit rng), any_format(edit rng))
+  width = source.pattern.size
+  packed = pack(edit rng, any_rows(edit rng, source, extra_rows), width)
+  bytes = packed.bytes[..max(0, packed.bytes.size - rng.below(2 * packed.stride))]
+  (usual, huge) = (Int(packed.stride), (1 << 56) - 1)
+  stride = one_of(edit rng, [usual, usual, usual, 2 * usual, width - 1, bytes.size + 1, huge])
+  start = one_of(edit rng, [Int(packed.start), packed.start, packed.start, usual - width + 1, huge])
+
+  var cells = List<[u8]>()
+  for at in 0..bytes.size by stride {
+    record = bytes[at..min(at + stride, bytes.size)]
+    cells.push(record.slice(start, start + width) else bytes[..0])
+  }
+
+  records = Records { bytes, stride, start }
+  job = "{source} at byte {start} of {stride}"
+  values = cells.map(cell => plain.outcome(() => plain.read(source, cell, 1)))
+  compare_ints("reading {job}", compile(source).read_records(records), values)
+  texts = cells.map(cell => plain.outcome(() => plain.convert(source, target, cell)))
+  converted = compile(source).convert_records(records, compile(target))
+  compare_text("converting {job} to {target}", converted, texts, target, "\n")
+}
+
+fn compare_ints(job: Str, column: IntColumn, expected: [Outcome<Int>]) {
+  compare(job, column.size(), row => column.get(row), expected)
+  compare_refusals(job, column.refusals, () => column.all() == column.all_lossy(), expected)
+  if column.all_lossy() != expected.map(row => if row is :accepted(value) { value } else { 0 }) {
+    fail Disagreement { details: "{job} gave other values together than one by one" }
+  }
+}
+
+// `is_whole` asks for all the rows, which has to fail with the first refusal if there is one.
+fn compare_refusals<T>(
+  job: Str,
+  found: [Refusal],
+  is_whole: fn() -> Bool fails Refusal,
+  expected: [Outcome<T>],
+) {
+  var wanted = List<Refusal>()
+  for row, outcome in expected {
+    if outcome is :refused(reason) { wanted.push(Refusal { row, reason }) }
+  }
+
+  is_right = (is_whole() and wanted.is_empty()) catch refusal { wanted.first() == refusal }
+  if found != wanted or not is_right {
+    fail Disagreement { details: "{job} gave the wrong refusals" }
+  }
+}
+
 fn compare_text(
   job: Str,
   column: TextColumn,
@@ -78,6 +125,7 @@ fn compare_text(
   ending: Str,
 ) {
   compare(job, column.size(), row => copy column.get(row), expected)
+  compare_refusals(job, column.refusals, () => column.all() == column.all_lossy(), expected)
   blank = " ".repeat(format.pattern.size)
   lines = expected.map(row => (if row is :accepted(text) { text } else { blank }) + ending)
   if column.all_lossy() != lines.join("").bytes {
