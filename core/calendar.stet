@@ -4,6 +4,8 @@
 // A lane may hold a date that's about to be refused, so the arithmetic has to be safe for those
 // too.
 
+part proofs/calendar
+
 // Day numbers count from 1 March of the year -400. That keeps them positive, and puts each leap day
 // at the end of a counted year.
 pub const first_day = 146_037   // 0000-01-01
@@ -13,15 +15,65 @@ pub const last_day = 3_798_461  // 9999-12-31
 pub data Date { year: u16, month: u16, day: u16 }
 
 // The calendar as it's taught, for the claims.
+spec fn has_leap_day(year: Int) -> Bool { year % 4 == 0 and (year % 100 != 0 or year % 400 == 0) }
+
 pub spec fn exists(year: Int, month: Int, day: Int) -> Bool {
-  has_leap_day = year % 4 == 0 and (year % 100 != 0 or year % 400 == 0)
   length = match month {
-    2 => if has_leap_day { 29 } else { 28 }
+    2 => if has_leap_day(year) { 29 } else { 28 }
     4 | 6 | 9 | 11 => 30
     else => 31
   }
 
   1 <= month <= 12 and 1 <= day <= length
+}
+
+// How many days a date is after 1970-01-01.
+pub spec fn days_from_epoch(year: Int, month: Int, day: Int) -> Int {
+  opaque
+
+  days_before_year(year) + days_before_month(year, month) + day - 1 - days_before_year(1970)
+}
+
+// Says whether the day that's so many after 1970-01-01 is in the years 0 to 9999.
+pub spec fn is_in_calendar(days: Int) -> Bool { first_day <= days + epoch_day <= last_day }
+
+// That day's date. Only one date meets these claims, so it doesn't matter how it's found.
+pub spec fn date_at(days: Int) -> Date {
+  opaque
+
+  require is_in_calendar(days)
+  claim result.year <= 9999 and exists(result.year, result.month, result.day)
+  claim days_from_epoch(result.year, result.month, result.day) == days
+
+  proof date_of_undoes_day_number(u32(days + epoch_day))
+
+  date = date_of(u32(days + epoch_day))
+  proof day_number_counts_from_epoch(date.year, date.month, date.day)
+  date
+}
+
+// This counts from the year 0, which is a leap year.
+spec fn days_before_year(year: Int) -> Int {
+  365 * year + (year + 3) / 4 - (year + 99) / 100 + (year + 399) / 400
+}
+
+spec fn days_before_month(year: Int, month: Int) -> Int {
+  usual = match month {
+    1 => 0
+    2 => 31
+    3 => 59
+    4 => 90
+    5 => 120
+    6 => 151
+    7 => 181
+    8 => 212
+    9 => 243
+    10 => 273
+    11 => 304
+    else => 334
+  }
+
+  if month > 2 and has_leap_day(year) { usual + 1 } else { usual }
 }
 
 pub inline fn is_month(month: u16) -> Bool { (month >= 1) & (month <= 12) }
@@ -140,11 +192,16 @@ pub proof fn date_of_undoes_day_number(number: u32) {
 
 // With `days_are_counted_in_order`, this says that converting moves a date by the days it should.
 pub proof fn nearby_counts_days(date: Date, days: i16) {
-  require 1 <= date.year <= 9999, exists(date.year, date.month, date.day), -28 <= days <= 28
+  require date.year <= 9999, exists(date.year, date.month, date.day), -28 <= days <= 28
+  require date.year > 0 or date.month > 1 or date.day + days >= 1
 
   spec moved = nearby(date, days)
 
   claim exists(moved.year, moved.month, moved.day) and moved.year <= 10_000
   claim Int(day_number(moved.year, moved.month, moved.day))
     == Int(day_number(date.year, date.month, date.day)) + days
+
+  day_number_counts_from_epoch(date.year, date.month, date.day)
+  day_number_counts_from_epoch(moved.year, moved.month, moved.day)
+  cases Int(date.month)
 }

@@ -1,5 +1,7 @@
 // Turns instants into standard digits, with a timestamp in each lane of a vector.
 
+part proofs/writer
+
 import ./block { Block, CenturyWindow, Offset, SlotPairs, Unit, seconds_per_day, store_pairs }
 import ./calendar { Date }
 import ./pattern { Pattern }
@@ -250,6 +252,8 @@ inline fn spell(edit main: SlotPairs, row: Row, date: Date, minutes: u16) {
 // Returns the two slots that spell a number below 100. The factor is a tenth of 2^16, rounded up,
 // and the last line is `tens + 256 * (number - 10 * tens)`.
 inline fn spelling(number: u16) -> u16 {
+  claim if number < 100 { result == number / 10 + 256 * (number % 10) }
+
   tens = u16((u32(number) * 6554) >> 16)
   (number <<% 8) -% tens *% (10 * 256 - 1)
 }
