@@ -28,33 +28,87 @@ pub const accepted: Verdict = 0
 
 pub inline fn refused(reason: Reason) -> Verdict { u8(Int(reason) + 1) }
 
+// Says whether a verdict stands for this reason, or for none.
+pub spec fn stands_for(verdict: Verdict, reason: Reason?) -> Bool {
+  verdict == if reason is some(given) { Int(given) + 1 } else { 0 }
+}
+
 pub inline fn check(row: Size, verdict: Verdict) fails Refusal {
+  claim succeeds == (verdict == accepted)
+  claim if fails refusal { refusal.row == row and stands_for(verdict, refusal.reason) }
+
   if verdict != accepted { fail Refusal { row, reason: Reason.all[verdict - 1] } }
 }
 
-// Calls `visit` with each refused row, in order.
-inline fn each_refused(verdicts: [Verdict], visit: fn(Size)) {
-  whole = verdicts.size / 64 * 64
-  for first in 0..whole by 64 {
-    group = verdicts[first..][..64]
-    var rows = masks.bitmask_x64(row => group[row] != accepted)
-    while rows != 0 {
-      visit(first + masks.first_set_bit(rows))
-      rows = masks.clear_first_set_bit(rows)
+// Says that `found` lists the refused rows that come before `end`: each once, in order, and with
+// its verdict's reason.
+pub spec fn lists(found: [Refusal], verdicts: [Verdict], end: Int) -> Bool {
+  0 <= end <= verdicts.size
+    and (every each in found {
+      each.row < end and stands_for(verdicts[each.row], each.reason)
+    })
+    and (every j in 0..found.size {
+      every i in 0..j { found[i].row < found[j].row }
+    })
+    and every row in 0..end {
+      verdicts[row] == accepted or any each in found { each.row == row }
     }
-  }
-
-  for row in whole..verdicts.size {
-    if verdicts[row] != accepted { visit(row) }
-  }
 }
 
 pub simd fn list(verdicts: [Verdict]) -> List<Refusal> {
+  claim lists(result, verdicts, verdicts.size)
+
   var found = List<Refusal>()
   count = verdicts.count(verdict => verdict != accepted)
   if count == 0 { return found }
 
   found.reserve_exact(count)
-  each_refused(verdicts, row => found.push(Refusal { row, reason: Reason.all[verdicts[row] - 1] }))
+  groups = verdicts.size / 64
+  for group in 0..groups {
+    invariant lists(found, verdicts, 64 * group)
+
+    add_group(edit found, verdicts, 64 * group)
+  }
+
+  for row in 64 * groups..verdicts.size {
+    invariant lists(found, verdicts, row)
+
+    if verdicts[row] != accepted { add(edit found, verdicts, row, proof_only(row)) }
+  }
+
   found
+}
+
+// Adds the refused rows among the 64 that begin with `first`.
+inline fn add_group(edit found: List<Refusal>, verdicts: [Verdict], first: Size) {
+  require first + 64 <= verdicts.size
+  proved require lists(found, verdicts, first)
+  claim lists(found, verdicts, first + 64)
+
+  group = verdicts[first..][..64]
+  var rows = masks.bitmask_x64(row => group[row] != accepted)
+  spec var done = 0
+  while rows != 0 {
+    invariant 0 <= done <= 64 and lists(found, verdicts, first + done)
+    invariant every k in 0..64 {
+      has_bit(rows, k) == (k >= done and verdicts[first + k] != accepted)
+    }
+
+    next = masks.first_set_bit(rows)
+    prove every row in first + done..first + next { not has_bit(rows, row - first) }
+    add(edit found, verdicts, first + next, proof_only(first + done))
+    rows = masks.clear_first_set_bit(rows)
+    spec done = next + 1
+  }
+
+  prove every row in first + done..first + 64 { not has_bit(rows, row - first) }
+}
+
+inline fn add(edit found: List<Refusal>, verdicts: [Verdict], row: Size, done: ProofOnly<Int>) {
+  proved require row < verdicts.size and verdicts[row] != accepted
+  proved require done <= row and lists(found, verdicts, done)
+  proved require every skipped in done..row { verdicts[skipped] == accepted }
+  claim lists(found, verdicts, row + 1)
+
+  found.push(Refusal { row, reason: Reason.all[verdicts[row] - 1] })
 }
