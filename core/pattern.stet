@@ -1,5 +1,7 @@
 // Reads a layout's description, such as "DD/MM/YY hh:mm".
 
+part proofs/pattern
+
 // From `year` to `fraction`, each field refines the one before it.
 pub type Field =
   | year
@@ -14,7 +16,9 @@ pub type Field =
   | offset_minute
 
 // The columns of a timestamp that hold one field.
-pub data Span { field: Field, start: Size, size: Size }
+pub data Span { field: Field, start: Size, size: FieldSize }
+
+pub type FieldSize = Int where 0 <= it <= 9
 
 pub data Pattern {
   // A byte for each column. Outside the spans, it's the byte that every timestamp has there.
@@ -40,9 +44,11 @@ pub const universal_marks: [Str; 3] = ["Z", "UTC", "GMT"]
 
 pub fn Pattern.parse(text: Str) -> Pattern fails PatternError {
   claim terminates
+  claim if succeeds { result.is_valid() }
 
   var pattern = Pattern {}, at: Size = 0
   while at < text.size {
+    invariant pattern.is_laid_out()
     decreases text.size - at
 
     size = pattern.add_symbol(text.bytes[at..]) else fail :unknown_symbol(at)
@@ -50,6 +56,7 @@ pub fn Pattern.parse(text: Str) -> Pattern fails PatternError {
   }
 
   pattern.check_fields()
+  proof checked_pattern_is_valid(pattern)
   pattern
 }
 
@@ -57,10 +64,73 @@ pub fn Pattern.width(self) -> Size { @picture.size }
 
 // Returns how many columns the field has, which is 0 if it's absent.
 pub fn Pattern.size_of(self, field: Field) -> Size {
+  claim result == @digits(field)
+
   @spans.first_where(span => span.field == field)?.size else 0
 }
 
-pub fn Pattern.has(self, field: Field) -> Bool { @size_of(field) > 0 }
+pub fn Pattern.has(self, field: Field) -> Bool {
+  claim result == (@digits(field) > 0)
+
+  @size_of(field) > 0
+}
+
+// The claims describe a pattern by each field's size and first column.
+pub spec fn Pattern.digits(self, field: Field) -> Int {
+  opaque
+
+  claim 0 <= result <= 9
+
+  @spans.first_where(span => span.field == field)?.size else 0
+}
+
+pub spec fn Pattern.start(self, field: Field) -> Int {
+  opaque
+
+  claim result >= 0
+
+  @spans.first_where(span => span.field == field)?.start else 0
+}
+
+pub spec fn Pattern.covers(self, field: Field, column: Int) -> Bool {
+  @start(field) <= column < @start(field) + @digits(field)
+}
+
+// The field that a column belongs to. It's none for punctuation.
+pub spec fn Pattern.field_at(self, column: Int) -> Field? {
+  opaque
+
+  @spans.first_where(span => span.start <= column < span.start + span.size)?.field
+}
+
+// What `parse` guarantees.
+pub spec fn Pattern.is_valid(self) -> Bool {
+  opaque
+
+  @is_laid_out() and @has_no_repeats() and @has_usual_sizes() and @has_no_gaps()
+}
+
+pub spec fn Pattern.has_usual_sizes(self) -> Bool {
+  (@digits(:year) is 0 | 2 | 4)
+    and (@digits(:month) is 0 | 2)
+    and (@digits(:day) is 0 | 2)
+    and (@digits(:hour) is 0 | 2)
+    and (@digits(:minute) is 0 | 2)
+    and (@digits(:second) is 0 | 2)
+    and @digits(:offset_sign) <= 1
+    and @digits(:offset_hour) == 2 * @digits(:offset_sign)
+    and (@digits(:offset_minute) == 0 or @digits(:offset_minute) == @digits(:offset_hour))
+}
+
+pub spec fn Pattern.has_no_gaps(self) -> Bool {
+  (@digits(:year) > 0 or @digits(:hour) > 0)
+    and (@digits(:month) == 0 or @digits(:year) > 0)
+    and (@digits(:day) == 0 or @digits(:month) > 0)
+    and (@digits(:hour) == 0 or @digits(:day) > 0 or @digits(:year) == 0)
+    and (@digits(:minute) == 0 or @digits(:hour) > 0)
+    and (@digits(:second) == 0 or @digits(:minute) > 0)
+    and (@digits(:fraction) == 0 or @digits(:second) > 0)
+}
 
 // Returns the pattern of those timestamps that state this offset, which then counts as punctuation.
 pub fn Pattern.at_offset(self, minutes: Int) -> Pattern {
@@ -81,7 +151,9 @@ pub fn Pattern.at_offset(self, minutes: Int) -> Pattern {
 // Adds the symbol that `rest` begins with, and returns how much of `rest` it took.
 fn Pattern.add_symbol(edit self, rest: [u8]) -> Size? {
   require not rest.is_empty()
+  proved require @is_laid_out()
   claim if result is some(size) { 1 <= size <= rest.size }
+  claim @is_laid_out()
 
   if rest.starts_with("+zz") { return @add_offset(rest) }
   if universal_marks.first_where(mark => rest.starts_with(mark)) is some(mark) {
@@ -120,6 +192,11 @@ table field_of(letter: u8, size: Int) -> Field? {
 }
 
 fn Pattern.add_offset(edit self, rest: [u8]) -> Size {
+  proved require @is_laid_out()
+  claim @is_laid_out()
+  claim result
+    == if rest.starts_with("+zzzz") { 5 } else if rest.starts_with("+zz:zz") { 6 } else { 3 }
+
   @add_field(:offset_sign, 1)
   @add_field(:offset_hour, 2)
   if rest.starts_with("+zzzz") {
@@ -134,7 +211,11 @@ fn Pattern.add_offset(edit self, rest: [u8]) -> Size {
   }
 }
 
-fn Pattern.add_field(edit self, field: Field, size: Size) {
+fn Pattern.add_field(edit self, field: Field, size: FieldSize) {
+  proved require @spans_are_in_order() and is_size_of(field, size)
+  claim @spans_are_in_order()
+  claim @spans == old @spans + [Span { field, start: old @picture.size, size }]
+
   @spans.push(Span { field, start: @picture.size, size })
   @picture.grow_by(size, if field is :offset_sign { '+' } else { '0' })
 }
@@ -142,6 +223,12 @@ fn Pattern.add_field(edit self, field: Field, size: Size) {
 // The fields have to run without a gap from the year, or from the hour if there's no date.
 // Otherwise a timestamp names no one instant, and 29 February can't be checked.
 fn Pattern.check_fields(self) fails PatternError {
+  claim if succeeds {
+    every field: Field { @spans.count(span => span.field == field) <= 1 }
+  }
+
+  claim if succeeds { @has_no_gaps() }
+
   for field in Field.all {
     if @spans.count(span => span.field == field) > 1 { fail :repeated_field(field) }
   }
