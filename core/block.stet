@@ -5,6 +5,7 @@
 import ./calendar
 import ./refusals { Reason, Verdict, accepted, refused }
 import ./shuffles { Digits, Lanes, Plane, Row, block_rows }
+import ./slots
 
 pub table Unit | per_second: u32 {
   seconds      | 1
@@ -135,10 +136,10 @@ inline fn Block.decode_fine(edit self, pairs: SlotPairs, edit strays: Lanes) {
     sign = pairs[4][row] & 0xff
     hours = spelled(pairs[6][row])
     minutes = spelled(pairs[7][row])
-    strays[row] |= sign & shuffles.comma
+    strays[row] |= sign & slots.comma
     @refuse_if(row, (hours > 23) | (minutes > 59), :no_such_offset)
     distance = i16(hours * 60 + minutes)
-    @minutes[row] += if sign == shuffles.minus { distance } else { -distance }
+    @minutes[row] += if sign == slots.minus { distance } else { -distance }
   }
 }
 

@@ -75,6 +75,21 @@ pub fn Pattern.has(self, field: Field) -> Bool {
   @size_of(field) > 0
 }
 
+// Returns the span that has this column, or none for punctuation.
+pub fn Pattern.span_at(self, column: Size) -> Span? {
+  proved require @is_valid()
+  claim result?.field == @field_at(column)
+  claim if result is some(span) {
+    span.start <= column < span.start + span.size
+      and is_size_of(span.field, span.size)
+      and span.start == @start(span.field)
+      and span.size == @digits(span.field)
+  }
+
+  proof unfold @is_valid()
+  @spans.first_where(span => span.start <= column < span.start + span.size)
+}
+
 // The claims describe a pattern by each field's size and first column.
 pub spec fn Pattern.digits(self, field: Field) -> Int {
   opaque
@@ -130,22 +145,6 @@ pub spec fn Pattern.has_no_gaps(self) -> Bool {
     and (@digits(:minute) == 0 or @digits(:hour) > 0)
     and (@digits(:second) == 0 or @digits(:minute) > 0)
     and (@digits(:fraction) == 0 or @digits(:second) > 0)
-}
-
-// Returns the pattern of those timestamps that state this offset, which then counts as punctuation.
-pub fn Pattern.at_offset(self, minutes: Int) -> Pattern {
-  var fixed = Pattern { ..self, spans: [] }
-  for span in @spans {
-    edit columns = fixed.picture[span.start..][..span.size]
-    match span.field {
-      :offset_sign => columns.fill(if minutes < 0 { '-' } else { '+' })
-      :offset_hour => columns.copy_from((minutes.abs() / 60).zero_pad(2))
-      :offset_minute => columns.copy_from((minutes.abs() % 60).zero_pad(2))
-      else => fixed.spans.push(span)
-    }
-  }
-
-  fixed
 }
 
 // Adds the symbol that `rest` begins with, and returns how much of `rest` it took.

@@ -4,8 +4,8 @@
 // The shuffles write each byte's low seven bits, since ASCII becomes a Str without being scanned.
 // `with_high_bits` adds the rest, for the few layouts that have any.
 
-import ./pattern { Pattern }
-import ./shuffles { Column, Digits, Plane, RowCount, blank, block_rows, place_of, vector_size }
+import ./shuffles { Digits, Plane, RowCount, blank, block_rows, place_of, vector_size }
+import ./slots { Column }
 
 const piece_size = 32
 
@@ -26,9 +26,9 @@ pub type Scatter {
   pub readonly width: Size = 0,
 }
 
-pub fn Scatter.new(pattern: Pattern) -> Scatter {
+pub fn Scatter.new(columns: [Column]) -> Scatter {
   var scatter = Scatter {}
-  for column in shuffles.columns_of(pattern) { scatter.add_column(column) }
+  for column in columns { scatter.add_column(column) }
   scatter
 }
 

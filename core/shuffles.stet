@@ -1,7 +1,8 @@
 // Compiles a pattern into byte shuffles, which move digits from a timestamp's columns to their
 // standard slots. A timestamp is handled in pieces of 16 bytes, so it can have any width.
 
-import ./pattern { Pattern, Span }
+import ./pattern { Pattern }
+import ./slots { Column, columns_of }
 
 pub const block_rows = 32
 pub const vector_size = 16
@@ -22,22 +23,12 @@ pub type Plane = [u8; block_rows * vector_size]
 // Returns where a row's slots begin in a plane.
 pub inline fn place_of(row: Row) -> Size { (row % 8 * 4 + row / 8) * vector_size }
 
-// A block of timestamps in standard form. Each has 16 slots in each plane, and each slot holds the
-// value of one digit.
-//
-//   main  Y Y Y Y  M M D D  h h m m  s s . .
-//   fine  . f f f  . f f f  ± f f f  z z z z
-//
-// The fraction is grouped into milliseconds, microseconds and nanoseconds. Most layouts have no
-// fraction or offset, and never touch the fine plane.
+// A block of timestamps in standard form. Each has its first 16 slots in the main plane, and the
+// others in the fine one. Most layouts have no fraction or offset, and never touch the fine plane.
 pub data Digits {
   main: Plane = [0; block_rows * vector_size],
   fine: Plane = [0; block_rows * vector_size],
 }
-
-// A sign's slot holds its distance from '+'. A comma lies between the two, and gets past `gather`.
-pub const comma = 1
-pub const minus = 2
 
 // Stores as many of a vector's items as `out` has room for.
 pub inline fn put<T: Plain, n>(items: [T; n], edit out: [T]) {
@@ -48,38 +39,6 @@ pub inline fn put<T: Plain, n>(items: [T; n], edit out: [T]) {
     var spare = copy items
     out.copy_from(spare[..out.size])
   }
-}
-
-// The main plane has slots 0 to 15, and the fine one 16 to 31.
-fn slot_of(span: Span, digit: Size) -> Size {
-  match span.field {
-    :year => 4 - span.size + digit
-    :month => 4 + digit
-    :day => 6 + digit
-    :hour => 8 + digit
-    :minute => 10 + digit
-    :second => 12 + digit
-    :fraction => 17 + digit + digit / 3
-    :offset_sign => 24
-    :offset_hour => 28 + digit
-    :offset_minute => 30 + digit
-  }
-}
-
-// A column may hold any byte from `lowest` to `lowest + range`.
-pub data Column { lowest: u8, range: u8 = 0, slot: Size? = none }
-
-pub fn columns_of(pattern: Pattern) -> List<Column> {
-  var columns = pattern.picture.map(byte => Column { lowest: byte })
-  for span in pattern.spans {
-    for digit in 0..span.size {
-      edit column = columns[span.start + digit]
-      column.range = if span.field is :offset_sign { minus } else { 9 }
-      column.slot = slot_of(span, digit)
-    }
-  }
-
-  columns
 }
 
 pub fn uses_fine_plane(pattern: Pattern) -> Bool {
@@ -121,6 +80,8 @@ pub type Gather {
 }
 
 pub fn Gather.new(pattern: Pattern) -> Gather {
+  proved require pattern.is_valid()
+
   columns = columns_of(pattern)
   reach = max(columns.size, half)
   pieces =

@@ -10,7 +10,7 @@ fn gathered(pattern: Str, text: [u8]) -> Gathered {
 }
 
 fn scattered(pattern: Str, digits: Digits, count: RowCount = 1, ending: Str = "") -> Text {
-  line = Scatter(Pattern.parse(pattern)).followed_by(ending)
+  line = Scatter(columns_of(Pattern.parse(pattern))).followed_by(ending)
   var out = List<Ascii>.filled(count * line.width, 0)
   line.run(digits, count, edit out)
   line.with_high_bits(out).utf8_lossy()
@@ -23,7 +23,7 @@ test "digits are gathered into their standard slots" {
   found = gathered(widest, sample)
   expect found.is_match
   expect found.digits.main[..16] == [2, 0, 2, 4, 0, 3, 1, 7, 0, 8, 4, 5, 5, 9, 0, 0]
-  expect found.digits.fine[..16] == [0, 1, 2, 3, 0, 4, 5, 6, minus, 7, 8, 9, 0, 5, 3, 0]
+  expect found.digits.fine[..16] == [0, 1, 2, 3, 0, 4, 5, 6, slots.minus, 7, 8, 9, 0, 5, 3, 0]
 }
 
 test "absent fields are those of the epoch" {

@@ -9,6 +9,7 @@ import ./reader { Gathered, Reader, Rows }
 import ./refusals { Refusal, Verdict }
 import ./scatter { Scatter }
 import ./shuffles { Digits, Lanes, Row, block_rows }
+import ./slots
 
 type Year = u16 where it <= 9999
 type DayNumber = u32 where calendar.first_day <= it <= calendar.last_day
@@ -30,11 +31,14 @@ pub type Writer {
 
 // `window` is for a year of two digits.
 pub fn Writer.new(pattern: Pattern, window: CenturyWindow?, offset: Offset) -> Writer {
+  proved require pattern.is_valid()
+
   (first_year, last_year) = if window is some(year) { (year, year + 99) } else { (0, 9999) }
   has_offset = pattern.has(:offset_sign)
+  columns = slots.columns_of(pattern)
   Writer {
-    scatter: if has_offset { Scatter(pattern.at_offset(offset)) } else { Scatter(pattern) },
-    keeping_scatter: if has_offset { Scatter(pattern) } else { none },
+    scatter: Scatter(columns.map(column => column.at_offset(offset))),
+    keeping_scatter: if has_offset { Scatter(columns) } else { none },
     offset,
     has_fraction: pattern.has(:fraction),
     first_year: u16(first_year),

@@ -1,6 +1,6 @@
 part of pattern
 
-spec fn is_size_of(field: Field, size: Int) -> Bool {
+pub spec fn is_size_of(field: Field, size: Int) -> Bool {
   match field {
     :year => size == 2 or size == 4
     :fraction => size >= 1
@@ -76,36 +76,23 @@ proof fn repeat_is_counted(spans: [Span], j: Int) {
   prove spans[..j].count(span => span.field == field) == 0
 }
 
-pub proof fn valid_pattern_has_usual_fields(pattern: Pattern) {
-  require pattern.is_valid()
-  claim pattern.has_usual_sizes() and pattern.has_no_gaps()
+pub proof fn Pattern.has_usual_fields(self) {
+  require @is_valid()
+  claim @has_usual_sizes() and @has_no_gaps()
 
-  unfold pattern.is_valid()
-}
-
-pub proof fn span_gives_its_field(pattern: Pattern, at: Int) {
-  require pattern.is_valid(), 0 <= at < pattern.spans.size
-
-  spec span = pattern.spans[at]
-
-  claim pattern.start(span.field) == span.start and pattern.digits(span.field) == span.size
-  claim span.start + span.size <= pattern.picture.size
-
-  unfold pattern.is_valid()
-  unfold pattern.start(span.field)
-  unfold pattern.digits(span.field)
+  unfold @is_valid()
 }
 
 // No two fields share a column, and each lies inside the timestamp.
-pub proof fn field_has_its_columns(pattern: Pattern, field: Field, column: Int) {
-  require pattern.is_valid()
-  claim (pattern.field_at(column) == field) == pattern.covers(field, column)
-  claim if pattern.covers(field, column) {
-    0 <= column < pattern.picture.size and pattern.picture[column] == zero_of(field)
+pub proof fn Pattern.field_has_its_columns(self, field: Field, column: Int) {
+  require @is_valid()
+  claim (@field_at(column) == field) == @covers(field, column)
+  claim if @covers(field, column) {
+    0 <= column < @picture.size and @picture[column] == zero_of(field)
   }
 
-  unfold pattern.is_valid()
-  unfold pattern.field_at(column)
-  unfold pattern.start(field)
-  unfold pattern.digits(field)
+  unfold @is_valid()
+  unfold @field_at(column)
+  unfold @start(field)
+  unfold @digits(field)
 }

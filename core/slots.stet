@@ -1,0 +1,104 @@
+// Gives each column of a pattern the bytes that it allows, and the standard slot for its digit.
+// A timestamp has 32 slots, and each holds the value of one digit.
+//
+//   0 to 15    Y Y Y Y  M M D D  h h m m  s s . .
+//   16 to 31   . f f f  . f f f  ± f f f  z z z z
+//
+// The fraction is grouped into milliseconds, microseconds and nanoseconds.
+
+part proofs/slots
+
+import ./pattern { Field, Pattern, Span }
+
+pub type Slot = Int where 0 <= it < 32
+
+// A sign's slot holds its distance from '+'. A comma lies between the two, and gets past `gather`.
+pub const comma = 1
+pub const minus = 2
+
+fn slot_of(span: Span, digit: Size) -> Slot {
+  proved require digit < span.size and pattern.is_size_of(span.field, span.size)
+  claim result == slot_for(span.field, span.size, digit)
+
+  match span.field {
+    :year => 4 - span.size + digit
+    :month => 4 + digit
+    :day => 6 + digit
+    :hour => 8 + digit
+    :minute => 10 + digit
+    :second => 12 + digit
+    :fraction => 17 + digit + digit / 3
+    :offset_sign => 24
+    :offset_hour => 28 + digit
+    :offset_minute => 30 + digit
+  }
+}
+
+// A column may hold any byte from `lowest` to `lowest + range`.
+pub data Column { lowest: u8, range: u8 = 0, slot: Slot? = none }
+
+pub fn columns_of(pattern: Pattern) -> List<Column> {
+  proved require pattern.is_valid()
+  claim are_columns_of(result, pattern)
+
+  List.filled_by(pattern.width(), column => column_in(pattern, column))
+}
+
+fn column_in(pattern: Pattern, column: Size) -> Column {
+  require column < pattern.picture.size
+  proved require pattern.is_valid()
+  claim is_column(result, pattern, column)
+
+  lowest = pattern.picture[column]
+  proof unfold slot_at(pattern, column)
+  span = pattern.span_at(column) else return Column { lowest }
+  range: u8 = if span.field is :offset_sign { minus } else { 9 }
+  Column { lowest, range, slot: slot_of(span, column - span.start) }
+}
+
+// Returns the column of those timestamps that state this offset, which then counts as punctuation.
+pub fn Column.at_offset(self, minutes: Int) -> Column {
+  require -1439 <= minutes <= 1439
+
+  (hours, rest) = (minutes.abs() / 60, minutes.abs() % 60)
+  match @slot {
+    some(24) => Column { lowest: if minutes < 0 { '-' } else { '+' } }
+    some(28) => Column { lowest: '0' + u8(hours / 10) }
+    some(29) => Column { lowest: '0' + u8(hours % 10) }
+    some(30) => Column { lowest: '0' + u8(rest / 10) }
+    some(31) => Column { lowest: '0' + u8(rest % 10) }
+    else => self
+  }
+}
+
+pub spec fn are_columns_of(columns: [Column], pattern: Pattern) -> Bool {
+  columns.size == pattern.picture.size
+    and every at in 0..columns.size { is_column(columns[at], pattern, at) }
+}
+
+pub spec fn is_column(column: Column, pattern: Pattern, at: Int) -> Bool {
+  pattern.picture.get(at) == column.lowest
+    and column.range == range_of(slot_at(pattern, at))
+    and (column.slot else -1) == slot_at(pattern, at)
+}
+
+pub spec fn range_of(slot: Int) -> Int {
+  if slot < 0 { 0 } else if slot == 24 { 2 } else { 9 }
+}
+
+// The slot for a column's digit, or -1 for punctuation.
+pub spec fn slot_at(pattern: Pattern, column: Int) -> Int {
+  opaque
+
+  field = pattern.field_at(column) else return -1
+  slot_for(field, pattern.digits(field), column - pattern.start(field))
+}
+
+// The column for a slot's digit, or -1 if the pattern has none.
+pub spec fn column_of(pattern: Pattern, slot: Int) -> Int {
+  opaque
+
+  field = field_in(slot) else return -1
+  digit = digit_in(slot, pattern.digits(field))
+  if 0 <= digit < pattern.digits(field) { pattern.start(field) + digit } else { -1 }
+}
