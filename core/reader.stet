@@ -69,6 +69,8 @@ pub simd fn Reader.read(
 
   var gathered = Gathered {}
   for first in 0..values.size by block_rows {
+    invariant @can_use(gathered)
+
     var each = @load(rows, first, edit gathered)
     shuffles.put(each.count_units(unit), edit values[first..])
     each.put_verdicts(edit verdicts[first..])
@@ -83,9 +85,17 @@ pub data Gathered {
   staging: List<u8> = [],
 }
 
+// A layout with no use for the fine plane relies on its being left at 0.
+pub spec fn Reader.can_use(self, gathered: Gathered) -> Bool {
+  @gather.has_fine or shuffles.is_blank(gathered.digits.fine)
+}
+
 // Checks and decodes the block that begins with row `first`. Until `finish`, a row of the wrong
 // width is refused for its characters.
 pub inline fn Reader.load(self, rows: Rows, first: Size, edit into: Gathered) -> Block {
+  proved require @can_use(into)
+  claim @can_use(into)
+
   match rows {
     :cells(cells) if cells.size - first >= block_rows and @width == @gather.misfit.size => {
       @gather.run_cells(cells[first..], edit into.digits, edit into.mismatches)

@@ -102,3 +102,40 @@ pub spec fn column_of(pattern: Pattern, slot: Int) -> Int {
   digit = digit_in(slot, pattern.digits(field))
   if 0 <= digit < pattern.digits(field) { pattern.start(field) + digit } else { -1 }
 }
+
+// How far a text's byte is above the lowest that its column allows. It wraps around if it's below.
+pub spec fn value_at(pattern: Pattern, text: [u8], column: Int) -> u8 {
+  opaque
+
+  (text.get(column) else 0) -% (pattern.picture.get(column) else 0)
+}
+
+// Says whether a column has a byte that it allows, or a comma for a sign.
+pub spec fn is_in_range(pattern: Pattern, text: [u8], column: Int) -> Bool {
+  opaque
+
+  column >= pattern.picture.size
+    or value_at(pattern, text, column) <= range_of(slot_at(pattern, column))
+}
+
+pub spec fn is_all_in_range(pattern: Pattern, text: [u8]) -> Bool {
+  every column in 0..pattern.picture.size { is_in_range(pattern, text, column) }
+}
+
+// What a text puts in a slot.
+pub spec fn slot_value(pattern: Pattern, text: [u8], slot: Int) -> u8 {
+  column = column_of(pattern, slot)
+  if column >= 0 { value_at(pattern, text, column) } else { implied_value(pattern, slot) }
+}
+
+// The digits of the fields that a pattern lacks are those of 1970-01-01, at midnight.
+pub spec fn implied_value(pattern: Pattern, slot: Int) -> u8 {
+  match slot {
+    0 if pattern.digits(:year) == 0 => 1
+    1 if pattern.digits(:year) == 0 => 9
+    2 if pattern.digits(:year) == 0 => 7
+    5 if pattern.digits(:month) == 0 => 1
+    7 if pattern.digits(:day) == 0 => 1
+    else => 0
+  }
+}

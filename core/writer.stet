@@ -203,6 +203,8 @@ pub simd fn Writer.convert(
 ) -> List<Refusal> {
   var gathered = Gathered {}
   for first in 0..verdicts.size by block_rows {
+    invariant source.can_use(gathered)
+
     var each = source.load(rows, first, edit gathered), years: Lanes = [0; block_rows]
     for row in 0..block_rows { years[row] = each.year[row] }
     if not shares_clock {

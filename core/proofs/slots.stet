@@ -81,3 +81,19 @@ pub proof fn slot_has_its_column(pattern: Pattern, slot: Int) {
     cases field
   }
 }
+
+// A slot is filled from a column or implied, and never both.
+pub proof fn filled_slot_is_not_implied(pattern: Pattern, slot: Int) {
+  require column_of(pattern, slot) >= 0
+  claim implied_value(pattern, slot) == 0
+
+  unfold column_of(pattern, slot)
+}
+
+pub proof fn fine_slot_needs_its_field(pattern: Pattern, slot: Int) {
+  require pattern.is_valid(), slot >= 16, column_of(pattern, slot) >= 0
+  claim pattern.digits(:fraction) > 0 or pattern.digits(:offset_sign) > 0
+
+  pattern.has_usual_fields()
+  unfold column_of(pattern, slot)
+}
