@@ -82,7 +82,6 @@ pub fn Layout.new(
     reader: Reader {
       gather: Gather(parsed),
       width: parsed.width(),
-      has_fine: shuffles.uses_fine_plane(parsed),
       window,
       offset: if has_offset { 0 } else { offset },
     },

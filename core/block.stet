@@ -2,9 +2,12 @@
 //
 // A faulty row goes through all the same arithmetic as the others, and its result is dropped later.
 
+part proofs/block
+
 import ./calendar
+import ./meaning { Stamp, Zone }
 import ./refusals { Reason, Verdict, accepted, refused }
-import ./shuffles { Digits, Lanes, Plane, Row, block_rows }
+import ./shuffles { Digits, Lanes, Plane, Row, block_rows, slot_in }
 import ./slots
 
 pub table Unit | per_second: u32 {
@@ -50,24 +53,49 @@ type Numbers = [Number; block_rows]
 // row, with the first in the low byte.
 pub type SlotPairs = [Lanes; 8]
 
+pub spec fn are_pairs_of(pairs: SlotPairs, plane: Plane) -> Bool {
+  every n in 0..8 {
+    every row in 0..block_rows {
+      pairs[n][row] == Int(slot_in(plane, row, 2 * n)) + 256 * Int(slot_in(plane, row, 2 * n + 1))
+    }
+  }
+}
+
 pub inline fn load_pairs(plane: Plane) -> SlotPairs {
+  claim are_pairs_of(result, plane)
+
   var quads = [[u16(0); block_rows]; 8]
   for n in 0..8 {
     for k in 0..block_rows { quads[n][k] = plane.load_le16(n * 64 + 2 * k) }
   }
 
+  prove are_quads_of(quads, plane)
   transposed(quads)
 }
 
 pub inline fn store_pairs(edit plane: Plane, pairs: SlotPairs) {
+  claim are_pairs_of(pairs, plane)
+
   quads = transposed(pairs)
   for n in 0..8 {
-    for k in 0..block_rows { plane.store_le16(n * 64 + 2 * k, quads[n][k]) }
+    invariant every at in 0..n * 32 { plane.load_le16(2 * at) == quads[at / 32][at % 32] }
+
+    for k in 0..block_rows {
+      invariant every at in 0..n * 32 + k { plane.load_le16(2 * at) == quads[at / 32][at % 32] }
+
+      plane.store_le16(n * 64 + 2 * k, quads[n][k])
+    }
   }
+
+  prove are_quads_of(quads, plane)
 }
 
 // Transposes four squares of 8 by 8, which lie side by side.
 inline fn transposed(rows: [Lanes; 8]) -> [Lanes; 8] {
+  claim every n in 0..8 {
+    every k in 0..block_rows { result[n][k] == rows[k % 8][k / 8 * 8 + n] }
+  }
+
   var turned = [[u16(0); block_rows]; 8]
   for n in 0..8 {
     for k in 0..block_rows { turned[n][k] = rows[k % 8][k / 8 * 8 + n] }
@@ -78,7 +106,11 @@ inline fn transposed(rows: [Lanes; 8]) -> [Lanes; 8] {
 
 // Returns the number that two slots spell. The product has ten times the first, plus the second, in
 // its high byte.
-inline fn spelled(pair: u16) -> Number { (pair *% (10 * 256 + 1)) >> 8 }
+inline fn spelled(pair: u16) -> Number {
+  claim if pair % 256 <= 9 and pair / 256 <= 9 { result == 10 * (pair % 256) + pair / 256 }
+
+  (pair *% (10 * 256 + 1)) >> 8
+}
 
 // Overrules the row's verdict, so a row's reasons are tried from the last to the first.
 inline fn Block.refuse_if(edit self, row: Row, is_faulty: Bool, reason: Reason) {
@@ -99,11 +131,28 @@ pub inline fn decode(
   first_year: CenturyWindow,
   offset: Offset,
 ) -> Block {
+  proved require has_fine or shuffles.is_blank(digits.fine)
+  claim every row in 0..block_rows {
+    result.lane(row).is_decoded(digits, row, mismatches[row], first_year, offset)
+  }
+
   var block = Block { minutes: [i16(-offset); block_rows] }, strays = mismatches
-  if has_fine { block.decode_fine(load_pairs(digits.fine), edit strays) }
+  if has_fine { block.decode_fine(digits, edit strays, proof_only(offset)) }
+
+  spec begun = block
+  prove every row in 0..block_rows {
+    begun.lane(row).is_begun(digits, row, mismatches[row], strays[row], offset)
+  }
 
   pairs = load_pairs(digits.main)
   for row in 0..block_rows {
+    invariant every done in 0..row {
+      block.lane(done).is_decoded(digits, done, mismatches[done], first_year, offset)
+    }
+
+    invariant every later in row..block_rows { block.lane(later) == begun.lane(later) }
+
+    spec before = block
     year = spelled(pairs[0][row]) * 100
       + calendar.year_in_window(spelled(pairs[1][row]), u16(first_year))
     month = spelled(pairs[2][row])
@@ -122,13 +171,39 @@ pub inline fn decode(
     (block.year[row], block.month[row], block.day[row]) = (year, month, day)
     block.minutes[row] += i16(hour * 60 + minute)
     block.second[row] = second
+
+    prove every other in 0..block_rows { other == row or block.lane(other) == before.lane(other) }
+    prove block.lane(row).is_decoded(digits, row, mismatches[row], first_year, offset) by {
+      pairs_spell_the_main_fields(pairs, digits, row, first_year)
+      unfold block.lane(row).is_decoded(digits, row, mismatches[row], first_year, offset)
+    }
   }
 
   block
 }
 
-inline fn Block.decode_fine(edit self, pairs: SlotPairs, edit strays: Lanes) {
+inline fn Block.decode_fine(edit self, digits: Digits, edit strays: Lanes, offset: ProofOnly<Int>) {
+  proved require every row in 0..block_rows {
+    @verdict[row] == accepted and @minutes[row] == -offset
+  }
+
+  claim every row in 0..block_rows {
+    @lane(row).is_begun(digits, row, (old strays)[row], strays[row], offset)
+  }
+
+  pairs = load_pairs(digits.fine)
   for row in 0..block_rows {
+    invariant every done in 0..row {
+      @lane(done).is_begun(digits, done, (old strays)[done], strays[done], offset)
+    }
+
+    invariant every later in row..block_rows {
+      @verdict[later] == accepted
+        and @minutes[later] == -offset
+        and strays[later] == (old strays)[later]
+    }
+
+    spec before = self
     @milli[row] = (pairs[0][row] >> 8) * 100 + spelled(pairs[1][row])
     @micro[row] = (pairs[2][row] >> 8) * 100 + spelled(pairs[3][row])
     @nano[row] = (pairs[4][row] >> 8) * 100 + spelled(pairs[5][row])
@@ -140,37 +215,71 @@ inline fn Block.decode_fine(edit self, pairs: SlotPairs, edit strays: Lanes) {
     @refuse_if(row, (hours > 23) | (minutes > 59), :no_such_offset)
     distance = i16(hours * 60 + minutes)
     @minutes[row] += if sign == slots.minus { distance } else { -distance }
+
+    prove every other in 0..block_rows { other == row or @lane(other) == before.lane(other) }
+    prove @lane(row).is_begun(digits, row, (old strays)[row], strays[row], offset) by {
+      pairs_spell_the_fine_fields(pairs, digits, row)
+    }
   }
 }
 
 // Returns each row's count of units since the epoch, rounded down.
 pub inline fn Block.count_units(edit self, unit: Unit) -> [Int; block_rows] {
+  claim every row in 0..block_rows {
+    (old self).lane(row).is_counted(unit.per_second, result[row], @verdict[row])
+  }
+
   var seconds = [0; block_rows], values = [0; block_rows]
   for row in 0..block_rows {
+    invariant every done in 0..row { @lane(done).has_seconds(seconds[done]) }
+
     days = calendar.day_number(@year[row], @month[row], @day[row])
     time = i32(@minutes[row]) * 60 + i32(@second[row])
     seconds[row] = Int(u64(days) * seconds_per_day) + time - calendar.epoch_day * seconds_per_day
+    proof @lane(row).day_number_gives_seconds(days, seconds[row])
   }
 
   match unit {
-    :seconds => values = seconds
+    :seconds => {
+      values = seconds
+      prove every row in 0..block_rows { @lane(row).is_counted(1, values[row], @verdict[row]) } by {
+        @lane(row).coarse_count_fits(seconds[row])
+      }
+    }
     :milliseconds => {
-      for row in 0..block_rows { values[row] = seconds[row] *% 1000 +% Int(@milli[row]) }
+      for row in 0..block_rows {
+        invariant every done in 0..row {
+          @lane(done).is_counted(1000, values[done], @verdict[done])
+        }
+
+        values[row] = seconds[row] *% 1000 +% Int(@milli[row])
+        proof @lane(row).coarse_count_fits(seconds[row])
+      }
     }
     :microseconds => {
       for row in 0..block_rows {
+        invariant every done in 0..row {
+          @lane(done).is_counted(1_000_000, values[done], @verdict[done])
+        }
+
         values[row] = seconds[row] *% 1_000_000 +% Int(@microseconds(row))
+        proof @lane(row).coarse_count_fits(seconds[row])
       }
     }
     :nanoseconds => {
-      // Only these can overflow. Within a second of either limit, a count that did has the wrong
-      // sign.
-      last_second = Int.max_value() / 1_000_000_000
       for row in 0..block_rows {
+        invariant every done in 0..row {
+          (old self).lane(done).is_counted(1_000_000_000, values[done], @verdict[done])
+        }
+
+        invariant every later in row..block_rows { @verdict[later] == (old self).verdict[later] }
+
         fraction = @microseconds(row) *% 1000 +% u32(@nano[row])
-        values[row] = seconds[row] *% 1_000_000_000 +% Int(fraction)
-        is_far = (seconds[row] > last_second) | (seconds[row] < -last_second - 1)
-        @refuse_last_if(row, is_far | ((seconds[row] ^ values[row]) < 0), :too_far_for_unit)
+        (count, overflows) = nanoseconds(seconds[row], fraction)
+        values[row] = count
+        @refuse_last_if(row, overflows, :too_far_for_unit)
+        proof unfold (old self).lane(row).has_seconds(seconds[row])
+        proof unfold (old self).lane(row).is_counted(1_000_000_000, values[row], @verdict[row])
       }
     }
   }
@@ -178,9 +287,32 @@ pub inline fn Block.count_units(edit self, unit: Unit) -> [Int; block_rows] {
   values
 }
 
+// Only these can overflow, which the second result says. Within a second of either limit, a count
+// that did has the wrong sign.
+inline fn nanoseconds(seconds: Int, fraction: u32) -> (Int, Bool) {
+  spec exact = seconds * 1_000_000_000 + fraction
+
+  claim if fraction < 1_000_000_000 {
+    if Int.min_value() <= exact <= Int.max_value() {
+      result.0 == exact and not result.1
+    } else {
+      result.1
+    }
+  }
+
+  last_second = Int.max_value() / 1_000_000_000
+  count = seconds *% 1_000_000_000 +% Int(fraction)
+  is_far = (seconds > last_second) | (seconds < -last_second - 1)
+  (count, is_far | ((seconds ^ count) < 0))
+}
+
 inline fn Block.microseconds(self, row: Row) -> u32 { u32(@milli[row]) * 1000 + u32(@micro[row]) }
 
 pub inline fn Block.put_verdicts(self, edit out: [Verdict]) {
+  claim every row in 0..out.size {
+    out[row] == if row < block_rows { @verdict[row] } else { (old out)[row] }
+  }
+
   var verdicts: [Verdict; block_rows] = [0; block_rows]
   for row in 0..block_rows { verdicts[row] = u8(@verdict[row]) }
   shuffles.put(verdicts, edit out)

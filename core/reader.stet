@@ -49,7 +49,6 @@ inline fn Rows.cell(self, row: Size, width: Size) -> [u8] {
 pub data Reader {
   gather: Gather,
   width: Size,
-  has_fine: Bool,
 
   // This is none unless the year has two digits.
   window: CenturyWindow?,
@@ -110,7 +109,7 @@ pub inline fn Reader.load(self, rows: Rows, first: Size, edit into: Gathered) ->
     }
   }
 
-  block.decode(into.digits, into.mismatches, @has_fine, @window else 0, @offset)
+  block.decode(into.digits, into.mismatches, @gather.has_fine, @window else 0, @offset)
 }
 
 // Says whether every record up to `last_row` has a whole timestamp, and all the bytes that are

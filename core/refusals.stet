@@ -28,14 +28,16 @@ pub const accepted: Verdict = 0
 
 pub inline fn refused(reason: Reason) -> Verdict { u8(Int(reason) + 1) }
 
-// Says whether a verdict stands for this reason, or for none.
-pub spec fn stands_for(verdict: Verdict, reason: Reason?) -> Bool {
-  verdict == if reason is some(given) { Int(given) + 1 } else { 0 }
+// The verdict that stands for this reason, or for none.
+pub spec fn verdict_for(reason: Reason?) -> Int {
+  if reason is some(given) { Int(given) + 1 } else { 0 }
 }
 
 pub inline fn check(row: Size, verdict: Verdict) fails Refusal {
   claim succeeds == (verdict == accepted)
-  claim if fails refusal { refusal.row == row and stands_for(verdict, refusal.reason) }
+  claim if fails refusal {
+    refusal.row == row and verdict == verdict_for(refusal.reason)
+  }
 
   if verdict != accepted { fail Refusal { row, reason: Reason.all[verdict - 1] } }
 }
@@ -45,7 +47,7 @@ pub inline fn check(row: Size, verdict: Verdict) fails Refusal {
 pub spec fn lists(found: [Refusal], verdicts: [Verdict], end: Int) -> Bool {
   0 <= end <= verdicts.size
     and (every each in found {
-      each.row < end and stands_for(verdicts[each.row], each.reason)
+      each.row < end and verdicts[each.row] == verdict_for(each.reason)
     })
     and (every j in 0..found.size {
       every i in 0..j { found[i].row < found[j].row }

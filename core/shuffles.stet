@@ -63,7 +63,7 @@ pub inline fn put<T: Plain, n>(items: [T; n], edit out: [T]) {
   }
 }
 
-pub fn uses_fine_plane(pattern: Pattern) -> Bool {
+fn uses_fine_plane(pattern: Pattern) -> Bool {
   claim result == (pattern.digits(:fraction) > 0 or pattern.digits(:offset_sign) > 0)
 
   pattern.has(:fraction) or pattern.has(:offset_sign)
