@@ -13,7 +13,7 @@ import ./core/refusals { Verdict }
 import ./core/scatter { Scatter }
 import ./core/shapes
 import ./core/sharing
-import ./core/shuffles { Gather, block_rows }
+import ./core/shuffles { block_rows }
 import ./core/writer { Writer }
 
 pub type Stride = reader.Stride
@@ -79,12 +79,7 @@ pub fn Layout.new(
   Layout {
     pattern: text,
     offset_field,
-    reader: Reader {
-      gather: Gather(parsed),
-      width: parsed.width(),
-      window,
-      offset: if has_offset { 0 } else { offset },
-    },
+    reader: Reader(parsed, window, offset),
     writer: Writer(parsed, window, offset),
   }
 }

@@ -9,6 +9,15 @@ import ./refusals { Reason }
 // `offset` is in minutes, and is the one that's written, and that's read if a row states none.
 pub spec data Format { pattern: Pattern, first_year: Int, offset: Int }
 
+pub spec fn Format.is_valid(self) -> Bool {
+  @pattern.is_valid()
+    and 0 <= @first_year <= (if @pattern.digits(:year) == 2 { 9900 } else { 0 })
+    and -1439 <= @offset <= 1439
+    and (@pattern.digits(:offset_hour) == @pattern.digits(:offset_minute) or @offset % 60 == 0)
+}
+
+pub spec fn Format.width(self) -> Int { @pattern.picture.size }
+
 // A timestamp's numbers, whether or not they're possible.
 pub spec data Stamp {
   year: Int,
@@ -57,17 +66,21 @@ pub spec fn Stamp.count(self, per_second: Int) -> Int {
 pub spec fn is_well_formed(pattern: Pattern, text: [u8]) -> Bool {
   opaque
 
-  text.size == pattern.picture.size and every column in 0..text.size {
-    match pattern.field_at(column) {
-      none => text[column] == pattern.picture[column]
-      some(:offset_sign) => text[column] == '+' or text[column] == '-'
-      else => '0' <= text[column] <= '9'
-    }
+  text.size == pattern.picture.size
+    and every column in 0..text.size { is_right_kind(pattern, text, column) }
+}
+
+pub spec fn is_right_kind(pattern: Pattern, text: [u8], column: Int) -> Bool {
+  byte = text.get(column) else return false
+  match pattern.field_at(column) {
+    none => pattern.picture.get(column) == byte
+    some(:offset_sign) => byte == '+' or byte == '-'
+    else => '0' <= byte <= '9'
   }
 }
 
 // A field's digit, or 0 if it has no more.
-spec fn digit(pattern: Pattern, text: [u8], field: Field, at: Int) -> Int {
+pub spec fn digit(pattern: Pattern, text: [u8], field: Field, at: Int) -> Int {
   if at < pattern.digits(field) { (text.get(pattern.start(field) + at) else '0') - '0' } else { 0 }
 }
 
@@ -117,7 +130,7 @@ pub spec fn Format.stamp(self, text: [u8]) -> Stamp {
 
 // Why a text isn't a timestamp of this format, or none if it is one.
 pub spec fn Format.fault(self, text: [u8]) -> Reason? {
-  if text.size != @pattern.picture.size { return :wrong_width }
+  if text.size != @width() { return :wrong_width }
   if not is_well_formed(@pattern, text) { return :wrong_character }
   @stamp(text).fault()
 }

@@ -1,9 +1,14 @@
 // Feeds a caller's rows through a layout's shuffles, a block at a time.
 
+part proofs/reader
+
 import ./block { Block, CenturyWindow, Offset, Unit }
-import ./refusals { Refusal, Verdict }
+import ./meaning { Format }
+import ./pattern { Pattern }
+import ./refusals { Refusal, Verdict, verdict_for }
 import ./sharing
 import ./shuffles { Digits, Gather, Lanes, block_rows }
+import ./slots
 
 pub type Stride = Size where it > 0
 
@@ -13,7 +18,31 @@ pub data Records { bytes: [u8], stride: Stride, start: Size = 0 }
 
 pub type Rows = cells([Str]) | records(Records)
 
+pub spec fn Rows.size(self) -> Int {
+  match self {
+    :cells(cells) => cells.size
+    :records(records) => records.bytes.size.ceil_div(records.stride)
+  }
+}
+
+// The bytes where a row's timestamp should be, which may be more or fewer than `width`.
+pub spec fn Rows.text(self, row: Int, width: Int) -> [u8] {
+  opaque
+
+  if not (0 <= row < @size() and width >= 0) { return [] }
+  match self {
+    :cells(cells) => cells[row].bytes
+    :records(records) => {
+      end = min(row * records.stride + records.stride, records.bytes.size)
+      start = min(row * records.stride + records.start, end)
+      records.bytes[start..min(start + width, end)]
+    }
+  }
+}
+
 pub fn Rows.count(self) -> Size {
+  claim result == @size()
+
   match self {
     :cells(cells) => cells.size
     :records(records) => records.bytes.size.ceil_div(records.stride)
@@ -35,8 +64,10 @@ pub fn Rows.is_worth_sharing(self) -> Bool {
   @count() >= sharing.least_shared_rows
 }
 
-// Returns the bytes where a row's timestamp should be, which may be more or fewer than `width`.
 inline fn Rows.cell(self, row: Size, width: Size) -> [u8] {
+  claim if row < @size() { result == @text(row, width) }
+
+  proof unfold @text(row, width)
   match self {
     :cells(cells) => cells[row].bytes
     :records(records) => {
@@ -46,15 +77,36 @@ inline fn Rows.cell(self, row: Size, width: Size) -> [u8] {
   }
 }
 
-pub data Reader {
+pub type Reader {
+  pub readonly format: ProofOnly<Format>,
   gather: Gather,
-  width: Size,
+  pub readonly width: Size,
 
   // This is none unless the year has two digits.
-  window: CenturyWindow?,
+  pub readonly window: CenturyWindow?,
 
   // This is 0 if each row states its own.
   offset: Offset,
+} where width <= gather.misfit.size
+  claim @format.is_valid() and @gather.pattern == @format.pattern and @width == @format.width()
+  claim (@window is not none) == (@format.pattern.digits(:year) == 2)
+  claim (@window else 0) == @format.first_year
+  claim @offset == if @format.pattern.digits(:offset_sign) > 0 { 0 } else { @format.offset }
+
+// `window` is for a year of two digits.
+pub fn Reader.new(pattern: Pattern, window: CenturyWindow?, offset: Offset) -> Reader {
+  spec format = Format { pattern, first_year: window else 0, offset }
+
+  proved require format.is_valid() and (window is not none) == (pattern.digits(:year) == 2)
+  claim result.format == format
+
+  Reader {
+    format: proof_only(format),
+    gather: Gather(pattern),
+    width: pattern.width(),
+    window,
+    offset: if pattern.has(:offset_sign) { 0 } else { offset },
+  }
 }
 
 pub simd fn Reader.read(
@@ -94,22 +146,95 @@ pub spec fn Reader.can_use(self, gathered: Gathered) -> Bool {
 pub inline fn Reader.load(self, rows: Rows, first: Size, edit into: Gathered) -> Block {
   proved require @can_use(into)
   claim @can_use(into)
+  claim every row in 0..min(block_rows, rows.size() - first) {
+    is_loaded(@format, rows.text(first + row, @width), result.lane(row), into.digits, row)
+  }
 
+  @gather_block(rows, first, edit into)
+  decoded = block.decode(into.digits, into.mismatches, @gather.has_fine, @window else 0, @offset)
+  prove every row in 0..min(block_rows, rows.size() - first) {
+    is_loaded(@format, rows.text(first + row, @width), decoded.lane(row), into.digits, row)
+  } by {
+    decoded_row_is_loaded(
+      @format,
+      rows.text(first + row, @width),
+      decoded.lane(row),
+      into.digits,
+      into.mismatches[row],
+      @offset,
+      row,
+    )
+  }
+
+  decoded
+}
+
+inline fn Reader.gather_block(self, rows: Rows, first: Size, edit into: Gathered) {
+  proved require @can_use(into)
+  claim @can_use(into)
+  claim every row in 0..min(block_rows, rows.size() - first) {
+    has_cell(
+      @format.pattern,
+      rows.text(first + row, @width),
+      into.digits,
+      into.mismatches[row],
+      row,
+    )
+  }
+
+  spec (pattern, misfit) = (@format.pattern, @gather.misfit)
   match rows {
     :cells(cells) if cells.size - first >= block_rows and @width == @gather.misfit.size => {
       @gather.run_cells(cells[first..], edit into.digits, edit into.mismatches)
+      prove every row in 0..block_rows {
+        has_cell(pattern, rows.text(first + row, @width), into.digits, into.mismatches[row], row)
+      } by {
+        unfold rows.text(first + row, @width)
+        cell = cells[first..][row].bytes
+        stand_in_is_gathered(
+          pattern,
+          cell,
+          if cell.size == @width { cell } else { misfit },
+          into.digits,
+          into.mismatches[row],
+          row,
+        )
+      }
     }
     :records(records) if @loads_in_place(records, first + block_rows - 1) => {
       text = records.bytes[first * records.stride + records.start..]
       @gather.run_records(text, records.stride, edit into.digits, edit into.mismatches)
+      prove every row in 0..block_rows {
+        has_cell(pattern, rows.text(first + row, @width), into.digits, into.mismatches[row], row)
+      } by {
+        record_is_in_place(records, first, row, @width, misfit.size)
+        stand_in_is_gathered(
+          pattern,
+          rows.text(first + row, @width),
+          text[row * records.stride..][..misfit.size],
+          into.digits,
+          into.mismatches[row],
+          row,
+        )
+      }
     }
     else => {
       @pack(rows, first, edit into.staging)
       @gather.run_records(into.staging, @width, edit into.digits, edit into.mismatches)
+      prove every row in 0..min(block_rows, rows.size() - first) {
+        has_cell(pattern, rows.text(first + row, @width), into.digits, into.mismatches[row], row)
+      } by {
+        stand_in_is_gathered(
+          pattern,
+          rows.text(first + row, @width),
+          into.staging[row * @width..][..misfit.size],
+          into.digits,
+          into.mismatches[row],
+          row,
+        )
+      }
     }
   }
-
-  block.decode(into.digits, into.mismatches, @gather.has_fine, @window else 0, @offset)
 }
 
 // Says whether every record up to `last_row` has a whole timestamp, and all the bytes that are
@@ -121,11 +246,28 @@ fn Reader.loads_in_place(self, records: Records, last_row: Size) -> Bool {
 
 // Copies a block that can't be loaded where it lies into a padded buffer.
 fn Reader.pack(self, rows: Rows, first: Size, edit staging: List<u8>) {
+  claim staging.size >= block_rows * @gather.misfit.size
+  claim every row in 0..min(block_rows, rows.size() - first) {
+    staging[row * @width..][..@width] == stand_in(rows.text(first + row, @width), @width)
+  }
+
   misfit = @gather.misfit[..]
   staging.grow_to(block_rows * misfit.size, 0)
   for row in 0..min(block_rows, rows.count() - first) {
+    invariant staging.size >= block_rows * misfit.size
+    invariant every done in 0..row {
+      staging[done * @width..][..@width] == stand_in(rows.text(first + done, @width), @width)
+    }
+
+    spec before = staging
     cell = rows.cell(first + row, @width)
     staging.chunk(row, @width).copy_from(if cell.size == @width { cell } else { misfit[..@width] })
+    prove staging[row * @width..][..@width] == stand_in(cell, @width)
+    prove every done in 0..row {
+      staging[done * @width..][..@width] == before[done * @width..][..@width]
+    } by {
+      prove done * @width + @width <= row * @width
+    }
   }
 }
 

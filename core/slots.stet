@@ -8,6 +8,7 @@
 
 part proofs/slots
 
+import ./meaning
 import ./pattern { Field, Pattern, Span }
 
 pub type Slot = Int where 0 <= it < 32

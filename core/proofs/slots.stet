@@ -97,3 +97,98 @@ pub proof fn fine_slot_needs_its_field(pattern: Pattern, slot: Int) {
   pattern.has_usual_fields()
   unfold column_of(pattern, slot)
 }
+
+pub proof fn only_the_width_is_read(pattern: Pattern, text: [u8], cell: [u8]) {
+  require pattern.is_valid(),
+    cell.size == pattern.picture.size,
+    cell.size <= text.size,
+    text[..cell.size] == cell
+  claim is_all_in_range(pattern, text) == is_all_in_range(pattern, cell)
+  claim every slot in 0..32 {
+    slot_value(pattern, text, slot) == slot_value(pattern, cell, slot)
+  }
+
+  prove every column in 0..cell.size {
+    value_at(pattern, text, column) == value_at(pattern, cell, column)
+      and is_in_range(pattern, text, column) == is_in_range(pattern, cell, column)
+  } by {
+    unfold value_at(pattern, text, column)
+    unfold value_at(pattern, cell, column)
+    unfold is_in_range(pattern, text, column)
+    unfold is_in_range(pattern, cell, column)
+  }
+
+  prove every slot in 0..32 { column_of(pattern, slot) < cell.size } by {
+    slot_has_its_column(pattern, slot)
+  }
+}
+
+// Every pattern has a year or an hour, whose first column refuses that byte.
+pub proof fn no_digit_is_0xff(pattern: Pattern, text: [u8]) {
+  require pattern.is_valid(), pattern.picture.size <= text.size
+  require text[..pattern.picture.size] == repeated_byte(0xff, pattern.picture.size)
+  claim not is_all_in_range(pattern, text)
+
+  pattern.has_usual_fields()
+  field: Field = if pattern.digits(:year) > 0 { :year } else { :hour }
+  column = pattern.start(field)
+  pattern.field_has_its_columns(field, column)
+  unfold value_at(pattern, text, column)
+  unfold is_in_range(pattern, text, column)
+  prove not is_in_range(pattern, text, column)
+}
+
+// The shuffles' ranges let through just the well-formed texts, and those with a comma for a sign.
+pub proof fn ranges_give_the_form(pattern: Pattern, text: [u8]) {
+  require pattern.is_valid(), text.size == pattern.picture.size
+  claim meaning.is_well_formed(pattern, text)
+    == (is_all_in_range(pattern, text) and slot_value(pattern, text, 24) != comma)
+  claim if is_all_in_range(pattern, text) {
+    every slot in 0..32 { slot_value(pattern, text, slot) <= range_of(slot) }
+  }
+
+  slot_has_its_column(pattern, 24)
+  prove every column in 0..text.size {
+    meaning.is_right_kind(pattern, text, column)
+      == (is_in_range(pattern, text, column)
+        and not (column == column_of(pattern, 24) and value_at(pattern, text, column) == comma))
+  } by {
+    column_has_its_slot(pattern, column)
+    unfold value_at(pattern, text, column)
+    unfold is_in_range(pattern, text, column)
+  }
+
+  unfold meaning.is_well_formed(pattern, text)
+  if is_all_in_range(pattern, text) {
+    prove every slot in 0..32 { slot_value(pattern, text, slot) <= range_of(slot) } by {
+      slot_has_its_column(pattern, slot)
+      unfold is_in_range(pattern, text, column_of(pattern, slot))
+    }
+  }
+}
+
+// A slot's value in a well-formed text, in terms of its field's digits.
+pub spec fn digit_for(pattern: Pattern, text: [u8], slot: Int) -> Int {
+  field = field_in(slot) else return 0
+  at = digit_in(slot, pattern.digits(field))
+  if pattern.digits(field) == 0 { return implied_value(pattern, slot) }
+  if field is :offset_sign {
+    return if text.get(pattern.start(field)) == '-' { minus } else { 0 }
+  }
+
+  if at < 0 { 0 } else { meaning.digit(pattern, text, field, at) }
+}
+
+pub proof fn slot_has_its_digit(pattern: Pattern, text: [u8], slot: Int) {
+  require pattern.is_valid(), meaning.is_well_formed(pattern, text), 0 <= slot < 32
+  claim slot_value(pattern, text, slot) == digit_for(pattern, text, slot)
+
+  column = column_of(pattern, slot)
+  unfold column_of(pattern, slot)
+  if field_in(slot) is some(field) and column >= 0 {
+    pattern.field_has_its_columns(field, column)
+    unfold meaning.is_well_formed(pattern, text)
+    prove meaning.is_right_kind(pattern, text, column)
+    unfold value_at(pattern, text, column)
+  }
+}
