@@ -8,18 +8,32 @@ pub type IntColumn {
   verdicts: List<Verdict>,
   pub readonly refusals: List<Refusal>,
 } where verdicts.size == values.size
+  claim refusals.lists(@refusals, @verdicts, @verdicts.size)
 
 pub fn IntColumn.size(self) -> Size { @values.size }
 
+// Why `refusals` says that a row is refused, or none if it doesn't list that row.
+pub spec fn IntColumn.fault(self, row: Int) -> Reason? { refusals.reason_for(@refusals, row) }
+
 pub fn IntColumn.get(self, row: Size) -> Int fails Refusal {
   require row < @size()
+  claim succeeds == (@fault(row) is none)
+  claim if succeeds { result == @all_lossy()[row] }
+  claim if fails refusal { refusal.row == row and refusal.reason == @fault(row) }
 
+  proof refusals.list_gives_the_verdict(@refusals, @verdicts, row)
   refusals.check(row, @verdicts[row])
   @values[row]
 }
 
 // Returns every row's integer, or fails with the first refusal.
 pub fn IntColumn.all(self) -> [Int] fails Refusal {
+  claim succeeds == @refusals.is_empty()
+  claim if succeeds { result == @all_lossy() }
+  claim if fails refusal {
+    refusal == @refusals[0] and every other in @refusals { refusal.row <= other.row }
+  }
+
   if @refusals.first() is some(refusal) { fail refusal }
   @values
 }
@@ -45,15 +59,15 @@ pub type TextColumn {
   verdicts: List<Verdict>,
   pub readonly refusals: List<Refusal>,
 } where width <= stride and lines.size() == verdicts.size * stride
+  claim refusals.lists(@refusals, @verdicts, @verdicts.size)
 
 inline fn text_column(
-  rows: Size,
+  job: any Job<Ascii>,
   width: Size,
   line: Scatter,
   is_shared: Bool,
-  work: pure fn(Size, edit [Ascii], edit [Verdict]) -> List<Refusal>,
 ) -> TextColumn {
-  filled = sharing.fill<Ascii>(rows, line.width, 0, is_shared, work)
+  filled = sharing.fill(job, Ascii(0), is_shared)
   sharing.Filled { items: lines, verdicts, refusals: refused } = take filled
   finished: Lines = if line.is_ascii {
     :ascii(lines)
@@ -68,10 +82,17 @@ inline fn text_column(
 
 pub fn TextColumn.size(self) -> Size { @verdicts.size }
 
+// Why `refusals` says that a row is refused, or none if it doesn't list that row.
+pub spec fn TextColumn.fault(self, row: Int) -> Reason? { refusals.reason_for(@refusals, row) }
+
 // Returns a row's timestamp, without its ending.
 pub fn TextColumn.get(self, row: Size) -> Str fails Refusal {
   require row < @size()
+  claim succeeds == (@fault(row) is none)
+  claim if succeeds { result.bytes == @all_lossy()[row * @stride..][..@width] }
+  claim if fails refusal { refusal.row == row and refusal.reason == @fault(row) }
 
+  proof refusals.list_gives_the_verdict(@refusals, @verdicts, row)
   refusals.check(row, @verdicts[row])
   :ascii(lines) = @lines else return @get_utf8(row)
   lines[row * @stride..][..@width].as_str()
@@ -85,6 +106,12 @@ simd fn TextColumn.get_utf8(self, row: Size) -> Str {
 
 // Returns all the rows as UTF-8, or fails with the first refusal.
 pub fn TextColumn.all(self) -> [u8] fails Refusal {
+  claim succeeds == @refusals.is_empty()
+  claim if succeeds { result == @all_lossy() }
+  claim if fails refusal {
+    refusal == @refusals[0] and every other in @refusals { refusal.row <= other.row }
+  }
+
   if @refusals.first() is some(refusal) { fail refusal }
   @all_lossy()
 }

@@ -8,13 +8,13 @@ part columns, inference
 import ./core/block
 import ./core/guesses
 import ./core/pattern
-import ./core/reader { Reader, Rows }
+import ./core/reader { Reader, Reading, Rows }
 import ./core/refusals { Verdict }
 import ./core/scatter { Scatter }
 import ./core/shapes
-import ./core/sharing
+import ./core/sharing { Job }
 import ./core/shuffles { block_rows }
-import ./core/writer { Writer }
+import ./core/writer { Converting, Writer, Writing }
 
 pub type Stride = reader.Stride
 
@@ -98,16 +98,7 @@ pub fn Layout.read_records(self, records: Records, unit: Unit = :seconds) -> Int
 }
 
 fn Layout.read_rows(self, rows: Rows, unit: Unit) -> IntColumn {
-  filled = sharing.fill(
-    rows.count(),
-    1,
-    0,
-    rows.is_worth_sharing(),
-    (first, edit values, edit verdicts) => {
-      @reader.read(rows.part(first, verdicts.size), unit, edit values, edit verdicts)
-    },
-  )
-
+  filled = sharing.fill(Reading { reader: @reader, rows, unit }, 0, rows.is_worth_sharing())
   IntColumn {
     values: take filled.items,
     verdicts: take filled.verdicts,
@@ -120,9 +111,7 @@ fn Layout.read_rows(self, rows: Rows, unit: Unit) -> IntColumn {
 pub fn Layout.write(self, values: [Int], unit: Unit = :seconds, ending: Str = "\n") -> TextColumn {
   line = @writer.line(ending)
   is_shared = values.size >= sharing.least_shared_rows
-  text_column(values.size, @width(), line, is_shared, (first, edit out, edit verdicts) => {
-    @writer.write(values[first..][..verdicts.size], unit, line, edit out, edit verdicts)
-  })
+  text_column(Writing { writer: @writer, values, unit, line }, @width(), line, is_shared)
 }
 
 // Rewrites each cell's timestamp in the target's layout, followed by `ending`. A row keeps its own
@@ -144,22 +133,8 @@ pub fn Layout.convert_records(
 fn Layout.convert_rows(self, rows: Rows, target: Layout, ending: Str) -> TextColumn {
   shares_clock = @shares_clock_with(target)
   line = target.writer.line(ending, keeps_offsets: shares_clock)
-  text_column(
-    rows.count(),
-    target.width(),
-    line,
-    rows.is_worth_sharing(),
-    (first, edit out, edit verdicts) => {
-      target.writer.convert(
-        @reader,
-        rows.part(first, verdicts.size),
-        shares_clock,
-        line,
-        edit out,
-        edit verdicts,
-      )
-    },
-  )
+  job = Converting { source: @reader, writer: target.writer, rows, shares_clock, line }
+  text_column(job, target.width(), line, rows.is_worth_sharing())
 }
 
 // Says whether a row shows the same time in both layouts, so that its digits only have to move.

@@ -5,8 +5,8 @@ part proofs/reader
 import ./block { Block, CenturyWindow, Offset, Unit }
 import ./meaning { Format }
 import ./pattern { Pattern }
-import ./refusals { Refusal, Verdict, verdict_for }
-import ./sharing
+import ./refusals { Refusal, Verdict, lists, verdict_for }
+import ./sharing { Job }
 import ./shuffles { Digits, Gather, Lanes, block_rows }
 import ./slots
 
@@ -109,7 +109,19 @@ pub fn Reader.new(pattern: Pattern, window: CenturyWindow?, offset: Offset) -> R
   }
 }
 
-pub simd fn Reader.read(
+// The job of reading some rows.
+pub data Reading { reader: read Reader, rows: Rows, unit: Unit }
+
+pub Reading is Job<Int> {
+  fn rows(self) -> Size { @rows.count() }
+  fn items_per_row(self) -> Size { 1 }
+
+  fn run(self, first: Size, edit items: [Int], edit verdicts: [Verdict]) -> List<Refusal> {
+    @reader.read(@rows.part(first, verdicts.size), @unit, edit items, edit verdicts)
+  }
+}
+
+simd fn Reader.read(
   self,
   rows: Rows,
   unit: Unit,
@@ -117,6 +129,7 @@ pub simd fn Reader.read(
   edit verdicts: [Verdict],
 ) -> List<Refusal> {
   require values.size == verdicts.size
+  claim lists(result, verdicts, verdicts.size)
 
   var gathered = Gathered {}
   for first in 0..values.size by block_rows {
@@ -127,7 +140,9 @@ pub simd fn Reader.read(
     each.put_verdicts(edit verdicts[first..])
   }
 
-  @finish(rows, edit verdicts, row => { values[row] = 0 })
+  refused = @finish(rows, edit verdicts)
+  for refusal in refused { values[refusal.row] = 0 }
+  refused
 }
 
 pub data Gathered {
@@ -271,19 +286,22 @@ fn Reader.pack(self, rows: Rows, first: Size, edit staging: List<u8>) {
   }
 }
 
-// Lists the refused rows, finds which have the wrong width, and has `clear` remove their answers.
-pub inline fn Reader.finish(
-  self,
-  rows: Rows,
-  edit verdicts: [Verdict],
-  clear: fn(Size),
-) -> List<Refusal> {
+// Lists the refused rows, and finds which of them have the wrong width.
+pub inline fn Reader.finish(self, rows: Rows, edit verdicts: [Verdict]) -> List<Refusal> {
+  claim lists(result, verdicts, verdicts.size)
+
   var refused = refusals.list(verdicts)
-  for edit refusal in refused {
-    clear(refusal.row)
-    has_width = rows.cell(refusal.row, @width).size == @width
-    refusal.reason = if has_width { refusal.reason } else { :wrong_width }
-    verdicts[refusal.row] = refusals.refused(refusal.reason)
+  spec listed = refused
+  for at in 0..refused.size {
+    invariant refused.size == listed.size
+      and every each in 0..refused.size { refused[each].row == listed[each].row }
+    invariant every each in refused { verdicts.get(each.row) == verdict_for(each.reason) }
+    invariant every row in 0..verdicts.size { (verdicts[row] == 0) == ((old verdicts)[row] == 0) }
+
+    row = refused[at].row
+    has_width = rows.cell(row, @width).size == @width
+    reason = if has_width { refused[at].reason } else { :wrong_width }
+    (refused[at].reason, verdicts[row]) = (reason, refusals.refused(reason))
   }
 
   refused

@@ -114,3 +114,49 @@ inline fn add(edit found: List<Refusal>, verdicts: [Verdict], row: Size, done: P
 
   found.push(Refusal { row, reason: Reason.all[verdicts[row] - 1] })
 }
+
+// Says that `all` is `earlier` and then `later`, whose rows are counted from `first`.
+pub spec fn is_joined(all: [Refusal], earlier: [Refusal], later: [Refusal], first: Int) -> Bool {
+  all.size == earlier.size + later.size
+    and (every at in 0..earlier.size { all[at] == earlier[at] })
+    and every at in earlier.size..all.size {
+      all[at].row == first + later[at - earlier.size].row
+        and all[at].reason == later[at - earlier.size].reason
+    }
+}
+
+pub proof fn lists_join(
+  all: [Refusal],
+  earlier: [Refusal],
+  later: [Refusal],
+  verdicts: [Verdict],
+  first: Int,
+  end: Int,
+) {
+  require 0 <= first <= end <= verdicts.size, is_joined(all, earlier, later, first)
+  require lists(earlier, verdicts, first), lists(later, verdicts[first..end], end - first)
+  claim lists(all, verdicts, end)
+
+  prove every row in 0..end {
+    verdicts[row] == accepted or any each in all { each.row == row }
+  } by {
+    if row < first {
+      if earlier.find_where(each => each.row == row) is some(at) { prove all[at].row == row }
+    } else {
+      prove verdicts[first..end][row - first] == verdicts[row]
+      if later.find_where(each => each.row == row - first) is some(at) {
+        prove all[earlier.size + at].row == row
+      }
+    }
+  }
+}
+
+// The reason that a list gives for a row, if it has that row.
+pub spec fn reason_for(found: [Refusal], row: Int) -> Reason? {
+  found.first_where(each => each.row == row)?.reason
+}
+
+pub proof fn list_gives_the_verdict(found: [Refusal], verdicts: [Verdict], row: Int) {
+  require lists(found, verdicts, verdicts.size), 0 <= row < verdicts.size
+  claim verdicts[row] == verdict_for(reason_for(found, row))
+}

@@ -1,7 +1,7 @@
 // Shares a large call's rows among the cores. Each part writes straight into the result.
 
 import parallel
-import ./refusals { Refusal, Verdict, accepted }
+import ./refusals { Refusal, Verdict, accepted, lists }
 
 // Fewer rows than this are done sooner than their answers could come from another core.
 pub const least_shared_rows = 4096
@@ -13,42 +13,82 @@ pub const least_shared_bytes = 64 * 1024
 const part_step = 256
 const most_parts = 16
 
+// A call's work, which can be done for any run of its rows.
+pub trait Job<T: Plain> {
+  rows(self) -> Size uses nothing
+  items_per_row(self) -> Size uses nothing
+
+  // Does the rows from `first` on that there's room for, and returns their refusals, with rows
+  // counted from `first`.
+  run(self, first: Size, edit items: [T], edit verdicts: [Verdict]) -> List<Refusal> uses nothing
+    proved require first + verdicts.size <= @rows()
+    proved require items.size == verdicts.size * @items_per_row()
+    claim lists(result, verdicts, verdicts.size)
+}
+
 pub data Filled<T: Plain> { items: List<T>, verdicts: List<Verdict>, refusals: List<Refusal> }
 
-// Calls `work` with each part's first row, items and verdicts. It returns the part's refusals, with
-// rows counted from the part's start.
-pub inline fn fill<T: Plain>(
-  rows: Size,
-  items_per_row: Size,
-  zero: T,
-  is_shared: Bool,
-  work: pure fn(Size, edit [T], edit [Verdict]) -> List<Refusal>,
-) -> Filled<T> {
+pub inline fn fill<T: Plain, J: Job<T>>(job: J, zero: T, is_shared: Bool) -> Filled<T> {
+  claim result.verdicts.size == job.rows() and result.items.size == job.rows() * job.items_per_row()
+  claim lists(result.refusals, result.verdicts, job.rows())
+
+  (rows, items_per_row) = (job.rows(), job.items_per_row())
   var items = List.filled(rows * items_per_row, zero)
   var verdicts = List<Verdict>.filled(rows, accepted)
   if not is_shared or rows <= part_step {
-    refused = work(0, edit items, edit verdicts)
+    refused = job.run(0, edit items, edit verdicts)
     return Filled { items, verdicts, refusals: refused }
   }
 
   part_rows = rows.ceil_div(most_parts).round_up(part_step)
   var found = List.filled(rows.ceil_div(part_rows), List<Refusal>())
   parallel.each_index(found.size, part => {
+    invariant every done in 0..part { lists_part(found[done], verdicts, done, part_rows) }
+
     edit own_items = items.chunk_up_to(part, part_rows * items_per_row)
     edit own_verdicts = verdicts.chunk_up_to(part, part_rows)
-    found[part] = work(part * part_rows, edit own_items, edit own_verdicts)
+    found[part] = job.run(part * part_rows, edit own_items, edit own_verdicts)
   })
 
-  Filled { items, verdicts, refusals: joined(found, part_rows) }
+  refused = joined(found, part_rows, proof_only(verdicts))
+  Filled { items, verdicts, refusals: refused }
 }
 
-fn joined(parts: [List<Refusal>], part_rows: Size) -> List<Refusal> {
+spec fn lists_part(found: [Refusal], verdicts: [Verdict], part: Int, part_rows: Int) -> Bool {
+  (start, end) = (part * part_rows, min(part * part_rows + part_rows, verdicts.size))
+  0 <= start <= end and lists(found, verdicts[start..end], end - start)
+}
+
+fn joined(
+  parts: [List<Refusal>],
+  part_rows: Size,
+  verdicts: ProofOnly<List<Verdict>>,
+) -> List<Refusal> {
+  proved require parts.size * part_rows >= verdicts.size
+  proved require every number, part in parts { lists_part(part, verdicts, number, part_rows) }
+  claim lists(result, verdicts, verdicts.size)
+
   var all = List<Refusal>()
   all.reserve_exact(parts.sum(part => part.size))
   for number, part in parts {
-    for refusal in part {
-      all.push(Refusal { ..refusal, row: number * part_rows + refusal.row })
+    invariant lists(all, verdicts, min(number * part_rows, verdicts.size))
+
+    spec earlier = all
+    first = number * part_rows
+    for at, refusal in part {
+      invariant refusals.is_joined(all, earlier, part[..at], first)
+
+      all.push(Refusal { ..refusal, row: first + refusal.row })
     }
+
+    proof refusals.lists_join(
+      all,
+      earlier,
+      part,
+      verdicts,
+      first,
+      min(first + part_rows, verdicts.size),
+    )
   }
 
   all

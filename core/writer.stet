@@ -6,8 +6,9 @@ import ./block { Block, CenturyWindow, Offset, SlotPairs, Unit, seconds_per_day,
 import ./calendar { Date }
 import ./pattern { Pattern }
 import ./reader { Gathered, Reader, Rows }
-import ./refusals { Refusal, Verdict }
+import ./refusals { Refusal, Verdict, lists }
 import ./scatter { Scatter }
+import ./sharing { Job }
 import ./shuffles { Digits, Lanes, Row, block_rows }
 import ./slots
 
@@ -54,7 +55,19 @@ pub fn Writer.line(self, ending: Str, keeps_offsets: Bool = false) -> Scatter {
   @scatter.followed_by(ending)
 }
 
-pub simd fn Writer.write(
+// The job of writing some values.
+pub data Writing { writer: read Writer, values: [Int], unit: Unit, line: read Scatter }
+
+pub Writing is Job<Ascii> {
+  fn rows(self) -> Size { @values.size }
+  fn items_per_row(self) -> Size { @line.width }
+
+  fn run(self, first: Size, edit items: [Ascii], edit verdicts: [Verdict]) -> List<Refusal> {
+    @writer.write(@values[first..][..verdicts.size], @unit, @line, edit items, edit verdicts)
+  }
+}
+
+simd fn Writer.write(
   self,
   values: [Int],
   unit: Unit,
@@ -63,6 +76,7 @@ pub simd fn Writer.write(
   edit verdicts: [Verdict],
 ) -> List<Refusal> {
   require values.size == verdicts.size
+  claim lists(result, verdicts, verdicts.size)
 
   var digits = Digits {}, padded = [0; block_rows]
   for first in 0..values.size by block_rows {
@@ -89,11 +103,14 @@ pub simd fn Writer.write(
   }
 
   refused = refusals.list(verdicts)
-  for refusal in refused { @blank(edit out[refusal.row * line.width..]) }
+  @blank(refused, line.width, edit out)
   refused
 }
 
-fn Writer.blank(self, edit line: [Ascii]) { line[..@scatter.width].fill(' ') }
+// Puts spaces in place of the refused rows' timestamps.
+fn Writer.blank(self, refused: [Refusal], stride: Size, edit out: [Ascii]) {
+  for refusal in refused { out[refusal.row * stride..][..@scatter.width].fill(' ') }
+}
 
 inline fn Writer.encode(
   self,
@@ -190,9 +207,28 @@ inline fn split(narrow: (DayCount, u32, u32), per_second: Int) -> Parts {
   Parts { days, seconds, fraction: if per_second == 1 { 0 } else { fraction } }
 }
 
+// The job of converting some rows.
+pub data Converting {
+  source: read Reader,
+  writer: read Writer,
+  rows: Rows,
+  shares_clock: Bool,
+  line: read Scatter,
+}
+
+pub Converting is Job<Ascii> {
+  fn rows(self) -> Size { @rows.count() }
+  fn items_per_row(self) -> Size { @line.width }
+
+  fn run(self, first: Size, edit items: [Ascii], edit verdicts: [Verdict]) -> List<Refusal> {
+    rows = @rows.part(first, verdicts.size)
+    @writer.convert(@source, rows, @shares_clock, @line, edit items, edit verdicts)
+  }
+}
+
 // Rewrites the rows that `source` reads. If they show the same clock in both layouts, their digits
 // only have to move.
-pub simd fn Writer.convert(
+simd fn Writer.convert(
   self,
   source: Reader,
   rows: Rows,
@@ -201,6 +237,8 @@ pub simd fn Writer.convert(
   edit out: [Ascii],
   edit verdicts: [Verdict],
 ) -> List<Refusal> {
+  claim lists(result, verdicts, verdicts.size)
+
   var gathered = Gathered {}
   for first in 0..verdicts.size by block_rows {
     invariant source.can_use(gathered)
@@ -242,7 +280,9 @@ pub simd fn Writer.convert(
     )
   }
 
-  source.finish(rows, edit verdicts, row => @blank(edit out[row * line.width..]))
+  refused = source.finish(rows, edit verdicts)
+  @blank(refused, line.width, edit out)
+  refused
 }
 
 // Fills a row's slots, from its year to its minute.
