@@ -50,13 +50,19 @@ pub fn Rows.count(self) -> Size {
 }
 
 pub fn Rows.part(self, first: Size, count: Size) -> Rows {
-  match self {
+  proved require first + count <= @size()
+  claim result.is_part_of(self, first, count)
+
+  part: Rows = match self {
     :cells(cells) => :cells(cells[first..][..count])
     :records(records) => {
       bytes = records.bytes[first * records.stride..].first_items(count * records.stride)
       :records(Records { ..records, bytes })
     }
   }
+
+  proof part_has_its_rows(self, part, first, count)
+  part
 }
 
 pub fn Rows.is_worth_sharing(self) -> Bool {
@@ -129,19 +135,64 @@ simd fn Reader.read(
   edit verdicts: [Verdict],
 ) -> List<Refusal> {
   require values.size == verdicts.size
+  proved require rows.size() == values.size
   claim lists(result, verdicts, verdicts.size)
-
-  var gathered = Gathered {}
-  for first in 0..values.size by block_rows {
-    invariant @can_use(gathered)
-
-    var each = @load(rows, first, edit gathered)
-    shuffles.put(each.count_units(unit), edit values[first..])
-    each.put_verdicts(edit verdicts[first..])
+  claim every row in 0..verdicts.size {
+    verdicts[row] == verdict_for(@format.read_fault(rows.text(row, @width), unit.per_second))
   }
 
+  claim every row in 0..values.size {
+    values[row] == @format.read(rows.text(row, @width), unit.per_second)
+  }
+
+  var gathered = Gathered {}
+  for number in 0..values.size.ceil_div(block_rows) {
+    invariant @can_use(gathered)
+    invariant every row in 0..min(number * block_rows, values.size) {
+      is_read(@format, rows.text(row, @width), unit, values[row], verdicts[row])
+    }
+
+    first = number * block_rows
+    var each = @load(rows, first, edit gathered)
+    spec loaded = each
+    counts = each.count_units(unit)
+    shuffles.put(counts, edit values[first..])
+    each.put_verdicts(edit verdicts[first..])
+    prove every row in first..min(first + block_rows, values.size) {
+      is_read(@format, rows.text(row, @width), unit, values[row], verdicts[row])
+    } by {
+      lane = row - first
+      counted_row_is_read(
+        @format,
+        rows.text(first + lane, @width),
+        loaded.lane(lane),
+        gathered.digits,
+        lane,
+        unit,
+        counts[lane],
+        each.verdict[lane],
+      )
+    }
+  }
+
+  spec (counted, decided) = (values, verdicts)
   refused = @finish(rows, edit verdicts)
-  for refusal in refused { values[refusal.row] = 0 }
+  for at, refusal in refused {
+    invariant every row in 0..values.size { verdicts[row] != 0 or values[row] == counted[row] }
+    invariant every done in 0..at { values[refused[done].row] == 0 }
+
+    values[refusal.row] = 0
+  }
+
+  prove every row in 0..values.size {
+    text = rows.text(row, @width)
+    verdicts[row] == verdict_for(@format.read_fault(text, unit.per_second))
+      and values[row] == @format.read(text, unit.per_second)
+  } by {
+    prove verdicts[row] == 0 or values[row] == 0
+    finished_row_is_right(@format, rows.text(row, @width), unit, counted[row], decided[row])
+  }
+
   refused
 }
 
@@ -288,15 +339,24 @@ fn Reader.pack(self, rows: Rows, first: Size, edit staging: List<u8>) {
 
 // Lists the refused rows, and finds which of them have the wrong width.
 pub inline fn Reader.finish(self, rows: Rows, edit verdicts: [Verdict]) -> List<Refusal> {
+  proved require rows.size() == verdicts.size
   claim lists(result, verdicts, verdicts.size)
+  claim every row in 0..verdicts.size {
+    verdicts[row] == finished((old verdicts)[row], rows.text(row, @width), @width)
+  }
 
   var refused = refusals.list(verdicts)
   spec listed = refused
   for at in 0..refused.size {
     invariant refused.size == listed.size
-      and every each in 0..refused.size { refused[each].row == listed[each].row }
+    invariant every each in 0..refused.size { refused[each].row == listed[each].row }
     invariant every each in refused { verdicts.get(each.row) == verdict_for(each.reason) }
     invariant every row in 0..verdicts.size { (verdicts[row] == 0) == ((old verdicts)[row] == 0) }
+    invariant every later in at..refused.size { refused[later].reason == listed[later].reason }
+    invariant every done in 0..at {
+      row = listed[done].row
+      verdicts[row] == finished((old verdicts)[row], rows.text(row, @width), @width)
+    }
 
     row = refused[at].row
     has_width = rows.cell(row, @width).size == @width

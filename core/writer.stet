@@ -237,6 +237,7 @@ simd fn Writer.convert(
   edit out: [Ascii],
   edit verdicts: [Verdict],
 ) -> List<Refusal> {
+  proved require rows.size() == verdicts.size
   claim lists(result, verdicts, verdicts.size)
 
   var gathered = Gathered {}

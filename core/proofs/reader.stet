@@ -149,3 +149,133 @@ proof fn slots_have_the_stamp(format: Format, cell: [u8], digits: Digits, row: I
   prove found.hour == stamp.hour and found.minute == stamp.minute and found.second == stamp.second
   prove found.nanosecond == stamp.nanosecond
 }
+
+pub spec fn Rows.is_part_of(self, whole: Rows, first: Int, count: Int) -> Bool {
+  @size() == count and every width: Size {
+    every row in 0..count { @text(row, width) == whole.text(first + row, width) }
+  }
+}
+
+proof fn part_has_its_rows(whole: Rows, part: Rows, first: Size, count: Size) {
+  require first + count <= whole.size()
+  require match (whole, part) {
+    (:cells(all), :cells(cells)) => cells == all[first..][..count]
+    (:records(all), :records(records)) => is_cut_from(records, all, first, count)
+    else => false
+  }
+
+  claim part.is_part_of(whole, first, count)
+
+  if whole is :records(all) and part is :records(records) {
+    cut_has_its_size(records, all, first, count)
+  }
+
+  prove every width: Size {
+    every row in 0..count { part.text(row, width) == whole.text(first + row, width) }
+  } by {
+    if whole is :records(all) and part is :records(records) {
+      cut_has_its_text(records, all, first, count, row, width)
+    } else {
+      unfold part.text(row, width)
+      unfold whole.text(first + row, width)
+    }
+  }
+}
+
+spec fn is_cut_from(records: Records, all: Records, first: Size, count: Size) -> Bool {
+  start = first * all.stride
+  records.stride == all.stride
+    and records.start == all.start
+    and start <= all.bytes.size
+    and records.bytes == all.bytes[start..min(start + count * all.stride, all.bytes.size)]
+}
+
+// A record begins inside its buffer.
+proof fn record_begins_inside(records: Records, row: Int) {
+  require row >= 0
+  claim (row < Rows.records(records).size()) == (row * records.stride < records.bytes.size)
+}
+
+proof fn cut_has_its_size(records: Records, all: Records, first: Size, count: Size) {
+  require is_cut_from(records, all, first, count), first + count <= Rows.records(all).size()
+  claim Rows.records(records).size() == count
+
+  record_begins_inside(records, count)
+  if count > 0 {
+    record_begins_inside(all, first + count - 1)
+    record_begins_inside(records, count - 1)
+  }
+}
+
+proof fn cut_has_its_text(
+  records: Records,
+  all: Records,
+  first: Size,
+  count: Size,
+  row: Int,
+  width: Size,
+) {
+  require is_cut_from(records, all, first, count), first + count <= Rows.records(all).size()
+  require 0 <= row < count
+  claim Rows.records(records).text(row, width) == Rows.records(all).text(first + row, width)
+
+  cut_has_its_size(records, all, first, count)
+  record_begins_inside(all, first + row)
+  prove row * all.stride + all.stride <= count * all.stride
+  unfold Rows.records(records).text(row, width)
+  unfold Rows.records(all).text(first + row, width)
+}
+
+// The verdict that `finish` leaves.
+pub spec fn finished(verdict: Int, cell: [u8], width: Int) -> Int {
+  if verdict != 0 and cell.size != width { verdict_for(:wrong_width) } else { verdict }
+}
+
+// What's true of a row before `finish`.
+spec fn is_read(format: Format, cell: [u8], unit: Unit, value: Int, verdict: Int) -> Bool {
+  opaque
+
+  finished(verdict, cell, format.width()) == verdict_for(format.read_fault(cell, unit.per_second))
+    and (verdict != 0 or value == format.read(cell, unit.per_second))
+}
+
+proof fn counted_row_is_read(
+  format: Format,
+  cell: [u8],
+  lane: block.Lane,
+  digits: Digits,
+  row: Int,
+  unit: Unit,
+  value: Int,
+  verdict: Int,
+) {
+  require 0 <= row < block_rows, is_loaded(format, cell, lane, digits, row)
+  require lane.is_counted(unit.per_second, value, verdict), -32_768 <= lane.minutes < 32_768
+  require lane.milli >= 0, lane.micro >= 0, lane.nano >= 0, lane.second >= 0
+  claim is_read(format, cell, unit, value, verdict)
+
+  unfold is_loaded(format, cell, lane, digits, row)
+  unfold lane.is_counted(unit.per_second, value, verdict)
+  prove if meaning.is_well_formed(format.pattern, cell) { cell.size == format.width() } by {
+    unfold meaning.is_well_formed(format.pattern, cell)
+  }
+
+  if lane.verdict == 0 {
+    prove lane.is_usual()
+    prove lane.count(unit.per_second) == format.stamp(cell).count(unit.per_second) by { cases unit }
+  }
+
+  unfold format.read_fault(cell, unit.per_second)
+  unfold format.read(cell, unit.per_second)
+  unfold is_read(format, cell, unit, value, verdict)
+}
+
+proof fn finished_row_is_right(format: Format, cell: [u8], unit: Unit, value: Int, verdict: Int) {
+  require is_read(format, cell, unit, value, verdict)
+  claim finished(verdict, cell, format.width())
+    == verdict_for(format.read_fault(cell, unit.per_second))
+  claim format.read(cell, unit.per_second) == if verdict == 0 { value } else { 0 }
+
+  unfold is_read(format, cell, unit, value, verdict)
+  unfold format.read(cell, unit.per_second)
+}
