@@ -84,7 +84,7 @@ pub spec fn digit(pattern: Pattern, text: [u8], field: Field, at: Int) -> Int {
   if at < pattern.digits(field) { (text.get(pattern.start(field) + at) else '0') - '0' } else { 0 }
 }
 
-spec fn two_digits(pattern: Pattern, text: [u8], field: Field, at: Int) -> Int {
+pub spec fn two_digits(pattern: Pattern, text: [u8], field: Field, at: Int) -> Int {
   10 * digit(pattern, text, field, at) + digit(pattern, text, field, at + 1)
 }
 
@@ -149,4 +149,127 @@ pub spec fn Format.read(self, text: [u8], per_second: Int) -> Int {
   opaque
 
   if @read_fault(text, per_second) is none { @stamp(text).count(per_second) } else { 0 }
+}
+
+// The timestamp of a second of a day, which is counted from 1970-01-01.
+pub spec fn stamp_on(day: Int, second: Int, nanosecond: Int, offset: Int) -> Stamp {
+  require calendar.is_in_calendar(day)
+
+  date = calendar.date_at(day)
+  Stamp {
+    year: date.year,
+    month: date.month,
+    day: date.day,
+    hour: second / 3600,
+    minute: second / 60 % 60,
+    second: second % 60,
+    nanosecond,
+    zone: zone_at(offset),
+  }
+}
+
+pub spec fn Format.last_year(self) -> Int {
+  if @pattern.digits(:year) == 2 { @first_year + 99 } else { 9999 }
+}
+
+pub spec fn Format.can_show(self, year: Int) -> Bool { @first_year <= year <= @last_year() }
+
+// An instant's timestamp at the format's offset, or none if the format can't show its year.
+pub spec fn Format.stamp_for(self, seconds: Int, nanosecond: Int) -> Stamp? {
+  opaque
+
+  local = seconds + @offset * 60
+  day = local.floor_div(86_400)
+  if not calendar.is_in_calendar(day) { return none }
+  stamp = stamp_on(day, local.floor_mod(86_400), nanosecond, @offset)
+  if @can_show(stamp.year) { stamp } else { none }
+}
+
+// The timestamp that writing gives for a count of units, or none if it's refused.
+pub spec fn Format.written(self, value: Int, per_second: Int) -> Stamp? {
+  opaque
+
+  if per_second < 1 { return none }
+  @stamp_for(
+    value.floor_div(per_second),
+    value.floor_mod(per_second) * (1_000_000_000 / per_second),
+  )
+}
+
+spec fn Format.offset_digits(self) -> Int {
+  @pattern.digits(:offset_hour) + @pattern.digits(:offset_minute)
+}
+
+pub spec fn Format.keeps_offsets_of(self, source: Format) -> Bool {
+  0 < source.offset_digits() <= @offset_digits()
+}
+
+// The timestamp that converting to this format gives, or none if the text is refused.
+pub spec fn Format.converted(self, source: Format, text: [u8]) -> Stamp? {
+  opaque
+
+  if source.fault(text) is not none { return none }
+  stamp = source.stamp(text)
+  if not @keeps_offsets_of(source) { return @stamp_for(stamp.seconds(), stamp.nanosecond) }
+  if @can_show(stamp.year) { stamp } else { none }
+}
+
+// Why converting to this format refuses a text, or none if it doesn't.
+pub spec fn Format.convert_fault(self, source: Format, text: [u8]) -> Reason? {
+  if @converted(source, text) is not none {
+    none
+  } else {
+    source.fault(text) else :year_does_not_fit
+  }
+}
+
+// Why writing refuses a value, or none if it doesn't.
+pub spec fn Format.write_fault(self, value: Int, per_second: Int) -> Reason? {
+  if @written(value, per_second) is not none { none } else { :year_does_not_fit }
+}
+
+// The digit of a number that has this many others after it.
+pub spec fn decimal(number: Int, after: Int) -> Int {
+  leading = match after {
+    0 => number
+    1 => number / 10
+    2 => number / 100
+    3 => number / 1000
+    4 => number / 10_000
+    5 => number / 100_000
+    6 => number / 1_000_000
+    7 => number / 10_000_000
+    else => number / 100_000_000
+  }
+
+  leading.floor_mod(10)
+}
+
+// A timestamp's byte in a column.
+pub spec fn Format.byte(self, stamp: Stamp, column: Int) -> u8 {
+  opaque
+
+  field = @pattern.field_at(column) else return @pattern.picture.get(column) else 0
+  at = column - @pattern.start(field)
+  after = @pattern.digits(field) - 1 - at
+  value = match field {
+    :year => decimal(stamp.year, after)
+    :month => decimal(stamp.month, after)
+    :day => decimal(stamp.day, after)
+    :hour => decimal(stamp.hour, after)
+    :minute => decimal(stamp.minute, after)
+    :second => decimal(stamp.second, after)
+    :fraction => decimal(stamp.nanosecond, 8 - at)
+    :offset_sign => return if stamp.zone.is_behind { '-' } else { '+' }
+    :offset_hour => decimal(stamp.zone.hours, after)
+    :offset_minute => decimal(stamp.zone.minutes, after)
+  }
+
+  u8('0' + value)
+}
+
+// A timestamp's text, or spaces for a row that's refused.
+pub spec fn Format.text(self, stamp: Stamp?) -> [u8] {
+  range_list(0, @width())
+    .map(column => if stamp is some(shown) { @byte(shown, column) } else { u8(' ') })
 }

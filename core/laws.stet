@@ -1,0 +1,110 @@
+// Rules 3 and 4 of NOTES.md, as facts about what timestamps mean. The claims in stamps.stet say
+// that the real calls give these same answers.
+
+part proofs/laws
+
+import ./calendar
+import ./meaning { Format, Stamp, Zone, decimal }
+import ./pattern { Field, Pattern }
+
+// Says whether a timestamp names a real time, in the years 0 to 9999.
+pub spec fn is_real(stamp: Stamp) -> Bool {
+  stamp.fault() is none
+    and 0 <= stamp.year <= 9999
+    and stamp.hour >= 0
+    and stamp.minute >= 0
+    and stamp.second >= 0
+    and 0 <= stamp.nanosecond < 1_000_000_000
+    and stamp.zone.hours >= 0
+    and stamp.zone.minutes >= 0
+}
+
+// A timestamp as this format can carry it. The fields that it lacks are those of the epoch.
+pub spec fn carried(format: Format, stamp: Stamp) -> Stamp {
+  pattern = format.pattern
+  Stamp {
+    year: if pattern.digits(:year) > 0 { stamp.year } else { 1970 },
+    month: if pattern.digits(:month) > 0 { stamp.month } else { 1 },
+    day: if pattern.digits(:day) > 0 { stamp.day } else { 1 },
+    hour: if pattern.digits(:hour) > 0 { stamp.hour } else { 0 },
+    minute: if pattern.digits(:minute) > 0 { stamp.minute } else { 0 },
+    second: if pattern.digits(:second) > 0 { stamp.second } else { 0 },
+    nanosecond: to_places(stamp.nanosecond, pattern.digits(:fraction)),
+    zone: stamp.zone,
+  }
+}
+
+// Drops all but the first few of a fraction's nine places.
+spec fn to_places(nanosecond: Int, places: Int) -> Int {
+  nanosecond - match places {
+    0 => nanosecond
+    1 => nanosecond % 100_000_000
+    2 => nanosecond % 10_000_000
+    3 => nanosecond % 1_000_000
+    4 => nanosecond % 100_000
+    5 => nanosecond % 10_000
+    6 => nanosecond % 1000
+    7 => nanosecond % 100
+    8 => nanosecond % 10
+    else => 0
+  }
+}
+
+// Says that a timestamp's text is accepted, and gives back all that the format can carry of it.
+pub spec fn reads_back(format: Format, stamp: Stamp) -> Bool {
+  text = format.text(stamp)
+  format.fault(text) is none and format.stamp(text) == carried(format, stamp)
+}
+
+// A year that's read from two digits is in the century window.
+pub proof fn short_year_is_in_the_window(format: Format, text: [u8]) {
+  require format.pattern.digits(:year) == 2
+  claim format.first_year <= format.stamp(text).year < format.first_year + 100
+
+  unfold format.stamp(text)
+}
+
+// What's written is a real time in the format's years, is the value's own instant, and reads back.
+pub proof fn written_reads_back(format: Format, value: Int, per_second: Int) {
+  require format.is_valid(), per_second is 1 | 1000 | 1_000_000 | 1_000_000_000
+  claim if format.written(value, per_second) is some(stamp) {
+    is_real(stamp)
+      and format.can_show(stamp.year)
+      and stamp.count(per_second) == value
+      and reads_back(format, stamp)
+  }
+
+  unfold format.written(value, per_second)
+  nanosecond = value.floor_mod(per_second) * (1_000_000_000 / per_second)
+  prove 0 <= nanosecond < 1_000_000_000
+      and nanosecond * per_second / 1_000_000_000 == value.floor_mod(per_second) by {
+    cases per_second == 1, per_second == 1000, per_second == 1_000_000
+  }
+
+  instant_is_kept(format, value.floor_div(per_second), nanosecond)
+  if format.written(value, per_second) is some(stamp) { shown_stamp_reads_back(format, stamp) }
+}
+
+// What's converted is a real time in the target's years, is the source's own instant, and reads
+// back.
+pub proof fn converted_reads_back(source: Format, target: Format, text: [u8]) {
+  require source.is_valid(), target.is_valid()
+
+  spec original = source.stamp(text)
+
+  claim if target.converted(source, text) is some(stamp) {
+    is_real(stamp)
+      and target.can_show(stamp.year)
+      and (stamp.seconds(), stamp.nanosecond) == (original.seconds(), original.nanosecond)
+      and reads_back(target, stamp)
+  }
+
+  unfold target.converted(source, text)
+  if target.converted(source, text) is some(stamp) {
+    accepted_stamp_is_real(source, text)
+    source.pattern.has_usual_fields()
+    target.pattern.has_usual_fields()
+    instant_is_kept(target, original.seconds(), original.nanosecond)
+    shown_stamp_reads_back(target, stamp)
+  }
+}
