@@ -8,7 +8,7 @@
 
 part proofs/slots
 
-import ./meaning
+import ./meaning { Stamp, decimal }
 import ./pattern { Field, Pattern, Span }
 
 pub type Slot = Int where 0 <= it < 32
@@ -137,6 +137,25 @@ pub spec fn implied_value(pattern: Pattern, slot: Int) -> u8 {
     2 if pattern.digits(:year) == 0 => 7
     5 if pattern.digits(:month) == 0 => 1
     7 if pattern.digits(:day) == 0 => 1
+    else => 0
+  }
+}
+
+// What a slot holds for a timestamp that's to be written.
+pub spec fn digit_of(stamp: Stamp, slot: Int) -> Int {
+  match slot {
+    0..=3 => decimal(stamp.year, 3 - slot)
+    4 | 5 => decimal(stamp.month, 5 - slot)
+    6 | 7 => decimal(stamp.day, 7 - slot)
+    8 | 9 => decimal(stamp.hour, 9 - slot)
+    10 | 11 => decimal(stamp.minute, 11 - slot)
+    12 | 13 => decimal(stamp.second, 13 - slot)
+    17..=19 => decimal(stamp.nanosecond, 25 - slot)
+    21..=23 => decimal(stamp.nanosecond, 26 - slot)
+    24 => if stamp.zone.is_behind { minus } else { 0 }
+    25..=27 => decimal(stamp.nanosecond, 27 - slot)
+    28 | 29 => decimal(stamp.zone.hours, 29 - slot)
+    30 | 31 => decimal(stamp.zone.minutes, 31 - slot)
     else => 0
   }
 }

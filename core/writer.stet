@@ -9,8 +9,9 @@ import ./reader { Gathered, Reader, Rows }
 import ./refusals { Refusal, Verdict, lists }
 import ./scatter { Scatter }
 import ./sharing { Job }
-import ./shuffles { Digits, Lanes, Row, block_rows }
+import ./shuffles { Digits, Lanes, block_rows }
 import ./slots
+import ./spellings { spell, spell_fraction, spelling }
 
 type Year = u16 where it <= 9999
 type DayNumber = u32 where calendar.first_day <= it <= calendar.last_day
@@ -155,8 +156,7 @@ inline fn Writer.encode(
 
     // A day has too many seconds for these lanes, so its minutes come from their count in fours.
     minutes = fours[row] / 15
-    spell(edit main, row, date, minutes)
-    main[6][row] = spelling(seconds[row] -% minutes *% 60)
+    spell(edit main, row, date, minutes, seconds[row] -% minutes *% 60)
   }
 
   each.put_verdicts(edit verdicts)
@@ -165,9 +165,7 @@ inline fn Writer.encode(
 
   var fine: SlotPairs = [[0; block_rows]; 8]
   for row in 0..block_rows {
-    (fine[0][row], fine[1][row]) = long_spelling(each.milli[row])
-    (fine[2][row], fine[3][row]) = long_spelling(each.micro[row])
-    (fine[4][row], fine[5][row]) = long_spelling(nano[row])
+    spell_fraction(edit fine, row, each.milli[row], each.micro[row], nano[row])
   }
 
   store_pairs(edit digits.fine, fine)
@@ -254,8 +252,7 @@ simd fn Writer.convert(
         read = Date { year: each.year[row], month: each.month[row], day: each.day[row] }
         date = calendar.nearby(read, i16(minutes / 1440) - 2)
         years[row] = date.year
-        spell(edit main, row, date, minutes % 1440)
-        main[6][row] = spelling(each.second[row])
+        spell(edit main, row, date, minutes % 1440, each.second[row])
       }
 
       store_pairs(edit gathered.digits.main, main)
@@ -284,28 +281,4 @@ simd fn Writer.convert(
   refused = source.finish(rows, edit verdicts)
   @blank(refused, line.width, edit out)
   refused
-}
-
-// Fills a row's slots, from its year to its minute.
-inline fn spell(edit main: SlotPairs, row: Row, date: Date, minutes: u16) {
-  main[0][row] = spelling(date.year / 100)
-  main[1][row] = spelling(date.year % 100)
-  main[2][row] = spelling(date.month)
-  main[3][row] = spelling(date.day)
-  main[4][row] = spelling(minutes / 60)
-  main[5][row] = spelling(minutes % 60)
-}
-
-// Returns the two slots that spell a number below 100. The factor is a tenth of 2^16, rounded up,
-// and the last line is `tens + 256 * (number - 10 * tens)`.
-inline fn spelling(number: u16) -> u16 {
-  claim if number < 100 { result == number / 10 + 256 * (number % 10) }
-
-  tens = u16((u32(number) * 6554) >> 16)
-  (number <<% 8) -% tens *% (10 * 256 - 1)
-}
-
-// Returns the four slots that spell a number below 1,000.
-inline fn long_spelling(number: u16) -> (u16, u16) {
-  ((number / 100) <<% 8, spelling(number % 100))
 }

@@ -1,9 +1,3 @@
-test "every number is spelled with its own digits" {
-  for number in 0..100 {
-    expect spelling(u16(number)).le_bytes() == [u8(number / 10), u8(number % 10)]
-  }
-}
-
 type AnyDay = Int where 0 <= it <= calendar.last_day + 1 - calendar.first_day
 
 test "a count is split as division splits it, at both ends of a day" (days: AnyDay, within: u64) {
