@@ -3,7 +3,7 @@
 import ./block { SlotPairs }
 import ./calendar { Date }
 import ./meaning { Stamp, decimal }
-import ./shuffles { Plane, Row, block_rows, slot_in }
+import ./shuffles { Lanes, Plane, Row, block_rows, slot_in }
 import ./slots { digit_of }
 
 // Fills a row's slots, from its year to its second. `minutes` counts from midnight.
@@ -30,19 +30,35 @@ pub inline fn spell(edit main: SlotPairs, row: Row, date: Date, minutes: u16, se
   main[6][row] = spelling(second)
 }
 
-// Fills a row's slots for its fraction.
-pub inline fn spell_fraction(edit fine: SlotPairs, row: Row, milli: u16, micro: u16, nano: u16) {
-  claim every other in 0..block_rows {
-    other == row or pairs_in(fine, other) == pairs_in(old fine, other)
+// Fills the slots for each row's fraction, and clears those for its offset.
+pub inline fn store_fractions(edit fine: Plane, milli: Lanes, micro: Lanes, nano: Lanes) {
+  claim every row in 0..block_rows {
+    nanosecond = 1_000_000 * Int(milli[row]) + 1000 * Int(micro[row]) + nano[row]
+    if are_groups_of(nanosecond, milli[row], micro[row], nano[row]) {
+      has_fraction(fine, row, nanosecond)
+    }
   }
 
-  claim if milli < 1000 and micro < 1000 and nano < 1000 {
-    pairs_in(fine, row).has_fraction(milli, micro, nano)
+  var pairs: SlotPairs = [[0; block_rows]; 8]
+  for row in 0..block_rows {
+    invariant every done in 0..row {
+      pairs_in(pairs, done).has_fraction(milli[done], micro[done], nano[done])
+    }
+
+    (pairs[0][row], pairs[1][row]) = long_spelling(milli[row])
+    (pairs[2][row], pairs[3][row]) = long_spelling(micro[row])
+    (pairs[4][row], pairs[5][row]) = long_spelling(nano[row])
   }
 
-  (fine[0][row], fine[1][row]) = long_spelling(milli)
-  (fine[2][row], fine[3][row]) = long_spelling(micro)
-  (fine[4][row], fine[5][row]) = long_spelling(nano)
+  block.store_pairs(edit fine, pairs)
+  prove every row in 0..block_rows {
+    nanosecond = 1_000_000 * Int(milli[row]) + 1000 * Int(micro[row]) + nano[row]
+    if are_groups_of(nanosecond, milli[row], micro[row], nano[row]) {
+      has_fraction(fine, row, nanosecond)
+    }
+  } by {
+    stored_pairs_have_fraction(pairs, fine, row, milli[row], micro[row], nano[row])
+  }
 }
 
 // Returns the two slots that spell a number below 100. The factor is a tenth of 2^16, rounded up,
@@ -101,7 +117,8 @@ pub spec fn main_pairs(
   }
 }
 
-pub spec fn RowPairs.has_fraction(self, milli: Int, micro: Int, nano: Int) -> Bool {
+spec fn RowPairs.has_fraction(self, milli: Int, micro: Int, nano: Int) -> Bool {
+  if milli >= 1000 or micro >= 1000 or nano >= 1000 { return true }
   (@a, @b) == (256 * (milli / 100), pair_for(milli % 100))
     and (@c, @d) == (256 * (micro / 100), pair_for(micro % 100))
     and (@e, @f) == (256 * (nano / 100), pair_for(nano % 100))
@@ -185,7 +202,7 @@ pub proof fn groups_have_the_decimals(nanosecond: Int, milli: Int, micro: Int, n
   claim decimal(nanosecond, 0) == nano % 100 % 10
 }
 
-pub proof fn stored_pairs_have_fraction(
+proof fn stored_pairs_have_fraction(
   pairs: SlotPairs,
   fine: Plane,
   row: Int,

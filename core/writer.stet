@@ -4,19 +4,22 @@ part proofs/writer
 
 import ./block { Block, CenturyWindow, Offset, SlotPairs, Unit, seconds_per_day, store_pairs }
 import ./calendar { Date }
+import ./meaning { Format, Stamp }
 import ./pattern { Pattern }
 import ./reader { Gathered, Reader, Rows }
-import ./refusals { Refusal, Verdict, lists }
+import ./refusals { Refusal, Verdict, lists, verdict_for }
 import ./scatter { Scatter }
 import ./sharing { Job }
 import ./shuffles { Digits, Lanes, block_rows }
 import ./slots
-import ./spellings { spell, spell_fraction, spelling }
+import ./spellings { pairs_in, spell, spelling, store_fractions }
 
 type Year = u16 where it <= 9999
 type DayNumber = u32 where calendar.first_day <= it <= calendar.last_day
 
 pub type Writer {
+  pub readonly format: ProofOnly<Format>,
+
   // The first shows `offset`. The second shows each row's own, if the layout has a field for one.
   scatter: Scatter,
   keeping_scatter: Scatter?,
@@ -29,16 +32,27 @@ pub type Writer {
   last_year: Year,
   first_day: DayNumber,
   last_day: DayNumber,
-}
+} where first_day <= last_day
+  claim @format.is_valid() and @offset == @format.offset
+  claim @has_fraction == (@format.pattern.digits(:fraction) > 0)
+  claim @first_year == @format.first_year and @last_year == @format.last_year()
+  claim @first_day == calendar.days_from_epoch(@first_year, 1, 1) + calendar.epoch_day
+  claim @last_day == calendar.days_from_epoch(@last_year, 12, 31) + calendar.epoch_day
 
 // `window` is for a year of two digits.
 pub fn Writer.new(pattern: Pattern, window: CenturyWindow?, offset: Offset) -> Writer {
-  proved require pattern.is_valid()
+  spec format = Format { pattern, first_year: window else 0, offset }
+
+  proved require format.is_valid() and (window is not none) == (pattern.digits(:year) == 2)
+  claim result.format == format
 
   (first_year, last_year) = if window is some(year) { (year, year + 99) } else { (0, 9999) }
   has_offset = pattern.has(:offset_sign)
   columns = slots.columns_of(pattern)
+  proof calendar.day_number_counts_from_epoch(u16(first_year), 1, 1)
+  proof calendar.day_number_counts_from_epoch(u16(last_year), 12, 31)
   Writer {
+    format: proof_only(format),
     scatter: Scatter(columns.map(column => column.at_offset(offset))),
     keeping_scatter: if has_offset { Scatter(columns) } else { none },
     offset,
@@ -113,6 +127,8 @@ fn Writer.blank(self, refused: [Refusal], stride: Size, edit out: [Ascii]) {
   for refusal in refused { out[refusal.row * stride..][..@scatter.width].fill(' ') }
 }
 
+// Fills a block's slots from counts of seconds, milliseconds or microseconds, and the nanoseconds
+// that come after those.
 inline fn Writer.encode(
   self,
   values: [Int],
@@ -122,6 +138,11 @@ inline fn Writer.encode(
   edit verdicts: [Verdict],
 ) {
   require values.size == block_rows
+  proved require per_second is 1 | 1000 | 1_000_000
+  proved require every row in 0..block_rows { nano[row] < 1000 }
+  claim every row in 0..min(block_rows, verdicts.size) {
+    @is_encoded(@stamp_of(values[row], per_second, nano[row]), digits, row, verdicts[row])
+  }
 
   first_day = @first_day
   earliest = ((Int(first_day) - calendar.epoch_day) * seconds_per_day - @offset * 60) * per_second
@@ -131,44 +152,111 @@ inline fn Writer.encode(
   var days: [DayCount; block_rows] = [0; block_rows], ticks: Wide = [0; block_rows]
   var lows: Wide = [0; block_rows]
   for row in 0..block_rows {
+    invariant every done in 0..row {
+      is_narrowed(
+        @moment(values[done], per_second),
+        per_second,
+        days[done],
+        ticks[done],
+        lows[done],
+      )
+    }
+
     // An instant before the earliest wraps to beyond the span. Any that the layout can't show
     // becomes the start of the year after its last, and is refused for that below.
     elapsed = min(u64.wrap(values[row] -% earliest), span)
     (days[row], ticks[row], lows[row]) = narrowed(elapsed, per_second)
+    proof @value_is_narrowed(values[row], per_second, earliest, span, elapsed)
   }
 
   var centuries: [calendar.Centuries; block_rows] = [0; block_rows]
   var century_days: [calendar.DayOfCentury; block_rows] = [0; block_rows]
   var each = Block {}, fours: Lanes = [0; block_rows], seconds: Lanes = [0; block_rows]
   for row in 0..block_rows {
+    invariant every done in 0..row {
+      @has_day(@moment(values[done], per_second), centuries[done], century_days[done])
+        and has_time(@moment(values[done], per_second), fours[done], seconds[done])
+        and has_groups(
+          @moment(values[done], per_second),
+          per_second,
+          each.milli[done],
+          each.micro[done],
+        )
+    }
+
     parts = split((days[row], ticks[row], lows[row]), per_second)
     (centuries[row], century_days[row]) = calendar.split_centuries(first_day + parts.days)
     (fours[row], seconds[row]) = (u16.wrap(parts.seconds / 4), u16.wrap(parts.seconds))
     milli = u16.wrap(if per_second > 1000 { parts.fraction / 1000 } else { parts.fraction })
     each.milli[row] = milli
     each.micro[row] = if per_second > 1000 { u16.wrap(parts.fraction) -% milli *% 1000 } else { 0 }
+    proof {
+      spec moment = @moment(values[row], per_second)
+      unfold is_narrowed(moment, per_second, days[row], ticks[row], lows[row])
+      prove parts == moment
+      unfold @has_day(moment, centuries[row], century_days[row])
+      unfold has_time(moment, fours[row], seconds[row])
+      unfold has_groups(moment, per_second, each.milli[row], each.micro[row])
+    }
   }
 
   var main: SlotPairs = [[0; block_rows]; 8]
   for row in 0..block_rows {
+    invariant every done in 0..row {
+      is_spelled(
+        @stamp_of(values[done], per_second, nano[done]),
+        pairs_in(main, done),
+        each.verdict[done],
+      )
+    }
+
+    invariant every later in row..block_rows { each.verdict[later] == 0 }
+
     date = calendar.date_in_century(centuries[row], century_days[row])
     each.refuse_last_if(row, date.year > @last_year, :year_does_not_fit)
 
     // A day has too many seconds for these lanes, so its minutes come from their count in fours.
     minutes = fours[row] / 15
-    spell(edit main, row, date, minutes, seconds[row] -% minutes *% 60)
+    second = seconds[row] -% minutes *% 60
+    spell(edit main, row, date, minutes, second)
+    proof {
+      spec moment = @moment(values[row], per_second)
+      @steps_give_the_date(moment, centuries[row], century_days[row])
+      fours_give_the_time(moment, fours[row], seconds[row])
+      @row_is_spelled(
+        values[row],
+        per_second,
+        nano[row],
+        date,
+        minutes,
+        second,
+        pairs_in(main, row),
+        each.verdict[row],
+      )
+    }
   }
 
   each.put_verdicts(edit verdicts)
   store_pairs(edit digits.main, main)
-  if not @has_fraction { return }
-
-  var fine: SlotPairs = [[0; block_rows]; 8]
-  for row in 0..block_rows {
-    spell_fraction(edit fine, row, each.milli[row], each.micro[row], nano[row])
+  if @has_fraction {
+    store_fractions(edit digits.fine, each.milli, each.micro, nano)
   }
 
-  store_pairs(edit digits.fine, fine)
+  prove every row in 0..min(block_rows, verdicts.size) {
+    @is_encoded(@stamp_of(values[row], per_second, nano[row]), digits, row, verdicts[row])
+  } by {
+    @row_is_encoded(
+      values[row],
+      per_second,
+      each.milli[row],
+      each.micro[row],
+      nano[row],
+      main,
+      digits,
+      row,
+      verdicts[row],
+    )
+  }
 }
 
 type Wide = [u32; block_rows]
