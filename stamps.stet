@@ -109,9 +109,9 @@ fn Layout.read_rows(self, rows: Rows, unit: Unit) -> IntColumn {
 // Writes each value as a timestamp, followed by `ending`. Whatever is finer than the layout's last
 // field is dropped.
 pub fn Layout.write(self, values: [Int], unit: Unit = :seconds, ending: Str = "\n") -> TextColumn {
-  line = @writer.line(ending)
+  job = Writing(@writer, values, unit, ending)
   is_shared = values.size >= sharing.least_shared_rows
-  text_column(Writing { writer: @writer, values, unit, line }, @width(), line, is_shared)
+  text_column(job, @width(), job.line.scatter, is_shared)
 }
 
 // Rewrites each cell's timestamp in the target's layout, followed by `ending`. A row keeps its own
@@ -132,7 +132,7 @@ pub fn Layout.convert_records(
 
 fn Layout.convert_rows(self, rows: Rows, target: Layout, ending: Str) -> TextColumn {
   shares_clock = @shares_clock_with(target)
-  line = target.writer.line(ending, keeps_offsets: shares_clock)
+  line = target.writer.line(ending, keeps_offsets: shares_clock).scatter
   job = Converting { source: @reader, writer: target.writer, rows, shares_clock, line }
   text_column(job, target.width(), line, rows.is_worth_sharing())
 }

@@ -60,6 +60,13 @@ fn column_in(pattern: Pattern, column: Size) -> Column {
 // Returns the column of those timestamps that state this offset, which then counts as punctuation.
 pub fn Column.at_offset(self, minutes: Int) -> Column {
   require -1439 <= minutes <= 1439
+  claim if @slot is some(slot) and is_for_offset(slot) {
+    result.slot is none
+      and result.lowest
+        == (if slot == 24 { '+' } else { '0' }) + zone_digit(meaning.zone_at(minutes), slot)
+  } else {
+    result == self
+  }
 
   (hours, rest) = (minutes.abs() / 60, minutes.abs() % 60)
   match @slot {
@@ -152,10 +159,18 @@ pub spec fn digit_of(stamp: Stamp, slot: Int) -> Int {
     12 | 13 => decimal(stamp.second, 13 - slot)
     17..=19 => decimal(stamp.nanosecond, 25 - slot)
     21..=23 => decimal(stamp.nanosecond, 26 - slot)
-    24 => if stamp.zone.is_behind { minus } else { 0 }
     25..=27 => decimal(stamp.nanosecond, 27 - slot)
-    28 | 29 => decimal(stamp.zone.hours, 29 - slot)
-    30 | 31 => decimal(stamp.zone.minutes, 31 - slot)
+    else => zone_digit(stamp.zone, slot)
+  }
+}
+
+pub spec fn is_for_offset(slot: Int) -> Bool { slot == 24 or slot >= 28 }
+
+pub spec fn zone_digit(zone: meaning.Zone, slot: Int) -> Int {
+  match slot {
+    24 => if zone.is_behind { minus } else { 0 }
+    28 | 29 => decimal(zone.hours, 29 - slot)
+    30 | 31 => decimal(zone.minutes, 31 - slot)
     else => 0
   }
 }

@@ -234,3 +234,14 @@ proof fn stored_pairs_have_fraction(
 
   unfold has_fraction(fine, row, nanosecond)
 }
+
+pub proof fn fraction_is_in_its_slots(fine: Plane, row: Int, stamp: Stamp, slot: Int) {
+  require 0 <= row < block_rows, has_fraction(fine, row, stamp.nanosecond)
+  require 17 <= slot <= 27, slot != 20, slot != 24
+  claim slot_in(fine, row, slot - 16) == digit_of(stamp, slot)
+
+  unfold has_fraction(fine, row, stamp.nanosecond)
+  at = slot - 17 - (slot - 16) / 4
+  prove slot_in(fine, row, 1 + at + at / 3) == decimal(stamp.nanosecond, 8 - at)
+  cases slot
+}

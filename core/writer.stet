@@ -4,6 +4,7 @@ part proofs/writer
 
 import ./block { Block, CenturyWindow, Offset, SlotPairs, Unit, seconds_per_day, store_pairs }
 import ./calendar { Date }
+import ./lines { Line, Stamps }
 import ./meaning { Format, Stamp }
 import ./pattern { Pattern }
 import ./reader { Gathered, Reader, Rows }
@@ -32,8 +33,11 @@ pub type Writer {
   last_year: Year,
   first_day: DayNumber,
   last_day: DayNumber,
-} where first_day <= last_day
+} where first_day <= last_day and scatter.width > 0
   claim @format.is_valid() and @offset == @format.offset
+  claim lines.are_for(@scatter.columns, @format, false)
+  claim (@keeping_scatter is not none) == (@format.pattern.digits(:offset_sign) > 0)
+  claim if @keeping_scatter is some(keeping) { lines.are_for(keeping.columns, @format, true) }
   claim @has_fraction == (@format.pattern.digits(:fraction) > 0)
   claim @first_year == @format.first_year and @last_year == @format.last_year()
   claim @first_day == calendar.days_from_epoch(@first_year, 1, 1) + calendar.epoch_day
@@ -49,6 +53,7 @@ pub fn Writer.new(pattern: Pattern, window: CenturyWindow?, offset: Offset) -> W
   (first_year, last_year) = if window is some(year) { (year, year + 99) } else { (0, 9999) }
   has_offset = pattern.has(:offset_sign)
   columns = slots.columns_of(pattern)
+  proof pattern.is_not_empty()
   proof calendar.day_number_counts_from_epoch(u16(first_year), 1, 1)
   proof calendar.day_number_counts_from_epoch(u16(last_year), 12, 31)
   Writer {
@@ -65,61 +70,145 @@ pub fn Writer.new(pattern: Pattern, window: CenturyWindow?, offset: Offset) -> W
 }
 
 // Returns the shuffles for a timestamp and its ending.
-pub fn Writer.line(self, ending: Str, keeps_offsets: Bool = false) -> Scatter {
-  if keeps_offsets and @keeping_scatter is some(keeping) { return keeping.followed_by(ending) }
-  @scatter.followed_by(ending)
+pub fn Writer.line(self, ending: Str, keeps_offsets: Bool = false) -> Line {
+  claim result.format == @format and result.ending == ending.bytes
+  claim result.keeps_offsets == (keeps_offsets and @format.pattern.digits(:offset_sign) > 0)
+
+  if keeps_offsets and @keeping_scatter is some(keeping) {
+    return Line(keeping, ending, @format, proof_only(true))
+  }
+
+  Line(@scatter, ending, @format, proof_only(false))
 }
 
 // The job of writing some values.
-pub data Writing { writer: read Writer, values: [Int], unit: Unit, line: read Scatter }
+pub type Writing {
+  pub readonly writer: read Writer,
+  pub readonly values: [Int],
+  pub readonly unit: Unit,
+  pub readonly line: Line,
+}
+  claim @line.format == @writer.format and not @line.keeps_offsets
+
+pub fn Writing.new(writer: Writer, values: [Int], unit: Unit, ending: Str) -> Writing {
+  from writer, values
+  claim result.line.format == writer.format and result.line.ending == ending.bytes
+  claim result.values == values and result.unit == unit
+
+  Writing { writer, values, unit, line: writer.line(ending) }
+}
 
 pub Writing is Job<Ascii> {
   fn rows(self) -> Size { @values.size }
-  fn items_per_row(self) -> Size { @line.width }
+  fn items_per_row(self) -> Size { @line.stride }
 
   fn run(self, first: Size, edit items: [Ascii], edit verdicts: [Verdict]) -> List<Refusal> {
     @writer.write(@values[first..][..verdicts.size], @unit, @line, edit items, edit verdicts)
   }
 }
 
+pub spec fn written(format: Format, values: [Int], unit: Unit) -> Stamps {
+  values.map(value => format.written(value, unit.per_second))
+}
+
 simd fn Writer.write(
   self,
   values: [Int],
   unit: Unit,
-  line: Scatter,
+  line: Line,
   edit out: [Ascii],
   edit verdicts: [Verdict],
 ) -> List<Refusal> {
   require values.size == verdicts.size
+  proved require out.size == values.size * line.stride
+  proved require line.format == @format and not line.keeps_offsets
   claim lists(result, verdicts, verdicts.size)
+  claim every row in 0..values.size {
+    verdicts[row] == verdict_for(@format.write_fault(values[row], unit.per_second))
+  }
 
+  claim every at in 0..out.size {
+    out[at] == line.byte(written(@format, values, unit), at) & 0x7f
+  }
+
+  stamps: ProofOnly<Stamps> = proof_only(written(@format, values, unit))
   var digits = Digits {}, padded = [0; block_rows]
-  for first in 0..values.size by block_rows {
-    rest = values[first..]
-    if rest.size < block_rows { padded[..rest.size].copy_from(rest) }
-    whole = if rest.size < block_rows { padded[..] } else { rest[..block_rows] }
-    edit decided = verdicts[first..]
-    match unit {
-      :seconds => @encode(whole, 1, [0; block_rows], edit digits, edit decided)
-      :milliseconds => @encode(whole, 1000, [0; block_rows], edit digits, edit decided)
-      :microseconds => @encode(whole, 1_000_000, [0; block_rows], edit digits, edit decided)
-      :nanoseconds => {
-        var microseconds = [0; block_rows], nano: Lanes = [0; block_rows]
-        for row, value in rest.first_items(block_rows) {
-          microseconds[row] = value.floor_div(1000)
-          nano[row] = u16(value.floor_mod(1000))
-        }
+  for number in 0..values.size.ceil_div(block_rows) {
+    spec done = min(number * block_rows, values.size)
 
-        @encode(microseconds, 1_000_000, nano, edit digits, edit decided)
-      }
+    invariant done == 0 or line.has_rows(stamps, done, out)
+    invariant every row in 0..done {
+      verdicts[row] == verdict_for(@format.write_fault(values[row], unit.per_second))
     }
 
-    line.run(digits, min(rest.size, block_rows), edit out[first * line.width..])
+    first = number * block_rows
+    rest = values[first..]
+    count = min(rest.size, block_rows)
+    @encode_block(rest, unit, edit padded, edit digits, edit verdicts[first..])
+    prove every row in first..first + count {
+      line.is_ready(stamps[row], digits, row - first)
+        and verdicts[row] == verdict_for(@format.write_fault(values[row], unit.per_second))
+    } by {
+      prove @is_encoded(
+        @format.written(rest[row - first], unit.per_second),
+        digits,
+        row - first,
+        verdicts[first..][row - first],
+      )
+      @encoded_row_is_ready(line, stamps[row], digits, row - first, verdicts[row])
+    }
+
+    prove every row in 0..count { line.is_ready(stamps[first + row], digits, row) }
+    line.put(digits, first, count, edit out, stamps)
   }
 
   refused = refusals.list(verdicts)
-  @blank(refused, line.width, edit out)
+  proof lines.verdicts_give_the_refusals(refused, verdicts, stamps)
+  line.blank(refused, edit out, stamps)
   refused
+}
+
+// Encodes the first block of `values`. If they don't fill one, they're copied to `padded`.
+inline fn Writer.encode_block(
+  self,
+  values: [Int],
+  unit: Unit,
+  edit padded: [Int; block_rows],
+  edit digits: Digits,
+  edit verdicts: [Verdict],
+) {
+  proved require values.size == verdicts.size
+  claim every row in 0..min(block_rows, values.size) {
+    @is_encoded(@format.written(values[row], unit.per_second), digits, row, verdicts[row])
+  }
+
+  if values.size < block_rows { padded[..values.size].copy_from(values) }
+  whole = if values.size < block_rows { padded[..] } else { values[..block_rows] }
+  prove every row in 0..min(block_rows, values.size) { whole[row] == values[row] }
+  prove every row in 0..min(block_rows, values.size) { @splits_alike(values[row]) } by {
+    @units_split_alike(values[row])
+  }
+
+  match unit {
+    :seconds => @encode(whole, 1, [0; block_rows], edit digits, edit verdicts)
+    :milliseconds => @encode(whole, 1000, [0; block_rows], edit digits, edit verdicts)
+    :microseconds => @encode(whole, 1_000_000, [0; block_rows], edit digits, edit verdicts)
+    :nanoseconds => {
+      var microseconds = [0; block_rows], nano: Lanes = [0; block_rows]
+      for row, value in values.first_items(block_rows) {
+        invariant every any_row in 0..block_rows { nano[any_row] < 1000 }
+        invariant every done in 0..row {
+          microseconds[done] == values[done].floor_div(1000)
+            and nano[done] == values[done].floor_mod(1000)
+        }
+
+        microseconds[row] = value.floor_div(1000)
+        nano[row] = u16(value.floor_mod(1000))
+      }
+
+      @encode(microseconds, 1_000_000, nano, edit digits, edit verdicts)
+    }
+  }
 }
 
 // Puts spaces in place of the refused rows' timestamps.

@@ -96,3 +96,12 @@ pub proof fn Pattern.field_has_its_columns(self, field: Field, column: Int) {
   unfold @start(field)
   unfold @digits(field)
 }
+
+pub proof fn Pattern.is_not_empty(self) {
+  require @is_valid()
+  claim @picture.size > 0
+
+  @has_usual_fields()
+  @field_has_its_columns(:year, @start(:year))
+  @field_has_its_columns(:hour, @start(:hour))
+}

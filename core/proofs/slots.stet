@@ -192,3 +192,29 @@ pub proof fn slot_has_its_digit(pattern: Pattern, text: [u8], slot: Int) {
     unfold value_at(pattern, text, column)
   }
 }
+
+// A timestamp's byte is its picture's, plus the digit in that column's slot.
+pub proof fn byte_has_its_slot(format: meaning.Format, stamp: Stamp, column: Int) {
+  require format.is_valid(), 0 <= column < format.width()
+
+  spec slot = slot_at(format.pattern, column)
+  spec picture = format.pattern.picture[column]
+
+  claim format.byte(stamp, column) == picture + if slot < 0 { 0 } else { digit_of(stamp, slot) }
+  claim slot < 0
+    or (picture == (if slot == 24 { '+' } else { '0' }) and 0 <= digit_of(stamp, slot) <= 9)
+  claim slot < 14
+    or if is_for_offset(slot) {
+      format.pattern.digits(:offset_sign) > 0
+    } else {
+      format.pattern.digits(:fraction) > 0 and 17 <= slot <= 27 and slot != 20
+    }
+
+  unfold format.byte(stamp, column)
+  unfold slot_at(format.pattern, column)
+  if format.pattern.field_at(column) is some(field) {
+    format.pattern.has_usual_fields()
+    format.pattern.field_has_its_columns(field, column)
+    cases field
+  }
+}

@@ -327,3 +327,44 @@ proof fn Writer.row_is_encoded(
 
   unfold @is_encoded(stamp, digits, row, verdict)
 }
+
+spec fn Writer.splits_alike(self, value: Int) -> Bool {
+  @format.written(value, 1) == @stamp_of(value, 1, 0)
+    and @format.written(value, 1000) == @stamp_of(value, 1000, 0)
+    and @format.written(value, 1_000_000) == @stamp_of(value, 1_000_000, 0)
+    and @format.written(value, 1_000_000_000)
+      == @stamp_of(value.floor_div(1000), 1_000_000, value.floor_mod(1000))
+}
+
+proof fn Writer.units_split_alike(self, value: Int) {
+  claim @splits_alike(value)
+
+  micro = value.floor_div(1000)
+  prove micro.floor_div(1_000_000) == value.floor_div(1_000_000_000)
+  prove micro.floor_mod(1_000_000) * 1000 + value.floor_mod(1000) == value.floor_mod(1_000_000_000)
+  unfold @format.written(value, 1)
+  unfold @format.written(value, 1000)
+  unfold @format.written(value, 1_000_000)
+  unfold @format.written(value, 1_000_000_000)
+  unfold @stamp_of(value, 1, 0)
+  unfold @stamp_of(value, 1000, 0)
+  unfold @stamp_of(value, 1_000_000, 0)
+  unfold @stamp_of(micro, 1_000_000, value.floor_mod(1000))
+}
+
+proof fn Writer.encoded_row_is_ready(
+  self,
+  line: Line,
+  stamp: Stamp?,
+  digits: Digits,
+  row: Int,
+  verdict: Int,
+) {
+  require 0 <= row < block_rows, line.format == @format, not line.keeps_offsets
+  require @is_encoded(stamp, digits, row, verdict)
+  claim line.is_ready(stamp, digits, row)
+  claim verdict == if stamp is none { verdict_for(:year_does_not_fit) } else { 0 }
+
+  unfold @is_encoded(stamp, digits, row, verdict)
+  unfold line.is_ready(stamp, digits, row)
+}
