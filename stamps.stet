@@ -7,6 +7,7 @@ part columns, inference
 
 import ./core/block
 import ./core/guesses
+import ./core/meaning { Format }
 import ./core/pattern
 import ./core/reader { Reader, Reading, Rows }
 import ./core/refusals { Verdict }
@@ -48,6 +49,11 @@ pub type Layout {
   reader: Reader,
   writer: Writer,
 }
+  claim @reader.format == @writer.format
+  claim 2 * Int(@offset_field) == @reader.format.offset_digits()
+
+// The layout's pattern and options, as the claims describe them.
+spec fn Layout.format(self) -> Format { @reader.format }
 
 // Compiles a pattern such as "YYYY-MM-DDThh:mm:ss.fff+zz:zz". README.md lists the symbols.
 //
@@ -60,6 +66,7 @@ pub fn Layout.new(
   offset_minutes: Offset = 0,
 ) -> Layout fails PatternError | OptionError {
   parsed = pattern.Pattern.parse(text)
+  proof parsed.has_usual_fields()
   has_short_year = parsed.size_of(:year) == 2
   if has_short_year and century_window is none { fail OptionError.no_century_window }
 
@@ -131,14 +138,16 @@ pub fn Layout.convert_records(
 }
 
 fn Layout.convert_rows(self, rows: Rows, target: Layout, ending: Str) -> TextColumn {
-  shares_clock = @shares_clock_with(target)
-  line = target.writer.line(ending, keeps_offsets: shares_clock).scatter
-  job = Converting { source: @reader, writer: target.writer, rows, shares_clock, line }
-  text_column(job, target.width(), line, rows.is_worth_sharing())
+  job = Converting(@reader, target.writer, rows, @shares_clock_with(target), ending)
+  text_column(job, target.width(), job.line.scatter, rows.is_worth_sharing())
 }
 
 // Says whether a row shows the same time in both layouts, so that its digits only have to move.
 fn Layout.shares_clock_with(self, target: Layout) -> Bool {
+  claim result == writer.have_one_clock(@format(), target.format())
+
+  proof @format().pattern.has_usual_fields()
+  proof target.format().pattern.has_usual_fields()
   if @offset_field is :absent {
     target.offset_field is :absent and @writer.offset == target.writer.offset
   } else {

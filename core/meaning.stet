@@ -196,7 +196,7 @@ pub spec fn Format.written(self, value: Int, per_second: Int) -> Stamp? {
   )
 }
 
-spec fn Format.offset_digits(self) -> Int {
+pub spec fn Format.offset_digits(self) -> Int {
   @pattern.digits(:offset_hour) + @pattern.digits(:offset_minute)
 }
 

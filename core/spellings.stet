@@ -3,7 +3,7 @@
 import ./block { SlotPairs }
 import ./calendar { Date }
 import ./meaning { Stamp, decimal }
-import ./shuffles { Lanes, Plane, Row, block_rows, slot_in }
+import ./shuffles { Digits, Lanes, Plane, Row, block_rows, slot_in }
 import ./slots { digit_of }
 
 // Fills a row's slots, from its year to its second. `minutes` counts from midnight.
@@ -61,9 +61,30 @@ pub inline fn store_fractions(edit fine: Plane, milli: Lanes, micro: Lanes, nano
   }
 }
 
+// Fills the slots for each row's century, which a year of two digits leaves at 0.
+pub inline fn store_centuries(edit main: Plane, years: Lanes) {
+  claim every row in 0..block_rows { has_century(old main, main, row, years[row]) }
+
+  var pairs = block.load_pairs(main)
+  spec loaded = pairs
+  for row in 0..block_rows {
+    invariant every n in 1..8 { pairs[n] == loaded[n] }
+    invariant every done in 0..row {
+      years[done] > 9999 or pairs[0][done] == pair_for(years[done] / 100)
+    }
+
+    pairs[0][row] = spelling(years[row] / 100)
+  }
+
+  block.store_pairs(edit main, pairs)
+  prove every row in 0..block_rows { has_century(old main, main, row, years[row]) } by {
+    stored_pairs_have_century(loaded, old main, pairs, main, row, years[row])
+  }
+}
+
 // Returns the two slots that spell a number below 100. The factor is a tenth of 2^16, rounded up,
 // and the last line is `tens + 256 * (number - 10 * tens)`.
-pub inline fn spelling(number: u16) -> u16 {
+inline fn spelling(number: u16) -> u16 {
   claim if number < 100 { result == pair_for(number) }
 
   tens = u16((u32(number) * 6554) >> 16)
@@ -244,4 +265,88 @@ pub proof fn fraction_is_in_its_slots(fine: Plane, row: Int, stamp: Stamp, slot:
   at = slot - 17 - (slot - 16) / 4
   prove slot_in(fine, row, 1 + at + at / 3) == decimal(stamp.nanosecond, 8 - at)
   cases slot
+}
+
+// Says that a row's first two slots have a year's century, and that its others are unchanged.
+pub spec fn has_century(before: Plane, after: Plane, row: Int, year: Int) -> Bool {
+  opaque
+
+  require 0 <= row < block_rows
+
+  (every slot in 2..16 { slot_in(after, row, slot) == slot_in(before, row, slot) })
+    and (year > 9999
+      or (slot_in(after, row, 0) == decimal(year, 3)
+        and slot_in(after, row, 1) == decimal(year, 2)))
+}
+
+proof fn stored_pairs_have_century(
+  loaded: SlotPairs,
+  before: Plane,
+  pairs: SlotPairs,
+  after: Plane,
+  row: Int,
+  year: u16,
+) {
+  require 0 <= row < block_rows,
+    block.are_pairs_of(loaded, before),
+    block.are_pairs_of(pairs, after)
+  require every n in 1..8 { pairs[n] == loaded[n] }
+  require year > 9999 or pairs[0][row] == pair_for(year / 100)
+  claim has_century(before, after, row, year)
+
+  prove every slot in 2..16 { slot_in(after, row, slot) == slot_in(before, row, slot) } by {
+    n = slot / 2
+    prove pairs[n][row] == loaded[n][row]
+    prove slot_in(after, row, 2 * n) == slot_in(before, row, 2 * n)
+      and slot_in(after, row, 2 * n + 1) == slot_in(before, row, 2 * n + 1)
+  }
+
+  if year <= 9999 { pair_has_two_digits(pairs, after, row, 0, year / 100) }
+  unfold has_century(before, after, row, year)
+}
+
+// Slots that were read already spell their timestamp, apart from a century that a window gave.
+pub proof fn decimal_slots_spell_their_stamp(digits: Digits, row: Int, first_year: Int) {
+  require 0 <= row < block_rows,
+    block.is_decimal(digits, row),
+    digits.slot(row, 24) != slots.comma,
+    first_year >= 0
+
+  spec stamp = block.stamp_in(digits, row, first_year)
+
+  claim every slot in (if first_year == 0 { 0 } else { 2 })..14 {
+    slot_in(digits.main, row, slot) == digit_of(stamp, slot)
+  } by {
+    unfold block.is_decimal(digits, row)
+    prove digits.slot(row, slot / 2 * 2) <= 9 and digits.slot(row, slot / 2 * 2 + 1) <= 9
+    prove digits.slot(row, 0) <= 9
+      and digits.slot(row, 1) <= 9
+      and digits.slot(row, 2) <= 9
+      and digits.slot(row, 3) <= 9
+    cases slot
+  }
+
+  claim every slot in 24..32 {
+    not slots.is_for_offset(slot) or digits.slot(row, slot) == slots.zone_digit(stamp.zone, slot)
+  } by {
+    unfold block.is_decimal(digits, row)
+    cases slot
+  }
+
+  claim has_fraction(digits.fine, row, stamp.nanosecond) by {
+    unfold block.is_decimal(digits, row)
+    groups_have_the_decimals(
+      stamp.nanosecond,
+      block.three_slots(digits, row, 17),
+      block.three_slots(digits, row, 21),
+      block.three_slots(digits, row, 25),
+    )
+    prove every at in 0..9 {
+      slot_in(digits.fine, row, 1 + at + at / 3) == decimal(stamp.nanosecond, 8 - at)
+    } by {
+      cases at
+    }
+
+    unfold has_fraction(digits.fine, row, stamp.nanosecond)
+  }
 }

@@ -1,9 +1,10 @@
 // Turns instants into standard digits, with a timestamp in each lane of a vector.
 
-part proofs/writer
+part converting, proofs/converting, proofs/writer
 
 import ./block { Block, CenturyWindow, Offset, SlotPairs, Unit, seconds_per_day, store_pairs }
 import ./calendar { Date }
+import ./laws
 import ./lines { Line, Stamps }
 import ./meaning { Format, Stamp }
 import ./pattern { Pattern }
@@ -11,9 +12,9 @@ import ./reader { Gathered, Reader, Rows }
 import ./refusals { Refusal, Verdict, lists, verdict_for }
 import ./scatter { Scatter }
 import ./sharing { Job }
-import ./shuffles { Digits, Lanes, block_rows }
+import ./shuffles { Digits, Lanes, Plane, block_rows }
 import ./slots
-import ./spellings { pairs_in, spell, spelling, store_fractions }
+import ./spellings { pairs_in, spell, store_fractions }
 
 type Year = u16 where it <= 9999
 type DayNumber = u32 where calendar.first_day <= it <= calendar.last_day
@@ -211,11 +212,6 @@ inline fn Writer.encode_block(
   }
 }
 
-// Puts spaces in place of the refused rows' timestamps.
-fn Writer.blank(self, refused: [Refusal], stride: Size, edit out: [Ascii]) {
-  for refusal in refused { out[refusal.row * stride..][..@scatter.width].fill(' ') }
-}
-
 // Fills a block's slots from counts of seconds, milliseconds or microseconds, and the nanoseconds
 // that come after those.
 inline fn Writer.encode(
@@ -380,82 +376,4 @@ inline fn split(narrow: (DayCount, u32, u32), per_second: Int) -> Parts {
   seconds = (if is_short { left - ticks_per_day } else { left }) / ticks_per_second
   fraction = low -% (days *% seconds_per_day +% seconds) *% u32(per_second)
   Parts { days, seconds, fraction: if per_second == 1 { 0 } else { fraction } }
-}
-
-// The job of converting some rows.
-pub data Converting {
-  source: read Reader,
-  writer: read Writer,
-  rows: Rows,
-  shares_clock: Bool,
-  line: read Scatter,
-}
-
-pub Converting is Job<Ascii> {
-  fn rows(self) -> Size { @rows.count() }
-  fn items_per_row(self) -> Size { @line.width }
-
-  fn run(self, first: Size, edit items: [Ascii], edit verdicts: [Verdict]) -> List<Refusal> {
-    rows = @rows.part(first, verdicts.size)
-    @writer.convert(@source, rows, @shares_clock, @line, edit items, edit verdicts)
-  }
-}
-
-// Rewrites the rows that `source` reads. If they show the same clock in both layouts, their digits
-// only have to move.
-simd fn Writer.convert(
-  self,
-  source: Reader,
-  rows: Rows,
-  shares_clock: Bool,
-  line: Scatter,
-  edit out: [Ascii],
-  edit verdicts: [Verdict],
-) -> List<Refusal> {
-  proved require rows.size() == verdicts.size
-  claim lists(result, verdicts, verdicts.size)
-
-  var gathered = Gathered {}
-  for first in 0..verdicts.size by block_rows {
-    invariant source.can_use(gathered)
-
-    var each = source.load(rows, first, edit gathered), years: Lanes = [0; block_rows]
-    for row in 0..block_rows { years[row] = each.year[row] }
-    if not shares_clock {
-      var main: SlotPairs = [[0; block_rows]; 8]
-      for row in 0..block_rows {
-        // Counting from two days before keeps the time positive, whatever the two offsets are.
-        minutes = u16.wrap(each.minutes[row]) +% u16(@offset + 2 * 1440)
-        read = Date { year: each.year[row], month: each.month[row], day: each.day[row] }
-        date = calendar.nearby(read, i16(minutes / 1440) - 2)
-        years[row] = date.year
-        spell(edit main, row, date, minutes % 1440, each.second[row])
-      }
-
-      store_pairs(edit gathered.digits.main, main)
-    } else if source.window is not none {
-      var main = block.load_pairs(gathered.digits.main)
-      for row in 0..block_rows { main[0][row] = spelling(years[row] / 100) }
-      store_pairs(edit gathered.digits.main, main)
-    }
-
-    for row in 0..block_rows {
-      each.refuse_last_if(
-        row,
-        (years[row] < @first_year) | (years[row] > @last_year),
-        :year_does_not_fit,
-      )
-    }
-
-    each.put_verdicts(edit verdicts[first..])
-    line.run(
-      gathered.digits,
-      min(verdicts.size - first, block_rows),
-      edit out[first * line.width..],
-    )
-  }
-
-  refused = source.finish(rows, edit verdicts)
-  @blank(refused, line.width, edit out)
-  refused
 }

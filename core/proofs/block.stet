@@ -52,7 +52,7 @@ spec fn two_slots(digits: Digits, row: Int, slot: Int) -> Int {
   10 * Int(digits.slot(row, slot)) + digits.slot(row, slot + 1)
 }
 
-spec fn three_slots(digits: Digits, row: Int, slot: Int) -> Int {
+pub spec fn three_slots(digits: Digits, row: Int, slot: Int) -> Int {
   require 0 <= row < block_rows, 0 <= slot < 30
 
   100 * Int(digits.slot(row, slot)) + two_slots(digits, row, slot + 1)

@@ -1,0 +1,253 @@
+part of writer
+
+spec fn Writer.can_convert(self, source: Format, shares_clock: Bool, line: Line) -> Bool {
+  shares_clock == have_one_clock(source, @format)
+    and line.format == @format
+    and line.keeps_offsets == @format.keeps_offsets_of(source)
+}
+
+spec fn Writer.verdict_after(self, verdict: Int, year: Int) -> Int {
+  if verdict == 0 and not @format.can_show(year) {
+    verdict_for(:year_does_not_fit)
+  } else {
+    verdict
+  }
+}
+
+// What's true of a row's verdict before `finish`.
+spec fn Writer.is_decided(self, source: Format, cell: [u8], verdict: Int) -> Bool {
+  opaque
+
+  reader.finished(verdict, cell, source.width()) == verdict_for(@format.convert_fault(source, cell))
+}
+
+spec fn is_kept(before: Plane, after: Plane, row: Int, has_short_year: Bool, year: Int) -> Bool {
+  require 0 <= row < block_rows
+
+  if has_short_year { spellings.has_century(before, after, row, year) } else { after == before }
+}
+
+// Says whether a lane has a real time, with an offset of less than a day.
+spec fn is_real(lane: block.Lane) -> Bool {
+  0 <= lane.year <= 9999
+    and calendar.exists(lane.year, lane.month, lane.day)
+    and -1439 <= lane.minutes <= 2878
+    and 0 <= lane.second < 60
+}
+
+spec fn Writer.moved(self, lane: block.Lane) -> Stamp? {
+  @format.stamp_for(lane.seconds(), 1_000_000 * lane.milli + 1000 * lane.micro + lane.nano)
+}
+
+spec fn Writer.pairs_are_moved(
+  self,
+  lane: block.Lane,
+  pairs: spellings.RowPairs,
+  year: Int,
+) -> Bool {
+  opaque
+
+  if not is_real(lane) { return true }
+  stamp = @moved(lane) else return not @format.can_show(year)
+  @format.can_show(year) and pairs.has_main(stamp)
+}
+
+spec fn Writer.is_moved(self, lane: block.Lane, main: Plane, row: Int, year: Int) -> Bool {
+  opaque
+
+  require 0 <= row < block_rows
+
+  if not is_real(lane) { return true }
+  stamp = @moved(lane) else return not @format.can_show(year)
+  @format.can_show(year) and spellings.has_main(main, row, stamp)
+}
+
+proof fn Writer.nearby_date_is_moved(
+  self,
+  lane: block.Lane,
+  read: Date,
+  minutes: u16,
+  date: Date,
+  pairs: spellings.RowPairs,
+) {
+  require read.year == lane.year, read.month == lane.month, read.day == lane.day
+  require minutes == (lane.minutes + @offset + 2 * 1440).floor_mod(65_536)
+  require date == calendar.nearby(read, i16(minutes / 1440) - 2)
+  require if date.year <= 9999 and date.month < 100 and date.day < 100 and lane.second < 100 {
+    pairs == spellings.main_pairs(
+      date.year,
+      date.month,
+      date.day,
+      minutes % 1440 / 60,
+      minutes % 1440 % 60,
+      lane.second,
+    )
+  }
+
+  claim @pairs_are_moved(lane, pairs, date.year)
+
+  unfold @pairs_are_moved(lane, pairs, date.year)
+  if is_real(lane) {
+    local = lane.seconds() + @offset * 60
+    day = calendar.days_from_epoch(read.year, read.month, read.day) + minutes / 1440 - 2
+    prove minutes == lane.minutes + @offset + 2 * 1440
+    prove local.floor_div(seconds_per_day) == day
+    prove local.floor_mod(seconds_per_day) == Int(minutes % 1440) * 60 + lane.second
+    calendar.nearby_finds_the_date(read, i16(minutes / 1440) - 2)
+    unfold @format.stamp_for(lane.seconds(), 1_000_000 * lane.milli + 1000 * lane.micro + lane.nano)
+    if @moved(lane) is some(stamp) {
+      prove stamp.hour == minutes % 1440 / 60
+        and stamp.minute == minutes % 1440 % 60
+        and stamp.second == lane.second
+      unfold pairs.has_main(stamp)
+    }
+  }
+}
+
+proof fn Writer.stored_pairs_are_moved(
+  self,
+  lane: block.Lane,
+  pairs: SlotPairs,
+  main: Plane,
+  row: Int,
+  year: Int,
+) {
+  require 0 <= row < block_rows,
+    block.are_pairs_of(pairs, main),
+    @pairs_are_moved(lane, pairs_in(pairs, row), year)
+  claim @is_moved(lane, main, row, year)
+
+  unfold @pairs_are_moved(lane, pairs_in(pairs, row), year)
+  unfold @is_moved(lane, main, row, year)
+  if is_real(lane) and @moved(lane) is some(stamp) {
+    spellings.stored_pairs_have_main(pairs, main, row, stamp)
+  }
+}
+
+// A timestamp that's already at a format's offset is its own instant's.
+proof fn stamp_is_its_own(format: Format, stamp: Stamp) {
+  require laws.is_real(stamp), stamp.zone == meaning.zone_at(format.offset)
+  claim format.stamp_for(stamp.seconds(), stamp.nanosecond)
+    == if format.can_show(stamp.year) { stamp } else { none }
+
+  date = Date { year: u16(stamp.year), month: u16(stamp.month), day: u16(stamp.day) }
+  day = calendar.days_from_epoch(stamp.year, stamp.month, stamp.day)
+  local = stamp.seconds() + format.offset * 60
+  prove local.floor_div(seconds_per_day) == day
+  prove local.floor_mod(seconds_per_day) == stamp.hour * 3600 + stamp.minute * 60 + stamp.second
+  calendar.calendar_has_these_ends()
+  calendar.years_hold_their_days(date, 0, 9999)
+  calendar.no_two_dates_share_a_day(date, calendar.date_at(day))
+  prove meaning.stamp_on(day, local.floor_mod(seconds_per_day), stamp.nanosecond, format.offset)
+    == stamp
+  unfold format.stamp_for(stamp.seconds(), stamp.nanosecond)
+}
+
+proof fn Writer.row_is_converted(
+  self,
+  source: Format,
+  line: Line,
+  cell: [u8],
+  shares_clock: Bool,
+  lane: block.Lane,
+  found: Digits,
+  digits: Digits,
+  row: Int,
+  year: Int,
+  verdict: Int,
+) {
+  require 0 <= row < block_rows, source.is_valid(), @can_convert(source, shares_clock, line)
+  require reader.is_loaded(source, cell, lane, found, row), digits.fine == found.fine
+  require verdict == @verdict_after(lane.verdict, year)
+  require if shares_clock {
+    year == lane.year
+      and is_kept(found.main, digits.main, row, source.pattern.digits(:year) == 2, year)
+  } else {
+    @is_moved(lane, digits.main, row, year)
+  }
+
+  claim line.is_ready(@format.converted(source, cell), digits, row)
+    and @is_decided(source, cell, verdict)
+
+  unfold reader.is_loaded(source, cell, lane, found, row)
+  prove if meaning.is_well_formed(source.pattern, cell) { cell.size == source.width() } by {
+    unfold meaning.is_well_formed(source.pattern, cell)
+  }
+
+  prove reader.finished(lane.verdict, cell, source.width()) == verdict_for(source.fault(cell))
+  unfold @format.converted(source, cell)
+  if source.fault(cell) is none {
+    laws.accepted_stamp_is_real(source, cell)
+    source.pattern.has_usual_fields()
+    @format.pattern.has_usual_fields()
+    if shares_clock {
+      @kept_row_is_ready(source, line, source.stamp(cell), found, digits, row)
+      if source.pattern.digits(:offset_sign) == 0 { stamp_is_its_own(@format, source.stamp(cell)) }
+    } else {
+      @moved_row_is_ready(source, line, source.stamp(cell), lane, found, digits, row, year)
+    }
+
+    prove (@format.converted(source, cell) is none) == not @format.can_show(year)
+  }
+
+  unfold line.is_ready(none, digits, row)
+  unfold @is_decided(source, cell, verdict)
+}
+
+proof fn Writer.kept_row_is_ready(
+  self,
+  source: Format,
+  line: Line,
+  stamp: Stamp,
+  found: Digits,
+  digits: Digits,
+  row: Int,
+) {
+  require 0 <= row < block_rows, source.is_valid(), @can_convert(source, true, line)
+  require reader.has_stamp(source, stamp, found, row), digits.fine == found.fine
+  require is_kept(found.main, digits.main, row, source.pattern.digits(:year) == 2, stamp.year)
+  claim line.is_ready(stamp, digits, row)
+
+  source.pattern.has_usual_fields()
+  @format.pattern.has_usual_fields()
+  spellings.decimal_slots_spell_their_stamp(found, row, source.first_year)
+  prove every slot in 0..14 {
+    shuffles.slot_in(digits.main, row, slot) == slots.digit_of(stamp, slot)
+  } by {
+    prove slots.digit_of(stamp, slot)
+      == slots.digit_of(block.stamp_in(found, row, source.first_year), slot)
+    if source.pattern.digits(:year) == 2 {
+      unfold spellings.has_century(found.main, digits.main, row, stamp.year)
+    }
+  }
+
+  unfold spellings.has_main(digits.main, row, stamp)
+  unfold line.is_ready(stamp, digits, row)
+}
+
+proof fn Writer.moved_row_is_ready(
+  self,
+  source: Format,
+  line: Line,
+  stamp: Stamp,
+  lane: block.Lane,
+  found: Digits,
+  digits: Digits,
+  row: Int,
+  year: Int,
+) {
+  spec moved = @format.stamp_for(stamp.seconds(), stamp.nanosecond)
+
+  require 0 <= row < block_rows, source.is_valid(), line.format == @format, not line.keeps_offsets
+  require laws.is_real(stamp)
+  require reader.has_stamp(source, stamp, found, row), digits.fine == found.fine
+  require lane.has(stamp, 0), @is_moved(lane, digits.main, row, year)
+
+  claim line.is_ready(moved, digits, row) and (moved is none) == not @format.can_show(year)
+
+  prove is_real(lane) and @moved(lane) == moved
+  unfold @is_moved(lane, digits.main, row, year)
+  spellings.decimal_slots_spell_their_stamp(found, row, source.first_year)
+  unfold @format.stamp_for(stamp.seconds(), stamp.nanosecond)
+  unfold line.is_ready(moved, digits, row)
+}
