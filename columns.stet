@@ -45,7 +45,7 @@ type Lines = ascii(List<Ascii>) | utf8(List<u8>)
 
 fn Lines.size(self) -> Size {
   match self {
-    :ascii(lines) => lines.size
+    :ascii(text) => text.size
     :utf8(bytes) => bytes.size
   }
 }
@@ -61,23 +61,81 @@ pub type TextColumn {
 } where width <= stride and lines.size() == verdicts.size * stride
   claim refusals.lists(@refusals, @verdicts, @verdicts.size)
 
+// Runs a job that writes `stamps` as these lines.
 inline fn text_column(
   job: any Job<Ascii>,
-  width: Size,
-  line: Scatter,
+  line: Line,
   is_shared: Bool,
+  stamps: ProofOnly<Stamps>,
 ) -> TextColumn {
-  filled = sharing.fill(job, Ascii(0), is_shared)
-  sharing.Filled { items: lines, verdicts, refusals: refused } = take filled
-  finished: Lines = if line.is_ascii {
-    :ascii(lines)
-  } else {
-    var bytes = line.with_high_bits(lines)
-    for refusal in refused { bytes[refusal.row * line.width..][..width].fill(' ') }
-    :utf8(bytes)
+  proved require job.rows() == stamps.size and job.items_per_row() == line.stride
+  proved require every row in 0..stamps.size { (stamps[row] is none) == (job.verdict(row) != 0) }
+  proved require every at in 0..stamps.size * line.stride {
+    every item: Ascii {
+      job.is_item(at, item) == (item == line.byte(stamps, at) & 0x7f)
+    }
   }
 
-  TextColumn { lines: finished, width, stride: line.width, verdicts, refusals: refused }
+  claim result.has_shape(stamps.size, line.width, line.ending)
+  claim every row in 0..stamps.size { refusals.verdict_for(result.fault(row)) == job.verdict(row) }
+  claim every row in 0..stamps.size {
+    result.line(row) == line.format.text(stamps[row]) + line.ending
+  }
+
+  sharing.Filled { items: low, verdicts, refusals: refused } =
+    sharing.fill(job, Ascii(0), is_shared)
+  proof lines.verdicts_give_the_refusals(refused, verdicts, stamps)
+  prove every at in 0..low.size { low[at] == line.byte(stamps, at) & 0x7f }
+  prove every at in 0..low.size { not line.is_ascii() or low[at] == line.byte(stamps, at) } by {
+    line.ascii_has_no_high_bit(stamps, at)
+  }
+
+  finished: Lines = if line.is_ascii() {
+    :ascii(low)
+  } else {
+    :utf8(line.with_high_bits(low, refused, stamps))
+  }
+
+  column = TextColumn {
+    lines: finished,
+    width: line.width,
+    stride: line.stride,
+    verdicts,
+    refusals: refused,
+  }
+
+  prove every at in 0..column.all_lossy().size { column.all_lossy()[at] == line.byte(stamps, at) }
+  prove every row in 0..stamps.size {
+    refusals.verdict_for(column.fault(row)) == job.verdict(row)
+  } by {
+    refusals.list_gives_the_verdict(column.refusals, column.verdicts, row)
+  }
+
+  prove every row in 0..stamps.size {
+    column.line(row) == line.format.text(stamps[row]) + line.ending
+  } by {
+    line.row_has_its_text(stamps, column.all_lossy(), row)
+  }
+
+  column
+}
+
+// Says that a column has this many lines and nothing else, each a timestamp and then `ending`.
+spec fn TextColumn.has_shape(self, rows: Int, width: Int, ending: [u8]) -> Bool {
+  @size() == rows
+    and @width == width
+    and @stride == width + ending.size
+    and @all_lossy().size == rows * @stride
+}
+
+// A row's share of `all_lossy`.
+pub spec fn TextColumn.line(self, row: Int) -> [u8] {
+  start = row * @stride
+  if 0 <= start and start + @stride <= @all_lossy().size {
+    @all_lossy()[start..][..@stride]
+  } else {
+    []
+  }
 }
 
 pub fn TextColumn.size(self) -> Size { @verdicts.size }
@@ -89,13 +147,13 @@ pub spec fn TextColumn.fault(self, row: Int) -> Reason? { refusals.reason_for(@r
 pub fn TextColumn.get(self, row: Size) -> Str fails Refusal {
   require row < @size()
   claim succeeds == (@fault(row) is none)
-  claim if succeeds { result.bytes == @all_lossy()[row * @stride..][..@width] }
+  claim if succeeds { result.bytes == @line(row)[..@width] }
   claim if fails refusal { refusal.row == row and refusal.reason == @fault(row) }
 
   proof refusals.list_gives_the_verdict(@refusals, @verdicts, row)
   refusals.check(row, @verdicts[row])
-  :ascii(lines) = @lines else return @get_utf8(row)
-  lines[row * @stride..][..@width].as_str()
+  :ascii(text) = @lines else return @get_utf8(row)
+  text[row * @stride..][..@width].as_str()
 }
 
 // `simd` keeps this from being inlined, which would slow a caller's loop over ASCII rows.
@@ -119,7 +177,7 @@ pub fn TextColumn.all(self) -> [u8] fails Refusal {
 // Returns all the rows as UTF-8, with spaces for each timestamp that `refusals` lists.
 pub fn TextColumn.all_lossy(self) -> [u8] {
   match @lines {
-    :ascii(lines) => lines.as_str().bytes
+    :ascii(text) => text.as_str().bytes
     :utf8(bytes) => bytes
   }
 }

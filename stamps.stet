@@ -7,11 +7,11 @@ part columns, inference
 
 import ./core/block
 import ./core/guesses
+import ./core/lines { Line, Stamps }
 import ./core/meaning { Format }
 import ./core/pattern
 import ./core/reader { Reader, Reading, Rows }
 import ./core/refusals { Verdict }
-import ./core/scatter { Scatter }
 import ./core/shapes
 import ./core/sharing { Job }
 import ./core/shuffles { block_rows }
@@ -65,6 +65,15 @@ pub fn Layout.new(
   century_window: CenturyWindow? = none,
   offset_minutes: Offset = 0,
 ) -> Layout fails PatternError | OptionError {
+  claim if succeeds {
+    result.pattern == text
+      and result.has_options(pattern.Pattern.parse(text), century_window, offset_minutes)
+  }
+
+  claim if pattern.Pattern.parse(text) returns parsed {
+    succeeds == suits(parsed, century_window, offset_minutes)
+  }
+
   parsed = pattern.Pattern.parse(text)
   proof parsed.has_usual_fields()
   has_short_year = parsed.size_of(:year) == 2
@@ -91,39 +100,99 @@ pub fn Layout.new(
   }
 }
 
+spec fn suits(
+  parsed: pattern.Pattern,
+  century_window: CenturyWindow?,
+  offset_minutes: Int,
+) -> Bool {
+  (parsed.digits(:year) != 2 or century_window is not none)
+    and (parsed.digits(:offset_hour) == parsed.digits(:offset_minute) or offset_minutes % 60 == 0)
+}
+
+spec fn Layout.has_options(
+  self,
+  parsed: pattern.Pattern,
+  century_window: CenturyWindow?,
+  offset_minutes: Int,
+) -> Bool {
+  is_universal = parsed.says_universal and parsed.digits(:offset_sign) == 0
+  @format().pattern == parsed
+    and (parsed.digits(:year) != 2 or century_window == @format().first_year)
+    and @format().offset == if is_universal { 0 } else { offset_minutes }
+}
+
 // The number of bytes in each timestamp.
-pub fn Layout.width(self) -> Size { @reader.width }
+pub fn Layout.width(self) -> Size {
+  claim result == @format().width()
+
+  @reader.width
+}
 
 // Reads a timestamp from each cell. A fraction that's finer than the unit is rounded down.
 pub fn Layout.read(self, cells: [Str], unit: Unit = :seconds) -> IntColumn {
+  claim result.size() == cells.size
+  claim every row, cell in cells { @has_read(cell.bytes, unit, result, row) }
+
+  proof reader.cells_are_their_texts(cells, @width())
   @read_rows(:cells(cells), unit)
 }
 
 // Reads a timestamp from each record, where it lies.
 pub fn Layout.read_records(self, records: Records, unit: Unit = :seconds) -> IntColumn {
+  spec rows = Rows.records(records)
+
+  claim result.size() == rows.size()
+  claim every row in 0..rows.size() { @has_read(rows.text(row, @width()), unit, result, row) }
+
   @read_rows(:records(records), unit)
 }
 
+// Rules 1 and 2: a row's integer, and its refusal if any, are what its own text means.
+spec fn Layout.has_read(self, text: [u8], unit: Unit, column: IntColumn, row: Int) -> Bool {
+  column.fault(row) == @format().read_fault(text, unit.per_second)
+    and column.all_lossy().get(row) is some(value)
+    and value == @format().read(text, unit.per_second)
+}
+
 fn Layout.read_rows(self, rows: Rows, unit: Unit) -> IntColumn {
+  claim result.size() == rows.size()
+  claim every row in 0..rows.size() { @has_read(rows.text(row, @width()), unit, result, row) }
+
   filled = sharing.fill(Reading { reader: @reader, rows, unit }, 0, rows.is_worth_sharing())
-  IntColumn {
+  column = IntColumn {
     values: take filled.items,
     verdicts: take filled.verdicts,
     refusals: take filled.refusals,
   }
+
+  prove every row in 0..rows.size() { @has_read(rows.text(row, @width()), unit, column, row) } by {
+    refusals.list_gives_the_verdict(column.refusals, column.verdicts, row)
+  }
+
+  column
 }
 
 // Writes each value as a timestamp, followed by `ending`. Whatever is finer than the layout's last
 // field is dropped.
 pub fn Layout.write(self, values: [Int], unit: Unit = :seconds, ending: Str = "\n") -> TextColumn {
+  claim result.has_shape(values.size, @width(), ending.bytes)
+  claim every row, value in values {
+    result.fault(row) == @format().write_fault(value, unit.per_second)
+      and result.line(row)
+        == @format().text(@format().written(value, unit.per_second)) + ending.bytes
+  }
+
   job = Writing(@writer, values, unit, ending)
-  is_shared = values.size >= sharing.least_shared_rows
-  text_column(job, @width(), job.line.scatter, is_shared)
+  text_column(job, job.line, values.size >= sharing.least_shared_rows, proof_only(job.stamps()))
 }
 
 // Rewrites each cell's timestamp in the target's layout, followed by `ending`. A row keeps its own
 // offset if the target has a field with room for it, and is otherwise moved to the target's offset.
 pub fn Layout.convert(self, cells: [Str], target: Layout, ending: Str = "\n") -> TextColumn {
+  claim result.has_shape(cells.size, target.width(), ending.bytes)
+  claim every row, cell in cells { @has_converted(cell.bytes, target, ending, result, row) }
+
+  proof reader.cells_are_their_texts(cells, @width())
   @convert_rows(:cells(cells), target, ending)
 }
 
@@ -134,12 +203,37 @@ pub fn Layout.convert_records(
   target: Layout,
   ending: Str = "\n",
 ) -> TextColumn {
+  spec rows = Rows.records(records)
+
+  claim result.has_shape(rows.size(), target.width(), ending.bytes)
+  claim every row in 0..rows.size() {
+    @has_converted(rows.text(row, @width()), target, ending, result, row)
+  }
+
   @convert_rows(:records(records), target, ending)
 }
 
+spec fn Layout.has_converted(
+  self,
+  text: [u8],
+  target: Layout,
+  ending: Str,
+  column: TextColumn,
+  row: Int,
+) -> Bool {
+  format = target.format()
+  column.fault(row) == format.convert_fault(@format(), text)
+    and column.line(row) == format.text(format.converted(@format(), text)) + ending.bytes
+}
+
 fn Layout.convert_rows(self, rows: Rows, target: Layout, ending: Str) -> TextColumn {
+  claim result.has_shape(rows.size(), target.width(), ending.bytes)
+  claim every row in 0..rows.size() {
+    @has_converted(rows.text(row, @width()), target, ending, result, row)
+  }
+
   job = Converting(@reader, target.writer, rows, @shares_clock_with(target), ending)
-  text_column(job, target.width(), job.line.scatter, rows.is_worth_sharing())
+  text_column(job, job.line, rows.is_worth_sharing(), proof_only(job.stamps()))
 }
 
 // Says whether a row shows the same time in both layouts, so that its digits only have to move.

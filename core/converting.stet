@@ -36,9 +36,24 @@ pub Converting is Job<Ascii> {
 
   fn run(self, first: Size, edit items: [Ascii], edit verdicts: [Verdict]) -> List<Refusal> {
     rows = @rows.part(first, verdicts.size)
-    @writer.convert(@source, rows, @shares_clock, @line, edit items, edit verdicts)
+    refused = @writer.convert(@source, rows, @shares_clock, @line, edit items, edit verdicts)
+    prove every at in 0..items.size {
+      items[at] == @line.byte(@stamps(), first * @line.stride + at) & 0x7f
+    } by {
+      @line.part_has_its_bytes(@stamps(), converted(@source.format, @line.format, rows), first, at)
+    }
+
+    refused
   }
+
+  spec fn verdict(self, row: Int) -> Int {
+    verdict_for(@line.format.convert_fault(@source.format, @rows.text(row, @source.width)))
+  }
+
+  spec fn is_item(self, at: Int, item: Ascii) -> Bool { item == @line.byte(@stamps(), at) & 0x7f }
 }
+
+pub spec fn Converting.stamps(self) -> Stamps { converted(@source.format, @line.format, @rows) }
 
 // Says whether a row shows the same time in both formats.
 pub spec fn have_one_clock(source: Format, target: Format) -> Bool {
@@ -46,7 +61,7 @@ pub spec fn have_one_clock(source: Format, target: Format) -> Bool {
   target.pattern.digits(:offset_sign) == 0 and source.offset == target.offset
 }
 
-pub spec fn converted(source: Format, target: Format, rows: Rows) -> Stamps {
+spec fn converted(source: Format, target: Format, rows: Rows) -> Stamps {
   range_list(0, rows.size()).map(row => target.converted(source, rows.text(row, source.width())))
 }
 

@@ -19,7 +19,7 @@ pub type Line {
   // If this is false, the format's own offset is part of the punctuation.
   pub readonly keeps_offsets: ProofOnly<Bool>,
 
-  pub readonly scatter: Scatter,
+  scatter: Scatter,
 
   // The size of the timestamp, and that of the whole line.
   pub readonly width: Size,

@@ -125,6 +125,14 @@ pub Reading is Job<Int> {
   fn run(self, first: Size, edit items: [Int], edit verdicts: [Verdict]) -> List<Refusal> {
     @reader.read(@rows.part(first, verdicts.size), @unit, edit items, edit verdicts)
   }
+
+  spec fn verdict(self, row: Int) -> Int {
+    verdict_for(@reader.format.read_fault(@rows.text(row, @reader.width), @unit.per_second))
+  }
+
+  spec fn is_item(self, at: Int, item: Int) -> Bool {
+    item == @reader.format.read(@rows.text(at, @reader.width), @unit.per_second)
+  }
 }
 
 simd fn Reader.read(

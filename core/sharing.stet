@@ -24,6 +24,12 @@ pub trait Job<T: Plain> {
     proved require first + verdicts.size <= @rows()
     proved require items.size == verdicts.size * @items_per_row()
     claim lists(result, verdicts, verdicts.size)
+    claim every row in 0..verdicts.size { verdicts[row] == @verdict(first + row) }
+    claim every at in 0..items.size { @is_item(first * @items_per_row() + at, items[at]) }
+
+  // The right answers, which don't depend on how the rows are divided.
+  spec verdict(self, row: Int) -> Int
+  spec is_item(self, at: Int, item: T) -> Bool
 }
 
 pub data Filled<T: Plain> { items: List<T>, verdicts: List<Verdict>, refusals: List<Refusal> }
@@ -31,6 +37,8 @@ pub data Filled<T: Plain> { items: List<T>, verdicts: List<Verdict>, refusals: L
 pub inline fn fill<T: Plain, J: Job<T>>(job: J, zero: T, is_shared: Bool) -> Filled<T> {
   claim result.verdicts.size == job.rows() and result.items.size == job.rows() * job.items_per_row()
   claim lists(result.refusals, result.verdicts, job.rows())
+  claim every row in 0..job.rows() { result.verdicts[row] == job.verdict(row) }
+  claim every at in 0..result.items.size { job.is_item(at, result.items[at]) }
 
   (rows, items_per_row) = (job.rows(), job.items_per_row())
   var items = List.filled(rows * items_per_row, zero)
@@ -44,6 +52,10 @@ pub inline fn fill<T: Plain, J: Job<T>>(job: J, zero: T, is_shared: Bool) -> Fil
   var found = List.filled(rows.ceil_div(part_rows), List<Refusal>())
   parallel.each_index(found.size, part => {
     invariant every done in 0..part { lists_part(found[done], verdicts, done, part_rows) }
+    invariant every row in 0..min(part * part_rows, rows) { verdicts[row] == job.verdict(row) }
+    invariant every at in 0..min(part * part_rows * items_per_row, items.size) {
+      job.is_item(at, items[at])
+    }
 
     edit own_items = items.chunk_up_to(part, part_rows * items_per_row)
     edit own_verdicts = verdicts.chunk_up_to(part, part_rows)

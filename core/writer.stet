@@ -104,11 +104,27 @@ pub Writing is Job<Ascii> {
   fn items_per_row(self) -> Size { @line.stride }
 
   fn run(self, first: Size, edit items: [Ascii], edit verdicts: [Verdict]) -> List<Refusal> {
-    @writer.write(@values[first..][..verdicts.size], @unit, @line, edit items, edit verdicts)
+    part = @values[first..][..verdicts.size]
+    refused = @writer.write(part, @unit, @line, edit items, edit verdicts)
+    prove every at in 0..items.size {
+      items[at] == @line.byte(@stamps(), first * @line.stride + at) & 0x7f
+    } by {
+      @line.part_has_its_bytes(@stamps(), written(@line.format, part, @unit), first, at)
+    }
+
+    refused
   }
+
+  spec fn verdict(self, row: Int) -> Int {
+    verdict_for(@line.format.write_fault(@values.get(row) else 0, @unit.per_second))
+  }
+
+  spec fn is_item(self, at: Int, item: Ascii) -> Bool { item == @line.byte(@stamps(), at) & 0x7f }
 }
 
-pub spec fn written(format: Format, values: [Int], unit: Unit) -> Stamps {
+pub spec fn Writing.stamps(self) -> Stamps { written(@line.format, @values, @unit) }
+
+spec fn written(format: Format, values: [Int], unit: Unit) -> Stamps {
   values.map(value => format.written(value, unit.per_second))
 }
 

@@ -279,3 +279,9 @@ proof fn finished_row_is_right(format: Format, cell: [u8], unit: Unit, value: In
   unfold is_read(format, cell, unit, value, verdict)
   unfold format.read(cell, unit.per_second)
 }
+
+pub proof fn cells_are_their_texts(cells: [Str], width: Size) {
+  claim every row, cell in cells { Rows.cells(cells).text(row, width) == cell.bytes } by {
+    unfold Rows.cells(cells).text(row, width)
+  }
+}
