@@ -7,6 +7,7 @@ part columns, inference
 
 import ./core/block
 import ./core/guesses
+import ./core/laws
 import ./core/lines { Line, Stamps }
 import ./core/meaning { Format }
 import ./core/pattern

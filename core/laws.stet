@@ -56,6 +56,26 @@ pub spec fn reads_back(format: Format, stamp: Stamp) -> Bool {
   format.fault(text) is none and format.stamp(text) == carried(format, stamp)
 }
 
+// A real timestamp is never refused in a coarser unit.
+pub proof fn only_nanoseconds_overflow(format: Format, text: [u8], per_second: Int) {
+  require format.is_valid(), per_second is 1 | 1000 | 1_000_000
+  claim format.read_fault(text, per_second) == format.fault(text)
+
+  unfold format.read_fault(text, per_second)
+  if format.fault(text) is none {
+    stamp = format.stamp(text)
+    accepted_stamp_is_real(format, text)
+    calendar.calendar_has_these_ends()
+    calendar.years_hold_their_days(
+      calendar.Date { year: u16(stamp.year), month: u16(stamp.month), day: u16(stamp.day) },
+      0,
+      9999,
+    )
+    prove stamp.seconds().abs() < 300_000_000_000
+    cases per_second == 1, per_second == 1000
+  }
+}
+
 // A year that's read from two digits is in the century window.
 pub proof fn short_year_is_in_the_window(format: Format, text: [u8]) {
   require format.pattern.digits(:year) == 2
