@@ -158,7 +158,9 @@ pub fn TextColumn.get(self, row: Size) -> Str fails Refusal {
 
 // `simd` keeps this from being inlined, which would slow a caller's loop over ASCII rows.
 simd fn TextColumn.get_utf8(self, row: Size) -> Str {
-  @all_lossy().chunk(row, @stride)[..@width].utf8()
+  require row < @size()
+
+  @all_lossy()[row * @stride..][..@width].utf8()
     else panic("a timestamp is its pattern's text, and digits")
 }
 

@@ -25,6 +25,9 @@ pub fn infer(
   century_window: CenturyWindow,
   offset_minutes: Offset = 0,
 ) -> Inference {
+  claim never panics except [candidate]
+  claim terminates
+
   // Each proposal is reported as fitting if it reads every sample, and nothing else is.
   claim every text in candidate_patterns(samples) {
     result.reports(candidate(text, century_window, offset_minutes), samples)
@@ -63,6 +66,8 @@ fn candidate(text: Str, century_window: CenturyWindow, offset_minutes: Offset) -
 
 // Tries layouts of the caller's choice, such as those that fitted earlier samples.
 pub fn narrow(layouts: [Layout], samples: [Str]) -> Inference {
+  claim never panics
+  claim terminates
   claim result.divides(layouts, samples)
 
   var inference = Inference {}

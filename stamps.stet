@@ -3,6 +3,9 @@
 
 pub module
 
+// A bad row must never stop an import, so every index and sum has to be proved safe.
+must only panic explicitly
+
 part columns, inference
 
 import ./core/block
@@ -66,6 +69,8 @@ pub fn Layout.new(
   century_window: CenturyWindow? = none,
   offset_minutes: Offset = 0,
 ) -> Layout fails PatternError | OptionError {
+  claim never panics
+  claim terminates
   claim if succeeds {
     result.pattern == text
       and result.has_options(pattern.Pattern.parse(text), century_window, offset_minutes)
@@ -131,6 +136,8 @@ pub fn Layout.width(self) -> Size {
 
 // Reads a timestamp from each cell. A fraction that's finer than the unit is rounded down.
 pub fn Layout.read(self, cells: [Str], unit: Unit = :seconds) -> IntColumn {
+  claim never panics
+  claim terminates
   claim result.size() == cells.size
   claim every row, cell in cells { @has_read(cell.bytes, unit, result, row) }
 
@@ -142,6 +149,8 @@ pub fn Layout.read(self, cells: [Str], unit: Unit = :seconds) -> IntColumn {
 pub fn Layout.read_records(self, records: Records, unit: Unit = :seconds) -> IntColumn {
   spec rows = Rows.records(records)
 
+  claim never panics
+  claim terminates
   claim result.size() == rows.size()
   claim every row in 0..rows.size() { @has_read(rows.text(row, @width()), unit, result, row) }
 
@@ -176,6 +185,8 @@ fn Layout.read_rows(self, rows: Rows, unit: Unit) -> IntColumn {
 // Writes each value as a timestamp, followed by `ending`. Whatever is finer than the layout's last
 // field is dropped.
 pub fn Layout.write(self, values: [Int], unit: Unit = :seconds, ending: Str = "\n") -> TextColumn {
+  claim never panics
+  claim terminates
   claim result.has_shape(values.size, @width(), ending.bytes)
   claim every row, value in values {
     result.fault(row) == @format().write_fault(value, unit.per_second)
@@ -190,6 +201,8 @@ pub fn Layout.write(self, values: [Int], unit: Unit = :seconds, ending: Str = "\
 // Rewrites each cell's timestamp in the target's layout, followed by `ending`. A row keeps its own
 // offset if the target has a field with room for it, and is otherwise moved to the target's offset.
 pub fn Layout.convert(self, cells: [Str], target: Layout, ending: Str = "\n") -> TextColumn {
+  claim never panics
+  claim terminates
   claim result.has_shape(cells.size, target.width(), ending.bytes)
   claim every row, cell in cells { @has_converted(cell.bytes, target, ending, result, row) }
 
@@ -206,6 +219,8 @@ pub fn Layout.convert_records(
 ) -> TextColumn {
   spec rows = Rows.records(records)
 
+  claim never panics
+  claim terminates
   claim result.has_shape(rows.size(), target.width(), ending.bytes)
   claim every row in 0..rows.size() {
     @has_converted(rows.text(row, @width()), target, ending, result, row)

@@ -83,14 +83,14 @@ fn symbols(text: Str) -> List<Text> { text.words().map(word => copy word) }
 
 fn Plan.digits(self) -> Int { digits_in(@date) + digits_in(@time) + digits_in(@offset) }
 
-fn digits_in(part: [Text]) -> Int { part.sum(symbol => symbol.size) }
+fn digits_in(part: [Text]) -> Size { part.join("").size }
 
 fn Plan.breaks(self) -> Breaks {
   in_order = if @is_time_first { @time + @offset + @date } else { @date + @time + @offset }
-  var breaks: Breaks = 0, digits = 0
-  for symbol in in_order {
-    breaks |= u32(1) << digits
-    digits += symbol.size
+  starts = List.filled_by(in_order.size, at => digits_in(in_order[..at]))
+  var breaks: Breaks = 0
+  for digits in 0..most_digits {
+    if starts.has(digits) { breaks |= u32(1) << digits }
   }
 
   breaks
@@ -160,8 +160,8 @@ fn could_be_time(time: [Placed], date: [Placed]) -> Bool {
 // touch.
 fn could_be_together(date: [Placed], time: [Placed], is_time_first: Bool) -> Bool {
   if date.is_empty() or time.is_empty() { return true }
-  if is_time_first { return time[1].gap == ":" and date[0].gap != "" }
-  time[0].gap != "" or date[1].gap == ""
+  if is_time_first { return time.get(1)?.gap == ":" and date[0].gap != "" }
+  time[0].gap != "" or date.get(1)?.gap == ""
 }
 
 fn could_be_offset(offset: [Placed]) -> Bool {

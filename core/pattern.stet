@@ -16,7 +16,14 @@ pub type Field =
   | offset_minute
 
 // The columns of a timestamp that hold one field.
-pub data Span { field: Field, start: Size, size: FieldSize }
+pub data Span { field: Field, start: Size, size: FieldSize } where size <= most_digits(field)
+
+pub table most_digits(field: Field) -> FieldSize {
+  :year        => 4
+  :fraction    => 9
+  :offset_sign => 1
+  else         => 2
+}
 
 pub type FieldSize = Int where 0 <= it <= 9
 

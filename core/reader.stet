@@ -50,9 +50,10 @@ pub fn Rows.count(self) -> Size {
 }
 
 pub fn Rows.part(self, first: Size, count: Size) -> Rows {
-  proved require first + count <= @size()
+  proved require first + count <= @size() and (first == 0 or first < @size())
   claim result.is_part_of(self, first, count)
 
+  proof if self is :records(records) { record_begins_inside(records, first) }
   part: Rows = match self {
     :cells(cells) => :cells(cells[first..][..count])
     :records(records) => {
@@ -71,9 +72,11 @@ pub fn Rows.is_worth_sharing(self) -> Bool {
 }
 
 inline fn Rows.cell(self, row: Size, width: Size) -> [u8] {
-  claim if row < @size() { result == @text(row, width) }
+  proved require row < @size()
+  claim result == @text(row, width)
 
   proof unfold @text(row, width)
+  proof if self is :records(records) { record_begins_inside(records, row) }
   match self {
     :cells(cells) => cells[row].bytes
     :records(records) => {
@@ -218,7 +221,7 @@ pub spec fn Reader.can_use(self, gathered: Gathered) -> Bool {
 // Checks and decodes the block that begins with row `first`. Until `finish`, a row of the wrong
 // width is refused for its characters.
 pub inline fn Reader.load(self, rows: Rows, first: Size, edit into: Gathered) -> Block {
-  proved require @can_use(into)
+  proved require @can_use(into) and first < rows.size()
   claim @can_use(into)
   claim every row in 0..min(block_rows, rows.size() - first) {
     is_loaded(@format, rows.text(first + row, @width), result.lane(row), into.digits, row)
@@ -244,7 +247,7 @@ pub inline fn Reader.load(self, rows: Rows, first: Size, edit into: Gathered) ->
 }
 
 inline fn Reader.gather_block(self, rows: Rows, first: Size, edit into: Gathered) {
-  proved require @can_use(into)
+  proved require @can_use(into) and first < rows.size()
   claim @can_use(into)
   claim every row in 0..min(block_rows, rows.size() - first) {
     has_cell(
@@ -275,7 +278,7 @@ inline fn Reader.gather_block(self, rows: Rows, first: Size, edit into: Gathered
         )
       }
     }
-    :records(records) if @loads_in_place(records, first + block_rows - 1) => {
+    :records(records) if @loads_in_place(records, first) => {
       text = records.bytes[first * records.stride + records.start..]
       @gather.run_records(text, records.stride, edit into.digits, edit into.mismatches)
       prove every row in 0..block_rows {
@@ -311,15 +314,20 @@ inline fn Reader.gather_block(self, rows: Rows, first: Size, edit into: Gathered
   }
 }
 
-// Says whether every record up to `last_row` has a whole timestamp, and all the bytes that are
-// loaded.
-fn Reader.loads_in_place(self, records: Records, last_row: Size) -> Bool {
+// Says whether each record of the block that begins with row `first` has a whole timestamp, and all
+// the bytes that are loaded.
+fn Reader.loads_in_place(self, records: Records, first: Size) -> Bool {
+  proved require first < Rows.records(records).size()
+
+  proof record_begins_inside(records, first)
+  last_start = first * records.stride + (block_rows - 1) * records.stride + records.start
   records.start + @width <= records.stride
-    and last_row * records.stride + records.start + @gather.misfit.size <= records.bytes.size
+    and last_start + @gather.misfit.size <= records.bytes.size
 }
 
 // Copies a block that can't be loaded where it lies into a padded buffer.
 fn Reader.pack(self, rows: Rows, first: Size, edit staging: List<u8>) {
+  proved require first < rows.size()
   claim staging.size >= block_rows * @gather.misfit.size
   claim every row in 0..min(block_rows, rows.size() - first) {
     staging[row * @width..][..@width] == stand_in(rows.text(first + row, @width), @width)

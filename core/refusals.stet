@@ -91,6 +91,7 @@ inline fn add_group(edit found: List<Refusal>, verdicts: [Verdict], first: Size)
   var rows = masks.bitmask_x64(row => group[row] != accepted)
   spec var done = 0
   while rows != 0 {
+    decreases rows
     invariant 0 <= done <= 64 and lists(found, verdicts, first + done)
     invariant every k in 0..64 {
       has_bit(rows, k) == (k >= done and verdicts[first + k] != accepted)

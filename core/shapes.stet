@@ -4,7 +4,7 @@
 // Eight bytes of a shape. Each byte of `slack` is 127, less the most that a sample's may differ by.
 data Word { picture: u64, slack: u64 }
 
-data Shape { size: Size = 0, words: List<Word> = [] }
+type Shape { size: Size = 0, words: List<Word> = [] } where 8 * words.size < size + 8
 
 // Returns the first sample of each shape, apart from the empty one.
 pub fn one_of_each(samples: [Str]) -> List<Str> {
@@ -31,9 +31,12 @@ pub fn one_of_each(samples: [Str]) -> List<Str> {
 }
 
 fn Shape.set(edit self, picture: [u8]) {
-  @size = picture.size
   @words.clear()
-  for bytes in picture.chunks(8) {
+  @size = picture.size
+  for number in 0..picture.size.ceil_div(8) {
+    invariant @words.size == number
+
+    bytes = picture[8 * number..].first_items(8)
     var slack = [u8(127); 8]
     for at, byte in bytes {
       slack[at] = if byte == '0' { 127 - 9 } else { 127 }

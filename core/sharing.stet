@@ -13,6 +13,8 @@ pub const least_shared_bytes = 64 * 1024
 const part_step = 256
 const most_parts = 16
 
+type PartCount = Int where 0 <= it <= most_parts
+
 // A call's work, which can be done for any run of its rows.
 pub trait Job<T: Plain> {
   rows(self) -> Size uses nothing
@@ -21,7 +23,7 @@ pub trait Job<T: Plain> {
   // Does the rows from `first` on that there's room for, and returns their refusals, with rows
   // counted from `first`.
   run(self, first: Size, edit items: [T], edit verdicts: [Verdict]) -> List<Refusal> uses nothing
-    proved require first + verdicts.size <= @rows()
+    proved require first + verdicts.size <= @rows() and (first == 0 or first < @rows())
     proved require items.size == verdicts.size * @items_per_row()
     claim lists(result, verdicts, verdicts.size)
     claim every row in 0..verdicts.size { verdicts[row] == @verdict(first + row) }
@@ -41,7 +43,9 @@ pub inline fn fill<T: Plain, J: Job<T>>(job: J, zero: T, is_shared: Bool) -> Fil
   claim every at in 0..result.items.size { job.is_item(at, result.items[at]) }
 
   (rows, items_per_row) = (job.rows(), job.items_per_row())
-  var items = List.filled(rows * items_per_row, zero)
+
+  // A size that overflows runs out of memory, as any other that's too large does.
+  var items = List.filled(rows.saturating_mul(items_per_row), zero)
   var verdicts = List<Verdict>.filled(rows, accepted)
   if not is_shared or rows <= part_step {
     refused = job.run(0, edit items, edit verdicts)
@@ -49,15 +53,18 @@ pub inline fn fill<T: Plain, J: Job<T>>(job: J, zero: T, is_shared: Bool) -> Fil
   }
 
   part_rows = rows.ceil_div(most_parts).round_up(part_step)
-  var found = List.filled(rows.ceil_div(part_rows), List<Refusal>())
-  parallel.each_index(found.size, part => {
+  proof mul_monotonic(part_rows, rows, items_per_row)
+  part_items: Size = part_rows * items_per_row
+  parts: PartCount = rows.ceil_div(part_rows)
+  var found = List.filled(parts, List<Refusal>())
+  parallel.each_index(parts, part => {
     invariant every done in 0..part { lists_part(found[done], verdicts, done, part_rows) }
     invariant every row in 0..min(part * part_rows, rows) { verdicts[row] == job.verdict(row) }
     invariant every at in 0..min(part * part_rows * items_per_row, items.size) {
       job.is_item(at, items[at])
     }
 
-    edit own_items = items.chunk_up_to(part, part_rows * items_per_row)
+    edit own_items = items.chunk_up_to(part, part_items)
     edit own_verdicts = verdicts.chunk_up_to(part, part_rows)
     found[part] = job.run(part * part_rows, edit own_items, edit own_verdicts)
   })
@@ -76,7 +83,8 @@ fn joined(
   part_rows: Size,
   verdicts: ProofOnly<List<Verdict>>,
 ) -> List<Refusal> {
-  proved require parts.size * part_rows >= verdicts.size
+  require parts.size <= most_parts
+  proved require verdicts.size <= min(parts.size * part_rows, 1 << 56)
   proved require every number, part in parts { lists_part(part, verdicts, number, part_rows) }
   claim lists(result, verdicts, verdicts.size)
 

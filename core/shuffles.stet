@@ -274,6 +274,7 @@ pub simd fn Gather.run_records(
 type Loads = halves | ends | any
 
 inline fn Gather.run(self, edit digits: Digits, edit mismatches: Lanes, text_of: fn(Row) -> [u8]) {
+  proved require every row in 0..block_rows { text_of(row).size == @misfit.size }
   proved require @has_fine or is_blank(digits.fine)
   claim @has_fine or is_blank(digits.fine)
   claim every row in 0..block_rows {
@@ -298,6 +299,7 @@ inline fn Gather.run_with(
   text_of: fn(Row) -> [u8],
 ) {
   proved require @can_load(loads) and (has_fine or not @has_fine)
+  proved require every row in 0..block_rows { text_of(row).size == @misfit.size }
   proved require @has_fine or is_blank(digits.fine)
   claim @has_fine or is_blank(digits.fine)
   claim every row in 0..block_rows {
@@ -358,6 +360,7 @@ inline fn Gather.find(
   rows: [[u8]; 4],
 ) -> Found {
   proved require @can_load(loads) and first == @pieces[0] and last == @pieces[@pieces.size - 1]
+  proved require every quarter in 0..4 { rows[quarter].size == @misfit.size }
   claim every quarter in 0..4 { result.has_all(@pattern, rows[quarter], quarter) }
 
   reach = @misfit.size
@@ -445,6 +448,7 @@ inline fn load_halves(rows: [[u8]; 4], reach: Size) -> Quad {
 }
 
 inline fn load_quad(rows: [[u8]; 4], start: Size) -> Quad {
+  proved require every quarter in 0..4 { start + vector_size <= rows[quarter].size }
   claim every quarter in 0..4 {
     every lane in 0..16 {
       rows[quarter].get(start + lane) == result[quarter * 16 + lane]

@@ -18,7 +18,7 @@ pub const comma = 1
 pub const minus = 2
 
 fn slot_of(span: Span, digit: Size) -> Slot {
-  proved require digit < span.size and pattern.is_size_of(span.field, span.size)
+  require digit < span.size
   claim result == slot_for(span.field, span.size, digit)
 
   match span.field {
