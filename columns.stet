@@ -17,6 +17,7 @@ pub spec fn IntColumn.fault(self, row: Int) -> Reason? { refusals.reason_for(@re
 
 pub fn IntColumn.get(self, row: Size) -> Int fails Refusal {
   require row < @size()
+  claim never panics
   claim succeeds == (@fault(row) is none)
   claim if succeeds { result == @all_lossy()[row] }
   claim if fails refusal { refusal.row == row and refusal.reason == @fault(row) }
@@ -59,7 +60,14 @@ pub type TextColumn {
   verdicts: List<Verdict>,
   pub readonly refusals: List<Refusal>,
 } where width <= stride and lines.size() == verdicts.size * stride
+  claim if @lines is :utf8(bytes) {
+    every row in 0..@verdicts.size { is_text(bytes, row * @stride, @width) }
+  }
   claim refusals.lists(@refusals, @verdicts, @verdicts.size)
+
+spec fn is_text(bytes: [u8], start: Int, size: Int) -> Bool {
+  0 <= start and 0 <= size and start + size <= bytes.size and is_utf8(bytes[start..][..size])
+}
 
 // Runs a job that writes `stamps` as these lines.
 inline fn text_column(
@@ -94,6 +102,15 @@ inline fn text_column(
     :ascii(low)
   } else {
     :utf8(line.with_high_bits(low, refused, stamps))
+  }
+
+  proof if finished is :utf8(bytes) {
+    prove every row in 0..stamps.size { is_text(bytes, row * line.stride, line.width) } by {
+      line.row_has_its_text(stamps, bytes, row)
+      slots.text_is_utf8(line.format, stamps[row])
+      prove bytes[row * line.stride..][..line.width]
+        == bytes[row * line.stride..][..line.stride][..line.width]
+    }
   }
 
   column = TextColumn {
@@ -146,6 +163,7 @@ pub spec fn TextColumn.fault(self, row: Int) -> Reason? { refusals.reason_for(@r
 // Returns a row's timestamp, without its ending.
 pub fn TextColumn.get(self, row: Size) -> Str fails Refusal {
   require row < @size()
+  claim never panics
   claim succeeds == (@fault(row) is none)
   claim if succeeds { result.bytes == @line(row)[..@width] }
   claim if fails refusal { refusal.row == row and refusal.reason == @fault(row) }
@@ -159,9 +177,9 @@ pub fn TextColumn.get(self, row: Size) -> Str fails Refusal {
 // `simd` keeps this from being inlined, which would slow a caller's loop over ASCII rows.
 simd fn TextColumn.get_utf8(self, row: Size) -> Str {
   require row < @size()
+  proved require @lines is :utf8(_)
 
-  @all_lossy()[row * @stride..][..@width].utf8()
-    else panic("a timestamp is its pattern's text, and digits")
+  @all_lossy()[row * @stride..][..@width].utf8() else never
 }
 
 // Returns all the rows as UTF-8, or fails with the first refusal.

@@ -19,6 +19,7 @@ import ./core/refusals { Verdict }
 import ./core/shapes
 import ./core/sharing { Job }
 import ./core/shuffles { block_rows }
+import ./core/slots
 import ./core/writer { Converting, Writer, Writing }
 
 pub type Stride = reader.Stride

@@ -55,10 +55,12 @@ pub fn Pattern.parse(text: Str) -> Pattern fails PatternError {
 
   var pattern = Pattern {}, at: Size = 0
   while at < text.size {
-    invariant pattern.is_laid_out()
+    invariant pattern.is_laid_out() and is_utf8(pattern.picture + text.bytes[at..])
     decreases text.size - at
 
+    spec before = pattern.picture
     size = pattern.add_symbol(text.bytes[at..]) else fail :unknown_symbol(at)
+    proof symbol_keeps_utf8(before, pattern.picture, text.bytes[at..], size)
     at += size
   }
 
@@ -129,7 +131,11 @@ pub spec fn Pattern.field_at(self, column: Int) -> Field? {
 pub spec fn Pattern.is_valid(self) -> Bool {
   opaque
 
-  @is_laid_out() and @has_no_repeats() and @has_usual_sizes() and @has_no_gaps()
+  is_utf8(@picture)
+    and @is_laid_out()
+    and @has_no_repeats()
+    and @has_usual_sizes()
+    and @has_no_gaps()
 }
 
 pub spec fn Pattern.has_usual_sizes(self) -> Bool {
@@ -158,7 +164,10 @@ pub spec fn Pattern.has_no_gaps(self) -> Bool {
 fn Pattern.add_symbol(edit self, rest: [u8]) -> Size? {
   require not rest.is_empty()
   proved require @is_laid_out()
-  claim if result is some(size) { 1 <= size <= rest.size }
+  claim if result is some(size) {
+    1 <= size <= rest.size and is_pictured(old @picture, @picture, rest[..size])
+  }
+
   claim @is_laid_out()
 
   if rest.starts_with("+zz") { return @add_offset(rest) }
@@ -199,7 +208,7 @@ table field_of(letter: u8, size: Int) -> Field? {
 
 fn Pattern.add_offset(edit self, rest: [u8]) -> Size {
   proved require @is_laid_out()
-  claim @is_laid_out()
+  claim @is_laid_out() and adds_ascii(old @picture, @picture)
   claim result
     == if rest.starts_with("+zzzz") { 5 } else if rest.starts_with("+zz:zz") { 6 } else { 3 }
 
@@ -219,7 +228,7 @@ fn Pattern.add_offset(edit self, rest: [u8]) -> Size {
 
 fn Pattern.add_field(edit self, field: Field, size: FieldSize) {
   proved require @spans_are_in_order() and is_size_of(field, size)
-  claim @spans_are_in_order()
+  claim @spans_are_in_order() and adds_ascii(old @picture, @picture)
   claim @spans == old @spans + [Span { field, start: old @picture.size, size }]
 
   @spans.push(Span { field, start: @picture.size, size })

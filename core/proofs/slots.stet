@@ -218,3 +218,22 @@ pub proof fn byte_has_its_slot(format: meaning.Format, stamp: Stamp, column: Int
     cases field
   }
 }
+
+pub proof fn text_is_utf8(format: meaning.Format, stamp: Stamp?) {
+  require format.is_valid()
+  claim is_utf8(format.text(stamp))
+
+  text = format.text(stamp)
+  if stamp is some(shown) {
+    prove every at in 0..text.size {
+      text[at] == format.pattern.picture[at]
+        or (text[at] < 0x80 and format.pattern.picture[at] < 0x80)
+    } by {
+      byte_has_its_slot(format, shown, at)
+    }
+
+    format.pattern.keeps_text_whole(text)
+  } else {
+    utf8_ascii(text)
+  }
+}
