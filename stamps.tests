@@ -107,6 +107,13 @@ test "values are written with their endings" {
   expect write_one(Layout("hh:mm:ss.f"), -1, :milliseconds) == "23:59:59.9"
 }
 
+test "escaped text and text beyond ASCII are written as they stand" {
+  layout = Layout(`\年hh\h\\mm分`)
+  column = layout.write([3720, Int.max_value()], ending: "。")
+  expect column.get(0) == `年01h\02分` and read_one(layout, column.get(0)) == 3720
+  expect column.all_lossy() == `年01h\02分。            。`.bytes
+}
+
 test "the caller's offset is applied and written" {
   expect write_one(Layout("YYYY-MM-DD hh:mm+zz:zz", offset_minutes: -210), 0)
     == "1969-12-31 20:30-03:30"

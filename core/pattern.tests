@@ -1,3 +1,6 @@
+import random
+import sim
+
 test "each field is found in its columns" {
   pattern = Pattern.parse("DD/MM/YY hh+zz:zz")
   expect pattern.picture == "00/00/00 00+00:00".bytes
@@ -38,4 +41,77 @@ test "a mistaken pattern is refused" {
   expect Pattern.parse("YYYY-MM hh") fails :missing_field(:day)
   expect Pattern.parse("mm:ss") fails :missing_field(:hour)
   expect Pattern.parse("hh:mm.fff") fails :missing_field(:second)
+}
+
+data Symbol { text: Str, picture: Str, fields: List<(Field, Size, Size)> = [] }
+
+// Each field's first column is counted from the symbol's own start.
+fn symbol(text: Str, field: Field) -> Symbol {
+  Symbol { text, picture: "000000000"[..text.size], fields: [(field, 0, text.size)] }
+}
+
+fn any_punctuation() -> Symbol {
+  (text, picture) = sim.one_of([
+    ("", ""),
+    ("", ""),
+    ("-", "-"),
+    ("+ ", "+ "),
+    ("T", "T"),
+    ("年", "年"),
+    (`\年`, "年"),
+    (`\\`, `\`),
+    (`\Y`, "Y"),
+    (`\Z`, "Z"),
+    (`\0`, "0"),
+    (`\+\z\z`, "+zz"),
+  ])
+  Symbol { text, picture }
+}
+
+test "any order of symbols gives their own columns" (seed: u64, count: u8, has_date: Bool) {
+  var rng = random.new(seed)
+  all = [
+    symbol(sim.one_of(["YY", "YYYY"]), :year),
+    symbol("MM", :month),
+    symbol("DD", :day),
+    symbol("hh", :hour),
+    symbol("mm", :minute),
+    symbol("ss", :second),
+    symbol("fffffffff"[..1 + Sim.below(9)], :fraction),
+  ]
+  var symbols = copy all[if has_date { 0 } else { 3 }..].first_items(1 + count % 7)
+  sign: (Field, Size, Size) = (:offset_sign, 0, 1)
+  hours: (Field, Size, Size) = (:offset_hour, 1, 2)
+  match Sim.below(4) {
+    0 => symbols.push(Symbol { text: "+zz", picture: "+00", fields: [sign, hours] })
+    1 => symbols.push(Symbol {
+      text: "+zzzz",
+      picture: "+0000",
+      fields: [sign, hours, (:offset_minute, 3, 2)],
+    })
+    2 => symbols.push(Symbol {
+      text: "+zz:zz",
+      picture: "+00:00",
+      fields: [sign, hours, (:offset_minute, 4, 2)],
+    })
+    else => {}
+  }
+
+  mark = sim.one_of(["", "Z", "UTC", "GMT"])
+  symbols.push(Symbol { text: mark, picture: mark })
+  rng.shuffle(edit symbols)
+
+  var text = "", expected = Pattern { says_universal: mark != "" }
+  for next in symbols {
+    for each in [any_punctuation(), next] {
+      for (field, start, size) in each.fields {
+        expected.spans.push(Span { field, start: expected.picture.size + start, size })
+      }
+
+      text.add(each.text)
+      expected.picture.extend(each.picture)
+    }
+  }
+
+  expect Pattern.parse(text) == expected
 }

@@ -24,6 +24,7 @@ fn main() {
   try_every_date()
   try_every_midnight()
   try_every_bad_sample()
+  try_odd_samples()
 }
 
 // Reads one column of 4.6 million rows: every year, with months 0 to 13 and days 0 to 32.
@@ -87,6 +88,38 @@ fn try_every_bad_sample() {
     check(inference.only().pattern == "DD/MM/YYYY", "inferring")
     check(inference.ruled_out.map(each => Int(each.refusal.row)) == [row], "ruling out")
     samples[row] = "01/02/2024"
+  }
+}
+
+// `infer` would panic if it proposed a pattern that isn't one. So this puts each of some awkward
+// texts in each gap of some samples, three gaps at a time. What's proposed has to have the
+// sample's own shape.
+fn try_odd_samples() {
+  texts = ["", " ", "+", "-", ":", ".", `\`, "T", "Z", "GMT", "UTC+", `\-`]
+  groups = ["01", "02", "03", "04", "05", "06", "07", "08"]
+  for count in 2..=groups.size {
+    for usual in ["", ":", "-"] {
+      for first in 0..count - 1 {
+        for choice in 0..texts.size.pow(3) {
+          var gaps = List<Str>.filled(count + 1, usual), sample = ""
+          (gaps[0], gaps[count]) = ("", "")
+          for at in 0..3 {
+            gaps[first + at] = texts[choice / texts.size.pow(at) % texts.size]
+          }
+
+          for at, gap in gaps {
+            sample.add(gap + (if at < count { groups[at] } else { "" }))
+          }
+
+          inference = stamps.infer([sample], 1970, 330)
+          reasons = inference.ruled_out.map(each => each.refusal.reason)
+          check(
+            not reasons.has(:wrong_width) and not reasons.has(:wrong_character),
+            "proposing for {sample}",
+          )
+        }
+      }
+    }
   }
 }
 

@@ -90,6 +90,10 @@ fn samples_of(pattern: Str, seconds: [u32]) -> List<Text> {
   seconds.map(second => plain.write(format, 86_400 + Int(second) % 3_000_000_000, 1))
 }
 
+fn swapped(pattern: Str) -> Text {
+  pattern.replace("DD", "??").replace("MM", "DD").replace("??", "MM")
+}
+
 fn plainly_refused(pattern: Str, samples: [Text]) -> (Int, Reason)? {
   for row, sample in samples {
     _ = plain.parse(Format { pattern }, sample) catch reason { return (row, reason) }
@@ -114,8 +118,35 @@ test "the true layout is found, and every verdict is the plain parser's" (
   }
 
   // The other order of day and month is reported exactly when it fits too.
-  swapped = pattern.replace("DD", "??").replace("MM", "DD").replace("??", "MM")
-  expect fitting(inference).has(swapped) == (plainly_refused(swapped, samples) is none)
+  other = swapped(pattern)
+  expect fitting(inference).has(other) == (plainly_refused(other, samples) is none)
+}
+
+// These are all the kinds of layout that README.md says are tried.
+test "each usual layout is found, with both orders of day and month" {
+  year = each("YYYY", "YY")
+  separator = each("/", "-", ".", "")
+  offset = each("", "+zz", " +zzzz", "+zz:zz")
+  for date in ["Y M D", "Y D M", "D M Y", "M D Y"] {
+    day = date.replace("Y", year).replace("M", "MM").replace("D", "DD").replace(" ", separator)
+    var patterns: List<Text> = ["{day}{offset}", "{day} hh{offset}"]
+    for time in ["hh:mm", "hh:mm:ss", "hh:mm:ss.f", "hh:mm:ss,fffffffff"] {
+      patterns += ["{day}T{time}{offset}", "{time}{offset} {day}"]
+    }
+
+    // On 2 March 1971, the day and the month can be told apart, and both orders fit.
+    for pattern in patterns {
+      sample = plain.write(Format { pattern, offset_minutes: -300 }, 36_800_000, 1)
+      found = fitting(infer([sample], 1970))
+      expect found.has(pattern) and found.has(swapped(pattern))
+    }
+  }
+}
+
+test "a time, a year, or a year and month is found alone" {
+  pattern =
+    each("hh:mm", "hhmmss", "hh:mm:ss.fff+zz:zz", "YYYY", "YYYY-MM", "MM/YYYY", "YY-MM", "MM/YY")
+  expect fitting(infer([plain.write(Format { pattern }, 36_800_000, 1)], 1970)).has(pattern)
 }
 
 test "enough varied samples leave only the true layout" {
