@@ -33,7 +33,7 @@ pub fn infer(
     result.reports(candidate(text, century_window, offset_minutes), samples)
   }
 
-  claim every layout in result.fits { layout.reads_all(samples) }
+  claim every layout in result.fits { layout.reads_all(samples) and layout.follows(century_window) }
   claim every each in result.ruled_out {
     candidate(each.pattern, century_window, offset_minutes).is_first_refusal(samples, each.refusal)
   }
@@ -45,7 +45,10 @@ pub fn infer(
       inference.reports(candidate(patterns[done], century_window, offset_minutes), samples)
     }
 
-    invariant every layout in inference.fits { layout.reads_all(samples) }
+    invariant every layout in inference.fits {
+      layout.reads_all(samples) and layout.follows(century_window)
+    }
+
     invariant every each in inference.ruled_out {
       candidate(each.pattern, century_window, offset_minutes)
         .is_first_refusal(samples, each.refusal)
@@ -58,7 +61,7 @@ pub fn infer(
 }
 
 fn candidate(text: Str, century_window: CenturyWindow, offset_minutes: Offset) -> Layout {
-  claim result.pattern == text
+  claim result.pattern == text and result.follows(century_window)
 
   offset = if text.contains("+zz") { 0 } else { offset_minutes }
   Layout(text, century_window, offset) catch e { panic("a proposed pattern was refused: {e}") }

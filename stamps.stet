@@ -124,8 +124,12 @@ spec fn Layout.has_options(
 ) -> Bool {
   is_universal = parsed.says_universal and parsed.digits(:offset_sign) == 0
   @format().pattern == parsed
-    and (parsed.digits(:year) != 2 or century_window == @format().first_year)
+    and @follows(century_window)
     and @format().offset == if is_universal { 0 } else { offset_minutes }
+}
+
+spec fn Layout.follows(self, century_window: CenturyWindow?) -> Bool {
+  @format().pattern.digits(:year) != 2 or century_window == @format().first_year
 }
 
 // The number of bytes in each timestamp.
