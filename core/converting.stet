@@ -32,7 +32,7 @@ pub fn Converting.new(
 
 pub Converting is Job<Ascii> {
   fn rows(self) -> Size { @rows.count() }
-  fn items_per_row(self) -> Size { @line.stride }
+  fn items_per_row(self) -> sharing.ItemCount { @line.stride }
 
   fn run(self, first: Size, edit items: [Ascii], edit verdicts: [Verdict]) -> List<Refusal> {
     rows = @rows.part(first, verdicts.size)

@@ -123,7 +123,7 @@ pub data Reading { reader: read Reader, rows: Rows, unit: Unit }
 
 pub Reading is Job<Int> {
   fn rows(self) -> Size { @rows.count() }
-  fn items_per_row(self) -> Size { 1 }
+  fn items_per_row(self) -> sharing.ItemCount { 1 }
 
   fn run(self, first: Size, edit items: [Int], edit verdicts: [Verdict]) -> List<Refusal> {
     @reader.read(@rows.part(first, verdicts.size), @unit, edit items, edit verdicts)

@@ -13,12 +13,13 @@ pub const least_shared_bytes = 64 * 1024
 const part_step = 256
 const most_parts = 16
 
+pub type ItemCount = Size where it > 0
 type PartCount = Int where 0 <= it <= most_parts
 
 // A call's work, which can be done for any run of its rows.
 pub trait Job<T: Plain> {
   rows(self) -> Size uses nothing
-  items_per_row(self) -> Size uses nothing
+  items_per_row(self) -> ItemCount uses nothing
 
   // Does the rows from `first` on that there's room for, and returns their refusals, with rows
   // counted from `first`.
@@ -54,6 +55,7 @@ pub inline fn fill<T: Plain, J: Job<T>>(job: J, zero: T, is_shared: Bool) -> Fil
 
   part_rows = rows.ceil_div(most_parts).round_up(part_step)
   proof mul_monotonic(part_rows, rows, items_per_row)
+  proof mul_monotonic(1, items_per_row, rows)
   part_items: Size = part_rows * items_per_row
   parts: PartCount = rows.ceil_div(part_rows)
   var found = List.filled(parts, List<Refusal>())

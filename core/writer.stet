@@ -101,7 +101,7 @@ pub fn Writing.new(writer: Writer, values: [Int], unit: Unit, ending: Str) -> Wr
 
 pub Writing is Job<Ascii> {
   fn rows(self) -> Size { @values.size }
-  fn items_per_row(self) -> Size { @line.stride }
+  fn items_per_row(self) -> sharing.ItemCount { @line.stride }
 
   fn run(self, first: Size, edit items: [Ascii], edit verdicts: [Verdict]) -> List<Refusal> {
     part = @values[first..][..verdicts.size]
