@@ -160,8 +160,10 @@ pub spec fn Pattern.has_no_gaps(self) -> Bool {
     and (@digits(:fraction) == 0 or @digits(:second) > 0)
 }
 
+type SymbolSize = Size where it > 0
+
 // Adds the symbol that `rest` begins with, and returns how much of `rest` it took.
-fn Pattern.add_symbol(edit self, rest: [u8]) -> Size? {
+fn Pattern.add_symbol(edit self, rest: [u8]) -> SymbolSize? {
   require not rest.is_empty()
   proved require @is_laid_out()
   claim if result is some(size) {
