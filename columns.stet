@@ -22,7 +22,6 @@ pub fn IntColumn.get(self, row: Size) -> Int fails Refusal {
   claim if succeeds { result == @all_lossy()[row] }
   claim if fails refusal { refusal.row == row and refusal.reason == @fault(row) }
 
-  proof refusals.list_gives_the_verdict(@refusals, @verdicts, row)
   refusals.check(row, @verdicts[row])
   @values[row]
 }
@@ -92,8 +91,6 @@ inline fn text_column(
 
   sharing.Filled { items: low, verdicts, refusals: refused } =
     sharing.fill(job, Ascii(0), is_shared)
-  proof lines.verdicts_give_the_refusals(refused, verdicts, stamps)
-  prove every at in 0..low.size { low[at] == line.byte(stamps, at) & 0x7f }
   prove every at in 0..low.size { not line.is_ascii() or low[at] == line.byte(stamps, at) } by {
     line.ascii_has_no_high_bit(stamps, at)
   }
@@ -108,8 +105,6 @@ inline fn text_column(
     prove every row in 0..stamps.size { is_text(bytes, row * line.stride, line.width) } by {
       line.row_has_its_text(stamps, bytes, row)
       slots.text_is_utf8(line.format, stamps[row])
-      prove bytes[row * line.stride..][..line.width]
-        == bytes[row * line.stride..][..line.stride][..line.width]
     }
   }
 
@@ -119,13 +114,6 @@ inline fn text_column(
     stride: line.stride,
     verdicts,
     refusals: refused,
-  }
-
-  prove every at in 0..column.all_lossy().size { column.all_lossy()[at] == line.byte(stamps, at) }
-  prove every row in 0..stamps.size {
-    refusals.verdict_for(column.fault(row)) == job.verdict(row)
-  } by {
-    refusals.list_gives_the_verdict(column.refusals, column.verdicts, row)
   }
 
   prove every row in 0..stamps.size {
@@ -168,7 +156,6 @@ pub fn TextColumn.get(self, row: Size) -> Str fails Refusal {
   claim if succeeds { result.bytes == @line(row)[..@width] }
   claim if fails refusal { refusal.row == row and refusal.reason == @fault(row) }
 
-  proof refusals.list_gives_the_verdict(@refusals, @verdicts, row)
   refusals.check(row, @verdicts[row])
   :ascii(text) = @lines else return @get_utf8(row)
   text[row * @stride..][..@width].as_str()

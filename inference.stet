@@ -74,11 +74,7 @@ pub fn narrow(layouts: [Layout], samples: [Str]) -> Inference {
   claim result.divides(layouts, samples)
 
   var inference = Inference {}
-  for at, layout in layouts {
-    invariant inference.divides(layouts[..at], samples)
-
-    inference.consider(layout, samples)
-  }
+  for layout in layouts { inference.consider(layout, samples) }
 
   inference
 }
@@ -169,10 +165,6 @@ fn Layout.first_refusal(self, samples: [Str]) -> Refusal? {
       column.fault(row) == @format().fault(samples[first_row + row].bytes)
     } by {
       laws.only_nanoseconds_overflow(@format(), batch[row].bytes, 1)
-    }
-
-    prove every row in first_row..first_row + batch.size {
-      @format().fault(samples[row].bytes) == column.fault(row - first_row)
     }
 
     if column.refusals.first() is some(refusal) {

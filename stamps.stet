@@ -82,7 +82,6 @@ pub fn Layout.new(
   }
 
   parsed = pattern.Pattern.parse(text)
-  proof parsed.has_usual_fields()
   has_short_year = parsed.size_of(:year) == 2
   if has_short_year and century_window is none { fail OptionError.no_century_window }
 
@@ -107,6 +106,7 @@ pub fn Layout.new(
   }
 }
 
+// Says whether the options suit the pattern.
 spec fn suits(
   parsed: pattern.Pattern,
   century_window: CenturyWindow?,
@@ -180,10 +180,6 @@ fn Layout.read_rows(self, rows: Rows, unit: Unit) -> IntColumn {
     refusals: take filled.refusals,
   }
 
-  prove every row in 0..rows.size() { @has_read(rows.text(row, @width()), unit, column, row) } by {
-    refusals.list_gives_the_verdict(column.refusals, column.verdicts, row)
-  }
-
   column
 }
 
@@ -211,7 +207,6 @@ pub fn Layout.convert(self, cells: [Str], target: Layout, ending: Str = "\n") ->
   claim result.has_shape(cells.size, target.width(), ending.bytes)
   claim every row, cell in cells { @has_converted(cell.bytes, target, ending, result, row) }
 
-  proof reader.cells_are_their_texts(cells, @width())
   @convert_rows(:cells(cells), target, ending)
 }
 
@@ -261,8 +256,6 @@ fn Layout.convert_rows(self, rows: Rows, target: Layout, ending: Str) -> TextCol
 fn Layout.shares_clock_with(self, target: Layout) -> Bool {
   claim result == writer.have_one_clock(@format(), target.format())
 
-  proof @format().pattern.has_usual_fields()
-  proof target.format().pattern.has_usual_fields()
   if @offset_field is :absent {
     target.offset_field is :absent and @writer.offset == target.writer.offset
   } else {

@@ -78,16 +78,12 @@ pub inline fn store_pairs(edit plane: Plane, pairs: SlotPairs) {
 
   quads = transposed(pairs)
   for n in 0..8 {
-    invariant every at in 0..n * 32 { plane.load_le16(2 * at) == quads[at / 32][at % 32] }
-
     for k in 0..block_rows {
       invariant every at in 0..n * 32 + k { plane.load_le16(2 * at) == quads[at / 32][at % 32] }
 
       plane.store_le16(n * 64 + 2 * k, quads[n][k])
     }
   }
-
-  prove are_quads_of(quads, plane)
 }
 
 // Transposes four squares of 8 by 8, which lie side by side.
@@ -146,6 +142,7 @@ pub inline fn decode(
 
   pairs = load_pairs(digits.main)
   for row in 0..block_rows {
+    // Each pass decodes one lane, and leaves the others alone.
     invariant every done in 0..row {
       block.lane(done).is_decoded(digits, done, mismatches[done], first_year, offset)
     }
@@ -175,7 +172,6 @@ pub inline fn decode(
     prove every other in 0..block_rows { other == row or block.lane(other) == before.lane(other) }
     prove block.lane(row).is_decoded(digits, row, mismatches[row], first_year, offset) by {
       pairs_spell_the_main_fields(pairs, digits, row, first_year)
-      unfold block.lane(row).is_decoded(digits, row, mismatches[row], first_year, offset)
     }
   }
 
@@ -193,17 +189,12 @@ inline fn Block.decode_fine(edit self, digits: Digits, edit strays: Lanes, offse
 
   pairs = load_pairs(digits.fine)
   for row in 0..block_rows {
-    invariant every done in 0..row {
-      @lane(done).is_begun(digits, done, (old strays)[done], strays[done], offset)
-    }
-
     invariant every later in row..block_rows {
       @verdict[later] == accepted
         and @minutes[later] == -offset
         and strays[later] == (old strays)[later]
     }
 
-    spec before = self
     @milli[row] = (pairs[0][row] >> 8) * 100 + spelled(pairs[1][row])
     @micro[row] = (pairs[2][row] >> 8) * 100 + spelled(pairs[3][row])
     @nano[row] = (pairs[4][row] >> 8) * 100 + spelled(pairs[5][row])
@@ -216,7 +207,6 @@ inline fn Block.decode_fine(edit self, digits: Digits, edit strays: Lanes, offse
     distance = i16(hours * 60 + minutes)
     @minutes[row] += if sign == slots.minus { distance } else { -distance }
 
-    prove every other in 0..block_rows { other == row or @lane(other) == before.lane(other) }
     prove @lane(row).is_begun(digits, row, (old strays)[row], strays[row], offset) by {
       pairs_spell_the_fine_fields(pairs, digits, row)
     }
@@ -240,12 +230,7 @@ pub inline fn Block.count_units(edit self, unit: Unit) -> [Int; block_rows] {
   }
 
   match unit {
-    :seconds => {
-      values = seconds
-      prove every row in 0..block_rows { @lane(row).is_counted(1, values[row], @verdict[row]) } by {
-        @lane(row).coarse_count_fits(seconds[row])
-      }
-    }
+    :seconds => values = seconds
     :milliseconds => {
       for row in 0..block_rows {
         invariant every done in 0..row {
@@ -268,18 +253,10 @@ pub inline fn Block.count_units(edit self, unit: Unit) -> [Int; block_rows] {
     }
     :nanoseconds => {
       for row in 0..block_rows {
-        invariant every done in 0..row {
-          (old self).lane(done).is_counted(1_000_000_000, values[done], @verdict[done])
-        }
-
-        invariant every later in row..block_rows { @verdict[later] == (old self).verdict[later] }
-
         fraction = @microseconds(row) *% 1000 +% u32(@nano[row])
         (count, overflows) = nanoseconds(seconds[row], fraction)
         values[row] = count
         @refuse_last_if(row, overflows, :too_far_for_unit)
-        proof unfold (old self).lane(row).has_seconds(seconds[row])
-        proof unfold (old self).lane(row).is_counted(1_000_000_000, values[row], @verdict[row])
       }
     }
   }

@@ -24,8 +24,6 @@ pub fn Converting.new(
   claim result.line.format == writer.format and result.line.ending == ending.bytes
   claim result.source.format == source.format and result.rows == rows
 
-  proof source.format.pattern.has_usual_fields()
-  proof writer.format.pattern.has_usual_fields()
   line = writer.line(ending, keeps_offsets: shares_clock)
   Converting { source, writer, rows, shares_clock, line }
 }
@@ -108,8 +106,6 @@ simd fn Writer.convert(
         and @is_decided(source.format, rows.text(first + row, source.width), verdicts[first + row])
     } by {
       cell = rows.text(first + row, source.width)
-      prove stamps[first + row] == @format.converted(source.format, cell)
-        and verdicts[first + row] == each.verdict[row]
       @row_is_converted(
         source.format,
         line,
@@ -124,16 +120,6 @@ simd fn Writer.convert(
       )
     }
 
-    prove every row in first..first + count {
-      @is_decided(source.format, rows.text(row, source.width), verdicts[row])
-    } by {
-      prove @is_decided(
-        source.format,
-        rows.text(first + (row - first), source.width),
-        verdicts[first + (row - first)],
-      )
-    }
-
     line.put(gathered.digits, first, count, edit out, stamps)
   }
 
@@ -145,7 +131,6 @@ simd fn Writer.convert(
     unfold @is_decided(source.format, rows.text(row, source.width), decided[row])
   }
 
-  proof lines.verdicts_give_the_refusals(refused, verdicts, stamps)
   line.blank(refused, edit out, stamps)
   refused
 }
@@ -208,12 +193,6 @@ inline fn Writer.refuse_other_years(self, years: Lanes, edit each: Block) {
   }
 
   for row in 0..block_rows {
-    invariant every done in 0..row {
-      each.verdict[done] == @verdict_after((old each).verdict[done], years[done])
-    }
-
-    invariant every later in row..block_rows { each.verdict[later] == (old each).verdict[later] }
-
     is_other = (years[row] < @first_year) | (years[row] > @last_year)
     each.refuse_last_if(row, is_other, :year_does_not_fit)
   }

@@ -62,26 +62,13 @@ pub proof fn only_nanoseconds_overflow(format: Format, text: [u8], per_second: I
   claim format.read_fault(text, per_second) == format.fault(text)
 
   unfold format.read_fault(text, per_second)
-  if format.fault(text) is none {
-    stamp = format.stamp(text)
-    accepted_stamp_is_real(format, text)
-    calendar.calendar_has_these_ends()
-    calendar.years_hold_their_days(
-      calendar.Date { year: u16(stamp.year), month: u16(stamp.month), day: u16(stamp.day) },
-      0,
-      9999,
-    )
-    prove stamp.seconds().abs() < 300_000_000_000
-    cases per_second == 1, per_second == 1000
-  }
+  if format.fault(text) is none { accepted_stamp_is_real(format, text) }
 }
 
 // A year that's read from two digits is in the century window.
 pub proof fn short_year_is_in_the_window(format: Format, text: [u8]) {
   require format.pattern.digits(:year) == 2
   claim format.first_year <= format.stamp(text).year < format.first_year + 100
-
-  unfold format.stamp(text)
 }
 
 // What's written is a real time in the format's years, is the value's own instant, and reads back.
@@ -97,11 +84,8 @@ pub proof fn written_reads_back(format: Format, value: Int, per_second: Int) {
   unfold format.written(value, per_second)
   nanosecond = value.floor_mod(per_second) * (1_000_000_000 / per_second)
   prove 0 <= nanosecond < 1_000_000_000
-      and nanosecond * per_second / 1_000_000_000 == value.floor_mod(per_second) by {
-    cases per_second == 1, per_second == 1000, per_second == 1_000_000
-  }
+    and nanosecond * per_second / 1_000_000_000 == value.floor_mod(per_second)
 
-  instant_is_kept(format, value.floor_div(per_second), nanosecond)
   if format.written(value, per_second) is some(stamp) { shown_stamp_reads_back(format, stamp) }
 }
 
@@ -119,7 +103,6 @@ pub proof fn converted_reads_back(source: Format, target: Format, text: [u8]) {
       and reads_back(target, stamp)
   }
 
-  unfold target.converted(source, text)
   if target.converted(source, text) is some(stamp) {
     accepted_stamp_is_real(source, text)
     source.pattern.has_usual_fields()

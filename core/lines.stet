@@ -45,7 +45,6 @@ pub fn Line.new(
     and result.keeps_offsets == keeps_offsets
 
   scatter = stamp.followed_by(ending)
-  prove scatter.columns[..stamp.width] == stamp.columns
   stride = scatter.width
   Line {
     format,
@@ -124,7 +123,6 @@ pub inline fn Line.put(
   proved require every row in 0..count { @is_ready(stamps[first + row], digits, row) }
   claim @has_rows(stamps, first + count, out)
 
-  proof mul_monotonic(first + count, stamps.size, @stride)
   @scatter.run(digits, count, edit out[first * @stride..])
   proof @block_is_put(stamps, digits, first, count, old out, out)
 }
@@ -136,10 +134,6 @@ pub fn Line.blank(self, refused: [Refusal], edit out: [Ascii], stamps: ProofOnly
   claim every at in 0..out.size { out[at] == @byte(stamps, at) & 0x7f }
 
   @fill_with_spaces(refused, edit out, ' ', stamps)
-  proof unfold @has_rows(stamps, stamps.size, old out)
-  prove every at in 0..out.size { out[at] == @byte(stamps, at) & 0x7f } by {
-    @high_bit_is_the_columns(stamps, at)
-  }
 }
 
 // Completes the lines that `put` and `blank` wrote, in the same memory.
@@ -159,9 +153,6 @@ pub fn Line.with_high_bits(
   }
 
   @fill_with_spaces(refused, edit bytes, ' ', stamps)
-  prove every at in 0..bytes.size { bytes[at] == @byte(stamps, at) } by {
-    @high_bit_is_the_columns(stamps, at)
-  }
 
   bytes
 }
@@ -189,17 +180,7 @@ inline fn Line.fill_with_spaces<T: Plain + Equal>(
     }
 
     start = refusal.row * @stride
-    proof mul_monotonic(refusal.row + 1, stamps.size, @stride)
     out[start..][..@width].fill(space)
-    prove every at in 0..out.size {
-      (start <= at < start + @width) == (at / @stride == refusal.row and at % @stride < @width)
-    } by {
-      if start <= at < start + @width { index_splits(refusal.row, at - start, @stride) }
-    }
-  }
-
-  prove every at in 0..out.size { at / @stride < stamps.size } by {
-    quotient_bound(at, @stride, stamps.size)
   }
 }
 

@@ -55,7 +55,6 @@ pub fn Pattern.parse(text: Str) -> Pattern fails PatternError {
 
   var pattern = Pattern {}, at: Size = 0
   while at < text.size {
-    invariant pattern.is_laid_out() and is_utf8(pattern.picture + text.bytes[at..])
     decreases text.size - at
 
     spec before = pattern.picture
@@ -95,7 +94,6 @@ pub fn Pattern.span_at(self, column: Size) -> Span? {
       and span.size == @digits(span.field)
   }
 
-  proof unfold @is_valid()
   @spans.first_where(span => span.start <= column < span.start + span.size)
 }
 

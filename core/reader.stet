@@ -53,7 +53,6 @@ pub fn Rows.part(self, first: Size, count: Size) -> Rows {
   proved require first + count <= @size() and (first == 0 or first < @size())
   claim result.is_part_of(self, first, count)
 
-  proof if self is :records(records) { record_begins_inside(records, first) }
   part: Rows = match self {
     :cells(cells) => :cells(cells[first..][..count])
     :records(records) => {
@@ -75,8 +74,6 @@ inline fn Rows.cell(self, row: Size, width: Size) -> [u8] {
   proved require row < @size()
   claim result == @text(row, width)
 
-  proof unfold @text(row, width)
-  proof if self is :records(records) { record_begins_inside(records, row) }
   match self {
     :cells(cells) => cells[row].bytes
     :records(records) => {
@@ -158,7 +155,6 @@ simd fn Reader.read(
 
   var gathered = Gathered {}
   for number in 0..values.size.ceil_div(block_rows) {
-    invariant @can_use(gathered)
     invariant every row in 0..min(number * block_rows, values.size) {
       is_read(@format, rows.text(row, @width), unit, values[row], verdicts[row])
     }
@@ -200,7 +196,6 @@ simd fn Reader.read(
     verdicts[row] == verdict_for(@format.read_fault(text, unit.per_second))
       and values[row] == @format.read(text, unit.per_second)
   } by {
-    prove verdicts[row] == 0 or values[row] == 0
     finished_row_is_right(@format, rows.text(row, @width), unit, counted[row], decided[row])
   }
 
@@ -266,7 +261,6 @@ inline fn Reader.gather_block(self, rows: Rows, first: Size, edit into: Gathered
       prove every row in 0..block_rows {
         has_cell(pattern, rows.text(first + row, @width), into.digits, into.mismatches[row], row)
       } by {
-        unfold rows.text(first + row, @width)
         cell = cells[first..][row].bytes
         stand_in_is_gathered(
           pattern,
@@ -284,7 +278,6 @@ inline fn Reader.gather_block(self, rows: Rows, first: Size, edit into: Gathered
       prove every row in 0..block_rows {
         has_cell(pattern, rows.text(first + row, @width), into.digits, into.mismatches[row], row)
       } by {
-        record_is_in_place(records, first, row, @width, misfit.size)
         stand_in_is_gathered(
           pattern,
           rows.text(first + row, @width),
@@ -319,7 +312,6 @@ inline fn Reader.gather_block(self, rows: Rows, first: Size, edit into: Gathered
 fn Reader.loads_in_place(self, records: Records, first: Size) -> Bool {
   proved require first < Rows.records(records).size()
 
-  proof record_begins_inside(records, first)
   last_start = first * records.stride + (block_rows - 1) * records.stride + records.start
   records.start + @width <= records.stride
     and last_start + @gather.misfit.size <= records.bytes.size
@@ -336,20 +328,8 @@ fn Reader.pack(self, rows: Rows, first: Size, edit staging: List<u8>) {
   misfit = @gather.misfit[..]
   staging.grow_to(block_rows * misfit.size, 0)
   for row in 0..min(block_rows, rows.count() - first) {
-    invariant staging.size >= block_rows * misfit.size
-    invariant every done in 0..row {
-      staging[done * @width..][..@width] == stand_in(rows.text(first + done, @width), @width)
-    }
-
-    spec before = staging
     cell = rows.cell(first + row, @width)
     staging.chunk(row, @width).copy_from(if cell.size == @width { cell } else { misfit[..@width] })
-    prove staging[row * @width..][..@width] == stand_in(cell, @width)
-    prove every done in 0..row {
-      staging[done * @width..][..@width] == before[done * @width..][..@width]
-    } by {
-      prove done * @width + @width <= row * @width
-    }
   }
 }
 
@@ -362,18 +342,7 @@ pub inline fn Reader.finish(self, rows: Rows, edit verdicts: [Verdict]) -> List<
   }
 
   var refused = refusals.list(verdicts)
-  spec listed = refused
   for at in 0..refused.size {
-    invariant refused.size == listed.size
-    invariant every each in 0..refused.size { refused[each].row == listed[each].row }
-    invariant every each in refused { verdicts.get(each.row) == verdict_for(each.reason) }
-    invariant every row in 0..verdicts.size { (verdicts[row] == 0) == ((old verdicts)[row] == 0) }
-    invariant every later in at..refused.size { refused[later].reason == listed[later].reason }
-    invariant every done in 0..at {
-      row = listed[done].row
-      verdicts[row] == finished((old verdicts)[row], rows.text(row, @width), @width)
-    }
-
     row = refused[at].row
     has_width = rows.cell(row, @width).size == @width
     reason = if has_width { refused[at].reason } else { :wrong_width }

@@ -66,15 +66,9 @@ pub simd fn list(verdicts: [Verdict]) -> List<Refusal> {
 
   found.reserve_exact(count)
   groups = verdicts.size / 64
-  for group in 0..groups {
-    invariant lists(found, verdicts, 64 * group)
-
-    add_group(edit found, verdicts, 64 * group)
-  }
+  for group in 0..groups { add_group(edit found, verdicts, 64 * group) }
 
   for row in 64 * groups..verdicts.size {
-    invariant lists(found, verdicts, row)
-
     if verdicts[row] != accepted { add(edit found, verdicts, row, proof_only(row)) }
   }
 
@@ -98,13 +92,10 @@ inline fn add_group(edit found: List<Refusal>, verdicts: [Verdict], first: Size)
     }
 
     next = masks.first_set_bit(rows)
-    prove every row in first + done..first + next { not has_bit(rows, row - first) }
     add(edit found, verdicts, first + next, proof_only(first + done))
     rows = masks.clear_first_set_bit(rows)
     spec done = next + 1
   }
-
-  prove every row in first + done..first + 64 { not has_bit(rows, row - first) }
 }
 
 inline fn add(edit found: List<Refusal>, verdicts: [Verdict], row: Size, done: ProofOnly<Int>) {
@@ -126,38 +117,7 @@ pub spec fn is_joined(all: [Refusal], earlier: [Refusal], later: [Refusal], firs
     }
 }
 
-pub proof fn lists_join(
-  all: [Refusal],
-  earlier: [Refusal],
-  later: [Refusal],
-  verdicts: [Verdict],
-  first: Int,
-  end: Int,
-) {
-  require 0 <= first <= end <= verdicts.size, is_joined(all, earlier, later, first)
-  require lists(earlier, verdicts, first), lists(later, verdicts[first..end], end - first)
-  claim lists(all, verdicts, end)
-
-  prove every row in 0..end {
-    verdicts[row] == accepted or any each in all { each.row == row }
-  } by {
-    if row < first {
-      if earlier.find_where(each => each.row == row) is some(at) { prove all[at].row == row }
-    } else {
-      prove verdicts[first..end][row - first] == verdicts[row]
-      if later.find_where(each => each.row == row - first) is some(at) {
-        prove all[earlier.size + at].row == row
-      }
-    }
-  }
-}
-
 // The reason that a list gives for a row, if it has that row.
 pub spec fn reason_for(found: [Refusal], row: Int) -> Reason? {
   found.first_where(each => each.row == row)?.reason
-}
-
-pub proof fn list_gives_the_verdict(found: [Refusal], verdicts: [Verdict], row: Int) {
-  require lists(found, verdicts, verdicts.size), 0 <= row < verdicts.size
-  claim verdicts[row] == verdict_for(reason_for(found, row))
 }

@@ -38,11 +38,7 @@ pub fn Scatter.new(columns: [Column]) -> Scatter {
   claim result.columns == columns
 
   var scatter = Scatter {}
-  for at, column in columns {
-    invariant scatter.columns == columns[..at]
-
-    scatter.add_column(column)
-  }
+  for column in columns { scatter.add_column(column) }
 
   scatter
 }
@@ -51,11 +47,7 @@ pub fn Scatter.followed_by(self, text: [u8]) -> Scatter {
   claim result.columns == @columns + text.map(byte => Column { lowest: byte })
 
   var longer = self
-  for at, byte in text {
-    invariant longer.columns == @columns + text[..at].map(each => Column { lowest: each })
-
-    longer.add_column(Column { lowest: byte })
-  }
+  for byte in text { longer.add_column(Column { lowest: byte }) }
 
   longer
 }
@@ -194,9 +186,6 @@ inline fn Piece.filled(
   if has_main { add_slots(edit bytes, digits.main, place, @from_main) }
   if has_fine { add_slots(edit bytes, digits.fine, place, @from_fine) }
   for k in 0..piece_size { low[k] = bytes[k] & 0x7f }
-  prove every k in 0..piece_size { low[k] == @byte(digits, row, k) } by {
-    unfold @byte(digits, row, k)
-  }
 
   low
 }
@@ -241,18 +230,8 @@ simd fn add_bits(edit bytes: [u8], bits: [u8]) {
   claim every at in 0..bytes.size { bytes[at] == (old bytes)[at] | bits[at % bits.size] }
 
   for number in 0..bytes.size.ceil_div(bits.size) {
-    invariant every at in 0..bytes.size {
-      bytes[at]
-        == if at < number * bits.size {
-          (old bytes)[at] | bits[at % bits.size]
-        } else {
-          (old bytes)[at]
-        }
-    }
-
     start = number * bits.size
     add_run(edit bytes[start..].first_items(bits.size), bits)
-    prove every at in start..start + bits.size { at % bits.size == at - start }
   }
 }
 

@@ -34,8 +34,6 @@ fn Shape.set(edit self, picture: [u8]) {
   @words.clear()
   @size = picture.size
   for number in 0..picture.size.ceil_div(8) {
-    invariant @words.size == number
-
     bytes = picture[8 * number..].first_items(8)
     var slack = [u8(127); 8]
     for at, byte in bytes {

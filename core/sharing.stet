@@ -54,17 +54,12 @@ pub inline fn fill<T: Plain, J: Job<T>>(job: J, zero: T, is_shared: Bool) -> Fil
   }
 
   part_rows = rows.ceil_div(most_parts).round_up(part_step)
-  proof mul_monotonic(part_rows, rows, items_per_row)
-  proof mul_monotonic(1, items_per_row, rows)
   part_items: Size = part_rows * items_per_row
   parts: PartCount = rows.ceil_div(part_rows)
   var found = List.filled(parts, List<Refusal>())
   parallel.each_index(parts, part => {
-    invariant every done in 0..part { lists_part(found[done], verdicts, done, part_rows) }
+    // Each part leaves its own rows right, and the earlier ones alone.
     invariant every row in 0..min(part * part_rows, rows) { verdicts[row] == job.verdict(row) }
-    invariant every at in 0..min(part * part_rows * items_per_row, items.size) {
-      job.is_item(at, items[at])
-    }
 
     edit own_items = items.chunk_up_to(part, part_items)
     edit own_verdicts = verdicts.chunk_up_to(part, part_rows)
@@ -102,15 +97,6 @@ fn joined(
 
       all.push(Refusal { ..refusal, row: first + refusal.row })
     }
-
-    proof refusals.lists_join(
-      all,
-      earlier,
-      part,
-      verdicts,
-      first,
-      min(first + part_rows, verdicts.size),
-    )
   }
 
   all

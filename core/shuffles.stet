@@ -128,7 +128,6 @@ pub fn Gather.new(pattern: Pattern) -> Gather {
   if not pattern.has(:year) { (implied[0], implied[1], implied[2]) = (1, 9, 7) }
   if not pattern.has(:month) { implied[5] = 1 }
   if not pattern.has(:day) { implied[7] = 1 }
-  prove every k in 0..vector_size { implied[k] == slots.implied_value(pattern, k) }
   repeat_quarter(edit implied)
   Gather {
     pattern: known,
@@ -188,12 +187,10 @@ fn gather_piece(
     }
   }
 
-  spec once = piece
   repeat_quarter(edit piece.lowest)
   repeat_quarter(edit piece.range)
   repeat_quarter(edit piece.to_main)
   repeat_quarter(edit piece.to_fine)
-  proof repeated_piece_is_whole(once, piece, pattern, number, reach)
   piece
 }
 
@@ -310,9 +307,6 @@ inline fn Gather.run_with(
   var excesses = [[u16(0); block_rows]; 8]
   for n in 0..8 {
     invariant @has_fine or is_blank(digits.fine)
-    invariant every row in 0..block_rows {
-      if row % 8 < n { is_stored(@pattern, text_of(row), digits, excesses, row) }
-    }
 
     rows = [text_of(n), text_of(n + 8), text_of(n + 16), text_of(n + 24)]
     found = @find(loads, first, last, rows)
@@ -410,8 +404,6 @@ inline fn Gather.find(
   )
   if loads is :any {
     for number in 1..@pieces.size - 1 {
-      invariant gap == Gap { low: 16 * number, high: reach - 16 } and @has_found(found, rows, gap)
-
       spec before = found
       middle = load_quad(rows, number * vector_size)
       found.add(@pieces[number], middle)

@@ -51,7 +51,6 @@ fn column_in(pattern: Pattern, column: Size) -> Column {
   claim is_column(result, pattern, column)
 
   lowest = pattern.picture[column]
-  proof unfold slot_at(pattern, column)
   span = pattern.span_at(column) else return Column { lowest }
   range: u8 = if span.field is :offset_sign { minus } else { 9 }
   Column { lowest, range, slot: slot_of(span, column - span.start) }

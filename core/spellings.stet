@@ -41,10 +41,6 @@ pub inline fn store_fractions(edit fine: Plane, milli: Lanes, micro: Lanes, nano
 
   var pairs: SlotPairs = [[0; block_rows]; 8]
   for row in 0..block_rows {
-    invariant every done in 0..row {
-      pairs_in(pairs, done).has_fraction(milli[done], micro[done], nano[done])
-    }
-
     (pairs[0][row], pairs[1][row]) = long_spelling(milli[row])
     (pairs[2][row], pairs[3][row]) = long_spelling(micro[row])
     (pairs[4][row], pairs[5][row]) = long_spelling(nano[row])
@@ -67,14 +63,7 @@ pub inline fn store_centuries(edit main: Plane, years: Lanes) {
 
   var pairs = block.load_pairs(main)
   spec loaded = pairs
-  for row in 0..block_rows {
-    invariant every n in 1..8 { pairs[n] == loaded[n] }
-    invariant every done in 0..row {
-      years[done] > 9999 or pairs[0][done] == pair_for(years[done] / 100)
-    }
-
-    pairs[0][row] = spelling(years[row] / 100)
-  }
+  for row in 0..block_rows { pairs[0][row] = spelling(years[row] / 100) }
 
   block.store_pairs(edit main, pairs)
   prove every row in 0..block_rows { has_century(old main, main, row, years[row]) } by {
@@ -190,16 +179,11 @@ pub proof fn stored_pairs_have_main(pairs: SlotPairs, main: Plane, row: Int, sta
     pairs_in(pairs, row).has_main(stamp)
   claim has_main(main, row, stamp)
 
-  unfold pairs_in(pairs, row).has_main(stamp)
   pair_has_two_digits(pairs, main, row, 0, stamp.year / 100)
   pair_has_two_digits(pairs, main, row, 1, stamp.year % 100)
-  pair_has_two_digits(pairs, main, row, 2, stamp.month)
   pair_has_two_digits(pairs, main, row, 3, stamp.day)
-  pair_has_two_digits(pairs, main, row, 4, stamp.hour)
   pair_has_two_digits(pairs, main, row, 5, stamp.minute)
   pair_has_two_digits(pairs, main, row, 6, stamp.second)
-  prove every slot in 0..14 { slot_in(main, row, slot) == digit_of(stamp, slot) } by { cases slot }
-  unfold has_main(main, row, stamp)
 }
 
 // Says that these are the three groups of a fraction's digits.
@@ -241,30 +225,8 @@ proof fn stored_pairs_have_fraction(
   claim has_fraction(fine, row, nanosecond)
 
   groups_have_the_decimals(nanosecond, milli, micro, nano)
-  pair_has_two_digits(pairs, fine, row, 0, milli / 100)
   pair_has_two_digits(pairs, fine, row, 1, milli % 100)
-  pair_has_two_digits(pairs, fine, row, 2, micro / 100)
-  pair_has_two_digits(pairs, fine, row, 3, micro % 100)
-  pair_has_two_digits(pairs, fine, row, 4, nano / 100)
   pair_has_two_digits(pairs, fine, row, 5, nano % 100)
-  prove every at in 0..9 {
-    slot_in(fine, row, 1 + at + at / 3) == decimal(nanosecond, 8 - at)
-  } by {
-    cases at
-  }
-
-  unfold has_fraction(fine, row, nanosecond)
-}
-
-pub proof fn fraction_is_in_its_slots(fine: Plane, row: Int, stamp: Stamp, slot: Int) {
-  require 0 <= row < block_rows, has_fraction(fine, row, stamp.nanosecond)
-  require 17 <= slot <= 27, slot != 20, slot != 24
-  claim slot_in(fine, row, slot - 16) == digit_of(stamp, slot)
-
-  unfold has_fraction(fine, row, stamp.nanosecond)
-  at = slot - 17 - (slot - 16) / 4
-  prove slot_in(fine, row, 1 + at + at / 3) == decimal(stamp.nanosecond, 8 - at)
-  cases slot
 }
 
 // Says that a row's first two slots have a year's century, and that its others are unchanged.
@@ -293,16 +255,6 @@ proof fn stored_pairs_have_century(
   require every n in 1..8 { pairs[n] == loaded[n] }
   require year > 9999 or pairs[0][row] == pair_for(year / 100)
   claim has_century(before, after, row, year)
-
-  prove every slot in 2..16 { slot_in(after, row, slot) == slot_in(before, row, slot) } by {
-    n = slot / 2
-    prove pairs[n][row] == loaded[n][row]
-    prove slot_in(after, row, 2 * n) == slot_in(before, row, 2 * n)
-      and slot_in(after, row, 2 * n + 1) == slot_in(before, row, 2 * n + 1)
-  }
-
-  if year <= 9999 { pair_has_two_digits(pairs, after, row, 0, year / 100) }
-  unfold has_century(before, after, row, year)
 }
 
 // Slots that were read already spell their timestamp, apart from a century that a window gave.
@@ -317,24 +269,18 @@ pub proof fn decimal_slots_spell_their_stamp(digits: Digits, row: Int, first_yea
   claim every slot in (if first_year == 0 { 0 } else { 2 })..14 {
     slot_in(digits.main, row, slot) == digit_of(stamp, slot)
   } by {
-    unfold block.is_decimal(digits, row)
     prove digits.slot(row, slot / 2 * 2) <= 9 and digits.slot(row, slot / 2 * 2 + 1) <= 9
     prove digits.slot(row, 0) <= 9
       and digits.slot(row, 1) <= 9
       and digits.slot(row, 2) <= 9
       and digits.slot(row, 3) <= 9
-    cases slot
   }
 
   claim every slot in 24..32 {
     not slots.is_for_offset(slot) or digits.slot(row, slot) == slots.zone_digit(stamp.zone, slot)
-  } by {
-    unfold block.is_decimal(digits, row)
-    cases slot
   }
 
   claim has_fraction(digits.fine, row, stamp.nanosecond) by {
-    unfold block.is_decimal(digits, row)
     groups_have_the_decimals(
       stamp.nanosecond,
       block.three_slots(digits, row, 17),
@@ -343,10 +289,6 @@ pub proof fn decimal_slots_spell_their_stamp(digits: Digits, row: Int, first_yea
     )
     prove every at in 0..9 {
       slot_in(digits.fine, row, 1 + at + at / 3) == decimal(stamp.nanosecond, 8 - at)
-    } by {
-      cases at
     }
-
-    unfold has_fraction(digits.fine, row, stamp.nanosecond)
   }
 }

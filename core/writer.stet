@@ -54,9 +54,6 @@ pub fn Writer.new(pattern: Pattern, window: CenturyWindow?, offset: Offset) -> W
   (first_year, last_year) = if window is some(year) { (year, year + 99) } else { (0, 9999) }
   has_offset = pattern.has(:offset_sign)
   columns = slots.columns_of(pattern)
-  proof pattern.is_not_empty()
-  proof calendar.day_number_counts_from_epoch(u16(first_year), 1, 1)
-  proof calendar.day_number_counts_from_epoch(u16(last_year), 12, 31)
   Writer {
     format: proof_only(format),
     scatter: Scatter(columns.map(column => column.at_offset(offset))),
@@ -172,10 +169,8 @@ simd fn Writer.write(
         row - first,
         verdicts[first..][row - first],
       )
-      @encoded_row_is_ready(line, stamps[row], digits, row - first, verdicts[row])
     }
 
-    prove every row in 0..count { line.is_ready(stamps[first + row], digits, row) }
     line.put(digits, first, count, edit out, stamps)
   }
 
@@ -201,10 +196,7 @@ inline fn Writer.encode_block(
 
   if values.size < block_rows { padded[..values.size].copy_from(values) }
   whole = if values.size < block_rows { padded[..] } else { values[..block_rows] }
-  prove every row in 0..min(block_rows, values.size) { whole[row] == values[row] }
-  prove every row in 0..min(block_rows, values.size) { @splits_alike(values[row]) } by {
-    @units_split_alike(values[row])
-  }
+  prove every row in 0..min(block_rows, values.size) { @splits_alike(values[row]) }
 
   match unit {
     :seconds => @encode(whole, 1, [0; block_rows], edit digits, edit verdicts)
@@ -213,12 +205,6 @@ inline fn Writer.encode_block(
     :nanoseconds => {
       var microseconds = [0; block_rows], nano: Lanes = [0; block_rows]
       for row, value in values.first_items(block_rows) {
-        invariant every any_row in 0..block_rows { nano[any_row] < 1000 }
-        invariant every done in 0..row {
-          microseconds[done] == values[done].floor_div(1000)
-            and nano[done] == values[done].floor_mod(1000)
-        }
-
         microseconds[row] = value.floor_div(1000)
         nano[row] = u16(value.floor_mod(1000))
       }

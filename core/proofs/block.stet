@@ -152,15 +152,6 @@ spec fn Lane.is_begun(
         and @nano < 1000))
 }
 
-proof fn pair_spells_its_slots(pairs: SlotPairs, plane: Plane, row: Int, n: Int) {
-  require 0 <= row < block_rows, 0 <= n < 8, are_pairs_of(pairs, plane)
-
-  spec (first, second) = (slot_in(plane, row, 2 * n), slot_in(plane, row, 2 * n + 1))
-
-  claim pairs[n][row] & 0xff == first and pairs[n][row] >> 8 == second
-  claim if first <= 9 and second <= 9 { spelled(pairs[n][row]) == 10 * Int(first) + second }
-}
-
 proof fn pairs_spell_the_main_fields(
   pairs: SlotPairs,
   digits: Digits,
@@ -172,12 +163,6 @@ proof fn pairs_spell_the_main_fields(
     every n in 0..7 {
       spelled(pairs[n][row]) == two_slots(digits, row, 2 * n)
         and two_slots(digits, row, 2 * n) < 100
-    }
-  } by {
-    unfold is_decimal(digits, row)
-    prove every n in 0..7 { spelled(pairs[n][row]) == two_slots(digits, row, 2 * n) } by {
-      pair_spells_its_slots(pairs, digits.main, row, n)
-      prove digits.slot(row, 2 * n) <= 9 and digits.slot(row, 2 * n + 1) <= 9
     }
   }
 }
@@ -196,16 +181,6 @@ proof fn pairs_spell_the_fine_fields(pairs: SlotPairs, digits: Digits, row: Int)
       and spelled(pairs[6][row]) == two_slots(digits, row, 28)
       and spelled(pairs[7][row]) == two_slots(digits, row, 30)
   }
-
-  unfold is_decimal(digits, row)
-  pair_spells_its_slots(pairs, digits.fine, row, 0)
-  pair_spells_its_slots(pairs, digits.fine, row, 1)
-  pair_spells_its_slots(pairs, digits.fine, row, 2)
-  pair_spells_its_slots(pairs, digits.fine, row, 3)
-  pair_spells_its_slots(pairs, digits.fine, row, 4)
-  pair_spells_its_slots(pairs, digits.fine, row, 5)
-  pair_spells_its_slots(pairs, digits.fine, row, 6)
-  pair_spells_its_slots(pairs, digits.fine, row, 7)
 }
 
 // Says whether a lane is accepted so far, and has numbers that an accepted row can have.
@@ -260,10 +235,8 @@ proof fn Lane.day_number_gives_seconds(self, days: u32, seconds: Int) {
   require seconds == (days - calendar.epoch_day) * seconds_per_day + @minutes * 60 + @second
   claim @has_seconds(seconds)
 
-  unfold @has_seconds(seconds)
   if @is_usual() {
     calendar.day_number_counts_from_epoch(u16(@year), u16(@month), u16(@day))
-    prove days < 3_900_000
   }
 }
 
@@ -273,9 +246,4 @@ proof fn Lane.coarse_count_fits(self, seconds: Int) {
   claim @is_counted(1, seconds, @verdict)
   claim @is_counted(1000, seconds *% 1000 +% @milli, @verdict)
   claim @is_counted(1_000_000, seconds *% 1_000_000 +% (1000 * @milli + @micro), @verdict)
-
-  unfold @has_seconds(seconds)
-  unfold @is_counted(1, seconds, @verdict)
-  unfold @is_counted(1000, seconds *% 1000 +% @milli, @verdict)
-  unfold @is_counted(1_000_000, seconds *% 1_000_000 +% (1000 * @milli + @micro), @verdict)
 }

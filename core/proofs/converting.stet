@@ -86,21 +86,12 @@ proof fn Writer.nearby_date_is_moved(
 
   claim @pairs_are_moved(lane, pairs, date.year)
 
-  unfold @pairs_are_moved(lane, pairs, date.year)
   if is_real(lane) {
     local = lane.seconds() + @offset * 60
     day = calendar.days_from_epoch(read.year, read.month, read.day) + minutes / 1440 - 2
-    prove minutes == lane.minutes + @offset + 2 * 1440
     prove local.floor_div(seconds_per_day) == day
     prove local.floor_mod(seconds_per_day) == Int(minutes % 1440) * 60 + lane.second
     calendar.nearby_finds_the_date(read, i16(minutes / 1440) - 2)
-    unfold @format.stamp_for(lane.seconds(), 1_000_000 * lane.milli + 1000 * lane.micro + lane.nano)
-    if @moved(lane) is some(stamp) {
-      prove stamp.hour == minutes % 1440 / 60
-        and stamp.minute == minutes % 1440 % 60
-        and stamp.second == lane.second
-      unfold pairs.has_main(stamp)
-    }
   }
 }
 
@@ -117,8 +108,6 @@ proof fn Writer.stored_pairs_are_moved(
     @pairs_are_moved(lane, pairs_in(pairs, row), year)
   claim @is_moved(lane, main, row, year)
 
-  unfold @pairs_are_moved(lane, pairs_in(pairs, row), year)
-  unfold @is_moved(lane, main, row, year)
   if is_real(lane) and @moved(lane) is some(stamp) {
     spellings.stored_pairs_have_main(pairs, main, row, stamp)
   }
@@ -132,15 +121,7 @@ proof fn stamp_is_its_own(format: Format, stamp: Stamp) {
 
   date = Date { year: u16(stamp.year), month: u16(stamp.month), day: u16(stamp.day) }
   day = calendar.days_from_epoch(stamp.year, stamp.month, stamp.day)
-  local = stamp.seconds() + format.offset * 60
-  prove local.floor_div(seconds_per_day) == day
-  prove local.floor_mod(seconds_per_day) == stamp.hour * 3600 + stamp.minute * 60 + stamp.second
-  calendar.calendar_has_these_ends()
-  calendar.years_hold_their_days(date, 0, 9999)
   calendar.no_two_dates_share_a_day(date, calendar.date_at(day))
-  prove meaning.stamp_on(day, local.floor_mod(seconds_per_day), stamp.nanosecond, format.offset)
-    == stamp
-  unfold format.stamp_for(stamp.seconds(), stamp.nanosecond)
 }
 
 proof fn Writer.row_is_converted(
@@ -169,29 +150,15 @@ proof fn Writer.row_is_converted(
   claim line.is_ready(@format.converted(source, cell), digits, row)
     and @is_decided(source, cell, verdict)
 
-  unfold reader.is_loaded(source, cell, lane, found, row)
-  prove if meaning.is_well_formed(source.pattern, cell) { cell.size == source.width() } by {
-    unfold meaning.is_well_formed(source.pattern, cell)
-  }
-
-  prove reader.finished(lane.verdict, cell, source.width()) == verdict_for(source.fault(cell))
-  unfold @format.converted(source, cell)
   if source.fault(cell) is none {
     laws.accepted_stamp_is_real(source, cell)
-    source.pattern.has_usual_fields()
-    @format.pattern.has_usual_fields()
     if shares_clock {
       @kept_row_is_ready(source, line, source.stamp(cell), found, digits, row)
       if source.pattern.digits(:offset_sign) == 0 { stamp_is_its_own(@format, source.stamp(cell)) }
     } else {
       @moved_row_is_ready(source, line, source.stamp(cell), lane, found, digits, row, year)
     }
-
-    prove (@format.converted(source, cell) is none) == not @format.can_show(year)
   }
-
-  unfold line.is_ready(none, digits, row)
-  unfold @is_decided(source, cell, verdict)
 }
 
 proof fn Writer.kept_row_is_ready(
@@ -208,21 +175,7 @@ proof fn Writer.kept_row_is_ready(
   require is_kept(found.main, digits.main, row, source.pattern.digits(:year) == 2, stamp.year)
   claim line.is_ready(stamp, digits, row)
 
-  source.pattern.has_usual_fields()
-  @format.pattern.has_usual_fields()
   spellings.decimal_slots_spell_their_stamp(found, row, source.first_year)
-  prove every slot in 0..14 {
-    shuffles.slot_in(digits.main, row, slot) == slots.digit_of(stamp, slot)
-  } by {
-    prove slots.digit_of(stamp, slot)
-      == slots.digit_of(block.stamp_in(found, row, source.first_year), slot)
-    if source.pattern.digits(:year) == 2 {
-      unfold spellings.has_century(found.main, digits.main, row, stamp.year)
-    }
-  }
-
-  unfold spellings.has_main(digits.main, row, stamp)
-  unfold line.is_ready(stamp, digits, row)
 }
 
 proof fn Writer.moved_row_is_ready(
@@ -246,8 +199,5 @@ proof fn Writer.moved_row_is_ready(
   claim line.is_ready(moved, digits, row) and (moved is none) == not @format.can_show(year)
 
   prove is_real(lane) and @moved(lane) == moved
-  unfold @is_moved(lane, digits.main, row, year)
   spellings.decimal_slots_spell_their_stamp(found, row, source.first_year)
-  unfold @format.stamp_for(stamp.seconds(), stamp.nanosecond)
-  unfold line.is_ready(moved, digits, row)
 }

@@ -15,20 +15,11 @@ proof fn instant_is_kept(format: Format, seconds: Int, nanosecond: Int) {
       and stamp.seconds() == seconds
       and stamp.nanosecond == nanosecond
   }
-
-  format.pattern.has_usual_fields()
-  unfold format.stamp_for(seconds, nanosecond)
 }
 
 proof fn digit_is_decimal(pattern: Pattern, text: [u8], field: Field, at: Int) {
   require pattern.is_valid(), meaning.is_well_formed(pattern, text), field != :offset_sign, at >= 0
   claim 0 <= meaning.digit(pattern, text, field, at) <= 9
-
-  unfold meaning.is_well_formed(pattern, text)
-  pattern.field_has_its_columns(field, pattern.start(field) + at)
-  if at < pattern.digits(field) {
-    prove meaning.is_right_kind(pattern, text, pattern.start(field) + at)
-  }
 }
 
 pub proof fn accepted_stamp_is_real(format: Format, text: [u8]) {
@@ -46,22 +37,11 @@ pub proof fn accepted_stamp_is_real(format: Format, text: [u8]) {
   } by {
     digit_is_decimal(pattern, text, field, at)
   }
-
-  pattern.has_usual_fields()
-  unfold format.stamp(text)
 }
 
 proof fn text_is_well_formed(format: Format, stamp: Stamp) {
   require format.is_valid()
   claim meaning.is_well_formed(format.pattern, format.text(stamp))
-
-  text = format.text(stamp)
-  prove every column in 0..text.size { meaning.is_right_kind(format.pattern, text, column) } by {
-    prove text[column] == format.byte(stamp, column)
-    unfold format.byte(stamp, column)
-  }
-
-  unfold meaning.is_well_formed(format.pattern, text)
 }
 
 // The text has this byte for one of a field's digits.
@@ -100,11 +80,7 @@ proof fn digit_reads_back(format: Format, stamp: Stamp, field: Field, at: Int) {
   claim meaning.digit(format.pattern, format.text(stamp), field, at)
     == if at < size { decimal(number_in(stamp, field), after) } else { 0 }
 
-  if at < size {
-    field_is_in_the_text(format, stamp, field, at)
-    unfold format.byte(stamp, format.pattern.start(field) + at)
-    cases field
-  }
+  if at < size { field_is_in_the_text(format, stamp, field, at) }
 }
 
 proof fn pair_reads_back(format: Format, stamp: Stamp, field: Field) {
@@ -133,7 +109,6 @@ proof fn year_reads_back(format: Format, stamp: Stamp) {
   digit_reads_back(format, stamp, :year, 2)
   digit_reads_back(format, stamp, :year, 3)
   unfold format.stamp(format.text(stamp))
-  cases format.pattern.digits(:year) == 0, format.pattern.digits(:year) == 2
 }
 
 spec fn place(nanosecond: Int, places: Int, at: Int) -> Int {
@@ -146,17 +121,6 @@ proof fn places_add_up(n: Int, places: Int) {
     == 1_000_000 * (100 * place(n, places, 0) + 10 * place(n, places, 1) + place(n, places, 2))
       + 1000 * (100 * place(n, places, 3) + 10 * place(n, places, 4) + place(n, places, 5))
       + (100 * place(n, places, 6) + 10 * place(n, places, 7) + place(n, places, 8))
-
-  prove n % 100 == 10 * decimal(n, 1) + n % 10
-  prove n % 1000 == 100 * decimal(n, 2) + n % 100
-  prove n % 10_000 == 1000 * decimal(n, 3) + n % 1000
-  prove n % 100_000 == 10_000 * decimal(n, 4) + n % 10_000
-  prove n % 1_000_000 == 100_000 * decimal(n, 5) + n % 100_000
-  prove n % 10_000_000 == 1_000_000 * decimal(n, 6) + n % 1_000_000
-  prove n % 100_000_000 == 10_000_000 * decimal(n, 7) + n % 10_000_000
-  prove n == 100_000_000 * decimal(n, 8) + n % 100_000_000
-
-  cases places
 }
 
 proof fn fraction_reads_back(format: Format, stamp: Stamp) {
@@ -172,22 +136,16 @@ proof fn fraction_reads_back(format: Format, stamp: Stamp) {
   }
 
   places_add_up(stamp.nanosecond, places)
-  unfold format.stamp(format.text(stamp))
 }
 
 proof fn zone_reads_back(format: Format, stamp: Stamp) {
   require format.is_valid(), is_real(stamp), has_room_for(format, stamp.zone)
   claim format.stamp(format.text(stamp)).zone == stamp.zone
 
-  format.pattern.has_usual_fields()
   pair_reads_back(format, stamp, :offset_hour)
-  pair_reads_back(format, stamp, :offset_minute)
   if format.pattern.digits(:offset_sign) > 0 {
     field_is_in_the_text(format, stamp, :offset_sign, 0)
-    unfold format.byte(stamp, format.pattern.start(:offset_sign))
   }
-
-  unfold format.stamp(format.text(stamp))
 }
 
 proof fn shown_stamp_reads_back(format: Format, stamp: Stamp) {
@@ -197,19 +155,9 @@ proof fn shown_stamp_reads_back(format: Format, stamp: Stamp) {
     has_room_for(format, stamp.zone)
   claim reads_back(format, stamp)
 
-  format.pattern.has_usual_fields()
   text_is_well_formed(format, stamp)
   year_reads_back(format, stamp)
   pair_reads_back(format, stamp, :month)
-  pair_reads_back(format, stamp, :day)
-  pair_reads_back(format, stamp, :hour)
-  pair_reads_back(format, stamp, :minute)
-  pair_reads_back(format, stamp, :second)
   fraction_reads_back(format, stamp)
   zone_reads_back(format, stamp)
-  prove format.stamp(format.text(stamp)) == carried(format, stamp) by {
-    unfold format.stamp(format.text(stamp))
-  }
-
-  prove carried(format, stamp).fault() is none
 }

@@ -22,21 +22,13 @@ proof fn Line.column_shows_its_byte(self, stamp: Stamp?, digits: Digits, row: In
   require column >= @width or stamp is not none
   claim scatter.byte_in(@scatter.columns[column], digits, row) == @byte_of(stamp, column)
 
-  unfold scatter.byte_in(@scatter.columns[column], digits, row)
   if column < @width and stamp is some(shown) {
     slot = slots.slot_at(@format.pattern, column)
     prove is_for(@scatter.columns[..@width][column], @format, @keeps_offsets, column)
     slots.byte_has_its_slot(@format, shown, column)
     slots.column_has_its_slot(@format.pattern, column)
     unfold @is_ready(stamp, digits, row)
-    if 0 <= slot < 14 {
-      unfold spellings.has_main(digits.main, row, shown)
-      prove digits.slot(row, slot) == slots.digit_of(shown, slot)
-    }
-
-    if slot >= 14 and not slots.is_for_offset(slot) {
-      spellings.fraction_is_in_its_slots(digits.fine, row, shown, slot)
-    }
+    if 0 <= slot < 14 { prove digits.slot(row, slot) == slots.digit_of(shown, slot) }
   }
 }
 
@@ -62,24 +54,14 @@ proof fn Line.block_is_put(
 
   claim @has_rows(stamps, first + count, after)
 
-  unfold @has_rows(stamps, first, before)
   prove every at in 0..(first + count) * @stride {
     @is_blanked(stamps, at) or after[at] == @byte(stamps, at) & 0x7f
   } by {
-    if at < start {
-      prove after[..start][at] == before[..start][at]
-    } else {
+    if at >= start {
       (row, column) = ((at - start) / @stride, (at - start) % @stride)
-      quotient_bound(at - start, @stride, count)
-      index_splits(first + row, column, @stride)
-      prove at / @stride == first + row and at % @stride == column
       @column_shows_its_byte(stamps[first + row], digits, row, column)
-      prove after[at] == after[start..][at - start]
-      unfold @byte(stamps, at)
     }
   }
-
-  unfold @has_rows(stamps, first + count, after)
 }
 
 // Only punctuation has a high bit.
@@ -97,9 +79,7 @@ proof fn Line.high_bit_is_the_columns(self, stamps: Stamps, at: Int) {
   claim @is_blanked(stamps, at) or (byte & 0x7f) | (lowest & 0x80) == byte
 
   column = at % @stride
-  unfold @byte(stamps, at)
   if column < @width and (stamps.get(at / @stride) else none) is some(shown) {
-    prove is_for(@scatter.columns[..@width][column], @format, @keeps_offsets, column)
     slots.byte_has_its_slot(@format, shown, column)
   }
 }
@@ -107,8 +87,6 @@ proof fn Line.high_bit_is_the_columns(self, stamps: Stamps, at: Int) {
 pub proof fn Line.ascii_has_no_high_bit(self, stamps: Stamps, at: Int) {
   require at >= 0, @is_ascii()
   claim @byte(stamps, at) & 0x7f == @byte(stamps, at)
-
-  @high_bit_is_the_columns(stamps, at)
 }
 
 // The lines for some of the rows are a run of the lines for all of them.
@@ -116,11 +94,6 @@ pub proof fn Line.part_has_its_bytes(self, all: Stamps, part: Stamps, first: Int
   require first >= 0, first + part.size <= all.size, 0 <= at < part.size * @stride
   require every row in 0..part.size { part[row] == all[first + row] }
   claim @byte(part, at) == @byte(all, first * @stride + at)
-
-  quotient_bound(at, @stride, part.size)
-  index_splits(first + at / @stride, at % @stride, @stride)
-  unfold @byte(part, at)
-  unfold @byte(all, first * @stride + at)
 }
 
 pub proof fn Line.row_has_its_text(self, stamps: Stamps, bytes: [u8], row: Int) {
@@ -128,14 +101,6 @@ pub proof fn Line.row_has_its_text(self, stamps: Stamps, bytes: [u8], row: Int) 
   require every at in 0..bytes.size { bytes[at] == @byte(stamps, at) }
   claim 0 <= row * @stride and row * @stride + @stride <= bytes.size
   claim bytes[row * @stride..][..@stride] == @format.text(stamps[row]) + @ending
-
-  mul_monotonic(row + 1, stamps.size, @stride)
-  prove every column in 0..@stride {
-    bytes[row * @stride + column] == (@format.text(stamps[row]) + @ending)[column]
-  } by {
-    index_splits(row, column, @stride)
-    unfold @byte(stamps, row * @stride + column)
-  }
 }
 
 pub proof fn verdicts_give_the_refusals(

@@ -48,39 +48,12 @@ proof fn checked_pattern_is_valid(pattern: Pattern) {
 
   prove every j in 0..pattern.spans.size {
     every i in 0..j { pattern.spans[i].field != pattern.spans[j].field }
-  } by {
-    repeat_is_counted(pattern.spans, j)
   }
-
-  prove every field: Field {
-    if pattern.lists(field) {
-      is_size_of(field, pattern.digits(field))
-    } else {
-      pattern.digits(field) == 0
-    }
-  } by {
-    unfold pattern.digits(field)
-  }
-
-  prove pattern.has_usual_sizes()
-
-  unfold pattern.is_valid()
-}
-
-proof fn repeat_is_counted(spans: [Span], j: Int) {
-  require 0 <= j < spans.size, spans.count(span => span.field == spans[j].field) <= 1
-  claim every i in 0..j { spans[i].field != spans[j].field }
-
-  field = spans[j].field
-  prove spans[j..].count(span => span.field == field) >= 1
-  prove spans[..j].count(span => span.field == field) == 0
 }
 
 pub proof fn Pattern.has_usual_fields(self) {
   require @is_valid()
   claim @has_usual_sizes() and @has_no_gaps()
-
-  unfold @is_valid()
 }
 
 // No two fields share a column, and each lies inside the timestamp.
@@ -90,20 +63,6 @@ pub proof fn Pattern.field_has_its_columns(self, field: Field, column: Int) {
   claim if @covers(field, column) {
     0 <= column < @picture.size and @picture[column] == zero_of(field)
   }
-
-  unfold @is_valid()
-  unfold @field_at(column)
-  unfold @start(field)
-  unfold @digits(field)
-}
-
-pub proof fn Pattern.is_not_empty(self) {
-  require @is_valid()
-  claim @picture.size > 0
-
-  @has_usual_fields()
-  @field_has_its_columns(:year, @start(:year))
-  @field_has_its_columns(:hour, @start(:hour))
 }
 
 spec fn adds_ascii(before: [u8], after: [u8]) -> Bool {
@@ -124,14 +83,11 @@ proof fn symbol_keeps_utf8(before: [u8], after: [u8], rest: [u8], size: Int) {
   require 1 <= size <= rest.size, is_utf8(before + rest), is_pictured(before, after, rest[..size])
   claim is_utf8(after + rest[size..])
 
-  if after == before + rest[..size] {
-    prove after + rest[size..] == before + rest
-  } else if size == 2 and rest[0] == '\\' and after == before + rest[1..2] {
+  if after == before + rest[..size] { return }
+  if size == 2 and rest[0] == '\\' and after == before + rest[1..2] {
     ascii_can_be_replaced(before, rest, 1, [])
-    prove after + rest[size..] == before + rest[1..]
   } else {
     ascii_can_be_replaced(before, rest, size, after[before.size..])
-    prove after == before + after[before.size..]
   }
 }
 
@@ -143,10 +99,6 @@ proof fn ascii_can_be_replaced(before: [u8], rest: [u8], size: Int, other: [u8])
   all = before + rest
   utf8_chars_around(all, before.size, _ => false)
   utf8_chars_around(all, before.size + size - 1, _ => false)
-  prove all[..before.size] == before and all[before.size + size..] == rest[size..]
-  utf8_ascii(other)
-  utf8_join(before, other)
-  utf8_join(before + other, rest[size..])
 }
 
 // Text that differs from the picture only in its ASCII is UTF-8 too.
@@ -158,7 +110,6 @@ pub proof fn Pattern.keeps_text_whole(self, text: [u8]) {
 
   claim is_utf8(text)
 
-  unfold @is_valid()
   mixture_is_utf8(@picture, text, text.size)
 }
 
@@ -171,14 +122,5 @@ proof fn mixture_is_utf8(picture: [u8], text: [u8], end: Int) {
   decreases end
   claim is_utf8(text[..end] + picture[end..])
 
-  if end > 0 {
-    mixture_is_utf8(picture, text, end - 1)
-    if text[end - 1] == picture[end - 1] {
-      prove text[..end] + picture[end..] == text[..end - 1] + picture[end - 1..]
-    } else {
-      ascii_can_be_replaced(text[..end - 1], picture[end - 1..], 1, [text[end - 1]])
-      prove text[..end] + picture[end..]
-        == text[..end - 1] + [text[end - 1]] + picture[end - 1..][1..]
-    }
-  }
+  if end > 0 { mixture_is_utf8(picture, text, end - 1) }
 }

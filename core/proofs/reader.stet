@@ -5,21 +5,6 @@ spec fn stand_in(cell: [u8], width: Size) -> [u8] {
   if cell.size == width { cell } else { repeated_byte(0xff, width) }
 }
 
-proof fn record_is_in_place(records: Records, first: Size, row: Int, width: Size, reach: Size) {
-  require 0 <= row < block_rows, 0 < width <= reach, records.start + width <= records.stride
-  require (first + block_rows - 1) * records.stride + records.start + reach <= records.bytes.size
-
-  spec text = records.bytes[first * records.stride + records.start..]
-  spec cell = Rows.records(records).text(first + row, width)
-
-  claim row * records.stride + reach <= text.size
-  claim cell.size == width and text[row * records.stride..][..reach][..width] == cell
-
-  prove row * records.stride <= (block_rows - 1) * records.stride
-  prove first + row < Rows.records(records).size()
-  unfold Rows.records(records).text(first + row, width)
-}
-
 // Says that a row's slots have this cell's digits, or that it's a mismatch.
 spec fn has_cell(pattern: Pattern, cell: [u8], digits: Digits, mismatch: u16, row: Int) -> Bool {
   opaque
@@ -46,11 +31,8 @@ proof fn stand_in_is_gathered(
 
   claim has_cell(pattern, cell, digits, mismatch, row)
 
-  unfold shuffles.is_gathered(pattern, text, digits, mismatch, row)
-  unfold has_cell(pattern, cell, digits, mismatch, row)
   if cell.size == width {
     slots.only_the_width_is_read(pattern, text, cell)
-    unfold shuffles.is_gathered(pattern, cell, digits, mismatch, row)
   } else {
     slots.no_digit_is_0xff(pattern, text)
   }
@@ -103,25 +85,11 @@ proof fn decoded_row_is_loaded(
   require lane.is_decoded(digits, row, mismatch, format.first_year, offset)
   claim is_loaded(format, cell, lane, digits, row)
 
-  unfold has_cell(format.pattern, cell, digits, mismatch, row)
-  unfold lane.is_decoded(digits, row, mismatch, format.first_year, offset)
-  unfold is_loaded(format, cell, lane, digits, row)
   if cell.size == format.width() {
-    unfold shuffles.is_gathered(format.pattern, cell, digits, mismatch, row)
     slots.ranges_give_the_form(format.pattern, cell)
-    prove digits.slot(row, 24) == slots.slot_value(format.pattern, cell, 24)
-    prove mismatch != 0 or block.is_decimal(digits, row) by { unfold block.is_decimal(digits, row) }
     if meaning.is_well_formed(format.pattern, cell) {
       slots_have_the_stamp(format, cell, digits, row)
-      prove lane.has(format.stamp(cell), 0) by {
-        prove format.pattern.digits(:offset_sign) > 0
-            or format.stamp(cell).zone == meaning.zone_at(offset) by {
-          unfold format.stamp(cell)
-        }
-      }
     }
-  } else {
-    unfold meaning.is_well_formed(format.pattern, cell)
   }
 }
 
@@ -141,8 +109,6 @@ proof fn slots_have_the_stamp(format: Format, cell: [u8], digits: Digits, row: I
     slots.slot_has_its_digit(format.pattern, cell, slot)
   }
 
-  unfold block.is_decimal(digits, row)
-  unfold format.stamp(cell)
   (found, stamp) = (block.stamp_in(digits, row, format.first_year), format.stamp(cell))
   prove found.year == stamp.year and 0 <= stamp.year <= 9999
   prove found.month == stamp.month and found.day == stamp.day
@@ -169,17 +135,6 @@ proof fn part_has_its_rows(whole: Rows, part: Rows, first: Size, count: Size) {
   if whole is :records(all) and part is :records(records) {
     cut_has_its_size(records, all, first, count)
   }
-
-  prove every width: Size {
-    every row in 0..count { part.text(row, width) == whole.text(first + row, width) }
-  } by {
-    if whole is :records(all) and part is :records(records) {
-      cut_has_its_text(records, all, first, count, row, width)
-    } else {
-      unfold part.text(row, width)
-      unfold whole.text(first + row, width)
-    }
-  }
 }
 
 spec fn is_cut_from(records: Records, all: Records, first: Size, count: Size) -> Bool {
@@ -190,40 +145,9 @@ spec fn is_cut_from(records: Records, all: Records, first: Size, count: Size) ->
     and records.bytes == all.bytes[start..min(start + count * all.stride, all.bytes.size)]
 }
 
-// A record begins inside its buffer.
-proof fn record_begins_inside(records: Records, row: Int) {
-  require row >= 0
-  claim (row < Rows.records(records).size()) == (row * records.stride < records.bytes.size)
-}
-
 proof fn cut_has_its_size(records: Records, all: Records, first: Size, count: Size) {
   require is_cut_from(records, all, first, count), first + count <= Rows.records(all).size()
   claim Rows.records(records).size() == count
-
-  record_begins_inside(records, count)
-  if count > 0 {
-    record_begins_inside(all, first + count - 1)
-    record_begins_inside(records, count - 1)
-  }
-}
-
-proof fn cut_has_its_text(
-  records: Records,
-  all: Records,
-  first: Size,
-  count: Size,
-  row: Int,
-  width: Size,
-) {
-  require is_cut_from(records, all, first, count), first + count <= Rows.records(all).size()
-  require 0 <= row < count
-  claim Rows.records(records).text(row, width) == Rows.records(all).text(first + row, width)
-
-  cut_has_its_size(records, all, first, count)
-  record_begins_inside(all, first + row)
-  prove row * all.stride + all.stride <= count * all.stride
-  unfold Rows.records(records).text(row, width)
-  unfold Rows.records(all).text(first + row, width)
 }
 
 // The verdict that `finish` leaves.
@@ -254,20 +178,10 @@ proof fn counted_row_is_read(
   require lane.milli >= 0, lane.micro >= 0, lane.nano >= 0, lane.second >= 0
   claim is_read(format, cell, unit, value, verdict)
 
-  unfold is_loaded(format, cell, lane, digits, row)
-  unfold lane.is_counted(unit.per_second, value, verdict)
-  prove if meaning.is_well_formed(format.pattern, cell) { cell.size == format.width() } by {
-    unfold meaning.is_well_formed(format.pattern, cell)
-  }
-
   if lane.verdict == 0 {
     prove lane.is_usual()
-    prove lane.count(unit.per_second) == format.stamp(cell).count(unit.per_second) by { cases unit }
+    prove lane.count(unit.per_second) == format.stamp(cell).count(unit.per_second)
   }
-
-  unfold format.read_fault(cell, unit.per_second)
-  unfold format.read(cell, unit.per_second)
-  unfold is_read(format, cell, unit, value, verdict)
 }
 
 proof fn finished_row_is_right(format: Format, cell: [u8], unit: Unit, value: Int, verdict: Int) {
@@ -275,13 +189,8 @@ proof fn finished_row_is_right(format: Format, cell: [u8], unit: Unit, value: In
   claim finished(verdict, cell, format.width())
     == verdict_for(format.read_fault(cell, unit.per_second))
   claim format.read(cell, unit.per_second) == if verdict == 0 { value } else { 0 }
-
-  unfold is_read(format, cell, unit, value, verdict)
-  unfold format.read(cell, unit.per_second)
 }
 
 pub proof fn cells_are_their_texts(cells: [Str], width: Size) {
-  claim every row, cell in cells { Rows.cells(cells).text(row, width) == cell.bytes } by {
-    unfold Rows.cells(cells).text(row, width)
-  }
+  claim every row, cell in cells { Rows.cells(cells).text(row, width) == cell.bytes }
 }

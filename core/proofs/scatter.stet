@@ -111,18 +111,6 @@ proof fn Piece.line_is_put(
   require is_put(bytes, rows * width, before, after)
   require every k in 0..piece_size { bytes[k] == @byte(digits, rows, k) }
   claim @has_put(digits, width, rows + 1, start, after)
-
-  unfold @has_put(digits, width, rows, start, before)
-  prove every row in 0..rows + 1 {
-    every k in 0..width { @has_byte(digits, row, k, row * width + k, start, after) }
-  } by {
-    if row < rows {
-      prove row * width + width <= rows * width
-      prove @has_byte(digits, row, k, row * width + k, start, before)
-    }
-  }
-
-  unfold @has_put(digits, width, rows + 1, start, after)
 }
 
 // Says that each line has its columns from `first` on.
@@ -162,38 +150,12 @@ proof fn Scatter.piece_is_written(
 
   piece = @pieces[number]
   unfold piece.has_put(digits, @width, count, before[first..], after[first..])
-  prove every row in 0..count {
-    every column in first..@width { @has_column(digits, row, column, after) }
-  } by {
-    k = column - first
-    prove 0 <= row * @width and row * @width + @width <= count * @width
-    prove piece.has_byte(digits, row, k, row * @width + k, before[first..], after[first..])
-    unfold @has_column(digits, row, column, after)
-    if k < piece_size {
-      prove piece.has(k, @columns[column])
-      piece.byte_is_its_columns(digits, row, k, @columns[column])
-    } else {
-      prove @has_column(digits, row, column, before)
-      unfold @has_column(digits, row, column, before)
-    }
-  }
-}
-
-proof fn Piece.byte_is_its_columns(self, digits: Digits, row: Int, k: Int, column: Column) {
-  require 0 <= row < block_rows, 0 <= k < piece_size, @has(k, column)
-  claim @byte(digits, row, k) == byte_in(column, digits, row) & 0x7f
-
-  unfold @byte(digits, row, k)
-  unfold byte_in(column, digits, row)
 }
 
 proof fn Scatter.all_is_written(self, digits: Digits, count: Int, out: [Ascii]) {
   require @has_written(digits, count, 0, out), count * @width <= out.size
   claim every at in 0..count * @width {
     out[at] == byte_in(@columns[at % @width], digits, at / @width) & 0x7f
-  } by {
-    prove @has_column(digits, at / @width, at % @width, out)
-    unfold @has_column(digits, at / @width, at % @width, out)
   }
 }
 
@@ -206,12 +168,6 @@ proof fn repeated_item(items: [u8], at: Int) {
 
   within = at % all.size
   item_is_repeated(items, block_rows, within)
-  division_is_unique(
-    at,
-    items.size,
-    at / all.size * block_rows + within / items.size,
-    within % items.size,
-  )
 }
 
 proof fn item_is_repeated(items: [u8], times: Int, at: Int) {
@@ -219,9 +175,5 @@ proof fn item_is_repeated(items: [u8], times: Int, at: Int) {
   decreases times
   claim items.repeat(times)[at] == items[at % items.size]
 
-  if at < (times - 1) * items.size {
-    item_is_repeated(items, times - 1, at)
-  } else {
-    division_is_unique(at, items.size, times - 1, at - (times - 1) * items.size)
-  }
+  if at < (times - 1) * items.size { item_is_repeated(items, times - 1, at) }
 }

@@ -57,38 +57,6 @@ spec fn GatherPiece.is_for(self, pattern: Pattern, number: Int, reach: Int) -> B
   }
 }
 
-proof fn repeated_piece_is_whole(
-  once: GatherPiece,
-  piece: GatherPiece,
-  pattern: Pattern,
-  number: Int,
-  reach: Int,
-) {
-  require every k in 0..16 { once.checks(k, pattern, lane_column(number, k, reach)) }
-  require every slot in 0..32 {
-    is_route(once.route(0, slot), column_of(pattern, slot), number, reach, 16)
-  }
-
-  require every k in 0..64 { piece.lowest[k] == once.lowest[k % 16] }
-  require every k in 0..64 { piece.range[k] == once.range[k % 16] }
-  require every k in 0..64 { piece.to_main[k] == once.to_main[k % 16] }
-  require every k in 0..64 { piece.to_fine[k] == once.to_fine[k % 16] }
-  claim piece.is_for(pattern, number, reach)
-
-  prove every quarter in 0..4 {
-    every slot in 0..32 { piece.route(quarter, slot) == once.route(0, slot) }
-  }
-
-  prove every quarter in 0..4 {
-    every lane in 0..16 {
-      piece.lowest[quarter * 16 + lane] == once.lowest[lane]
-        and piece.range[quarter * 16 + lane] == once.range[lane]
-    }
-  }
-
-  unfold piece.is_for(pattern, number, reach)
-}
-
 spec fn Gather.can_load(self, loads: Loads) -> Bool {
   match loads {
     :halves => @misfit.size <= 16
@@ -170,25 +138,7 @@ proof fn Gather.nothing_is_found(self, found: Found, rows: [[u8]; 4]) {
 
   claim @has_found(found, rows, gap)
 
-  prove every slot in 0..32 { column_of(@pattern, slot) < @misfit.size } by {
-    slots.slot_has_its_column(@pattern, slot)
-  }
-
-  prove every slot in 0..32 {
-    column_of(@pattern, slot) < 0 or slots.implied_value(@pattern, slot) == 0
-  } by {
-    slots.filled_slot_is_not_implied(@pattern, slot)
-  }
-
-  prove every quarter in 0..4 {
-    every slot in 0..32 {
-      found.slot(quarter, slot) == slots.implied_value(@pattern, slot)
-    }
-  }
-
-  prove every quarter in 0..4 { found.has_all_but(@pattern, rows[quarter], quarter, gap) } by {
-    unfold found.has_all_but(@pattern, rows[quarter], quarter, gap)
-  }
+  prove every slot in 0..32 { column_of(@pattern, slot) < @misfit.size }
 }
 
 proof fn Gather.piece_is_found(
@@ -273,10 +223,7 @@ proof fn Load.lane_has_its_column(self, lane: Int) {
   claim (@bytes[k] -% @piece.lowest[k] <= @piece.range[k])
     == slots.is_in_range(@pattern, @text, column)
 
-  unfold @piece.is_for(@pattern, @number, @reach)
   prove @piece.checks(k, @pattern, column)
-  unfold slots.value_at(@pattern, @text, column)
-  unfold slots.is_in_range(@pattern, @text, column)
 }
 
 proof fn Load.slot_gets_its_column(self, slot: Int) {
@@ -291,10 +238,6 @@ proof fn Load.slot_gets_its_column(self, slot: Int) {
     } else {
       0
     }
-
-  unfold @piece.is_for(@pattern, @number, @reach)
-  prove is_route(route, column, @number, @reach, 16)
-  if route < blank { @lane_has_its_column(route) }
 }
 
 // A slot is only ever given one value besides 0, though pieces that overlap give it twice.
@@ -306,19 +249,12 @@ proof fn Load.slot_is_merged(self, before: Found, after: Found, slot: Int) {
 
   claim if added == 0 or added == was { after.slot(@quarter, slot) == was }
   claim if was == 0 { after.slot(@quarter, slot) == added }
-
-  prove after.slot(@quarter, slot) == was | added
 }
 
 proof fn Load.adds_its_columns(self, before: Found, after: Found, gap: Gap, left: Gap) {
   require @is_sound(), is_added(before, after, @piece, @bytes), narrows(gap, left, @number, @reach)
   require before.has_all_but(@pattern, @text, @quarter, gap)
   claim after.has_all_but(@pattern, @text, @quarter, left)
-
-  unfold before.has_all_but(@pattern, @text, @quarter, gap)
-  prove every column in -1..@reach {
-    left.has(column) == (gap.has(column) and not is_loaded(column, @number, @reach, 16))
-  }
 
   prove every slot in 0..32 {
     after.slot(@quarter, slot)
@@ -329,12 +265,10 @@ proof fn Load.adds_its_columns(self, before: Found, after: Found, gap: Gap, left
       }
   } by {
     @slot_gets_its_column(slot)
-    slots.slot_has_its_column(@pattern, slot)
     @slot_is_merged(before, after, slot)
   }
 
   @adds_its_excess(before, after)
-  unfold after.has_all_but(@pattern, @text, @quarter, left)
 }
 
 proof fn Load.adds_its_excess(self, before: Found, after: Found) {
@@ -365,17 +299,13 @@ proof fn Load.adds_its_excess(self, before: Found, after: Found) {
   if before.has_no_excess(@quarter) and is_all_in_range {
     prove every k in @quarter * 16..@quarter * 16 + 16 { after.excess[k] == 0 } by {
       @lane_has_its_column(k - @quarter * 16)
-      unfold slots.is_in_range(@pattern, @text, lane_column(@number, k - @quarter * 16, @reach))
     }
   }
 }
 
 proof fn Gather.no_gap_is_left(self, found: Found, rows: [[u8]; 4], gap: Gap) {
   require @has_found(found, rows, gap), gap.low >= gap.high
-  claim every quarter in 0..4 { found.has_all(@pattern, rows[quarter], quarter) } by {
-    unfold found.has_all_but(@pattern, rows[quarter], quarter, gap)
-    unfold found.has_all(@pattern, rows[quarter], quarter)
-  }
+  claim every quarter in 0..4 { found.has_all(@pattern, rows[quarter], quarter) }
 }
 
 spec fn has_no_excess(lanes: Lanes, quarter: Int) -> Bool {
@@ -440,11 +370,6 @@ proof fn other_row_is_kept(
   }
 
   claim is_stored(pattern, text, later_digits, later_excesses, row)
-
-  prove every slot in 0..32 { later_digits.slot(row, slot) == digits.slot(row, slot) }
-
-  unfold is_stored(pattern, text, digits, excesses, row)
-  unfold is_stored(pattern, text, later_digits, later_excesses, row)
 }
 
 proof fn Gather.found_row_is_stored(
@@ -471,41 +396,12 @@ proof fn Gather.found_row_is_stored(
   }
 
   claim is_stored(@pattern, text, digits, excesses, row)
-
-  unfold found.has_all(@pattern, text, row / 8)
-  prove every slot in 0..32 {
-    digits.slot(row, slot) == slots.slot_value(@pattern, text, slot)
-  } by {
-    if slot >= 16 and column_of(@pattern, slot) >= 0 {
-      slots.fine_slot_needs_its_field(@pattern, slot)
-    }
-
-    prove if slot < 16 or has_fine { digits.slot(row, slot) == found.slot(row / 8, slot) }
-  }
-
-  pairs_have_the_excess(found, excesses[row % 8], row / 8)
-  unfold is_stored(@pattern, text, digits, excesses, row)
-}
-
-proof fn pairs_have_the_excess(found: Found, lanes: Lanes, quarter: Int) {
-  require 0 <= quarter < 4
-  require every k in 0..32 {
-    lanes[k] == Int(found.excess[2 * k]) + 256 * found.excess[2 * k + 1]
-  }
-
-  claim has_no_excess(lanes, quarter) == found.has_no_excess(quarter)
-
-  prove every k in 0..64 { found.excess[k] == 0 or lanes[k / 2] != 0 }
 }
 
 proof fn Gather.fine_plane_stays_blank(self, found: Found, rows: [[u8]; 4]) {
   require every quarter in 0..4 { found.has_all(@pattern, rows[quarter], quarter) }
   claim every k in 0..64 { @has_fine or found.fine[k] == 0 } by {
     unfold found.has_all(@pattern, rows[k / 16], k / 16)
-    prove found.slot(k / 16, 16 + k % 16) == found.fine[k]
-    if column_of(@pattern, 16 + k % 16) >= 0 {
-      slots.fine_slot_needs_its_field(@pattern, 16 + k % 16)
-    }
   }
 }
 
@@ -520,7 +416,4 @@ proof fn stored_row_is_gathered(
   require 0 <= row < block_rows, is_stored(pattern, text, digits, excesses, row)
   require (mismatch == 0) == has_no_excess(excesses[row % 8], row / 8)
   claim is_gathered(pattern, text, digits, mismatch, row)
-
-  unfold is_stored(pattern, text, digits, excesses, row)
-  unfold is_gathered(pattern, text, digits, mismatch, row)
 }

@@ -56,13 +56,7 @@ pub proof fn column_has_its_slot(pattern: Pattern, column: Int) {
       and pattern.picture.get(column) == if slot == 24 { '+' } else { '0' }
   }
 
-  unfold slot_at(pattern, column)
-  if pattern.field_at(column) is some(field) {
-    pattern.has_usual_fields()
-    pattern.field_has_its_columns(field, column)
-    unfold column_of(pattern, slot)
-    cases field
-  }
+  if pattern.field_at(column) is some(field) { pattern.field_has_its_columns(field, column) }
 }
 
 pub proof fn slot_has_its_column(pattern: Pattern, slot: Int) {
@@ -73,29 +67,7 @@ pub proof fn slot_has_its_column(pattern: Pattern, slot: Int) {
   claim -1 <= column < pattern.picture.size
   claim if column >= 0 { slot >= 0 and slot_at(pattern, column) == slot }
 
-  unfold column_of(pattern, slot)
-  if field_in(slot) is some(field) {
-    pattern.has_usual_fields()
-    pattern.field_has_its_columns(field, column)
-    unfold slot_at(pattern, column)
-    cases field
-  }
-}
-
-// A slot is filled from a column or implied, and never both.
-pub proof fn filled_slot_is_not_implied(pattern: Pattern, slot: Int) {
-  require column_of(pattern, slot) >= 0
-  claim implied_value(pattern, slot) == 0
-
-  unfold column_of(pattern, slot)
-}
-
-pub proof fn fine_slot_needs_its_field(pattern: Pattern, slot: Int) {
-  require pattern.is_valid(), slot >= 16, column_of(pattern, slot) >= 0
-  claim pattern.digits(:fraction) > 0 or pattern.digits(:offset_sign) > 0
-
-  pattern.has_usual_fields()
-  unfold column_of(pattern, slot)
+  if field_in(slot) is some(field) { pattern.field_has_its_columns(field, column) }
 }
 
 pub proof fn only_the_width_is_read(pattern: Pattern, text: [u8], cell: [u8]) {
@@ -107,20 +79,6 @@ pub proof fn only_the_width_is_read(pattern: Pattern, text: [u8], cell: [u8]) {
   claim every slot in 0..32 {
     slot_value(pattern, text, slot) == slot_value(pattern, cell, slot)
   }
-
-  prove every column in 0..cell.size {
-    value_at(pattern, text, column) == value_at(pattern, cell, column)
-      and is_in_range(pattern, text, column) == is_in_range(pattern, cell, column)
-  } by {
-    unfold value_at(pattern, text, column)
-    unfold value_at(pattern, cell, column)
-    unfold is_in_range(pattern, text, column)
-    unfold is_in_range(pattern, cell, column)
-  }
-
-  prove every slot in 0..32 { column_of(pattern, slot) < cell.size } by {
-    slot_has_its_column(pattern, slot)
-  }
 }
 
 // Every pattern has a year or an hour, whose first column refuses that byte.
@@ -128,14 +86,6 @@ pub proof fn no_digit_is_0xff(pattern: Pattern, text: [u8]) {
   require pattern.is_valid(), pattern.picture.size <= text.size
   require text[..pattern.picture.size] == repeated_byte(0xff, pattern.picture.size)
   claim not is_all_in_range(pattern, text)
-
-  pattern.has_usual_fields()
-  field: Field = if pattern.digits(:year) > 0 { :year } else { :hour }
-  column = pattern.start(field)
-  pattern.field_has_its_columns(field, column)
-  unfold value_at(pattern, text, column)
-  unfold is_in_range(pattern, text, column)
-  prove not is_in_range(pattern, text, column)
 }
 
 // The shuffles' ranges let through just the well-formed texts, and those with a comma for a sign.
@@ -154,16 +104,6 @@ pub proof fn ranges_give_the_form(pattern: Pattern, text: [u8]) {
         and not (column == column_of(pattern, 24) and value_at(pattern, text, column) == comma))
   } by {
     column_has_its_slot(pattern, column)
-    unfold value_at(pattern, text, column)
-    unfold is_in_range(pattern, text, column)
-  }
-
-  unfold meaning.is_well_formed(pattern, text)
-  if is_all_in_range(pattern, text) {
-    prove every slot in 0..32 { slot_value(pattern, text, slot) <= range_of(slot) } by {
-      slot_has_its_column(pattern, slot)
-      unfold is_in_range(pattern, text, column_of(pattern, slot))
-    }
   }
 }
 
@@ -184,13 +124,7 @@ pub proof fn slot_has_its_digit(pattern: Pattern, text: [u8], slot: Int) {
   claim slot_value(pattern, text, slot) == digit_for(pattern, text, slot)
 
   column = column_of(pattern, slot)
-  unfold column_of(pattern, slot)
-  if field_in(slot) is some(field) and column >= 0 {
-    pattern.field_has_its_columns(field, column)
-    unfold meaning.is_well_formed(pattern, text)
-    prove meaning.is_right_kind(pattern, text, column)
-    unfold value_at(pattern, text, column)
-  }
+  if field_in(slot) is some(field) and column >= 0 { pattern.field_has_its_columns(field, column) }
 }
 
 // A timestamp's byte is its picture's, plus the digit in that column's slot.
@@ -210,12 +144,8 @@ pub proof fn byte_has_its_slot(format: meaning.Format, stamp: Stamp, column: Int
       format.pattern.digits(:fraction) > 0 and 17 <= slot <= 27 and slot != 20
     }
 
-  unfold format.byte(stamp, column)
-  unfold slot_at(format.pattern, column)
   if format.pattern.field_at(column) is some(field) {
-    format.pattern.has_usual_fields()
     format.pattern.field_has_its_columns(field, column)
-    cases field
   }
 }
 
@@ -233,7 +163,5 @@ pub proof fn text_is_utf8(format: meaning.Format, stamp: Stamp?) {
     }
 
     format.pattern.keeps_text_whole(text)
-  } else {
-    utf8_ascii(text)
   }
 }

@@ -24,10 +24,6 @@ pub proof fn splitting_divides(elapsed: u64, per_second: Int) {
 proof fn seconds_divide(elapsed: u64) {
   require is_within_years(elapsed, 1)
   claim divides_into(elapsed, 1, split(narrowed(elapsed, 1), 1))
-
-  (days, ticks, _) = narrowed(elapsed, 1)
-  prove 0 <= elapsed - days * 86_400 < 2 * 86_400
-  prove ticks -% days *% 86_400 == elapsed - days * 86_400
 }
 
 proof fn milliseconds_divide(elapsed: u64) {
@@ -35,11 +31,7 @@ proof fn milliseconds_divide(elapsed: u64) {
   claim divides_into(elapsed, 1000, split(narrowed(elapsed, 1000), 1000))
 
   (days, ticks, _) = narrowed(elapsed, 1000)
-  parts = split(narrowed(elapsed, 1000), 1000)
   prove 0 <= elapsed - days * 86_400_000 < 2 * 86_400_000
-  prove ticks -% days *% 86_400_000 == elapsed - days * 86_400_000
-  prove parts.seconds < 86_400
-  prove 0 <= elapsed - (parts.days * 86_400 + parts.seconds) * 1000 < 1000
 }
 
 proof fn microseconds_divide(elapsed: u64) {
@@ -47,11 +39,7 @@ proof fn microseconds_divide(elapsed: u64) {
   claim divides_into(elapsed, 1_000_000, split(narrowed(elapsed, 1_000_000), 1_000_000))
 
   (days, ticks, _) = narrowed(elapsed, 1_000_000)
-  parts = split(narrowed(elapsed, 1_000_000), 1_000_000)
   prove 0 <= elapsed / 64 - days * 1_350_000_000 < 2 * 1_350_000_000
-  prove ticks -% days *% 1_350_000_000 == elapsed / 64 - days * 1_350_000_000
-  prove parts.seconds < 86_400
-  prove 0 <= elapsed - (parts.days * 86_400 + parts.seconds) * 1_000_000 < 1_000_000
 }
 
 // The timestamp for a count of units, and the nanoseconds that come after those.
@@ -118,12 +106,7 @@ proof fn Writer.value_is_narrowed(
   prove is_within_years(elapsed, per_second)
       and divides_into(elapsed, per_second, @moment(value, per_second)) by {
     unfold @moment(value, per_second)
-    prove elapsed
-        == if earliest <= value < earliest + span { value - earliest } else { Int(span) } by {
-      cases per_second == 1, per_second == 1000
-    }
-
-    cases per_second == 1, per_second == 1000
+    prove elapsed == if earliest <= value < earliest + span { value - earliest } else { Int(span) }
   }
 
   splitting_divides(elapsed, per_second)
@@ -133,7 +116,6 @@ proof fn Writer.value_is_narrowed(
     split(narrow, per_second),
     @moment(value, per_second),
   )
-  unfold is_narrowed(@moment(value, per_second), per_second, narrow.0, narrow.1, narrow.2)
 }
 
 proof fn division_has_one_answer(elapsed: Int, per_second: Int, a: Parts, b: Parts) {
@@ -141,8 +123,6 @@ proof fn division_has_one_answer(elapsed: Int, per_second: Int, a: Parts, b: Par
     divides_into(elapsed, per_second, a),
     divides_into(elapsed, per_second, b)
   claim a == b
-
-  cases per_second == 1, per_second == 1000
 }
 
 spec fn Writer.has_day(
@@ -192,24 +172,11 @@ proof fn Writer.steps_give_the_date(
 ) {
   require @has_day(moment, centuries, day)
   claim @is_date_of(moment, calendar.date_in_century(centuries, day))
-
-  unfold @has_day(moment, centuries, day)
-  number = @first_day + moment.days
-  calendar.two_steps_find_the_date(number)
-  if number <= calendar.last_day {
-    calendar.years_hold_their_days(
-      calendar.date_at(number - calendar.epoch_day),
-      @first_year,
-      @last_year,
-    )
-  }
 }
 
 proof fn fours_give_the_time(moment: Parts, fours: u16, seconds: u16) {
   require has_time(moment, fours, seconds)
   claim fours / 15 == moment.seconds / 60 and seconds -% (fours / 15) *% 60 == moment.seconds % 60
-
-  unfold has_time(moment, fours, seconds)
 }
 
 // A day is in the layout's years exactly if it's between their first and last days.
@@ -225,7 +192,6 @@ proof fn Writer.stamp_is_for_its_days(self, seconds: Int, nanosecond: Int) {
     @format.stamp_for(seconds, nanosecond) is none
   }
 
-  unfold @format.stamp_for(seconds, nanosecond)
   if calendar.is_in_calendar(day) {
     calendar.years_hold_their_days(calendar.date_at(day), @first_year, @last_year)
   }
@@ -260,17 +226,10 @@ proof fn Writer.row_is_spelled(
 
   claim is_spelled(@stamp_of(value, per_second, nano), pairs, verdict)
 
-  unfold @moment(value, per_second)
-  unfold @stamp_of(value, per_second, nano)
   @stamp_is_for_its_days(
     value.floor_div(per_second),
     value.floor_mod(per_second) * (1_000_000_000 / per_second) + nano,
   )
-  if @stamp_of(value, per_second, nano) is some(stamp) {
-    prove pairs.has_main(stamp) by { unfold pairs.has_main(stamp) }
-  }
-
-  unfold is_spelled(@stamp_of(value, per_second, nano), pairs, verdict)
 }
 
 // Says that a row's slots have its timestamp, at the layout's offset, or else that it's refused.
@@ -310,22 +269,17 @@ proof fn Writer.row_is_encoded(
 
   claim @is_encoded(stamp, digits, row, verdict)
 
-  unfold is_spelled(stamp, pairs_in(main, row), verdict)
   if stamp is some(shown) {
     spellings.stored_pairs_have_main(main, digits.main, row, shown)
     unfold has_groups(@moment(value, per_second), per_second, milli, micro)
     prove shown.nanosecond == nanosecond and shown.zone == meaning.zone_at(@offset) by {
       unfold @moment(value, per_second)
-      unfold @stamp_of(value, per_second, nano)
       @stamp_is_for_its_days(
         value.floor_div(per_second),
         value.floor_mod(per_second) * (1_000_000_000 / per_second) + nano,
       )
-      cases per_second == 1, per_second == 1000
     }
   }
-
-  unfold @is_encoded(stamp, digits, row, verdict)
 }
 
 spec fn Writer.splits_alike(self, value: Int) -> Bool {
@@ -334,37 +288,4 @@ spec fn Writer.splits_alike(self, value: Int) -> Bool {
     and @format.written(value, 1_000_000) == @stamp_of(value, 1_000_000, 0)
     and @format.written(value, 1_000_000_000)
       == @stamp_of(value.floor_div(1000), 1_000_000, value.floor_mod(1000))
-}
-
-proof fn Writer.units_split_alike(self, value: Int) {
-  claim @splits_alike(value)
-
-  micro = value.floor_div(1000)
-  prove micro.floor_div(1_000_000) == value.floor_div(1_000_000_000)
-  prove micro.floor_mod(1_000_000) * 1000 + value.floor_mod(1000) == value.floor_mod(1_000_000_000)
-  unfold @format.written(value, 1)
-  unfold @format.written(value, 1000)
-  unfold @format.written(value, 1_000_000)
-  unfold @format.written(value, 1_000_000_000)
-  unfold @stamp_of(value, 1, 0)
-  unfold @stamp_of(value, 1000, 0)
-  unfold @stamp_of(value, 1_000_000, 0)
-  unfold @stamp_of(micro, 1_000_000, value.floor_mod(1000))
-}
-
-proof fn Writer.encoded_row_is_ready(
-  self,
-  line: Line,
-  stamp: Stamp?,
-  digits: Digits,
-  row: Int,
-  verdict: Int,
-) {
-  require 0 <= row < block_rows, line.format == @format, not line.keeps_offsets
-  require @is_encoded(stamp, digits, row, verdict)
-  claim line.is_ready(stamp, digits, row)
-  claim verdict == if stamp is none { verdict_for(:year_does_not_fit) } else { 0 }
-
-  unfold @is_encoded(stamp, digits, row, verdict)
-  unfold line.is_ready(stamp, digits, row)
 }
