@@ -13,6 +13,7 @@
 4. What's written or converted reads back as the same instant, apart from the fields that the layout doesn't have.
 5. If day-first and month-first both fit all my samples, I'm told of both.
 6. A layout that's said to fit reads every sample, and one that's ruled out comes with a row that it can't read.
+7. No row, however bad, stops my import.
 
 ## Other rules
 - If a row has several faults, the reason given is the first of: width, character, month, day, hour, minute, second, offset, range.

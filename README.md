@@ -72,12 +72,21 @@ Wide records mostly wait for memory. From the cache, one core reads a row in abo
 To measure your own, run `stet build bench/import.stet -o tmp/import && tmp/import`, which needs 1.5 GB for its input. bench/main.stet times packed records, and the standard library's parser.
 
 ## What's proved, and what's tested
-The calendar arithmetic that each lane runs is proved, for the years 0 to 9999:
-- Its date check accepts exactly the dates that exist.
-- Its day numbers go up by one from each date to the next, and each number turns back into its date.
-- Moving a date from the year 1 on by a few days, as converting to another offset does, agrees with the day numbers.
-- The year that it gives for two digits ends in them, and is in the century window.
+core/meaning.stet says plainly what a timestamp means, one row at a time, and the real code calls none of it. The claims on the calls are in its terms, so it's the file to review. The lemmas in core/proofs/ only help the prover.
 
-It's also proved that `only()` succeeds exactly when `fits` has one layout.
+These are proved for every layout, every row and any number of rows, from the shuffles to the sharing among cores:
+- **Reading.** Each row gets exactly the integer that its own text means, with its offset applied, or is refused with the first reason that applies. No other row affects it. A real timestamp is only refused if its nanoseconds don't fit in an Int.
+- **Writing and converting.** Each line is exactly its timestamp and the ending. A row is only refused if its source is, or if the layout can't show its year, and then it has spaces.
+- **Reading back.** What's written is a real time, and is the value's own instant, or the source row's. The same layout accepts its text, and finds the same numbers in each field that it has (core/laws.stet).
+- **Two-digit years.** One that's read is in the century window that you gave to `Layout` or `infer`, and no year outside it is written.
+- **Columns.** `refusals` has each refused row once, in order. `get` and `all` fail exactly as it says, and otherwise agree with `all_lossy`.
+- **Narrowing.** `narrow` says that a layout fits exactly if it reads every sample, and rules each other one out by the first row that it can't read. `infer` does the same with each layout that it proposes. `only()` succeeds exactly when one fits.
+- **No row stops a call.** `Layout`, `narrow` and the calls that read, write and convert always end and never panic, and nor does `get` for a row that the column has. The same goes for `infer`, apart from the one panic below.
 
-Everything else is only tested, including the patterns, the shuffles, times, offsets, the code that feeds the calendar, sharing among cores, and inference. Reading, writing and converting are compared with a plain version (tests/plain.stet) on random layouts and rows, and with the standard library on every date. Both comparisons run in an optimized build, which uses the real vector instructions and threads. Inference's verdicts are compared with the plain parser's. Indexes and sums that the compiler can't prove safe are checked at run time.
+The proofs stop at two places, and these are only tested:
+- **Reading a pattern's text.** It's proved that the fields which are found lie apart, with no repeats or gaps. That `MM` is taken for the month, in the columns where you wrote it, is tested on random patterns.
+- **What `infer` proposes.** That covers the list of usual layouts, that day-first and month-first are always proposed together, that each shape of sample is asked, and which layouts get `offset_minutes`. That each proposal is a valid pattern is checked at run time, by the package's only `panic`. Tests have tried it on over 100,000 awkward samples.
+
+The proofs take the compiler and the standard library on trust, including that a parallel loop gives a plain loop's result, and they don't cover running out of memory. So reading, writing and converting are also compared with a separate plain version (tests/plain.stet) on random layouts, rows and odd records, and with the standard library on every date. Both comparisons run in an optimized build, which uses the real vector instructions and threads.
+
+A program that adds this package proves some of its conditions again, the first time that it runs `stet prove`. That and `stet add` each take up to about half a minute.
