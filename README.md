@@ -89,4 +89,4 @@ The proofs stop at two places, and these are only tested:
 
 The proofs take the compiler and the standard library on trust, including that a parallel loop gives a plain loop's result, and they don't cover running out of memory. So reading, writing and converting are also compared with a separate plain version (tests/plain.stet) on random layouts, rows and odd records, and with the standard library on every date. Both comparisons run in an optimized build, which uses the real vector instructions and threads.
 
-A program that adds this package proves some of its conditions again, the first time that it runs `stet prove`. That and `stet add` each take up to about half a minute.
+`stet add` proves the package's guards again, which takes about two minutes on four cores. Your program's first `stet prove` then spends about half a minute on some of its conditions.
