@@ -67,6 +67,19 @@ test "a caller's own layouts can be narrowed" {
   expect ruled_out(inference) == [("YYYY年DD月MM日", 0, :no_such_month)]
 }
 
+test "a day is never taken for an hour, nor a time's field for a year" {
+  expect fitting(infer(["20240315-14:11:18"], 1970)) == ["YYYYMMDD-hh:mm:ss"]
+  expect fitting(infer(["20240315_14"], 1970)) == ["YYYYMMDD_hh"]
+  expect fitting(infer(["20240315 10:00:00", "20240315 24:00:00"], 1970)) == []
+  expect fitting(infer([each("03-15 14:09:56", "14:15:38 15/03", "15 14:05:53")], 1970)) == []
+}
+
+test "what follows the minutes is only taken for seconds if it's divided as they are" {
+  // ISO 8601 means half a minute by the first. The second's offset has lost its plus sign.
+  expect fitting(infer([each("2024-03-15T14:15.50", "2024-03-15 14:03 05:00")], 1970)) == []
+  expect fitting(infer(["2024-03-15T14-05:00"], 1970)) == ["YYYY-MM-DDThh+zz:zz"]
+}
+
 const dates: [Str; 8] = [
   "YYYY-MM-DD", "DD/MM/YYYY", "MM-DD-YYYY", "DD.MM.YY", "MM/DD/YY", "YYYYMMDD", "DDMMYYYY",
   "YYMMDD",
