@@ -167,3 +167,41 @@ test "enough varied samples leave only the true layout" {
   samples = samples_of(pattern, List.filled_by(100, row => u32(row * 29_876_543)))
   expect fitting(infer(samples.map(sample => sample[..]), 1970)) == [pattern]
 }
+
+fn proposed(sample: Str) -> List<Text> {
+  inference = infer([sample], 1970)
+  fitting(inference) + inference.ruled_out.map(each => each.pattern)
+}
+
+// Shows what a pattern takes each column for: d for a date's digit, and t for a time's. An offset
+// counts as part of the time.
+fn roles(pattern: Str) -> Text {
+  var text = pattern.replace("+zz", "-zz")
+  for symbol in ["Y", "M", "D"] { text = text.replace(symbol, "d") }
+  for symbol in ["h", "m", "s", "f", "z"] { text = text.replace(symbol, "t") }
+  text
+}
+
+// Some of these dates have no year, so no layout can read them.
+test "where a date and a time are plainly apart, no proposal mixes their digits" {
+  date = each("YYYY MM DD", "DD MM YYYY", "DD MM YY", "MM DD", "DD")
+    .replace(" ", each("", "/", "-", "."))
+  between = each(" ", "T", "_", ", ")
+  var patterns = List<Text>()
+  for time in ["hh:mm", "hh:mm:ss", "hh:mm:ss.ff", "hh:mm:ss,fff", "hh:mm:ss:ff", "hh:mm+zz:zz"] {
+    patterns.push(date + between + time)
+
+    // Without colons or seconds, a time may as well be a month and a day.
+    if time.contains("ss") {
+      patterns += [".", "-"].map(separator => date + between + time.replace(":", separator))
+    }
+
+    // After a time, an underscore may begin its fraction.
+    if between != "_" { patterns.push(time + between + date) }
+  }
+
+  for pattern in patterns {
+    sample = plain.write(Format { pattern, offset_minutes: -300 }, 36_800_000, 1)
+    for each in proposed(sample) { expect (sample, roles(each)) == (sample, roles(pattern)) }
+  }
+}
