@@ -26,3 +26,4 @@
 - The offset `-00:00` is read as zero. A conversion that keeps a row's offset keeps that sign.
 - `infer` gives its `offset_minutes` only to layouts that have no offset field.
 - `infer` leaves out readings that nobody means, such as a date in `10:20:30`, or one whose fields partly touch.
+- For `infer`, hours, minutes and seconds have one separator, so `14:15.50` isn't a time. A date may have two, as in `24/12-99`, but then a space or a `T` has to divide it from its time.

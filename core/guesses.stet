@@ -108,7 +108,7 @@ fn Plan.pattern_for(self, sample: Str) -> Text? {
     return none
   }
 
-  if not could_be_together(date, time, @is_time_first) { return none }
+  if not could_be_together(date, time, offset, @is_time_first) { return none }
 
   var text = ""
   for each in early_date + time + offset + late_date { text.add(each.gap + each.symbol) }
@@ -136,16 +136,18 @@ fn place(part: [Text], edit rest: Str) -> List<Placed>? {
 
 fn could_be_date(date: [Placed]) -> Bool {
   // Cameras write YYYY:MM:DD.
-  forbidden = if date.any(each => each.symbol == "YYYY") { "+" } else { "+:" }
+  forbidden = if has_long_year(date) and has_one_separator(date) { "+" } else { "+:" }
   is_evenly_divided(date, forbidden)
 }
 
 fn could_be_time(time: [Placed], date: [Placed]) -> Bool {
+  // "15 14:05" and "14:05.50" aren't hours, minutes and seconds.
+  clock = time.first_items(3)
+  if not has_one_separator(clock) { return false }
+
   // File names have 10-20-30 after a date. Any other minus sign begins an offset.
   is_dashed = not date.is_empty() and time.get(1)?.gap == "-"
-  if not is_evenly_divided(time.first_items(3), if is_dashed { "+/" } else { "+/-" }) {
-    return false
-  }
+  if not is_evenly_divided(clock, if is_dashed { "+/" } else { "+/-" }) { return false }
 
   fraction = time.get(3) else return true
   match fraction.gap {
@@ -156,12 +158,32 @@ fn could_be_time(time: [Placed], date: [Placed]) -> Bool {
   }
 }
 
-// A time comes first only if it has colons, and touches its date only if the date's own fields
-// touch.
-fn could_be_together(date: [Placed], time: [Placed], is_time_first: Bool) -> Bool {
-  if date.is_empty() or time.is_empty() { return true }
-  if is_time_first { return time.get(1)?.gap == ":" and date[0].gap != "" }
-  time[0].gap != "" or date.get(1)?.gap == ""
+fn could_be_together(
+  date: [Placed],
+  time: [Placed],
+  offset: [Placed],
+  is_time_first: Bool,
+) -> Bool {
+  if date.is_empty() { return true }
+
+  // A time comes first only if it has colons.
+  if is_time_first {
+    return time.get(1)?.gap == ":" and date[0].gap != "" and can_meet(date, date[0].gap)
+  }
+
+  next = time.first() else offset.first() else return true
+  if next.gap != "" { return can_meet(date, next.gap) }
+
+  // A time touches its date only if the date's own fields touch. "20240315_14" has a whole date
+  // before its punctuation, and no hour.
+  separator = time.get(1)?.gap else ""
+  date.get(1)?.gap == "" and (separator is "" | ":" or has_long_year(date))
+}
+
+// Says whether this gap can divide the date from the digits beside it. "24/12-99 10:20" has a date,
+// but the date in "12-24 10:20" doesn't reach to the colon.
+fn can_meet(date: [Placed], gap: Str) -> Bool {
+  has_one_separator(date) or gap.bytes.any(byte => byte.is_space() or byte.is_letter())
 }
 
 fn could_be_offset(offset: [Placed]) -> Bool {
@@ -179,3 +201,9 @@ fn is_evenly_divided(fields: [Placed], forbidden: Str) -> Bool {
     each.gap != "" and not each.gap.bytes.any(byte => byte.is_letter() or forbidden.has(byte))
   })
 }
+
+fn has_one_separator(fields: [Placed]) -> Bool {
+  fields.size < 3 or fields[2..].all(each => each.gap == fields[1].gap)
+}
+
+fn has_long_year(date: [Placed]) -> Bool { date.any(each => each.symbol == "YYYY") }
