@@ -80,6 +80,12 @@ test "what follows the minutes is only taken for seconds if it's divided as they
   expect fitting(infer(["2024-03-15T14-05:00"], 1970)) == ["YYYY-MM-DDThh+zz:zz"]
 }
 
+test "an offset may come last when the time comes first" {
+  layout = infer(["14:08 15/03/2024 -0500", "14:08 15/03/2024 +0100"], 1970).only()
+  expect layout.read(["14:08 15/03/2024 -0500"]).all() == [1_710_529_680]
+  expect fitting(infer(["14:08 15/03/99 -0500"], 1970)) == ["hh:mm DD/MM/YY +zzzz"]
+}
+
 const dates: [Str; 8] = [
   "YYYY-MM-DD", "DD/MM/YYYY", "MM-DD-YYYY", "DD.MM.YY", "MM/DD/YY", "YYYYMMDD", "DDMMYYYY",
   "YYMMDD",
