@@ -150,7 +150,8 @@ test "each usual layout is found, with both orders of day and month" {
     day = date.replace("Y", year).replace("M", "MM").replace("D", "DD").replace(" ", separator)
     var patterns: List<Text> = ["{day}{offset}", "{day} hh{offset}"]
     for time in ["hh:mm", "hh:mm:ss", "hh:mm:ss.f", "hh:mm:ss,fffffffff"] {
-      patterns += ["{day}T{time}{offset}", "{time}{offset} {day}"]
+      // These are all the orders in which the offset comes after the time.
+      patterns += ["{day}T{time}{offset}", "{time}{offset} {day}", "{time} {day}{offset}"]
     }
 
     // On 2 March 1971, the day and the month can be told apart, and both orders fit.
