@@ -3,8 +3,10 @@
 
 import ./pattern { universal_marks }
 
-// The pattern symbols that a timestamp might have, in order. An offset follows the time, if any.
-data Plan { date: List<Text>, time: List<Text>, offset: List<Text>, is_time_first: Bool }
+// The pattern symbols that a timestamp might have, and the order of its three parts.
+data Plan { date: List<Text>, time: List<Text>, offset: List<Text>, order: Order }
+
+type Order = date_time_offset | time_offset_date | time_date_offset
 
 // A symbol, and the text between it and the digits before it.
 data Placed { gap: Str, symbol: Str }
@@ -65,7 +67,8 @@ fn all_plans() -> List<Plan> {
     for day in days {
       all += [Plan(day, "", offset), Plan(day, "hh", offset)]
       for time in times {
-        all += [Plan(day, time, offset), Plan(day, time, offset, is_time_first: true)]
+        all += [Plan(day, time, offset), Plan(day, time, offset, :time_offset_date)]
+        if offset != "" { all.push(Plan(day, time, offset, :time_date_offset)) }
       }
     }
 
@@ -75,8 +78,8 @@ fn all_plans() -> List<Plan> {
   all
 }
 
-fn Plan.new(date: Str, time: Str, offset: Str, is_time_first: Bool = false) -> Plan {
-  Plan { date: symbols(date), time: symbols(time), offset: symbols(offset), is_time_first }
+fn Plan.new(date: Str, time: Str, offset: Str, order: Order = :date_time_offset) -> Plan {
+  Plan { date: symbols(date), time: symbols(time), offset: symbols(offset), order }
 }
 
 fn symbols(text: Str) -> List<Text> { text.words().map(word => copy word) }
@@ -85,8 +88,16 @@ fn Plan.digits(self) -> Int { digits_in(@date) + digits_in(@time) + digits_in(@o
 
 fn digits_in(part: [Text]) -> Size { part.join("").size }
 
+fn Plan.in_order(self) -> List<Text> {
+  match @order {
+    :date_time_offset => @date + @time + @offset
+    :time_offset_date => @time + @offset + @date
+    :time_date_offset => @time + @date + @offset
+  }
+}
+
 fn Plan.breaks(self) -> Breaks {
-  in_order = if @is_time_first { @time + @offset + @date } else { @date + @time + @offset }
+  in_order = @in_order()
   starts = List.filled_by(in_order.size, at => digits_in(in_order[..at]))
   var breaks: Breaks = 0
   for digits in 0..most_digits {
@@ -98,29 +109,27 @@ fn Plan.breaks(self) -> Breaks {
 
 fn Plan.pattern_for(self, sample: Str) -> Text? {
   var rest = sample
-  early_date = try place(if @is_time_first { [] } else { @date[..] }, edit rest)
-  time = try place(@time, edit rest)
-  offset = try place(@offset, edit rest)
-  late_date = try place(if @is_time_first { @date[..] } else { [] }, edit rest)
-
-  date = early_date + late_date
+  placed = try place(@in_order(), edit rest)
+  date = placed.filter(each => @date.has(each.symbol))
+  time = placed.filter(each => @time.has(each.symbol))
+  offset = placed.filter(each => @offset.has(each.symbol))
   if not (could_be_date(date) and could_be_time(time, date) and could_be_offset(offset)) {
     return none
   }
 
-  if not could_be_together(date, time, offset, @is_time_first) { return none }
+  if not could_be_together(date, time, offset, @order) { return none }
 
   var text = ""
-  for each in early_date + time + offset + late_date { text.add(each.gap + each.symbol) }
+  for each in placed { text.add(each.gap + each.symbol) }
 
   // The sample's sign is only one of the two that the column may hold.
   (text + rest).replace("-zz", "+zz").replace(`\`, `\\`)
 }
 
 // Takes each symbol's digits from the front of `rest`, or returns none if punctuation divides some.
-fn place(part: [Text], edit rest: Str) -> List<Placed>? {
+fn place(in_order: [Text], edit rest: Str) -> List<Placed>? {
   var placed = List<Placed>()
-  for symbol in part {
+  for symbol in in_order {
     start = try rest.bytes.find_where(byte => byte.is_digit())
     digits = try rest.bytes.slice(start, start + symbol.size)
     if not digits.all(byte => byte.is_digit()) { return none }
@@ -158,16 +167,11 @@ fn could_be_time(time: [Placed], date: [Placed]) -> Bool {
   }
 }
 
-fn could_be_together(
-  date: [Placed],
-  time: [Placed],
-  offset: [Placed],
-  is_time_first: Bool,
-) -> Bool {
+fn could_be_together(date: [Placed], time: [Placed], offset: [Placed], order: Order) -> Bool {
   if date.is_empty() { return true }
 
   // A time comes first only if it has colons.
-  if is_time_first {
+  if order is not :date_time_offset {
     return time.get(1)?.gap == ":" and date[0].gap != "" and can_meet(date, date[0].gap)
   }
 
