@@ -86,6 +86,10 @@ test "an offset may come last when the time comes first" {
   expect fitting(infer(["14:08 15/03/99 -0500"], 1970)) == ["hh:mm DD/MM/YY +zzzz"]
 }
 
+test "a negative year or time isn't read as a positive one" {
+  expect fitting(infer([each("-0044-03-15", "-01:30", "10:20 25/12 -0500")], 1970)) == []
+}
+
 const dates: [Str; 8] = [
   "YYYY-MM-DD", "DD/MM/YYYY", "MM-DD-YYYY", "DD.MM.YY", "MM/DD/YY", "YYYYMMDD", "DDMMYYYY",
   "YYMMDD",
