@@ -216,3 +216,18 @@ test "where a date and a time are plainly apart, no proposal mixes their digits"
     for each in proposed(sample) { expect (sample, roles(each)) == (sample, roles(pattern)) }
   }
 }
+
+test "no layout drops the minus sign of a timestamp or of its date" {
+  var patterns = List<Text>()
+  for date in dates {
+    for time in times { patterns.push("-{date}{time}") }
+    for time in ["hh:mm", "hh:mm:ss.fff", "hh:mm+zz"] { patterns.push("{time} -{date}") }
+  }
+
+  patterns += ["-YYYY", "-YYYY-MM", "-hh:mm", "-hhmmss", "-hh:mm:ss.fff", "-hh:mm DD/MM/YY"]
+  before = each("", " ", "[")
+  for pattern in patterns {
+    sample = before + plain.write(Format { pattern }, 36_800_000, 1)
+    expect (sample, proposed(sample)) == (sample, [])
+  }
+}
