@@ -27,3 +27,4 @@
 - `infer` gives its `offset_minutes` only to layouts that have no offset field.
 - `infer` leaves out readings that nobody means, such as a date in `10:20:30`, or one whose fields partly touch.
 - For `infer`, hours, minutes and seconds have one separator, so `14:15.50` isn't a time. A date may have two, as in `24/12-99`, but then a space or a `T` has to divide it from its time.
+- `infer` takes a minus after a space for a sign, so it never proposes a date's field there, as in `25/12 -0500`.

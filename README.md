@@ -52,7 +52,7 @@ The fields have to run without a gap from the year, or from the hour if there's 
 
 The first four return a column. Its `refusals` lists each refused row, counted from 0, with the reason. `get(row)` fails if that row was refused, and `all()` if any was. `all_lossy()` has 0 or spaces in those rows.
 
-`infer` tries dates in the orders year-month-day, year-day-month, day-month-year and month-day-year, with two or four digits of year. A date may have a time after it, or one with colons before it. An offset may come last, or straight after the time. It also tries a time, a year, or a year and month alone. It proposes nothing for a sample with non-ASCII text, or with words other than T, Z, UTC and GMT, since "PM" or "EST" would change the time.
+`infer` tries dates in the orders year-month-day, year-day-month, day-month-year and month-day-year, with two or four digits of year. A date may have a time after it, or one with colons before it. An offset may come last, or straight after the time. It also tries a time, a year, or a year and month alone. It proposes nothing for a sample with non-ASCII text, or with words other than T, Z, UTC and GMT, since "PM" or "EST" would change the time. Nor does it for a sample with a minus sign before its first digit.
 
 ## Speed
 A layout compiles to one or two shuffles for each 16 bytes that it reads, and for each 32 that it writes, which move digits to and from standard slots. The calendar is then worked out for 32 rows at a time. Converting has no integer in between, and if two layouts show the same clock, it only checks the digits and moves them.

@@ -113,6 +113,7 @@ fn Plan.pattern_for(self, sample: Str) -> Text? {
   date = placed.filter(each => @date.has(each.symbol))
   time = placed.filter(each => @time.has(each.symbol))
   offset = placed.filter(each => @offset.has(each.symbol))
+  if drops_a_minus_sign(placed, date) { return none }
   if not (could_be_date(date) and could_be_time(time, date) and could_be_offset(offset)) {
     return none
   }
@@ -138,6 +139,12 @@ fn place(in_order: [Text], edit rest: Str) -> List<Placed>? {
   }
 
   placed
+}
+
+// A layout has no negative years or times, and would read "-0044-03-15" as the year 44.
+fn drops_a_minus_sign(placed: [Placed], date: [Placed]) -> Bool {
+  placed.first_items(1).any(each => each.gap.ends_with("-"))
+    or date.any(each => each.gap.ends_with(" -"))
 }
 
 // The rules below keep out readings that nobody means, such as a date in "10:20:30". Without them,
