@@ -64,6 +64,11 @@ test "a row's own offset comes before the caller's" {
     == [(0, :no_such_offset), (1, :no_such_offset), (2, :wrong_character)]
 }
 
+test "a zone's name follows the caller's offset once its Z, UTC or GMT is escaped" {
+  expect read_one(Layout(`hh \N\Z\DT`, offset_minutes: 780), "14 NZDT") == 3600
+  expect read_one(Layout(`hh \G\MT+\2`, offset_minutes: 120), "03 GMT+2") == 3600
+}
+
 test "a fraction is rounded down to the unit" {
   text = "1969-12-31T23:59:59.123456789+00:00"
   expect Unit.all.map(unit => read_one(Layout(widest), text, unit))

@@ -145,6 +145,17 @@ test "the true layout is found, and every verdict is the plain parser's" (
   expect fitting(inference).has(other) == (plainly_refused(other, samples) is none)
 }
 
+test "an inferred layout gives the plain parser's integer, with the caller's window and offset" {
+  format = Format { pattern: each(dates) + each(times), century_window: 1880, offset_minutes: 330 }
+  sample = plain.write(Format { ..format, offset_minutes: -300 }, -2_000_000_000, 1)
+  found = infer([sample], 1880, 330).fits.filter(layout => layout.pattern == format.pattern)
+
+  // The plain version only knows Z as a mark of universal time.
+  offset_minutes = if format.pattern.ends_with("UTC") { 0 } else { 330 }
+  expected = plain.read(Format { ..format, offset_minutes }, sample, 1)
+  expect found.map(layout => layout.read([sample]).get(0)) == [expected]
+}
+
 // These are all the kinds of layout that README.md says are tried.
 test "each usual layout is found, with both orders of day and month" {
   year = each("YYYY", "YY")
