@@ -38,7 +38,9 @@ A pattern is a picture of the timestamp. Its fields may be in any order, with an
 | `Z` `UTC` `GMT` | That text. The time is universal, unless the pattern has an offset too |
 | `T`, punctuation, anything beyond ASCII | That text. Any other letter or digit, or a backslash, needs a backslash before it |
 
-The fields have to run without a gap from the year, or from the hour if there's no date. Absent ones are those of 1970-01-01 00:00:00. `offset_minutes` is the offset of timestamps that don't state one, and the one that `write` uses. There are no month names, 12-hour clocks or time zone rules.
+The fields have to run without a gap from the year, or from the hour if there's no date. Absent ones are those of 1970-01-01 00:00:00. `offset_minutes` is the offset of timestamps that don't state one, and the one that `write` uses. There are no month names, 12-hour clocks, leap seconds or time zone rules.
+
+`Z`, `UTC` and `GMT` override `offset_minutes` even inside another zone's name, unless they're escaped. So write NZDT as `\N\Z\DT`, and GMT+2 as `\G\MT+\2`.
 
 ## Calls
 | Call | What it does |
@@ -53,6 +55,8 @@ The fields have to run without a gap from the year, or from the hour if there's 
 The first four return a column. Its `refusals` lists each refused row, counted from 0, with the reason. `get(row)` fails if that row was refused, and `all()` if any was. `all_lossy()` has 0 or spaces in those rows.
 
 `infer` tries dates in the orders year-month-day, year-day-month, day-month-year and month-day-year, with two or four digits of year. A date may have a time after it, or one with colons before it. An offset may come last, or straight after the time. It also tries a time, a year, or a year and month alone. It proposes nothing for a sample with non-ASCII text, or with words other than T, Z, UTC and GMT, since "PM" or "EST" would change the time. Nor does it for a sample with a minus sign before its first digit.
+
+The one layout that fits isn't always the true one. A bad sample rules the true layout out, and may leave another: `20240315` and `20240300` only fit `YYDDMMhh`. And a layout that isn't tried may pass for one that is, as a day and a month do for `YY/MM`. So if you don't trust the samples, look at `ruled_out` too, or give `narrow` the layouts that you expect.
 
 ## Speed
 A layout compiles to one or two shuffles for each 16 bytes that it reads, and for each 32 that it writes, which move digits to and from standard slots. The calendar is then worked out for 32 rows at a time. Converting has no integer in between, and if two layouts show the same clock, it only checks the digits and moves them.
@@ -75,16 +79,16 @@ To measure your own, run `stet build bench/import.stet -o tmp/import && tmp/impo
 core/meaning.stet says plainly what a timestamp means, one row at a time, and the real code calls none of it. The claims on the calls are in its terms, so it's the file to review. The lemmas in core/proofs/ only help the prover.
 
 These are proved for every layout, every row and any number of rows, from the shuffles to the sharing among cores:
-- **Reading.** Each row gets exactly the integer that its own text means, with its offset applied, or is refused with the first reason that applies. No other row affects it. A real timestamp is only refused if its nanoseconds don't fit in an Int.
+- **Reading.** Each row gets exactly the integer that its own text means, with its offset applied, or is refused with the first reason that applies. No other row affects it. A real timestamp is only refused if it's a leap second or 24:00, or if its nanoseconds don't fit in an Int.
 - **Writing and converting.** Each line is exactly its timestamp and the ending. A row is only refused if its source is, or if the layout can't show its year, and then it has spaces.
-- **Reading back.** What's written is a real time, and is the value's own instant, or the source row's. The same layout accepts its text, and finds the same numbers in each field that it has (core/laws.stet).
+- **Reading back.** What's written is a real time. It's the value's own instant, or the source row's, apart from the fields that the layout doesn't have. The same layout accepts its text, and finds the same numbers in each field that it has (core/laws.stet).
 - **Two-digit years.** One that's read is in the century window that you gave to `Layout` or `infer`, and no year outside it is written.
 - **Columns.** `refusals` has each refused row once, in order. `get` and `all` fail exactly as it says, and otherwise agree with `all_lossy`.
 - **Narrowing.** `narrow` says that a layout fits exactly if it reads every sample, and rules each other one out by the first row that it can't read. `infer` does the same with each layout that it proposes. `only()` succeeds exactly when one fits.
 - **No row stops a call.** `Layout`, `narrow` and the calls that read, write and convert always end and never panic, and nor does `get` for a row that the column has. The same goes for `infer`, apart from the one panic below.
 
 The proofs stop at two places, and these are only tested:
-- **Reading a pattern's text.** It's proved that the fields which are found lie apart, with no repeats or gaps. That `MM` is taken for the month, in the columns where you wrote it, is tested on random patterns.
+- **Reading a pattern's text.** It's proved that the fields which are found lie apart, with no repeats or gaps. Tests on random patterns cover the rest: that a good pattern is accepted, that `MM` is taken for the month in the columns where you wrote it, and that `Z`, `UTC` and `GMT` are noticed.
 - **What `infer` proposes.** That covers the list of usual layouts, that day-first and month-first are always proposed together, that each shape of sample is asked, and which layouts get `offset_minutes`. That each proposal is a valid pattern is checked at run time, by the package's only `panic`. Tests have tried it on over 100,000 awkward samples.
 
 The proofs take the compiler and the standard library on trust, including that a parallel loop gives a plain loop's result, and they don't cover running out of memory. So reading, writing and converting are also compared with a separate plain version (tests/plain.stet) on random layouts, rows and odd records, and with the standard library on every date. Both comparisons run in an optimized build, which uses the real vector instructions and threads.
