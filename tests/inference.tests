@@ -67,6 +67,23 @@ test "a caller's own layouts can be narrowed" {
   expect ruled_out(inference) == [("YYYY年DD月MM日", 0, :no_such_month)]
 }
 
+fn march(year: Str) -> List<Text> { List.filled_by(31, at => "{(at + 1).zero_pad(2)}/03/{year}") }
+
+fn copies(count: Size, sample: Str) -> List<Str> { List<Str>.filled(count, sample) }
+
+test "one mistyped date doesn't leave only() with the wrong layout" {
+  samples = march("24") + ["30/02/24"]
+  inference = infer(samples.map(sample => sample[..]), 1970)
+  expect fitting(inference) == ["YY/MM/DD"]
+  expect inference.only() fails _
+}
+
+test "one leap second doesn't leave only() with the wrong layout" {
+  inference = infer(copies(19, "20240315141552") + ["20240315235960"], 1970)
+  expect fitting(inference) == ["YYDDMMhhmmssff"]
+  expect inference.only() fails _
+}
+
 test "a day is never taken for an hour, nor a time's field for a year" {
   expect fitting(infer(["20240315-14:11:18"], 1970)) == ["YYYYMMDD-hh:mm:ss"]
   expect fitting(infer(["20240315_14"], 1970)) == ["YYYYMMDD_hh"]
