@@ -38,6 +38,12 @@ pub fn infer(
     candidate(each.pattern, century_window, offset_minutes).is_first_refusal(samples, each.refusal)
   }
 
+  claim (result.only() returns _)
+    == (result.fits.size == 1 and every text in candidate_patterns(samples) {
+      layout = candidate(text, century_window, offset_minutes)
+      layout.reads_all(samples) or not layout.reads_most(samples)
+    })
+
   var inference = Inference {}
   patterns = candidate_patterns(samples)
   for at, text in patterns {
@@ -72,6 +78,9 @@ pub fn narrow(layouts: [Layout], samples: [Str]) -> Inference {
   claim never panics
   claim terminates
   claim result.divides(layouts, samples)
+  claim (result.only() returns _)
+    == (layouts.count(layout => layout.reads_all(samples)) == 1
+      and every layout in layouts { layout.reads_all(samples) or not layout.reads_most(samples) })
 
   var inference = Inference {}
   for layout in layouts { inference.consider(layout, samples) }
@@ -83,6 +92,12 @@ spec fn Layout.reads_all(self, samples: [Str]) -> Bool {
   opaque
 
   every sample in samples { @format().fault(sample.bytes) is none }
+}
+
+spec fn Layout.reads_most(self, samples: [Str]) -> Bool {
+  opaque
+
+  20 * samples.count(sample => @format().fault(sample.bytes) is none) >= 19 * samples.size
 }
 
 spec fn Layout.is_first_refusal(self, samples: [Str], refusal: Refusal) -> Bool {

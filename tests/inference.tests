@@ -1,3 +1,4 @@
+import sim
 import stamps { Inference, Layout, Reason, infer, narrow }
 import ./plain { Format }
 
@@ -160,6 +161,45 @@ test "the true layout is found, and every verdict is the plain parser's" (
   // The other order of day and month is reported exactly when it fits too.
   other = swapped(pattern)
   expect fitting(inference).has(other) == (plainly_refused(other, samples) is none)
+}
+
+// Copies of one timestamp, with about one in twenty that has two of its digits changed.
+fn mostly_alike(pattern: Str) -> List<Text> {
+  usual = plain.write(Format { pattern }, sim.one_of([36_800_000, 981_173_106, 1_710_512_152]), 1)
+  odd_rows = 1 + Sim.below(3)
+  usual_rows = 19 * odd_rows + sim.one_of([-1, 0, 1, Sim.below(36) - 18])
+  var samples = List<Text>.filled(usual_rows, usual)
+  at = pattern.find_bytes(sim.one_of(["DD", "MM", "YY"])) else panic("the pattern has a date")
+  for _ in 0..odd_rows {
+    digits = sim.one_of(["00", "12", "13", "30", "32", "99"])
+    samples.insert(Sim.below(samples.size + 1), usual[..at] + digits + usual[at + 2..])
+  }
+
+  samples
+}
+
+fn plainly_read(pattern: Str, samples: [Text]) -> Size {
+  samples.count(sample => {
+    plain.outcome(() => plain.parse(Format { pattern }, sample)) is :accepted(_)
+  })
+}
+
+test "only() gives a layout exactly when it reads every sample, and no other reads 19 in 20" (
+  date: u8,
+  time: u8,
+) {
+  samples = mostly_alike(dates[date % dates.size] + times[time % times.size])
+  cells = samples.map(sample => sample[..])
+  inferred = infer(cells, 1970)
+  tried = fitting(inferred) + inferred.ruled_out.map(each => each.pattern)
+  likely = tried.filter(pattern => 20 * plainly_read(pattern, samples) >= 19 * samples.size)
+  for inference in [inferred, narrow(tried.map(pattern => Layout(pattern, 1970)), cells)] {
+    if likely.size == 1 and plainly_read(likely[0], samples) == samples.size {
+      expect inference.only().pattern == likely[0]
+    } else {
+      expect inference.only() fails _
+    }
+  }
 }
 
 test "an inferred layout gives the plain parser's integer, with the caller's window and offset" {
