@@ -5,7 +5,6 @@
 - Is a leap second valid? Here `23:59:60` is refused, since it has no integer of its own. So is `24:00:00`.
 - Who states an offset? Here a row may, and otherwise the caller may. With neither, the time is universal.
 - Should every row that rules a layout out be listed? Here it's the first one. Reading the samples with that layout gives the rest.
-- Should `only()` fail if a layout was ruled out by just a few rows? Here it doesn't, so one bad row can leave a wrong layout as the only fit. `20240315141552` and the leap second `20240315235960` only fit `YYDDMMhhmmssff`, which reads them as 24 March 2020. Another cure would be to stop proposing year-day-month for digits that all touch.
 - Should `infer` prefer the usual reading when no sample could decide? Here it reports both, so `only()` fails. `2024-03` is also `hhmm+zz`, and `2024-03-15-14` is also `YYYY-MM-DD+zz`.
 - Should a pattern with `Z`, `UTC` or `GMT` refuse an `offset_minutes`? Here it ignores it, so that one offset can be given to every layout. But `\NZ\DT`, whose Z isn't escaped, is then read 13 hours out with no warning.
 - Should a date with no time have an offset? Here it's midnight at that offset, so `2024-01-02` at +01:00 converts to `2024-01-01` in a layout at +00:00.
@@ -19,6 +18,7 @@
 5. If day-first and month-first both fit all my samples, I'm told of both.
 6. A layout that's said to fit reads every sample, and one that's ruled out comes with a row that it can't read.
 7. No row, however bad, stops my import.
+8. `only()` gives me a layout exactly when it alone reads every sample, and no other layout that was tried reads nineteen in twenty of them.
 
 ## Other rules
 - If a row has several faults, the reason given is the first of: width, character, month, day, hour, minute, second, offset, range.

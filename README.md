@@ -49,14 +49,16 @@ The fields have to run without a gap from the year, or from the hour if there's 
 | `layout.write(values, unit, ending)` | Gives each value's timestamp and then `ending`, a newline by default. Whatever is finer than the layout's last field is dropped |
 | `layout.convert(cells, target, ending)` | Rewrites each timestamp in another layout. A row keeps its offset if the target's offset field has at least as many digits, and is otherwise moved to the target's `offset_minutes` |
 | `read_records`, `convert_records` | The same for `Records { bytes, stride, start }`, a buffer of fixed-size records that's read where it lies |
-| `stamps.infer(samples, century_window)` | Lists the layouts that read every sample in `fits`, and the others in `ruled_out`, each with the first row that it can't read. `only()` returns the one that fits, and fails if there are none or several |
+| `stamps.infer(samples, century_window)` | Lists the layouts that read every sample in `fits`, and the others in `ruled_out`, each with the first row that it can't read. `only()` returns the one that fits, and fails if there are none or several, or if there's a near miss |
 | `stamps.narrow(layouts, samples)` | The same, among layouts of your own |
 
 The first four return a column. Its `refusals` lists each refused row, counted from 0, with the reason. `get(row)` fails if that row was refused, and `all()` if any was. `all_lossy()` has 0 or spaces in those rows.
 
 `infer` tries dates in the orders year-month-day, year-day-month, day-month-year and month-day-year, with two or four digits of year. A date may have a time after it, or one with colons before it. An offset may come last, or straight after the time. It also tries a time, a year, or a year and month alone. It proposes nothing for a sample with non-ASCII text, or with words other than T, Z, UTC and GMT, since "PM" or "EST" would change the time. Nor does it for a sample with a minus sign before its first digit.
 
-The one layout that fits isn't always the true one. A bad sample rules the true layout out, and may leave another: `20240315` and `20240300` only fit `YYDDMMhh`. And a layout that isn't tried may pass for one that is, as a day and a month do for `YY/MM`. So if you don't trust the samples, look at `ruled_out` too, or give `narrow` the layouts that you expect.
+The one layout that fits isn't always the true one. A bad sample rules the true layout out, and may leave another: the days of March 2024 as `01/03/24` to `31/03/24`, and a mistyped `30/02/24`, only fit `YY/MM/DD`. So a ruled-out layout is a *near miss* if it refuses at most one in twenty of the samples, counting repeats. If one layout fits and there's a near miss, `only()` fails with `:doubtful(fit, near_misses)`, which has the pattern that fits, and each near miss with its first bad row, in the order of `ruled_out`. The inference has them too, in `near_misses`, which is empty unless exactly one layout fits. If you trust the samples, take the layout from `fits`.
+
+With fewer than twenty samples, or more bad rows than one in twenty, `only()` can still return a wrong layout: `20240315` and `20240300` give `YYDDMMhh`. And a layout that isn't tried may pass for one that is, as a day and a month do for `YY/MM`. So if you don't trust the samples, look at `ruled_out` too, or give `narrow` the layouts that you expect.
 
 ## Speed
 A layout compiles to one or two shuffles for each 16 bytes that it reads, and for each 32 that it writes, which move digits to and from standard slots. The calendar is then worked out for 32 rows at a time. Converting has no integer in between, and if two layouts show the same clock, it only checks the digits and moves them.
@@ -84,7 +86,8 @@ These are proved for every layout, every row and any number of rows, from the sh
 - **Reading back.** What's written is a real time. It's the value's own instant, or the source row's, apart from the fields that the layout doesn't have. The same layout accepts its text, and finds the same numbers in each field that it has (core/laws.stet).
 - **Two-digit years.** One that's read is in the century window that you gave to `Layout` or `infer`, and no year outside it is written.
 - **Columns.** `refusals` has each refused row once, in order. `get` and `all` fail exactly as it says, and otherwise agree with `all_lossy`.
-- **Narrowing.** `narrow` says that a layout fits exactly if it reads every sample, and rules each other one out by the first row that it can't read. `infer` does the same with each layout that it proposes. `only()` succeeds exactly when one fits.
+- **Narrowing.** `narrow` says that a layout fits exactly if it reads every sample, and rules each other one out by the first row that it can't read. `infer` does the same with each layout that it proposes.
+- **Near misses.** After `infer` or `narrow`, `only()` gives a layout exactly when it alone reads every sample, and no other that was tried reads nineteen in twenty of them. If one fits and `only()` fails, the error has that pattern, and each layout that it names is a near miss. That it names them all, in order, is proved for `narrow` and only tested for `infer`.
 - **No row stops a call.** `Layout`, `narrow` and the calls that read, write and convert always end and never panic, and nor does `get` for a row that the column has. The same goes for `infer`, apart from the one panic below.
 
 The proofs stop at two places, and these are only tested:

@@ -5,15 +5,29 @@ part of stamps
 // `refusal` is for the first sample that the layout can't read.
 pub data RuledOut { pattern: Text, refusal: Refusal }
 
-pub data Inference { fits: List<Layout> = [], ruled_out: List<RuledOut> = [] }
+// If exactly one layout fits, `near_misses` has those of `ruled_out` that refuse at most one sample
+// in twenty. Otherwise it's empty, since junk can propose about as many layouts as it has rows, and
+// counting each one's refusals would take quadratic time.
+pub data Inference {
+  fits: List<Layout> = [],
+  ruled_out: List<RuledOut> = [],
+  near_misses: List<RuledOut> = [],
+}
 
-pub type Undecided = no_layout_fits | ambiguous(List<Text>)
+pub type Undecided =
+  | no_layout_fits
+  | ambiguous(List<Text>)
+  | doubtful(fit: Text, near_misses: List<RuledOut>)
 
 Undecided is Shown {
   fn text(self) -> Text {
     match self {
       :no_layout_fits => "no layout fits every sample"
       :ambiguous(patterns) => "several layouts fit every sample: {patterns.join(" or ")}"
+      :doubtful(fit, near_misses) => {
+        misses = near_misses.map(each => "{each.pattern} ({each.refusal})")
+        "only {fit} fits every sample, but nearly all fit {misses.join(" or ")}"
+      }
     }
   }
 }
@@ -38,10 +52,17 @@ pub fn infer(
     candidate(each.pattern, century_window, offset_minutes).is_first_refusal(samples, each.refusal)
   }
 
+  claim every each in result.near_misses {
+    result.ruled_out.has(each)
+      and candidate(each.pattern, century_window, offset_minutes).reads_most(samples)
+  }
+
+  // Rule 8: `only` gives a layout exactly when it alone reads every sample, and no other reads
+  // most.
+  claim result.fits.size < 2 or result.fits[0].pattern != result.fits[1].pattern
   claim (result.only() returns _)
-    == (result.fits.size == 1 and every text in candidate_patterns(samples) {
-      layout = candidate(text, century_window, offset_minutes)
-      layout.reads_all(samples) or not layout.reads_most(samples)
+    == (result.fits.size == 1 and every each in result.ruled_out {
+      not candidate(each.pattern, century_window, offset_minutes).reads_most(samples)
     })
 
   var inference = Inference {}
@@ -60,7 +81,28 @@ pub fn infer(
         .is_first_refusal(samples, each.refusal)
     }
 
+    invariant inference.near_misses.is_empty()
+    invariant every layout in inference.fits { patterns[..at].has(layout.pattern) }
+    invariant inference.fits.size < 2 or inference.fits[0].pattern != inference.fits[1].pattern
+
     inference.consider(candidate(text, century_window, offset_minutes), samples)
+  }
+
+  if inference.fits.size == 1 {
+    for at, each in inference.ruled_out {
+      invariant every miss in inference.near_misses {
+        inference.ruled_out.has(miss)
+          and candidate(miss.pattern, century_window, offset_minutes).reads_most(samples)
+      }
+
+      invariant every done in inference.ruled_out[..at] {
+        inference.near_misses.has(done)
+          or not candidate(done.pattern, century_window, offset_minutes).reads_most(samples)
+      }
+
+      layout = candidate(each.pattern, century_window, offset_minutes)
+      if layout.nearly_fits(samples) { inference.near_misses.push(each) }
+    }
   }
 
   inference
@@ -78,12 +120,46 @@ pub fn narrow(layouts: [Layout], samples: [Str]) -> Inference {
   claim never panics
   claim terminates
   claim result.divides(layouts, samples)
+  claim result.has_near_misses_of(layouts, samples)
+
+  // Rule 8: `only` gives a layout exactly when it alone reads every sample, and no other reads
+  // most.
   claim (result.only() returns _)
     == (layouts.count(layout => layout.reads_all(samples)) == 1
       and every layout in layouts { layout.reads_all(samples) or not layout.reads_most(samples) })
 
-  var inference = Inference {}
-  for layout in layouts { inference.consider(layout, samples) }
+  // `others` has the layout of each of `ruled_out`.
+  var inference = Inference {}, others = List<read Layout>()
+  for at, layout in layouts {
+    invariant inference.divides(layouts[..at], samples) and inference.near_misses.is_empty()
+    invariant identical(others, layouts[..at].filter(each => not each.reads_all(samples)))
+
+    inference.consider(layout, samples)
+    if others.size < inference.ruled_out.size { others.push(layout) }
+  }
+
+  if inference.fits.size == 1 {
+    for at, layout in others {
+      invariant rules_out(
+        inference.near_misses,
+        others[..at].filter(each => each.reads_most(samples)),
+        samples,
+      )
+      invariant inference.near_misses.is_empty()
+        == every done in 0..at { not others[done].reads_most(samples) }
+
+      if layout.nearly_fits(samples) { inference.near_misses.push(inference.ruled_out[at]) }
+    }
+
+    prove identical(others[..others.size], layouts.filter(layout => not layout.reads_all(samples)))
+    prove rules_out(inference.near_misses, others.filter(each => each.reads_most(samples)), samples)
+    prove identical(
+      others.filter(each => each.reads_most(samples)),
+      layouts
+        .filter(layout => not layout.reads_all(samples))
+        .filter(each => each.reads_most(samples)),
+    )
+  }
 
   inference
 }
@@ -94,10 +170,14 @@ spec fn Layout.reads_all(self, samples: [Str]) -> Bool {
   every sample in samples { @format().fault(sample.bytes) is none }
 }
 
+spec fn Layout.count_read(self, samples: [Str]) -> Int {
+  samples.count(sample => @format().fault(sample.bytes) is none)
+}
+
 spec fn Layout.reads_most(self, samples: [Str]) -> Bool {
   opaque
 
-  20 * samples.count(sample => @format().fault(sample.bytes) is none) >= 19 * samples.size
+  20 * @count_read(samples) >= 19 * samples.size
 }
 
 spec fn Layout.is_first_refusal(self, samples: [Str], refusal: Refusal) -> Bool {
@@ -113,10 +193,21 @@ spec fn Layout.is_first_refusal(self, samples: [Str], refusal: Refusal) -> Bool 
 spec fn Inference.divides(self, layouts: [Layout], samples: [Str]) -> Bool {
   others = layouts.filter(layout => not layout.reads_all(samples))
   identical(@fits, layouts.filter(layout => layout.reads_all(samples)))
-    and @ruled_out.size == others.size
-    and every at, each in @ruled_out {
-      each.pattern == others[at].pattern and others[at].is_first_refusal(samples, each.refusal)
-    }
+    and rules_out(@ruled_out, others, samples)
+}
+
+spec fn Inference.has_near_misses_of(self, layouts: [Layout], samples: [Str]) -> Bool {
+  if @fits.size != 1 { return @near_misses.is_empty() }
+
+  others = layouts.filter(layout => not layout.reads_all(samples))
+  rules_out(@near_misses, others.filter(layout => layout.reads_most(samples)), samples)
+}
+
+// Says that `listed` has each of these layouts in order, with the first row that it can't read.
+spec fn rules_out(listed: [RuledOut], layouts: [Layout], samples: [Str]) -> Bool {
+  listed.size == layouts.size and every at, each in listed {
+    each.pattern == layouts[at].pattern and layouts[at].is_first_refusal(samples, each.refusal)
+  }
 }
 
 spec fn Inference.reports(self, layout: Layout, samples: [Str]) -> Bool {
@@ -129,17 +220,27 @@ spec fn Inference.reports(self, layout: Layout, samples: [Str]) -> Bool {
 
 // Returns the layout that fits, unless choosing one would be a guess.
 pub fn Inference.only(self) -> Layout fails Undecided {
-  claim succeeds == (@fits.size == 1)
+  claim succeeds == (@fits.size == 1 and @near_misses.is_empty())
   claim if succeeds { identical(result, @fits[0]) }
+  claim if fails error {
+    match error {
+      :no_layout_fits => @fits.is_empty()
+      :ambiguous(patterns) => @fits.size > 1 and patterns == @fits.map(layout => layout.pattern)
+      :doubtful(fit, near_misses) =>
+        @fits.size == 1 and fit == @fits[0].pattern and near_misses == @near_misses
+    }
+  }
 
   match @fits[..] {
     [] => fail :no_layout_fits
-    [layout] => layout
+    [layout] if @near_misses.is_empty() => layout
+    [layout] => fail :doubtful(layout.pattern, @near_misses)
     else => fail :ambiguous(@fits.map(layout => layout.pattern))
   }
 }
 
 fn Inference.consider(edit self, take layout: Layout, samples: [Str]) {
+  claim @near_misses == old @near_misses
   claim if layout.reads_all(samples) {
     identical(@fits, old @fits + [layout]) and @ruled_out == old @ruled_out
   } else {
@@ -195,9 +296,57 @@ fn Layout.first_refusal(self, samples: [Str]) -> Refusal? {
   none
 }
 
+// Small enough that a layout which refuses many samples is soon given up.
+const counting_rows = 256
+
+// Says whether the layout refuses at most one sample in twenty.
+fn Layout.nearly_fits(self, samples: [Str]) -> Bool {
+  claim result == @reads_most(samples)
+
+  var done: Size = 0, refused = 0
+  while done < samples.size {
+    invariant done <= samples.size and 0 <= refused <= samples.size / 20
+    invariant refused + @count_read(samples[..done]) == done
+    decreases samples.size - done
+
+    batch = samples[done..].first_items(counting_rows)
+    refused += @count_refused(batch)
+    prove @count_read(samples[..done + batch.size])
+      == @count_read(samples[..done]) + @count_read(batch)
+    done += batch.size
+    prove @count_read(samples) <= @count_read(samples[..done]) + samples.size - done
+    if refused > samples.size / 20 { return false }
+  }
+
+  true
+}
+
+fn Layout.count_refused(self, samples: [Str]) -> Size {
+  claim result + @count_read(samples) == samples.size
+
+  column = @read(samples)
+  prove every row in 0..samples.size {
+    column.fault(row) == @format().fault(samples[row].bytes)
+  } by {
+    laws.only_nanoseconds_overflow(@format(), samples[row].bytes, 1)
+  }
+
+  proof refusals.are_counted(
+    column.refusals,
+    column.verdicts,
+    samples,
+    sample => @format().fault(sample.bytes) is none,
+  )
+  column.refusals.size
+}
+
 // Every sample gets to propose, so that an odd first row doesn't hide the layout of all the others.
 // Samples that differ only in their digits propose the same patterns, so just one of them is asked.
 fn candidate_patterns(samples: [Str]) -> List<Text> {
+  claim every j in 0..result.size {
+    every i in 0..j { result[i] != result[j] }
+  }
+
   var patterns = Set<Text>()
   for sample in shapes.one_of_each(samples) { patterns.extend(guesses.patterns_for(sample)) }
   patterns.keys()

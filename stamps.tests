@@ -205,4 +205,13 @@ test "failures explain themselves" {
   expect "{Refusal { row: 2, reason: :no_such_hour }}" == "row 2 is refused: there's no such hour"
   expect "{Undecided.ambiguous(["MM/YY", "YY/MM"])}"
     == "several layouts fit every sample: MM/YY or YY/MM"
+
+  near_misses: List<RuledOut> = [
+    RuledOut { pattern: "DD/MM/YY", refusal: Refusal { row: 31, reason: :no_such_day } },
+    RuledOut { pattern: "MM/DD/YY", refusal: Refusal { row: 4, reason: :no_such_month } },
+  ]
+  expect "{Undecided.doubtful("YY/MM/DD", near_misses)}"
+    == "only YY/MM/DD fits every sample, but nearly all fit "
+      + "DD/MM/YY (row 31 is refused: the month has no such day) or "
+      + "MM/DD/YY (row 4 is refused: there's no such month)"
 }

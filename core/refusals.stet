@@ -1,3 +1,5 @@
+part proofs/refusals
+
 import masks
 
 // Why a row is refused. If several reasons apply, the first is given.

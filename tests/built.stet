@@ -84,8 +84,14 @@ fn try_every_bad_sample() {
     if row >= 2000 and not (30 <= row % 1024 <= 34) { continue }
 
     samples[row] = "13/02/2024"
-    inference = stamps.infer(samples.first_items(row + 1 + row % 100), 1970)
-    check(inference.only().pattern == "DD/MM/YYYY", "inferring")
+    given = samples.first_items(row + 1 + row % 100)
+    inference = stamps.infer(given, 1970)
+    check(inference.fits.map(layout => layout.pattern) == ["DD/MM/YYYY"], "inferring")
+    is_right = (inference.only().pattern == "DD/MM/YYYY" and given.size < 20) catch error {
+      error == :doubtful("DD/MM/YYYY", inference.ruled_out) and given.size >= 20
+    }
+
+    check(is_right, "doubting")
     check(inference.ruled_out.map(each => Int(each.refusal.row)) == [row], "ruling out")
     samples[row] = "01/02/2024"
   }

@@ -1,11 +1,22 @@
 import sim
-import stamps { Inference, Layout, Reason, infer, narrow }
+import stamps { Inference, Layout, Reason, RuledOut, infer, narrow }
 import ./plain { Format }
 
 fn fitting(inference: Inference) -> List<Text> { inference.fits.map(layout => layout.pattern) }
 
-fn ruled_out(inference: Inference) -> List<(Text, Int, Reason)> {
-  inference.ruled_out.map(each => (each.pattern, Int(each.refusal.row), each.refusal.reason))
+fn listed(ruled_out: [RuledOut]) -> List<(Text, Int, Reason)> {
+  ruled_out.map(each => (each.pattern, Int(each.refusal.row), each.refusal.reason))
+}
+
+fn ruled_out(inference: Inference) -> List<(Text, Int, Reason)> { listed(inference.ruled_out) }
+
+// The fit and the near misses that `only` fails with, or none if it has any other outcome.
+fn doubt(inference: Inference) -> (Text, List<(Text, Int, Reason)>)? {
+  _ = inference.only() catch error {
+    if error is :doubtful(fit, near_misses) { return (fit, listed(near_misses)) }
+  }
+
+  none
 }
 
 test "day-first and month-first are both reported while both fit" {
@@ -19,7 +30,7 @@ test "the row that rules a layout out is named" {
   row = each(0, 255, 256, 999)
   samples[row] = "13/02/2024"
   inference = infer(samples, 1970)
-  expect inference.only().pattern == "DD/MM/YYYY"
+  expect doubt(inference) == ("DD/MM/YYYY", [("MM/DD/YYYY", row, :no_such_month)])
   expect ruled_out(inference) == [("MM/DD/YYYY", row, :no_such_month)]
 }
 
@@ -76,13 +87,66 @@ test "one mistyped date doesn't leave only() with the wrong layout" {
   samples = march("24") + ["30/02/24"]
   inference = infer(samples.map(sample => sample[..]), 1970)
   expect fitting(inference) == ["YY/MM/DD"]
-  expect inference.only() fails _
+  expect doubt(inference) == ("YY/MM/DD", [("DD/MM/YY", 31, :no_such_day)])
 }
 
 test "one leap second doesn't leave only() with the wrong layout" {
   inference = infer(copies(19, "20240315141552") + ["20240315235960"], 1970)
   expect fitting(inference) == ["YYDDMMhhmmssff"]
-  expect inference.only() fails _
+  expect doubt(inference) == ("YYDDMMhhmmssff", [("YYYYMMDDhhmmss", 19, :no_such_second)])
+}
+
+test "fewer than twenty samples have no near miss" {
+  inference = infer(copies(18, "20240315141552") + ["20240315235960"], 1970)
+  expect inference.only().pattern == "YYDDMMhhmmssff"
+}
+
+test "a near miss refuses at most one sample in twenty, counting repeats" {
+  layouts = [Layout("DD/MM/YYYY"), Layout("MM/DD/YYYY")]
+  two = copies(38, "01/02/2024") + copies(2, "25/02/2024")
+  expect doubt(each(infer(two, 1970), narrow(layouts, two)))
+    == ("DD/MM/YYYY", [("MM/DD/YYYY", 38, :no_such_month)])
+
+  three = copies(37, "01/02/2024") + copies(3, "25/02/2024")
+  expect each(infer(three, 1970), narrow(layouts, three)).only().pattern == "DD/MM/YYYY"
+}
+
+test "refusals are added up over a long column, wherever they lie" {
+  var samples = copies(5000, "01/02/2024")
+  (first, step) = each((0, 1), (1, 20), (4750, 1))
+  for at in 0..250 { samples[first + at * step] = "25/02/2024" }
+  expect doubt(infer(samples, 1970)) == ("DD/MM/YYYY", [("MM/DD/YYYY", first, :no_such_month)])
+
+  samples[3000] = "25/02/2024"
+  expect infer(samples, 1970).only().pattern == "DD/MM/YYYY"
+}
+
+test "every near miss is named, in the order of ruled_out" {
+  expect doubt(infer(copies(19, "01/02/03") + ["25/02/99"], 1970))
+    == (
+      "DD/MM/YY",
+      [
+        ("YY/MM/DD", 19, :no_such_day),
+        ("YY/DD/MM", 19, :no_such_month),
+        ("MM/DD/YY", 19, :no_such_month),
+      ],
+    )
+}
+
+test "layouts with one pattern are each judged by their own century window" {
+  layouts = [Layout("hh"), Layout("DD/MM/YY", 1950), Layout("DD/MM/YY", 1900)]
+  expect doubt(narrow(layouts, copies(19, "01/02/03") + ["29/02/00"]))
+    == ("DD/MM/YY", [("DD/MM/YY", 19, :no_such_day)])
+}
+
+test "with several fits or none, only() says so, however nearly the others fit" {
+  several = infer(copies(19, "01/02/03") + ["01/13/03"], 1970)
+  expect several.only() fails :ambiguous(["YY/DD/MM", "MM/DD/YY"])
+
+  samples = march("2024") + ["30/02/2024"]
+  cells = samples.map(sample => sample[..])
+  expect infer(cells[..31], 1970).only().pattern == "DD/MM/YYYY"
+  expect infer(cells, 1970).only() fails :no_layout_fits
 }
 
 test "a day is never taken for an hour, nor a time's field for a year" {
@@ -192,12 +256,15 @@ test "only() gives a layout exactly when it reads every sample, and no other rea
   cells = samples.map(sample => sample[..])
   inferred = infer(cells, 1970)
   tried = fitting(inferred) + inferred.ruled_out.map(each => each.pattern)
+  fits = tried.filter(pattern => plainly_read(pattern, samples) == samples.size)
   likely = tried.filter(pattern => 20 * plainly_read(pattern, samples) >= 19 * samples.size)
   for inference in [inferred, narrow(tried.map(pattern => Layout(pattern, 1970)), cells)] {
-    if likely.size == 1 and plainly_read(likely[0], samples) == samples.size {
-      expect inference.only().pattern == likely[0]
-    } else {
-      expect inference.only() fails _
+    match fits[..] {
+      [] => expect inference.only() fails :no_layout_fits
+      [fit] if likely == [fit] => expect inference.only().pattern == fit
+      [fit] =>
+        expect doubt(inference) == (fit, ruled_out(inference).filter(each => likely.has(each.0)))
+      else => expect inference.only() fails :ambiguous(_)
     }
   }
 }
