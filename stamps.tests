@@ -64,6 +64,10 @@ test "a row's own offset comes before the caller's" {
     == [(0, :no_such_offset), (1, :no_such_offset), (2, :wrong_character)]
 }
 
+test "an offset that a Z in a zone's name would override is refused" {
+  expect Layout(`YYYY-MM-DD hh:mm \NZ\DT`, offset_minutes: 780) fails OptionError(_)
+}
+
 test "a zone's name follows the caller's offset once its Z, UTC or GMT is escaped" {
   expect read_one(Layout(`hh \N\Z\DT`, offset_minutes: 780), "14 NZDT") == 3600
   expect read_one(Layout(`hh \G\MT+\2`, offset_minutes: 120), "03 GMT+2") == 3600
