@@ -116,16 +116,14 @@ spec fn suits(
     and (parsed.digits(:offset_hour) == parsed.digits(:offset_minute) or offset_minutes % 60 == 0)
 }
 
+// Rules 3 and 9: no option that's accepted is changed.
 spec fn Layout.has_options(
   self,
   parsed: pattern.Pattern,
   century_window: CenturyWindow?,
   offset_minutes: Int,
 ) -> Bool {
-  is_universal = parsed.says_universal and parsed.digits(:offset_sign) == 0
-  @format().pattern == parsed
-    and @follows(century_window)
-    and @format().offset == if is_universal { 0 } else { offset_minutes }
+  @format().pattern == parsed and @follows(century_window) and @format().offset == offset_minutes
 }
 
 spec fn Layout.follows(self, century_window: CenturyWindow?) -> Bool {
