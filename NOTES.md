@@ -6,7 +6,6 @@
 - Who states an offset? Here a row may, and otherwise the caller may. With neither, the time is universal.
 - Should every row that rules a layout out be listed? Here it's the first one. Reading the samples with that layout gives the rest.
 - Should `infer` prefer the usual reading when no sample could decide? Here it reports both, so `only()` fails. `2024-03` is also `hhmm+zz`, and `2024-03-15-14` is also `YYYY-MM-DD+zz`.
-- Should a pattern with `Z`, `UTC` or `GMT` refuse an `offset_minutes`? Here it ignores it, so that one offset can be given to every layout. But `\NZ\DT`, whose Z isn't escaped, is then read 13 hours out with no warning.
 - Should a date with no time have an offset? Here it's midnight at that offset, so `2024-01-02` at +01:00 converts to `2024-01-01` in a layout at +00:00.
 - If a bug made `infer` propose an invalid pattern, should it panic or skip it? Here it panics, since skipping could hide a layout. No sample is known to cause it.
 
@@ -19,6 +18,7 @@
 6. A layout that's said to fit reads every sample, and one that's ruled out comes with a row that it can't read.
 7. No row, however bad, stops my import.
 8. `only()` gives me a layout exactly when it alone reads every sample, and no other layout that was tried reads nineteen in twenty of them.
+9. If `Layout` accepts my `offset_minutes`, that's the offset that it writes with, and that it applies to rows with no offset field.
 
 ## Other rules
 - If a row has several faults, the reason given is the first of: width, character, month, day, hour, minute, second, offset, range.
@@ -29,7 +29,8 @@
 - Writing and converting refuse a year outside 0000 to 9999, even for a layout that has no date.
 - A layout with `+zz` refuses an `offset_minutes` that isn't whole hours.
 - The offset `-00:00` is read as zero. A conversion that keeps a row's offset keeps that sign.
-- `infer` gives its `offset_minutes` only to layouts that have no offset field.
+- If a pattern lacks its century window and refuses its `offset_minutes` too, the window is what's reported.
+- `infer` gives its `offset_minutes` only to layouts that have no offset field, and no `Z`, `UTC` or `GMT`. The others write at +00:00.
 - `infer` leaves out readings that nobody means, such as a date in `10:20:30`, or one whose fields partly touch.
 - For `infer`, hours, minutes and seconds have one separator, so `14:15.50` isn't a time. A date may have two, as in `24/12-99`, but then a space or a `T` has to divide it from its time.
 - `infer` takes a minus after a space for a sign, so it never proposes a date's field there, as in `25/12 -0500`.

@@ -40,7 +40,7 @@ A pattern is a picture of the timestamp. Its fields may be in any order, with an
 
 The fields have to run without a gap from the year, or from the hour if there's no date. Absent ones are those of 1970-01-01 00:00:00. `offset_minutes` is the offset of timestamps that don't state one, and the one that `write` uses. There are no month names, 12-hour clocks, leap seconds or time zone rules.
 
-`Z`, `UTC` and `GMT` override `offset_minutes` even inside another zone's name, unless they're escaped. So write NZDT as `\N\Z\DT`, and GMT+2 as `\G\MT+\2`.
+A pattern with an unescaped `Z`, `UTC` or `GMT`, and no offset field, refuses any `offset_minutes` but 0, with `:pattern_is_universal`. Those letters state universal time even inside another zone's name, so write NZDT as `\N\Z\DT`, and GMT+2 as `\G\MT+\2`, and give the zone's offset. `infer` takes any `offset_minutes`, and reads samples with those words and no offset as universal time.
 
 ## Calls
 | Call | What it does |
@@ -85,6 +85,7 @@ These are proved for every layout, every row and any number of rows, from the sh
 - **Writing and converting.** Each line is exactly its timestamp and the ending. A row is only refused if its source is, or if the layout can't show its year, and then it has spaces.
 - **Reading back.** What's written is a real time. It's the value's own instant, or the source row's, apart from the fields that the layout doesn't have. The same layout accepts its text, and finds the same numbers in each field that it has (core/laws.stet).
 - **Two-digit years.** One that's read is in the century window that you gave to `Layout` or `infer`, and no year outside it is written.
+- **Offsets.** If `Layout` accepts your `offset_minutes`, that's the offset that it writes with, and that it applies to rows with no offset field.
 - **Columns.** `refusals` has each refused row once, in order. `get` and `all` fail exactly as it says, and otherwise agree with `all_lossy`.
 - **Narrowing.** `narrow` says that a layout fits exactly if it reads every sample, and rules each other one out by the first row that it can't read. `infer` does the same with each layout that it proposes.
 - **Near misses.** After `infer` or `narrow`, `only()` gives a layout exactly when it alone reads every sample, and no other that was tried reads nineteen in twenty of them. If one fits and `only()` fails, the error has that pattern, and each layout that it names is a near miss. That it names them all, in order, is proved for `narrow` and only tested for `infer`.

@@ -111,7 +111,9 @@ pub fn infer(
 fn candidate(text: Str, century_window: CenturyWindow, offset_minutes: Offset) -> Layout {
   claim result.pattern == text and result.follows(century_window)
 
-  offset = if text.contains("+zz") { 0 } else { offset_minutes }
+  // A proposal never escapes a letter, so any mark in it counts.
+  states_offset = text.contains("+zz") or pattern.universal_marks.any(mark => text.contains(mark))
+  offset = if states_offset { 0 } else { offset_minutes }
   Layout(text, century_window, offset) catch e { panic("a proposed pattern was refused: {e}") }
 }
 

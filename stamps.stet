@@ -34,13 +34,15 @@ pub type Field = pattern.Field
 pub type PatternError = pattern.PatternError
 
 // The options don't suit the pattern.
-pub type OptionError = no_century_window | offset_needs_minutes
+pub type OptionError = no_century_window | offset_needs_minutes | pattern_is_universal
 
 OptionError is Shown {
   fn text(self) -> Text {
     match self {
       :no_century_window => "a two-digit year needs a century_window"
       :offset_needs_minutes => "+zz can't show an offset_minutes that isn't whole hours"
+      :pattern_is_universal => "the pattern states universal time, so offset_minutes has to be 0; "
+        + "if its Z, UTC or GMT belongs to another zone's name, escape each letter with a backslash"
     }
   }
 }
@@ -64,7 +66,8 @@ spec fn Layout.format(self) -> Format { @reader.format }
 //
 // `century_window` is the first of the hundred years that YY stands for, and has no default.
 // `offset_minutes` is how far the timestamps are ahead of universal time, if they don't say.
-// It's also the offset that's written, if the pattern has a field for one.
+// It's also the offset that's written, if the pattern has a field for one. Without such a field, a
+// pattern that says Z, UTC or GMT refuses any but 0.
 pub fn Layout.new(
   text: Str,
   century_window: CenturyWindow? = none,
@@ -95,14 +98,16 @@ pub fn Layout.new(
   }
 
   if offset_field is :hours and offset_minutes % 60 != 0 { fail OptionError.offset_needs_minutes }
+  if parsed.says_universal and not has_offset and offset_minutes != 0 {
+    fail OptionError.pattern_is_universal
+  }
 
   window = if has_short_year { century_window } else { none }
-  offset = if parsed.says_universal and not has_offset { 0 } else { offset_minutes }
   Layout {
     pattern: text,
     offset_field,
-    reader: Reader(parsed, window, offset),
-    writer: Writer(parsed, window, offset),
+    reader: Reader(parsed, window, offset_minutes),
+    writer: Writer(parsed, window, offset_minutes),
   }
 }
 
@@ -114,6 +119,7 @@ spec fn suits(
 ) -> Bool {
   (parsed.digits(:year) != 2 or century_window is not none)
     and (parsed.digits(:offset_hour) == parsed.digits(:offset_minute) or offset_minutes % 60 == 0)
+    and (not parsed.says_universal or parsed.digits(:offset_sign) > 0 or offset_minutes == 0)
 }
 
 // Rules 3 and 9: no option that's accepted is changed.

@@ -57,7 +57,7 @@ test "two-digit years follow the century window" {
 
 test "a row's own offset comes before the caller's" {
   expect read_one(Layout("hh:mm", offset_minutes: 90), "02:00") == 1800
-  expect read_one(Layout("hh:mmZ", offset_minutes: 90), "02:00Z") == 7200
+  expect read_one(Layout("hh:mmZ"), "02:00Z") == 7200
   expect read_one(Layout("hh:mm+zz:zz", offset_minutes: 90), "02:00-00:30") == 9000
   expect read_one(Layout("hh:mm GMT+zz"), "02:00 GMT+03") == -3600
   expect reasons(Layout("hh+zzzz").read(["00+2400", "00-0060", "00,0000", "00-2359"]).refusals)
@@ -65,10 +65,30 @@ test "a row's own offset comes before the caller's" {
 }
 
 test "an offset that a Z in a zone's name would override is refused" {
-  expect Layout(`YYYY-MM-DD hh:mm \NZ\DT`, offset_minutes: 780) fails OptionError(_)
+  expect Layout(
+    `YYYY-MM-DD hh:mm \NZ\DT`,
+    offset_minutes: 780,
+  ) fails OptionError.pattern_is_universal
+}
+
+test "a pattern that states universal time takes no offset but 0" {
+  (text, offset) =
+    each((`hh:mm GMT+\2`, 120), ("hh:mmZ", -60), ("hh:mm UTC", 1), ("hh:mmZ", 60), ("hh:mmZ", 90))
+  expect Layout(text, offset_minutes: offset) fails OptionError.pattern_is_universal
+  expect Layout(text, offset_minutes: 0) succeeds
+}
+
+test "a missing century window is reported before a refused offset" {
+  expect Layout("YY-MM-DDZ", offset_minutes: 60) fails OptionError.no_century_window
+}
+
+test "a pattern with an offset field takes an offset, even beside GMT" {
+  expect write_one(Layout("hh:mm GMT+zz", offset_minutes: 180), 0) == "03:00 GMT+03"
 }
 
 test "a zone's name follows the caller's offset once its Z, UTC or GMT is escaped" {
+  expect read_one(Layout(`YYYY-MM-DD hh:mm \N\Z\DT`, offset_minutes: 780), "2024-01-02 13:00 NZDT")
+    == 1_704_153_600
   expect read_one(Layout(`hh \N\Z\DT`, offset_minutes: 780), "14 NZDT") == 3600
   expect read_one(Layout(`hh \G\MT+\2`, offset_minutes: 120), "03 GMT+2") == 3600
 }
@@ -127,7 +147,7 @@ test "the caller's offset is applied and written" {
   expect write_one(Layout("YYYY-MM-DD hh:mm+zz:zz", offset_minutes: -210), 0)
     == "1969-12-31 20:30-03:30"
   expect write_one(Layout("hh:mm", offset_minutes: 60), 0) == "01:00"
-  expect write_one(Layout("hh:mmZ", offset_minutes: 60), 0) == "00:00Z"
+  expect write_one(Layout("hh:mmZ"), 0) == "00:00Z"
   expect Layout("hh+zz", offset_minutes: 330) fails OptionError.offset_needs_minutes
 }
 
@@ -206,6 +226,9 @@ test "failures explain themselves" {
   expect "{PatternError.unknown_symbol(3)}" == "the pattern has an unknown symbol at byte 3"
   expect "{PatternError.missing_field(:day)}" == "the pattern has no day"
   expect "{OptionError.no_century_window}" == "a two-digit year needs a century_window"
+  expect "{OptionError.pattern_is_universal}"
+    == "the pattern states universal time, so offset_minutes has to be 0; "
+      + "if its Z, UTC or GMT belongs to another zone's name, escape each letter with a backslash"
   expect "{Refusal { row: 2, reason: :no_such_hour }}" == "row 2 is refused: there's no such hour"
   expect "{Undecided.ambiguous(["MM/YY", "YY/MM"])}"
     == "several layouts fit every sample: MM/YY or YY/MM"

@@ -73,6 +73,17 @@ test "the caller's window and offset go to the layouts" {
   expect infer(["10:00+01", "10:00-01"], 1970, 330).only().read(["10:00+01"]).all() == [32_400]
 }
 
+test "samples that say Z, UTC or GMT are universal, whatever offset infer is given" {
+  (sample, seconds) = each(
+    ("2024-03-25T10:20:30Z", 1_711_362_030),
+    ("2024-03-25 10:20:30 UTC", 1_711_362_030),
+    ("2024-03-25 10:20:30 GMT", 1_711_362_030),
+    (`2024-03-25 10:20:30\Z`, 1_711_362_030),
+    ("2024-03-25T10:20:30", 1_711_358_430),
+  )
+  expect infer([sample], 1970, 60).only().read([sample]).all() == [seconds]
+}
+
 test "a caller's own layouts can be narrowed" {
   inference = narrow([Layout("YYYY年MM月DD日"), Layout("YYYY年DD月MM日")], ["2024年01月31日"])
   expect fitting(inference) == ["YYYY年MM月DD日"]
@@ -274,8 +285,8 @@ test "an inferred layout gives the plain parser's integer, with the caller's win
   sample = plain.write(Format { ..format, offset_minutes: -300 }, -2_000_000_000, 1)
   found = infer([sample], 1880, 330).fits.filter(layout => layout.pattern == format.pattern)
 
-  // The plain version only knows Z as a mark of universal time.
-  offset_minutes = if format.pattern.ends_with("UTC") { 0 } else { 330 }
+  is_universal = format.pattern.ends_with("Z") or format.pattern.ends_with("UTC")
+  offset_minutes = if is_universal { 0 } else { 330 }
   expected = plain.read(Format { ..format, offset_minutes }, sample, 1)
   expect found.map(layout => layout.read([sample]).get(0)) == [expected]
 }

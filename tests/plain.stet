@@ -55,7 +55,7 @@ pub fn parse(format: Format, text: [u8]) -> Instant fails Reason {
     place /= 10
   }
 
-  offset_minutes = stated_offset(pattern, text) else usual_offset(format)
+  offset_minutes = stated_offset(pattern, text) else format.offset_minutes
   local = date.day_number() * 86_400 + hour * 3600 + minute * 60 + second
   Instant { seconds: local - offset_minutes * 60, nanoseconds, offset_minutes }
 }
@@ -71,7 +71,7 @@ pub fn write(format: Format, value: Int, per_second: Int) -> Text fails Reason {
   show(format, Instant {
     seconds: value.floor_div(per_second),
     nanoseconds,
-    offset_minutes: usual_offset(format),
+    offset_minutes: format.offset_minutes,
   })
 }
 
@@ -79,7 +79,7 @@ pub fn convert(source: Format, target: Format, text: [u8]) -> Text fails Reason 
   instant = parse(source, text)
   offset_digits = source.pattern.count("z")
   if offset_digits == 0 or target.pattern.count("z") < offset_digits {
-    return show(target, Instant { ..instant, offset_minutes: usual_offset(target) })
+    return show(target, Instant { ..instant, offset_minutes: target.offset_minutes })
   }
 
   // The row keeps its offset as it was written, even if that's -00:00.
@@ -135,8 +135,4 @@ fn stated_offset(pattern: Str, text: [u8]) -> Int? fails Reason {
   minutes = number(pattern[at + 3..], text[at + 3..], "zz") else 0
   if hours > 23 or minutes > 59 { fail Reason.no_such_offset }
   (hours * 60 + minutes) * if text[at] == '-' { -1 } else { 1 }
-}
-
-fn usual_offset(format: Format) -> Int {
-  if format.pattern.has('Z') and not format.pattern.has('z') { 0 } else { format.offset_minutes }
 }

@@ -50,7 +50,7 @@ pub fn try_converting(seed: Int, extra_rows: Size = 0) {
   var rng = random.new(u64.wrap(seed))
   source = any_format(edit rng)
   var target = any_format(edit rng)
-  if rng.below(2) == 0 and source.offset_minutes % 60 == 0 {
+  if rng.below(2) == 0 and source.offset_minutes % 60 == 0 and not is_universal(target.pattern) {
     target.offset_minutes = source.offset_minutes
   }
 
@@ -182,7 +182,8 @@ fn any_format(edit rng: Rng) -> Format {
     pattern.add(field)
   }
 
-  offset = one_of(edit rng, [0, 0, 60, -300, 330, -1439, 1439, rng.below(2879) - 1439])
+  var offset = one_of(edit rng, [0, 0, 60, -300, 330, -1439, 1439, rng.below(2879) - 1439])
+  if is_universal(pattern) { offset = 0 }
   Format {
     pattern,
     century_window: one_of(edit rng, [0, 1900, 1950, 1969, 2000, 2001, 9900, rng.below(9901)]),
@@ -190,6 +191,9 @@ fn any_format(edit rng: Rng) -> Format {
     offset_minutes: if fields.has("+zz") { offset / 60 * 60 } else { offset },
   }
 }
+
+// A layout with such a pattern refuses any other offset than 0.
+fn is_universal(pattern: Str) -> Bool { pattern.has('Z') and not pattern.contains("+zz") }
 
 // Up to a few blocks of rows, often with a count at the edge of a block or of a vector.
 fn any_count(edit rng: Rng) -> Size {
