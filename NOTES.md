@@ -1,13 +1,7 @@
 # Notes
 
 ## Open questions about the spec
-- Which integer is a timestamp? Here it counts seconds, milliseconds, microseconds or nanoseconds from 1970-01-01T00:00:00Z, as the caller chooses.
-- Is a leap second valid? Here `23:59:60` is refused, since it has no integer of its own. So is `24:00:00`.
-- Who states an offset? Here a row may, and otherwise the caller may. With neither, the time is universal.
-- Should every row that rules a layout out be listed? Here it's the first one. Reading the samples with that layout gives the rest.
-- Should `infer` prefer the usual reading when no sample could decide? Here it reports both, so `only()` fails. `2024-03` is also `hhmm+zz`, and `2024-03-15-14` is also `YYYY-MM-DD+zz`.
-- Should a date with no time have an offset? Here it's midnight at that offset, so `2024-01-02` at +01:00 converts to `2024-01-01` in a layout at +00:00.
-- If a bug made `infer` propose an invalid pattern, should it panic or skip it? Here it panics, since skipping could hide a layout. No sample is known to cause it.
+None.
 
 ## Rules that must always hold
 1. A valid timestamp gives exactly the integer that a plain parser gives, with its offset applied.
@@ -21,6 +15,7 @@
 9. If `Layout` accepts my `offset_minutes`, that's the offset that it writes with, and that it applies to rows with no offset field.
 
 ## Other rules
+- A row's own offset comes before the caller's. With neither, the time is universal.
 - If a row has several faults, the reason given is the first of: width, character, month, day, hour, minute, second, offset, range.
 - Cells aren't trimmed. A cell of another width is refused, so `Z` and `+02:00` can't share a column.
 - A record that's too short for its timestamp is refused as the wrong width. Nothing outside the timestamp is checked.
@@ -31,6 +26,8 @@
 - The offset `-00:00` is read as zero. A conversion that keeps a row's offset keeps that sign.
 - If a pattern lacks its century window and refuses its `offset_minutes` too, the window is what's reported.
 - `infer` gives its `offset_minutes` only to layouts that have no offset field, and no `Z`, `UTC` or `GMT`. The others write at +00:00.
+- `infer` reports every reading that fits, and prefers none, even where no sample could decide. `2024-03` is also `hhmm+zz`, and `2024-03-15-14` is also `YYYY-MM-DD+zz`.
+- If a bug made `infer` propose an invalid pattern, it would panic, since skipping that could hide a layout.
 - `infer` leaves out readings that nobody means, such as a date in `10:20:30`, or one whose fields partly touch.
 - For `infer`, hours, minutes and seconds have one separator, so `14:15.50` isn't a time. A date may have two, as in `24/12-99`, but then a space or a `T` has to divide it from its time.
 - `infer` takes a minus after a space for a sign, so it never proposes a date's field there, as in `25/12 -0500`.

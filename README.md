@@ -40,6 +40,8 @@ A pattern is a picture of the timestamp. Its fields may be in any order, with an
 
 The fields have to run without a gap from the year, or from the hour if there's no date. Absent ones are those of 1970-01-01 00:00:00. `offset_minutes` is the offset of timestamps that don't state one, and the one that `write` uses. There are no month names, 12-hour clocks, leap seconds or time zone rules.
 
+A date with no time is midnight at its layout's offset, so converting it to another offset can change the day. `2024-01-02` at +01:00 becomes `2024-01-01` in a layout at +00:00. To keep the day, give both layouts the same `offset_minutes`.
+
 A pattern with an unescaped `Z`, `UTC` or `GMT`, and no offset field, refuses any `offset_minutes` but 0, with `:pattern_is_universal`. Those letters state universal time even inside another zone's name, so write NZDT as `\N\Z\DT`, and GMT+2 as `\G\MT+\2`, and give the zone's offset. `infer` takes any `offset_minutes`, and reads samples with those words and no offset as universal time.
 
 ## Calls

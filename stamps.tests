@@ -193,6 +193,12 @@ test "a row keeps its offset if there's room for it, and is otherwise moved" {
     == "10-01"
 }
 
+test "a date with no time is midnight at its offset, so converting can change the day" {
+  source = Layout("YYYY-MM-DD", offset_minutes: 60)
+  expect convert_one(source, "2024-01-02", Layout("YYYY-MM-DD")) == "2024-01-01"
+  expect convert_one(source, "2024-01-02", Layout("DD/MM/YYYY", offset_minutes: 60)) == "02/01/2024"
+}
+
 test "what's written reads back as the same instant" (value: Int, offset: Offset) {
   layout = Layout(widest, offset_minutes: offset)
   text = write_one(layout, value, :nanoseconds)
