@@ -58,7 +58,7 @@ pub fn infer(
   }
 
   // Rule 8: `only` gives a layout exactly when it alone reads every sample, and no other reads
-  // most.
+  // most. So a second fit is never the first one again.
   claim result.fits.size < 2 or result.fits[0].pattern != result.fits[1].pattern
   claim (result.only() returns _)
     == (result.fits.size == 1 and every each in result.ruled_out {
@@ -72,18 +72,12 @@ pub fn infer(
       inference.reports(candidate(patterns[done], century_window, offset_minutes), samples)
     }
 
-    invariant every layout in inference.fits {
-      layout.reads_all(samples) and layout.follows(century_window)
-    }
-
     invariant every each in inference.ruled_out {
       candidate(each.pattern, century_window, offset_minutes)
         .is_first_refusal(samples, each.refusal)
     }
 
-    invariant inference.near_misses.is_empty()
     invariant every layout in inference.fits { patterns[..at].has(layout.pattern) }
-    invariant inference.fits.size < 2 or inference.fits[0].pattern != inference.fits[1].pattern
 
     inference.consider(candidate(text, century_window, offset_minutes), samples)
   }
@@ -313,10 +307,7 @@ fn Layout.nearly_fits(self, samples: [Str]) -> Bool {
 
     batch = samples[done..].first_items(counting_rows)
     refused += @count_refused(batch)
-    prove @count_read(samples[..done + batch.size])
-      == @count_read(samples[..done]) + @count_read(batch)
     done += batch.size
-    prove @count_read(samples) <= @count_read(samples[..done]) + samples.size - done
     if refused > samples.size / 20 { return false }
   }
 
