@@ -7,16 +7,20 @@ None.
 1. A valid timestamp gives exactly the integer that a plain parser gives, with its offset applied.
 2. An impossible date is refused, with its row number, and the rows around it are read as if it weren't there.
 3. A two-digit year is always in my century window. A year outside it is never written with two digits.
-4. What's written or converted reads back as the same instant, apart from the fields that the layout doesn't have.
+4. What's written or converted, with words or without, reads back as the same instant, apart from the fields that the layout doesn't have.
 5. If day-first and month-first both fit all my samples, I'm told of both.
 6. A layout that's said to fit reads every sample, and one that's ruled out comes with a row that it can't read.
 7. No row, however bad, stops my import.
 8. `only()` gives me a layout exactly when it alone reads every sample, and no other layout that was tried reads nineteen in twenty of them.
 9. If `Layout` accepts my `offset_minutes`, that's the offset that it writes with, and that it applies to rows with no offset field.
+10. A row whose weekday isn't that of its own date is always refused, and no such row is ever written.
+11. A timestamp gives the same integer with words as it does in digits on a 24-hour clock.
 
 ## Other rules
 - A row's own offset comes before the caller's. With neither, the time is universal.
-- If a row has several faults, the reason given is the first of: width, character, month, day, hour, minute, second, offset, range.
+- If a row has several faults, the reason given is the first of: width, character, month, day, weekday, hour, minute, second, offset, range.
+- A non-letter in a name, or a mark that's neither AM nor PM, is a wrong character. Three letters that name no month are no such month, and any three but the date's own weekday are a wrong weekday.
+- If a pattern lacks several fields, a weekday's day is reported first, and then AM/PM's hour.
 - Cells aren't trimmed. A cell of another width is refused, so `Z` and `+02:00` can't share a column.
 - A record that's too short for its timestamp is refused as the wrong width. Nothing outside the timestamp is checked.
 - In nanoseconds, an instant outside 1677-09-21 to 2262-04-11 is refused, since it doesn't fit in an Int.
@@ -28,6 +32,7 @@ None.
 - `infer` gives its `offset_minutes` only to layouts that have no offset field, and no `Z`, `UTC` or `GMT`. The others write at +00:00.
 - `infer` reports every reading that fits, and prefers none, even where no sample could decide. `2024-03` is also `hhmm+zz`, and `2024-03-15-14` is also `YYYY-MM-DD+zz`.
 - If a bug made `infer` propose an invalid pattern, it would panic, since skipping that could hide a layout.
-- `infer` leaves out readings that nobody means, such as a date in `10:20:30`, or one whose fields partly touch.
+- `infer` leaves out readings that nobody means, such as a date in `10:20:30`, or one whose digits partly touch.
 - For `infer`, hours, minutes and seconds have one separator, so `14:15.50` isn't a time. A date may have two, as in `24/12-99`, but then a space or a `T` has to divide it from its time.
 - `infer` takes a minus after a space for a sign, so it never proposes a date's field there, as in `25/12 -0500`.
+- For `infer`, a run of letters is one word, so `MonDec` and `DecT` propose nothing, just as `Sept` does.
