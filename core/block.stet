@@ -45,7 +45,7 @@ pub data Block {
 }
 
 // Two slots spell up to 99, and more in a faulty row.
-type Number = u16 where it < 256
+pub type Number = u16 where it < 256
 type Year = u16 where it < 40_000
 type Numbers = [Number; block_rows]
 
@@ -102,7 +102,7 @@ inline fn transposed(rows: [Lanes; 8]) -> [Lanes; 8] {
 
 // Returns the number that two slots spell. The product has ten times the first, plus the second, in
 // its high byte.
-inline fn spelled(pair: u16) -> Number {
+pub inline fn spelled(pair: u16) -> Number {
   claim if pair % 256 <= 9 and pair / 256 <= 9 { result == 10 * (pair % 256) + pair / 256 }
 
   (pair *% (10 * 256 + 1)) >> 8

@@ -120,7 +120,7 @@ simd fn Writer.convert(
       )
     }
 
-    line.put(gathered.digits, first, count, edit out, stamps)
+    line.put(edit gathered.digits, first, count, edit out, stamps)
   }
 
   spec decided = verdicts

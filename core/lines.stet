@@ -8,6 +8,7 @@ import ./scatter { Scatter }
 import ./shuffles { Digits, RowCount, block_rows }
 import ./slots { Column }
 import ./spellings
+import ./words
 
 // Each row's timestamp, or none if it's refused.
 pub type Stamps = List<Stamp?>
@@ -20,6 +21,7 @@ pub type Line {
   pub readonly keeps_offsets: ProofOnly<Bool>,
 
   scatter: Scatter,
+  has_words: Bool,
 
   // The size of the timestamp, and that of the whole line.
   pub readonly width: Size,
@@ -34,6 +36,7 @@ pub type Line {
 // `stamp` writes the timestamp alone.
 pub fn Line.new(
   stamp: Scatter,
+  has_words: Bool,
   ending: Str,
   format: ProofOnly<Format>,
   keeps_offsets: ProofOnly<Bool>,
@@ -51,6 +54,7 @@ pub fn Line.new(
     ending: proof_only(ending.bytes),
     keeps_offsets,
     scatter,
+    has_words,
     width: stamp.width,
     stride,
   }
@@ -112,7 +116,7 @@ pub spec fn Line.has_rows(self, stamps: Stamps, rows: Int, out: [Ascii]) -> Bool
 // Writes a block's rows, which are the `count` from `first` on.
 pub inline fn Line.put(
   self,
-  digits: Digits,
+  edit digits: Digits,
   first: Size,
   count: RowCount,
   edit out: [Ascii],
@@ -123,6 +127,7 @@ pub inline fn Line.put(
   proved require every row in 0..count { @is_ready(stamps[first + row], digits, row) }
   claim @has_rows(stamps, first + count, out)
 
+  if @has_words { words.spell(digits.main, edit digits.words) }
   @scatter.run(digits, count, edit out[first * @stride..])
   proof @block_is_put(stamps, digits, first, count, old out, out)
 }

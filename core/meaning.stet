@@ -75,8 +75,62 @@ pub spec fn is_right_kind(pattern: Pattern, text: [u8], column: Int) -> Bool {
   match pattern.field_at(column) {
     none => pattern.picture.get(column) == byte
     some(:offset_sign) => byte == '+' or byte == '-'
+    some(field) if pattern.is_word(field) => 'a' <= small(byte) <= 'z'
     else => '0' <= byte <= '9'
   }
+}
+
+pub spec fn small(byte: Int) -> Int {
+  if 'A' <= byte <= 'Z' { byte - 'A' + 'a' } else { byte }
+}
+
+// Three letters, none of them a capital.
+pub spec data Name { first: Int, second: Int, third: Int }
+
+spec fn name(first: Int, second: Int, third: Int) -> Name { Name { first, second, third } }
+
+pub spec fn Name.letter(self, at: Int) -> Int {
+  if at == 0 { @first } else if at == 1 { @second } else { @third }
+}
+
+pub spec fn month_name(month: Int) -> Name {
+  match month {
+    1 => name('j', 'a', 'n')
+    2 => name('f', 'e', 'b')
+    3 => name('m', 'a', 'r')
+    4 => name('a', 'p', 'r')
+    5 => name('m', 'a', 'y')
+    6 => name('j', 'u', 'n')
+    7 => name('j', 'u', 'l')
+    8 => name('a', 'u', 'g')
+    9 => name('s', 'e', 'p')
+    10 => name('o', 'c', 't')
+    11 => name('n', 'o', 'v')
+    else => name('d', 'e', 'c')
+  }
+}
+
+// The month that has this name, or 0 if none has.
+pub spec fn month_named(given: Name) -> Int {
+  opaque
+
+  claim 0 <= result <= 12
+  claim every month in 1..=12 { (result == month) == (month_name(month) == given) }
+
+  range_list(1, 13).first_where(month => month_name(month) == given) else 0
+}
+
+// A word's letter, whatever its capitals.
+pub spec fn letter(pattern: Pattern, text: [u8], field: Field, at: Int) -> Int {
+  small(text.get(pattern.start(field) + at) else 0)
+}
+
+pub spec fn name_in(pattern: Pattern, text: [u8], field: Field) -> Name {
+  name(
+    letter(pattern, text, field, 0),
+    letter(pattern, text, field, 1),
+    letter(pattern, text, field, 2),
+  )
 }
 
 // A field's digit, or 0 if it has no more.
@@ -97,6 +151,11 @@ pub spec fn year_ending_in(digits: Int, first_year: Int) -> Int {
   first_year + (digits - first_year).floor_mod(100)
 }
 
+pub spec fn month_in(pattern: Pattern, text: [u8]) -> Int {
+  if pattern.is_word(:month) { return month_named(name_in(pattern, text, :month)) }
+  if pattern.digits(:month) > 0 { two_digits(pattern, text, :month, 0) } else { 1 }
+}
+
 // The numbers in a well-formed text. Absent ones are those of 1970-01-01 00:00:00.
 pub spec fn Format.stamp(self, text: [u8]) -> Stamp {
   opaque
@@ -108,7 +167,7 @@ pub spec fn Format.stamp(self, text: [u8]) -> Stamp {
       2 => year_ending_in(two_digits(pattern, text, :year, 0), @first_year)
       else => 100 * two_digits(pattern, text, :year, 0) + two_digits(pattern, text, :year, 2)
     },
-    month: if pattern.digits(:month) > 0 { two_digits(pattern, text, :month, 0) } else { 1 },
+    month: month_in(pattern, text),
     day: if pattern.digits(:day) > 0 { two_digits(pattern, text, :day, 0) } else { 1 },
     hour: two_digits(pattern, text, :hour, 0),
     minute: two_digits(pattern, text, :minute, 0),
@@ -245,6 +304,13 @@ pub spec fn decimal(number: Int, after: Int) -> Int {
   leading.floor_mod(10)
 }
 
+// A letter as it's written in one of a word's columns.
+spec fn Format.cased(self, letter: Int, column: Int) -> u8 {
+  require 'a' <= letter <= 'z'
+
+  u8(if @pattern.picture.get(column) == 'A' { letter - 'a' + 'A' } else { letter })
+}
+
 // A timestamp's byte in a column.
 pub spec fn Format.byte(self, stamp: Stamp, column: Int) -> u8 {
   opaque
@@ -254,6 +320,7 @@ pub spec fn Format.byte(self, stamp: Stamp, column: Int) -> u8 {
   after = @pattern.digits(field) - 1 - at
   value = match field {
     :year => decimal(stamp.year, after)
+    :month if @pattern.is_word(:month) => return @cased(month_name(stamp.month).letter(at), column)
     :month => decimal(stamp.month, after)
     :day => decimal(stamp.day, after)
     :hour => decimal(stamp.hour, after)

@@ -20,6 +20,7 @@ pub data Span { field: Field, start: Size, size: FieldSize } where size <= most_
 
 pub table most_digits(field: Field) -> FieldSize {
   :year        => 4
+  :month       => 3
   :fraction    => 9
   :offset_sign => 1
   else         => 2
@@ -28,7 +29,8 @@ pub table most_digits(field: Field) -> FieldSize {
 pub type FieldSize = Int where 0 <= it <= 9
 
 pub data Pattern {
-  // A byte for each column. Outside the spans, it's the byte that every timestamp has there.
+  // A byte for each column. Outside the spans, it's the byte that every timestamp has there. A word
+  // has 'A' where it's written with a capital, and otherwise 'a'.
   picture: List<u8> = [],
   spans: List<Span> = [],
   says_universal: Bool = false,
@@ -83,6 +85,18 @@ pub fn Pattern.has(self, field: Field) -> Bool {
   @size_of(field) > 0
 }
 
+pub fn Pattern.has_month_name(self) -> Bool {
+  claim result == @is_word(:month)
+
+  @size_of(:month) == 3
+}
+
+pub fn Pattern.has_words(self) -> Bool {
+  claim result == @is_worded()
+
+  @has_month_name()
+}
+
 // Returns the span that has this column, or none for punctuation.
 pub fn Pattern.span_at(self, column: Size) -> Span? {
   proved require @is_valid()
@@ -114,6 +128,13 @@ pub spec fn Pattern.start(self, field: Field) -> Int {
   @spans.first_where(span => span.field == field)?.start else 0
 }
 
+// Says whether the pattern has this field in letters.
+pub spec fn Pattern.is_word(self, field: Field) -> Bool { is_in_letters(field, @digits(field)) }
+
+pub spec fn is_in_letters(field: Field, size: Int) -> Bool { field is :month and size == 3 }
+
+pub spec fn Pattern.is_worded(self) -> Bool { @is_word(:month) }
+
 pub spec fn Pattern.covers(self, field: Field, column: Int) -> Bool {
   @start(field) <= column < @start(field) + @digits(field)
 }
@@ -138,7 +159,7 @@ pub spec fn Pattern.is_valid(self) -> Bool {
 
 pub spec fn Pattern.has_usual_sizes(self) -> Bool {
   (@digits(:year) is 0 | 2 | 4)
-    and (@digits(:month) is 0 | 2)
+    and (@digits(:month) is 0 | 2 | 3)
     and (@digits(:day) is 0 | 2)
     and (@digits(:hour) is 0 | 2)
     and (@digits(:minute) is 0 | 2)
@@ -191,9 +212,23 @@ fn Pattern.add_symbol(edit self, rest: [u8]) -> SymbolSize? {
   }
 
   size = rest.find_where(byte => byte != first) else rest.size
+
+  // "MMMM" is one symbol, which isn't known.
+  if size <= 3 and word_at(rest) is some(word) {
+    @add_word(word)
+    return word.symbol.size
+  }
+
   @add_field(try field_of(first, size), size)
   size
 }
+
+table Word      | symbol: Str | field: Field | picture: Str {
+  month         | "Mmm"       | :month       | "Aaa"
+  capital_month | "MMM"       | :month       | "AAA"
+}
+
+fn word_at(rest: [u8]) -> Word? { Word.all.first_where(word => rest.starts_with(word.symbol)) }
 
 table field_of(letter: u8, size: Int) -> Field? {
   'Y' | 2 or 4 => :year
@@ -228,11 +263,20 @@ fn Pattern.add_offset(edit self, rest: [u8]) -> Size {
 
 fn Pattern.add_field(edit self, field: Field, size: FieldSize) {
   proved require @spans_are_in_order() and is_size_of(field, size)
+  proved require not is_in_letters(field, size)
   claim @spans_are_in_order() and adds_ascii(old @picture, @picture)
   claim @spans == old @spans + [Span { field, start: old @picture.size, size }]
 
   @spans.push(Span { field, start: @picture.size, size })
   @picture.grow_by(size, if field is :offset_sign { '+' } else { '0' })
+}
+
+fn Pattern.add_word(edit self, word: Word) {
+  proved require @is_laid_out()
+  claim @is_laid_out() and adds_ascii(old @picture, @picture)
+
+  @spans.push(Span { field: word.field, start: @picture.size, size: word.picture.size })
+  @picture.extend(word.picture)
 }
 
 // The fields have to run without a gap from the year, or from the hour if there's no date.

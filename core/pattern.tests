@@ -30,12 +30,13 @@ test "a mark of universal time is noticed, unless it's escaped" {
 test "a mistaken pattern is refused" {
   expect Pattern.parse("yyyy-MM-DD") fails :unknown_symbol(0)
   expect Pattern.parse("YYY-MM") fails :unknown_symbol(0)
-  expect Pattern.parse("DD MMM YYYY") fails :unknown_symbol(3)
+  expect Pattern.parse("DD MMMM YYYY") fails :unknown_symbol(3)
   expect Pattern.parse("hh:mm:ss.ffffffffff") fails :unknown_symbol(9)
   expect Pattern.parse("hh:mm+02:00") fails :unknown_symbol(6)
   expect Pattern.parse("hh+zzz") fails :unknown_symbol(5)
   expect Pattern.parse(`hh\`) fails :unknown_symbol(2)
   expect Pattern.parse("YYYY-MM-DD hh:MM") fails :repeated_field(:month)
+  expect Pattern.parse("YYYY-MM-DD Mmm") fails :repeated_field(:month)
   expect Pattern.parse("YYYY-mm-DD") fails :missing_field(:month)
   expect Pattern.parse(each("", "--", "+zz", "MM-DD hh:mm")) fails :missing_field(:year)
   expect Pattern.parse("YYYY-MM hh") fails :missing_field(:day)
@@ -48,6 +49,11 @@ data Symbol { text: Str, picture: Str, fields: List<(Field, Size, Size)> = [] }
 // Each field's first column is counted from the symbol's own start.
 fn symbol(text: Str, field: Field) -> Symbol {
   Symbol { text, picture: "000000000"[..text.size], fields: [(field, 0, text.size)] }
+}
+
+fn word(text: Str, field: Field) -> Symbol {
+  picture = if text == "Mmm" { "Aaa" } else { "AAA" }
+  Symbol { text, picture, fields: [(field, 0, text.size)] }
 }
 
 fn any_punctuation() -> Symbol {
@@ -72,7 +78,7 @@ test "any order of symbols gives their own columns" (seed: u64, count: u8, has_d
   var rng = random.new(seed)
   all = [
     symbol(sim.one_of(["YY", "YYYY"]), :year),
-    symbol("MM", :month),
+    if Sim.below(2) == 0 { symbol("MM", :month) } else { word(sim.one_of(["Mmm", "MMM"]), :month) },
     symbol("DD", :day),
     symbol("hh", :hour),
     symbol("mm", :minute),

@@ -9,6 +9,7 @@ import ./refusals { Refusal, Verdict, lists, verdict_for }
 import ./sharing { Job }
 import ./shuffles { Digits, Gather, Lanes, block_rows }
 import ./slots
+import ./words { Words }
 
 pub type Stride = Size where it > 0
 
@@ -86,6 +87,10 @@ inline fn Rows.cell(self, row: Size, width: Size) -> [u8] {
 pub type Reader {
   pub readonly format: ProofOnly<Format>,
   gather: Gather,
+
+  // This is none unless the layout has words.
+  words: Words?,
+
   pub readonly width: Size,
 
   // This is none unless the year has two digits.
@@ -109,6 +114,7 @@ pub fn Reader.new(pattern: Pattern, window: CenturyWindow?, offset: Offset) -> R
   Reader {
     format: proof_only(format),
     gather: Gather(pattern),
+    words: if pattern.has_words() { Words(pattern) } else { none },
     width: pattern.width(),
     window,
     offset: if pattern.has(:offset_sign) { 0 } else { offset },
@@ -223,6 +229,7 @@ pub inline fn Reader.load(self, rows: Rows, first: Size, edit into: Gathered) ->
   }
 
   @gather_block(rows, first, edit into)
+  if @words is some(present) { present.read(edit into.digits, edit into.mismatches) }
   decoded = block.decode(into.digits, into.mismatches, @gather.has_fine, @window else 0, @offset)
   prove every row in 0..min(block_rows, rows.size() - first) {
     is_loaded(@format, rows.text(first + row, @width), decoded.lane(row), into.digits, row)

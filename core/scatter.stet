@@ -18,8 +18,10 @@ data Piece {
   lowest: Vector = [0; piece_size],
   from_main: Vector = [blank; piece_size],
   from_fine: Vector = [blank; piece_size],
+  from_words: Vector = [blank; piece_size],
   has_main: Bool = false,
   has_fine: Bool = false,
+  has_words: Bool = false,
 }
 
 pub type Scatter {
@@ -73,8 +75,10 @@ fn Piece.set(edit self, lane: Size, column: Column) {
   slot = column.slot else return
   if slot < vector_size {
     (@from_main[lane], @has_main) = (u8(slot), true)
-  } else {
+  } else if slot < 2 * vector_size {
     (@from_fine[lane], @has_fine) = (u8(slot - vector_size), true)
+  } else {
+    (@from_words[lane], @has_words) = (u8(slot - 2 * vector_size), true)
   }
 }
 
@@ -104,12 +108,14 @@ pub simd fn Scatter.run(self, digits: Digits, count: RowCount, edit out: [Ascii]
     spec before = out
     proof @piece_is_sound(number)
     edit rest = out[number * piece_size..]
-    if piece.has_fine {
-      piece.run(true, true, @width, digits, count, edit rest)
+    if piece.has_words {
+      piece.run(true, true, true, @width, digits, count, edit rest)
+    } else if piece.has_fine {
+      piece.run(true, true, false, @width, digits, count, edit rest)
     } else if piece.has_main {
-      piece.run(true, false, @width, digits, count, edit rest)
+      piece.run(true, false, false, @width, digits, count, edit rest)
     } else {
-      piece.run(false, false, @width, digits, count, edit rest)
+      piece.run(false, false, false, @width, digits, count, edit rest)
     }
 
     proof @piece_is_written(digits, count, number, before, out)
@@ -122,12 +128,14 @@ inline fn Piece.run(
   self,
   has_main: Bool,
   has_fine: Bool,
+  has_words: Bool,
   width: Size,
   digits: Digits,
   count: RowCount,
   edit out: [Ascii],
 ) {
-  proved require (has_main or not @has_main) and (has_fine or not @has_fine) and @is_sound()
+  proved require (has_main or not @has_main) and (has_fine or not @has_fine)
+  proved require (has_words or not @has_words) and @is_sound()
   claim @has_put(digits, width, count, old out, out)
 
   proof unfold @has_put(digits, width, 0, old out, out)
@@ -142,6 +150,7 @@ inline fn Piece.run(
         bytes = @filled(
           has_main,
           has_fine,
+          has_words,
           digits,
           (n * 4 + quarter) * vector_size,
           proof_only(quarter * 8 + n),
@@ -158,7 +167,7 @@ inline fn Piece.run(
     invariant @has_put(digits, width, row, old out, out)
 
     spec before = out
-    bytes = @filled(has_main, has_fine, digits, place_of(row), proof_only(row))
+    bytes = @filled(has_main, has_fine, has_words, digits, place_of(row), proof_only(row))
     shuffles.put(bytes, edit out[row * width..])
     proof @line_is_put(digits, width, row, bytes, old out, before, out)
   }
@@ -174,17 +183,20 @@ inline fn Piece.filled(
   self,
   has_main: Bool,
   has_fine: Bool,
+  has_words: Bool,
   digits: Digits,
   place: Size,
   row: ProofOnly<Int>,
 ) -> [Ascii; piece_size] {
-  proved require (has_main or not @has_main) and (has_fine or not @has_fine) and @is_sound()
+  proved require (has_main or not @has_main) and (has_fine or not @has_fine)
+  proved require (has_words or not @has_words) and @is_sound()
   proved require 0 <= row < block_rows and place == (row % 8 * 4 + row / 8) * vector_size
   claim every k in 0..piece_size { result[k] == @byte(digits, row, k) }
 
   var bytes = @lowest, low: [Ascii; piece_size] = [0; piece_size]
   if has_main { add_slots(edit bytes, digits.main, place, @from_main) }
   if has_fine { add_slots(edit bytes, digits.fine, place, @from_fine) }
+  if has_words { add_slots(edit bytes, digits.words, place, @from_words) }
   for k in 0..piece_size { low[k] = bytes[k] & 0x7f }
 
   low

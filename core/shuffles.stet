@@ -25,11 +25,12 @@ pub type Plane = [u8; block_rows * vector_size]
 // Returns where a row's slots begin in a plane.
 pub inline fn place_of(row: Row) -> Size { (row % 8 * 4 + row / 8) * vector_size }
 
-// A block of timestamps in standard form. Each has its first 16 slots in the main plane, and the
-// others in the fine one. Most layouts have no fraction or offset, and never touch the fine plane.
+// A block of timestamps in standard form. Each has 16 slots in each plane. Most layouts have no
+// fraction or offset, and never touch the fine plane. Only those with words touch the last one.
 pub data Digits {
   main: Plane = [0; block_rows * vector_size],
   fine: Plane = [0; block_rows * vector_size],
+  words: Plane = [0; block_rows * vector_size],
 }
 
 pub spec fn slot_in(plane: Plane, row: Int, slot: Int) -> u8 {
@@ -39,8 +40,9 @@ pub spec fn slot_in(plane: Plane, row: Int, slot: Int) -> u8 {
 }
 
 pub spec fn Digits.slot(self, row: Int, slot: Int) -> u8 {
-  require 0 <= row < block_rows, 0 <= slot < 32
+  require 0 <= row < block_rows, 0 <= slot < 48
 
+  if slot >= 32 { return slot_in(@words, row, slot - 32) }
   if slot < 16 { slot_in(@main, row, slot) } else { slot_in(@fine, row, slot - 16) }
 }
 
@@ -87,6 +89,7 @@ data GatherPiece {
   range: Quad = [255; 64],
   to_main: Quad = [blank; 64],
   to_fine: Quad = [blank; 64],
+  to_words: Quad = [blank; 64],
 }
 
 const half = vector_size / 2
@@ -95,6 +98,7 @@ pub type Gather {
   pub readonly pattern: ProofOnly<Pattern>,
   pieces: List<GatherPiece> where it.size > 0,
   pub readonly has_fine: Bool,
+  has_words: Bool,
 
   // The digits of the fields that the layout lacks: 1970-01-01, at midnight.
   implied: Quad,
@@ -106,6 +110,7 @@ pub type Gather {
   claim @pattern.is_valid()
   claim @misfit.size == max(@pattern.picture.size, half) and every byte in @misfit { byte == 0xff }
   claim @has_fine == (@pattern.digits(:fraction) > 0 or @pattern.digits(:offset_sign) > 0)
+  claim @has_words == @pattern.is_worded()
   claim every k in 0..64 {
     @implied[k] == slots.implied_value(@pattern, k % vector_size)
   }
@@ -133,6 +138,7 @@ pub fn Gather.new(pattern: Pattern) -> Gather {
     pattern: known,
     pieces,
     has_fine: uses_fine_plane(pattern),
+    has_words: pattern.has_words(),
     implied,
     misfit: List.filled(reach, 0xff),
   }
@@ -164,26 +170,28 @@ fn gather_piece(
       piece.checks(k, pattern, if k < lane { lane_column(number, k, reach) } else { columns.size })
     }
 
-    invariant every slot in 0..32 {
+    invariant every slot in 0..48 {
       is_route(piece.route(0, slot), column_of(pattern, slot), number, reach, lane)
     }
 
     at = column_at(number, lane, reach)
     proof slots.column_has_its_slot(pattern, at)
-    prove every slot in 0..32 {
+    prove every slot in 0..48 {
       if column_of(pattern, slot) == at { at < columns.size and slots.slot_at(pattern, at) == slot }
     } by {
       slots.slot_has_its_column(pattern, slot)
     }
 
     column = columns.get(at) else continue
-    piece.lowest[lane] = column.lowest
+    piece.lowest[lane] = column.lowest_read()
     piece.range[lane] = column.range
     slot = column.slot else continue
     if slot < vector_size {
       piece.to_main[slot] = u8(lane)
-    } else {
+    } else if slot < 2 * vector_size {
       piece.to_fine[slot - vector_size] = u8(lane)
+    } else {
+      piece.to_words[slot - 2 * vector_size] = u8(lane)
     }
   }
 
@@ -191,6 +199,7 @@ fn gather_piece(
   repeat_quarter(edit piece.range)
   repeat_quarter(edit piece.to_main)
   repeat_quarter(edit piece.to_fine)
+  repeat_quarter(edit piece.to_words)
   piece
 }
 
@@ -213,9 +222,10 @@ pub spec fn is_gathered(
 
   require 0 <= row < block_rows
 
-  (mismatch == 0) == slots.is_all_in_range(pattern, text) and every slot in 0..32 {
-    digits.slot(row, slot) == slots.slot_value(pattern, text, slot)
-  }
+  (mismatch == 0) == slots.is_all_in_range(pattern, text)
+    and every slot in 0..slots.slot_count(pattern) {
+      digits.slot(row, slot) == slots.slot_value(pattern, text, slot)
+    }
 }
 
 // Gathers a block of cells. A row's item of `mismatches` is 0 only if it has the right width, and
@@ -279,11 +289,13 @@ inline fn Gather.run(self, edit digits: Digits, edit mismatches: Lanes, text_of:
   }
 
   // Each arm gets its own copy of the loop.
-  match (@misfit.size, @has_fine) {
-    (0..=16, false) => @run_with(:halves, false, edit digits, edit mismatches, text_of)
-    (0..=16, true) => @run_with(:halves, true, edit digits, edit mismatches, text_of)
-    (17..=32, false) => @run_with(:ends, false, edit digits, edit mismatches, text_of)
-    else => @run_with(:any, true, edit digits, edit mismatches, text_of)
+  match (@misfit.size, @has_fine, @has_words) {
+    (0..=16, _, true) => @run_with(:halves, true, true, edit digits, edit mismatches, text_of)
+    (_, _, true) => @run_with(:any, true, true, edit digits, edit mismatches, text_of)
+    (0..=16, false, _) => @run_with(:halves, false, false, edit digits, edit mismatches, text_of)
+    (0..=16, true, _) => @run_with(:halves, true, false, edit digits, edit mismatches, text_of)
+    (17..=32, false, _) => @run_with(:ends, false, false, edit digits, edit mismatches, text_of)
+    else => @run_with(:any, true, false, edit digits, edit mismatches, text_of)
   }
 }
 
@@ -291,11 +303,12 @@ inline fn Gather.run_with(
   self,
   loads: Loads,
   has_fine: Bool,
+  has_words: Bool,
   edit digits: Digits,
   edit mismatches: Lanes,
   text_of: fn(Row) -> [u8],
 ) {
-  proved require @can_load(loads) and (has_fine or not @has_fine)
+  proved require @can_load(loads) and (has_fine or not @has_fine) and has_words == @has_words
   proved require every row in 0..block_rows { text_of(row).size == @misfit.size }
   proved require @has_fine or is_blank(digits.fine)
   claim @has_fine or is_blank(digits.fine)
@@ -311,7 +324,7 @@ inline fn Gather.run_with(
     rows = [text_of(n), text_of(n + 8), text_of(n + 16), text_of(n + 24)]
     found = @find(loads, first, last, rows)
     spec (earlier_digits, earlier_excesses) = (digits, excesses)
-    found.store(n, has_fine, edit digits, edit excesses)
+    found.store(n, has_fine, has_words, edit digits, edit excesses)
     prove every row in 0..block_rows {
       if row % 8 < n { is_stored(@pattern, text_of(row), digits, excesses, row) }
     } by {
@@ -457,7 +470,7 @@ inline fn load_quad(rows: [[u8]; 4], start: Size) -> Quad {
 }
 
 // What's been gathered of four rows. `excess` is 0 where every byte has been in its range.
-data Found { main: Quad, fine: Quad = [0; 64], excess: Quad = [0; 64] }
+data Found { main: Quad, fine: Quad = [0; 64], words: Quad = [0; 64], excess: Quad = [0; 64] }
 
 inline fn Found.add(edit self, piece: GatherPiece, bytes: Quad) {
   claim is_added(old self, self, piece, bytes)
@@ -467,12 +480,14 @@ inline fn Found.add(edit self, piece: GatherPiece, bytes: Quad) {
   for k in 0..64 { @excess[k] |= values[k].saturating_sub(piece.range[k]) }
   for k in 0..64 { @main[k] |= shuffled(values, piece.to_main, k) }
   for k in 0..64 { @fine[k] |= shuffled(values, piece.to_fine, k) }
+  for k in 0..64 { @words[k] |= shuffled(values, piece.to_words, k) }
 }
 
 inline fn Found.store(
   self,
   n: Size,
   has_fine: Bool,
+  has_words: Bool,
   edit digits: Digits,
   edit excesses: [Lanes; 8],
 ) {
@@ -485,6 +500,11 @@ inline fn Found.store(
     digits.fine[k] == if has_fine and k / 64 == n { @fine[k % 64] } else { (old digits).fine[k] }
   }
 
+  claim every k in 0..512 {
+    digits.words[k]
+      == if has_words and k / 64 == n { @words[k % 64] } else { (old digits).words[k] }
+  }
+
   claim every other in 0..8 { other == n or excesses[other] == (old excesses)[other] }
   claim every k in 0..32 {
     excesses[n][k] == Int(@excess[2 * k]) + 256 * @excess[2 * k + 1]
@@ -494,6 +514,10 @@ inline fn Found.store(
   for k in 0..64 { digits.main[n * 64 + k] = @main[k] }
   if has_fine {
     for k in 0..64 { digits.fine[n * 64 + k] = @fine[k] }
+  }
+
+  if has_words {
+    for k in 0..64 { digits.words[n * 64 + k] = @words[k] }
   }
 }
 

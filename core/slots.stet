@@ -1,21 +1,27 @@
 // Gives each column of a pattern the bytes that it allows, and the standard slot for its digit.
-// A timestamp has 32 slots, and each holds the value of one digit.
+// A timestamp has 48 slots, and each holds the value of one digit or letter.
 //
 //   0 to 15    Y Y Y Y  M M D D  h h m m  s s . .
 //   16 to 31   . f f f  . f f f  ± f f f  z z z z
+//   32 to 47   M m m .  . . . .  . . . .  . . . .
 //
-// The fraction is grouped into milliseconds, microseconds and nanoseconds.
+// The fraction is grouped into milliseconds, microseconds and nanoseconds. The last row is for
+// words, which words.stet turns into digits of the first row, and back.
 
 part proofs/slots
 
 import ./meaning { Stamp, decimal }
 import ./pattern { Field, Pattern, Span }
 
-pub type Slot = Int where 0 <= it < 32
+pub type Slot = Int where 0 <= it < 48
 
 // A sign's slot holds its distance from '+'. A comma lies between the two, and gets past `gather`.
 pub const comma = 1
 pub const minus = 2
+
+// A letter that's read has its distance from 'A', so the six marks between 'Z' and 'a' get past
+// `gather` too. One that's written has its place in the alphabet, and its column has the capitals.
+pub const letter_range = 57
 
 fn slot_of(span: Span, digit: Size) -> Slot {
   require digit < span.size
@@ -23,7 +29,7 @@ fn slot_of(span: Span, digit: Size) -> Slot {
 
   match span.field {
     :year => 4 - span.size + digit
-    :month => 4 + digit
+    :month => if span.size == 3 { 32 + digit } else { 4 + digit }
     :day => 6 + digit
     :hour => 8 + digit
     :minute => 10 + digit
@@ -35,8 +41,13 @@ fn slot_of(span: Span, digit: Size) -> Slot {
   }
 }
 
-// A column may hold any byte from `lowest` to `lowest + range`.
+// A column is written as `lowest` plus its slot, and may hold any byte up to `range` above
+// `lowest_read()`.
 pub data Column { lowest: u8, range: u8 = 0, slot: Slot? = none }
+
+pub fn Column.lowest_read(self) -> u8 {
+  if @range == letter_range { 'A' } else { @lowest }
+}
 
 pub fn columns_of(pattern: Pattern) -> List<Column> {
   proved require pattern.is_valid()
@@ -52,7 +63,12 @@ fn column_in(pattern: Pattern, column: Size) -> Column {
 
   lowest = pattern.picture[column]
   span = pattern.span_at(column) else return Column { lowest }
-  range: u8 = if span.field is :offset_sign { minus } else { 9 }
+  range: u8 = match lowest {
+    '+' => minus
+    '0' => 9
+    else => letter_range
+  }
+
   Column { lowest, range, slot: slot_of(span, column - span.start) }
 }
 
@@ -90,7 +106,14 @@ pub spec fn is_column(column: Column, pattern: Pattern, at: Int) -> Bool {
 }
 
 pub spec fn range_of(slot: Int) -> Int {
-  if slot < 0 { 0 } else if slot == 24 { 2 } else { 9 }
+  if slot < 0 { 0 } else if slot == 24 { 2 } else if is_for_letter(slot) { 57 } else { 9 }
+}
+
+pub spec fn is_for_letter(slot: Int) -> Bool { 32 <= slot < 42 }
+
+// How many slots are gathered and scattered.
+pub spec fn slot_count(pattern: Pattern) -> Int {
+  if pattern.is_worded() { 48 } else { 32 }
 }
 
 // The slot for a column's digit, or -1 for punctuation.
@@ -105,7 +128,7 @@ pub spec fn slot_at(pattern: Pattern, column: Int) -> Int {
 pub spec fn column_of(pattern: Pattern, slot: Int) -> Int {
   opaque
 
-  field = field_in(slot) else return -1
+  field = field_in(pattern, slot) else return -1
   digit = digit_in(slot, pattern.digits(field))
   if 0 <= digit < pattern.digits(field) { pattern.start(field) + digit } else { -1 }
 }
@@ -114,10 +137,15 @@ pub spec fn column_of(pattern: Pattern, slot: Int) -> Int {
 pub spec fn value_at(pattern: Pattern, text: [u8], column: Int) -> u8 {
   opaque
 
-  (text.get(column) else 0) -% (pattern.picture.get(column) else 0)
+  (text.get(column) else 0) -% lowest_at(pattern, column)
 }
 
-// Says whether a column has a byte that it allows, or a comma for a sign.
+pub spec fn lowest_at(pattern: Pattern, column: Int) -> u8 {
+  lowest = pattern.picture.get(column) else return 0
+  if is_for_letter(slot_at(pattern, column)) { 'A' } else { lowest }
+}
+
+// Says whether a column has a byte that it allows, or one of those that get past `gather`.
 pub spec fn is_in_range(pattern: Pattern, text: [u8], column: Int) -> Bool {
   opaque
 
@@ -159,11 +187,12 @@ pub spec fn digit_of(stamp: Stamp, slot: Int) -> Int {
     17..=19 => decimal(stamp.nanosecond, 25 - slot)
     21..=23 => decimal(stamp.nanosecond, 26 - slot)
     25..=27 => decimal(stamp.nanosecond, 27 - slot)
+    32..=34 => meaning.month_name(stamp.month).letter(slot - 32) - 'a'
     else => zone_digit(stamp.zone, slot)
   }
 }
 
-pub spec fn is_for_offset(slot: Int) -> Bool { slot == 24 or slot >= 28 }
+pub spec fn is_for_offset(slot: Int) -> Bool { slot == 24 or 28 <= slot < 32 }
 
 pub spec fn zone_digit(zone: meaning.Zone, slot: Int) -> Int {
   match slot {

@@ -73,7 +73,7 @@ pub inline fn store_centuries(edit main: Plane, years: Lanes) {
 
 // Returns the two slots that spell a number below 100. The factor is a tenth of 2^16, rounded up,
 // and the last line is `tens + 256 * (number - 10 * tens)`.
-inline fn spelling(number: u16) -> u16 {
+pub inline fn spelling(number: u16) -> u16 {
   claim if number < 100 { result == pair_for(number) }
 
   tens = u16((u32(number) * 6554) >> 16)

@@ -28,6 +28,7 @@ pub type Writer {
 
   pub readonly offset: Offset,
   has_fraction: Bool,
+  has_words: Bool,
 
   // The years that the layout can show, and their first and last days.
   first_year: Year,
@@ -60,6 +61,7 @@ pub fn Writer.new(pattern: Pattern, window: CenturyWindow?, offset: Offset) -> W
     keeping_scatter: if has_offset { Scatter(columns) } else { none },
     offset,
     has_fraction: pattern.has(:fraction),
+    has_words: pattern.has_words(),
     first_year: u16(first_year),
     last_year: u16(last_year),
     first_day: calendar.day_number(u16(first_year), 1, 1),
@@ -73,10 +75,10 @@ pub fn Writer.line(self, ending: Str, keeps_offsets: Bool = false) -> Line {
   claim result.keeps_offsets == (keeps_offsets and @format.pattern.digits(:offset_sign) > 0)
 
   if keeps_offsets and @keeping_scatter is some(keeping) {
-    return Line(keeping, ending, @format, proof_only(true))
+    return Line(keeping, @has_words, ending, @format, proof_only(true))
   }
 
-  Line(@scatter, ending, @format, proof_only(false))
+  Line(@scatter, @has_words, ending, @format, proof_only(false))
 }
 
 // The job of writing some values.
@@ -171,7 +173,7 @@ simd fn Writer.write(
       )
     }
 
-    line.put(digits, first, count, edit out, stamps)
+    line.put(edit digits, first, count, edit out, stamps)
   }
 
   refused = refusals.list(verdicts)

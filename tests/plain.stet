@@ -17,12 +17,30 @@ pub fn outcome<T>(work: fn() -> T fails Reason) -> Outcome<T> {
   :accepted(work() catch reason { return :refused(reason) })
 }
 
+pub const months: [Str; 12] = [
+  "Jan", "Feb", "Mar", "Apr", "May", "Jun", "Jul", "Aug", "Sep", "Oct", "Nov", "Dec",
+]
+
+// Gives each word's symbol letters of its own, so that "MMmm" isn't searched for a month name.
+pub fn marked(pattern: Str) -> Text {
+  marks: List<(Str, Str)> = [("MMM", "NNN"), ("MM", "MM"), ("Mmm", "Nnn")]
+  var bytes = List<u8>()
+  while bytes.size < pattern.size {
+    rest = pattern.bytes[bytes.size..]
+    bytes.extend(marks.first_where(each => rest.starts_with(each.0))?.1.bytes else rest[..1])
+  }
+
+  bytes.utf8_lossy()
+}
+
 pub fn parse(format: Format, text: [u8]) -> Instant fails Reason {
-  pattern = format.pattern
+  pattern = marked(format.pattern)
   if text.size != pattern.size { fail Reason.wrong_width }
   for at, byte in text {
     is_right = if is_digit_at(pattern, at) {
       byte.is_digit()
+    } else if "Nn".has(pattern[at]) {
+      byte.is_letter()
     } else if is_sign_at(pattern, at) {
       byte == '+' or byte == '-'
     } else {
@@ -38,7 +56,11 @@ pub fn parse(format: Format, text: [u8]) -> Instant fails Reason {
     while year % 100 != digits { year += 1 }
   }
 
-  month = number(pattern, text, "MM") else 1
+  var month = number(pattern, text, "MM") else 1
+  if word(pattern, text, "nnn") is some(given) {
+    month = 1 + (months.find_where(name => given.equals_no_case_ascii(name)) else -1)
+  }
+
   if month < 1 or month > 12 { fail Reason.no_such_month }
   date = time.Date.of(year, month, number(pattern, text, "DD") else 1) else fail Reason.no_such_day
   hour = number(pattern, text, "hh") else 0
@@ -99,7 +121,7 @@ fn show(format: Format, instant: Instant) -> Text fails Reason {
   date = time.Date.from_day_number(day)
   second = local.floor_mod(86_400)
 
-  var text = format.pattern.replace("YYYY", date.year.zero_pad(4))
+  var text = marked(format.pattern).replace("YYYY", date.year.zero_pad(4))
   if text.contains("YY")
       and not (format.century_window <= date.year < format.century_window + 100) {
     fail Reason.year_does_not_fit
@@ -117,7 +139,9 @@ fn show(format: Format, instant: Instant) -> Text fails Reason {
   ]
   for (symbol, value) in fields { text = text.replace(symbol, value.zero_pad(2)) }
   for digit in instant.nanoseconds.zero_pad(9).chars { text = text.replace_first("f", "{digit}") }
-  text
+
+  month = months[date.month - 1]
+  text.replace("Nnn", month).replace("NNN", month.upper_ascii())
 }
 
 fn is_digit_at(pattern: Str, at: Int) -> Bool { "YMDhmsfz".has(pattern[at]) }
@@ -127,6 +151,11 @@ fn is_sign_at(pattern: Str, at: Int) -> Bool { pattern.bytes[at..].starts_with("
 fn number(pattern: Str, text: [u8], symbol: Str) -> Int? {
   at = try pattern.find_bytes(symbol)
   text[at..at + symbol.size].to_int()
+}
+
+fn word(pattern: Str, text: [u8], symbol: Str) -> List<u8>? {
+  at = try pattern.lower_ascii().find_bytes(symbol)
+  text[at..at + symbol.size]
 }
 
 fn stated_offset(pattern: Str, text: [u8]) -> Int? fails Reason {

@@ -157,11 +157,12 @@ fn compare<T: Equal + Shown>(
 
 fn one_of<T: Copy>(edit rng: Rng, items: [T]) -> T { items[rng.below(items.size)] }
 
-// Any run of fields, in any order, from 2 to over 100 bytes wide.
+// Any run of fields, in any order, from 2 to over 100 bytes wide. Half of them may have words.
 fn any_format(edit rng: Rng) -> Format {
+  has_words = rng.below(2) == 0
   all: List<Text> = [
     one_of(edit rng, ["YY", "YYYY"]),
-    "MM",
+    if has_words { one_of(edit rng, ["MM", "Mmm", "MMM"]) } else { "MM" },
     "DD",
     "hh",
     "mm",
@@ -201,7 +202,8 @@ fn any_count(edit rng: Rng) -> Size {
 }
 
 fn any_rows(edit rng: Rng, format: Format, extra_rows: Size) -> List<Text> {
-  List.filled_by(any_count(edit rng) + extra_rows, _ => any_row(edit rng, format.pattern))
+  pattern = plain.marked(format.pattern)
+  List.filled_by(any_count(edit rng) + extra_rows, _ => any_row(edit rng, pattern))
 }
 
 // Fields are often at their limits or just past them, and some rows have a wrong byte or width.
@@ -215,12 +217,27 @@ fn any_row(edit rng: Rng, pattern: Str) -> Text {
   for symbol in ["mm", "ss", "zz"] { row = row.replace(symbol, any_pair(edit rng, 0, 59)) }
   while row.has('f') { row = row.replace_first("f", "{rng.below(10)}") }
 
+  month = any_word(edit rng, one_of(edit rng, plain.months))
+  row = row.replace("NNN", "Nnn").replace("Nnn", month)
+
   var bytes = row.into_bytes()
   match rng.below(32) {
     0 => bytes.push('0')
     1 => _ = bytes.pop()
     2 => bytes[rng.below(bytes.size)] = u8(rng.below(128))
     3 => bytes[rng.below(bytes.size)] = one_of(edit rng, ",/:9".bytes)
+    else => {}
+  }
+
+  bytes.utf8_lossy()
+}
+
+// Returns the word in any capitals, and sometimes with a wrong letter or a mark near the letters.
+fn any_word(edit rng: Rng, word: Str) -> Text {
+  var bytes = word.bytes.map(byte => if rng.below(3) == 0 { byte ^ 0x20 } else { byte })
+  match rng.below(24) {
+    0 => bytes[rng.below(bytes.size)] = 'a' + u8(rng.below(26))
+    1 => bytes[rng.below(bytes.size)] = one_of(edit rng, "@[_`\{".bytes)
     else => {}
   }
 

@@ -3,15 +3,17 @@ part of pattern
 pub spec fn is_size_of(field: Field, size: Int) -> Bool {
   match field {
     :year => size == 2 or size == 4
+    :month => size == 2 or size == 3
     :fraction => size >= 1
     :offset_sign => size == 1
     else => size == 2
   }
 }
 
-// The byte that the picture has in a field's columns.
-pub spec fn zero_of(field: Field) -> u8 {
-  if field is :offset_sign { '+' } else { '0' }
+// Says whether the picture may have this byte in a field's columns.
+pub spec fn is_zero_of(field: Field, size: Int, byte: u8) -> Bool {
+  if is_in_letters(field, size) { return byte == 'A' or byte == 'a' }
+  byte == if field is :offset_sign { '+' } else { '0' }
 }
 
 spec fn Pattern.spans_are_in_order(self) -> Bool {
@@ -19,7 +21,7 @@ spec fn Pattern.spans_are_in_order(self) -> Bool {
     is_size_of(span.field, span.size)
       and span.start + span.size <= @picture.size
       and every column in span.start..span.start + span.size {
-        @picture[column] == zero_of(span.field)
+        is_zero_of(span.field, span.size, @picture[column])
       }
   })
     and every j in 0..@spans.size {
@@ -61,7 +63,7 @@ pub proof fn Pattern.field_has_its_columns(self, field: Field, column: Int) {
   require @is_valid()
   claim (@field_at(column) == field) == @covers(field, column)
   claim if @covers(field, column) {
-    0 <= column < @picture.size and @picture[column] == zero_of(field)
+    0 <= column < @picture.size and is_zero_of(field, @digits(field), @picture[column])
   }
 }
 

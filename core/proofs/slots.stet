@@ -3,7 +3,7 @@ part of slots
 spec fn slot_for(field: Field, size: Int, digit: Int) -> Int {
   digit + match field {
     :year => 4 - size
-    :month => 4
+    :month => if size == 3 { 32 } else { 4 }
     :day => 6
     :hour => 8
     :minute => 10
@@ -15,10 +15,10 @@ spec fn slot_for(field: Field, size: Int, digit: Int) -> Int {
   }
 }
 
-spec fn field_in(slot: Int) -> Field? {
+spec fn field_in(pattern: Pattern, slot: Int) -> Field? {
   match slot {
     0..=3 => :year
-    4 | 5 => :month
+    4 | 5 if not pattern.is_word(:month) => :month
     6 | 7 => :day
     8 | 9 => :hour
     10 | 11 => :minute
@@ -27,6 +27,7 @@ spec fn field_in(slot: Int) -> Field? {
     24 => :offset_sign
     28 | 29 => :offset_hour
     30 | 31 => :offset_minute
+    32..=34 if pattern.is_word(:month) => :month
     else => none
   }
 }
@@ -38,6 +39,7 @@ spec fn digit_in(slot: Int, size: Int) -> Int {
     17..=19 => slot - 17
     21..=23 => slot - 18
     25..=27 => slot - 19
+    32..=34 => slot - 32
     else => slot % 2
   }
 }
@@ -67,7 +69,7 @@ pub proof fn slot_has_its_column(pattern: Pattern, slot: Int) {
   claim -1 <= column < pattern.picture.size
   claim if column >= 0 { slot >= 0 and slot_at(pattern, column) == slot }
 
-  if field_in(slot) is some(field) { pattern.field_has_its_columns(field, column) }
+  if field_in(pattern, slot) is some(field) { pattern.field_has_its_columns(field, column) }
 }
 
 pub proof fn only_the_width_is_read(pattern: Pattern, text: [u8], cell: [u8]) {
@@ -109,7 +111,7 @@ pub proof fn ranges_give_the_form(pattern: Pattern, text: [u8]) {
 
 // A slot's value in a well-formed text, in terms of its field's digits.
 pub spec fn digit_for(pattern: Pattern, text: [u8], slot: Int) -> Int {
-  field = field_in(slot) else return 0
+  field = field_in(pattern, slot) else return 0
   at = digit_in(slot, pattern.digits(field))
   if pattern.digits(field) == 0 { return implied_value(pattern, slot) }
   if field is :offset_sign {
@@ -124,7 +126,9 @@ pub proof fn slot_has_its_digit(pattern: Pattern, text: [u8], slot: Int) {
   claim slot_value(pattern, text, slot) == digit_for(pattern, text, slot)
 
   column = column_of(pattern, slot)
-  if field_in(slot) is some(field) and column >= 0 { pattern.field_has_its_columns(field, column) }
+  if field_in(pattern, slot) is some(field) and column >= 0 {
+    pattern.field_has_its_columns(field, column)
+  }
 }
 
 // A timestamp's byte is its picture's, plus the digit in that column's slot.

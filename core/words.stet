@@ -1,0 +1,88 @@
+// Turns a block's words into standard digits and back, with a timestamp in each lane of a vector.
+// The calendar then works on digits alone, whether or not a layout has words.
+
+import ./block { SlotPairs, load_pairs, spelled, store_pairs }
+import ./pattern { Pattern }
+import ./shuffles { Digits, Lanes, Plane, block_rows }
+import ./spellings { spelling }
+
+// A name's three letters in one number, with five bits for each one's place in the alphabet.
+type Key = u16
+
+fn key_of(name: [u8]) -> Key {
+  require name.size == 3
+
+  u16((name[0] -% 1) % 32) * 1024 + u16((name[1] -% 1) % 32) * 32 + u16((name[2] -% 1) % 32)
+}
+
+// A month's key is at its number. The table is padded so that any four bits can index it.
+const month_keys: [Key; 16] = [
+  0,
+  key_of("jan"),
+  key_of("feb"),
+  key_of("mar"),
+  key_of("apr"),
+  key_of("may"),
+  key_of("jun"),
+  key_of("jul"),
+  key_of("aug"),
+  key_of("sep"),
+  key_of("oct"),
+  key_of("nov"),
+  key_of("dec"),
+  0,
+  0,
+  0,
+]
+
+// The words that a layout has.
+pub data Words { has_month: Bool }
+
+pub fn Words.new(pattern: Pattern) -> Words { Words { has_month: pattern.has_month_name() } }
+
+// Fills the main plane's slots for the fields that were gathered as words, and makes a row a
+// mismatch if they aren't letters. A name that no month has becomes month 00.
+pub simd fn Words.read(self, edit digits: Digits, edit mismatches: Lanes) {
+  found = load_pairs(digits.words)
+  var main = load_pairs(digits.main)
+  for row in 0..block_rows {
+    mismatches[row] |= u16(not are_letters(found[0][row], found[1][row]))
+    month = spelling(month_with(key_in(found[0][row], found[1][row])))
+    main[2][row] = if @has_month { month } else { main[2][row] }
+  }
+
+  store_pairs(edit digits.main, main)
+}
+
+// A name is in two pairs of slots: `front` has two letters, and `back` has the third.
+inline fn are_letters(front: u16, back: u16) -> Bool {
+  (front % 32 < 26) & (front / 256 % 32 < 26) & (back % 32 < 26)
+}
+
+inline fn key_in(front: u16, back: u16) -> Key {
+  front % 32 * 1024 + front / 256 % 32 * 32 + back % 32
+}
+
+inline fn pairs_for(key: Key) -> (u16, u16) { (key / 1024 + key / 32 % 32 * 256, key % 32) }
+
+// Returns 0 if no month has this key.
+inline fn month_with(key: Key) -> u16 {
+  var found: u16 = 0
+  for month in 1..13 {
+    found = if key == month_keys[month] { u16(month) } else { found }
+  }
+
+  found
+}
+
+// Fills the slots for every word, from the date and time in the main plane.
+pub simd fn spell(main: Plane, edit words: Plane) {
+  numbers = load_pairs(main)
+  var pairs: SlotPairs = [[0; block_rows]; 8]
+  for row in 0..block_rows {
+    month = spelled(numbers[2][row])
+    (pairs[0][row], pairs[1][row]) = pairs_for(month_keys[month % 16])
+  }
+
+  store_pairs(edit words, pairs)
+}
