@@ -75,6 +75,8 @@ pub spec fn is_right_kind(pattern: Pattern, text: [u8], column: Int) -> Bool {
   match pattern.field_at(column) {
     none => pattern.picture.get(column) == byte
     some(:offset_sign) => byte == '+' or byte == '-'
+    some(:am_pm) if column == pattern.start(:am_pm) => small(byte) == 'a' or small(byte) == 'p'
+    some(:am_pm) => small(byte) == 'm'
     some(field) if pattern.is_word(field) => 'a' <= small(byte) <= 'z'
     else => '0' <= byte <= '9'
   }
@@ -156,6 +158,23 @@ pub spec fn month_in(pattern: Pattern, text: [u8]) -> Int {
   if pattern.digits(:month) > 0 { two_digits(pattern, text, :month, 0) } else { 1 }
 }
 
+// The hour on a 24-hour clock. One that a 12-hour clock doesn't have becomes 24.
+pub spec fn hour_in(pattern: Pattern, text: [u8]) -> Int {
+  hour = two_digits(pattern, text, :hour, 0)
+  if not pattern.is_word(:am_pm) { return hour }
+  if not (1 <= hour <= 12) { return 24 }
+  if letter(pattern, text, :am_pm, 0) == 'p' { hour % 12 + 12 } else { hour % 12 }
+}
+
+// What a 12-hour clock shows.
+pub spec fn clock_hour(hour: Int) -> Int {
+  if hour % 12 == 0 { 12 } else { hour % 12 }
+}
+
+pub spec fn am_pm_letter(hour: Int, at: Int) -> Int {
+  if at > 0 { 'm' } else if hour < 12 { 'a' } else { 'p' }
+}
+
 // The numbers in a well-formed text. Absent ones are those of 1970-01-01 00:00:00.
 pub spec fn Format.stamp(self, text: [u8]) -> Stamp {
   opaque
@@ -169,7 +188,7 @@ pub spec fn Format.stamp(self, text: [u8]) -> Stamp {
     },
     month: month_in(pattern, text),
     day: if pattern.digits(:day) > 0 { two_digits(pattern, text, :day, 0) } else { 1 },
-    hour: two_digits(pattern, text, :hour, 0),
+    hour: hour_in(pattern, text),
     minute: two_digits(pattern, text, :minute, 0),
     second: two_digits(pattern, text, :second, 0),
     nanosecond: 1_000_000 * three_decimals(pattern, text, 0)
@@ -323,6 +342,7 @@ pub spec fn Format.byte(self, stamp: Stamp, column: Int) -> u8 {
     :month if @pattern.is_word(:month) => return @cased(month_name(stamp.month).letter(at), column)
     :month => decimal(stamp.month, after)
     :day => decimal(stamp.day, after)
+    :hour if @pattern.is_word(:am_pm) => decimal(clock_hour(stamp.hour), after)
     :hour => decimal(stamp.hour, after)
     :minute => decimal(stamp.minute, after)
     :second => decimal(stamp.second, after)
@@ -330,6 +350,7 @@ pub spec fn Format.byte(self, stamp: Stamp, column: Int) -> u8 {
     :offset_sign => return if stamp.zone.is_behind { '-' } else { '+' }
     :offset_hour => decimal(stamp.zone.hours, after)
     :offset_minute => decimal(stamp.zone.minutes, after)
+    :am_pm => return @cased(am_pm_letter(stamp.hour, at), column)
   }
 
   u8('0' + value)

@@ -14,6 +14,7 @@ pub type Field =
   | offset_sign
   | offset_hour
   | offset_minute
+  | am_pm
 
 // The columns of a timestamp that hold one field.
 pub data Span { field: Field, start: Size, size: FieldSize } where size <= most_digits(field)
@@ -94,7 +95,7 @@ pub fn Pattern.has_month_name(self) -> Bool {
 pub fn Pattern.has_words(self) -> Bool {
   claim result == @is_worded()
 
-  @has_month_name()
+  @has_month_name() or @has(:am_pm)
 }
 
 // Returns the span that has this column, or none for punctuation.
@@ -131,9 +132,11 @@ pub spec fn Pattern.start(self, field: Field) -> Int {
 // Says whether the pattern has this field in letters.
 pub spec fn Pattern.is_word(self, field: Field) -> Bool { is_in_letters(field, @digits(field)) }
 
-pub spec fn is_in_letters(field: Field, size: Int) -> Bool { field is :month and size == 3 }
+pub spec fn is_in_letters(field: Field, size: Int) -> Bool {
+  if field is :month { size == 3 } else { field is :am_pm and size > 0 }
+}
 
-pub spec fn Pattern.is_worded(self) -> Bool { @is_word(:month) }
+pub spec fn Pattern.is_worded(self) -> Bool { @is_word(:month) or @is_word(:am_pm) }
 
 pub spec fn Pattern.covers(self, field: Field, column: Int) -> Bool {
   @start(field) <= column < @start(field) + @digits(field)
@@ -167,6 +170,7 @@ pub spec fn Pattern.has_usual_sizes(self) -> Bool {
     and @digits(:offset_sign) <= 1
     and @digits(:offset_hour) == 2 * @digits(:offset_sign)
     and (@digits(:offset_minute) == 0 or @digits(:offset_minute) == @digits(:offset_hour))
+    and (@digits(:am_pm) is 0 | 2)
 }
 
 pub spec fn Pattern.has_no_gaps(self) -> Bool {
@@ -177,6 +181,7 @@ pub spec fn Pattern.has_no_gaps(self) -> Bool {
     and (@digits(:minute) == 0 or @digits(:hour) > 0)
     and (@digits(:second) == 0 or @digits(:minute) > 0)
     and (@digits(:fraction) == 0 or @digits(:second) > 0)
+    and (@digits(:am_pm) == 0 or @digits(:hour) > 0)
 }
 
 type SymbolSize = Size where it > 0
@@ -226,6 +231,8 @@ fn Pattern.add_symbol(edit self, rest: [u8]) -> SymbolSize? {
 table Word      | symbol: Str | field: Field | picture: Str {
   month         | "Mmm"       | :month       | "Aaa"
   capital_month | "MMM"       | :month       | "AAA"
+  am_pm         | "am"        | :am_pm       | "aa"
+  capital_am_pm | "AM"        | :am_pm       | "AA"
 }
 
 fn word_at(rest: [u8]) -> Word? { Word.all.first_where(word => rest.starts_with(word.symbol)) }
@@ -291,6 +298,8 @@ fn Pattern.check_fields(self) fails PatternError {
   for field in Field.all {
     if @spans.count(span => span.field == field) > 1 { fail :repeated_field(field) }
   }
+
+  if @has(:am_pm) and not @has(:hour) { fail :missing_field(:hour) }
 
   has_date = @has(:year) or @has(:month) or @has(:day)
   first = if has_date { Field.year } else { Field.hour }

@@ -40,6 +40,9 @@ test "a mistaken pattern is refused" {
   expect Pattern.parse("YYYY-mm-DD") fails :missing_field(:month)
   expect Pattern.parse(each("", "--", "+zz", "MM-DD hh:mm")) fails :missing_field(:year)
   expect Pattern.parse("YYYY-MM hh") fails :missing_field(:day)
+  expect Pattern.parse("hh AM am") fails :repeated_field(:am_pm)
+  expect Pattern.parse(each("YYYY-MM-DD AM", "AM")) fails :missing_field(:hour)
+  expect Pattern.parse(each("hh PM", "hh Am", "hh AA")) fails :unknown_symbol(3)
   expect Pattern.parse("mm:ss") fails :missing_field(:hour)
   expect Pattern.parse("hh:mm.fff") fails :missing_field(:second)
 }
@@ -52,7 +55,14 @@ fn symbol(text: Str, field: Field) -> Symbol {
 }
 
 fn word(text: Str, field: Field) -> Symbol {
-  picture = if text == "Mmm" { "Aaa" } else { "AAA" }
+  picture = if text == "am" {
+    "aa"
+  } else if text.ends_with("m") {
+    "Aaa"
+  } else {
+    "AAA"[..text.size]
+  }
+
   Symbol { text, picture, fields: [(field, 0, text.size)] }
 }
 
@@ -86,6 +96,10 @@ test "any order of symbols gives their own columns" (seed: u64, count: u8, has_d
     symbol("fffffffff"[..1 + Sim.below(9)], :fraction),
   ]
   var symbols = copy all[if has_date { 0 } else { 3 }..].first_items(1 + count % 7)
+  if symbols.any(each => each.text == "hh") and Sim.below(2) == 0 {
+    symbols.push(word(sim.one_of(["AM", "am"]), :am_pm))
+  }
+
   sign: (Field, Size, Size) = (:offset_sign, 0, 1)
   hours: (Field, Size, Size) = (:offset_hour, 1, 2)
   match Sim.below(4) {

@@ -3,10 +3,10 @@
 //
 //   0 to 15    Y Y Y Y  M M D D  h h m m  s s . .
 //   16 to 31   . f f f  . f f f  ± f f f  z z z z
-//   32 to 47   M m m .  . . . .  . . . .  . . . .
+//   32 to 47   M m m .  . . . .  A M h h  . . . .
 //
 // The fraction is grouped into milliseconds, microseconds and nanoseconds. The last row is for
-// words, which words.stet turns into digits of the first row, and back.
+// words and the hour of a 12-hour clock, which words.stet turns into digits of the first, and back.
 
 part proofs/slots
 
@@ -23,21 +23,22 @@ pub const minus = 2
 // `gather` too. One that's written has its place in the alphabet, and its column has the capitals.
 pub const letter_range = 57
 
-fn slot_of(span: Span, digit: Size) -> Slot {
+fn slot_of(span: Span, digit: Size, has_am_pm: Bool) -> Slot {
   require digit < span.size
-  claim result == slot_for(span.field, span.size, digit)
+  claim result == slot_for(span.field, span.size, digit, has_am_pm)
 
   match span.field {
     :year => 4 - span.size + digit
     :month => if span.size == 3 { 32 + digit } else { 4 + digit }
     :day => 6 + digit
-    :hour => 8 + digit
+    :hour => if has_am_pm { 42 + digit } else { 8 + digit }
     :minute => 10 + digit
     :second => 12 + digit
     :fraction => 17 + digit + digit / 3
     :offset_sign => 24
     :offset_hour => 28 + digit
     :offset_minute => 30 + digit
+    :am_pm => 40 + digit
   }
 }
 
@@ -69,7 +70,7 @@ fn column_in(pattern: Pattern, column: Size) -> Column {
     else => letter_range
   }
 
-  Column { lowest, range, slot: slot_of(span, column - span.start) }
+  Column { lowest, range, slot: slot_of(span, column - span.start, pattern.has(:am_pm)) }
 }
 
 // Returns the column of those timestamps that state this offset, which then counts as punctuation.
@@ -121,7 +122,7 @@ pub spec fn slot_at(pattern: Pattern, column: Int) -> Int {
   opaque
 
   field = pattern.field_at(column) else return -1
-  slot_for(field, pattern.digits(field), column - pattern.start(field))
+  slot_for(field, pattern.digits(field), column - pattern.start(field), pattern.is_word(:am_pm))
 }
 
 // The column for a slot's digit, or -1 if the pattern has none.
@@ -188,6 +189,8 @@ pub spec fn digit_of(stamp: Stamp, slot: Int) -> Int {
     21..=23 => decimal(stamp.nanosecond, 26 - slot)
     25..=27 => decimal(stamp.nanosecond, 27 - slot)
     32..=34 => meaning.month_name(stamp.month).letter(slot - 32) - 'a'
+    40 | 41 => meaning.am_pm_letter(stamp.hour, slot - 40) - 'a'
+    42 | 43 => decimal(meaning.clock_hour(stamp.hour), 43 - slot)
     else => zone_digit(stamp.zone, slot)
   }
 }

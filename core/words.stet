@@ -1,7 +1,7 @@
 // Turns a block's words into standard digits and back, with a timestamp in each lane of a vector.
 // The calendar then works on digits alone, whether or not a layout has words.
 
-import ./block { SlotPairs, load_pairs, spelled, store_pairs }
+import ./block { Number, SlotPairs, load_pairs, spelled, store_pairs }
 import ./pattern { Pattern }
 import ./shuffles { Digits, Lanes, Plane, block_rows }
 import ./spellings { spelling }
@@ -35,20 +35,33 @@ const month_keys: [Key; 16] = [
   0,
 ]
 
-// The words that a layout has.
-pub data Words { has_month: Bool }
+// The letters of AM and PM, as places in the alphabet.
+const letter_a: u16 = 0
+const letter_m: u16 = 12
+const letter_p: u16 = 15
 
-pub fn Words.new(pattern: Pattern) -> Words { Words { has_month: pattern.has_month_name() } }
+// The words that a layout has.
+pub data Words { has_month: Bool, has_am_pm: Bool }
+
+pub fn Words.new(pattern: Pattern) -> Words {
+  Words { has_month: pattern.has_month_name(), has_am_pm: pattern.has(:am_pm) }
+}
 
 // Fills the main plane's slots for the fields that were gathered as words, and makes a row a
-// mismatch if they aren't letters. A name that no month has becomes month 00.
+// mismatch if they have a wrong character. A name that no month has becomes month 00, and an hour
+// that a 12-hour clock doesn't have becomes 24, so that `decode` refuses them.
 pub simd fn Words.read(self, edit digits: Digits, edit mismatches: Lanes) {
   found = load_pairs(digits.words)
   var main = load_pairs(digits.main)
   for row in 0..block_rows {
-    mismatches[row] |= u16(not are_letters(found[0][row], found[1][row]))
+    mark = found[4][row]
+    is_right = are_letters(found[0][row], found[1][row]) & (is_am_or_pm(mark) | (not @has_am_pm))
+    mismatches[row] |= u16(not is_right)
+
     month = spelling(month_with(key_in(found[0][row], found[1][row])))
     main[2][row] = if @has_month { month } else { main[2][row] }
+    hour = spelling(hour_of_day(spelled(found[5][row]), mark % 32 == letter_p))
+    main[4][row] = if @has_am_pm { hour } else { main[4][row] }
   }
 
   store_pairs(edit digits.main, main)
@@ -75,6 +88,15 @@ inline fn month_with(key: Key) -> u16 {
   found
 }
 
+inline fn is_am_or_pm(mark: u16) -> Bool {
+  ((mark % 32 == letter_a) | (mark % 32 == letter_p)) & (mark / 256 % 32 == letter_m)
+}
+
+inline fn hour_of_day(shown: Number, is_pm: Bool) -> u16 {
+  hour = (if shown == 12 { 0 } else { shown }) + (if is_pm { 12 } else { 0 })
+  if (shown >= 1) & (shown <= 12) { hour } else { 24 }
+}
+
 // Fills the slots for every word, from the date and time in the main plane.
 pub simd fn spell(main: Plane, edit words: Plane) {
   numbers = load_pairs(main)
@@ -82,6 +104,10 @@ pub simd fn spell(main: Plane, edit words: Plane) {
   for row in 0..block_rows {
     month = spelled(numbers[2][row])
     (pairs[0][row], pairs[1][row]) = pairs_for(month_keys[month % 16])
+
+    hour = spelled(numbers[4][row])
+    pairs[4][row] = (if hour < 12 { letter_a } else { letter_p }) + 256 * letter_m
+    pairs[5][row] = spelling(if hour == 0 { 12 } else if hour > 12 { hour - 12 } else { hour })
   }
 
   store_pairs(edit words, pairs)

@@ -21,9 +21,17 @@ pub const months: [Str; 12] = [
   "Jan", "Feb", "Mar", "Apr", "May", "Jun", "Jul", "Aug", "Sep", "Oct", "Nov", "Dec",
 ]
 
+const clock_face = [12, 1, 2, 3, 4, 5, 6, 7, 8, 9, 10, 11]
+
 // Gives each word's symbol letters of its own, so that "MMmm" isn't searched for a month name.
 pub fn marked(pattern: Str) -> Text {
-  marks: List<(Str, Str)> = [("MMM", "NNN"), ("MM", "MM"), ("Mmm", "Nnn")]
+  marks: List<(Str, Str)> = [
+    ("MMM", "NNN"),
+    ("MM", "MM"),
+    ("Mmm", "Nnn"),
+    ("AM", "PP"),
+    ("am", "pp"),
+  ]
   var bytes = List<u8>()
   while bytes.size < pattern.size {
     rest = pattern.bytes[bytes.size..]
@@ -39,7 +47,7 @@ pub fn parse(format: Format, text: [u8]) -> Instant fails Reason {
   for at, byte in text {
     is_right = if is_digit_at(pattern, at) {
       byte.is_digit()
-    } else if "Nn".has(pattern[at]) {
+    } else if "NnPp".has(pattern[at]) {
       byte.is_letter()
     } else if is_sign_at(pattern, at) {
       byte == '+' or byte == '-'
@@ -48,6 +56,11 @@ pub fn parse(format: Format, text: [u8]) -> Instant fails Reason {
     }
 
     if not is_right { fail Reason.wrong_character }
+  }
+
+  mark = word(pattern, text, "pp")?.lower_ascii()
+  if mark is some(given) and given != "am".bytes and given != "pm".bytes {
+    fail Reason.wrong_character
   }
 
   var year = number(pattern, text, "YYYY") else 1970
@@ -63,7 +76,12 @@ pub fn parse(format: Format, text: [u8]) -> Instant fails Reason {
 
   if month < 1 or month > 12 { fail Reason.no_such_month }
   date = time.Date.of(year, month, number(pattern, text, "DD") else 1) else fail Reason.no_such_day
-  hour = number(pattern, text, "hh") else 0
+  var hour = number(pattern, text, "hh") else 0
+  if mark is some(given) {
+    hour = clock_face.find(hour) else fail Reason.no_such_hour
+    if given == "pm".bytes { hour += 12 }
+  }
+
   if hour > 23 { fail Reason.no_such_hour }
   minute = number(pattern, text, "mm") else 0
   if minute > 59 { fail Reason.no_such_minute }
@@ -120,6 +138,7 @@ fn show(format: Format, instant: Instant) -> Text fails Reason {
   day = time.DayNumber.of(local.floor_div(86_400)) else fail Reason.year_does_not_fit
   date = time.Date.from_day_number(day)
   second = local.floor_mod(86_400)
+  hour = second / 3600
 
   var text = marked(format.pattern).replace("YYYY", date.year.zero_pad(4))
   if text.contains("YY")
@@ -132,7 +151,7 @@ fn show(format: Format, instant: Instant) -> Text fails Reason {
     ("YY", date.year % 100),
     ("MM", date.month),
     ("DD", date.day),
-    ("hh", second / 3600),
+    ("hh", if text.contains("PP") or text.contains("pp") { clock_face[hour % 12] } else { hour }),
     ("mm", second / 60 % 60),
     ("ss", second % 60),
     ("zz", offset.abs() % 60),
@@ -140,6 +159,8 @@ fn show(format: Format, instant: Instant) -> Text fails Reason {
   for (symbol, value) in fields { text = text.replace(symbol, value.zero_pad(2)) }
   for digit in instant.nanoseconds.zero_pad(9).chars { text = text.replace_first("f", "{digit}") }
 
+  mark = if hour < 12 { "AM" } else { "PM" }
+  text = text.replace("pp", mark.lower_ascii()).replace("PP", mark)
   month = months[date.month - 1]
   text.replace("Nnn", month).replace("NNN", month.upper_ascii())
 }

@@ -171,6 +171,7 @@ fn any_format(edit rng: Rng) -> Format {
   ]
   first = one_of(edit rng, [0, 0, 0, 3])
   var fields = copy all[first..min(first + 1 + rng.below(12), all.size)]
+  if has_words and fields.has("hh") { fields.push(one_of(edit rng, ["", "AM", "am"])) }
   if rng.below(2) == 0 { fields.push(one_of(edit rng, ["+zz", "+zzzz", "+zz:zz"])) }
   if rng.below(6) == 0 { fields.push("Z") }
   rng.shuffle(edit fields)
@@ -213,12 +214,17 @@ fn any_row(edit rng: Rng, pattern: Str) -> Text {
   row = row.replace("+zz", one_of(edit rng, ["+", "-"]) + any_pair(edit rng, 0, 23))
   row = row.replace("MM", any_pair(edit rng, 1, 12))
   row = row.replace("DD", any_pair(edit rng, 1, 28 + rng.below(4)))
-  row = row.replace("hh", any_pair(edit rng, 0, 23))
+  row = row.replace("pp", "PP")
+  row = row.replace(
+    "hh",
+    if row.has('P') { any_pair(edit rng, 1, 12) } else { any_pair(edit rng, 0, 23) },
+  )
   for symbol in ["mm", "ss", "zz"] { row = row.replace(symbol, any_pair(edit rng, 0, 59)) }
   while row.has('f') { row = row.replace_first("f", "{rng.below(10)}") }
 
   month = any_word(edit rng, one_of(edit rng, plain.months))
-  row = row.replace("NNN", "Nnn").replace("Nnn", month)
+  mark = any_word(edit rng, one_of(edit rng, ["AM", "PM"]))
+  row = row.replace("NNN", "Nnn").replace("PP", mark).replace("Nnn", month)
 
   var bytes = row.into_bytes()
   match rng.below(32) {

@@ -33,6 +33,20 @@ test "a month and then a minute aren't taken for a month name" {
   expect read(each("YYYYMmmmmDDhh", "YYYYMMMmmDDhh"), "2024Mar302510") == :accepted(1_711_362_600)
 }
 
+test "with AM or PM, the hours run from 01 to 12" {
+  expect read("hh:mm AM", "12:00 AM") == :accepted(0)
+  expect read("hh:mm AM", "12:30 pm") == :accepted(45_000)
+  expect read("hh:mm AM", "11:59 PM") == :accepted(86_340)
+  expect read("hh:mm AM", each("00:30 AM", "13:00 PM")) == :refused(:no_such_hour)
+  expect read("hh:mm AM", each("01:00 XM", "01:00 AN", "13:00 XM")) == :refused(:wrong_character)
+}
+
+test "midnight is written as 12 AM, and noon as 12 PM" {
+  expect [0, 3600, 43_199, 43_200, 46_800, -1].map(value => write("hh:mm AM", value))
+    == ["12:00 AM", "01:00 AM", "11:59 AM", "12:00 PM", "01:00 PM", "11:59 PM"]
+  expect write("amhh", 43_200) == "pm12"
+}
+
 // Compares each of the 256 bytes, in each of a timestamp's columns, with the plain version.
 fn try_every_byte(pattern: Str, sample: Str) {
   var rows = List<List<u8>>()
@@ -54,4 +68,5 @@ fn try_every_byte(pattern: Str, sample: Str) {
 
 test "a word's columns accept only its own letters" {
   try_every_byte(each("MmmYY", "MMMYY"), "Jun24")
+  try_every_byte(each("hhAM", "hham"), each("10Am", "02pM"))
 }

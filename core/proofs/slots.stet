@@ -1,17 +1,18 @@
 part of slots
 
-spec fn slot_for(field: Field, size: Int, digit: Int) -> Int {
+spec fn slot_for(field: Field, size: Int, digit: Int, has_am_pm: Bool) -> Int {
   digit + match field {
     :year => 4 - size
     :month => if size == 3 { 32 } else { 4 }
     :day => 6
-    :hour => 8
+    :hour => if has_am_pm { 42 } else { 8 }
     :minute => 10
     :second => 12
     :fraction => if digit < 3 { 17 } else if digit < 6 { 18 } else { 19 }
     :offset_sign => 24
     :offset_hour => 28
     :offset_minute => 30
+    :am_pm => 40
   }
 }
 
@@ -20,7 +21,7 @@ spec fn field_in(pattern: Pattern, slot: Int) -> Field? {
     0..=3 => :year
     4 | 5 if not pattern.is_word(:month) => :month
     6 | 7 => :day
-    8 | 9 => :hour
+    8 | 9 if not pattern.is_word(:am_pm) => :hour
     10 | 11 => :minute
     12 | 13 => :second
     17..=19 | 21..=23 | 25..=27 => :fraction
@@ -28,6 +29,8 @@ spec fn field_in(pattern: Pattern, slot: Int) -> Field? {
     28 | 29 => :offset_hour
     30 | 31 => :offset_minute
     32..=34 if pattern.is_word(:month) => :month
+    40 | 41 => :am_pm
+    42 | 43 if pattern.is_word(:am_pm) => :hour
     else => none
   }
 }
