@@ -26,7 +26,7 @@ pub type Offset = Int where -1439 <= it <= 1439
 pub const seconds_per_day = 86_400
 
 // A Verdict, as wide as the numbers that decide it.
-pub type LaneVerdict = u16 where it <= 10
+pub type LaneVerdict = u16 where it <= 11
 
 // A block's fields, with a lane for each row.
 pub data Block {
@@ -116,6 +116,12 @@ inline fn Block.refuse_if(edit self, row: Row, is_faulty: Bool, reason: Reason) 
 // The same, for a reason that comes after all those that `decode` gives.
 pub inline fn Block.refuse_last_if(edit self, row: Row, is_faulty: Bool, reason: Reason) {
   @refuse_if(row, is_faulty & (@verdict[row] == accepted), reason)
+}
+
+// The same, for the reason that comes between the date's and the time's.
+pub inline fn Block.refuse_weekday_if(edit self, row: Row, is_faulty: Bool) {
+  has_date = (@verdict[row] == accepted) | (@verdict[row] > refused(:no_such_day))
+  @refuse_if(row, is_faulty & has_date, :wrong_weekday)
 }
 
 // Checks and decodes what was gathered. `first_year` is the window for a year of two digits, whose

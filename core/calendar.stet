@@ -34,6 +34,11 @@ pub spec fn days_from_epoch(year: Int, month: Int, day: Int) -> Int {
   days_before_year(year) + days_before_month(year, month) + day - 1 - days_before_year(1970)
 }
 
+// Counts from Monday, which is 0. 1970-01-01 was a Thursday.
+pub spec fn weekday_of(year: Int, month: Int, day: Int) -> Int {
+  (days_from_epoch(year, month, day) + 3).floor_mod(7)
+}
+
 // Says whether the day that's so many after 1970-01-01 is in the years 0 to 9999.
 pub spec fn is_in_calendar(days: Int) -> Bool { first_day <= days + epoch_day <= last_day }
 
@@ -118,6 +123,17 @@ pub inline fn day_number(year: u16, month: u16, day: u16) -> u32 {
   centuries = years / 100
   leap_days = years / 4 - centuries + centuries / 4
   u32(years) * 365 + u32(leap_days + (153 * months + 2) / 5 + day) - 1
+}
+
+// This follows `day_number`, but counts a year as one day and 52 weeks, so that it fits in 16 bits.
+pub inline fn weekday(year: u16, month: u16, day: u16) -> u16 {
+  require year < 40_000, month < 256, day < 256
+
+  years = if month <= 2 { year + 399 } else { year + 400 }
+  months = if month <= 2 { month + 9 } else { month - 3 }
+  centuries = years / 100
+  leap_days = years / 4 - centuries + centuries / 4
+  (years + leap_days + (153 * months + 2) / 5 + day + 1) % 7
 }
 
 // Finding a date takes two steps, since only the first needs lanes of 32 bits.

@@ -29,6 +29,7 @@ test "days are numbered as the standard library numbers them" (day: time.DayNumb
   date = Date { year: u16(known.year), month: u16(known.month), day: u16(known.day) }
   expect day_number(date.year, date.month, date.day) == day + epoch_day
   expect date_of(u32(day + epoch_day)) == date
+  expect weekday(date.year, date.month, date.day) == known.weekday() - 1
 }
 
 test "a nearby date is the one that the day numbers give" {

@@ -112,6 +112,21 @@ pub spec fn month_name(month: Int) -> Name {
   }
 }
 
+pub spec fn weekday_name(weekday: Int) -> Name {
+  match weekday {
+    0 => name('m', 'o', 'n')
+    1 => name('t', 'u', 'e')
+    2 => name('w', 'e', 'd')
+    3 => name('t', 'h', 'u')
+    4 => name('f', 'r', 'i')
+    5 => name('s', 'a', 't')
+    else => name('s', 'u', 'n')
+  }
+}
+
+// The weekday of the date that's shown, whatever the offset.
+pub spec fn Stamp.weekday(self) -> Name { weekday_name(calendar.weekday_of(@year, @month, @day)) }
+
 // The month that has this name, or 0 if none has.
 pub spec fn month_named(given: Name) -> Int {
   opaque
@@ -206,10 +221,21 @@ pub spec fn Format.stamp(self, text: [u8]) -> Stamp {
   }
 }
 
+// Says whether a well-formed text has a real date, and a weekday that isn't that date's.
+pub spec fn Format.has_wrong_weekday(self, text: [u8]) -> Bool {
+  opaque
+
+  stamp = @stamp(text)
+  @pattern.is_word(:weekday)
+    and calendar.exists(stamp.year, stamp.month, stamp.day)
+    and name_in(@pattern, text, :weekday) != stamp.weekday()
+}
+
 // Why a text isn't a timestamp of this format, or none if it is one.
 pub spec fn Format.fault(self, text: [u8]) -> Reason? {
   if text.size != @width() { return :wrong_width }
   if not is_well_formed(@pattern, text) { return :wrong_character }
+  if @has_wrong_weekday(text) { return :wrong_weekday }
   @stamp(text).fault()
 }
 
@@ -350,6 +376,7 @@ pub spec fn Format.byte(self, stamp: Stamp, column: Int) -> u8 {
     :offset_sign => return if stamp.zone.is_behind { '-' } else { '+' }
     :offset_hour => decimal(stamp.zone.hours, after)
     :offset_minute => decimal(stamp.zone.minutes, after)
+    :weekday => return @cased(stamp.weekday().letter(at), column)
     :am_pm => return @cased(am_pm_letter(stamp.hour, at), column)
   }
 

@@ -14,17 +14,18 @@ pub type Field =
   | offset_sign
   | offset_hour
   | offset_minute
+  | weekday
   | am_pm
 
 // The columns of a timestamp that hold one field.
 pub data Span { field: Field, start: Size, size: FieldSize } where size <= most_digits(field)
 
 pub table most_digits(field: Field) -> FieldSize {
-  :year        => 4
-  :month       => 3
-  :fraction    => 9
-  :offset_sign => 1
-  else         => 2
+  :year              => 4
+  :month or :weekday => 3
+  :fraction          => 9
+  :offset_sign       => 1
+  else               => 2
 }
 
 pub type FieldSize = Int where 0 <= it <= 9
@@ -95,7 +96,7 @@ pub fn Pattern.has_month_name(self) -> Bool {
 pub fn Pattern.has_words(self) -> Bool {
   claim result == @is_worded()
 
-  @has_month_name() or @has(:am_pm)
+  @has_month_name() or @has(:weekday) or @has(:am_pm)
 }
 
 // Returns the span that has this column, or none for punctuation.
@@ -133,10 +134,12 @@ pub spec fn Pattern.start(self, field: Field) -> Int {
 pub spec fn Pattern.is_word(self, field: Field) -> Bool { is_in_letters(field, @digits(field)) }
 
 pub spec fn is_in_letters(field: Field, size: Int) -> Bool {
-  if field is :month { size == 3 } else { field is :am_pm and size > 0 }
+  if field is :month { size == 3 } else { (field is :weekday | :am_pm) and size > 0 }
 }
 
-pub spec fn Pattern.is_worded(self) -> Bool { @is_word(:month) or @is_word(:am_pm) }
+pub spec fn Pattern.is_worded(self) -> Bool {
+  @is_word(:month) or @is_word(:weekday) or @is_word(:am_pm)
+}
 
 pub spec fn Pattern.covers(self, field: Field, column: Int) -> Bool {
   @start(field) <= column < @start(field) + @digits(field)
@@ -170,6 +173,7 @@ pub spec fn Pattern.has_usual_sizes(self) -> Bool {
     and @digits(:offset_sign) <= 1
     and @digits(:offset_hour) == 2 * @digits(:offset_sign)
     and (@digits(:offset_minute) == 0 or @digits(:offset_minute) == @digits(:offset_hour))
+    and (@digits(:weekday) is 0 | 3)
     and (@digits(:am_pm) is 0 | 2)
 }
 
@@ -181,6 +185,7 @@ pub spec fn Pattern.has_no_gaps(self) -> Bool {
     and (@digits(:minute) == 0 or @digits(:hour) > 0)
     and (@digits(:second) == 0 or @digits(:minute) > 0)
     and (@digits(:fraction) == 0 or @digits(:second) > 0)
+    and (@digits(:weekday) == 0 or @digits(:day) > 0)
     and (@digits(:am_pm) == 0 or @digits(:hour) > 0)
 }
 
@@ -228,11 +233,13 @@ fn Pattern.add_symbol(edit self, rest: [u8]) -> SymbolSize? {
   size
 }
 
-table Word      | symbol: Str | field: Field | picture: Str {
-  month         | "Mmm"       | :month       | "Aaa"
-  capital_month | "MMM"       | :month       | "AAA"
-  am_pm         | "am"        | :am_pm       | "aa"
-  capital_am_pm | "AM"        | :am_pm       | "AA"
+table Word        | symbol: Str | field: Field | picture: Str {
+  month           | "Mmm"       | :month       | "Aaa"
+  capital_month   | "MMM"       | :month       | "AAA"
+  weekday         | "Www"       | :weekday     | "Aaa"
+  capital_weekday | "WWW"       | :weekday     | "AAA"
+  am_pm           | "am"        | :am_pm       | "aa"
+  capital_am_pm   | "AM"        | :am_pm       | "AA"
 }
 
 fn word_at(rest: [u8]) -> Word? { Word.all.first_where(word => rest.starts_with(word.symbol)) }
@@ -299,6 +306,7 @@ fn Pattern.check_fields(self) fails PatternError {
     if @spans.count(span => span.field == field) > 1 { fail :repeated_field(field) }
   }
 
+  if @has(:weekday) and not @has(:day) { fail :missing_field(:day) }
   if @has(:am_pm) and not @has(:hour) { fail :missing_field(:hour) }
 
   has_date = @has(:year) or @has(:month) or @has(:day)

@@ -40,6 +40,13 @@ test "a mistaken pattern is refused" {
   expect Pattern.parse("YYYY-mm-DD") fails :missing_field(:month)
   expect Pattern.parse(each("", "--", "+zz", "MM-DD hh:mm")) fails :missing_field(:year)
   expect Pattern.parse("YYYY-MM hh") fails :missing_field(:day)
+  expect Pattern.parse("Www YYYY-MM-DD WWW") fails :repeated_field(:weekday)
+  expect Pattern.parse(each("Www hh:mm", "Www", "Www YYYY", "WWW YYYY-MM")) fails :missing_field(
+    :day
+  )
+  expect Pattern.parse(
+    each("WWWW YYYY-MM-DD", "WW YYYY-MM-DD", "www YYYY-MM-DD")
+  ) fails :unknown_symbol(0)
   expect Pattern.parse("hh AM am") fails :repeated_field(:am_pm)
   expect Pattern.parse(each("YYYY-MM-DD AM", "AM")) fails :missing_field(:hour)
   expect Pattern.parse(each("hh PM", "hh Am", "hh AA")) fails :unknown_symbol(3)
@@ -57,7 +64,7 @@ fn symbol(text: Str, field: Field) -> Symbol {
 fn word(text: Str, field: Field) -> Symbol {
   picture = if text == "am" {
     "aa"
-  } else if text.ends_with("m") {
+  } else if text == "Mmm" or text == "Www" {
     "Aaa"
   } else {
     "AAA"[..text.size]
@@ -98,6 +105,10 @@ test "any order of symbols gives their own columns" (seed: u64, count: u8, has_d
   var symbols = copy all[if has_date { 0 } else { 3 }..].first_items(1 + count % 7)
   if symbols.any(each => each.text == "hh") and Sim.below(2) == 0 {
     symbols.push(word(sim.one_of(["AM", "am"]), :am_pm))
+  }
+
+  if symbols.any(each => each.text == "DD") and Sim.below(2) == 0 {
+    symbols.push(word(sim.one_of(["Www", "WWW"]), :weekday))
   }
 
   sign: (Field, Size, Size) = (:offset_sign, 0, 1)

@@ -211,6 +211,7 @@ simd fn Reader.read(
 pub data Gathered {
   digits: Digits = Digits {},
   mismatches: Lanes = [0; block_rows],
+  weekdays: Lanes = [0; block_rows],
   staging: List<u8> = [],
 }
 
@@ -229,8 +230,16 @@ pub inline fn Reader.load(self, rows: Rows, first: Size, edit into: Gathered) ->
   }
 
   @gather_block(rows, first, edit into)
-  if @words is some(present) { present.read(edit into.digits, edit into.mismatches) }
-  decoded = block.decode(into.digits, into.mismatches, @gather.has_fine, @window else 0, @offset)
+  if @words is some(present) {
+    present.read(edit into.digits, edit into.mismatches, edit into.weekdays)
+  }
+
+  var decoded =
+    block.decode(into.digits, into.mismatches, @gather.has_fine, @window else 0, @offset)
+  if @words is some(present) and present.has_weekday {
+    words.check_weekdays(edit decoded, into.weekdays)
+  }
+
   prove every row in 0..min(block_rows, rows.size() - first) {
     is_loaded(@format, rows.text(first + row, @width), decoded.lane(row), into.digits, row)
   } by {

@@ -8,6 +8,7 @@ pub table Reason    | description: Str {
   wrong_character   | "a character doesn't match the layout"
   no_such_month     | "there's no such month"
   no_such_day       | "the month has no such day"
+  wrong_weekday     | "the date falls on another weekday"
   no_such_hour      | "there's no such hour"
   no_such_minute    | "there's no such minute"
   no_such_second    | "there's no such second"
@@ -24,7 +25,7 @@ Refusal is Shown {
 }
 
 // What became of a row, in a byte: `accepted`, or one more than the position of its Reason.
-pub type Verdict = u8 where it <= 10
+pub type Verdict = u8 where it <= 11
 
 pub const accepted: Verdict = 0
 

@@ -3,7 +3,7 @@
 //
 //   0 to 15    Y Y Y Y  M M D D  h h m m  s s . .
 //   16 to 31   . f f f  . f f f  ± f f f  z z z z
-//   32 to 47   M m m .  . . . .  A M h h  . . . .
+//   32 to 47   M m m .  W w w .  A M h h  . . . .
 //
 // The fraction is grouped into milliseconds, microseconds and nanoseconds. The last row is for
 // words and the hour of a 12-hour clock, which words.stet turns into digits of the first, and back.
@@ -38,6 +38,7 @@ fn slot_of(span: Span, digit: Size, has_am_pm: Bool) -> Slot {
     :offset_sign => 24
     :offset_hour => 28 + digit
     :offset_minute => 30 + digit
+    :weekday => 36 + digit
     :am_pm => 40 + digit
   }
 }
@@ -189,6 +190,7 @@ pub spec fn digit_of(stamp: Stamp, slot: Int) -> Int {
     21..=23 => decimal(stamp.nanosecond, 26 - slot)
     25..=27 => decimal(stamp.nanosecond, 27 - slot)
     32..=34 => meaning.month_name(stamp.month).letter(slot - 32) - 'a'
+    36..=38 => stamp.weekday().letter(slot - 36) - 'a'
     40 | 41 => meaning.am_pm_letter(stamp.hour, slot - 40) - 'a'
     42 | 43 => decimal(meaning.clock_hour(stamp.hour), 43 - slot)
     else => zone_digit(stamp.zone, slot)

@@ -1,7 +1,8 @@
 // Turns a block's words into standard digits and back, with a timestamp in each lane of a vector.
 // The calendar then works on digits alone, whether or not a layout has words.
 
-import ./block { Number, SlotPairs, load_pairs, spelled, store_pairs }
+import ./block { Block, Number, SlotPairs, load_pairs, spelled, store_pairs }
+import ./calendar
 import ./pattern { Pattern }
 import ./shuffles { Digits, Lanes, Plane, block_rows }
 import ./spellings { spelling }
@@ -35,36 +36,64 @@ const month_keys: [Key; 16] = [
   0,
 ]
 
+const weekday_keys: [Key; 8] = [
+  key_of("mon"),
+  key_of("tue"),
+  key_of("wed"),
+  key_of("thu"),
+  key_of("fri"),
+  key_of("sat"),
+  key_of("sun"),
+  0,
+]
+
 // The letters of AM and PM, as places in the alphabet.
 const letter_a: u16 = 0
 const letter_m: u16 = 12
 const letter_p: u16 = 15
 
 // The words that a layout has.
-pub data Words { has_month: Bool, has_am_pm: Bool }
+pub data Words { has_month: Bool, has_weekday: Bool, has_am_pm: Bool }
 
 pub fn Words.new(pattern: Pattern) -> Words {
-  Words { has_month: pattern.has_month_name(), has_am_pm: pattern.has(:am_pm) }
+  Words {
+    has_month: pattern.has_month_name(),
+    has_weekday: pattern.has(:weekday),
+    has_am_pm: pattern.has(:am_pm),
+  }
 }
 
 // Fills the main plane's slots for the fields that were gathered as words, and makes a row a
 // mismatch if they have a wrong character. A name that no month has becomes month 00, and an hour
 // that a 12-hour clock doesn't have becomes 24, so that `decode` refuses them.
-pub simd fn Words.read(self, edit digits: Digits, edit mismatches: Lanes) {
+//
+// `weekdays` gets each row's key, for `check_weekdays`.
+pub simd fn Words.read(self, edit digits: Digits, edit mismatches: Lanes, edit weekdays: Lanes) {
   found = load_pairs(digits.words)
   var main = load_pairs(digits.main)
   for row in 0..block_rows {
     mark = found[4][row]
-    is_right = are_letters(found[0][row], found[1][row]) & (is_am_or_pm(mark) | (not @has_am_pm))
+    is_right = are_letters(found[0][row], found[1][row])
+      & are_letters(found[2][row], found[3][row])
+      & (is_am_or_pm(mark) | (not @has_am_pm))
     mismatches[row] |= u16(not is_right)
 
     month = spelling(month_with(key_in(found[0][row], found[1][row])))
     main[2][row] = if @has_month { month } else { main[2][row] }
     hour = spelling(hour_of_day(spelled(found[5][row]), mark % 32 == letter_p))
     main[4][row] = if @has_am_pm { hour } else { main[4][row] }
+    weekdays[row] = key_in(found[2][row], found[3][row])
   }
 
   store_pairs(edit digits.main, main)
+}
+
+// Refuses each decoded row whose date isn't on the weekday that it names.
+pub inline fn check_weekdays(edit each: Block, named: Lanes) {
+  for row in 0..block_rows {
+    weekday = calendar.weekday(each.year[row], each.month[row], each.day[row])
+    each.refuse_weekday_if(row, named[row] != weekday_keys[weekday])
+  }
 }
 
 // A name is in two pairs of slots: `front` has two letters, and `back` has the third.
@@ -104,6 +133,10 @@ pub simd fn spell(main: Plane, edit words: Plane) {
   for row in 0..block_rows {
     month = spelled(numbers[2][row])
     (pairs[0][row], pairs[1][row]) = pairs_for(month_keys[month % 16])
+
+    year = spelled(numbers[0][row]) * 100 + spelled(numbers[1][row])
+    weekday = calendar.weekday(year, month, spelled(numbers[3][row]))
+    (pairs[2][row], pairs[3][row]) = pairs_for(weekday_keys[weekday])
 
     hour = spelled(numbers[4][row])
     pairs[4][row] = (if hour < 12 { letter_a } else { letter_p }) + 256 * letter_m

@@ -21,6 +21,8 @@ pub const months: [Str; 12] = [
   "Jan", "Feb", "Mar", "Apr", "May", "Jun", "Jul", "Aug", "Sep", "Oct", "Nov", "Dec",
 ]
 
+pub const weekdays: [Str; 7] = ["Mon", "Tue", "Wed", "Thu", "Fri", "Sat", "Sun"]
+
 const clock_face = [12, 1, 2, 3, 4, 5, 6, 7, 8, 9, 10, 11]
 
 // Gives each word's symbol letters of its own, so that "MMmm" isn't searched for a month name.
@@ -47,7 +49,7 @@ pub fn parse(format: Format, text: [u8]) -> Instant fails Reason {
   for at, byte in text {
     is_right = if is_digit_at(pattern, at) {
       byte.is_digit()
-    } else if "NnPp".has(pattern[at]) {
+    } else if "NnWwPp".has(pattern[at]) {
       byte.is_letter()
     } else if is_sign_at(pattern, at) {
       byte == '+' or byte == '-'
@@ -76,6 +78,11 @@ pub fn parse(format: Format, text: [u8]) -> Instant fails Reason {
 
   if month < 1 or month > 12 { fail Reason.no_such_month }
   date = time.Date.of(year, month, number(pattern, text, "DD") else 1) else fail Reason.no_such_day
+  if word(pattern, text, "www") is some(given)
+      and not given.equals_no_case_ascii(weekday_of(date)) {
+    fail Reason.wrong_weekday
+  }
+
   var hour = number(pattern, text, "hh") else 0
   if mark is some(given) {
     hour = clock_face.find(hour) else fail Reason.no_such_hour
@@ -162,8 +169,13 @@ fn show(format: Format, instant: Instant) -> Text fails Reason {
   mark = if hour < 12 { "AM" } else { "PM" }
   text = text.replace("pp", mark.lower_ascii()).replace("PP", mark)
   month = months[date.month - 1]
-  text.replace("Nnn", month).replace("NNN", month.upper_ascii())
+  text = text.replace("Nnn", month).replace("NNN", month.upper_ascii())
+
+  // This comes last, since the N of SUN would be taken for part of a month.
+  text.replace("Www", weekday_of(date)).replace("WWW", weekday_of(date).upper_ascii())
 }
+
+pub fn weekday_of(date: time.Date) -> Str { weekdays[date.weekday() - 1] }
 
 fn is_digit_at(pattern: Str, at: Int) -> Bool { "YMDhmsfz".has(pattern[at]) }
 

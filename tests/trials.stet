@@ -171,6 +171,7 @@ fn any_format(edit rng: Rng) -> Format {
   ]
   first = one_of(edit rng, [0, 0, 0, 3])
   var fields = copy all[first..min(first + 1 + rng.below(12), all.size)]
+  if has_words and fields.has("DD") { fields.push(one_of(edit rng, ["", "Www", "WWW"])) }
   if has_words and fields.has("hh") { fields.push(one_of(edit rng, ["", "AM", "am"])) }
   if rng.below(2) == 0 { fields.push(one_of(edit rng, ["+zz", "+zzzz", "+zz:zz"])) }
   if rng.below(6) == 0 { fields.push("Z") }
@@ -204,16 +205,21 @@ fn any_count(edit rng: Rng) -> Size {
 
 fn any_rows(edit rng: Rng, format: Format, extra_rows: Size) -> List<Text> {
   pattern = plain.marked(format.pattern)
-  List.filled_by(any_count(edit rng) + extra_rows, _ => any_row(edit rng, pattern))
+  List.filled_by(
+    any_count(edit rng) + extra_rows,
+    _ => any_row(edit rng, pattern, format.century_window),
+  )
 }
 
 // Fields are often at their limits or just past them, and some rows have a wrong byte or width.
-fn any_row(edit rng: Rng, pattern: Str) -> Text {
-  year = one_of(edit rng, [0, 1677, 1900, 1969, 2000, 2024, 2262, 9999, rng.below(10_000)])
-  var row = pattern.replace("YYYY", year.zero_pad(4)).replace("YY", rng.below(100).zero_pad(2))
+fn any_row(edit rng: Rng, pattern: Str, century_window: Int) -> Text {
+  var year = one_of(edit rng, [0, 1677, 1900, 1969, 2000, 2024, 2262, 9999, rng.below(10_000)])
+  if not pattern.contains("YYYY") { year = century_window + rng.below(100) }
+  var row = pattern.replace("YYYY", year.zero_pad(4)).replace("YY", (year % 100).zero_pad(2))
   row = row.replace("+zz", one_of(edit rng, ["+", "-"]) + any_pair(edit rng, 0, 23))
-  row = row.replace("MM", any_pair(edit rng, 1, 12))
-  row = row.replace("DD", any_pair(edit rng, 1, 28 + rng.below(4)))
+  month = any_number(edit rng, 1, 12)
+  day = any_number(edit rng, 1, 28 + rng.below(4))
+  row = row.replace("MM", month.zero_pad(2)).replace("DD", day.zero_pad(2))
   row = row.replace("pp", "PP")
   row = row.replace(
     "hh",
@@ -222,9 +228,11 @@ fn any_row(edit rng: Rng, pattern: Str) -> Text {
   for symbol in ["mm", "ss", "zz"] { row = row.replace(symbol, any_pair(edit rng, 0, 59)) }
   while row.has('f') { row = row.replace_first("f", "{rng.below(10)}") }
 
-  month = any_word(edit rng, one_of(edit rng, plain.months))
+  name = any_word(edit rng, plain.months.get(month - 1) else "Okt")
+  weekday = any_word(edit rng, any_weekday(edit rng, time.Date.of(year, month, day)))
   mark = any_word(edit rng, one_of(edit rng, ["AM", "PM"]))
-  row = row.replace("NNN", "Nnn").replace("PP", mark).replace("Nnn", month)
+  row = row.replace("NNN", "Nnn").replace("WWW", "Www")
+  row = row.replace("PP", mark).replace("Nnn", name).replace("Www", weekday)
 
   var bytes = row.into_bytes()
   match rng.below(32) {
@@ -236,6 +244,12 @@ fn any_row(edit rng: Rng, pattern: Str) -> Text {
   }
 
   bytes.utf8_lossy()
+}
+
+// This is usually the date's own.
+fn any_weekday(edit rng: Rng, date: time.Date?) -> Text {
+  if date is some(real) and rng.below(12) != 0 { return plain.weekday_of(real) }
+  one_of(edit rng, plain.weekdays)
 }
 
 // Returns the word in any capitals, and sometimes with a wrong letter or a mark near the letters.
@@ -251,15 +265,17 @@ fn any_word(edit rng: Rng, word: Str) -> Text {
 }
 
 fn any_pair(edit rng: Rng, low: Int, high: Int) -> Text {
-  value = match rng.below(48) {
+  any_number(edit rng, low, high).zero_pad(2)
+}
+
+fn any_number(edit rng: Rng, low: Int, high: Int) -> Int {
+  match rng.below(48) {
     0 => rng.below(100)
     1 => high + 1
     2..=8 => low
     9..=16 => high
     else => low + rng.below(high - low + 1)
   }
-
-  value.zero_pad(2)
 }
 
 // Values are often near the first or last instant that a layout can show, and some are far beyond.

@@ -2,6 +2,8 @@ import stamps { Layout, Reason, Records }
 import ./plain { Outcome }
 
 const access_log = "DD/Mmm/YYYY:hh:mm:ss +zzzz"
+const http = "Www, DD Mmm YYYY hh:mm:ss GMT"
+const mail = "Www, DD Mmm YYYY hh:mm:ss +zzzz"
 
 fn read(pattern: Str, cell: Str, century_window: stamps.CenturyWindow = 1970) -> Outcome<Int> {
   column = Layout(pattern, century_window).read([cell])
@@ -47,6 +49,47 @@ test "midnight is written as 12 AM, and noon as 12 PM" {
   expect write("amhh", 43_200) == "pm12"
 }
 
+test "a weekday has to be its date's" {
+  expect read(http, "Sun, 06 Nov 1994 08:49:37 GMT") == :accepted(784_111_777)
+  expect read(http, "{each("Mon", "Xyz")}, 06 Nov 1994 {each("08", "25")}:49:37 GMT")
+    == :refused(:wrong_weekday)
+  expect read(http, "Sun, 06 Nov 1994 25:49:37 GMT") == :refused(:no_such_hour)
+  expect read(http, "Sun, 31 Nov 1994 08:49:37 GMT") == :refused(:no_such_day)
+  expect read(http, "Su., 31 Nov 1994 08:49:37 GMT") == :refused(:wrong_character)
+}
+
+test "a weekday is judged in the caller's century window, and before any offset" {
+  expect read("WWW DD-MMM-YY", "SAT 25-DEC-99") == :accepted(946_080_000)
+  expect read("WWW DD-MMM-YY", "SAT 25-DEC-99", 2000) == :refused(:wrong_weekday)
+  expect read(mail, "Sun, 31 Dec 2023 23:30:00 -0100") == :accepted(1_704_069_000)
+  expect read(mail, "Mon, 31 Dec 2023 23:30:00 -0100") == :refused(:wrong_weekday)
+}
+
+test "words belong to the date and time that are written" {
+  expect [0, 43_200, -1].map(value => write("WWW DD-MMM-YYYY hh:mm am", value))
+    == ["THU 01-JAN-1970 12:00 am", "THU 01-JAN-1970 12:00 pm", "WED 31-DEC-1969 11:59 pm"]
+  expect write("Www DD Mmm YYYY", -62_167_219_200) == "Sat 01 Jan 0000"
+  expect Layout("Www DD Mmm YYYY hh AM", offset_minutes: -60).write([0]).get(0)
+    == "Wed 31 Dec 1969 11 PM"
+}
+
+test "converting gives the words of the date that's shown, and refuses a wrong weekday" {
+  (target, expected) = each(
+    (http, "Mon, 01 Jan 2024 00:30:00 GMT"),
+    ("MM/DD/YYYY hh:mm AM +zz:zz", "12/31/2023 11:30 PM -01:00"),
+    (mail, "Sun, 31 Dec 2023 23:30:00 -0100"),
+  )
+  cells: List<Str> = ["sun, 31 DEC 2023 23:30:00 -0100", "Mon, 31 DEC 2023 23:30:00 -0100"]
+  column = Layout(mail).convert(cells, Layout(target))
+  expect column.get(0) == expected
+  expect column.refusals == [stamps.Refusal { row: 1, reason: :wrong_weekday }]
+}
+
+test "a converted weekday follows the source's century window" {
+  expect Layout("DD/MM/YY", 2000).convert(["25/12/99"], Layout("Www DD Mmm YY", 2000)).get(0)
+    == "Fri 25 Dec 99"
+}
+
 // Compares each of the 256 bytes, in each of a timestamp's columns, with the plain version.
 fn try_every_byte(pattern: Str, sample: Str) {
   var rows = List<List<u8>>()
@@ -69,4 +112,5 @@ fn try_every_byte(pattern: Str, sample: Str) {
 test "a word's columns accept only its own letters" {
   try_every_byte(each("MmmYY", "MMMYY"), "Jun24")
   try_every_byte(each("hhAM", "hham"), each("10Am", "02pM"))
+  try_every_byte(each("WwwDDMMYY", "WWWDDMMYY"), "Sat251299")
 }

@@ -65,7 +65,7 @@ spec fn number_in(stamp: Stamp, field: Field) -> Int {
     :minute => stamp.minute
     :second => stamp.second
     :fraction => stamp.nanosecond
-    :offset_sign | :am_pm => 0
+    :offset_sign | :weekday | :am_pm => 0
     :offset_hour => stamp.zone.hours
     :offset_minute => stamp.zone.minutes
   }

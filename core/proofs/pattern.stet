@@ -6,6 +6,7 @@ pub spec fn is_size_of(field: Field, size: Int) -> Bool {
     :month => size == 2 or size == 3
     :fraction => size >= 1
     :offset_sign => size == 1
+    :weekday => size == 3
     else => size == 2
   }
 }

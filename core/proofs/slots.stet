@@ -12,6 +12,7 @@ spec fn slot_for(field: Field, size: Int, digit: Int, has_am_pm: Bool) -> Int {
     :offset_sign => 24
     :offset_hour => 28
     :offset_minute => 30
+    :weekday => 36
     :am_pm => 40
   }
 }
@@ -29,6 +30,7 @@ spec fn field_in(pattern: Pattern, slot: Int) -> Field? {
     28 | 29 => :offset_hour
     30 | 31 => :offset_minute
     32..=34 if pattern.is_word(:month) => :month
+    36..=38 => :weekday
     40 | 41 => :am_pm
     42 | 43 if pattern.is_word(:am_pm) => :hour
     else => none
@@ -42,7 +44,7 @@ spec fn digit_in(slot: Int, size: Int) -> Int {
     17..=19 => slot - 17
     21..=23 => slot - 18
     25..=27 => slot - 19
-    32..=34 => slot - 32
+    32..=38 => slot % 4
     else => slot % 2
   }
 }
