@@ -32,8 +32,9 @@ Undecided is Shown {
   }
 }
 
-// Tries each usual layout that any sample's digits and punctuation suggest. README.md says which
-// those are. The options are those of `Layout.new`, and are given to each layout that needs them.
+// Tries each usual layout that any sample's digits, words and punctuation suggest. README.md says
+// which those are. The options are those of `Layout.new`, and are given to each layout that needs
+// them.
 pub fn infer(
   samples: [Str],
   century_window: CenturyWindow,

@@ -1,14 +1,25 @@
-// Proposes the patterns that a sample could have, going only by where its digits and punctuation
-// are. Whether its numbers are in range is left to the layouts that the patterns compile to.
+// Proposes the patterns that a sample could have, going only by where its digits, words and
+// punctuation are. Whether its numbers are in range is left to the layouts that the patterns
+// compile to.
 
 import ./pattern { universal_marks }
+import ./words
 
 // The pattern symbols that a timestamp might have, and the order of its three parts.
-data Plan { date: List<Text>, time: List<Text>, offset: List<Text>, order: Order }
+// A listed plan has no weekday or AM/PM, and gets them from a sample that has them.
+data Plan {
+  date: List<Text>,
+  time: List<Text>,
+  offset: List<Text>,
+  order: Order,
+  weekday: List<Text> = [],
+  am_pm: List<Text> = [],
+}
 
-type Order = date_time_offset | time_offset_date | time_date_offset
+// In the last of these, `date` has only the month and the day.
+type Order = date_time_offset | time_offset_date | time_date_offset | date_time_offset_year
 
-// A symbol, and the text between it and the digits before it.
+// A symbol, and the text between it and the symbol before it.
 data Placed { gap: Str, symbol: Str }
 
 // Bit `n` stands for the place that has `n` digits before it.
@@ -18,8 +29,13 @@ type Breaks = u32
 data Listed { plan: Plan, breaks: Breaks }
 
 const most_digits = 27
-const plans_by_digits = List.filled_by(most_digits + 1, digits => plans_with(digits))
-const plans = all_plans()
+const plans_by_digits = List.filled_by(most_digits + 1, digits => plans_with(plans, digits))
+
+const named_plans_by_digits =
+  List.filled_by(most_digits + 1, digits => plans_with(named_plans, digits))
+
+const plans = all_plans("MM")
+const named_plans = all_plans("Mmm")
 
 pub fn patterns_for(sample: Str) -> List<Text> {
   var digits = 0, breaks: Breaks = 0
@@ -30,39 +46,83 @@ pub fn patterns_for(sample: Str) -> List<Text> {
     digits += 1
   }
 
-  if has_unknown_words(sample) { return [] }
+  marked = mark_words(sample) else return []
+  listed_plans = if marked.has_month {
+    named_plans_by_digits[digits]
+  } else {
+    plans_by_digits[digits]
+  }
 
   // Most plans would have punctuation inside a symbol, and needn't be tried.
-  plans_by_digits[digits].filter_map(listed => {
-    if breaks & ~listed.breaks == 0 { listed.plan.pattern_for(sample) } else { none }
+  listed_plans.filter_map(listed => {
+    if breaks & ~listed.breaks == 0 { marked.pattern_with(listed.plan) } else { none }
   })
 }
 
-fn plans_with(digits: Int) -> List<Listed> {
-  plans.filter(plan => plan.digits() == digits).map(plan => Listed { plan, breaks: plan.breaks() })
+fn plans_with(all: [Plan], digits: Int) -> List<Listed> {
+  all.filter(plan => plan.digits() == digits).map(plan => Listed { plan, breaks: plan.breaks() })
 }
 
-// Taking "PM", "EST" or "Jan" for punctuation would give a layout that fits, and reads wrong times.
-fn has_unknown_words(sample: Str) -> Bool {
-  if not sample.is_ascii() { return true }
+// A sample with "mmm", "www" or "am" in place of each of its words. It has no other small letters.
+data Marked { text: Text, has_month: Bool, has_weekday: Bool, has_am_pm: Bool }
 
-  words = sample.bytes.split_where(byte => not byte.is_letter())
-  not words.all(
-    word => word.is_empty() or word == "T".bytes or universal_marks.any(mark => mark.bytes == word)
-  )
+// Returns none for a word that no layout reads. Taking "EST" or "March" for punctuation would give
+// a layout that fits, and reads wrong times.
+fn mark_words(sample: Str) -> Marked? {
+  if not sample.is_ascii() { return none }
+
+  var bytes = List<u8>(), kinds = List<words.Kind>()
+  for run in sample.bytes.chunks_by(byte => byte.is_letter()) {
+    if words.kind_of(run) is some(kind) {
+      kinds.push(kind)
+      bytes.extend(kind.symbol.lower_ascii())
+    } else if is_taken_as_it_stands(run) {
+      bytes.extend(run)
+    } else {
+      return none
+    }
+  }
+
+  Marked {
+    text: bytes.utf8_lossy(),
+    has_month: kinds.has(:month),
+    has_weekday: kinds.has(:weekday),
+    has_am_pm: kinds.has(:am_pm),
+  }
 }
 
-fn all_plans() -> List<Plan> {
-  var days = List<Text>(), months: List<Text> = ["YYYY"]
+fn is_taken_as_it_stands(run: [u8]) -> Bool {
+  not run.any(byte => byte.is_letter())
+    or run == "T".bytes
+    or universal_marks.any(mark => mark.bytes == run)
+}
+
+// Adds the sample's weekday and AM/PM to a listed plan, and tries that.
+fn Marked.pattern_with(self, plan: Plan) -> Text? {
+  if not (@has_weekday or @has_am_pm) { return plan.pattern_for(@text) }
+  if @has_weekday and not plan.date.has("DD") { return none }
+  if @has_am_pm and plan.time.is_empty() { return none }
+
+  weekday = symbols(if @has_weekday { "Www" } else { "" })
+  am_pm = symbols(if @has_am_pm { "AM" } else { "" })
+  Plan { ..plan, weekday, am_pm }.pattern_for(@text)
+}
+
+// `month` is the month's symbol. With a name, these are only the plans that have a month.
+fn all_plans(month: Str) -> List<Plan> {
+  is_named = month == "Mmm"
+  var days = List<Text>(), months: List<Text> = if is_named { [] } else { ["YYYY"] }
   for year in ["YYYY", "YY"] {
-    days += ["{year} MM DD", "{year} DD MM", "DD MM {year}", "MM DD {year}"]
-    months += ["{year} MM", "MM {year}"]
+    days += ["{year} {month} DD", "{year} DD {month}", "DD {month} {year}", "{month} DD {year}"]
+
+    // Two digits beside a name may as well be a day.
+    if year == "YYYY" or not is_named { months += ["{year} {month}", "{month} {year}"] }
   }
 
   var times: List<Text> = ["hh mm", "hh mm ss"]
   for places in 1..=9 { times.push("hh mm ss " + "f".repeat(places)) }
 
-  var all = months.map(month => Plan(month, "", ""))
+  var all = months.map(date => Plan(date, "", ""))
   for offset in ["", "zz", "zz zz"] {
     for day in days {
       all += [Plan(day, "", offset), Plan(day, "hh", offset)]
@@ -72,7 +132,19 @@ fn all_plans() -> List<Plan> {
       }
     }
 
-    for time in times { all.push(Plan("", time, offset)) }
+    for time in times {
+      all.push(
+        if is_named {
+          Plan("Mmm DD", time, offset, :date_time_offset_year)
+        } else {
+          Plan("", time, offset)
+        }
+      )
+    }
+
+    if is_named {
+      all.push(Plan("Mmm DD", "hh", offset, :date_time_offset_year))
+    }
   }
 
   all
@@ -84,15 +156,19 @@ fn Plan.new(date: Str, time: Str, offset: Str, order: Order = :date_time_offset)
 
 fn symbols(text: Str) -> List<Text> { text.words().map(word => copy word) }
 
-fn Plan.digits(self) -> Int { digits_in(@date) + digits_in(@time) + digits_in(@offset) }
+fn Plan.digits(self) -> Int { digits_in(@in_order()) }
 
-fn digits_in(part: [Text]) -> Size { part.join("").size }
+fn digits_in(part: [Text]) -> Size { part.filter(symbol => not is_word(symbol)).join("").size }
+
+fn is_word(symbol: Str) -> Bool { words.Kind.all.any(kind => kind.symbol == symbol) }
 
 fn Plan.in_order(self) -> List<Text> {
-  match @order {
-    :date_time_offset => @date + @time + @offset
-    :time_offset_date => @time + @offset + @date
-    :time_date_offset => @time + @date + @offset
+  time = @time + @am_pm
+  @weekday + match @order {
+    :date_time_offset => @date + time + @offset
+    :time_offset_date => time + @offset + @date
+    :time_date_offset => time + @date + @offset
+    :date_time_offset_year => @date + time + @offset + ["YYYY"]
   }
 }
 
@@ -107,6 +183,7 @@ fn Plan.breaks(self) -> Breaks {
   breaks
 }
 
+// The sample's words have to be marked.
 fn Plan.pattern_for(self, sample: Str) -> Text? {
   var rest = sample
   placed = try place(@in_order(), edit rest)
@@ -119,6 +196,8 @@ fn Plan.pattern_for(self, sample: Str) -> Text? {
   }
 
   if not could_be_together(date, time, offset, @order) { return none }
+  if placed.any(each => each.symbol == "AM" and has_letter(each.gap)) { return none }
+  if @date.has("Mmm") and could_lack_its_year(placed, rest) { return none }
 
   var text = ""
   for each in placed { text.add(each.gap + each.symbol) }
@@ -127,24 +206,70 @@ fn Plan.pattern_for(self, sample: Str) -> Text? {
   (text + rest).replace("-zz", "+zz").replace(`\`, `\\`)
 }
 
-// Takes each symbol's digits from the front of `rest`, or returns none if punctuation divides some.
+// Takes each symbol's digits or word from the front of `rest`. Returns none if punctuation divides
+// some digits, or if a word is missing or out of place.
 fn place(in_order: [Text], edit rest: Str) -> List<Placed>? {
   var placed = List<Placed>()
   for symbol in in_order {
-    start = try rest.bytes.find_where(byte => byte.is_digit())
-    digits = try rest.bytes.slice(start, start + symbol.size)
-    if not digits.all(byte => byte.is_digit()) { return none }
+    start = try rest.bytes.find_where(is_in_a_field)
+    found = try rest.bytes.slice(start, start + symbol.size)
+    if not is_picture_of(symbol, found) { return none }
     placed.push(Placed { gap: rest[..start], symbol })
     rest = rest[start + symbol.size..]
   }
 
-  placed
+  if rest.bytes.any(is_in_a_field) { none } else { placed }
+}
+
+fn is_in_a_field(byte: u8) -> Bool { byte.is_digit() or 'a' <= byte <= 'z' }
+
+fn is_picture_of(symbol: Str, found: [u8]) -> Bool {
+  if not is_word(symbol) { return found.all(byte => byte.is_digit()) }
+  found.all(is_in_a_field) and found.equals_no_case_ascii(symbol)
 }
 
 // A layout has no negative years or times, and would read "-0044-03-15" as the year 44.
 fn drops_a_minus_sign(placed: [Placed], date: [Placed]) -> Bool {
+  // A hyphen alone only joins a weekday to what follows.
+  if placed is [first, next, ..]
+      and first.symbol == "Www"
+      and next.gap.ends_with("-")
+      and next.gap != "-" {
+    return true
+  }
+
   placed.first_items(1).any(each => each.gap.ends_with("-"))
     or date.any(each => each.gap.ends_with(" -"))
+}
+
+// Says whether a sample with a month name may have no year, and have lent its date some digits of
+// its time or its offset. `rest` is the text after the last symbol.
+fn could_lack_its_year(placed: [Placed], rest: Str) -> Bool {
+  has_long = has_long_year(placed)
+  for at, each in placed {
+    if is_word(each.symbol) or each.symbol == "hh" { continue }
+
+    // "Oct 15 13:15:36" and "Oct 15 13.15.36" aren't in 2013.
+    after = placed.get(at + 1)?.gap else rest
+    if each.symbol.size == 2 and each.gap.ends_with(" ") {
+      if after.starts_with(":") { return true }
+
+      is_before_hour = placed.get(at + 1)?.symbol == "hh"
+      after_hour = placed.get(at + 2)?.gap else "."
+      if is_before_hour and (after is "." | "-") and after == after_hour { return true }
+    }
+
+    // Nor is "13:15:20 Oct 15" in 2020 or 2015, or "Oct 15 13:15:36.1234" in 1234.
+    could_be_lent = (each.symbol is "YY" | "YYYY") or (each.symbol == "DD" and not has_long)
+    is_after_time = at > 0 and placed[at - 1].symbol is not "Www" | "Mmm" | "DD" | "YY" | "YYYY"
+    if could_be_lent and is_after_time and could_continue_a_time(each.gap) { return true }
+  }
+
+  false
+}
+
+fn could_continue_a_time(gap: Str) -> Bool {
+  (gap is "" | "." | "," | ":" | "_") or gap.ends_with("+") or gap.ends_with("-")
 }
 
 // The rules below keep out readings that nobody means, such as a date in "10:20:30". Without them,
@@ -178,17 +303,21 @@ fn could_be_together(date: [Placed], time: [Placed], offset: [Placed], order: Or
   if date.is_empty() { return true }
 
   // A time comes first only if it has colons.
-  if order is not :date_time_offset {
-    return time.get(1)?.gap == ":" and date[0].gap != "" and can_meet(date, date[0].gap)
+  if order is :time_offset_date | :time_date_offset {
+    if time.get(1)?.gap != ":" { return false }
+    return if date[0].gap == "" { date[0].symbol == "Mmm" } else { can_meet(date, date[0].gap) }
   }
 
   next = time.first() else offset.first() else return true
   if next.gap != "" { return can_meet(date, next.gap) }
+  if date.last()?.symbol == "Mmm" { return true }
 
   // A time touches its date only if the date's own fields touch. "20240315_14" has a whole date
   // before its punctuation, and no hour.
   separator = time.get(1)?.gap else ""
-  date.get(1)?.gap == "" and (separator is "" | ":" or has_long_year(date))
+  date.size > 1
+    and date[1..].all(each => each.gap == "")
+    and (separator is "" | ":" or has_long_year(date))
 }
 
 // Says whether this gap can divide the date from the digits beside it. "24/12-99 10:20" has a date,
@@ -203,15 +332,24 @@ fn could_be_offset(offset: [Placed]) -> Bool {
     and offset[1..].all(minutes => minutes.gap == "" or minutes.gap == ":")
 }
 
-// Says whether the fields all touch, or all have punctuation between them that isn't forbidden.
+// Says whether the fields all touch, or all have punctuation between them that isn't forbidden. A
+// name needs no punctuation to set it apart.
 fn is_evenly_divided(fields: [Placed], forbidden: Str) -> Bool {
   if fields.is_empty() { return true }
 
   later = fields[1..]
-  later.all(each => each.gap == "") or later.all(each => {
-    each.gap != "" and not each.gap.bytes.any(byte => byte.is_letter() or forbidden.has(byte))
-  })
+  if later.all(each => each.gap == "") { return true }
+
+  for at, each in later {
+    is_beside_name = each.symbol == "Mmm" or fields[at].symbol == "Mmm"
+    if each.gap == "" and not is_beside_name { return false }
+    if each.gap.bytes.any(byte => byte.is_letter() or forbidden.has(byte)) { return false }
+  }
+
+  true
 }
+
+fn has_letter(gap: Str) -> Bool { gap.bytes.any(byte => byte.is_letter()) }
 
 fn has_one_separator(fields: [Placed]) -> Bool {
   fields.size < 3 or fields[2..].all(each => each.gap == fields[1].gap)

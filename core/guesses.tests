@@ -16,7 +16,66 @@ test guessed {
 }
 
 test "nothing is proposed for words that could change the time" {
-  expect patterns_for(each("01/02/2024 10:20 PM", "10:20 EST", "02 Jan 2024", "下午 10:20")) == []
+  expect patterns_for(each("01/02/2024 10:20 P.M.", "10:20 EST", "02 January 2024", "下午 10:20"))
+    == []
+}
+
+test guessed {
+  "05-Mar-24"                  => "YY-Mmm-DD | DD-Mmm-YY"
+  "2024 mar"                   => "YYYY Mmm"
+  "25Dec 2023"                 => "DDMmm YYYY"
+  "Dec25, 2023"                => "MmmDD, YYYY"
+  "2023-25-Dec10:20"           => "YYYY-DD-Mmmhh:mm"
+  "10:20Dec 25, 2023"          => "hh:mmMmm DD, YYYY"
+  "10/Oct/00:13:55"            => "YY/Mmm/DD:hh:mm | DD/Mmm/YY:hh:mm"
+  "Mon-25-Dec-2023"            => "Www-DD-Mmm-YYYY"
+  "MON 10:20pm 25 Dec 2023"    => "Www hh:mmAM DD Mmm YYYY"
+  "03:15:00.25 PM -01:00"      => "hh:mm:ss.ff AM +zz:zz"
+  "[Wed Oct 10 08:19 PM 2018]" => "[Www Mmm DD hh:mm AM YYYY]"
+  "Oct 10 20:19:24 UTC 2018"   => "Mmm DD hh:mm:ss UTC YYYY"
+}
+
+test "nothing is proposed for a word that's out of place" {
+  expect patterns_for(
+    each(
+      "25/12/2023 Mon",
+      "10:20 Mon 25/12/2023",
+      "Mon 10:20",
+      "Mon 12/2023",
+      "Mon Tue 25/12/2023",
+      "PM 10:20",
+      "25/12/2023 PM",
+      "10:20 +01:00 PM",
+      "10:20 UTC PM",
+      "10:20 AM PM",
+      "25 Dec Jan 2023",
+      "25/12/2023 Dec",
+      "10:20 Dec",
+      "Oct 10 20:19:24 18",
+      "10 Oct 20:19:24 2018",
+      "MonDec 25 2023",
+      "Mon -10:20 25/12/2023",
+      "Mon -0044-03-15",
+      "Dec",
+      "Mon",
+      "AM",
+    )
+  ) == []
+}
+
+test "a date with no year doesn't pass for one that has it" {
+  date = each("Oct 15", "15 Oct", "15-Oct", "Oct-15", "15Oct", "Sun Oct 15", "Sun, 15 Oct")
+  expect patterns_for(date) == []
+  for time in ["10:15", "10:15:20", "10:15:20.12", "10:15:20.1234", "10:15:20,123456", "10:15 PM"] {
+    for offset in ["", "+01", "-05", " +0100", "-0500", " -0500", "+01:00", " UTC", " GMT+0100"] {
+      expect patterns_for("{date} {time}{offset}") == []
+      if not date.starts_with("Sun") { expect patterns_for("{time}{offset} {date}") == [] }
+    }
+  }
+
+  for time in ["10.15", "10.15.20", "10-15-20", "10.15.20.1234"] {
+    expect patterns_for("{date} {time}") == []
+  }
 }
 
 test "nothing is proposed for digits that no plan has" {
@@ -58,13 +117,17 @@ test "each plan with a day has a twin with the day and the month swapped" {
   }
 }
 
-expect plans.map(plan => plan.digits()).max() == most_digits
+expect (plans + named_plans).map(plan => plan.digits()).max() == most_digits
 
 fn plain_patterns_for(sample: Str) -> List<Text> {
-  if has_unknown_words(sample) { return [] }
+  marked = mark_words(sample) else return []
 
   digits = sample.bytes.count(byte => byte.is_digit())
-  plans.filter_map(plan => if plan.digits() == digits { plan.pattern_for(sample) } else { none })
+  (plans + named_plans).filter_map(plan => if plan.digits() == digits {
+    marked.pattern_with(plan)
+  } else {
+    none
+  })
 }
 
 test "no plan that's skipped would have proposed anything" (start: u8, pieces: List<u8>) {
@@ -74,5 +137,23 @@ test "no plan that's skipped would have proposed anything" (start: u8, pieces: L
   for piece in pieces.first_items(8) {
     sample.add(texts[piece % texts.size])
     expect patterns_for(sample) == plain_patterns_for(sample)
+  }
+}
+
+test "with words too, each proposal is as wide as its sample, and none is skipped" (
+  start: u8,
+  pieces: List<u8>,
+) {
+  starts = ["", "Mon ", "25DEC99", "Oct 15 ", "10:20", "sat 01/02/2024 ", "Wed Oct 10 20:19:24"]
+  texts = ["2024", "01", "12", "-05", ":30", " ", " ", "-", "Mar", "pm", " AM", "Tue", " GMT", `\`]
+  var sample = copy starts[start % starts.size]
+  for piece in pieces.first_items(6) {
+    sample.add(texts[piece % texts.size])
+    proposed = patterns_for(sample)
+    expect proposed == plain_patterns_for(sample)
+    for text in proposed {
+      expect pattern.Pattern.parse(text).width() == sample.size
+      if text.contains("DD") and not text.contains("Mmm") { expect proposed.has(swapped(text)) }
+    }
   }
 }

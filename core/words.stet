@@ -52,6 +52,29 @@ const letter_a: u16 = 0
 const letter_m: u16 = 12
 const letter_p: u16 = 15
 
+pub table Kind | symbol: Str {
+  month        | "Mmm"
+  weekday      | "Www"
+  am_pm        | "AM"
+}
+
+// Returns what kind of word this is, in any capitals, or none if no layout reads it.
+pub inline fn kind_of(word: [u8]) -> Kind? {
+  if word.size == 2 {
+    return if word.equals_no_case_ascii("am") or word.equals_no_case_ascii("pm") {
+      :am_pm
+    } else {
+      none
+    }
+  }
+
+  if word.size != 3 or not word.all(byte => byte.is_letter()) { return none }
+
+  key = key_of(word)
+  if month_keys[1..13].has(key) { return :month }
+  if weekday_keys[..7].has(key) { :weekday } else { none }
+}
+
 // The words that a layout has.
 pub data Words { has_month: Bool, has_weekday: Bool, has_am_pm: Bool }
 
