@@ -335,7 +335,8 @@ fn Layout.count_refused(self, samples: [Str]) -> Size {
 }
 
 // Every sample gets to propose, so that an odd first row doesn't hide the layout of all the others.
-// Samples that differ only in their digits propose the same patterns, so just one of them is asked.
+// Samples that differ only in their digits, or in which month, weekday or half of the day they
+// name, propose the same patterns, so just one of them is asked.
 fn candidate_patterns(samples: [Str]) -> List<Text> {
   claim every j in 0..result.size {
     every i in 0..j { result[i] != result[j] }

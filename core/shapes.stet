@@ -1,10 +1,18 @@
-// A sample's shape is its text with 0 for every digit. Samples of one shape suggest the same
-// patterns.
+// A sample's shape is its text with 0 for every digit, and a mark for the kind of each word that a
+// layout reads. Samples of one shape suggest the same patterns.
+
+import ./words { Kind }
+
+// A word's mark is this plus the position of its kind. No text has those bytes.
+const first_mark: u8 = 0xfd
 
 // Eight bytes of a shape. Each byte of `slack` is 127, less the most that a sample's may differ by.
-data Word { picture: u64, slack: u64 }
+data Chunk { picture: u64, slack: u64 }
 
-type Shape { size: Size = 0, words: List<Word> = [] } where 8 * words.size < size + 8
+data Word { start: Size, kind: Kind }
+
+type Shape { size: Size = 0, chunks: List<Chunk> = [], words: List<Word> = [] }
+  where 8 * chunks.size < size + 8
 
 // Returns the first sample of each shape, apart from the empty one.
 pub fn one_of_each(samples: [Str]) -> List<Str> {
@@ -21,7 +29,7 @@ pub fn one_of_each(samples: [Str]) -> List<Str> {
     }
 
     swap(edit latest, edit earlier)
-    latest.set(picture)
+    latest.set(edit picture)
     if seen.has(picture) { continue }
     seen.add(picture)
     found.push(sample)
@@ -30,17 +38,35 @@ pub fn one_of_each(samples: [Str]) -> List<Str> {
   found
 }
 
-fn Shape.set(edit self, picture: [u8]) {
-  @words.clear()
+// Takes a sample with 0 for every digit, and marks its words.
+fn Shape.set(edit self, edit picture: [u8]) {
+  mark_words(edit picture, edit @words)
+  @chunks.clear()
   @size = picture.size
   for number in 0..picture.size.ceil_div(8) {
     bytes = picture[8 * number..].first_items(8)
-    var slack = [u8(127); 8]
+    var lowest = [u8(0); 8], slack = [u8(127); 8]
     for at, byte in bytes {
-      slack[at] = if byte == '0' { 127 - 9 } else { 127 }
+      // Every letter is among the 64 bytes that begin with '@'.
+      lowest[at] = if byte >= first_mark { '@' } else { byte }
+      slack[at] = if byte >= first_mark { 127 - 63 } else if byte == '0' { 127 - 9 } else { 127 }
     }
 
-    @words.push(Word { picture: bytes.load_le64_padded(), slack: slack.load_le64(0) })
+    @chunks.push(Chunk { picture: lowest.load_le64(0), slack: slack.load_le64(0) })
+  }
+}
+
+fn mark_words(edit picture: [u8], edit found: List<Word>) {
+  found.clear()
+  var start: Size = 0
+  for end in 0..=picture.size {
+    if end < picture.size and picture[end].is_letter() { continue }
+    if start < end and words.kind_of(picture[start..end]) is some(kind) {
+      picture[start..end].fill(first_mark + u8(Int(kind)))
+      found.push(Word { start, kind })
+    }
+
+    start = end + 1
   }
 }
 
@@ -49,10 +75,17 @@ inline fn Shape.matches(self, sample: [u8]) -> Bool {
 
   // A byte that differs by too much has its high bit set, before or after the slack is added.
   var excess: u64 = 0
-  for number, word in @words {
-    difference = sample[8 * number..].load_le64_padded() ^ word.picture
-    excess |= difference | (difference +% word.slack)
+  for number, chunk in @chunks {
+    difference = sample[8 * number..].load_le64_padded() ^ chunk.picture
+    excess |= difference | (difference +% chunk.slack)
   }
 
-  excess & 0x8080_8080_8080_8080 == 0
+  excess & 0x8080_8080_8080_8080 == 0 and (@words.is_empty() or @has_words_of(sample))
+}
+
+fn Shape.has_words_of(self, sample: [u8]) -> Bool {
+  @words.all(word => {
+    letters = sample.slice(word.start, word.start + word.kind.symbol.size) else return false
+    words.kind_of(letters) == word.kind
+  })
 }
