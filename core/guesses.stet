@@ -6,15 +6,7 @@ import ./pattern { universal_marks }
 import ./words
 
 // The pattern symbols that a timestamp might have, and the order of its three parts.
-// A listed plan has no weekday or AM/PM, and gets them from a sample that has them.
-data Plan {
-  date: List<Text>,
-  time: List<Text>,
-  offset: List<Text>,
-  order: Order,
-  weekday: List<Text> = [],
-  am_pm: List<Text> = [],
-}
+data Plan { date: List<Text>, time: List<Text>, offset: List<Text>, order: Order }
 
 // In the last of these, `date` has only the month and the day.
 type Order = date_time_offset | time_offset_date | time_date_offset | date_time_offset_year
@@ -55,7 +47,7 @@ pub fn patterns_for(sample: Str) -> List<Text> {
 
   // Most plans would have punctuation inside a symbol, and needn't be tried.
   listed_plans.filter_map(listed => {
-    if breaks & ~listed.breaks == 0 { marked.pattern_with(listed.plan) } else { none }
+    if breaks & ~listed.breaks == 0 { listed.plan.pattern_for(marked) } else { none }
   })
 }
 
@@ -72,6 +64,7 @@ fn mark_words(sample: Str) -> Marked? {
   if not sample.is_ascii() { return none }
 
   var bytes = List<u8>(), kinds = List<words.Kind>()
+  bytes.reserve(sample.size)
   for run in sample.bytes.chunks_by(byte => byte.is_letter()) {
     if words.kind_of(run) is some(kind) {
       kinds.push(kind)
@@ -95,17 +88,6 @@ fn is_taken_as_it_stands(run: [u8]) -> Bool {
   not run.any(byte => byte.is_letter())
     or run == "T".bytes
     or universal_marks.any(mark => mark.bytes == run)
-}
-
-// Adds the sample's weekday and AM/PM to a listed plan, and tries that.
-fn Marked.pattern_with(self, plan: Plan) -> Text? {
-  if not (@has_weekday or @has_am_pm) { return plan.pattern_for(@text) }
-  if @has_weekday and not plan.date.has("DD") { return none }
-  if @has_am_pm and plan.time.is_empty() { return none }
-
-  weekday = symbols(if @has_weekday { "Www" } else { "" })
-  am_pm = symbols(if @has_am_pm { "AM" } else { "" })
-  Plan { ..plan, weekday, am_pm }.pattern_for(@text)
 }
 
 // `month` is the month's symbol. With a name, these are only the plans that have a month.
@@ -160,15 +142,14 @@ fn Plan.digits(self) -> Int { digits_in(@in_order()) }
 
 fn digits_in(part: [Text]) -> Size { part.filter(symbol => not is_word(symbol)).join("").size }
 
-fn is_word(symbol: Str) -> Bool { words.Kind.all.any(kind => kind.symbol == symbol) }
+fn is_word(symbol: Str) -> Bool { symbol is "Mmm" | "Www" | "AM" }
 
 fn Plan.in_order(self) -> List<Text> {
-  time = @time + @am_pm
-  @weekday + match @order {
-    :date_time_offset => @date + time + @offset
-    :time_offset_date => time + @offset + @date
-    :time_date_offset => time + @date + @offset
-    :date_time_offset_year => @date + time + @offset + ["YYYY"]
+  match @order {
+    :date_time_offset => @date + @time + @offset
+    :time_offset_date => @time + @offset + @date
+    :time_date_offset => @time + @date + @offset
+    :date_time_offset_year => @date + @time + @offset + ["YYYY"]
   }
 }
 
@@ -183,10 +164,27 @@ fn Plan.breaks(self) -> Breaks {
   breaks
 }
 
-// The sample's words have to be marked.
-fn Plan.pattern_for(self, sample: Str) -> Text? {
-  var rest = sample
-  placed = try place(@in_order(), edit rest)
+// Returns the symbols with the sample's weekday and AM/PM among them, or none if they have no day
+// or no time to go with.
+fn Plan.in_order_for(self, sample: Marked) -> List<Text>? {
+  var in_order = @in_order()
+  if sample.has_am_pm {
+    last = try in_order.find_last_where(symbol => @time.has(symbol))
+    in_order.insert(last + 1, "AM")
+  }
+
+  if sample.has_weekday {
+    if not @date.has("DD") { return none }
+    in_order.insert(0, "Www")
+  }
+
+  in_order
+}
+
+fn Plan.pattern_for(self, sample: Marked) -> Text? {
+  in_order = try @in_order_for(sample)
+  var rest = sample.text[..]
+  placed = try place(in_order, edit rest)
   date = placed.filter(each => @date.has(each.symbol))
   time = placed.filter(each => @time.has(each.symbol))
   offset = placed.filter(each => @offset.has(each.symbol))
@@ -197,7 +195,7 @@ fn Plan.pattern_for(self, sample: Str) -> Text? {
 
   if not could_be_together(date, time, offset, @order) { return none }
   if placed.any(each => each.symbol == "AM" and has_letter(each.gap)) { return none }
-  if @date.has("Mmm") and could_lack_its_year(placed, rest) { return none }
+  if sample.has_month and could_lack_its_year(placed, rest) { return none }
 
   var text = ""
   for each in placed { text.add(each.gap + each.symbol) }

@@ -124,7 +124,7 @@ fn plain_patterns_for(sample: Str) -> List<Text> {
 
   digits = sample.bytes.count(byte => byte.is_digit())
   (plans + named_plans).filter_map(plan => if plan.digits() == digits {
-    marked.pattern_with(plan)
+    plan.pattern_for(marked)
   } else {
     none
   })

@@ -19,10 +19,12 @@ pub fn one_of_each(samples: [Str]) -> List<Str> {
   var found = List<Str>(), seen = Set<List<u8>>(), picture = List<u8>()
 
   // A column usually has one shape, or two if its offsets have both signs.
-  var latest = Shape {}, earlier = Shape {}
-  for sample in samples {
-    if latest.matches(sample) | earlier.matches(sample) | sample.is_empty() { continue }
+  var latest = Shape {}, earlier = Shape {}, rest = samples
+  while find_unlike(rest, latest, earlier) is some(at) {
+    decreases rest.size
 
+    sample = rest[at]
+    rest = rest[at + 1..]
     picture.clear()
     for byte in sample.bytes {
       picture.push(if byte.is_digit() { '0' } else { byte })
@@ -36,6 +38,21 @@ pub fn one_of_each(samples: [Str]) -> List<Str> {
   }
 
   found
+}
+
+// Finds the first sample that isn't empty, and has neither shape.
+fn find_unlike(samples: [Str], a: Shape, b: Shape) -> Size? {
+  claim if result is some(at) { at < samples.size }
+
+  if a.words.is_empty() and b.words.is_empty() {
+    return samples.find_where(
+      sample => not (a.matches(sample) | b.matches(sample) | sample.is_empty())
+    )
+  }
+
+  samples.find_where(
+    sample => not (a.matches_words_too(sample) or b.matches_words_too(sample) or sample.is_empty())
+  )
 }
 
 // Takes a sample with 0 for every digit, and marks its words.
@@ -70,6 +87,7 @@ fn mark_words(edit picture: [u8], edit found: List<Word>) {
   }
 }
 
+// This takes any letters for a word.
 inline fn Shape.matches(self, sample: [u8]) -> Bool {
   if sample.size != @size { return false }
 
@@ -80,11 +98,11 @@ inline fn Shape.matches(self, sample: [u8]) -> Bool {
     excess |= difference | (difference +% chunk.slack)
   }
 
-  excess & 0x8080_8080_8080_8080 == 0 and (@words.is_empty() or @has_words_of(sample))
+  excess & 0x8080_8080_8080_8080 == 0
 }
 
-fn Shape.has_words_of(self, sample: [u8]) -> Bool {
-  @words.all(word => {
+fn Shape.matches_words_too(self, sample: [u8]) -> Bool {
+  @matches(sample) and @words.all(word => {
     letters = sample.slice(word.start, word.start + word.kind.symbol.size) else return false
     words.kind_of(letters) == word.kind
   })
