@@ -1,6 +1,6 @@
-// Times a bulk import of five columns, job by job. The one argument is the number of rows, which is
-// ten million by default. The times go to standard error, and a checksum of the answers to standard
-// output, so that `stet profile` can compare two builds.
+// Times a bulk import of eight columns, job by job. The one argument is the number of rows, which
+// is ten million by default. The times go to standard error, and a checksum of the answers to
+// standard output, so that `stet profile` can compare two builds.
 
 import io
 import random { Rng }
@@ -19,6 +19,9 @@ table Column | pattern: Str                       | start: Size | unit: Unit    
   plain      | "YYYY-MM-DD hh:mm:ss"              | 22          | :seconds      | 0
   american   | "MM/DD/YYYY hh:mm:ss.fff"          | 41          | :milliseconds | 0
   zoned      | "YYYY-MM-DDThh:mm:ss.ffffff+zz:zz" | 64          | :microseconds | 0
+  dump       | "DD-MMM-YY"                        | 0           | :seconds      | 0
+  clock      | "MM/DD/YYYY hh:mm:ss AM"           | 9           | :seconds      | 0
+  http       | "Www, DD Mmm YYYY hh:mm:ss GMT"    | 31          | :seconds      | 0
 }
 
 type Job = infer | cells | records | whole | by_row | write | convert | text_rows
@@ -144,7 +147,8 @@ fn Column.make_lines(self, rows: Size) -> Text {
   }
 
   layouts = offsets.map(offset => Layout(@pattern, century_window, offset))
-  month = @pattern.find_bytes("MM") else panic("each column has a month")
+  month = @pattern.find_bytes("M") else panic("each column has a month")
+  february = if @pattern.contains("MMM") or @pattern.contains("Mmm") { "Feb" } else { "02" }
   day = @pattern.find_bytes("DD") else panic("each column has a day")
   lines.reserve_exact(rows * (@pattern.size + 1))
   for first in 0..rows by 1000 {
@@ -154,7 +158,7 @@ fn Column.make_lines(self, rows: Size) -> Text {
       (start, fault) = (lines.size, rng.below(200))
       if fault != 0 { lines.extend(written[rng.below(written.size)].get(row)) }
       if fault == 1 {
-        lines[start + month..][..2].copy_from("02")
+        lines[start + month..][..february.size].copy_from(february)
         lines[start + day..][..2].copy_from("30")
       }
 

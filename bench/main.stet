@@ -20,8 +20,11 @@ fn main() {
     :milliseconds,
   )
   time_layout(Layout("YYYY-MM-DDThh:mm:ss.fffffffff+zz:zz"), nanoseconds, :nanoseconds)
+  time_layout(Layout("DD-MMM-YY", 1970), seconds, :seconds)
+  time_layout(Layout("Www, DD Mmm YYYY hh:mm:ss GMT"), seconds, :seconds)
   time_standard_library(seconds)
-  time_inference(seconds)
+  time_inference("DD/MM/YYYY hh:mm:ss", seconds)
+  time_inference("Www, DD Mmm YYYY hh:mm:ss GMT", seconds)
 }
 
 fn time_layout(layout: Layout, values: [Int], unit: Unit) {
@@ -56,8 +59,8 @@ fn time_standard_library(seconds: [Int]) {
   Console.print("time.Timestamp.parse, to compare".pad_end(44) + reading)
 }
 
-fn time_inference(seconds: [Int]) {
-  written = Layout("DD/MM/YYYY hh:mm:ss").write(seconds)
+fn time_inference(pattern: Str, seconds: [Int]) {
+  written = Layout(pattern).write(seconds)
   cells = (written.all().utf8() else panic("timestamps are text")).lines()
   start = Clock.monotonic()
   layout = stamps.infer(cells, 1970).only()
