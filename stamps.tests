@@ -236,6 +236,8 @@ test "failures explain themselves" {
     == "the pattern states universal time, so offset_minutes has to be 0; "
       + "if its Z, UTC or GMT belongs to another zone's name, escape each letter with a backslash"
   expect "{Refusal { row: 2, reason: :no_such_hour }}" == "row 2 is refused: there's no such hour"
+  expect "{Refusal { row: 0, reason: :wrong_weekday }}"
+    == "row 0 is refused: the date falls on another weekday"
   expect "{Undecided.ambiguous(["MM/YY", "YY/MM"])}"
     == "several layouts fit every sample: MM/YY or YY/MM"
 

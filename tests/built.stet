@@ -2,25 +2,10 @@
 
 import stamps { Layout, Records, Unit }
 import time
-import ./trials
+import ./trials { check, check_proposals }
 
 fn main() {
-  for seed in 0..3000 {
-    trials.try_reading(seed)
-    trials.try_writing(seed)
-    trials.try_converting(seed)
-    trials.try_odd_records(seed)
-  }
-
-  // These are large enough to be shared among the cores.
-  for seed in 0..200 {
-    extra_rows = if seed % 2 == 0 { 4096 } else { 50 * seed }
-    trials.try_reading(seed, extra_rows)
-    trials.try_writing(seed, extra_rows)
-    trials.try_converting(seed, extra_rows)
-    trials.try_odd_records(seed, extra_rows)
-  }
-
+  trials.try_many(0)
   try_every_date()
   try_every_midnight()
   try_every_bad_sample()
@@ -117,20 +102,9 @@ fn try_odd_samples() {
             sample.add(gap + (if at < count { groups[at] } else { "" }))
           }
 
-          inference = stamps.infer([sample], 1970, 330)
-          reasons = inference.ruled_out.map(each => each.refusal.reason)
-          check(
-            not reasons.has(:wrong_width) and not reasons.has(:wrong_character),
-            "proposing for {sample}",
-          )
+          check_proposals(sample)
         }
       }
     }
-  }
-}
-
-fn check(holds: Bool, job: Str) {
-  if not holds {
-    fail trials.Disagreement { details: "{job} gave a wrong answer" }
   }
 }

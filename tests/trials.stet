@@ -1,5 +1,6 @@
-// Compares the package with the plain version, on random layouts and rows. The tests and the script
-// in test/ both run these, since only a built program uses the processor's vector instructions.
+// Compares the package with the plain version, on random layouts and rows. The tests and the
+// scripts in test/ all run these, since only a built program uses the processor's vector
+// instructions.
 
 import random { Rng }
 import stamps { IntColumn, Layout, Records, Refusal, TextColumn, Unit }
@@ -10,6 +11,26 @@ pub data Disagreement { details: Text }
 
 Disagreement is Shown {
   fn text(self) -> Text { @details }
+}
+
+// Runs each trial on 3,000 seeds, from `first` on.
+pub fn try_many(first: Int) {
+  for seed in first..first + 3000 {
+    try_reading(seed)
+    try_writing(seed)
+    try_converting(seed)
+    try_odd_records(seed)
+  }
+
+  // These are large enough to be shared among the cores.
+  for at in 0..200 {
+    seed = first + at
+    extra_rows = if at % 2 == 0 { 4096 } else { 50 * at }
+    try_reading(seed, extra_rows)
+    try_writing(seed, extra_rows)
+    try_converting(seed, extra_rows)
+    try_odd_records(seed, extra_rows)
+  }
 }
 
 pub fn try_reading(seed: Int, extra_rows: Size = 0) {
@@ -89,6 +110,19 @@ pub fn try_odd_records(seed: Int, extra_rows: Size = 0) {
   texts = cells.map(cell => plain.outcome(() => plain.convert(source, target, cell)))
   converted = compile(source).convert_records(records, compile(target))
   compare_text("converting {job} to {target}", converted, texts, target, "\n")
+}
+
+// Each layout that's proposed has to have the sample's own shape.
+pub fn check_proposals(sample: Str) {
+  reasons = stamps.infer([sample], 1970, 330).ruled_out.map(each => each.refusal.reason)
+  check(
+    not reasons.has(:wrong_width) and not reasons.has(:wrong_character),
+    "proposing for {sample}",
+  )
+}
+
+pub fn check(holds: Bool, job: Str) {
+  if not holds { fail Disagreement { details: "{job} gave a wrong answer" } }
 }
 
 fn compare_ints(job: Str, column: IntColumn, expected: [Outcome<Int>]) {

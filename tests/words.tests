@@ -90,6 +90,17 @@ test "a converted weekday follows the source's century window" {
     == "Fri 25 Dec 99"
 }
 
+test "a value reads back from words as it does from digits" (value: i32, offset: stamps.Offset) {
+  worded = Layout("Www DD MMM YYYY hh:mm:ss am +zzzz", offset_minutes: offset)
+  digits = Layout("YYYYMMDDhhmmss", offset_minutes: -offset)
+  written = worded.write([value])
+  converted = worded.convert([written.get(0)], digits)
+  back = digits.convert([converted.get(0)], worded)
+  expect worded.read([written.get(0)]).all() == [value]
+  expect digits.read([converted.get(0)]).all() == [value]
+  expect back.get(0) == written.get(0)
+}
+
 // Compares each of the 256 bytes, in each of a timestamp's columns, with the plain version.
 fn try_every_byte(pattern: Str, sample: Str) {
   var rows = List<List<u8>>()
