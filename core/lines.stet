@@ -2,6 +2,7 @@
 
 part proofs/lines
 
+import ./laws
 import ./meaning { Format, Stamp }
 import ./refusals { Refusal }
 import ./scatter { Scatter }
@@ -28,6 +29,7 @@ pub type Line {
   pub readonly stride: Size,
 } where 0 < width <= stride and stride == scatter.width
   claim @format.is_valid() and @width == @format.width() and @stride == @width + @ending.size
+  claim @has_words == @format.pattern.is_worded()
   claim are_for(@scatter.columns[..@width], @format, @keeps_offsets)
   claim every at in @width..@stride {
     @scatter.columns[at] == Column { lowest: @ending[at - @width] }
@@ -43,6 +45,7 @@ pub fn Line.new(
 ) -> Line {
   require stamp.width > 0
   proved require format.is_valid() and are_for(stamp.columns, format, keeps_offsets)
+  proved require has_words == format.pattern.is_worded()
   claim result.format == format
     and result.ending == ending.bytes
     and result.keeps_offsets == keeps_offsets
@@ -81,7 +84,8 @@ spec fn Line.byte_of(self, stamp: Stamp?, column: Int) -> u8 {
   if stamp is some(shown) { @format.byte(shown, column) } else { ' ' }
 }
 
-// Says that a row's slots have all that a line shows of its timestamp, if it has one.
+// Says that a row's timestamp is real, if it has one, and that its slots have all that a line shows
+// of it apart from the words.
 pub spec fn Line.is_ready(self, stamp: Stamp?, digits: Digits, row: Int) -> Bool {
   opaque
 
@@ -89,7 +93,8 @@ pub spec fn Line.is_ready(self, stamp: Stamp?, digits: Digits, row: Int) -> Bool
 
   shown = stamp else return true
   pattern = @format.pattern
-  spellings.has_main(digits.main, row, shown)
+  laws.is_real(shown)
+    and spellings.has_main(digits.main, row, shown)
     and (pattern.digits(:fraction) == 0
       or spellings.has_fraction(digits.fine, row, shown.nanosecond))
     and (pattern.digits(:offset_sign) == 0
@@ -125,9 +130,13 @@ pub inline fn Line.put(
   proved require count > 0 and first + count <= stamps.size and out.size == stamps.size * @stride
   proved require first == 0 or @has_rows(stamps, first, out)
   proved require every row in 0..count { @is_ready(stamps[first + row], digits, row) }
-  claim @has_rows(stamps, first + count, out)
+  claim @has_rows(stamps, first + count, out) and digits.fine == (old digits).fine
 
   if @has_words { words.spell(digits.main, edit digits.words) }
+  prove every row in 0..count { @is_spelled(stamps[first + row], digits, row) } by {
+    @ready_row_is_spelled(stamps[first + row], old digits, digits, row)
+  }
+
   @scatter.run(digits, count, edit out[first * @stride..])
   proof @block_is_put(stamps, digits, first, count, old out, out)
 }

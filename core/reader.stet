@@ -100,6 +100,8 @@ pub type Reader {
   offset: Offset,
 } where width <= gather.misfit.size
   claim @format.is_valid() and @gather.pattern == @format.pattern and @width == @format.width()
+  claim (@words is not none) == @format.pattern.is_worded()
+  claim if @words is some(present) { present.are_of(@format.pattern) }
   claim (@window is not none) == (@format.pattern.digits(:year) == 2)
   claim (@window else 0) == @format.first_year
   claim @offset == if @format.pattern.digits(:offset_sign) > 0 { 0 } else { @format.offset }
@@ -230,12 +232,27 @@ pub inline fn Reader.load(self, rows: Rows, first: Size, edit into: Gathered) ->
   }
 
   @gather_block(rows, first, edit into)
+  spec found = into
   if @words is some(present) {
     present.read(edit into.digits, edit into.mismatches, edit into.weekdays)
   }
 
+  prove every row in 0..min(block_rows, rows.size() - first) {
+    has_digits(
+      @format.pattern,
+      rows.text(first + row, @width),
+      into.digits,
+      into.mismatches[row],
+      into.weekdays[row],
+      row,
+    )
+  } by {
+    @row_has_its_digits(rows.text(first + row, @width), found, into, row)
+  }
+
   var decoded =
     block.decode(into.digits, into.mismatches, @gather.has_fine, @window else 0, @offset)
+  spec unchecked = decoded
   if @words is some(present) and present.has_weekday {
     words.check_weekdays(edit decoded, into.weekdays)
   }
@@ -246,9 +263,11 @@ pub inline fn Reader.load(self, rows: Rows, first: Size, edit into: Gathered) ->
     decoded_row_is_loaded(
       @format,
       rows.text(first + row, @width),
+      unchecked.lane(row),
       decoded.lane(row),
       into.digits,
       into.mismatches[row],
+      into.weekdays[row],
       @offset,
       row,
     )

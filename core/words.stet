@@ -1,14 +1,20 @@
 // Turns a block's words into standard digits and back, with a timestamp in each lane of a vector.
 // The calendar then works on digits alone, whether or not a layout has words.
 
+part proofs/words
+
 import ./block { Block, Number, SlotPairs, load_pairs, spelled, store_pairs }
 import ./calendar
+import ./laws
+import ./meaning { Name, Stamp }
 import ./pattern { Pattern }
-import ./shuffles { Digits, Lanes, Plane, block_rows }
-import ./spellings { spelling }
+import ./refusals { verdict_for }
+import ./shuffles { Digits, Lanes, Plane, block_rows, slot_in }
+import ./slots
+import ./spellings { RowPairs, pair_for, pairs_in, spelling }
 
 // A name's three letters in one number, with five bits for each one's place in the alphabet.
-type Key = u16
+type Key = u16 where it < 32_768
 
 fn key_of(name: [u8]) -> Key {
   require name.size == 3
@@ -79,6 +85,8 @@ pub inline fn kind_of(word: [u8]) -> Kind? {
 pub data Words { has_month: Bool, has_weekday: Bool, has_am_pm: Bool }
 
 pub fn Words.new(pattern: Pattern) -> Words {
+  claim result.are_of(pattern)
+
   Words {
     has_month: pattern.has_month_name(),
     has_weekday: pattern.has(:weekday),
@@ -92,9 +100,33 @@ pub fn Words.new(pattern: Pattern) -> Words {
 //
 // `weekdays` gets each row's key, for `check_weekdays`.
 pub simd fn Words.read(self, edit digits: Digits, edit mismatches: Lanes, edit weekdays: Lanes) {
+  claim digits.fine == (old digits).fine
+  claim every row in 0..block_rows {
+    @has_read(old digits, (old mismatches)[row], digits, mismatches[row], weekdays[row], row)
+  }
+
   found = load_pairs(digits.words)
   var main = load_pairs(digits.main)
+  spec loaded = main
   for row in 0..block_rows {
+    invariant every done in 0..row {
+      @pairs_are_read(
+        pairs_in(found, done),
+        pairs_in(loaded, done),
+        (old mismatches)[done],
+        pairs_in(main, done),
+        mismatches[done],
+        weekdays[done],
+      )
+    }
+
+    invariant every later in row..block_rows {
+      pairs_in(main, later) == pairs_in(loaded, later)
+        and mismatches[later] == (old mismatches)[later]
+    }
+
+    invariant main[7] == loaded[7]
+
     mark = found[4][row]
     is_right = are_letters(found[0][row], found[1][row])
       & are_letters(found[2][row], found[3][row])
@@ -109,13 +141,41 @@ pub simd fn Words.read(self, edit digits: Digits, edit mismatches: Lanes, edit w
   }
 
   store_pairs(edit digits.main, main)
+  prove every row in 0..block_rows {
+    @has_read(old digits, (old mismatches)[row], digits, mismatches[row], weekdays[row], row)
+  } by {
+    @stored_pairs_are_read(
+      found,
+      loaded,
+      main,
+      old digits,
+      (old mismatches)[row],
+      digits,
+      mismatches[row],
+      weekdays[row],
+      row,
+    )
+  }
 }
 
 // Refuses each decoded row whose date isn't on the weekday that it names.
 pub inline fn check_weekdays(edit each: Block, named: Lanes) {
+  claim every row in 0..block_rows { is_checked((old each).lane(row), named[row], each.lane(row)) }
+
   for row in 0..block_rows {
+    invariant every done in 0..row {
+      is_checked((old each).lane(done), named[done], each.lane(done))
+    }
+
+    invariant every later in row..block_rows { each.lane(later) == (old each).lane(later) }
+
+    spec before = each
     weekday = calendar.weekday(each.year[row], each.month[row], each.day[row])
     each.refuse_weekday_if(row, named[row] != weekday_keys[weekday])
+    prove every other in 0..block_rows { other == row or each.lane(other) == before.lane(other) }
+    prove is_checked(before.lane(row), named[row], each.lane(row)) by {
+      keys_have_the_weekday(before.year[row], before.month[row], before.day[row])
+    }
   }
 }
 
@@ -132,6 +192,8 @@ inline fn pairs_for(key: Key) -> (u16, u16) { (key / 1024 + key / 32 % 32 * 256,
 
 // Returns 0 if no month has this key.
 inline fn month_with(key: Key) -> u16 {
+  claim result == meaning.month_named(name_for(key))
+
   var found: u16 = 0
   for month in 1..13 {
     found = if key == month_keys[month] { u16(month) } else { found }
@@ -151,9 +213,15 @@ inline fn hour_of_day(shown: Number, is_pm: Bool) -> u16 {
 
 // Fills the slots for every word, from the date and time in the main plane.
 pub simd fn spell(main: Plane, edit words: Plane) {
+  claim every row in 0..block_rows { are_spelled(main, words, row) }
+
   numbers = load_pairs(main)
   var pairs: SlotPairs = [[0; block_rows]; 8]
   for row in 0..block_rows {
+    invariant every done in 0..row {
+      pairs_are_spelled(pairs_in(numbers, done), pairs_in(pairs, done))
+    }
+
     month = spelled(numbers[2][row])
     (pairs[0][row], pairs[1][row]) = pairs_for(month_keys[month % 16])
 
@@ -164,7 +232,14 @@ pub simd fn spell(main: Plane, edit words: Plane) {
     hour = spelled(numbers[4][row])
     pairs[4][row] = (if hour < 12 { letter_a } else { letter_p }) + 256 * letter_m
     pairs[5][row] = spelling(if hour == 0 { 12 } else if hour > 12 { hour - 12 } else { hour })
+    prove pairs_are_spelled(pairs_in(numbers, row), pairs_in(pairs, row)) by {
+      keys_have_the_month(month)
+      keys_have_the_weekday(year, month, spelled(numbers[3][row]))
+    }
   }
 
   store_pairs(edit words, pairs)
+  prove every row in 0..block_rows { are_spelled(main, words, row) } by {
+    stored_pairs_are_spelled(numbers, main, pairs, words, row)
+  }
 }

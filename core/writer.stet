@@ -41,6 +41,7 @@ pub type Writer {
   claim (@keeping_scatter is not none) == (@format.pattern.digits(:offset_sign) > 0)
   claim if @keeping_scatter is some(keeping) { lines.are_for(keeping.columns, @format, true) }
   claim @has_fraction == (@format.pattern.digits(:fraction) > 0)
+  claim @has_words == @format.pattern.is_worded()
   claim @first_year == @format.first_year and @last_year == @format.last_year()
   claim @first_day == calendar.days_from_epoch(@first_year, 1, 1) + calendar.epoch_day
   claim @last_day == calendar.days_from_epoch(@last_year, 12, 31) + calendar.epoch_day
@@ -165,6 +166,7 @@ simd fn Writer.write(
       line.is_ready(stamps[row], digits, row - first)
         and verdicts[row] == verdict_for(@format.write_fault(values[row], unit.per_second))
     } by {
+      laws.written_reads_back(@format, values[row], unit.per_second)
       prove @is_encoded(
         @format.written(rest[row - first], unit.per_second),
         digits,

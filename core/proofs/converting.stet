@@ -173,6 +173,7 @@ proof fn Writer.kept_row_is_ready(
   require 0 <= row < block_rows, source.is_valid(), @can_convert(source, true, line)
   require reader.has_stamp(source, stamp, found, row), digits.fine == found.fine
   require is_kept(found.main, digits.main, row, source.pattern.digits(:year) == 2, stamp.year)
+  require laws.is_real(stamp)
   claim line.is_ready(stamp, digits, row)
 
   spellings.decimal_slots_spell_their_stamp(found, row, source.first_year)
@@ -198,6 +199,7 @@ proof fn Writer.moved_row_is_ready(
 
   claim line.is_ready(moved, digits, row) and (moved is none) == not @format.can_show(year)
 
+  laws.instant_is_kept(@format, stamp.seconds(), stamp.nanosecond)
   prove is_real(lane) and @moved(lane) == moved
   spellings.decimal_slots_spell_their_stamp(found, row, source.first_year)
 }

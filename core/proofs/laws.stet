@@ -1,12 +1,12 @@
 part of laws
 
 // Says whether a format has room for this offset.
-spec fn has_room_for(format: Format, zone: Zone) -> Bool {
+pub spec fn has_room_for(format: Format, zone: Zone) -> Bool {
   if format.pattern.digits(:offset_sign) == 0 { return zone == meaning.zone_at(format.offset) }
   format.pattern.digits(:offset_minute) > 0 or zone.minutes == 0
 }
 
-proof fn instant_is_kept(format: Format, seconds: Int, nanosecond: Int) {
+pub proof fn instant_is_kept(format: Format, seconds: Int, nanosecond: Int) {
   require format.is_valid(), 0 <= nanosecond < 1_000_000_000
   claim if format.stamp_for(seconds, nanosecond) is some(stamp) {
     is_real(stamp)
@@ -19,6 +19,7 @@ proof fn instant_is_kept(format: Format, seconds: Int, nanosecond: Int) {
 
 proof fn digit_is_decimal(pattern: Pattern, text: [u8], field: Field, at: Int) {
   require pattern.is_valid(), meaning.is_well_formed(pattern, text), field != :offset_sign, at >= 0
+  require not pattern.is_word(field)
   claim 0 <= meaning.digit(pattern, text, field, at) <= 9
 }
 
@@ -32,10 +33,14 @@ pub proof fn accepted_stamp_is_real(format: Format, text: [u8]) {
   pattern = format.pattern
   prove every field: Field {
     every at in 0..9 {
-      field == :offset_sign or 0 <= meaning.digit(pattern, text, field, at) <= 9
+      field == :offset_sign
+        or pattern.is_word(field)
+        or 0 <= meaning.digit(pattern, text, field, at) <= 9
     }
   } by {
-    digit_is_decimal(pattern, text, field, at)
+    if field != :offset_sign and not pattern.is_word(field) {
+      digit_is_decimal(pattern, text, field, at)
+    }
   }
 }
 
@@ -56,12 +61,16 @@ proof fn field_is_in_the_text(format: Format, stamp: Stamp, field: Field, at: In
   format.pattern.field_has_its_columns(field, column)
 }
 
-spec fn number_in(stamp: Stamp, field: Field) -> Int {
+spec fn number_in(format: Format, stamp: Stamp, field: Field) -> Int {
   match field {
     :year => stamp.year
     :month => stamp.month
     :day => stamp.day
-    :hour => stamp.hour
+    :hour => if format.pattern.is_word(:am_pm) {
+      meaning.clock_hour(stamp.hour)
+    } else {
+      stamp.hour
+    }
     :minute => stamp.minute
     :second => stamp.second
     :fraction => stamp.nanosecond
@@ -72,13 +81,13 @@ spec fn number_in(stamp: Stamp, field: Field) -> Int {
 }
 
 proof fn digit_reads_back(format: Format, stamp: Stamp, field: Field, at: Int) {
-  require format.is_valid(), field != :offset_sign, at >= 0
+  require format.is_valid(), field != :offset_sign, not format.pattern.is_word(field), at >= 0
 
   spec size = format.pattern.digits(field)
   spec after = if field is :fraction { 8 - at } else { size - 1 - at }
 
   claim meaning.digit(format.pattern, format.text(stamp), field, at)
-    == if at < size { decimal(number_in(stamp, field), after) } else { 0 }
+    == if at < size { decimal(number_in(format, stamp, field), after) } else { 0 }
 
   if at < size { field_is_in_the_text(format, stamp, field, at) }
 }
@@ -89,14 +98,59 @@ proof fn pair_reads_back(format: Format, stamp: Stamp, field: Field) {
   require format.is_valid(),
     field != :offset_sign,
     field != :fraction,
+    not format.pattern.is_word(field),
     size == 0 or size == 2,
-    number_in(stamp, field) >= 0
+    number_in(format, stamp, field) >= 0
 
   claim meaning.two_digits(format.pattern, format.text(stamp), field, 0)
-    == if size > 0 { number_in(stamp, field) % 100 } else { 0 }
+    == if size > 0 { number_in(format, stamp, field) % 100 } else { 0 }
 
   digit_reads_back(format, stamp, field, 0)
   digit_reads_back(format, stamp, field, 1)
+}
+
+proof fn letter_reads_back(format: Format, stamp: Stamp, field: Field, at: Int) {
+  require format.is_valid(), format.pattern.is_word(field), 0 <= at < format.pattern.digits(field)
+  claim meaning.letter(format.pattern, format.text(stamp), field, at) == match field {
+    :month => meaning.month_name(stamp.month).letter(at)
+    :weekday => stamp.weekday().letter(at)
+    else => meaning.am_pm_letter(stamp.hour, at)
+  }
+
+  field_is_in_the_text(format, stamp, field, at)
+  unfold format.byte(stamp, format.pattern.start(field) + at)
+}
+
+proof fn name_reads_back(format: Format, stamp: Stamp, field: Field) {
+  require format.is_valid(), format.pattern.is_word(field), field != :am_pm
+  claim meaning.name_in(format.pattern, format.text(stamp), field)
+    == if field is :month { meaning.month_name(stamp.month) } else { stamp.weekday() }
+
+  format.pattern.has_usual_fields()
+  letter_reads_back(format, stamp, field, 0)
+  letter_reads_back(format, stamp, field, 1)
+  letter_reads_back(format, stamp, field, 2)
+}
+
+proof fn month_reads_back(format: Format, stamp: Stamp) {
+  require format.is_valid(), 1 <= stamp.month <= 12
+  claim meaning.month_in(format.pattern, format.text(stamp)) == carried(format, stamp).month
+
+  format.pattern.has_usual_fields()
+  if format.pattern.is_word(:month) {
+    name_reads_back(format, stamp, :month)
+  } else {
+    pair_reads_back(format, stamp, :month)
+  }
+}
+
+proof fn hour_reads_back(format: Format, stamp: Stamp) {
+  require format.is_valid(), 0 <= stamp.hour <= 23
+  claim meaning.hour_in(format.pattern, format.text(stamp)) == carried(format, stamp).hour
+
+  format.pattern.has_usual_fields()
+  pair_reads_back(format, stamp, :hour)
+  if format.pattern.is_word(:am_pm) { letter_reads_back(format, stamp, :am_pm, 0) }
 }
 
 proof fn year_reads_back(format: Format, stamp: Stamp) {
@@ -157,7 +211,15 @@ proof fn shown_stamp_reads_back(format: Format, stamp: Stamp) {
 
   text_is_well_formed(format, stamp)
   year_reads_back(format, stamp)
-  pair_reads_back(format, stamp, :month)
+  month_reads_back(format, stamp)
+  hour_reads_back(format, stamp)
   fraction_reads_back(format, stamp)
   zone_reads_back(format, stamp)
+  format.pattern.has_usual_fields()
+  pair_reads_back(format, stamp, :day)
+  pair_reads_back(format, stamp, :minute)
+  pair_reads_back(format, stamp, :second)
+  prove format.stamp(format.text(stamp)) == carried(format, stamp)
+  if format.pattern.is_word(:weekday) { name_reads_back(format, stamp, :weekday) }
+  prove not format.has_wrong_weekday(format.text(stamp))
 }

@@ -17,8 +17,29 @@ spec fn Line.is_blanked(self, stamps: Stamps, at: Int) -> Bool {
   at >= 0 and at % @stride < @width and (stamps.get(at / @stride) else none) is none
 }
 
+// Says that a row is ready, and that its slots have its words too.
+spec fn Line.is_spelled(self, stamp: Stamp?, digits: Digits, row: Int) -> Bool {
+  opaque
+
+  require 0 <= row < block_rows
+
+  shown = stamp else return true
+  @is_ready(stamp, digits, row) and (not @has_words or words.has_words(digits.words, row, shown))
+}
+
+proof fn Line.ready_row_is_spelled(self, stamp: Stamp?, before: Digits, after: Digits, row: Int) {
+  require 0 <= row < block_rows, @is_ready(stamp, before, row)
+  require after.main == before.main, after.fine == before.fine
+  require not @has_words or words.are_spelled(after.main, after.words, row)
+  claim @is_spelled(stamp, after, row)
+
+  unfold @is_ready(stamp, before, row)
+  unfold words.are_spelled(after.main, after.words, row)
+  prove @is_ready(stamp, after, row)
+}
+
 proof fn Line.column_shows_its_byte(self, stamp: Stamp?, digits: Digits, row: Int, column: Int) {
-  require 0 <= row < block_rows, 0 <= column < @stride, @is_ready(stamp, digits, row)
+  require 0 <= row < block_rows, 0 <= column < @stride, @is_spelled(stamp, digits, row)
   require column >= @width or stamp is not none
   claim scatter.byte_in(@scatter.columns[column], digits, row) == @byte_of(stamp, column)
 
@@ -27,7 +48,9 @@ proof fn Line.column_shows_its_byte(self, stamp: Stamp?, digits: Digits, row: In
     prove is_for(@scatter.columns[..@width][column], @format, @keeps_offsets, column)
     slots.byte_has_its_slot(@format, shown, column)
     slots.column_has_its_slot(@format.pattern, column)
+    unfold @is_spelled(stamp, digits, row)
     unfold @is_ready(stamp, digits, row)
+    if slot >= 32 { prove digits.slot(row, slot) == slots.digit_of(shown, slot) }
     if 0 <= slot < 14 { prove digits.slot(row, slot) == slots.digit_of(shown, slot) }
   }
 }
@@ -46,7 +69,7 @@ proof fn Line.block_is_put(
   require first >= 0, 0 < count <= block_rows, first + count <= stamps.size
   require before.size == after.size, 0 <= start, start + count * @stride <= after.size
   require first == 0 or @has_rows(stamps, first, before), after[..start] == before[..start]
-  require every row in 0..count { @is_ready(stamps[first + row], digits, row) }
+  require every row in 0..count { @is_spelled(stamps[first + row], digits, row) }
   require every at in 0..count * @stride {
     after[start..][at]
       == scatter.byte_in(@scatter.columns[at % @stride], digits, at / @stride) & 0x7f

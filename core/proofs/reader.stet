@@ -55,6 +55,7 @@ pub spec fn is_loaded(
     return lane.verdict == verdict_for(:wrong_character)
   }
 
+  if format.has_wrong_weekday(cell) { return lane.verdict == verdict_for(:wrong_weekday) }
   lane.has(format.stamp(cell), 0) and has_stamp(format, format.stamp(cell), digits, row)
 }
 
@@ -69,46 +70,112 @@ pub spec fn has_stamp(format: Format, stamp: meaning.Stamp, digits: Digits, row:
     and 0 <= stamp.year <= 9999
 }
 
+// Says that a row is ready to be decoded, and that `weekday` is the key of any that it names.
+spec fn has_digits(
+  pattern: Pattern,
+  cell: [u8],
+  digits: Digits,
+  mismatch: u16,
+  weekday: u16,
+  row: Int,
+) -> Bool {
+  opaque
+
+  require 0 <= row < block_rows
+
+  if cell.size != pattern.picture.size { return mismatch != 0 }
+  words.is_in_digits(pattern, cell, digits, mismatch, row)
+    and if pattern.is_word(:weekday) and meaning.is_well_formed(pattern, cell) {
+      words.name_for(weekday) == meaning.name_in(pattern, cell, :weekday)
+    } else {
+      true
+    }
+}
+
+proof fn Reader.row_has_its_digits(self, cell: [u8], before: Gathered, after: Gathered, row: Int) {
+  spec pattern = @format.pattern
+
+  require 0 <= row < block_rows, has_cell(pattern, cell, before.digits, before.mismatches[row], row)
+  require if @words is some(present) {
+    present.has_read(
+      before.digits,
+      before.mismatches[row],
+      after.digits,
+      after.mismatches[row],
+      after.weekdays[row],
+      row,
+    )
+  } else {
+    after.digits == before.digits and after.mismatches == before.mismatches
+  }
+
+  claim has_digits(pattern, cell, after.digits, after.mismatches[row], after.weekdays[row], row)
+
+  if cell.size != @width { return }
+  if @words is some(present) {
+    present.read_row_is_in_digits(
+      pattern,
+      cell,
+      before.digits,
+      before.mismatches[row],
+      after.digits,
+      after.mismatches[row],
+      after.weekdays[row],
+      row,
+    )
+  } else {
+    words.wordless_row_is_in_digits(pattern, cell, after.digits, after.mismatches[row], row)
+  }
+}
+
 proof fn decoded_row_is_loaded(
   format: Format,
   cell: [u8],
+  unchecked: block.Lane,
   lane: block.Lane,
   digits: Digits,
   mismatch: u16,
+  weekday: u16,
   offset: Int,
   row: Int,
 ) {
   require 0 <= row < block_rows,
     format.is_valid(),
-    has_cell(format.pattern, cell, digits, mismatch, row)
+    has_digits(format.pattern, cell, digits, mismatch, weekday, row)
   require offset == if format.pattern.digits(:offset_sign) > 0 { 0 } else { format.offset }
-  require lane.is_decoded(digits, row, mismatch, format.first_year, offset)
+  require unchecked.is_decoded(digits, row, mismatch, format.first_year, offset)
+  require if format.pattern.is_word(:weekday) {
+    words.is_checked(unchecked, weekday, lane)
+  } else {
+    lane == unchecked
+  }
+
   claim is_loaded(format, cell, lane, digits, row)
 
-  if cell.size == format.width() {
-    slots.ranges_give_the_form(format.pattern, cell)
-    if meaning.is_well_formed(format.pattern, cell) {
-      slots_have_the_stamp(format, cell, digits, row)
+  unfold has_digits(format.pattern, cell, digits, mismatch, weekday, row)
+  unfold words.is_in_digits(format.pattern, cell, digits, mismatch, row)
+  if meaning.is_well_formed(format.pattern, cell) {
+    slots_have_the_stamp(format, cell, digits, row)
+    prove unchecked.has(format.stamp(cell), 0)
+    unfold format.has_wrong_weekday(cell)
+    unfold words.is_checked(unchecked, weekday, lane)
+    prove if format.has_wrong_weekday(cell) {
+      lane.verdict == verdict_for(:wrong_weekday)
+    } else {
+      lane == unchecked
     }
+  } else {
+    prove unchecked.verdict == verdict_for(:wrong_character)
   }
 }
 
 proof fn slots_have_the_stamp(format: Format, cell: [u8], digits: Digits, row: Int) {
   require 0 <= row < block_rows, format.is_valid(), meaning.is_well_formed(format.pattern, cell)
   require block.is_decimal(digits, row), digits.slot(row, 24) != slots.comma
-  require every slot in 0..32 {
-    digits.slot(row, slot) == slots.slot_value(format.pattern, cell, slot)
-  }
-
+  require words.has_digits(format.pattern, cell, digits, row)
   claim has_stamp(format, format.stamp(cell), digits, row)
 
   format.pattern.has_usual_fields()
-  prove every slot in 0..32 {
-    digits.slot(row, slot) == slots.digit_for(format.pattern, cell, slot)
-  } by {
-    slots.slot_has_its_digit(format.pattern, cell, slot)
-  }
-
   (found, stamp) = (block.stamp_in(digits, row, format.first_year), format.stamp(cell))
   prove found.year == stamp.year and 0 <= stamp.year <= 9999
   prove found.month == stamp.month and found.day == stamp.day

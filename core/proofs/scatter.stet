@@ -4,11 +4,17 @@ part of scatter
 spec fn Piece.has(self, lane: Int, column: Column) -> Bool {
   require 0 <= lane < piece_size
 
-  @lowest[lane] == column.lowest and match column.slot {
-    none => @from_main[lane] == blank and @from_fine[lane] == blank
-    some(slot) if slot < 16 => @has_main and @from_main[lane] == slot and @from_fine[lane] == blank
-    some(slot) => @has_fine and @from_main[lane] == blank and @from_fine[lane] == slot - 16
-  }
+  slot = column.slot else -1
+  @lowest[lane] == column.lowest
+    and is_route(@from_main[lane], @has_main, slot)
+    and is_route(@from_fine[lane], @has_fine, slot - 16)
+    and is_route(@from_words[lane], @has_words, slot - 32)
+}
+
+// Says that a shuffle's byte picks this slot of its plane, or nothing if the plane has no such
+// slot.
+spec fn is_route(route: u8, has_plane: Bool, slot: Int) -> Bool {
+  if 0 <= slot < 16 { has_plane and route == slot } else { route == blank }
 }
 
 spec fn Piece.keeps(self, earlier: Piece, lane: Int) -> Bool {
@@ -17,14 +23,18 @@ spec fn Piece.keeps(self, earlier: Piece, lane: Int) -> Bool {
   @lowest[lane] == earlier.lowest[lane]
     and @from_main[lane] == earlier.from_main[lane]
     and @from_fine[lane] == earlier.from_fine[lane]
+    and @from_words[lane] == earlier.from_words[lane]
     and (@has_main or not earlier.has_main)
     and (@has_fine or not earlier.has_fine)
+    and (@has_words or not earlier.has_words)
 }
 
 // A piece takes nothing from a plane that it doesn't say it needs.
 spec fn Piece.is_sound(self) -> Bool {
   every k in 0..piece_size {
-    (@has_main or @from_main[k] == blank) and (@has_fine or @from_fine[k] == blank)
+    (@has_main or @from_main[k] == blank)
+      and (@has_fine or @from_fine[k] == blank)
+      and (@has_words or @from_words[k] == blank)
   }
 }
 
@@ -53,6 +63,7 @@ spec fn Piece.byte(self, digits: Digits, row: Int, k: Int) -> u8 {
     @lowest[k]
       +% picked(digits.main, place, @from_main[k])
       +% picked(digits.fine, place, @from_fine[k])
+      +% picked(digits.words, place, @from_words[k])
   ) & 0x7f
 }
 

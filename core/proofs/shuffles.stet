@@ -26,8 +26,9 @@ spec fn is_route(route: u8, column: Int, number: Int, reach: Int, lanes: Int) ->
 }
 
 spec fn GatherPiece.route(self, quarter: Int, slot: Int) -> u8 {
-  require 0 <= quarter < 4, 0 <= slot < 32
+  require 0 <= quarter < 4, 0 <= slot < 48
 
+  if slot >= 32 { return @to_words[quarter * 16 + slot - 32] }
   if slot < 16 { @to_main[quarter * 16 + slot] } else { @to_fine[quarter * 16 + slot - 16] }
 }
 
@@ -35,7 +36,7 @@ spec fn GatherPiece.route(self, quarter: Int, slot: Int) -> u8 {
 spec fn GatherPiece.checks(self, k: Int, pattern: Pattern, column: Int) -> Bool {
   require 0 <= k < 64
 
-  @lowest[k] == (pattern.picture.get(column) else 0)
+  @lowest[k] == slots.lowest_at(pattern, column)
     and @range[k]
       == if column < pattern.picture.size {
         slots.range_of(slots.slot_at(pattern, column))
@@ -51,7 +52,7 @@ spec fn GatherPiece.is_for(self, pattern: Pattern, number: Int, reach: Int) -> B
     (every lane in 0..16 {
       @checks(quarter * 16 + lane, pattern, lane_column(number, lane, reach))
     })
-      and every slot in 0..32 {
+      and every slot in 0..48 {
         is_route(@route(quarter, slot), column_of(pattern, slot), number, reach, 16)
       }
   }
@@ -66,8 +67,9 @@ spec fn Gather.can_load(self, loads: Loads) -> Bool {
 }
 
 spec fn Found.slot(self, quarter: Int, slot: Int) -> u8 {
-  require 0 <= quarter < 4, 0 <= slot < 32
+  require 0 <= quarter < 4, 0 <= slot < 48
 
+  if slot >= 32 { return @words[quarter * 16 + slot - 32] }
   if slot < 16 { @main[quarter * 16 + slot] } else { @fine[quarter * 16 + slot - 16] }
 }
 
@@ -93,6 +95,9 @@ spec fn is_added(before: Found, after: Found, piece: GatherPiece, bytes: Quad) -
     and (every k in 0..64 {
       after.main[k] == before.main[k] | picked(piece, bytes, piece.to_main[k], k / 16)
     })
+    and (every k in 0..64 {
+      after.words[k] == before.words[k] | picked(piece, bytes, piece.to_words[k], k / 16)
+    })
     and every k in 0..64 {
       after.fine[k] == before.fine[k] | picked(piece, bytes, piece.to_fine[k], k / 16)
     }
@@ -108,7 +113,7 @@ spec fn Found.has_all_but(self, pattern: Pattern, text: [u8], quarter: Int, gap:
 
   require 0 <= quarter < 4
 
-  (every slot in 0..32 {
+  (every slot in 0..48 {
     @slot(quarter, slot)
       == if gap.has(column_of(pattern, slot)) { 0 } else { slots.slot_value(pattern, text, slot) }
   })
@@ -122,7 +127,7 @@ spec fn Found.has_all(self, pattern: Pattern, text: [u8], quarter: Int) -> Bool 
 
   require 0 <= quarter < 4
 
-  (every slot in 0..32 {
+  (every slot in 0..48 {
     @slot(quarter, slot) == slots.slot_value(pattern, text, slot)
   }) and @has_no_excess(quarter) == slots.is_all_in_range(pattern, text)
 }
@@ -138,7 +143,7 @@ proof fn Gather.nothing_is_found(self, found: Found, rows: [[u8]; 4]) {
 
   claim @has_found(found, rows, gap)
 
-  prove every slot in 0..32 { column_of(@pattern, slot) < @misfit.size }
+  prove every slot in 0..48 { column_of(@pattern, slot) < @misfit.size }
 }
 
 proof fn Gather.piece_is_found(
@@ -227,7 +232,7 @@ proof fn Load.lane_has_its_column(self, lane: Int) {
 }
 
 proof fn Load.slot_gets_its_column(self, slot: Int) {
-  require @is_sound(), 0 <= slot < 32
+  require @is_sound(), 0 <= slot < 48
 
   spec column = column_of(@pattern, slot)
   spec route = @piece.route(@quarter, slot)
@@ -242,7 +247,7 @@ proof fn Load.slot_gets_its_column(self, slot: Int) {
 
 // A slot is only ever given one value besides 0, though pieces that overlap give it twice.
 proof fn Load.slot_is_merged(self, before: Found, after: Found, slot: Int) {
-  require 0 <= @quarter < 4, 0 <= slot < 32, is_added(before, after, @piece, @bytes)
+  require 0 <= @quarter < 4, 0 <= slot < 48, is_added(before, after, @piece, @bytes)
 
   spec was = before.slot(@quarter, slot)
   spec added = picked(@piece, @bytes, @piece.route(@quarter, slot), @quarter)
@@ -256,7 +261,7 @@ proof fn Load.adds_its_columns(self, before: Found, after: Found, gap: Gap, left
   require before.has_all_but(@pattern, @text, @quarter, gap)
   claim after.has_all_but(@pattern, @text, @quarter, left)
 
-  prove every slot in 0..32 {
+  prove every slot in 0..48 {
     after.slot(@quarter, slot)
       == if left.has(column_of(@pattern, slot)) {
         0
@@ -347,7 +352,7 @@ spec fn is_stored(
   require 0 <= row < block_rows
 
   has_no_excess(excesses[row % 8], row / 8) == slots.is_all_in_range(pattern, text)
-    and every slot in 0..32 {
+    and every slot in 0..slots.slot_count(pattern) {
       digits.slot(row, slot) == slots.slot_value(pattern, text, slot)
     }
 }
@@ -366,7 +371,9 @@ proof fn other_row_is_kept(
   require later_excesses[row % 8] == excesses[row % 8]
   require every k in 0..512 {
     k / 64 == n
-      or (later_digits.main[k] == digits.main[k] and later_digits.fine[k] == digits.fine[k])
+      or (later_digits.main[k] == digits.main[k]
+        and later_digits.fine[k] == digits.fine[k]
+        and later_digits.words[k] == digits.words[k])
   }
 
   claim is_stored(pattern, text, later_digits, later_excesses, row)
@@ -389,6 +396,10 @@ proof fn Gather.found_row_is_stored(
 
   require every k in 0..512 {
     if has_fine and k / 64 == row % 8 { digits.fine[k] == found.fine[k % 64] }
+  }
+
+  require every k in 0..512 {
+    if @has_words and k / 64 == row % 8 { digits.words[k] == found.words[k % 64] }
   }
 
   require every k in 0..32 {

@@ -49,18 +49,26 @@ spec fn digit_in(slot: Int, size: Int) -> Int {
   }
 }
 
+// Says whether the picture may have this byte in a slot's column.
+pub spec fn is_zero_for(slot: Int, byte: u8) -> Bool {
+  if is_for_letter(slot) { return byte == 'A' or byte == 'a' }
+  byte == if slot == 24 { '+' } else { '0' }
+}
+
 // No two columns share a slot.
 pub proof fn column_has_its_slot(pattern: Pattern, column: Int) {
   require pattern.is_valid()
 
   spec slot = slot_at(pattern, column)
 
-  claim -1 <= slot < 32
+  claim -1 <= slot < slot_count(pattern)
   claim (slot < 0) == (pattern.field_at(column) is none)
   claim (slot == 24) == (pattern.field_at(column) == :offset_sign)
+  claim is_for_letter(slot) == (pattern.field_at(column) is some(field) and pattern.is_word(field))
   claim if slot >= 0 {
     column_of(pattern, slot) == column
-      and pattern.picture.get(column) == if slot == 24 { '+' } else { '0' }
+      and pattern.picture.get(column) is some(byte)
+      and is_zero_for(slot, byte)
   }
 
   if pattern.field_at(column) is some(field) { pattern.field_has_its_columns(field, column) }
@@ -83,7 +91,7 @@ pub proof fn only_the_width_is_read(pattern: Pattern, text: [u8], cell: [u8]) {
     cell.size <= text.size,
     text[..cell.size] == cell
   claim is_all_in_range(pattern, text) == is_all_in_range(pattern, cell)
-  claim every slot in 0..32 {
+  claim every slot in 0..48 {
     slot_value(pattern, text, slot) == slot_value(pattern, cell, slot)
   }
 }
@@ -95,22 +103,92 @@ pub proof fn no_digit_is_0xff(pattern: Pattern, text: [u8]) {
   claim not is_all_in_range(pattern, text)
 }
 
-// The shuffles' ranges let through just the well-formed texts, and those with a comma for a sign.
+// Says whether a slot's value is one that gets past `gather`, though its column doesn't allow it.
+pub spec fn is_stray(pattern: Pattern, slot: Int, value: Int) -> Bool {
+  match slot {
+    24 => value == comma
+    32..=39 => value % 32 >= 26
+    40 => pattern.is_word(:am_pm) and value % 32 != 0 and value % 32 != 15
+    41 => pattern.is_word(:am_pm) and value % 32 != 12
+    else => false
+  }
+}
+
+pub spec fn has_stray(pattern: Pattern, text: [u8]) -> Bool {
+  opaque
+
+  any slot in 0..48 { is_stray(pattern, slot, slot_value(pattern, text, slot)) }
+}
+
+// Only these slots can have one.
+pub proof fn strays_are_listed(pattern: Pattern, text: [u8]) {
+  require pattern.is_valid()
+  claim has_stray(pattern, text)
+    == (slot_value(pattern, text, 24) == comma
+      or (pattern.is_worded()
+        and (slot_value(pattern, text, 32) % 32 >= 26
+          or slot_value(pattern, text, 33) % 32 >= 26
+          or slot_value(pattern, text, 34) % 32 >= 26
+          or slot_value(pattern, text, 36) % 32 >= 26
+          or slot_value(pattern, text, 37) % 32 >= 26
+          or slot_value(pattern, text, 38) % 32 >= 26
+          or is_stray(pattern, 40, slot_value(pattern, text, 40))
+          or is_stray(pattern, 41, slot_value(pattern, text, 41)))))
+
+  prove every slot in 32..40 {
+    if slot == 35 or slot == 39 or not pattern.is_worded() { slot_value(pattern, text, slot) == 0 }
+  }
+}
+
+proof fn range_gives_the_kind(pattern: Pattern, text: [u8], column: Int) {
+  require pattern.is_valid(), text.size == pattern.picture.size, 0 <= column < text.size
+  claim meaning.is_right_kind(pattern, text, column)
+    == (is_in_range(pattern, text, column)
+      and not is_stray(pattern, slot_at(pattern, column), value_at(pattern, text, column)))
+
+  pattern.has_usual_fields()
+  column_has_its_slot(pattern, column)
+  if pattern.field_at(column) is some(field) { pattern.field_has_its_columns(field, column) }
+}
+
+// The shuffles' ranges let through just the well-formed texts, and those with a stray.
 pub proof fn ranges_give_the_form(pattern: Pattern, text: [u8]) {
   require pattern.is_valid(), text.size == pattern.picture.size
   claim meaning.is_well_formed(pattern, text)
-    == (is_all_in_range(pattern, text) and slot_value(pattern, text, 24) != comma)
+    == (is_all_in_range(pattern, text) and not has_stray(pattern, text))
   claim if is_all_in_range(pattern, text) {
-    every slot in 0..32 { slot_value(pattern, text, slot) <= range_of(slot) }
+    every slot in 0..48 { slot_value(pattern, text, slot) <= range_of(slot) }
   }
 
-  slot_has_its_column(pattern, 24)
-  prove every column in 0..text.size {
-    meaning.is_right_kind(pattern, text, column)
-      == (is_in_range(pattern, text, column)
-        and not (column == column_of(pattern, 24) and value_at(pattern, text, column) == comma))
-  } by {
-    column_has_its_slot(pattern, column)
+  pattern.has_usual_fields()
+  if meaning.is_well_formed(pattern, text) {
+    prove every column in 0..text.size { is_in_range(pattern, text, column) } by {
+      range_gives_the_kind(pattern, text, column)
+    }
+
+    prove every slot in 0..48 { not is_stray(pattern, slot, slot_value(pattern, text, slot)) } by {
+      slot_has_its_column(pattern, slot)
+      if column_of(pattern, slot) >= 0 {
+        range_gives_the_kind(pattern, text, column_of(pattern, slot))
+      }
+    }
+  }
+
+  if is_all_in_range(pattern, text) {
+    prove every slot in 0..48 { slot_value(pattern, text, slot) <= range_of(slot) } by {
+      slot_has_its_column(pattern, slot)
+    }
+  }
+
+  if is_all_in_range(pattern, text) and not has_stray(pattern, text) {
+    prove every column in 0..text.size { meaning.is_right_kind(pattern, text, column) } by {
+      column_has_its_slot(pattern, column)
+      range_gives_the_kind(pattern, text, column)
+      slot = slot_at(pattern, column)
+      if slot >= 0 {
+        prove not is_stray(pattern, slot, slot_value(pattern, text, slot))
+      }
+    }
   }
 }
 
@@ -127,13 +205,31 @@ pub spec fn digit_for(pattern: Pattern, text: [u8], slot: Int) -> Int {
 }
 
 pub proof fn slot_has_its_digit(pattern: Pattern, text: [u8], slot: Int) {
-  require pattern.is_valid(), meaning.is_well_formed(pattern, text), 0 <= slot < 32
+  require pattern.is_valid(), meaning.is_well_formed(pattern, text)
+  require 0 <= slot < 48, not is_for_letter(slot)
   claim slot_value(pattern, text, slot) == digit_for(pattern, text, slot)
 
   column = column_of(pattern, slot)
+  slot_has_its_column(pattern, slot)
   if field_in(pattern, slot) is some(field) and column >= 0 {
     pattern.field_has_its_columns(field, column)
   }
+}
+
+pub proof fn slot_has_its_letter(pattern: Pattern, text: [u8], field: Field, at: Int) {
+  require pattern.is_valid(), meaning.is_well_formed(pattern, text)
+  require pattern.is_word(field), 0 <= at < pattern.digits(field)
+
+  spec slot = slot_for(field, pattern.digits(field), at, false)
+
+  claim slot_value(pattern, text, slot) % 32 + 'a' == meaning.letter(pattern, text, field, at)
+
+  column = pattern.start(field) + at
+  pattern.has_usual_fields()
+  pattern.field_has_its_columns(field, column)
+  column_has_its_slot(pattern, column)
+  prove slot_at(pattern, column) == slot
+  prove meaning.is_right_kind(pattern, text, column)
 }
 
 // A timestamp's byte is its picture's, plus the digit in that column's slot.
@@ -145,8 +241,11 @@ pub proof fn byte_has_its_slot(format: meaning.Format, stamp: Stamp, column: Int
 
   claim format.byte(stamp, column) == picture + if slot < 0 { 0 } else { digit_of(stamp, slot) }
   claim slot < 0
-    or (picture == (if slot == 24 { '+' } else { '0' }) and 0 <= digit_of(stamp, slot) <= 9)
+    or (is_zero_for(slot, picture)
+      and 0 <= digit_of(stamp, slot) <= if is_for_letter(slot) { 25 } else { 9 })
+  claim slot < 32 or (format.pattern.is_worded() and slot < 44 and slot != 35 and slot != 39)
   claim slot < 14
+    or slot >= 32
     or if is_for_offset(slot) {
       format.pattern.digits(:offset_sign) > 0
     } else {
