@@ -1,5 +1,5 @@
-// Rules 3 and 4 of NOTES.md, as facts about what timestamps mean. The claims in stamps.stet say
-// that the real calls give these same answers.
+// Rules 3, 4, 10 and 11 of NOTES.md, as facts about what timestamps mean. The claims in stamps.stet
+// say that the real calls give these same answers.
 
 part proofs/laws
 
@@ -110,4 +110,63 @@ pub proof fn converted_reads_back(source: Format, target: Format, text: [u8]) {
     instant_is_kept(target, original.seconds(), original.nanosecond)
     shown_stamp_reads_back(target, stamp)
   }
+}
+
+// Says that a text's weekday, if it has one, is that of the date that the text itself has.
+pub spec fn has_its_weekday(format: Format, text: [u8]) -> Bool {
+  not format.pattern.is_word(:weekday)
+    or meaning.name_in(format.pattern, text, :weekday) == format.stamp(text).weekday()
+}
+
+// A row with any other weekday is never read, nor converted to any layout.
+pub proof fn wrong_weekday_is_refused(source: Format, target: Format, text: [u8], per_second: Int) {
+  require not has_its_weekday(source, text)
+  claim source.read_fault(text, per_second) is not none
+  claim target.convert_fault(source, text) is not none
+}
+
+// No such row is written.
+pub proof fn written_has_its_weekday(format: Format, value: Int, per_second: Int) {
+  require format.is_valid(), per_second is 1 | 1000 | 1_000_000 | 1_000_000_000
+  claim if format.written(value, per_second) is some(stamp) {
+    has_its_weekday(format, format.text(stamp))
+  }
+
+  written_reads_back(format, value, per_second)
+}
+
+pub proof fn converted_has_its_weekday(source: Format, target: Format, text: [u8]) {
+  require source.is_valid(), target.is_valid()
+  claim if target.converted(source, text) is some(stamp) {
+    has_its_weekday(target, target.text(stamp))
+  }
+
+  converted_reads_back(source, target, text)
+}
+
+// Says that two formats have the same options and numbers, whether or not they show them in words.
+pub spec fn differ_only_in_words(a: Format, b: Format) -> Bool {
+  (a.first_year, a.offset) == (b.first_year, b.offset) and every field: Field {
+    match field {
+      :weekday | :am_pm => true
+      :month => (a.pattern.digits(field) > 0) == (b.pattern.digits(field) > 0)
+      else => a.pattern.digits(field) == b.pattern.digits(field)
+    }
+  }
+}
+
+// A timestamp gives the same integer with words as it does in digits on a 24-hour clock.
+pub proof fn words_read_as_digits_do(worded: Format, plain: Format, stamp: Stamp, per_second: Int) {
+  require worded.is_valid(), plain.is_valid(), differ_only_in_words(worded, plain)
+  require is_real(stamp), plain.can_show(stamp.year), has_room_for(plain, stamp.zone)
+
+  spec (words, digits) = (worded.text(stamp), plain.text(stamp))
+
+  claim worded.fault(words) is none
+  claim worded.read_fault(words, per_second) == plain.read_fault(digits, per_second)
+  claim worded.read(words, per_second) == plain.read(digits, per_second)
+
+  shown_stamp_reads_back(worded, stamp)
+  shown_stamp_reads_back(plain, stamp)
+  prove carried(worded, stamp) == carried(plain, stamp)
 }
