@@ -133,10 +133,6 @@ pub inline fn Line.put(
   claim @has_rows(stamps, first + count, out) and digits.fine == (old digits).fine
 
   if @has_words { words.spell(digits.main, edit digits.words) }
-  prove every row in 0..count { @is_spelled(stamps[first + row], digits, row) } by {
-    @ready_row_is_spelled(stamps[first + row], old digits, digits, row)
-  }
-
   @scatter.run(digits, count, edit out[first * @stride..])
   proof @block_is_put(stamps, digits, first, count, old out, out)
 }

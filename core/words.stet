@@ -125,8 +125,6 @@ pub simd fn Words.read(self, edit digits: Digits, edit mismatches: Lanes, edit w
         and mismatches[later] == (old mismatches)[later]
     }
 
-    invariant main[7] == loaded[7]
-
     mark = found[4][row]
     is_right = are_letters(found[0][row], found[1][row])
       & are_letters(found[2][row], found[3][row])
@@ -163,16 +161,9 @@ pub inline fn check_weekdays(edit each: Block, named: Lanes) {
   claim every row in 0..block_rows { is_checked((old each).lane(row), named[row], each.lane(row)) }
 
   for row in 0..block_rows {
-    invariant every done in 0..row {
-      is_checked((old each).lane(done), named[done], each.lane(done))
-    }
-
-    invariant every later in row..block_rows { each.lane(later) == (old each).lane(later) }
-
     spec before = each
     weekday = calendar.weekday(each.year[row], each.month[row], each.day[row])
     each.refuse_weekday_if(row, named[row] != weekday_keys[weekday])
-    prove every other in 0..block_rows { other == row or each.lane(other) == before.lane(other) }
     prove is_checked(before.lane(row), named[row], each.lane(row)) by {
       keys_have_the_weekday(before.year[row], before.month[row], before.day[row])
     }

@@ -10,8 +10,6 @@ pub proof fn weekday_counts_days(year: u16, month: u16, day: u16) {
   claim weekday(year, month, day) == weekday_of(year, month, day)
 
   day_number_counts_from_epoch(year, month, day)
-  years = if month <= 2 { year + 399 } else { year + 400 }
-  prove weekday(year, month, day) == (day_number(year, month, day) + 2 - 364 * Int(years)) % 7
 }
 
 // A date lies between the first of its year and the first of the next.

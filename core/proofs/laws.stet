@@ -118,7 +118,6 @@ proof fn letter_reads_back(format: Format, stamp: Stamp, field: Field, at: Int) 
   }
 
   field_is_in_the_text(format, stamp, field, at)
-  unfold format.byte(stamp, format.pattern.start(field) + at)
 }
 
 proof fn name_reads_back(format: Format, stamp: Stamp, field: Field) {
@@ -126,7 +125,6 @@ proof fn name_reads_back(format: Format, stamp: Stamp, field: Field) {
   claim meaning.name_in(format.pattern, format.text(stamp), field)
     == if field is :month { meaning.month_name(stamp.month) } else { stamp.weekday() }
 
-  format.pattern.has_usual_fields()
   letter_reads_back(format, stamp, field, 0)
   letter_reads_back(format, stamp, field, 1)
   letter_reads_back(format, stamp, field, 2)
@@ -136,7 +134,6 @@ proof fn month_reads_back(format: Format, stamp: Stamp) {
   require format.is_valid(), 1 <= stamp.month <= 12
   claim meaning.month_in(format.pattern, format.text(stamp)) == carried(format, stamp).month
 
-  format.pattern.has_usual_fields()
   if format.pattern.is_word(:month) {
     name_reads_back(format, stamp, :month)
   } else {
@@ -148,7 +145,6 @@ proof fn hour_reads_back(format: Format, stamp: Stamp) {
   require format.is_valid(), 0 <= stamp.hour <= 23
   claim meaning.hour_in(format.pattern, format.text(stamp)) == carried(format, stamp).hour
 
-  format.pattern.has_usual_fields()
   pair_reads_back(format, stamp, :hour)
   if format.pattern.is_word(:am_pm) { letter_reads_back(format, stamp, :am_pm, 0) }
 }
@@ -162,7 +158,6 @@ proof fn year_reads_back(format: Format, stamp: Stamp) {
   digit_reads_back(format, stamp, :year, 1)
   digit_reads_back(format, stamp, :year, 2)
   digit_reads_back(format, stamp, :year, 3)
-  unfold format.stamp(format.text(stamp))
 }
 
 spec fn place(nanosecond: Int, places: Int, at: Int) -> Int {
@@ -219,7 +214,5 @@ proof fn shown_stamp_reads_back(format: Format, stamp: Stamp) {
   pair_reads_back(format, stamp, :day)
   pair_reads_back(format, stamp, :minute)
   pair_reads_back(format, stamp, :second)
-  prove format.stamp(format.text(stamp)) == carried(format, stamp)
   if format.pattern.is_word(:weekday) { name_reads_back(format, stamp, :weekday) }
-  prove not format.has_wrong_weekday(format.text(stamp))
 }

@@ -27,31 +27,17 @@ spec fn Line.is_spelled(self, stamp: Stamp?, digits: Digits, row: Int) -> Bool {
   @is_ready(stamp, digits, row) and (not @has_words or words.has_words(digits.words, row, shown))
 }
 
-proof fn Line.ready_row_is_spelled(self, stamp: Stamp?, before: Digits, after: Digits, row: Int) {
-  require 0 <= row < block_rows, @is_ready(stamp, before, row)
-  require after.main == before.main, after.fine == before.fine
-  require not @has_words or words.are_spelled(after.main, after.words, row)
-  claim @is_spelled(stamp, after, row)
-
-  unfold @is_ready(stamp, before, row)
-  unfold words.are_spelled(after.main, after.words, row)
-  prove @is_ready(stamp, after, row)
-}
-
 proof fn Line.column_shows_its_byte(self, stamp: Stamp?, digits: Digits, row: Int, column: Int) {
   require 0 <= row < block_rows, 0 <= column < @stride, @is_spelled(stamp, digits, row)
   require column >= @width or stamp is not none
   claim scatter.byte_in(@scatter.columns[column], digits, row) == @byte_of(stamp, column)
 
   if column < @width and stamp is some(shown) {
-    slot = slots.slot_at(@format.pattern, column)
     prove is_for(@scatter.columns[..@width][column], @format, @keeps_offsets, column)
     slots.byte_has_its_slot(@format, shown, column)
     slots.column_has_its_slot(@format.pattern, column)
     unfold @is_spelled(stamp, digits, row)
     unfold @is_ready(stamp, digits, row)
-    if slot >= 32 { prove digits.slot(row, slot) == slots.digit_of(shown, slot) }
-    if 0 <= slot < 14 { prove digits.slot(row, slot) == slots.digit_of(shown, slot) }
   }
 }
 

@@ -152,20 +152,8 @@ proof fn decoded_row_is_loaded(
 
   claim is_loaded(format, cell, lane, digits, row)
 
-  unfold has_digits(format.pattern, cell, digits, mismatch, weekday, row)
-  unfold words.is_in_digits(format.pattern, cell, digits, mismatch, row)
   if meaning.is_well_formed(format.pattern, cell) {
     slots_have_the_stamp(format, cell, digits, row)
-    prove unchecked.has(format.stamp(cell), 0)
-    unfold format.has_wrong_weekday(cell)
-    unfold words.is_checked(unchecked, weekday, lane)
-    prove if format.has_wrong_weekday(cell) {
-      lane.verdict == verdict_for(:wrong_weekday)
-    } else {
-      lane == unchecked
-    }
-  } else {
-    prove unchecked.verdict == verdict_for(:wrong_character)
   }
 }
 
@@ -180,7 +168,6 @@ proof fn slots_have_the_stamp(format: Format, cell: [u8], digits: Digits, row: I
   prove found.year == stamp.year and 0 <= stamp.year <= 9999
   prove found.month == stamp.month and found.day == stamp.day
   prove found.hour == stamp.hour and found.minute == stamp.minute and found.second == stamp.second
-  prove found.nanosecond == stamp.nanosecond
 }
 
 pub spec fn Rows.is_part_of(self, whole: Rows, first: Int, count: Int) -> Bool {
@@ -244,11 +231,6 @@ proof fn counted_row_is_read(
   require lane.is_counted(unit.per_second, value, verdict), -32_768 <= lane.minutes < 32_768
   require lane.milli >= 0, lane.micro >= 0, lane.nano >= 0, lane.second >= 0
   claim is_read(format, cell, unit, value, verdict)
-
-  if lane.verdict == 0 {
-    prove lane.is_usual()
-    prove lane.count(unit.per_second) == format.stamp(cell).count(unit.per_second)
-  }
 }
 
 proof fn finished_row_is_right(format: Format, cell: [u8], unit: Unit, value: Int, verdict: Int) {

@@ -134,10 +134,6 @@ pub proof fn strays_are_listed(pattern: Pattern, text: [u8]) {
           or slot_value(pattern, text, 38) % 32 >= 26
           or is_stray(pattern, 40, slot_value(pattern, text, 40))
           or is_stray(pattern, 41, slot_value(pattern, text, 41)))))
-
-  prove every slot in 32..40 {
-    if slot == 35 or slot == 39 or not pattern.is_worded() { slot_value(pattern, text, slot) == 0 }
-  }
 }
 
 proof fn range_gives_the_kind(pattern: Pattern, text: [u8], column: Int) {
@@ -146,9 +142,7 @@ proof fn range_gives_the_kind(pattern: Pattern, text: [u8], column: Int) {
     == (is_in_range(pattern, text, column)
       and not is_stray(pattern, slot_at(pattern, column), value_at(pattern, text, column)))
 
-  pattern.has_usual_fields()
   column_has_its_slot(pattern, column)
-  if pattern.field_at(column) is some(field) { pattern.field_has_its_columns(field, column) }
 }
 
 // The shuffles' ranges let through just the well-formed texts, and those with a stray.
@@ -160,7 +154,6 @@ pub proof fn ranges_give_the_form(pattern: Pattern, text: [u8]) {
     every slot in 0..48 { slot_value(pattern, text, slot) <= range_of(slot) }
   }
 
-  pattern.has_usual_fields()
   if meaning.is_well_formed(pattern, text) {
     prove every column in 0..text.size { is_in_range(pattern, text, column) } by {
       range_gives_the_kind(pattern, text, column)
@@ -184,10 +177,6 @@ pub proof fn ranges_give_the_form(pattern: Pattern, text: [u8]) {
     prove every column in 0..text.size { meaning.is_right_kind(pattern, text, column) } by {
       column_has_its_slot(pattern, column)
       range_gives_the_kind(pattern, text, column)
-      slot = slot_at(pattern, column)
-      if slot >= 0 {
-        prove not is_stray(pattern, slot, slot_value(pattern, text, slot))
-      }
     }
   }
 }
@@ -210,7 +199,6 @@ pub proof fn slot_has_its_digit(pattern: Pattern, text: [u8], slot: Int) {
   claim slot_value(pattern, text, slot) == digit_for(pattern, text, slot)
 
   column = column_of(pattern, slot)
-  slot_has_its_column(pattern, slot)
   if field_in(pattern, slot) is some(field) and column >= 0 {
     pattern.field_has_its_columns(field, column)
   }
@@ -225,11 +213,8 @@ pub proof fn slot_has_its_letter(pattern: Pattern, text: [u8], field: Field, at:
   claim slot_value(pattern, text, slot) % 32 + 'a' == meaning.letter(pattern, text, field, at)
 
   column = pattern.start(field) + at
-  pattern.has_usual_fields()
   pattern.field_has_its_columns(field, column)
   column_has_its_slot(pattern, column)
-  prove slot_at(pattern, column) == slot
-  prove meaning.is_right_kind(pattern, text, column)
 }
 
 // A timestamp's byte is its picture's, plus the digit in that column's slot.

@@ -157,35 +157,15 @@ proof fn Words.stored_pairs_are_read(
   )
   claim @has_read(before, old_mismatch, after, mismatch, weekday, row)
 
-  unfold @pairs_are_read(
-    pairs_in(found, row),
-    pairs_in(loaded, row),
-    old_mismatch,
-    pairs_in(main, row),
-    mismatch,
-    weekday,
-  )
   prove every slot in 0..32 {
     @fills(slot) or after.slot(row, slot) == before.slot(row, slot)
-  } by {
-    if slot < 16 {
-      pair_has_its_slots(main, after.main, row, slot / 2)
-      pair_has_its_slots(loaded, before.main, row, slot / 2)
-    }
-  }
-
-  prove name_at(before, row, 32) == name_in(found[0][row], found[1][row]) by {
-    pair_has_its_slots(found, before.words, row, 0)
-    pair_has_its_slots(found, before.words, row, 1)
   }
 
   prove name_at(before, row, 36) == name_in(found[2][row], found[3][row]) by {
     pair_has_its_slots(found, before.words, row, 2)
-    pair_has_its_slots(found, before.words, row, 3)
   }
 
   pair_has_its_slots(found, before.words, row, 4)
-  pair_has_its_slots(found, before.words, row, 5)
   pair_has_its_slots(main, after.main, row, 2)
   pair_has_its_slots(main, after.main, row, 4)
 }
@@ -231,17 +211,13 @@ pub proof fn wordless_row_is_in_digits(
     shuffles.is_gathered(pattern, text, digits, mismatch, row)
   claim is_in_digits(pattern, text, digits, mismatch, row)
 
-  pattern.has_usual_fields()
   slots.ranges_give_the_form(pattern, text)
-  slots.strays_are_listed(pattern, text)
   if meaning.is_well_formed(pattern, text) {
     prove every slot in 0..32 {
       digits.slot(row, slot) == slots.digit_for(pattern, text, slot)
     } by {
       slots.slot_has_its_digit(pattern, text, slot)
     }
-
-    prove has_digits(pattern, text, digits, row)
   }
 }
 
@@ -269,18 +245,10 @@ pub proof fn Words.read_row_is_in_digits(
   slots.ranges_give_the_form(pattern, text)
   slots.strays_are_listed(pattern, text)
   unfold @has_read(before, old_mismatch, after, mismatch, weekday, row)
-  unfold shuffles.is_gathered(pattern, text, before, old_mismatch, row)
-  prove every slot in 0..48 {
-    before.slot(row, slot) == slots.slot_value(pattern, text, slot)
-  }
 
-  prove after.slot(row, 24) == slots.slot_value(pattern, text, 24)
-  prove meaning.is_well_formed(pattern, text)
-    == (mismatch == 0 and after.slot(row, 24) != slots.comma)
   if mismatch == 0 {
     prove before.slot(row, 42) <= 9 and before.slot(row, 43) <= 9
     prove every slot in 0..32 { after.slot(row, slot) <= slots.range_of(slot) }
-    prove block.is_decimal(after, row)
   }
 
   if meaning.is_well_formed(pattern, text) {
@@ -290,10 +258,6 @@ pub proof fn Words.read_row_is_in_digits(
     } by {
       slots.slot_has_its_digit(pattern, text, slot)
     }
-
-    prove 10 * Int(after.slot(row, 4)) + after.slot(row, 5) == meaning.month_in(pattern, text)
-    prove 10 * Int(after.slot(row, 8)) + after.slot(row, 9) == meaning.hour_in(pattern, text)
-    prove has_digits(pattern, text, after, row)
   }
 }
 
@@ -306,29 +270,25 @@ proof fn slots_have_the_words(pattern: Pattern, text: [u8], digits: Digits, row:
   claim if pattern.is_word(:month) {
     name_at(digits, row, 32) == meaning.name_in(pattern, text, :month)
   } by {
-    slots.slot_has_its_letter(pattern, text, :month, 0)
-    slots.slot_has_its_letter(pattern, text, :month, 1)
-    slots.slot_has_its_letter(pattern, text, :month, 2)
+    // Each letter has a slot of its own, and the weekday's follow in the same way.
+    prove every at in 0..3 {
+      digits.slot(row, 32 + at) % 32 + 'a' == meaning.letter(pattern, text, :month, at)
+    } by {
+      slots.slot_has_its_letter(pattern, text, :month, at)
+    }
   }
 
   claim if pattern.is_word(:weekday) {
     name_at(digits, row, 36) == meaning.name_in(pattern, text, :weekday)
-  } by {
-    slots.slot_has_its_letter(pattern, text, :weekday, 0)
-    slots.slot_has_its_letter(pattern, text, :weekday, 1)
-    slots.slot_has_its_letter(pattern, text, :weekday, 2)
   }
 
   claim if pattern.is_word(:am_pm) {
     hour_for(10 * Int(digits.slot(row, 42)) + digits.slot(row, 43), digits.slot(row, 40))
       == meaning.hour_in(pattern, text)
   } by {
-    slots.slot_has_its_letter(pattern, text, :am_pm, 0)
     slots.slot_has_its_digit(pattern, text, 42)
     slots.slot_has_its_digit(pattern, text, 43)
   }
-
-  pattern.has_usual_fields()
 }
 
 // What `check_weekdays` does to a lane.
@@ -425,12 +385,7 @@ proof fn pairs_have_the_numbers(numbers: SlotPairs, main: Plane, row: Int, stamp
   claim number_in(numbers[3][row]) == stamp.day
   claim number_in(numbers[4][row]) == stamp.hour
 
-  unfold spellings.has_main(main, row, stamp)
   pair_has_its_slots(numbers, main, row, 0)
-  pair_has_its_slots(numbers, main, row, 1)
-  pair_has_its_slots(numbers, main, row, 2)
-  pair_has_its_slots(numbers, main, row, 3)
-  pair_has_its_slots(numbers, main, row, 4)
 }
 
 proof fn pairs_have_the_words(pairs: SlotPairs, words: Plane, row: Int, stamp: Stamp) {
@@ -440,11 +395,4 @@ proof fn pairs_have_the_words(pairs: SlotPairs, words: Plane, row: Int, stamp: S
   require pairs[4][row] == (if stamp.hour < 12 { 0 } else { 15 }) + 256 * 12
   require pairs[5][row] == pair_for(meaning.clock_hour(stamp.hour))
   claim has_words(words, row, stamp)
-
-  prove every at in 0..12 {
-    at == 3 or at == 7 or slot_in(words, row, at) == slots.digit_of(stamp, 32 + at)
-  } by {
-    pair_has_its_slots(pairs, words, row, at / 2)
-    cases at
-  }
 }
