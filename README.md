@@ -33,12 +33,17 @@ A pattern is a picture of the timestamp. Its fields may be in any order, with an
 | `YYYY` | A year from 0000 to 9999, in the Gregorian calendar |
 | `YY` | A year among the hundred that begin with `century_window`, which has no default |
 | `MM` `DD` `hh` `mm` `ss` | Month, day, hour (00 to 23), minute and second |
+| `Mmm` `MMM` | The month, as the first three letters of its English name: `Jan` or `JAN` |
+| `Www` `WWW` | The weekday, in the same way: `Mon` or `MON`. It needs a day in the pattern |
+| `AM` `am` | `AM` or `PM`, or `am` or `pm`. It needs an hour, which then runs from 01 to 12. 12 AM is midnight, and 12 PM is noon |
 | `f` to `fffffffff` | A fraction of a second |
 | `+zz` `+zzzz` `+zz:zz` | An offset from universal time, with either sign, up to 23:59 |
 | `Z` `UTC` `GMT` | That text. The time is universal, unless the pattern has an offset too |
 | `T`, punctuation, anything beyond ASCII | That text. Any other letter or digit, or a backslash, needs a backslash before it |
 
-The fields have to run without a gap from the year, or from the hour if there's no date. Absent ones are those of 1970-01-01 00:00:00. `offset_minutes` is the offset of timestamps that don't state one, and the one that `write` uses. There are no month names, 12-hour clocks, leap seconds or time zone rules.
+The fields have to run without a gap from the year, or from the hour if there's no date. Absent ones are those of 1970-01-01 00:00:00. `offset_minutes` is the offset of timestamps that don't state one, and the one that `write` uses. There are no leap seconds or time zone rules.
+
+Words are read in any mix of capitals, and written in their symbol's. Full names, other languages and days padded with a space aren't read. A weekday has to be that of the date as the row writes it, in your century window and before any offset. Otherwise the row is refused with `:wrong_weekday`, even when it's converted to a layout that has none. Words that are written belong to the date and time that are shown, after any change of offset.
 
 A date with no time is midnight at its layout's offset, so converting it to another offset can change the day. `2024-01-02` at +01:00 becomes `2024-01-01` in a layout at +00:00. To keep the day, give both layouts the same `offset_minutes`.
 
@@ -56,36 +61,42 @@ A pattern with an unescaped `Z`, `UTC` or `GMT`, and no offset field, refuses an
 
 The first four return a column. Its `refusals` lists each refused row, counted from 0, with the reason. `get(row)` fails if that row was refused, and `all()` if any was. `all_lossy()` has 0 or spaces in those rows.
 
-`infer` tries dates in the orders year-month-day, year-day-month, day-month-year and month-day-year, with two or four digits of year. A date may have a time after it, or one with colons before it. An offset may come last, or straight after the time. It also tries a time, a year, or a year and month alone. It proposes nothing for a sample with non-ASCII text, or with words other than T, Z, UTC and GMT, since "PM" or "EST" would change the time. Nor does it for a sample with a minus sign before its first digit.
+`infer` tries dates in the orders year-month-day, year-day-month, day-month-year and month-day-year, with two or four digits of year. A date may have a time after it, or one with colons before it. An offset may come last, or straight after the time. It also tries a time, a year, or a year and month alone. It proposes nothing for a sample with non-ASCII text, or with any word but T, Z, UTC, GMT and those that a layout reads, since "March" or "EST" would change the time. Nor does it for a sample with a minus sign before its first field.
+
+For samples with words, it proposes `Mmm`, `Www` and `AM`, whatever their capitals. A month name is only ever the month, and a name may touch the digits beside it. A weekday may come first, and AM or PM straight after the time. There's one more order, that of `Wed Oct 10 20:19:24 +0000 2018`: month name, day, time, any offset or mark of universal time, and four digits of year. So that a date with no year doesn't pass for one that has it, a month name with only a year needs four digits, and in a sample with a month name, two digits between a space and a colon are always the hour. Nothing fits `25-Mar` or `Oct 15 13:15:36`.
 
 The one layout that fits isn't always the true one. A bad sample rules the true layout out, and may leave another: the days of March 2024 as `01/03/24` to `31/03/24`, and a mistyped `30/02/24`, only fit `YY/MM/DD`. So a ruled-out layout is a *near miss* if it refuses at most one in twenty of the samples, counting repeats. If one layout fits and there's a near miss, `only()` fails with `:doubtful(fit, near_misses)`, which has the pattern that fits, and each near miss with its first bad row, in the order of `ruled_out`. The inference has them too, in `near_misses`, which is empty unless exactly one layout fits. If you trust the samples, take the layout from `fits`.
 
 With fewer than twenty samples, or more bad rows than one in twenty, `only()` can still return a wrong layout: `20240315` and `20240300` give `YYDDMMhh`. And a layout that isn't tried may pass for one that is, as a day and a month do for `YY/MM`. So if you don't trust the samples, look at `ruled_out` too, or give `narrow` the layouts that you expect.
 
 ## Speed
-A layout compiles to one or two shuffles for each 16 bytes that it reads, and for each 32 that it writes, which move digits to and from standard slots. The calendar is then worked out for 32 rows at a time. Converting has no integer in between, and if two layouts show the same clock, it only checks the digits and moves them.
+A layout compiles to one or two shuffles for each 16 bytes that it reads, and for each 32 that it writes, which move digits to and from standard slots. The calendar is then worked out for 32 rows at a time. Converting has no integer in between, and if two layouts show the same clock, it only checks the digits and moves them. Words take one more shuffle, and are turned into digits and back for 32 rows at a time. A layout without words skips that.
 
 A call with 4,096 rows or more, or with over 256 records that fill 64 KiB, is shared among the cores. That gives the same answers sooner, and uses more processor time. `STET_CORES=1` turns it off.
 
-These are nanoseconds for each of ten million rows, which come from main memory, with one in a hundred refused. Each pair is for batches of 1,000 and of 65,536, on four cores of a 2.7 GHz Xeon with AVX-512.
+These are nanoseconds for each of ten million rows, which come from main memory, with one in a hundred refused. Each pair is for batches of 1,000 and of 65,536, on four cores of a 2.0 GHz Xeon with AVX-512.
 
 | Layout | `read` | `read_records`, of 100 bytes | `write` | `convert` to ISO 8601 |
 |-|-:|-:|-:|-:|
-| `YYYYMMDD` | 3.5, 2.2 | 7.5, 3.5 | 3.1, 1.4 | 3.3, 2.5 |
-| `YYYY-MM-DD hh:mm:ss` | 3.8, 2.3 | 7.5, 3.8 | 3.1, 2.1 | 3.1, 2.5 |
-| `YYYY-MM-DDThh:mm:ss.ffffff+zz:zz` | 5.4, 2.8 | 7.5, 4.2 | 4.3, 2.3 | 4.2, 3.0 |
+| `YYYYMMDD` | 6.3, 3.4 | 9.2, 4.8 | 5.9, 2.7 | 7.3, 4.4 |
+| `YYYY-MM-DD hh:mm:ss` | 6.4, 3.6 | 9.6, 5.9 | 5.9, 4.1 | 7.2, 4.8 |
+| `YYYY-MM-DDThh:mm:ss.ffffff+zz:zz` | 8.2, 4.3 | 10.4, 6.4 | 8.7, 4.2 | 9.1, 4.8 |
+| `DD-MMM-YY` | 10.5, 4.6 | 11.5, 5.9 | 8.6, 3.4 | 11.9, 5.7 |
+| `MM/DD/YYYY hh:mm:ss AM` | 10.7, 5.0 | 12.9, 7.0 | 8.9, 5.3 | 11.7, 6.0 |
+| `Www, DD Mmm YYYY hh:mm:ss GMT` | 11.8, 5.1 | 15.3, 7.5 | 9.2, 5.8 | 12.8, 6.1 |
 
-Wide records mostly wait for memory. From the cache, one core reads a row in about 2 ns. `get(row)` takes about 1 ns or less, and a call costs 100 to 200 ns by itself, so pass whole columns. Besides its answers, a column holds a byte for each row, and its refusals.
+Wide records mostly wait for memory. From the cache, one core reads a row without words in about 3 ns. `get(row)` takes about 1 ns or less, and a call costs 100 to 200 ns by itself, so pass whole columns. Besides its answers, a column holds a byte for each row, and its refusals.
 
 To measure your own, run `stet build bench/import.stet -o tmp/import && tmp/import`, which needs 1.5 GB for its input. bench/main.stet times packed records, and the standard library's parser.
 
 ## What's proved, and what's tested
 core/meaning.stet says plainly what a timestamp means, one row at a time, and the real code calls none of it. The claims on the calls are in its terms, so it's the file to review. The lemmas in core/proofs/ only help the prover.
 
-These are proved for every layout, every row and any number of rows, from the shuffles to the sharing among cores:
+These are proved for every layout, with words or without, every row and any number of rows, from the shuffles to the sharing among cores:
 - **Reading.** Each row gets exactly the integer that its own text means, with its offset applied, or is refused with the first reason that applies. No other row affects it. A real timestamp is only refused if it's a leap second or 24:00, or if its nanoseconds don't fit in an Int.
 - **Writing and converting.** Each line is exactly its timestamp and the ending. A row is only refused if its source is, or if the layout can't show its year, and then it has spaces.
 - **Reading back.** What's written is a real time. It's the value's own instant, or the source row's, apart from the fields that the layout doesn't have. The same layout accepts its text, and finds the same numbers in each field that it has (core/laws.stet).
+- **Words.** A row whose weekday isn't that of its own date is never read, converted or written. A timestamp's text gives the same integer in a layout with words as in one that has the same fields in digits, on a 24-hour clock (core/laws.stet).
 - **Two-digit years.** One that's read is in the century window that you gave to `Layout` or `infer`, and no year outside it is written.
 - **Offsets.** If `Layout` accepts your `offset_minutes`, that's the offset that it writes with, and that it applies to rows with no offset field.
 - **Columns.** `refusals` has each refused row once, in order. `get` and `all` fail exactly as it says, and otherwise agree with `all_lossy`.
@@ -94,9 +105,9 @@ These are proved for every layout, every row and any number of rows, from the sh
 - **No row stops a call.** `Layout`, `narrow` and the calls that read, write and convert always end and never panic, and nor does `get` for a row that the column has. The same goes for `infer`, apart from the one panic below.
 
 The proofs stop at two places, and these are only tested:
-- **Reading a pattern's text.** It's proved that the fields which are found lie apart, with no repeats or gaps. Tests on random patterns cover the rest: that a good pattern is accepted, that `MM` is taken for the month in the columns where you wrote it, and that `Z`, `UTC` and `GMT` are noticed.
-- **What `infer` proposes.** That covers the list of usual layouts, that day-first and month-first are always proposed together, that each shape of sample is asked, and which layouts get `offset_minutes`. That each proposal is a valid pattern is checked at run time, by the package's only `panic`. Tests have tried it on over 100,000 awkward samples.
+- **Reading a pattern's text.** It's proved that the fields which are found lie apart, with no repeats or gaps. Tests on random patterns cover the rest: that a good pattern is accepted, that `MM` or `Mmm` is taken for the month in the columns where you wrote it, that a word keeps its symbol's capitals, and that `Z`, `UTC` and `GMT` are noticed.
+- **What `infer` proposes.** That covers the list of usual layouts, that day-first and month-first are always proposed together, the rules for words and for dates with no year, that each shape of sample is asked, and which layouts get `offset_minutes`. That each proposal is a valid pattern is checked at run time, by the package's only `panic`. Tests have tried it on over 100,000 awkward samples.
 
-The proofs take the compiler and the standard library on trust, including that a parallel loop gives a plain loop's result, and they don't cover running out of memory. So reading, writing and converting are also compared with a separate plain version (tests/plain.stet) on random layouts, rows and odd records, and with the standard library on every date. Both comparisons run in an optimized build, which uses the real vector instructions and threads.
+The proofs take the compiler and the standard library on trust, including that a parallel loop gives a plain loop's result, and they don't cover running out of memory. So reading, writing and converting are also compared with a separate plain version (tests/plain.stet) on random layouts, rows and odd records, and with the standard library on every date, in digits and as an HTTP date. Both comparisons run in an optimized build, which uses the real vector instructions and threads.
 
 `stet add` proves the package's guards again, which takes about two minutes on four cores. Your program's first `stet prove` then spends about half a minute on some of its conditions.
