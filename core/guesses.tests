@@ -119,11 +119,13 @@ test "each plan with a day has a twin with the day and the month swapped" {
 
 expect (plans + named_plans).map(plan => plan.digits()).max() == most_digits
 
+const counted_plans = (plans + named_plans).map(plan => (plan.digits(), plan))
+
 fn plain_patterns_for(sample: Str) -> List<Text> {
   marked = mark_words(sample) else return []
 
   digits = sample.bytes.count(byte => byte.is_digit())
-  (plans + named_plans).filter_map(plan => if plan.digits() == digits {
+  counted_plans.filter_map(((count, plan)) => if count == digits {
     plan.pattern_for(marked)
   } else {
     none
