@@ -1,7 +1,7 @@
 # Notes
 
 ## Open questions about the spec
-None.
+- The 24:00 ticket says that each such row converts, but the next day may be in a year that the target can't show. Rule 3 comes first, so `31/12/69 24:00` in a window of 1970 is refused for its year when it's converted to two digits, though it's read. So is `9999-12-31 24:00`, which ends in the year 10000. Is that what you want?
 
 ## Rules that must always hold
 1. A valid timestamp gives exactly the integer that a plain parser gives, with its offset applied.
@@ -15,6 +15,9 @@ None.
 9. If `Layout` accepts my `offset_minutes`, that's the offset that it writes with, and that it applies to rows with no offset field.
 10. A row whose weekday isn't that of its own date is always refused, and no such row is ever written.
 11. A timestamp gives the same integer with words as it does in digits on a 24-hour clock.
+12. A row at 24:00 gives the same integer as 00:00 on the next day.
+13. Hour 24 is never written.
+14. Accepting 24:00 changes no other row's answer. Any other time in hour 24 is no such hour, and so is 24 in a layout that has AM/PM or no minutes.
 
 ## Other rules
 - A row's own offset comes before the caller's. With neither, the time is universal.
@@ -24,13 +27,14 @@ None.
 - Cells aren't trimmed. A cell of another width is refused, so `Z` and `+02:00` can't share a column.
 - A record that's too short for its timestamp is refused as the wrong width. Nothing outside the timestamp is checked.
 - In nanoseconds, an instant outside 1677-09-21 to 2262-04-11 is refused, since it doesn't fit in an Int.
-- The century window applies to the year as it's written, before any offset.
+- The century window applies to the year as it's written, before any offset, and before 24:00 becomes the next day.
+- A row at 24:00 has the weekday of the date that it ends. Once it's converted, it has the next day's.
 - Writing and converting refuse a year outside 0000 to 9999, even for a layout that has no date.
 - A layout with `+zz` refuses an `offset_minutes` that isn't whole hours.
 - The offset `-00:00` is read as zero. A conversion that keeps a row's offset keeps that sign.
 - If a pattern lacks its century window and refuses its `offset_minutes` too, the window is what's reported.
 - `infer` gives its `offset_minutes` only to layouts that have no offset field, and no `Z`, `UTC` or `GMT`. The others write at +00:00.
-- `infer` reports every reading that fits, and prefers none, even where no sample could decide. `2024-03` is also `hhmm+zz`, and `2024-03-15-14` is also `YYYY-MM-DD+zz`.
+- `infer` reports every reading that fits, and prefers none, even where no sample could decide. `2024-03` is also `hhmm+zz`, and `2024-03-15-14` is also `YYYY-MM-DD+zz`. With 24:00, `2400` is also `hhmm`, and `251220240000` is also `DDMMYYhhmmss`.
 - If a bug made `infer` propose an invalid pattern, it would panic, since skipping that could hide a layout.
 - `infer` leaves out readings that nobody means, such as a date in `10:20:30`, or one whose digits partly touch.
 - For `infer`, hours, minutes and seconds have one separator, so `14:15.50` isn't a time. A date may have two, as in `24/12-99`, but then a space or a `T` has to divide it from its time.
