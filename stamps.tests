@@ -23,7 +23,7 @@ test "impossible dates are refused one by one" {
     "1970-01-01 00:00:01",
     "2023-02-29 00:00:00",
     "2023-13-01 00:00:00",
-    "2023-01-01 24:00:00",
+    "2023-01-01 24:00:01",
     "2023-01-01 00:60:00",
     "2016-12-31 23:59:60",
     "2023/01/01 00:00:00",

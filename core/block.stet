@@ -36,6 +36,9 @@ pub data Block {
   day: Numbers = [0; block_rows],
   second: Numbers = [0; block_rows],
 
+  // The row's own hour and minute, as minutes from the start of its date.
+  clock: Lanes = [0; block_rows],
+
   // Universal time, from the start of the date. An offset can take it outside the day.
   minutes: [i16; block_rows] = [0; block_rows],
 
@@ -130,12 +133,13 @@ pub inline fn decode(
   digits: Digits,
   mismatches: Lanes,
   has_fine: Bool,
+  allows_day_end: Bool,
   first_year: CenturyWindow,
   offset: Offset,
 ) -> Block {
   proved require has_fine or shuffles.is_blank(digits.fine)
   claim every row in 0..block_rows {
-    result.lane(row).is_decoded(digits, row, mismatches[row], first_year, offset)
+    result.lane(row).is_decoded(digits, row, mismatches[row], allows_day_end, first_year, offset)
   }
 
   var block = Block { minutes: [i16(-offset); block_rows] }, strays = mismatches
@@ -150,7 +154,8 @@ pub inline fn decode(
   for row in 0..block_rows {
     // Each pass decodes one lane, and leaves the others alone.
     invariant every done in 0..row {
-      block.lane(done).is_decoded(digits, done, mismatches[done], first_year, offset)
+      block.lane(done)
+        .is_decoded(digits, done, mismatches[done], allows_day_end, first_year, offset)
     }
 
     invariant every later in row..block_rows { block.lane(later) == begun.lane(later) }
@@ -163,20 +168,25 @@ pub inline fn decode(
     hour = spelled(pairs[4][row])
     minute = spelled(pairs[5][row])
     second = spelled(pairs[6][row])
+    past_the_hour = minute | second | block.milli[row] | block.micro[row] | block.nano[row]
+    last_hour: u16 = if allows_day_end & (past_the_hour == 0) { 24 } else { 23 }
 
     block.refuse_if(row, second > 59, :no_such_second)
     block.refuse_if(row, minute > 59, :no_such_minute)
-    block.refuse_if(row, hour > 23, :no_such_hour)
+    block.refuse_if(row, hour > last_hour, :no_such_hour)
     block.refuse_if(row, not calendar.is_date(year, month, day), :no_such_day)
     block.refuse_if(row, not calendar.is_month(month), :no_such_month)
     block.refuse_if(row, strays[row] != 0, :wrong_character)
 
     (block.year[row], block.month[row], block.day[row]) = (year, month, day)
-    block.minutes[row] += i16(hour * 60 + minute)
+    clock = hour * 60 + minute
+    block.clock[row] = clock
+    block.minutes[row] += i16(clock)
     block.second[row] = second
 
     prove every other in 0..block_rows { other == row or block.lane(other) == before.lane(other) }
-    prove block.lane(row).is_decoded(digits, row, mismatches[row], first_year, offset) by {
+    prove block.lane(row)
+        .is_decoded(digits, row, mismatches[row], allows_day_end, first_year, offset) by {
       pairs_spell_the_main_fields(pairs, digits, row, first_year)
     }
   }

@@ -63,7 +63,8 @@ spec fn converted(source: Format, target: Format, rows: Rows) -> Stamps {
   range_list(0, rows.size()).map(row => target.converted(source, rows.text(row, source.width())))
 }
 
-// If the rows show the same clock in both layouts, their digits only have to move.
+// If the rows show the same clock in both layouts, their digits only have to move, unless one is
+// at 24:00.
 simd fn Writer.convert(
   self,
   source: Reader,
@@ -153,10 +154,26 @@ inline fn Writer.rewrite(
   }
 
   if not shares_clock { return @move(each, edit main) }
+  if each.clock.count(clock => clock == 1440) > 0 { return roll_over(each, edit main) }
 
   var years: Lanes = [0; block_rows]
   for row in 0..block_rows { years[row] = each.year[row] }
   if has_short_year { spellings.store_centuries(edit main, years) }
+  years
+}
+
+// Turns 24:00 into 00:00 on the next day, and leaves each other row's time as it is.
+inline fn roll_over(each: Block, edit main: Plane) -> Lanes {
+  var pairs: SlotPairs = [[0; block_rows]; 8], years: Lanes = [0; block_rows]
+  for row in 0..block_rows {
+    is_day_end = each.clock[row] == 1440
+    read = Date { year: each.year[row], month: each.month[row], day: each.day[row] }
+    date = calendar.nearby(read, i16(is_day_end))
+    years[row] = date.year
+    spell(edit pairs, row, date, if is_day_end { 0 } else { each.clock[row] }, each.second[row])
+  }
+
+  store_pairs(edit main, pairs)
   years
 }
 

@@ -7,9 +7,9 @@ import ./calendar
 import ./meaning { Format, Stamp, Zone, decimal }
 import ./pattern { Field, Pattern }
 
-// Says whether a timestamp names a real time, in the years 0 to 9999.
+// Says whether a timestamp names a real time, in the years 0 to 9999 and the hours 0 to 23.
 pub spec fn is_real(stamp: Stamp) -> Bool {
-  stamp.fault() is none
+  stamp.fault(allows_day_end: false) is none
     and 0 <= stamp.year <= 9999
     and stamp.hour >= 0
     and stamp.minute >= 0

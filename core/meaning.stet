@@ -18,6 +18,11 @@ pub spec fn Format.is_valid(self) -> Bool {
 
 pub spec fn Format.width(self) -> Int { @pattern.picture.size }
 
+// Says whether a row may show the end of its day as 24:00.
+pub spec fn Format.allows_day_end(self) -> Bool {
+  @pattern.digits(:minute) > 0 and not @pattern.is_word(:am_pm)
+}
+
 // A timestamp's numbers, whether or not they're possible.
 pub spec data Stamp {
   year: Int,
@@ -40,11 +45,23 @@ pub spec fn Zone.offset(self) -> Int {
   if @is_behind { -(@hours * 60 + @minutes) } else { @hours * 60 + @minutes }
 }
 
+pub spec fn Stamp.is_day_end(self) -> Bool {
+  @hour == 24 and @minute == 0 and @second == 0 and @nanosecond == 0
+}
+
+// The same timestamp, with 24:00 as 00:00 on the next day.
+pub spec fn Stamp.rolled_over(self) -> Stamp {
+  if not @is_day_end() { return self }
+  if calendar.exists(@year, @month, @day + 1) { return Stamp { ..self, day: @day + 1, hour: 0 } }
+  if @month < 12 { return Stamp { ..self, month: @month + 1, day: 1, hour: 0 } }
+  Stamp { ..self, year: @year + 1, month: 1, day: 1, hour: 0 }
+}
+
 // The first reason why there's no such time.
-pub spec fn Stamp.fault(self) -> Reason? {
+pub spec fn Stamp.fault(self, allows_day_end: Bool) -> Reason? {
   if not (1 <= @month <= 12) { return :no_such_month }
   if not calendar.exists(@year, @month, @day) { return :no_such_day }
-  if @hour > 23 { return :no_such_hour }
+  if @hour > 23 and not (allows_day_end and @is_day_end()) { return :no_such_hour }
   if @minute > 59 { return :no_such_minute }
   if @second > 59 { return :no_such_second }
   if @zone.hours > 23 or @zone.minutes > 59 { return :no_such_offset }
@@ -173,7 +190,8 @@ pub spec fn month_in(pattern: Pattern, text: [u8]) -> Int {
   if pattern.digits(:month) > 0 { two_digits(pattern, text, :month, 0) } else { 1 }
 }
 
-// The hour on a 24-hour clock. One that a 12-hour clock doesn't have becomes 24.
+// The hour on a 24-hour clock. One that a 12-hour clock doesn't have becomes 24, which a
+// format with AM or PM never allows.
 pub spec fn hour_in(pattern: Pattern, text: [u8]) -> Int {
   hour = two_digits(pattern, text, :hour, 0)
   if not pattern.is_word(:am_pm) { return hour }
@@ -236,7 +254,7 @@ pub spec fn Format.fault(self, text: [u8]) -> Reason? {
   if text.size != @width() { return :wrong_width }
   if not is_well_formed(@pattern, text) { return :wrong_character }
   if @has_wrong_weekday(text) { return :wrong_weekday }
-  @stamp(text).fault()
+  @stamp(text).fault(@allows_day_end())
 }
 
 // Why reading refuses a text, or none if it doesn't.
@@ -315,7 +333,8 @@ pub spec fn Format.converted(self, source: Format, text: [u8]) -> Stamp? {
   if source.fault(text) is not none { return none }
   stamp = source.stamp(text)
   if not @keeps_offsets_of(source) { return @stamp_for(stamp.seconds(), stamp.nanosecond) }
-  if @can_show(stamp.year) { stamp } else { none }
+  shown = stamp.rolled_over()
+  if @can_show(shown.year) { shown } else { none }
 }
 
 // Why converting to this format refuses a text, or none if it doesn't.

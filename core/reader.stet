@@ -98,6 +98,9 @@ pub type Reader {
 
   // This is 0 if each row states its own.
   offset: Offset,
+
+  // Without minutes, 24 is more likely the end of a year than of a day, as in 25122024.
+  allows_day_end: Bool,
 } where width <= gather.misfit.size
   claim @format.is_valid() and @gather.pattern == @format.pattern and @width == @format.width()
   claim (@words is not none) == @format.pattern.is_worded()
@@ -105,6 +108,7 @@ pub type Reader {
   claim (@window is not none) == (@format.pattern.digits(:year) == 2)
   claim (@window else 0) == @format.first_year
   claim @offset == if @format.pattern.digits(:offset_sign) > 0 { 0 } else { @format.offset }
+  claim @allows_day_end == @format.allows_day_end()
 
 // `window` is for a year of two digits.
 pub fn Reader.new(pattern: Pattern, window: CenturyWindow?, offset: Offset) -> Reader {
@@ -120,6 +124,7 @@ pub fn Reader.new(pattern: Pattern, window: CenturyWindow?, offset: Offset) -> R
     width: pattern.width(),
     window,
     offset: if pattern.has(:offset_sign) { 0 } else { offset },
+    allows_day_end: pattern.has(:minute) and not pattern.has(:am_pm),
   }
 }
 
@@ -250,8 +255,14 @@ pub inline fn Reader.load(self, rows: Rows, first: Size, edit into: Gathered) ->
     @row_has_its_digits(rows.text(first + row, @width), found, into, row)
   }
 
-  var decoded =
-    block.decode(into.digits, into.mismatches, @gather.has_fine, @window else 0, @offset)
+  var decoded = block.decode(
+    into.digits,
+    into.mismatches,
+    @gather.has_fine,
+    @allows_day_end,
+    @window else 0,
+    @offset,
+  )
   spec unchecked = decoded
   if @words is some(present) and present.has_weekday {
     words.check_weekdays(edit decoded, into.weekdays)

@@ -96,7 +96,8 @@ pub fn Words.new(pattern: Pattern) -> Words {
 
 // Fills the main plane's slots for the fields that were gathered as words, and makes a row a
 // mismatch if they have a wrong character. A name that no month has becomes month 00, and an hour
-// that a 12-hour clock doesn't have becomes 24, so that `decode` refuses them.
+// that a 12-hour clock doesn't have becomes 24, so that `decode` refuses them. It allows
+// no 24:00 in a layout with AM or PM.
 //
 // `weekdays` gets each row's key, for `check_weekdays`.
 pub simd fn Words.read(self, edit digits: Digits, edit mismatches: Lanes, edit weekdays: Lanes) {

@@ -163,7 +163,8 @@ test "with several fits or none, only() says so, however nearly the others fit" 
 test "a day is never taken for an hour, nor a time's field for a year" {
   expect fitting(infer(["20240315-14:11:18"], 1970)) == ["YYYYMMDD-hh:mm:ss"]
   expect fitting(infer(["20240315_14"], 1970)) == ["YYYYMMDD_hh"]
-  expect fitting(infer(["20240315 10:00:00", "20240315 24:00:00"], 1970)) == []
+  expect fitting(infer(["20240315 10:00:00", "20240315 25:00:00"], 1970)) == []
+  expect fitting(infer(["20240315 10:00:00", "20240315 24:00:00"], 1970)) == ["YYYYMMDD hh:mm:ss"]
   expect fitting(infer([each("03-15 14:09:56", "14:15:38 15/03", "15 14:05:53")], 1970)) == []
 }
 

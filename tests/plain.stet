@@ -89,7 +89,7 @@ pub fn parse(format: Format, text: [u8]) -> Instant fails Reason {
     if given == "pm".bytes { hour += 12 }
   }
 
-  if hour > 23 { fail Reason.no_such_hour }
+  if hour > 23 and not is_day_end(pattern, text) { fail Reason.no_such_hour }
   minute = number(pattern, text, "mm") else 0
   if minute > 59 { fail Reason.no_such_minute }
   second = number(pattern, text, "ss") else 0
@@ -105,6 +105,15 @@ pub fn parse(format: Format, text: [u8]) -> Instant fails Reason {
   offset_minutes = stated_offset(pattern, text) else format.offset_minutes
   local = date.day_number() * 86_400 + hour * 3600 + minute * 60 + second
   Instant { seconds: local - offset_minutes * 60, nanoseconds, offset_minutes }
+}
+
+// Says whether the hour is 24, with minutes, and every digit that's finer than the hour is 0.
+fn is_day_end(pattern: Str, text: [u8]) -> Bool {
+  for at, symbol in pattern.bytes {
+    if "msf".has(symbol) and text[at] != '0' { return false }
+  }
+
+  number(pattern, text, "hh") == 24 and pattern.contains("mm")
 }
 
 pub fn read(format: Format, text: [u8], per_second: Int) -> Int fails Reason {

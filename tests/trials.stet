@@ -255,6 +255,7 @@ fn any_row(edit rng: Rng, pattern: Str, century_window: Int) -> Text {
   day = any_number(edit rng, 1, 28 + rng.below(4))
   row = row.replace("MM", month.zero_pad(2)).replace("DD", day.zero_pad(2))
   row = row.replace("pp", "PP")
+  if rng.below(24) == 0 { row = near_day_end(edit rng, row) }
   row = row.replace(
     "hh",
     if row.has('P') { any_pair(edit rng, 1, 12) } else { any_pair(edit rng, 0, 23) },
@@ -275,6 +276,19 @@ fn any_row(edit rng: Rng, pattern: Str, century_window: Int) -> Text {
     2 => bytes[rng.below(bytes.size)] = u8(rng.below(128))
     3 => bytes[rng.below(bytes.size)] = one_of(edit rng, ",/:9".bytes)
     else => {}
+  }
+
+  bytes.utf8_lossy()
+}
+
+// Fills in the time as 24:00, and sometimes puts it past that in one digit.
+fn near_day_end(edit rng: Rng, row: Str) -> Text {
+  (stray, has_stray) = (rng.below(row.size), rng.below(2) == 0)
+  var bytes = row.replace("hh", "24").into_bytes()
+  for at in 0..bytes.size {
+    if "msf".has(bytes[at]) {
+      bytes[at] = if has_stray and at == stray { '1' } else { '0' }
+    }
   }
 
   bytes.utf8_lossy()

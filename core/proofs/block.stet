@@ -7,6 +7,7 @@ pub spec data Lane {
   month: Int,
   day: Int,
   second: Int,
+  clock: Int,
   minutes: Int,
   milli: Int,
   micro: Int,
@@ -22,6 +23,7 @@ pub spec fn Block.lane(self, row: Int) -> Lane {
     month: @month[row],
     day: @day[row],
     second: @second[row],
+    clock: @clock[row],
     minutes: @minutes[row],
     milli: @milli[row],
     micro: @micro[row],
@@ -89,12 +91,13 @@ spec fn zone_in(digits: Digits, row: Int) -> Zone {
 
 // Says that a lane has a timestamp's numbers and verdict. Its time is `offset` minutes further
 // ahead of universal time than the timestamp says.
-pub spec fn Lane.has(self, stamp: Stamp, offset: Int) -> Bool {
-  @verdict == refusals.verdict_for(stamp.fault())
+pub spec fn Lane.has(self, stamp: Stamp, allows_day_end: Bool, offset: Int) -> Bool {
+  @verdict == refusals.verdict_for(stamp.fault(allows_day_end))
     and @year == stamp.year
     and @month == stamp.month
     and @day == stamp.day
     and @second == stamp.second
+    and @clock == stamp.hour * 60 + stamp.minute
     and @minutes == stamp.hour * 60 + stamp.minute - stamp.zone.offset() - offset
     and @milli < 1000
     and @micro < 1000
@@ -107,6 +110,7 @@ pub spec fn Lane.is_decoded(
   digits: Digits,
   row: Int,
   mismatch: u16,
+  allows_day_end: Bool,
   first_year: Int,
   offset: Int,
 ) -> Bool {
@@ -119,7 +123,7 @@ pub spec fn Lane.is_decoded(
     return @verdict == refusals.verdict_for(:wrong_character)
   }
 
-  @has(stamp_in(digits, row, first_year), offset)
+  @has(stamp_in(digits, row, first_year), allows_day_end, offset)
 }
 
 // What's true of a lane once its fraction and offset are decoded.

@@ -195,7 +195,7 @@ proof fn Writer.moved_row_is_ready(
   require 0 <= row < block_rows, source.is_valid(), line.format == @format, not line.keeps_offsets
   require laws.is_real(stamp)
   require reader.has_stamp(source, stamp, found, row), digits.fine == found.fine
-  require lane.has(stamp, 0), @is_moved(lane, digits.main, row, year)
+  require lane.has(stamp, source.allows_day_end(), 0), @is_moved(lane, digits.main, row, year)
 
   claim line.is_ready(moved, digits, row) and (moved is none) == not @format.can_show(year)
 

@@ -56,7 +56,8 @@ pub spec fn is_loaded(
   }
 
   if format.has_wrong_weekday(cell) { return lane.verdict == verdict_for(:wrong_weekday) }
-  lane.has(format.stamp(cell), 0) and has_stamp(format, format.stamp(cell), digits, row)
+  lane.has(format.stamp(cell), format.allows_day_end(), 0)
+    and has_stamp(format, format.stamp(cell), digits, row)
 }
 
 // The slots have no offset unless the format has a field for one.
@@ -143,7 +144,14 @@ proof fn decoded_row_is_loaded(
     format.is_valid(),
     has_digits(format.pattern, cell, digits, mismatch, weekday, row)
   require offset == if format.pattern.digits(:offset_sign) > 0 { 0 } else { format.offset }
-  require unchecked.is_decoded(digits, row, mismatch, format.first_year, offset)
+  require unchecked.is_decoded(
+    digits,
+    row,
+    mismatch,
+    format.allows_day_end(),
+    format.first_year,
+    offset,
+  )
   require if format.pattern.is_word(:weekday) {
     words.is_checked(unchecked, weekday, lane)
   } else {
