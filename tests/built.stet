@@ -8,6 +8,7 @@ fn main() {
   trials.try_many(0)
   try_every_date()
   try_every_midnight()
+  try_every_day_end()
   try_every_bad_sample()
   try_odd_samples()
 }
@@ -58,6 +59,22 @@ fn try_every_midnight() {
       to_east = west.convert_records(Records { bytes: western.all(), stride: 21 }, east)
       check(to_west.all() == western.all() and to_east.all() == eastern.all(), "moving midnights")
     }
+  }
+}
+
+// Reads and converts 24:00 on every date but the last, and compares it with the next day's 00:00.
+fn try_every_day_end() {
+  layout = Layout("YYYY-MM-DD hh:mm+zz:zz", offset_minutes: 330)
+  days = List.filled_by(3_652_425, day => (day - 719_528) * 86_400 - 330 * 60)
+  text = layout.write(days[..days.size - 1]).all().utf8_lossy().replace(" 00:", " 24:")
+  next = layout.write(days[1..])
+  (ends, starts) = (Records { bytes: text, stride: 23 }, Records { bytes: next.all(), stride: 23 })
+  check(layout.read_records(ends).all() == days[1..], "reading 24:00")
+  for target in [layout, Layout("Www DD Mmm YYYY hh:mm AM +zzzz"), Layout("YYYYMMDDhhmmZ")] {
+    check(
+      layout.convert_records(ends, target).all() == layout.convert_records(starts, target).all(),
+      "converting 24:00 to {target.pattern}",
+    )
   }
 }
 
