@@ -168,8 +168,9 @@ pub inline fn decode(
     hour = spelled(pairs[4][row])
     minute = spelled(pairs[5][row])
     second = spelled(pairs[6][row])
-    past_the_hour = minute | second | block.milli[row] | block.micro[row] | block.nano[row]
-    last_hour: u16 = if allows_day_end & (past_the_hour == 0) { 24 } else { 23 }
+    is_whole_second = (block.milli[row] == 0) & (block.micro[row] == 0) & (block.nano[row] == 0)
+    is_whole_hour = (minute == 0) & (second == 0) & is_whole_second
+    last_hour: u16 = if allows_day_end & is_whole_hour { 24 } else { 23 }
 
     block.refuse_if(row, second > 59, :no_such_second)
     block.refuse_if(row, minute > 59, :no_such_minute)

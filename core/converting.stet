@@ -147,7 +147,7 @@ inline fn Writer.rewrite(
 ) -> Lanes {
   claim every row in 0..block_rows {
     if shares_clock {
-      result[row] == each.year[row] and is_kept(old main, main, row, has_short_year, result[row])
+      keeps_clock(each.lane(row), old main, main, row, has_short_year, result[row])
     } else {
       @is_moved(each.lane(row), main, row, result[row])
     }
@@ -164,16 +164,27 @@ inline fn Writer.rewrite(
 
 // Turns 24:00 into 00:00 on the next day, and leaves each other row's time as it is.
 inline fn roll_over(each: Block, edit main: Plane) -> Lanes {
+  claim every row in 0..block_rows { is_rolled_over(each.lane(row), main, row, result[row]) }
+
   var pairs: SlotPairs = [[0; block_rows]; 8], years: Lanes = [0; block_rows]
   for row in 0..block_rows {
+    invariant every done in 0..row {
+      pairs_are_rolled_over(each.lane(done), pairs_in(pairs, done), years[done])
+    }
+
     is_day_end = each.clock[row] == 1440
     read = Date { year: each.year[row], month: each.month[row], day: each.day[row] }
     date = calendar.nearby(read, i16(is_day_end))
     years[row] = date.year
     spell(edit pairs, row, date, if is_day_end { 0 } else { each.clock[row] }, each.second[row])
+    proof nearby_date_is_rolled_over(each.lane(row), read, date, pairs_in(pairs, row))
   }
 
   store_pairs(edit main, pairs)
+  prove every row in 0..block_rows { is_rolled_over(each.lane(row), main, row, years[row]) } by {
+    stored_pairs_are_rolled_over(each.lane(row), pairs, main, row, years[row])
+  }
+
   years
 }
 

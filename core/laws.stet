@@ -19,6 +19,11 @@ pub spec fn is_real(stamp: Stamp) -> Bool {
     and stamp.zone.minutes >= 0
 }
 
+// Says whether a timestamp names a real time, or the end of a real day.
+pub spec fn is_readable(stamp: Stamp) -> Bool {
+  is_real(if stamp.is_day_end() { Stamp { ..stamp, hour: 0 } } else { stamp })
+}
+
 // A timestamp as this format can carry it. The fields that it lacks are those of the epoch.
 pub spec fn carried(format: Format, stamp: Stamp) -> Stamp {
   pattern = format.pattern
@@ -107,6 +112,7 @@ pub proof fn converted_reads_back(source: Format, target: Format, text: [u8]) {
     accepted_stamp_is_real(source, text)
     source.pattern.has_usual_fields()
     target.pattern.has_usual_fields()
+    rolling_over_keeps_the_instant(original)
     instant_is_kept(target, original.seconds(), original.nanosecond)
     shown_stamp_reads_back(target, stamp)
   }

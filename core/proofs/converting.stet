@@ -27,11 +27,105 @@ spec fn is_kept(before: Plane, after: Plane, row: Int, has_short_year: Bool, yea
   if has_short_year { spellings.has_century(before, after, row, year) } else { after == before }
 }
 
+// What `rewrite` does to a row that shows the same clock in both layouts.
+spec fn keeps_clock(
+  lane: block.Lane,
+  before: Plane,
+  after: Plane,
+  row: Int,
+  has_short_year: Bool,
+  year: Int,
+) -> Bool {
+  require 0 <= row < block_rows
+
+  is_rolled_over(lane, after, row, year)
+    or (lane.clock != 1440
+      and year == lane.year
+      and is_kept(before, after, row, has_short_year, year))
+}
+
+// A lane's own date and time, to the second.
+spec fn own_stamp(lane: block.Lane) -> Stamp {
+  Stamp {
+    year: lane.year,
+    month: lane.month,
+    day: lane.day,
+    hour: lane.clock / 60,
+    minute: lane.clock % 60,
+    second: lane.second,
+    nanosecond: 0,
+    zone: meaning.zone_at(0),
+  }
+}
+
+spec fn pairs_are_rolled_over(lane: block.Lane, pairs: spellings.RowPairs, year: Int) -> Bool {
+  opaque
+
+  if not laws.is_readable(own_stamp(lane)) { return true }
+  shown = own_stamp(lane).rolled_over()
+  year == shown.year and (year > 9999 or pairs.has_main(shown))
+}
+
+spec fn is_rolled_over(lane: block.Lane, main: Plane, row: Int, year: Int) -> Bool {
+  opaque
+
+  require 0 <= row < block_rows
+
+  if not laws.is_readable(own_stamp(lane)) { return true }
+  shown = own_stamp(lane).rolled_over()
+  year == shown.year and (year > 9999 or spellings.has_main(main, row, shown))
+}
+
+proof fn nearby_date_is_rolled_over(
+  lane: block.Lane,
+  read: Date,
+  date: Date,
+  pairs: spellings.RowPairs,
+) {
+  spec minutes = if lane.clock == 1440 { 0 } else { lane.clock }
+
+  require read.year == lane.year, read.month == lane.month, read.day == lane.day
+  require date == calendar.nearby(read, i16(lane.clock == 1440))
+  require if date.year <= 9999
+      and date.month < 100
+      and date.day < 100
+      and minutes < 1440
+      and lane.second < 100 {
+    pairs == spellings.main_pairs(
+      date.year,
+      date.month,
+      date.day,
+      minutes / 60,
+      minutes % 60,
+      lane.second,
+    )
+  }
+
+  claim pairs_are_rolled_over(lane, pairs, date.year)
+}
+
+proof fn stored_pairs_are_rolled_over(
+  lane: block.Lane,
+  pairs: SlotPairs,
+  main: Plane,
+  row: Int,
+  year: Int,
+) {
+  require 0 <= row < block_rows,
+    block.are_pairs_of(pairs, main),
+    pairs_are_rolled_over(lane, pairs_in(pairs, row), year)
+  claim is_rolled_over(lane, main, row, year)
+
+  if laws.is_readable(own_stamp(lane)) and year <= 9999 {
+    spellings.stored_pairs_have_main(pairs, main, row, own_stamp(lane).rolled_over())
+  }
+}
+
 // Says whether a lane has a real time, with an offset of less than a day.
 spec fn is_real(lane: block.Lane) -> Bool {
   0 <= lane.year <= 9999
     and calendar.exists(lane.year, lane.month, lane.day)
-    and -1439 <= lane.minutes <= 2878
+    and -1439 <= lane.minutes <= 2879
     and 0 <= lane.second < 60
 }
 
@@ -115,12 +209,18 @@ proof fn Writer.stored_pairs_are_moved(
 
 // A timestamp that's already at a format's offset is its own instant's.
 proof fn stamp_is_its_own(format: Format, stamp: Stamp) {
-  require laws.is_real(stamp), stamp.zone == meaning.zone_at(format.offset)
-  claim format.stamp_for(stamp.seconds(), stamp.nanosecond)
-    == if format.can_show(stamp.year) { stamp } else { none }
+  require format.is_valid(), laws.is_readable(stamp), stamp.zone == meaning.zone_at(format.offset)
 
-  date = Date { year: u16(stamp.year), month: u16(stamp.month), day: u16(stamp.day) }
-  day = calendar.days_from_epoch(stamp.year, stamp.month, stamp.day)
+  spec shown = stamp.rolled_over()
+
+  claim format.stamp_for(stamp.seconds(), stamp.nanosecond)
+    == if format.can_show(shown.year) { shown } else { none }
+
+  laws.rolling_over_keeps_the_instant(stamp)
+  if shown.year > 9999 { return }
+
+  date = Date { year: u16(shown.year), month: u16(shown.month), day: u16(shown.day) }
+  day = calendar.days_from_epoch(shown.year, shown.month, shown.day)
   calendar.no_two_dates_share_a_day(date, calendar.date_at(day))
 }
 
@@ -141,8 +241,7 @@ proof fn Writer.row_is_converted(
   require reader.is_loaded(source, cell, lane, found, row), digits.fine == found.fine
   require verdict == @verdict_after(lane.verdict, year)
   require if shares_clock {
-    year == lane.year
-      and is_kept(found.main, digits.main, row, source.pattern.digits(:year) == 2, year)
+    keeps_clock(lane, found.main, digits.main, row, source.pattern.digits(:year) == 2, year)
   } else {
     @is_moved(lane, digits.main, row, year)
   }
@@ -153,7 +252,7 @@ proof fn Writer.row_is_converted(
   if source.fault(cell) is none {
     laws.accepted_stamp_is_real(source, cell)
     if shares_clock {
-      @kept_row_is_ready(source, line, source.stamp(cell), found, digits, row)
+      @kept_row_is_ready(source, line, source.stamp(cell), lane, found, digits, row, year)
       if source.pattern.digits(:offset_sign) == 0 { stamp_is_its_own(@format, source.stamp(cell)) }
     } else {
       @moved_row_is_ready(source, line, source.stamp(cell), lane, found, digits, row, year)
@@ -166,17 +265,26 @@ proof fn Writer.kept_row_is_ready(
   source: Format,
   line: Line,
   stamp: Stamp,
+  lane: block.Lane,
   found: Digits,
   digits: Digits,
   row: Int,
+  year: Int,
 ) {
+  spec shown = stamp.rolled_over()
+
   require 0 <= row < block_rows, source.is_valid(), @can_convert(source, true, line)
   require reader.has_stamp(source, stamp, found, row), digits.fine == found.fine
-  require is_kept(found.main, digits.main, row, source.pattern.digits(:year) == 2, stamp.year)
-  require laws.is_real(stamp)
-  claim line.is_ready(stamp, digits, row)
+  require keeps_clock(lane, found.main, digits.main, row, source.pattern.digits(:year) == 2, year)
+  require laws.is_readable(stamp), lane.has(stamp, source.allows_day_end(), 0)
 
+  claim year == shown.year and (year > 9999 or line.is_ready(shown, digits, row))
+
+  laws.rolling_over_keeps_the_instant(stamp)
   spellings.decimal_slots_spell_their_stamp(found, row, source.first_year)
+  prove own_stamp(lane) == Stamp { ..stamp, nanosecond: 0, zone: meaning.zone_at(0) }
+  prove year == shown.year
+  prove year > 9999 or spellings.has_main(digits.main, row, shown)
 }
 
 proof fn Writer.moved_row_is_ready(
@@ -193,7 +301,7 @@ proof fn Writer.moved_row_is_ready(
   spec moved = @format.stamp_for(stamp.seconds(), stamp.nanosecond)
 
   require 0 <= row < block_rows, source.is_valid(), line.format == @format, not line.keeps_offsets
-  require laws.is_real(stamp)
+  require laws.is_readable(stamp)
   require reader.has_stamp(source, stamp, found, row), digits.fine == found.fine
   require lane.has(stamp, source.allows_day_end(), 0), @is_moved(lane, digits.main, row, year)
 

@@ -25,7 +25,7 @@ proof fn digit_is_decimal(pattern: Pattern, text: [u8], field: Field, at: Int) {
 
 pub proof fn accepted_stamp_is_real(format: Format, text: [u8]) {
   require format.is_valid(), format.fault(text) is none
-  claim is_real(format.stamp(text))
+  claim is_readable(format.stamp(text))
   claim format.pattern.digits(:offset_sign) > 0
     or format.stamp(text).zone == meaning.zone_at(format.offset)
   claim has_room_for(format, format.stamp(text).zone)
@@ -42,6 +42,22 @@ pub proof fn accepted_stamp_is_real(format: Format, text: [u8]) {
       digit_is_decimal(pattern, text, field, at)
     }
   }
+}
+
+pub proof fn rolling_over_keeps_the_instant(stamp: Stamp) {
+  require is_readable(stamp)
+
+  spec shown = stamp.rolled_over()
+
+  claim shown.seconds() == stamp.seconds()
+  claim if shown.year <= 9999 {
+    is_real(shown)
+  } else {
+    shown == Stamp { ..stamp, year: 10_000, month: 1, day: 1, hour: 0 }
+  }
+
+  unfold calendar.days_from_epoch(stamp.year, stamp.month, stamp.day)
+  unfold calendar.days_from_epoch(shown.year, shown.month, shown.day)
 }
 
 proof fn text_is_well_formed(format: Format, stamp: Stamp) {
