@@ -1,5 +1,5 @@
-// Rules 3, 4, 10 and 11 of NOTES.md, as facts about what timestamps mean. The claims in stamps.stet
-// say that the real calls give these same answers.
+// Rules 3, 4 and 10 to 14 of NOTES.md, as facts about what timestamps mean. The claims in
+// stamps.stet say that the real calls give these same answers.
 
 part proofs/laws
 
@@ -22,6 +22,11 @@ pub spec fn is_real(stamp: Stamp) -> Bool {
 // Says whether a timestamp names a real time, or the end of a real day.
 pub spec fn is_readable(stamp: Stamp) -> Bool {
   is_real(if stamp.is_day_end() { Stamp { ..stamp, hour: 0 } } else { stamp })
+}
+
+// Says whether a format has this time of day.
+spec fn is_on_the_clock(format: Format, stamp: Stamp) -> Bool {
+  is_real(stamp) or (is_readable(stamp) and format.allows_day_end())
 }
 
 // A timestamp as this format can carry it. The fields that it lacks are those of the epoch.
@@ -164,7 +169,8 @@ pub spec fn differ_only_in_words(a: Format, b: Format) -> Bool {
 // A timestamp gives the same integer with words as it does in digits on a 24-hour clock.
 pub proof fn words_read_as_digits_do(worded: Format, plain: Format, stamp: Stamp, per_second: Int) {
   require worded.is_valid(), plain.is_valid(), differ_only_in_words(worded, plain)
-  require is_real(stamp), plain.can_show(stamp.year), has_room_for(plain, stamp.zone)
+  require is_on_the_clock(worded, stamp), is_on_the_clock(plain, stamp)
+  require plain.can_show(stamp.year), has_room_for(plain, stamp.zone)
 
   spec (words, digits) = (worded.text(stamp), plain.text(stamp))
 
@@ -175,4 +181,98 @@ pub proof fn words_read_as_digits_do(worded: Format, plain: Format, stamp: Stamp
   shown_stamp_reads_back(worded, stamp)
   shown_stamp_reads_back(plain, stamp)
   prove carried(worded, stamp) == carried(plain, stamp)
+}
+
+// 24:00 is accepted on every real date, in every layout that has minutes and no AM or PM.
+pub proof fn day_end_is_accepted(format: Format, midnight: Stamp) {
+  require format.is_valid(), format.pattern.digits(:minute) > 0, format.pattern.digits(:am_pm) == 0
+  require is_real(midnight), format.can_show(midnight.year), has_room_for(format, midnight.zone)
+
+  spec end = Stamp { ..midnight, hour: 24, minute: 0, second: 0, nanosecond: 0 }
+
+  claim format.fault(format.text(end)) is none
+
+  shown_stamp_reads_back(format, end)
+}
+
+// Says that one timestamp is at 24:00, and the other at 00:00 on the next day, at the same offset.
+spec fn is_one_midnight(end: Stamp, next: Stamp) -> Bool {
+  (end.hour, end.minute, end.second, end.nanosecond) == (24, 0, 0, 0)
+    and (next.hour, next.minute, next.second, next.nanosecond) == (0, 0, 0, 0)
+    and next.zone == end.zone
+    and calendar.days_from_epoch(next.year, next.month, next.day)
+      == calendar.days_from_epoch(end.year, end.month, end.day) + 1
+}
+
+// A row at 24:00 gives the same integer as 00:00 on the next day does in any layout.
+pub proof fn day_end_reads_as_the_next_day(
+  format: Format,
+  end: [u8],
+  other: Format,
+  next: [u8],
+  per_second: Int,
+) {
+  require format.fault(end) is none, other.fault(next) is none
+  require is_one_midnight(format.stamp(end), other.stamp(next))
+  claim format.read_fault(end, per_second) == other.read_fault(next, per_second)
+  claim format.read(end, per_second) == other.read(next, per_second)
+}
+
+// It's converted just as that row is, too.
+pub proof fn day_end_converts_as_the_next_day(
+  source: Format,
+  target: Format,
+  end: [u8],
+  next: [u8],
+) {
+  require source.is_valid(), source.fault(end) is none, source.fault(next) is none
+  require is_one_midnight(source.stamp(end), source.stamp(next))
+  claim target.converted(source, end) == target.converted(source, next)
+
+  accepted_stamp_is_real(source, end)
+  accepted_stamp_is_real(source, next)
+  rolling_over_keeps_the_instant(source.stamp(end))
+  (a, b) = (source.stamp(end).rolled_over(), source.stamp(next))
+  calendar.no_two_dates_share_a_day(
+    calendar.Date { year: u16(a.year), month: u16(a.month), day: u16(a.day) },
+    calendar.Date { year: u16(b.year), month: u16(b.month), day: u16(b.day) },
+  )
+}
+
+// The number in a text's hour columns, on either clock.
+spec fn shown_hour(format: Format, text: [u8]) -> Int {
+  meaning.two_digits(format.pattern, text, :hour, 0)
+}
+
+// Hour 24 is never written.
+pub proof fn written_hour_is_below_24(format: Format, value: Int, per_second: Int) {
+  require format.is_valid(), per_second is 1 | 1000 | 1_000_000 | 1_000_000_000
+  claim if format.written(value, per_second) is some(stamp) {
+    shown_hour(format, format.text(stamp)) < 24
+  }
+
+  written_reads_back(format, value, per_second)
+}
+
+pub proof fn converted_hour_is_below_24(source: Format, target: Format, text: [u8]) {
+  require source.is_valid(), target.is_valid()
+  claim if target.converted(source, text) is some(stamp) {
+    shown_hour(target, target.text(stamp)) < 24
+  }
+
+  converted_reads_back(source, target, text)
+}
+
+// No hour past 23 is accepted but 24:00 itself, with its minutes shown, and none but 01 to 12 with
+// AM or PM.
+pub proof fn no_other_hour_is_accepted(format: Format, text: [u8]) {
+  require format.is_valid(), format.fault(text) is none
+
+  spec (hour, stamp) = (shown_hour(format, text), format.stamp(text))
+
+  claim if format.pattern.digits(:am_pm) > 0 { 1 <= hour <= 12 }
+  claim if hour > 23 {
+    (hour, stamp.minute, stamp.second, stamp.nanosecond) == (24, 0, 0, 0)
+      and format.pattern.digits(:minute) > 0
+  }
 }

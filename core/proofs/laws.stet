@@ -158,7 +158,7 @@ proof fn month_reads_back(format: Format, stamp: Stamp) {
 }
 
 proof fn hour_reads_back(format: Format, stamp: Stamp) {
-  require format.is_valid(), 0 <= stamp.hour <= 23
+  require format.is_valid(), is_on_the_clock(format, stamp)
   claim meaning.hour_in(format.pattern, format.text(stamp)) == carried(format, stamp).hour
 
   pair_reads_back(format, stamp, :hour)
@@ -204,7 +204,7 @@ proof fn fraction_reads_back(format: Format, stamp: Stamp) {
 }
 
 proof fn zone_reads_back(format: Format, stamp: Stamp) {
-  require format.is_valid(), is_real(stamp), has_room_for(format, stamp.zone)
+  require format.is_valid(), is_readable(stamp), has_room_for(format, stamp.zone)
   claim format.stamp(format.text(stamp)).zone == stamp.zone
 
   pair_reads_back(format, stamp, :offset_hour)
@@ -215,7 +215,7 @@ proof fn zone_reads_back(format: Format, stamp: Stamp) {
 
 proof fn shown_stamp_reads_back(format: Format, stamp: Stamp) {
   require format.is_valid(),
-    is_real(stamp),
+    is_on_the_clock(format, stamp),
     format.can_show(stamp.year),
     has_room_for(format, stamp.zone)
   claim reads_back(format, stamp)
