@@ -230,7 +230,6 @@ pub proof fn day_end_converts_as_the_next_day(
   claim target.converted(source, end) == target.converted(source, next)
 
   accepted_stamp_is_real(source, end)
-  accepted_stamp_is_real(source, next)
   rolling_over_keeps_the_instant(source.stamp(end))
   (a, b) = (source.stamp(end).rolled_over(), source.stamp(next))
   calendar.no_two_dates_share_a_day(
