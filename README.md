@@ -32,7 +32,7 @@ A pattern is a picture of the timestamp. Its fields may be in any order, with an
 |-|-|
 | `YYYY` | A year from 0000 to 9999, in the Gregorian calendar |
 | `YY` | A year among the hundred that begin with `century_window`, which has no default |
-| `MM` `DD` `hh` `mm` `ss` | Month, day, hour (00 to 23), minute and second |
+| `MM` `DD` `hh` `mm` `ss` | Month, day, hour (00 to 23), minute and second. `24:00` is read too, as the end of a day |
 | `Mmm` `MMM` | The month, as the first three letters of its English name: `Jan` or `JAN` |
 | `Www` `WWW` | The weekday, in the same way: `Mon` or `MON`. It needs a day in the pattern |
 | `AM` `am` | `AM` or `PM`, or `am` or `pm`. It needs an hour, which then runs from 01 to 12. 12 AM is midnight, and 12 PM is noon |
@@ -42,6 +42,10 @@ A pattern is a picture of the timestamp. Its fields may be in any order, with an
 | `T`, punctuation, anything beyond ASCII | That text. Any other letter or digit, or a backslash, needs a backslash before it |
 
 The fields have to run without a gap from the year, or from the hour if there's no date. Absent ones are those of 1970-01-01 00:00:00. `offset_minutes` is the offset of timestamps that don't state one, and the one that `write` uses. There are no leap seconds or time zone rules.
+
+`24:00` is the midnight that ends the row's date, so it gives the same integer as 00:00 on the next day, or 86,400 seconds more than `00:00` if there's no date. The date has to exist, and any weekday is that date's. Any seconds and fraction have to be all zeros, whatever your unit, and the layout needs minutes and no AM or PM. Anything else in hour 24 is refused with `:no_such_hour`. `infer` and `narrow` accept the same rows.
+
+Hour 24 is never written. Converting gives 00:00 on the next day, even in the row's own layout, and a target with no time shows that next day too. As with any row, the target has to be able to show the year. So `9999-12-31 24:00` is read, but converting it at the same offset is refused with `:year_does_not_fit`, and so is converting `31/12/69 24:00` to two digits of year in a window of 1970.
 
 Words are read in any mix of capitals, and written in their symbol's. Full names, other languages and days padded with a space aren't read. A weekday has to be that of the date as the row writes it, in your century window and before any offset. Otherwise the row is refused with `:wrong_weekday`, even when it's converted to a layout that has none. Words that are written belong to the date and time that are shown, after any change of offset.
 
@@ -70,7 +74,7 @@ The one layout that fits isn't always the true one. A bad sample rules the true 
 With fewer than twenty samples, or more bad rows than one in twenty, `only()` can still return a wrong layout: `20240315` and `20240300` give `YYDDMMhh`. And a layout that isn't tried may pass for one that is, as a day and a month do for `YY/MM`. So if you don't trust the samples, look at `ruled_out` too, or give `narrow` the layouts that you expect.
 
 ## Speed
-A layout compiles to one or two shuffles for each 16 bytes that it reads, and for each 32 that it writes, which move digits to and from standard slots. The calendar is then worked out for 32 rows at a time. Converting has no integer in between, and if two layouts show the same clock, it only checks the digits and moves them. Words take one more shuffle, and are turned into digits and back for 32 rows at a time. A layout without words skips that.
+A layout compiles to one or two shuffles for each 16 bytes that it reads, and for each 32 that it writes, which move digits to and from standard slots. The calendar is then worked out for 32 rows at a time. Converting has no integer in between, and if two layouts show the same clock, it only checks the digits and moves them, unless one of the 32 rows is at 24:00. Words take one more shuffle, and are turned into digits and back for 32 rows at a time. A layout without words skips that.
 
 A call with 4,096 rows or more, or with over 256 records that fill 64 KiB, is shared among the cores. That gives the same answers sooner, and uses more processor time. `STET_CORES=1` turns it off.
 
@@ -93,10 +97,11 @@ To measure your own, run `stet build bench/import.stet -o tmp/import && tmp/impo
 core/meaning.stet says plainly what a timestamp means, one row at a time, and the real code calls none of it. The claims on the calls are in its terms, so it's the file to review. The lemmas in core/proofs/ only help the prover.
 
 These are proved for every layout, with words or without, every row and any number of rows, from the shuffles to the sharing among cores:
-- **Reading.** Each row gets exactly the integer that its own text means, with its offset applied, or is refused with the first reason that applies. No other row affects it. A real timestamp is only refused if it's a leap second or 24:00, or if its nanoseconds don't fit in an Int.
+- **Reading.** Each row gets exactly the integer that its own text means, with its offset applied, or is refused with the first reason that applies. No other row affects it. A real timestamp is only refused if it's a leap second, or hour 24 in a layout with no minutes, or if its nanoseconds don't fit in an Int.
 - **Writing and converting.** Each line is exactly its timestamp and the ending. A row is only refused if its source is, or if the layout can't show its year, and then it has spaces.
 - **Reading back.** What's written is a real time. It's the value's own instant, or the source row's, apart from the fields that the layout doesn't have. The same layout accepts its text, and finds the same numbers in each field that it has (core/laws.stet).
 - **Words.** A row whose weekday isn't that of its own date is never read, converted or written. A timestamp's text gives the same integer in a layout with words as in one that has the same fields in digits, on a 24-hour clock (core/laws.stet).
+- **24:00.** It's accepted on every real date, in a layout with minutes and no AM or PM. It gives the same integer as 00:00 on the next day, and converts just as that row does. No other time past hour 23 is accepted, and hour 24 is never written (core/laws.stet).
 - **Two-digit years.** One that's read is in the century window that you gave to `Layout` or `infer`, and no year outside it is written.
 - **Offsets.** If `Layout` accepts your `offset_minutes`, that's the offset that it writes with, and that it applies to rows with no offset field.
 - **Columns.** `refusals` has each refused row once, in order. `get` and `all` fail exactly as it says, and otherwise agree with `all_lossy`.
