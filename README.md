@@ -94,24 +94,25 @@ Wide records mostly wait for memory. From the cache, one core reads a row withou
 To measure your own, run `stet build bench/import.stet -o tmp/import && tmp/import`, which needs 1.5 GB for its input. bench/main.stet times packed records, and the standard library's parser.
 
 ## What's proved, and what's tested
-core/meaning.stet says plainly what a timestamp means, one row at a time, and the real code calls none of it. The claims on the calls are in its terms, so it's the file to review. The lemmas in core/proofs/ only help the prover.
+core/meaning.stet says plainly what a timestamp means, one row at a time, and the real code calls none of it. The claims on the calls are in its terms, so it's the file to review, along with the plain calendar at the top of core/calendar.stet. The lemmas in core/proofs/ only help the prover.
 
 These are proved for every layout, with words or without, every row and any number of rows, from the shuffles to the sharing among cores:
-- **Reading.** Each row gets exactly the integer that its own text means, with its offset applied, or is refused with the first reason that applies. No other row affects it. A real timestamp is only refused if it's a leap second, or hour 24 in a layout with no minutes, or if its nanoseconds don't fit in an Int.
-- **Writing and converting.** Each line is exactly its timestamp and the ending. A row is only refused if its source is, or if the layout can't show its year, and then it has spaces.
+- **Reading.** Each row gets exactly the integer that its own text means, with its offset applied and rounded down to your unit, or is refused with the first reason that applies. No other row affects it. A real timestamp is only refused if it's a leap second, or hour 24 in a layout with no minutes, or if its nanoseconds don't fit in an Int.
+- **Writing and converting.** Each line is exactly its timestamp and the ending. A row is only refused if it's no timestamp of the source's layout, or if its year can't be shown. That's a year outside 0000 to 9999, or outside the century window for `YY`. A refused row has spaces for its timestamp.
 - **Reading back.** What's written is a real time. It's the value's own instant, or the source row's, apart from the fields that the layout doesn't have. The same layout accepts its text, and finds the same numbers in each field that it has (core/laws.stet).
 - **Words.** A row whose weekday isn't that of its own date is never read, converted or written. A timestamp's text gives the same integer in a layout with words as in one that has the same fields in digits, on a 24-hour clock (core/laws.stet).
-- **24:00.** It's accepted on every real date, in a layout with minutes and no AM or PM. It gives the same integer as 00:00 on the next day, and converts just as that row does. No other time past hour 23 is accepted, and hour 24 is never written (core/laws.stet).
-- **Two-digit years.** One that's read is in the century window that you gave to `Layout` or `infer`, and no year outside it is written.
+- **24:00.** It's read on every real date, in a layout with minutes and no AM or PM. It gives the same integer as 00:00 on the next day, and converts just as that row does, so it's refused if the target can't show that day's year. No other time past hour 23 is accepted, and hour 24 is never written (core/laws.stet).
+- **Two-digit years.** The year that a row shows is read in the century window that you gave to `Layout` or `infer`, though an offset or 24:00 can then take the instant just outside it. No year outside the window is written with two digits.
 - **Offsets.** If `Layout` accepts your `offset_minutes`, that's the offset that it writes with, and that it applies to rows with no offset field.
-- **Columns.** `refusals` has each refused row once, in order. `get` and `all` fail exactly as it says, and otherwise agree with `all_lossy`.
+- **Columns.** `refusals` has each refused row once, in order. `get` fails exactly if its row is listed there, and `all` if any row is. Otherwise they agree with `all_lossy`.
 - **Narrowing.** `narrow` says that a layout fits exactly if it reads every sample, and rules each other one out by the first row that it can't read. `infer` does the same with each layout that it proposes.
-- **Near misses.** After `infer` or `narrow`, `only()` gives a layout exactly when it alone reads every sample, and no other that was tried reads nineteen in twenty of them. If one fits and `only()` fails, the error has that pattern, and each layout that it names is a near miss. That it names them all, in order, is proved for `narrow` and only tested for `infer`.
-- **No row stops a call.** `Layout`, `narrow` and the calls that read, write and convert always end and never panic, and nor does `get` for a row that the column has. The same goes for `infer`, apart from the one panic below.
+- **Near misses.** After `infer` or `narrow`, `only()` gives a layout exactly when it alone reads every sample, and no other that was tried reads nineteen in twenty of them. A `:doubtful` error has the pattern that fits, and names only near misses. After `narrow` it names them all, in order. After `infer`, that part is only tested.
+- **No row stops a call.** `Layout`, `narrow` and the calls that read, write and convert always end and never panic. The same goes for `infer`, apart from the one panic below. `get` never panics for a row that the column has.
 
-The proofs stop at two places, and these are only tested:
+The proofs stop at three places, and these are only tested:
 - **Reading a pattern's text.** It's proved that the fields which are found lie apart, with no repeats or gaps. Tests on random patterns cover the rest: that a good pattern is accepted, that `MM` or `Mmm` is taken for the month in the columns where you wrote it, that a word keeps its symbol's capitals, and that `Z`, `UTC` and `GMT` are noticed.
-- **What `infer` proposes.** That covers the list of usual layouts, that day-first and month-first are always proposed together, the rules for words and for dates with no year, that each shape of sample is asked, and which layouts get `offset_minutes`. That each proposal is a valid pattern is checked at run time, by the package's only `panic`. Tests have tried it on over 100,000 awkward samples.
+- **What `infer` proposes.** Nothing proves that the true layout is among those tried, so the one that `only()` gives can read every sample and still be wrong. Tests cover the list of usual layouts, that day-first and month-first are always proposed together, that every sample gets to propose layouts, and which of them get `offset_minutes`. They also cover the rules for words and for dates with no year, but some such dates still pass for ones that have a year (REVIEWS.md). `infer` checks on every call that each proposal is a valid pattern, and panics if it isn't. That's the package's only `panic`, and over 100,000 awkward samples in the tests don't reach it.
+- **The size of each unit.** The code and the claims use the same table for how many milliseconds, microseconds and nanoseconds make a second.
 
 The proofs take the compiler and the standard library on trust, including that a parallel loop gives a plain loop's result, and they don't cover running out of memory. So reading, writing and converting are also compared with a separate plain version (tests/plain.stet) on random layouts, rows and odd records, and with the standard library on every date, in digits and as an HTTP date. Both comparisons run in an optimized build, which uses the real vector instructions and threads.
 
