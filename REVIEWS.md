@@ -36,3 +36,35 @@ All of it ran in optimized builds, through callers that aren't committed.
 - `infer` on columns made from known times: about 200 real-world formats, 40,000 generated layouts, and 3,840 formats with a month name and no year. Day-first and month-first were always proposed together, and 600,000 random odd samples didn't reach its panic.
 - `infer` on 200,000 junk samples (2 s), and on samples of a megabyte (0.6 s).
 - `stet add` from a new project (about three minutes), and README.md's example there. `stet add` still counts "1 unproved guard" and doesn't name it. Nothing that I tried panicked.
+
+## 2027-01-08, second review, at fcef842
+The code is the same as in the review above, so its bug is still open. I found one more, of the same kind, and none in patterns, reading, writing, converting or `narrow`. The century window below is 1970.
+
+### Bug: a timestamp that has its year gets another one from its offset
+Give `infer` the sample `14:08:30,25-Mar-24-0500`, alone or with 999 random times of that shape.
+
+It has exactly one fit, `hh:mm:ss,ff-Mmm-DD-YYYY`, and `only()` returns it with no warning. The day becomes a fraction, the year a day and the offset a year, so the sample is read as -46381542690, which is 24 March 500. No row is refused, and `ruled_out` is empty. `14:08:30_25-Mar-24-0500` and `14:08:30,25 Mar 24-0500` do the same.
+
+The right answer is that `hh:mm:ss,DD-Mmm-YY+zzzz` fits and reads it as 1711393710, or that nothing fits, as with `14:08:30,25-Mar-24+0100`. NOTES.md says "With a month name, `infer` takes no year from what could be more of a time or an offset".
+
+### More inputs for the first review's bug
+Nothing should fit these either, by the same rule.
+- `Oct 13 00 00 00` gives `Mmm DD YY hh mm`, and `Oct⇥13⇥00:00:00`, where ⇥ is a tab, gives `Mmm⇥DD⇥YY:hh:mm`. Ten days of hourly readings of either shape come out a year apart, with no row refused.
+
+### For the owner to decide
+These follow the documents, or fall in a gap that they name, and aren't in the list above. I saw each one, and the worst come first.
+- **The end of an interval passes for an offset.** For a month of half-hourly readings labeled as `2024-03-25 14:00-14:30`, `only()` gives `YYYY-MM-DD hh:mm+zz:zz`. That row is read as 04:30 on the 26th, and the rows come out an hour apart.
+- **Narrowing in batches loses the near-miss check.** `infer` calls the days `01/03/24` to `31/03/24`, with a mistyped `30/02/24`, doubtful. But infer from the first thirty, and give its `fits` and the last two to `narrow`, and `only()` returns `YY/MM/DD`. The comment on `narrow` suggests this use.
+- **An offset overrides a Z.** `2024-03-25T14:08:30Z[+02:00]` is RFC 9557's form for 14:08:30 UTC. `only()` gives a layout that reads it as 12:08:30 UTC, and does the same for `2024-03-25 14:08:30 UTC (+02:00)`.
+- **Dates in digits have no rule against a year from an offset.** `14:08:30 +0100 25/03` gives `hh:mm:ss +YYYY DD/MM`, and the year 100, for a thousand varied rows too.
+- **A date passes for a time.** A thousand varied dates like `2024-0325` give `hhmm+zzzz`.
+- **Some usual columns get no answer.** A thousand file stamps like `20240325-1408` still fit `YYYYMMDD+zzzz` too. Nothing fits git's `Mon Mar 25 14:08:30 2024 -0700`, though README.md's "An offset may come last" could be taken to cover it.
+
+### What I tried
+All of it ran through callers that aren't committed.
+- 400,000 patterns, with fields that touch, escapes, stray letters, control characters and non-ASCII text, against a separate parser in Python that follows README.md. The two agreed on which are accepted (139,000), on what each writes, and on which state universal time.
+- `infer` on 84,000 generated layouts, with 60 random or evenly spaced rows each, and on some 60 shapes chosen by hand. `only()` gave a wrong layout for 808. Apart from the bug's shape, those that I read through were odd layouts that `infer` doesn't try, mostly with digits that partly touch.
+- Other builds. tests/built.stet passes as Wasm, with `--min` and with `--dev`, and tests/built_words.stet as Wasm and as JavaScript. As JavaScript, I stopped tests/built.stet after seven minutes, and ran 1,200 of its random trials instead, which pass. This toolchain can't build for ARM, so that's untried. `stet release` passes, with no guard left.
+- Round trips with a layout that's a constant, at build time, inside the caller's own parallel loop, in a canceled task, and under limits on processor time and memory. Each was right or was stopped, and none gave part of a column.
+- A column of 4.8 GB with non-ASCII text and words, and a pattern and an ending of 3 MB each.
+- Times, with one argument changed: every row refused, every row at 24:00, nanoseconds, and non-ASCII text. None took over 20 ns a row. `infer` took 7 to 16 s on 200,000 dates that each end in different random punctuation.
