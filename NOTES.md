@@ -1,7 +1,7 @@
 # Notes
 
 ## Open questions about the spec
-- The 24:00 ticket says that each such row converts, but the next day may be in a year that the target can't show. Rule 3 comes first, so `31/12/69 24:00` in a window of 1970 is refused for its year when it's converted to two digits, though it's read. So is `9999-12-31 24:00`, which ends in the year 10000. Is that what you want?
+None.
 
 ## Rules that must always hold
 1. A valid timestamp gives exactly the integer that a plain parser gives, with its offset applied.
@@ -28,6 +28,7 @@
 - A record that's too short for its timestamp is refused as the wrong width. Nothing outside the timestamp is checked.
 - In nanoseconds, an instant outside 1677-09-21 to 2262-04-11 is refused, since it doesn't fit in an Int.
 - The century window applies to the year as it's written, before any offset, and before 24:00 becomes the next day.
+- A row at 24:00 is refused in converting if the target can't show the next day's year, though it's read.
 - A row at 24:00 has the weekday of the date that it ends. Once it's converted, it has the next day's.
 - Writing and converting refuse a year outside 0000 to 9999, even for a layout that has no date.
 - A layout with `+zz` refuses an `offset_minutes` that isn't whole hours.
