@@ -1,6 +1,7 @@
 // Samples that a wrong layout could read without refusing a row, and the honest ones beside them.
 
 import stamps { infer }
+import ./plain { Format }
 
 fn proposes_nothing(samples: [Str]) -> Bool {
   inference = infer(samples, 1970)
@@ -12,6 +13,17 @@ fn proposes_nothing(samples: [Str]) -> Bool {
 }
 
 fn only_pattern(sample: Str) -> Text { infer([sample], 1970).only().pattern }
+
+// Returns the patterns that fit the sample, unless one of them gives a time that it could mean.
+fn misreadings(sample: Str, meanings: [Int]) -> List<Text> {
+  fits = infer([sample], 1970).fits
+  if fits.any(layout => meanings.has(layout.read([sample]).get(0))) { return [] }
+  fits.map(layout => layout.pattern)
+}
+
+// At 2004-03-02 08:05:06, each field could pass for any other. At 2024-10-25 14:16:48, few could,
+// so a wrong layout is likelier to be the only fit.
+const instants = [1_078_214_706, 1_729_865_808]
 
 test "ten days of hourly readings with no year propose nothing" {
   rows = List.filled_by(240, at => "Oct {13 + at / 24} {(at % 24).zero_pad(2)}.00 +0100")
@@ -38,4 +50,19 @@ test only_pattern {
   "25DEC99:10:20:30"             => "DDMmmYY:hh:mm:ss"
   "Dec 25, 99"                   => "Mmm DD, YY"
   "Dec 25, 2023 10 AM"           => "Mmm DD, YYYY hh AM"
+}
+
+test "nothing fits a month's name and a day before a time, however the time is written" {
+  date = each("Mmm DD", "DD Mmm", "DD-Mmm", "Mmm-DD", "DDMmm", "Mmm\tDD", "Www, DD Mmm")
+  between = each(" ", "\t", ", ")
+  seconds = each(instants)
+  for separator in [":", ".", "-", "_", " ", "\t"] {
+    for time in ["hh:mm", "hh:mm:ss", "hh:mm:ss:ff", "hh:mm:ss.ffff"] {
+      for after in ["", " AM", "+zz", "+zzzz", " +zz:zz", " AM +zzzz", " UTC"] {
+        pattern = date + between + time.replace(":", separator) + after
+        sample = plain.write(Format { pattern, offset_minutes: -60 }, seconds, 1)
+        expect misreadings(sample, []) == []
+      }
+    }
+  }
 }
