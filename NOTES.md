@@ -8,7 +8,7 @@ None.
 2. An impossible date is refused, with its row number, and the rows around it are read as if it weren't there.
 3. A two-digit year is always in my century window. A year outside it is never written with two digits.
 4. What's written or converted, with words or without, reads back as the same instant, apart from the fields that the layout doesn't have.
-5. If day-first and month-first both fit all my samples, I'm told of both.
+5. Day-first and month-first are proposed together, or not at all. If they're tried and both fit all my samples, I'm told of both.
 6. A layout that's said to fit reads every sample, and one that's ruled out comes with a row that it can't read.
 7. No row, however bad, stops my import.
 8. `only()` gives me a layout exactly when it alone reads every sample, and no other layout that was tried reads nineteen in twenty of them.
@@ -41,4 +41,4 @@ None.
 - For `infer`, hours, minutes and seconds have one separator, so `14:15.50` isn't a time. A date may have two, as in `24/12-99`, but then a space or a `T` has to divide it from its time.
 - `infer` takes a minus after a space for a sign, so it never proposes a date's field there, as in `25/12 -0500`.
 - For `infer`, a run of letters is one word, so `MonDec` and `DecT` propose nothing, just as `Sept` does.
-- With a month name, `infer` takes no year from what could be more of a time or an offset, as in `Oct 15 13.15.36`, `13:15:20 Oct 15` or `Oct 15 13:15:36-0700`.
+- With a month name, `infer` takes no year from the time or the offset in samples shaped like `Oct 15 13.15.36`, `13:15:20 Oct 15` or `Oct 15 13:15:36-0700`. It still can in others, such as `Oct-15-13:15:36`.

@@ -69,6 +69,11 @@ The first four return a column. Its `refusals` lists each refused row, counted f
 
 For samples with words, it proposes `Mmm`, `Www` and `AM`, whatever their capitals. A month name is only ever the month, and a name may touch the digits beside it. A weekday may come first, and AM or PM straight after the time. There's one more order, that of `Wed Oct 10 20:19:24 +0000 2018`: month name, day, time, any offset or mark of universal time, and four digits of year. So that a date with no year doesn't pass for one that has it, a month name with only a year needs four digits, and in a sample with a month name, two digits between a space and a colon are always the hour. Nothing fits `25-Mar` or `Oct 15 13:15:36`.
 
+Some samples could be misread with no row refused, however many there are. So if any layout that a sample would propose, whether it fits or not, matches one of these rules, that sample proposes nothing at all:
+- **An hour could be the year,** as in `Oct 15 13.15 -0700`, `Oct 15 10.05 PM` or `Oct 15 13_15_36`. The date has a month name and a two-digit year, and ends in two digits straight after a space or a tab. A time follows that has no minutes, or has the same text before its hour as before its minutes.
+
+Such a sample is still read by the layouts that other samples propose, and by those that you give `narrow`. A few honest samples, such as `25 Dec 99 10 AM`, lose their proposals too, so describe their layouts yourself.
+
 The one layout that fits isn't always the true one. A bad sample rules the true layout out, and may leave another: the days of March 2024 as `01/03/24` to `31/03/24`, and a mistyped `30/02/24`, only fit `YY/MM/DD`. So a ruled-out layout is a *near miss* if it refuses at most one in twenty of the samples, counting repeats. If one layout fits and there's a near miss, `only()` fails with `:doubtful(fit, near_misses)`, which has the pattern that fits, and each near miss with its first bad row, in the order of `ruled_out`. The inference has them too, in `near_misses`, which is empty unless exactly one layout fits. If you trust the samples, take the layout from `fits`.
 
 With fewer than twenty samples, or more bad rows than one in twenty, `only()` can still return a wrong layout: `20240315` and `20240300` give `YYDDMMhh`. And a layout that isn't tried may pass for one that is, as a day and a month do for `YY/MM`. So if you don't trust the samples, look at `ruled_out` too, or give `narrow` the layouts that you expect.

@@ -14,6 +14,9 @@ type Order = date_time_offset | time_offset_date | time_date_offset | date_time_
 // A symbol, and the text between it and the symbol before it.
 data Placed { gap: Str, symbol: Str }
 
+// A suspect pattern could read every row of a column, and still give the wrong times.
+data Proposal { pattern: Text, is_suspect: Bool }
+
 // Bit `n` stands for the place that has `n` digits before it.
 type Breaks = u32
 
@@ -46,9 +49,13 @@ pub fn patterns_for(sample: Str) -> List<Text> {
   }
 
   // Most plans would have punctuation inside a symbol, and needn't be tried.
-  listed_plans.filter_map(listed => {
-    if breaks & ~listed.breaks == 0 { listed.plan.pattern_for(marked) } else { none }
+  proposals = listed_plans.filter_map(listed => {
+    if breaks & ~listed.breaks == 0 { listed.plan.proposal_for(marked) } else { none }
   })
+
+  // Dropping just the suspect ones could leave another wrong pattern as the only fit.
+  if proposals.any(each => each.is_suspect) { return [] }
+  proposals.map(each => each.pattern)
 }
 
 fn plans_with(all: [Plan], digits: Int) -> List<Listed> {
@@ -181,7 +188,7 @@ fn Plan.in_order_for(self, sample: Marked) -> List<Text>? {
   in_order
 }
 
-fn Plan.pattern_for(self, sample: Marked) -> Text? {
+fn Plan.proposal_for(self, sample: Marked) -> Proposal? {
   in_order = try @in_order_for(sample)
   var rest = sample.text[..]
   placed = try place(in_order, edit rest)
@@ -200,8 +207,11 @@ fn Plan.pattern_for(self, sample: Marked) -> Text? {
   var text = ""
   for each in placed { text.add(each.gap + each.symbol) }
 
-  // The sample's sign is only one of the two that the column may hold.
-  (text + rest).replace("-zz", "+zz").replace(`\`, `\\`)
+  Proposal {
+    // The sample's sign is only one of the two that the column may hold.
+    pattern: (text + rest).replace("-zz", "+zz").replace(`\`, `\\`),
+    is_suspect: could_take_hour_for_year(date, time, @order),
+  }
 }
 
 // Takes each symbol's digits or word from the front of `rest`. Returns none if punctuation divides
@@ -268,6 +278,20 @@ fn could_lack_its_year(placed: [Placed], rest: Str) -> Bool {
 
 fn could_continue_a_time(gap: Str) -> Bool {
   (gap is "" | "." | "," | ":" | "_") or gap.ends_with("+") or gap.ends_with("-")
+}
+
+// Each of the next rules makes a proposal suspect.
+
+// "Oct 15 13.15 -0700" and "Oct 15 13_15_36" aren't in 2013.
+fn could_take_hour_for_year(date: [Placed], time: [Placed], order: Order) -> Bool {
+  last = date.last() else return false
+  hour = time.first() else return false
+  order is :date_time_offset
+    and date.any(each => each.symbol == "Mmm")
+    and not has_long_year(date)
+    and last.symbol.size == 2
+    and (last.gap.ends_with(" ") or last.gap.ends_with("\t"))
+    and (time.size == 1 or time[1].gap == hour.gap)
 }
 
 // The rules below keep out readings that nobody means, such as a date in "10:20:30". Without them,

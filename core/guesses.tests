@@ -121,15 +121,68 @@ expect (plans + named_plans).map(plan => plan.digits()).max() == most_digits
 
 const counted_plans = (plans + named_plans).map(plan => (plan.digits(), plan))
 
+// A sample, and the columns that a pattern takes for each of its fields.
+type Reading { sample: Str, spans: List<pattern.Span> }
+
+fn Reading.span(self, field: pattern.Field) -> pattern.Span? {
+  @spans.first_where(span => span.field == field)
+}
+
+fn Reading.size(self, field: pattern.Field) -> Int { @span(field)?.size else 0 }
+
+// The text between this field and the one before it, or none if the pattern lacks the field.
+fn Reading.before(self, field: pattern.Field) -> Str? {
+  at = try @spans.find_where(span => span.field == field)
+  start = if at == 0 { 0 } else { @spans[at - 1].start + @spans[at - 1].size }
+  @sample[start..@spans[at].start]
+}
+
+fn Reading.date(self) -> List<pattern.Span> {
+  @spans.filter(span => span.field is :year | :month | :day)
+}
+
+// These are README.md's refusals, going only by a finished pattern and its sample.
+fn Reading.is_refused(self) -> Bool { @has_hour_for_year() }
+
+fn Reading.has_hour_for_year(self) -> Bool {
+  last = copy (@date().last() else return false)
+  @size(:month) == 3
+    and @size(:year) == 2
+    and last.size == 2
+    and (@before(last.field)?.bytes.last() is some(' ' | '\t'))
+    and (@span(:hour) is some(hour) and hour.start > last.start)
+    and (@size(:minute) == 0 or @before(:hour) == @before(:minute))
+}
+
 fn plain_patterns_for(sample: Str) -> List<Text> {
   marked = mark_words(sample) else return []
 
   digits = sample.bytes.count(byte => byte.is_digit())
-  counted_plans.filter_map(((count, plan)) => if count == digits {
-    plan.pattern_for(marked)
+  texts = counted_plans.filter_map(((count, plan)) => if count == digits {
+    plan.proposal_for(marked)?.pattern
   } else {
     none
   })
+
+  readings = texts.map(text => Reading { sample, spans: pattern.Pattern.parse(text).spans })
+  if readings.any(reading => reading.is_refused()) { [] } else { texts }
+}
+
+// Each | is a gap, and every two of them are given every two texts.
+test "a sample loses its proposals exactly when one of them is refused" {
+  usual = each("Oct| |15| |13|.|15| |PM", "15| |Oct| |13|_|15|_|36", "10:20| |25| |Dec| |99| |+01")
+  texts = ["", " ", "\t", ", ", ".", ":", "_", "-"]
+  parts = usual.split('|').list()
+  for second in 1..parts.size by 2 {
+    for first in 1..second by 2 {
+      for choice in 0..texts.size.pow(2) {
+        var changed = copy parts
+        (changed[first], changed[second]) = (texts[choice / texts.size], texts[choice % texts.size])
+        sample = changed.join("")
+        expect patterns_for(sample) == plain_patterns_for(sample)
+      }
+    }
+  }
 }
 
 test "no plan that's skipped would have proposed anything" (start: u8, pieces: List<u8>) {

@@ -416,10 +416,16 @@ test "each usual layout is found with words too" {
   (month, separator) = each(("Mmm", "/"), ("Mmm", " "), ("Mmm", ""), ("MM", "-"))
   (weekday, mark) = each(("", " AM"), ("Www, ", ""), ("Www ", "AM"))
   offset = each("", " +zz:zz")
-  var patterns = List<Text>()
+  var patterns = List<Text>(), refused = List<Text>()
   for date in ["Y M D", "Y D M", "D M Y", "M D Y"] {
     day = date.replace(" ", separator).replace("Y", year).replace("M", month).replace("D", "DD")
     patterns += ["{day}{offset}", "{day} hh{mark}{offset}"]
+
+    // The date's last two digits may as well be the hour.
+    if year == "YY" and separator == " " and not day.ends_with("Mmm") {
+      refused.push("{day} hh{mark}{offset}")
+    }
+
     for time in ["hh:mm{mark}", "hh:mm:ss.fff{mark}"] {
       patterns += ["{day} {time}{offset}", "{time}{offset} {day}", "{time} {day}{offset}"]
     }
@@ -430,7 +436,11 @@ test "each usual layout is found with words too" {
   )
   for pattern in patterns {
     sample = plain.write(Format { pattern: weekday + pattern, offset_minutes: -300 }, 36_800_000, 1)
-    expect (sample, fitting(infer([sample], 1970)).has(weekday + pattern)) == (sample, true)
+    if refused.has(pattern) {
+      expect proposed(sample) == []
+    } else {
+      expect (sample, fitting(infer([sample], 1970)).has(weekday + pattern)) == (sample, true)
+    }
   }
 }
 
