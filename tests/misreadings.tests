@@ -1,6 +1,6 @@
 // Samples that a wrong layout could read without refusing a row, and the honest ones beside them.
 
-import stamps { infer }
+import stamps { infer, narrow }
 import ./plain { Format }
 
 fn proposes_nothing(samples: [Str]) -> Bool {
@@ -13,6 +13,8 @@ fn proposes_nothing(samples: [Str]) -> Bool {
 }
 
 fn only_pattern(sample: Str) -> Text { infer([sample], 1970).only().pattern }
+
+fn only_reading(sample: Str) -> Int { infer([sample], 1970).only().read([sample]).get(0) }
 
 // Returns the patterns that fit the sample, unless one of them gives a time that it could mean.
 fn misreadings(sample: Str, meanings: [Int]) -> List<Text> {
@@ -65,4 +67,29 @@ test "nothing fits a month's name and a day before a time, however the time is w
       }
     }
   }
+}
+
+test "a sample whose offset could be the end of an interval proposes nothing" {
+  sample = each(
+    "2024-03-25 14:00-14:30",
+    "09:00-09:30",
+    "14:00-14:30 25/03/2024",
+    "2024-03-25 14:00-05:00",
+  )
+  expect proposes_nothing([sample])
+}
+
+test only_reading {
+  "2024-03-25T14:00-05:00"    => 1_711_393_200
+  "2024-03-25 14:00:00-05:00" => 1_711_393_200
+  "2024-03-25 14:00 -05:00"   => 1_711_393_200
+  "2024-03-25 14:00-0500"     => 1_711_393_200
+}
+
+test "a sample that proposes nothing is still read by another's layout, or the caller's" {
+  (minus, plus) = ("2024-03-25 14:00-05:00", "2024-03-25 14:00+01:00")
+  layout = each(infer([minus, plus], 1970), infer([plus, minus], 1970)).only()
+  expect layout.pattern == "YYYY-MM-DD hh:mm+zz:zz"
+  expect layout.read([minus, plus]).all() == [1_711_393_200, 1_711_371_600]
+  expect narrow([layout], [minus]).only().pattern == layout.pattern
 }
