@@ -93,3 +93,26 @@ test "a sample that proposes nothing is still read by another's layout, or the c
   expect layout.read([minus, plus]).all() == [1_711_393_200, 1_711_371_600]
   expect narrow([layout], [minus]).only().pattern == layout.pattern
 }
+
+test "an interval's label is read as its start or its end, or not at all" {
+  date = each("YYYY-MM-DD", "DD/MM/YY", "YYYYMMDD", "DD Mmm YYYY", "Www DD.MM.YYYY")
+  start = each(instants) / 60 * 60
+  end = start + 60 * each(15, 30, 60)
+  var patterns: List<Text> = ["|", "[|]", "| {date}", "|, {date}", "{date} | UTC"]
+  patterns += [" ", "\t", ", ", "_", "-", ":"].map(between => "{date}{between}|")
+  for clock in ["hh:mm", "hh:mm:ss", "hh:mm AM"] {
+    for dash in ["-", " - ", "/"] {
+      label = [start, end].map(seconds => plain.write(Format { pattern: clock }, seconds, 1))
+      for pattern in patterns {
+        sample = plain.write(Format { pattern }, start, 1).replace("|", label.join(dash))
+        meanings = if pattern.contains("YY") {
+          [start, end]
+        } else {
+          [start % 86_400, end % 86_400]
+        }
+
+        expect misreadings(sample, meanings) == []
+      }
+    }
+  }
+}
