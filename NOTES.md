@@ -41,4 +41,5 @@ None.
 - For `infer`, hours, minutes and seconds have one separator, so `14:15.50` isn't a time. A date may have two, as in `24/12-99`, but then a space or a `T` has to divide it from its time.
 - `infer` takes a minus after a space for a sign, so it never proposes a date's field there, as in `25/12 -0500`.
 - For `infer`, a run of letters is one word, so `MonDec` and `DecT` propose nothing, just as `Sept` does.
+- In `infer`'s rule for intervals, the last letter of `GMT` counts as a `T`, and that of `OCT` or `SAT` doesn't.
 - With a month name, `infer` takes no year from the time or the offset in samples shaped like `Oct 15 13.15.36`, `13:15:20 Oct 15` or `Oct 15 13:15:36-0700`. It still can in others, such as `Oct-15-13:15:36`.

@@ -210,7 +210,7 @@ fn Plan.proposal_for(self, sample: Marked) -> Proposal? {
   Proposal {
     // The sample's sign is only one of the two that the column may hold.
     pattern: (text + rest).replace("-zz", "+zz").replace(`\`, `\\`),
-    is_suspect: could_take_hour_for_year(date, time, @order),
+    is_suspect: could_take_hour_for_year(date, time, @order) or could_be_an_interval(placed),
   }
 }
 
@@ -292,6 +292,16 @@ fn could_take_hour_for_year(date: [Placed], time: [Placed], order: Order) -> Boo
     and last.symbol.size == 2
     and (last.gap.ends_with(" ") or last.gap.ends_with("\t"))
     and (time.size == 1 or time[1].gap == hour.gap)
+}
+
+// "14:00-14:30" may be half an hour. After a T, it's taken for ISO 8601's time and offset.
+fn could_be_an_interval(placed: [Placed]) -> Bool {
+  at = placed.find_where(each => each.symbol == "hh") else return false
+  [hour, minute, end_hour, end_minute, ..] = placed[at..] else return false
+  not hour.gap.ends_with("T")
+    and minute == Placed { gap: ":", symbol: "mm" }
+    and end_hour == Placed { gap: "-", symbol: "zz" }
+    and end_minute == Placed { gap: ":", symbol: "zz" }
 }
 
 // The rules below keep out readings that nobody means, such as a date in "10:20:30". Without them,

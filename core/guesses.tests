@@ -8,7 +8,8 @@ test guessed {
   "01/2024"             => "MM/YYYY"
   "10:20:30"            => "hh:mm:ss"
   "10:20:30,123-05"     => "hh:mm:ss,fff+zz"
-  "10:20-05:00"         => "hh:mm+zz:zz"
+  "10:20+05:00"         => "hh:mm+zz:zz"
+  "10:20-05:00"         => ""
   "20240102T102030Z"    => "YYYYMMDDThhmmssZ | YYYYDDMMThhmmssZ | DDMMYYYYThhmmssZ | MMDDYYYYThhmmssZ"
   "[10:20 01.02.2024]"  => "[hh:mm DD.MM.YYYY] | [hh:mm MM.DD.YYYY]"
   "2024:01:02 10:20:30" => "YYYY:MM:DD hh:mm:ss | YYYY:DD:MM hh:mm:ss"
@@ -142,7 +143,7 @@ fn Reading.date(self) -> List<pattern.Span> {
 }
 
 // These are README.md's refusals, going only by a finished pattern and its sample.
-fn Reading.is_refused(self) -> Bool { @has_hour_for_year() }
+fn Reading.is_refused(self) -> Bool { @has_hour_for_year() or @has_interval() }
 
 fn Reading.has_hour_for_year(self) -> Bool {
   last = copy (@date().last() else return false)
@@ -152,6 +153,16 @@ fn Reading.has_hour_for_year(self) -> Bool {
     and (@before(last.field)?.bytes.last() is some(' ' | '\t'))
     and (@span(:hour) is some(hour) and hour.start > last.start)
     and (@size(:minute) == 0 or @before(:hour) == @before(:minute))
+}
+
+fn Reading.has_interval(self) -> Bool {
+  hour = @span(:hour) else return false
+  sign = @span(:offset_sign) else return false
+  @before(:minute) == ":"
+    and sign.start == hour.start + "hh:mm".size
+    and @before(:offset_minute) == ":"
+    and @sample[sign.start] == '-'
+    and @before(:hour)?.bytes.last() != 'T'
 }
 
 fn plain_patterns_for(sample: Str) -> List<Text> {
@@ -170,8 +181,14 @@ fn plain_patterns_for(sample: Str) -> List<Text> {
 
 // Each | is a gap, and every two of them are given every two texts.
 test "a sample loses its proposals exactly when one of them is refused" {
-  usual = each("Oct| |15| |13|.|15| |PM", "15| |Oct| |13|_|15|_|36", "10:20| |25| |Dec| |99| |+01")
-  texts = ["", " ", "\t", ", ", ".", ":", "_", "-"]
+  usual = each(
+    "Oct| |15| |13|.|15| |PM",
+    "15| |Oct| |13|_|15|_|36",
+    "10:20| |25| |Dec| |99| |+01",
+    "2024-03-25| |14|:|00|-|14|:|30",
+    "||14|:|00|-|14|:|30| |25/03/24",
+  )
+  texts = ["", " ", "\t", ", ", ".", ":", "_", "-", "+", " -", "T"]
   parts = usual.split('|').list()
   for second in 1..parts.size by 2 {
     for first in 1..second by 2 {

@@ -297,6 +297,7 @@ test "each usual layout is found, with both orders of day and month" {
   year = each("YYYY", "YY")
   separator = each("/", "-", ".", "")
   offset = each("", "+zz", " +zzzz", "+zz:zz")
+  offset_minutes = each(-300, 60)
   for date in ["Y M D", "Y D M", "D M Y", "M D Y"] {
     day = date.replace("Y", year).replace("M", "MM").replace("D", "DD").replace(" ", separator)
     var patterns: List<Text> = ["{day}{offset}", "{day} hh{offset}"]
@@ -307,9 +308,13 @@ test "each usual layout is found, with both orders of day and month" {
 
     // On 2 March 1971, the day and the month can be told apart, and both orders fit.
     for pattern in patterns {
-      sample = plain.write(Format { pattern, offset_minutes: -300 }, 36_800_000, 1)
-      found = fitting(infer([sample], 1970))
-      expect found.has(pattern) and found.has(swapped(pattern))
+      sample = plain.write(Format { pattern, offset_minutes }, 36_800_000, 1)
+      if pattern.starts_with("hh:mm+zz:zz") and offset_minutes < 0 {
+        expect proposed(sample) == []  // It could be an interval.
+      } else {
+        found = fitting(infer([sample], 1970))
+        expect found.has(pattern) and found.has(swapped(pattern))
+      }
     }
   }
 }
@@ -358,8 +363,9 @@ test "where a date and a time are plainly apart, no proposal mixes their digits"
     if between != "_" { patterns.push(time + between + date) }
   }
 
+  offset_minutes = each(-300, 60)
   for pattern in patterns {
-    sample = plain.write(Format { pattern, offset_minutes: -300 }, 36_800_000, 1)
+    sample = plain.write(Format { pattern, offset_minutes }, 36_800_000, 1)
     for each in proposed(sample) { expect (sample, roles(each)) == (sample, roles(pattern)) }
   }
 }
