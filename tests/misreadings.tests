@@ -116,3 +116,13 @@ test "an interval's label is read as its start or its end, or not at all" {
     }
   }
 }
+
+test "a file name whose offset could be a fraction proposes nothing" {
+  expect proposes_nothing([each("2024-10-25T14-16-08-05-00", "20241025T14-16-08-05-00")])
+}
+
+test only_reading {
+  "2024-10-25T14-16-08-123Z"   => 1_729_865_768
+  "2024-10-25T14-16-08-123-05" => 1_729_883_768
+  "2024-10-25T14-16-08.12-05"  => 1_729_883_768
+}
