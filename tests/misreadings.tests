@@ -126,3 +126,18 @@ test only_reading {
   "2024-10-25T14-16-08-123-05" => 1_729_883_768
   "2024-10-25T14-16-08.12-05"  => 1_729_883_768
 }
+
+test "a timestamp whose colons were replaced keeps its instant, or isn't read at all" {
+  date = each("YYYY-MM-DD", "YYYYMMDD", "DD.MM.YY", "DD-Mmm-YYYY")
+  between = each("T", "_", " ", "-")
+  seconds = each(instants)
+  for time in ["hh:mm:ss", "hh:mm:ss.ff", "hh:mm:ss:ff", "hh:mm:ss:fff"] {
+    for offset_minutes in [-600, -300, -210, 0, 330] {
+      format = Format { pattern: "{date}{between}{time}+zz:zz", offset_minutes }
+      for colon in ["-", "_", ".", ""] {
+        sample = plain.write(format, seconds, 1).replace(":", colon)
+        expect misreadings(sample, [seconds]) == []
+      }
+    }
+  }
+}
