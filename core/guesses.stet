@@ -210,7 +210,9 @@ fn Plan.proposal_for(self, sample: Marked) -> Proposal? {
   Proposal {
     // The sample's sign is only one of the two that the column may hold.
     pattern: (text + rest).replace("-zz", "+zz").replace(`\`, `\\`),
-    is_suspect: could_take_hour_for_year(date, time, @order) or could_be_an_interval(placed),
+    is_suspect: could_take_hour_for_year(date, time, @order)
+      or could_be_an_interval(placed)
+      or could_take_offset_for_fraction(time, offset),
   }
 }
 
@@ -302,6 +304,11 @@ fn could_be_an_interval(placed: [Placed]) -> Bool {
     and minute == Placed { gap: ":", symbol: "mm" }
     and end_hour == Placed { gap: "-", symbol: "zz" }
     and end_minute == Placed { gap: ":", symbol: "zz" }
+}
+
+// A file name has hyphens for its colons, so "14-16-08-05-00" may end in the offset -05:00.
+fn could_take_offset_for_fraction(time: [Placed], offset: [Placed]) -> Bool {
+  time.has(Placed { gap: "-", symbol: "ff" }) and offset.size == 1
 }
 
 // The rules below keep out readings that nobody means, such as a date in "10:20:30". Without them,

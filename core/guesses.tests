@@ -143,7 +143,9 @@ fn Reading.date(self) -> List<pattern.Span> {
 }
 
 // These are README.md's refusals, going only by a finished pattern and its sample.
-fn Reading.is_refused(self) -> Bool { @has_hour_for_year() or @has_interval() }
+fn Reading.is_refused(self) -> Bool {
+  @has_hour_for_year() or @has_interval() or @has_offset_for_fraction()
+}
 
 fn Reading.has_hour_for_year(self) -> Bool {
   last = copy (@date().last() else return false)
@@ -163,6 +165,13 @@ fn Reading.has_interval(self) -> Bool {
     and @before(:offset_minute) == ":"
     and @sample[sign.start] == '-'
     and @before(:hour)?.bytes.last() != 'T'
+}
+
+fn Reading.has_offset_for_fraction(self) -> Bool {
+  @size(:fraction) == 2
+    and @before(:fraction)?.bytes.last() == '-'
+    and @size(:offset_hour) > 0
+    and @size(:offset_minute) == 0
 }
 
 fn plain_patterns_for(sample: Str) -> List<Text> {
@@ -187,6 +196,9 @@ test "a sample loses its proposals exactly when one of them is refused" {
     "10:20| |25| |Dec| |99| |+01",
     "2024-03-25| |14|:|00|-|14|:|30",
     "||14|:|00|-|14|:|30| |25/03/24",
+    "20241025T14-16-08|-|05|-|00||",
+    "20241025T14-16-08|-|05||1|-|00",
+    "20241025T14-16-08|-|05|-|00|:|30",
   )
   texts = ["", " ", "\t", ", ", ".", ":", "_", "-", "+", " -", "T"]
   parts = usual.split('|').list()
