@@ -141,3 +141,20 @@ test "a timestamp whose colons were replaced keeps its instant, or isn't read at
     }
   }
 }
+
+test "a universal time with a local offset after it proposes nothing" {
+  sample = each(
+    "2024-03-25T14:08:30Z[+02:00]",
+    "2024-03-25T14:08:30Z+02:00",
+    "2024-03-25 14:08:30 UTC (+02:00)",
+    "2024-03-25Z[+02:00]",
+  )
+  expect proposes_nothing([sample])
+}
+
+test only_reading {
+  "2024-03-25 14:08:30 GMT+0200"    => 1_711_368_510
+  "2024-03-25 14:08:30 UTC +02:00"  => 1_711_368_510
+  "2024-03-25 14:08:30 (UTC+02:00)" => 1_711_368_510
+  "2024-03-25 14:08:30 +0000 UTC"   => 1_711_375_710
+}
