@@ -158,3 +158,22 @@ test only_reading {
   "2024-03-25 14:08:30 (UTC+02:00)" => 1_711_368_510
   "2024-03-25 14:08:30 +0000 UTC"   => 1_711_375_710
 }
+
+test "a time that's marked as universal stays so, whatever zone is named after it" {
+  (stamp, step) = each(
+    ("YYYY-MM-DDThh:mm:ss", 1),
+    ("YYYYMMDDThhmmss.fff", 1),
+    ("Www, DD Mmm YYYY hh:mm AM", 60),
+    ("hh:mm DD/MM/YYYY", 60),
+    ("YYYY-MM-DD", 86_400),
+  )
+  seconds = each(instants) / step * step
+  universal = plain.write(Format { pattern: stamp }, seconds, 1)
+  for mark in ["Z", " Z", " UTC", " GMT"] {
+    for zone in ["[|]", " (|)", "/|", ", |", "\t|", " [UTC|]", " (GMT |)", " GMT|"] {
+      for offset in ["+02", "-0500", "+05:30"] {
+        expect misreadings(universal + mark + zone.replace("|", offset), [seconds]) == []
+      }
+    }
+  }
+}
