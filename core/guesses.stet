@@ -212,7 +212,8 @@ fn Plan.proposal_for(self, sample: Marked) -> Proposal? {
     pattern: (text + rest).replace("-zz", "+zz").replace(`\`, `\\`),
     is_suspect: could_take_hour_for_year(date, time, @order)
       or could_be_an_interval(placed)
-      or could_take_offset_for_fraction(time, offset),
+      or could_take_offset_for_fraction(time, offset)
+      or could_shift_universal_time(offset),
   }
 }
 
@@ -309,6 +310,15 @@ fn could_be_an_interval(placed: [Placed]) -> Bool {
 // A file name has hyphens for its colons, so "14-16-08-05-00" may end in the offset -05:00.
 fn could_take_offset_for_fraction(time: [Placed], offset: [Placed]) -> Bool {
   time.has(Placed { gap: "-", symbol: "ff" }) and offset.size == 1
+}
+
+// "Z[+02:00]" and "UTC (+02:00)" only name the local zone, while "UTC +02:00" is an offset.
+fn could_shift_universal_time(offset: [Placed]) -> Bool {
+  hours = offset.first() else return false
+  universal_marks.any(mark => {
+    after = hours.gap.cut_text(mark).1 else return false
+    mark == "Z" or (after.trim_chars(" ") is not "+" | "-")
+  })
 }
 
 // The rules below keep out readings that nobody means, such as a date in "10:20:30". Without them,

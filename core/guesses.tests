@@ -144,7 +144,7 @@ fn Reading.date(self) -> List<pattern.Span> {
 
 // These are README.md's refusals, going only by a finished pattern and its sample.
 fn Reading.is_refused(self) -> Bool {
-  @has_hour_for_year() or @has_interval() or @has_offset_for_fraction()
+  @has_hour_for_year() or @has_interval() or @has_offset_for_fraction() or @has_local_zone()
 }
 
 fn Reading.has_hour_for_year(self) -> Bool {
@@ -174,6 +174,19 @@ fn Reading.has_offset_for_fraction(self) -> Bool {
     and @size(:offset_minute) == 0
 }
 
+fn Reading.has_local_zone(self) -> Bool {
+  text = @before(:offset_sign) else return false
+  for at in 0..text.size {
+    rest = text.bytes[at..]
+    if rest.starts_with("Z") { return true }
+    if (rest.starts_with("UTC") or rest.starts_with("GMT")) and rest[3..].any(byte => byte != ' ') {
+      return true
+    }
+  }
+
+  false
+}
+
 fn plain_patterns_for(sample: Str) -> List<Text> {
   marked = mark_words(sample) else return []
 
@@ -199,6 +212,9 @@ test "a sample loses its proposals exactly when one of them is refused" {
     "20241025T14-16-08|-|05|-|00||",
     "20241025T14-16-08|-|05||1|-|00",
     "20241025T14-16-08|-|05|-|00|:|30",
+    "2024-03-25| |14:08| |UTC| ||-|02||",
+    "14:08 GMT||UTC||+02:00| |25/03/24",
+    "2024-03-25||Z||+02:00",
   )
   texts = ["", " ", "\t", ", ", ".", ":", "_", "-", "+", " -", "T"]
   parts = usual.split('|').list()
