@@ -177,3 +177,28 @@ test "a time that's marked as universal stays so, whatever zone is named after i
     }
   }
 }
+
+test "a sample whose offset could be its year proposes nothing" {
+  sample = each(
+    "14:08:30,25-Mar-24-0500",
+    "14:08:30_25-Mar-24-0500",
+    "14:08:30,25 Mar 24-0500",
+    "13:15:36 Oct 15-0700",
+    "14:08:30 +0100 25/03",
+    "14:08:30-2024-03-25",
+  )
+  expect proposes_nothing([sample])
+}
+
+test only_reading {
+  "14:08:30 25-03-2024"       => 1_711_375_710
+  "14:08:30,25-Mar-2024"      => 1_711_375_710
+  "14:08:30 - 25-03-2024"     => 1_711_375_710
+  "14:08:30 2024-03-25"       => 1_711_375_710
+  "14:08:30 +0100 25/03/2024" => 1_711_372_110
+}
+
+test "a year may follow a hyphen in a sample that has an offset too" {
+  fits = infer(["14:08:30 +0100 25-03-2024"], 1970).fits
+  expect fits.any(layout => layout.pattern == "hh:mm:ss +zzzz DD-MM-YYYY")
+}
