@@ -202,3 +202,26 @@ test "a year may follow a hyphen in a sample that has an offset too" {
   fits = infer(["14:08:30 +0100 25-03-2024"], 1970).fits
   expect fits.any(layout => layout.pattern == "hh:mm:ss +zzzz DD-MM-YYYY")
 }
+
+// Some dates with no year aren't here, since they're also honest samples of another layout:
+// "25-03-0500" is a whole date, and "14:08:30,2503" has a fraction.
+test "a time that comes first is read with its offset and its own year, or not at all" {
+  date = each("DD/MM", "MM.DD", "Mmm DD", "DD Mmm", "DD-Mmm-YY", "DD Mmm YY", "DD-MM-YY")
+  offset = each("+zzzz", " +zzzz", " GMT+zzzz")
+  offset_minutes = each(-300, 60)
+  seconds = each(instants) / 60 * 60
+  meanings: List<Int> = if date.contains("YY") { [seconds] } else { [] }
+  for time in ["hh:mm", "hh:mm:ss", "hh:mm:ss.fff", "hh:mm AM"] {
+    for between in [" ", ",", "_", ", ", "-", "T"] {
+      for pattern in ["{time}{between}{date}{offset}", "{time}{offset}{between}{date}"] {
+        // The day passes for an offset, as in README.md's "14:08-02-Mar-24-0500".
+        is_known_limit = offset_minutes < 0
+          and (pattern.ends_with("-DD-Mmm-YY+zzzz") or pattern.ends_with("-DD Mmm YY+zzzz"))
+        if is_known_limit { continue }
+
+        sample = plain.write(Format { pattern, offset_minutes }, seconds, 1)
+        expect misreadings(sample, meanings) == []
+      }
+    }
+  }
+}
