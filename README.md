@@ -74,6 +74,7 @@ Some samples could be misread with no row refused, however many there are. So if
 - **The end of an interval could be an offset,** as in `2024-03-25 14:00-14:30`. `hh:mm` is followed at once by an offset that has a colon, the sample's sign is a minus, and no `T` comes straight before the hour.
 - **An offset could be a fraction,** as in the file name `2024-10-25T14-16-08-05-00`. A two-digit fraction follows a hyphen, and the offset has hours alone.
 - **An offset could only name the local zone,** as in `2024-03-25T14:08:30Z[+02:00]` or `14:08:30 UTC (+02:00)`. The text between an offset and the field before it has a `Z`, or has a `UTC` or `GMT` with anything but spaces between that and the sign.
+- **An offset could be the year,** as in `14:08:30,25-Mar-24-0500` or `14:08:30 +0100 25/03`. The time comes before the date, there's no offset, and a four-digit year comes straight after a plus or a minus. The exception is a date like that of `14:08:30 25-03-2024`, which ends in that year, has just a hyphen between each two fields, and has none straight before it.
 
 Such a sample is still read by the layouts that other samples propose, and by those that you give `narrow`. A few honest samples, such as `25 Dec 99 10 AM`, lose their proposals too, so describe their layouts yourself.
 

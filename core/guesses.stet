@@ -213,7 +213,8 @@ fn Plan.proposal_for(self, sample: Marked) -> Proposal? {
     is_suspect: could_take_hour_for_year(date, time, @order)
       or could_be_an_interval(placed)
       or could_take_offset_for_fraction(time, offset)
-      or could_shift_universal_time(offset),
+      or could_shift_universal_time(offset)
+      or could_take_offset_for_year(date, offset, @order),
   }
 }
 
@@ -280,7 +281,7 @@ fn could_lack_its_year(placed: [Placed], rest: Str) -> Bool {
 }
 
 fn could_continue_a_time(gap: Str) -> Bool {
-  (gap is "" | "." | "," | ":" | "_") or gap.ends_with("+") or gap.ends_with("-")
+  (gap is "" | "." | "," | ":" | "_") or ends_with_a_sign(gap)
 }
 
 // Each of the next rules makes a proposal suspect.
@@ -319,6 +320,20 @@ fn could_shift_universal_time(offset: [Placed]) -> Bool {
     after = hours.gap.cut_text(mark).1 else return false
     mark == "Z" or (after.trim_chars(" ") is not "+" | "-")
   })
+}
+
+// "13:15:36 Oct 15-0700" isn't in the year 700, but "14:08:30 25-03-2024" is a usual date.
+fn could_take_offset_for_year(date: [Placed], offset: [Placed], order: Order) -> Bool {
+  if order is not :time_offset_date or not offset.is_empty() { return false }
+
+  if date is [first, second, last]
+      and last == Placed { gap: "-", symbol: "YYYY" }
+      and second.gap == "-"
+      and not first.gap.ends_with("-") {
+    return false
+  }
+
+  date.any(each => each.symbol == "YYYY" and ends_with_a_sign(each.gap))
 }
 
 // The rules below keep out readings that nobody means, such as a date in "10:20:30". Without them,
@@ -377,7 +392,7 @@ fn can_meet(date: [Placed], gap: Str) -> Bool {
 
 fn could_be_offset(offset: [Placed]) -> Bool {
   hours = offset.first() else return true
-  (hours.gap.ends_with("+") or hours.gap.ends_with("-"))
+  ends_with_a_sign(hours.gap)
     and offset[1..].all(minutes => minutes.gap == "" or minutes.gap == ":")
 }
 
@@ -397,6 +412,8 @@ fn is_evenly_divided(fields: [Placed], forbidden: Str) -> Bool {
 
   true
 }
+
+fn ends_with_a_sign(gap: Str) -> Bool { gap.ends_with("+") or gap.ends_with("-") }
 
 fn has_letter(gap: Str) -> Bool { gap.bytes.any(byte => byte.is_letter()) }
 

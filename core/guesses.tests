@@ -144,7 +144,11 @@ fn Reading.date(self) -> List<pattern.Span> {
 
 // These are README.md's refusals, going only by a finished pattern and its sample.
 fn Reading.is_refused(self) -> Bool {
-  @has_hour_for_year() or @has_interval() or @has_offset_for_fraction() or @has_local_zone()
+  @has_hour_for_year()
+    or @has_interval()
+    or @has_offset_for_fraction()
+    or @has_local_zone()
+    or @has_offset_for_year()
 }
 
 fn Reading.has_hour_for_year(self) -> Bool {
@@ -187,6 +191,20 @@ fn Reading.has_local_zone(self) -> Bool {
   false
 }
 
+fn Reading.has_offset_for_year(self) -> Bool {
+  date = @date()
+  if date.is_empty() { return false }
+
+  is_exception = date.last()?.field == :year
+    and date[1..].all(span => @before(span.field) == "-")
+    and @before(date[0].field)?.bytes.last() != '-'
+  (@span(:hour) is some(hour) and hour.start < date[0].start)
+    and @size(:offset_sign) == 0
+    and @size(:year) == 4
+    and (@before(:year)?.bytes.last() is some('+' | '-'))
+    and not is_exception
+}
+
 fn plain_patterns_for(sample: Str) -> List<Text> {
   marked = mark_words(sample) else return []
 
@@ -215,6 +233,10 @@ test "a sample loses its proposals exactly when one of them is refused" {
     "2024-03-25| |14:08| |UTC| ||-|02||",
     "14:08 GMT||UTC||+02:00| |25/03/24",
     "2024-03-25||Z||+02:00",
+    "14:08:30|,|25|-|Mar|-|24|-|0500",
+    "14:08:30| |25|-|03|-|2024",
+    "14:08:30| |2024|-|03|-|25",
+    "14:08 +01| |25|-|03|-|2024",
   )
   texts = ["", " ", "\t", ", ", ".", ":", "_", "-", "+", " -", "T"]
   parts = usual.split('|').list()
