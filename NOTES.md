@@ -1,7 +1,7 @@
 # Notes
 
 ## Open questions about the spec
-None.
+- Some samples do the same harm as the five kinds that `infer` refuses, but match none of their rules, so they keep their proposals. `14:08-02-Mar-24-0500` is read in the year 500, and `2024-10-25T14-16-05-30`, a file name with no seconds, loses its offset. README.md lists more. Should these be refused too?
 
 ## Rules that must always hold
 1. A valid timestamp gives exactly the integer that a plain parser gives, with its offset applied.
@@ -35,7 +35,7 @@ None.
 - The offset `-00:00` is read as zero. A conversion that keeps a row's offset keeps that sign.
 - If a pattern lacks its century window and refuses its `offset_minutes` too, the window is what's reported.
 - `infer` gives its `offset_minutes` only to layouts that have no offset field, and no `Z`, `UTC` or `GMT`. The others write at +00:00.
-- `infer` reports every reading that fits, and prefers none, even where no sample could decide. `2024-03` is also `hhmm+zz`, and `2024-03-15-14` is also `YYYY-MM-DD+zz`. With 24:00, `2400` is also `hhmm`, and `251220240000` is also `YYMMDDhhmmss` and `DDMMYYhhmmss`.
+- `infer` reports every proposal that fits, and prefers none, even where no sample could decide. `2024-03` is also `hhmm+zz`, and `2024-03-15-14` is also `YYYY-MM-DD+zz`. With 24:00, `2400` is also `hhmm`, and `251220240000` is also `YYMMDDhhmmss` and `DDMMYYhhmmss`.
 - If a bug made `infer` propose an invalid pattern, it would panic, since skipping that could hide a layout.
 - `infer` leaves out readings that nobody means, such as a date in `10:20:30`, or one whose digits partly touch.
 - For `infer`, hours, minutes and seconds have one separator, so `14:15.50` isn't a time. A date may have two, as in `24/12-99`, but then a space or a `T` has to divide it from its time.

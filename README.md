@@ -78,6 +78,8 @@ Some samples could be misread with no row refused, however many there are. So if
 
 Such a sample is still read by the layouts that other samples propose, and by those that you give `narrow`. A few honest samples, such as `25 Dec 99 10 AM`, lose their proposals too, so describe their layouts yourself.
 
+These rules don't catch every misreading. `only()` still takes `Oct-15-13:15:36` to be in 2013, `25 Oct 1415` in 1415 and `Oct 15 10` in 2010. It takes the end of the interval `1400-1430` or `2024-03-25T14:00-14:30` for an offset, the offset of `13:15:36 15-Oct-0700` or `14:08-02-Mar-24-0500` for a year, and that of `2024-10-25T14-16-05-30` for seconds and a fraction.
+
 The one layout that fits isn't always the true one. A bad sample rules the true layout out, and may leave another: the days of March 2024 as `01/03/24` to `31/03/24`, and a mistyped `30/02/24`, only fit `YY/MM/DD`. So a ruled-out layout is a *near miss* if it refuses at most one in twenty of the samples, counting repeats. If one layout fits and there's a near miss, `only()` fails with `:doubtful(fit, near_misses)`, which has the pattern that fits, and each near miss with its first bad row, in the order of `ruled_out`. The inference has them too, in `near_misses`, which is empty unless exactly one layout fits. If you trust the samples, take the layout from `fits`.
 
 With fewer than twenty samples, or more bad rows than one in twenty, `only()` can still return a wrong layout: `20240315` and `20240300` give `YYDDMMhh`. And a layout that isn't tried may pass for one that is, as a day and a month do for `YY/MM`. So if you don't trust the samples, look at `ruled_out` too, or give `narrow` the layouts that you expect.
@@ -120,7 +122,7 @@ These are proved for every layout, with words or without, every row and any numb
 
 The proofs stop at three places, and these are only tested:
 - **Reading a pattern's text.** It's proved that the fields which are found lie apart, with no repeats or gaps. Tests on random patterns cover the rest: that a good pattern is accepted, that `MM` or `Mmm` is taken for the month in the columns where you wrote it, that a word keeps its symbol's capitals, and that `Z`, `UTC` and `GMT` are noticed.
-- **What `infer` proposes.** Nothing proves that the true layout is among those tried, so the one that `only()` gives can read every sample and still be wrong. Tests cover the list of usual layouts, that day-first and month-first are always proposed together, that every sample gets to propose layouts, and which of them get `offset_minutes`. They also cover the rules for words and for dates with no year, but some such dates still pass for ones that have a year (REVIEWS.md). `infer` checks on every call that each proposal is a valid pattern, and panics if it isn't. That's the package's only `panic`, and over 100,000 awkward samples in the tests don't reach it.
+- **What `infer` proposes.** Nothing proves that the true layout is among those tried, so the one that `only()` gives can read every sample and still be wrong. Tests cover the list of usual layouts, that day-first and month-first are always proposed together, that every sample gets to propose layouts, and which of them get `offset_minutes`. They also cover the rules for words and for dates with no year, and the five rules by which a sample proposes nothing. Those are compared with a plain version, and tried on many ways to write known times (tests/misreadings.tests). `infer` checks on every call that each proposal is a valid pattern, and panics if it isn't. That's the package's only `panic`, and over 100,000 awkward samples in the tests don't reach it.
 - **The size of each unit.** The code and the claims use the same table for how many milliseconds, microseconds and nanoseconds make a second.
 
 The proofs take the compiler and the standard library on trust, including that a parallel loop gives a plain loop's result, and they don't cover running out of memory. So reading, writing and converting are also compared with a separate plain version (tests/plain.stet) on random layouts, rows and odd records, and with the standard library on every date, in digits and as an HTTP date. Both comparisons run in an optimized build, which uses the real vector instructions and threads.

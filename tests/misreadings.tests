@@ -225,3 +225,15 @@ test "a time that comes first is read with its offset and its own year, or not a
     }
   }
 }
+
+// README.md gives these as its limit. They match no rule, so they keep their proposals.
+test only_pattern {
+  "Oct-15-13:15:36"        => "Mmm-DD-YY:hh:mm"
+  "25 Oct 1415"            => "DD Mmm YYYY"
+  "Oct 15 10"              => "Mmm DD YY"
+  "1400-1430"              => "hhmm+zzzz"
+  "2024-03-25T14:00-14:30" => "YYYY-MM-DDThh:mm+zz:zz"
+  "13:15:36 15-Oct-0700"   => "hh:mm:ss DD-Mmm-YYYY"
+  "14:08-02-Mar-24-0500"   => "hh:mm+zz-Mmm-DD-YYYY"
+  "2024-10-25T14-16-05-30" => "YYYY-MM-DDThh-mm-ss-ff"
+}
