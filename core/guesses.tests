@@ -219,12 +219,13 @@ fn plain_patterns_for(sample: Str) -> List<Text> {
   if readings.any(reading => reading.is_refused()) { [] } else { texts }
 }
 
-// Each | is a gap, and every two of them are given every two texts.
+// A text between two bars is a gap. This tries every two texts in every two gaps.
 test "a sample loses its proposals exactly when one of them is refused" {
   usual = each(
     "Oct| |15| |13|.|15| |PM",
     "15| |Oct| |13|_|15|_|36",
-    "10:20| |25| |Dec| |99| |+01",
+    "||10:20| |25| |Dec| |99| |+01",
+    "25| |12| |99| |10|.|20",
     "2024-03-25| |14|:|00|-|14|:|30",
     "||14|:|00|-|14|:|30| |25/03/24",
     "20241025T14-16-08|-|05|-|00||",
@@ -238,7 +239,7 @@ test "a sample loses its proposals exactly when one of them is refused" {
     "14:08:30| |2024|-|03|-|25",
     "14:08 +01| |25|-|03|-|2024",
   )
-  texts = ["", " ", "\t", ", ", ".", ":", "_", "-", "+", " -", "T"]
+  texts = ["", " ", "\t", ", ", ".", ":", "_", "-", "+", " -", "--", "T", " T"]
   parts = usual.split('|').list()
   for second in 1..parts.size by 2 {
     for first in 1..second by 2 {
