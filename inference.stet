@@ -58,7 +58,7 @@ pub fn infer(
       and candidate(each.pattern, century_window, offset_minutes).reads_most(samples)
   }
 
-  // Rule 8: `only` gives a layout exactly when it alone reads every sample, and no other reads
+  // Rule 7: `only` gives a layout exactly when it alone reads every sample, and no other reads
   // most. So a second fit is never the first one again.
   claim result.fits.size < 2 or result.fits[0].pattern != result.fits[1].pattern
   claim (result.only() returns _)
@@ -119,7 +119,7 @@ pub fn narrow(layouts: [Layout], samples: [Str]) -> Inference {
   claim result.divides(layouts, samples)
   claim result.has_near_misses_of(layouts, samples)
 
-  // Rule 8: `only` gives a layout exactly when it alone reads every sample, and no other reads
+  // Rule 7: `only` gives a layout exactly when it alone reads every sample, and no other reads
   // most.
   claim (result.only() returns _)
     == (layouts.count(layout => layout.reads_all(samples)) == 1

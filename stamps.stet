@@ -122,7 +122,7 @@ spec fn suits(
     and (not parsed.says_universal or parsed.digits(:offset_sign) > 0 or offset_minutes == 0)
 }
 
-// Rules 3 and 9: no option that's accepted is changed.
+// Rules 3 and 8: no option that's accepted is changed.
 spec fn Layout.has_options(
   self,
   parsed: pattern.Pattern,

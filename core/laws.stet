@@ -1,5 +1,5 @@
-// Rules 3, 4 and 10 to 14 of NOTES.md, as facts about what timestamps mean. The claims in
-// stamps.stet say that the real calls give these same answers.
+// Rules 3, 4, 9 and 10 of NOTES.md, and what rule 1 says of words, as facts about what timestamps
+// mean. The claims in stamps.stet say that the real calls give these same answers.
 
 part proofs/laws
 
