@@ -1,9 +1,7 @@
+import ./tests/helpers { convert_one, read_one, write_one }
+
 const iso = "YYYY-MM-DD hh:mm:ss"
 const widest = "YYYY-MM-DDThh:mm:ss.fffffffff+zz:zz"
-
-fn read_one(layout: Layout, text: Str, unit: Unit = :seconds) -> Int {
-  layout.read([text], unit).get(0)
-}
 
 fn reasons(refused: [Refusal]) -> List<(Int, Reason)> {
   refused.map(refusal => (Int(refusal.row), refusal.reason))
@@ -51,7 +49,7 @@ test "two-digit years follow the century window" {
   expect Layout("DD/MM/YY") fails OptionError.no_century_window
   expect Layout("YY", 1970).read(["70", "69"]).all() == Layout("YYYY").read(["1970", "2069"]).all()
   expect read_one(Layout("YYMMDD", 1901), "000229") == 951_782_400
-  expect read_one(Layout("YYMMDD", 1900), "000229") fails Refusal { reason: :no_such_day, .. }
+  expect read_one(Layout("YYMMDD", 1900), "000229") fails :no_such_day
   expect read_one(Layout("YYYY", 2000), "1970") == 0
 }
 
@@ -122,10 +120,6 @@ test "records are read where they lie" {
   expect layout.read_records(Records { bytes: "00:01".repeat(400), stride: 4 }).refusals.size == 500
 }
 
-fn write_one(layout: Layout, value: Int, unit: Unit = :seconds) -> Text {
-  layout.write([value], unit).get(0)
-}
-
 test "values are written with their endings" {
   expect Layout(iso).write([0, 1_709_210_096]).all()
     == "1970-01-01 00:00:00\n2024-02-29 12:34:56\n".bytes
@@ -159,11 +153,7 @@ test "a year that would read back as another is refused" {
   expect column.all() fails Refusal { row: 0, .. }
 
   far = each(Int.min_value(), -62_167_219_201, 253_402_300_800, Int.max_value())
-  expect write_one(Layout(iso), far) fails Refusal { reason: :year_does_not_fit, .. }
-}
-
-fn convert_one(source: Layout, text: Str, target: Layout) -> Text {
-  source.convert([text], target).get(0)
+  expect write_one(Layout(iso), far) fails :year_does_not_fit
 }
 
 test "converting moves the digits, and refuses impossible dates" {
@@ -180,7 +170,7 @@ test "converting never moves a year to another century" {
     Layout("YYYY-MM-DD hh+zz"),
     "1970-01-01 00+01",
     Layout("YY", 1970),
-  ) fails Refusal { reason: :year_does_not_fit, .. }
+  ) fails :year_does_not_fit
 }
 
 test "a row keeps its offset if there's room for it, and is otherwise moved" {

@@ -1,3 +1,5 @@
+import ../tests/helpers { swapped }
+
 fn guessed(sample: Str) -> Text { patterns_for(sample).join(" | ") }
 
 test guessed {
@@ -89,11 +91,6 @@ test "every proposal is a pattern as wide as its sample" (pieces: List<u8>) {
   for text in patterns_for(sample) + patterns_for("2024-01-02" + sample) {
     expect [sample.size, sample.size + 10].has(pattern.Pattern.parse(text).width())
   }
-}
-
-// Puts the day where the month was, and the month where the day was.
-fn swapped(text: Str) -> Text {
-  text.replace("DD", "??").replace("MM", "DD").replace("??", "MM")
 }
 
 test "day-first and month-first are always proposed together" (start: u8, pieces: List<u8>) {

@@ -1,19 +1,9 @@
 import stamps { Layout, Records, Unit }
-import ./plain { Outcome }
+import ./helpers { convert_one, read_one }
 
 const iso = "YYYY-MM-DD hh:mm:ss"
 const zoned = "YYYY-MM-DDThh:mm:ss+zz:zz"
 const short = "DD/MM/YY hh:mm"
-
-fn read(pattern: Str, cell: Str, unit: Unit = :seconds) -> Outcome<Int> {
-  column = Layout(pattern, 1970).read([cell], unit)
-  :accepted(column.get(0) catch refusal { return :refused(refusal.reason) })
-}
-
-fn convert(source: Str, cell: Str, target: Str) -> Outcome<Text> {
-  column = Layout(source, 1970).convert([cell], Layout(target, 1970))
-  :accepted(column.get(0) catch refusal { return :refused(refusal.reason) })
-}
 
 test "24:00 is the midnight that ends its date" {
   cells: List<Str> = ["2024-03-15 24:00:00", "2024-03-16 00:00:00"]
@@ -25,34 +15,35 @@ test "24:00 is the midnight that ends its date" {
 }
 
 test "the date that 24:00 ends has to exist" {
-  expect read(iso, each("2023-02-29 24:00:00", "2024-03-00 24:00:00")) == :refused(:no_such_day)
+  cell = each("2023-02-29 24:00:00", "2024-03-00 24:00:00")
+  expect read_one(Layout(iso), cell) fails :no_such_day
 }
 
 test "any other time in hour 24 is no such hour, in every unit" {
   pattern = "YYYY-MM-DD-hh.mm.ss.ffffff"
-  expect read(pattern, "2023-12-31-24.00.00.000000", :microseconds)
-    == :accepted(1_704_067_200_000_000)
+  expect read_one(Layout(pattern), "2023-12-31-24.00.00.000000", :microseconds)
+    == 1_704_067_200_000_000
 
   unit = each(Unit.all)
   for time in ["24.00.00.000001", "24.00.01.000000", "24.01.00.000000", "25.00.00.000000"] {
-    expect read(pattern, "2023-12-31-{time}", unit) == :refused(:no_such_hour)
+    expect read_one(Layout(pattern), "2023-12-31-{time}", unit) fails :no_such_hour
   }
 
   for time in ["24:00:00.000000001", "24:00:00.100000000", "24:60:00.000000000"] {
-    expect read("hh:mm:ss.fffffffff", time, unit) == :refused(:no_such_hour)
+    expect read_one(Layout("hh:mm:ss.fffffffff"), time, unit) fails :no_such_hour
   }
 }
 
 test "with no date, 24:00 is a day after 00:00" {
-  expect read("hh:mm", "24:00") == :accepted(86_400)
-  expect convert("hh:mm", "24:00", "hh:mm") == :accepted("00:00")
-  expect convert("hh:mm", "24:00", iso) == :accepted("1970-01-02 00:00:00")
+  expect read_one(Layout("hh:mm"), "24:00") == 86_400
+  expect convert_one(Layout("hh:mm"), "24:00", Layout("hh:mm")) == "00:00"
+  expect convert_one(Layout("hh:mm"), "24:00", Layout(iso)) == "1970-01-02 00:00:00"
 }
 
 test "24:00 needs minutes and a 24-hour clock" {
-  expect read("YYYYMMDDhh", "2024031524") == :refused(:no_such_hour)
-  expect read("hh:mm AM", "{each("24", "00", "13")}:00 {each("AM", "PM")}")
-    == :refused(:no_such_hour)
+  expect read_one(Layout("YYYYMMDDhh"), "2024031524") fails :no_such_hour
+  cell = "{each("24", "00", "13")}:00 {each("AM", "PM")}"
+  expect read_one(Layout("hh:mm AM"), cell) fails :no_such_hour
 }
 
 test "24:00 converts to the next day, in its own layout or one with no time" {
@@ -70,26 +61,30 @@ test "24:00 keeps or changes its offset as any row does" {
     ("YYYY-MM-DDThh:mm:ssZ", "2024-01-01T01:00:00Z"),
     ("MM/DD/YYYY hh:mm AM +zzzz", "01/01/2024 12:00 AM -0100"),
   )
-  expect convert(zoned, "2023-12-31T24:00:00-01:00", target) == :accepted(expected)
-  expect convert(zoned, "2023-12-31T24:00:00+25:00", target) == :refused(:no_such_offset)
-  expect read(zoned, "2023-12-31T24:00:00+25:00") == :refused(:no_such_offset)
+  source = Layout(zoned)
+  expect convert_one(source, "2023-12-31T24:00:00-01:00", Layout(target)) == expected
+  expect convert_one(source, "2023-12-31T24:00:00+25:00", Layout(target)) fails :no_such_offset
+  expect read_one(source, "2023-12-31T24:00:00+25:00") fails :no_such_offset
 }
 
 test "24:00 has the weekday of the date that it ends, until it's converted" {
   pattern = "Www DD Mmm YYYY hh:mm"
-  expect read(pattern, "Sun 31 Dec 2023 24:00") == :accepted(1_704_067_200)
-  expect read(pattern, "Mon 31 Dec 2023 24:00") == :refused(:wrong_weekday)
-  expect convert(pattern, "Sun 31 Dec 2023 24:00", pattern) == :accepted("Mon 01 Jan 2024 00:00")
+  expect read_one(Layout(pattern), "Sun 31 Dec 2023 24:00") == 1_704_067_200
+  expect read_one(Layout(pattern), "Mon 31 Dec 2023 24:00") fails :wrong_weekday
+  expect convert_one(Layout(pattern), "Sun 31 Dec 2023 24:00", Layout(pattern))
+    == "Mon 01 Jan 2024 00:00"
 }
 
 test "it's the next day's year that the target has to show" {
-  expect read(short, "31/12/69 24:00") == :accepted(3_155_760_000)
-  expect convert(short, "31/12/69 24:00", short) == :refused(:year_does_not_fit)
-  expect convert(short, "31/12/69 24:00", iso) == :accepted("2070-01-01 00:00:00")
-  expect convert(iso, "1969-12-31 24:00:00", short) == :accepted("01/01/70 00:00")
-  expect read(iso, "9999-12-31 24:00:00") == :accepted(253_402_300_800)
-  expect convert(iso, "9999-12-31 24:00:00", iso) == :refused(:year_does_not_fit)
-  expect convert(zoned, "9999-12-31T24:00:00+01:00", iso) == :accepted("9999-12-31 23:00:00")
+  windowed = Layout(short, 1970)
+  expect read_one(windowed, "31/12/69 24:00") == 3_155_760_000
+  expect convert_one(windowed, "31/12/69 24:00", windowed) fails :year_does_not_fit
+  expect convert_one(windowed, "31/12/69 24:00", Layout(iso)) == "2070-01-01 00:00:00"
+  expect convert_one(Layout(iso), "1969-12-31 24:00:00", windowed) == "01/01/70 00:00"
+  expect read_one(Layout(iso), "9999-12-31 24:00:00") == 253_402_300_800
+  expect convert_one(Layout(iso), "9999-12-31 24:00:00", Layout(iso)) fails :year_does_not_fit
+  expect convert_one(Layout(zoned), "9999-12-31T24:00:00+01:00", Layout(iso))
+    == "9999-12-31 23:00:00"
 }
 
 test "the rows around one at 24:00 convert as they would without it" {

@@ -1,5 +1,6 @@
 import sim
 import stamps { Inference, Layout, Reason, RuledOut, infer, narrow }
+import ./helpers { swapped }
 import ./plain { Format }
 
 fn fitting(inference: Inference) -> List<Text> { inference.fits.map(layout => layout.pattern) }
@@ -205,10 +206,6 @@ const times: [Str; 10] = [
 fn samples_of(pattern: Str, seconds: [u32]) -> List<Text> {
   format = Format { pattern, offset_minutes: -300 }
   seconds.map(second => plain.write(format, 86_400 + Int(second) % 3_000_000_000, 1))
-}
-
-fn swapped(pattern: Str) -> Text {
-  pattern.replace("DD", "??").replace("MM", "DD").replace("??", "MM")
 }
 
 fn plainly_refused(pattern: Str, samples: [Text]) -> (Int, Reason)? {

@@ -1,74 +1,69 @@
-import stamps { Layout, Reason, Records }
-import ./plain { Outcome }
+import stamps { Layout, Records }
+import ./helpers { read_one, write_one }
+import ./plain
 
 const access_log = "DD/Mmm/YYYY:hh:mm:ss +zzzz"
 const http = "Www, DD Mmm YYYY hh:mm:ss GMT"
 const mail = "Www, DD Mmm YYYY hh:mm:ss +zzzz"
 
-fn read(pattern: Str, cell: Str, century_window: stamps.CenturyWindow = 1970) -> Outcome<Int> {
-  column = Layout(pattern, century_window).read([cell])
-  :accepted(column.get(0) catch refusal { return :refused(refusal.reason) })
-}
-
-fn write(pattern: Str, value: Int) -> Text { Layout(pattern, 1970).write([value]).get(0) }
-
 test "a month name is read in any capitals" {
   month = each("Oct", "oCT", "OCT", "oct")
-  expect read(access_log, "10/{month}/2000:13:55:36 -0700") == :accepted(971_211_336)
-  expect read("DD-MMM-YY", "01-{month}-70") == :accepted(273 * 86_400)
+  expect read_one(Layout(access_log), "10/{month}/2000:13:55:36 -0700") == 971_211_336
+  expect read_one(Layout("DD-MMM-YY", 1970), "01-{month}-70") == 273 * 86_400
 }
 
 test "a bad month name is refused for what's wrong with it" {
-  expect read(access_log, "10/Okt/2000:13:55:36 -0700") == :refused(:no_such_month)
-  expect read(access_log, "10/0ct/2000:13:55:36 -0700") == :refused(:wrong_character)
-  expect read(access_log, "31/Sep/2000:13:55:36 -0700") == :refused(:no_such_day)
-  expect read(access_log, "10/Ökt/2000:13:55:36 -070") == :refused(:wrong_character)
+  expect read_one(Layout(access_log), "10/Okt/2000:13:55:36 -0700") fails :no_such_month
+  expect read_one(Layout(access_log), "10/0ct/2000:13:55:36 -0700") fails :wrong_character
+  expect read_one(Layout(access_log), "31/Sep/2000:13:55:36 -0700") fails :no_such_day
+  expect read_one(Layout(access_log), "10/Ökt/2000:13:55:36 -070") fails :wrong_character
 }
 
 test "a month name is written in its symbol's capitals" {
-  expect write("DD Mmm YYYY", -1) == "31 Dec 1969"
-  expect write("DD-MMM-YY", 0) == "01-JAN-70"
+  expect write_one(Layout("DD Mmm YYYY"), -1) == "31 Dec 1969"
+  expect write_one(Layout("DD-MMM-YY", 1970), 0) == "01-JAN-70"
 }
 
 test "a month and then a minute aren't taken for a month name" {
-  expect read("YYYYMMmmDDhh", "202403302510") == :accepted(1_711_362_600)
-  expect read(each("YYYYMmmmmDDhh", "YYYYMMMmmDDhh"), "2024Mar302510") == :accepted(1_711_362_600)
+  expect read_one(Layout("YYYYMMmmDDhh"), "202403302510") == 1_711_362_600
+  expect read_one(Layout(each("YYYYMmmmmDDhh", "YYYYMMMmmDDhh")), "2024Mar302510") == 1_711_362_600
 }
 
 test "with AM or PM, the hours run from 01 to 12" {
-  expect read("hh:mm AM", "12:00 AM") == :accepted(0)
-  expect read("hh:mm AM", "12:30 pm") == :accepted(45_000)
-  expect read("hh:mm AM", "11:59 PM") == :accepted(86_340)
-  expect read("hh:mm AM", each("00:30 AM", "13:00 PM")) == :refused(:no_such_hour)
-  expect read("hh:mm AM", each("01:00 XM", "01:00 AN", "13:00 XM")) == :refused(:wrong_character)
+  clock = Layout("hh:mm AM")
+  expect read_one(clock, "12:00 AM") == 0
+  expect read_one(clock, "12:30 pm") == 45_000
+  expect read_one(clock, "11:59 PM") == 86_340
+  expect read_one(clock, each("00:30 AM", "13:00 PM")) fails :no_such_hour
+  expect read_one(clock, each("01:00 XM", "01:00 AN", "13:00 XM")) fails :wrong_character
 }
 
 test "midnight is written as 12 AM, and noon as 12 PM" {
-  expect [0, 3600, 43_199, 43_200, 46_800, -1].map(value => write("hh:mm AM", value))
+  expect [0, 3600, 43_199, 43_200, 46_800, -1].map(value => write_one(Layout("hh:mm AM"), value))
     == ["12:00 AM", "01:00 AM", "11:59 AM", "12:00 PM", "01:00 PM", "11:59 PM"]
-  expect write("amhh", 43_200) == "pm12"
+  expect write_one(Layout("amhh"), 43_200) == "pm12"
 }
 
 test "a weekday has to be its date's" {
-  expect read(http, "Sun, 06 Nov 1994 08:49:37 GMT") == :accepted(784_111_777)
-  expect read(http, "{each("Mon", "Xyz")}, 06 Nov 1994 {each("08", "25")}:49:37 GMT")
-    == :refused(:wrong_weekday)
-  expect read(http, "Sun, 06 Nov 1994 25:49:37 GMT") == :refused(:no_such_hour)
-  expect read(http, "Sun, 31 Nov 1994 08:49:37 GMT") == :refused(:no_such_day)
-  expect read(http, "Su., 31 Nov 1994 08:49:37 GMT") == :refused(:wrong_character)
+  expect read_one(Layout(http), "Sun, 06 Nov 1994 08:49:37 GMT") == 784_111_777
+  wrong = "{each("Mon", "Xyz")}, 06 Nov 1994 {each("08", "25")}:49:37 GMT"
+  expect read_one(Layout(http), wrong) fails :wrong_weekday
+  expect read_one(Layout(http), "Sun, 06 Nov 1994 25:49:37 GMT") fails :no_such_hour
+  expect read_one(Layout(http), "Sun, 31 Nov 1994 08:49:37 GMT") fails :no_such_day
+  expect read_one(Layout(http), "Su., 31 Nov 1994 08:49:37 GMT") fails :wrong_character
 }
 
 test "a weekday is judged in the caller's century window, and before any offset" {
-  expect read("WWW DD-MMM-YY", "SAT 25-DEC-99") == :accepted(946_080_000)
-  expect read("WWW DD-MMM-YY", "SAT 25-DEC-99", 2000) == :refused(:wrong_weekday)
-  expect read(mail, "Sun, 31 Dec 2023 23:30:00 -0100") == :accepted(1_704_069_000)
-  expect read(mail, "Mon, 31 Dec 2023 23:30:00 -0100") == :refused(:wrong_weekday)
+  expect read_one(Layout("WWW DD-MMM-YY", 1970), "SAT 25-DEC-99") == 946_080_000
+  expect read_one(Layout("WWW DD-MMM-YY", 2000), "SAT 25-DEC-99") fails :wrong_weekday
+  expect read_one(Layout(mail), "Sun, 31 Dec 2023 23:30:00 -0100") == 1_704_069_000
+  expect read_one(Layout(mail), "Mon, 31 Dec 2023 23:30:00 -0100") fails :wrong_weekday
 }
 
 test "words belong to the date and time that are written" {
-  expect [0, 43_200, -1].map(value => write("WWW DD-MMM-YYYY hh:mm am", value))
+  expect [0, 43_200, -1].map(value => write_one(Layout("WWW DD-MMM-YYYY hh:mm am"), value))
     == ["THU 01-JAN-1970 12:00 am", "THU 01-JAN-1970 12:00 pm", "WED 31-DEC-1969 11:59 pm"]
-  expect write("Www DD Mmm YYYY", -62_167_219_200) == "Sat 01 Jan 0000"
+  expect write_one(Layout("Www DD Mmm YYYY"), -62_167_219_200) == "Sat 01 Jan 0000"
   expect Layout("Www DD Mmm YYYY hh AM", offset_minutes: -60).write([0]).get(0)
     == "Wed 31 Dec 1969 11 PM"
 }
