@@ -1,5 +1,7 @@
-import stamps { Layout, Records, Unit }
-import ./helpers { convert_one, read_one }
+// 24:00, in reading, converting and inferring.
+
+import stamps { Layout, Records, Unit, infer, narrow }
+import ./helpers { convert_one, fitting, read_one, ruled_out }
 
 const iso = "YYYY-MM-DD hh:mm:ss"
 const zoned = "YYYY-MM-DDThh:mm:ss+zz:zz"
@@ -94,4 +96,22 @@ test "the rows around one at 24:00 convert as they would without it" {
   row = each(0, 31, 32, 69)
   (cells[row], expected[row]) = ("99-12-31 24:00:00.000-00:00", "00-01-01 00:00:00.000-00:00")
   expect layout.convert(cells, layout, "").all() == expected.join("").bytes
+}
+
+test "a sample at 24:00 fits, and one that's later in that hour doesn't" {
+  samples: List<Str> = ["15/03/2024 23:30", "15/03/2024 24:00"]
+  pattern = "DD/MM/YYYY hh:mm"
+  expect fitting(infer(samples, 1970)) == [pattern]
+  expect each(infer(samples, 1970), narrow([Layout(pattern)], samples)).only().pattern == pattern
+
+  later = samples + ["15/03/2024 24:30"]
+  expect ruled_out(infer(later, 1970)).has((pattern, 2, :no_such_hour))
+  expect ruled_out(narrow([Layout(pattern)], later)) == [(pattern, 2, :no_such_hour)]
+}
+
+test "the end of a year is only taken for hour 24 if zeros for the minutes follow it" {
+  expect fitting(infer(["25122024"], 1970)) == ["DDMMYYYY"]
+  expect fitting(infer(["251220240030"], 1970)) == ["DDMMYYYYhhmm"]
+  expect fitting(infer(["251220240000"], 1970)) == ["DDMMYYYYhhmm", "YYMMDDhhmmss", "DDMMYYhhmmss"]
+  expect fitting(infer(["2400"], 1970)) == ["YYYY", "hhmm"]
 }

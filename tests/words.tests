@@ -1,6 +1,8 @@
-import stamps { Layout, Records }
-import ./helpers { read_one, write_one }
-import ./plain
+// Month names, weekdays and AM/PM, in reading, writing, converting and inferring.
+
+import stamps { Layout, Records, infer }
+import ./helpers { copies, doubt, either_order, fitting, proposed, read_one, ruled_out, write_one }
+import ./plain { Format }
 
 const access_log = "DD/Mmm/YYYY:hh:mm:ss +zzzz"
 const http = "Www, DD Mmm YYYY hh:mm:ss GMT"
@@ -111,7 +113,7 @@ fn try_every_byte(pattern: Str, sample: Str) {
   found = Layout(pattern, 1970).read_records(Records { bytes, stride: sample.size })
   for at, row in rows {
     expect (row, plain.outcome(() => found.get(at) catch refusal { fail refusal.reason }))
-      == (row, plain.outcome(() => plain.read(plain.Format { pattern }, row, 1)))
+      == (row, plain.outcome(() => plain.read(Format { pattern }, row, 1)))
   }
 }
 
@@ -119,4 +121,70 @@ test "a word's columns accept only its own letters" {
   try_every_byte(each("MmmYY", "MMMYY"), "Jun24")
   try_every_byte(each("hhAM", "hham"), each("10Am", "02pM"))
   try_every_byte(each("WwwDDMMYY", "WWWDDMMYY"), "Sat251299")
+}
+
+test "a sample with words has exactly one fit, whatever its capitals" {
+  (sample, pattern) = each(
+    ("10/Oct/2000:13:55:36 -0700", "DD/Mmm/YYYY:hh:mm:ss +zzzz"),
+    ("Sun, 06 Nov 1994 08:49:37 GMT", "Www, DD Mmm YYYY hh:mm:ss GMT"),
+    ("25-DEC-99", "DD-Mmm-YY"),
+    ("25DEC1999", "DDMmmYYYY"),
+    ("Dec 25, 2023", "Mmm DD, YYYY"),
+    ("Mar-2024", "Mmm-YYYY"),
+    ("12/25/2023 03:15:00 pm", "MM/DD/YYYY hh:mm:ss AM"),
+    ("Wed Oct 10 20:19:24 +0000 2018", "Www Mmm DD hh:mm:ss +zzzz YYYY"),
+    ("Tue 05/03/2024", "Www DD/MM/YYYY"),
+  )
+  expect fitting(infer([sample], 1970)) == [pattern]
+  expect fitting(infer([sample, sample.upper_ascii()], 1970)) == [pattern]
+}
+
+test "a wrong weekday rules a layout out, and counts toward near misses" {
+  expect ruled_out(infer(["Tue 05/03/2024"], 1970)) == [("Www MM/DD/YYYY", 0, :wrong_weekday)]
+  expect doubt(infer(copies(19, "Sat 02/03/2024") + ["Tue 05/03/2024"], 1970))
+    == ("Www DD/MM/YYYY", [("Www MM/DD/YYYY", 19, :wrong_weekday)])
+}
+
+test "words may leave two layouts that fit" {
+  expect fitting(infer(["Sat 02/03/2024"], 1970)) == ["Www DD/MM/YYYY", "Www MM/DD/YYYY"]
+  expect fitting(infer(["05-Mar-24"], 1970)) == ["YY-Mmm-DD", "DD-Mmm-YY"]
+}
+
+test "nothing is proposed for a date with no year, or for any other word" {
+  expect proposed(each("25-Mar", "Oct 15 13:15:36", "25 March 2024", "12/25/2023 03:15 PM EST"))
+    == []
+}
+
+test "each usual layout is found with words too" {
+  year = each("YYYY", "YY")
+  (month, separator) = each(("Mmm", "/"), ("Mmm", " "), ("Mmm", ""), ("MM", "-"))
+  (weekday, mark) = each(("", " AM"), ("Www, ", ""), ("Www ", "AM"))
+  offset = each("", " +zz:zz")
+  var patterns = List<Text>(), refused = List<Text>()
+  for date in ["Y M D", "Y D M", "D M Y", "M D Y"] {
+    day = date.replace(" ", separator).replace("Y", year).replace("M", month).replace("D", "DD")
+    patterns += ["{day}{offset}", "{day} hh{mark}{offset}"]
+
+    // The date's last two digits may as well be the hour.
+    if year == "YY" and separator == " " and not day.ends_with("Mmm") {
+      refused.push("{day} hh{mark}{offset}")
+    }
+
+    for time in ["hh:mm{mark}", "hh:mm:ss.fff{mark}"] {
+      patterns += ["{day} {time}{offset}", "{time}{offset} {day}", "{time} {day}{offset}"]
+    }
+  }
+
+  patterns += ["hh:mm", "hh:mm:ss", "hh:mm:ss.ffffff"].map(
+    time => "Mmm DD {time}{mark}{offset} YYYY"
+  )
+  for pattern in patterns {
+    sample =
+      plain.write(Format { pattern: weekday + pattern, offset_minutes: -300 }, either_order, 1)
+    if refused.has(pattern) {
+      expect proposed(sample) == []
+    } else {
+      expect (sample, fitting(infer([sample], 1970)).has(weekday + pattern)) == (sample, true)
+    }
+  }
 }
