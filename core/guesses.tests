@@ -93,17 +93,21 @@ test "every proposal is a pattern as wide as its sample" (pieces: List<u8>) {
   }
 }
 
+// Returns one of `starts`, and what it becomes as each piece adds one of `texts` to it.
+fn growing_samples(starts: [Str], start: u8, texts: [Str], pieces: [u8]) -> List<Text> {
+  var samples: List<Text> = [starts[start % starts.size]]
+  for at, piece in pieces { samples.push(samples[at] + texts[piece % texts.size]) }
+  samples
+}
+
 test "day-first and month-first are always proposed together" (start: u8, pieces: List<u8>) {
   starts = ["", "20240102", "01/02/03", "01.02.2024", "10:20 01-02-", "2024:01:02 10:20:30"]
   texts = ["2024", "01", "02", "123", "-05", "+01", ":30", ".", "/", "-", " ", "T", "GMT", `\`]
-  var sample = copy starts[start % starts.size]
-  for piece in pieces.first_items(10) {
+  for sample in growing_samples(starts, start, texts, pieces.first_items(10)) {
     proposed = patterns_for(sample)
     for text in proposed {
       if text.contains("DD") { expect proposed.has(swapped(text)) }
     }
-
-    sample.add(texts[piece % texts.size])
   }
 }
 
@@ -253,9 +257,7 @@ test "a sample loses its proposals exactly when one of them is refused" {
 test "no plan that's skipped would have proposed anything" (start: u8, pieces: List<u8>) {
   starts = ["", "20240102", "01/02/03 10", "10:20:30", "10:20+01 01.02.", "2024-01-02T10:20:30."]
   texts = ["2024", "01", "02", "123", "-05", "+01", ":30", ".", " ", "T", "Z"]
-  var sample = copy starts[start % starts.size]
-  for piece in pieces.first_items(8) {
-    sample.add(texts[piece % texts.size])
+  for sample in growing_samples(starts, start, texts, pieces.first_items(8)) {
     expect patterns_for(sample) == plain_patterns_for(sample)
   }
 }
@@ -266,9 +268,7 @@ test "with words too, each proposal is as wide as its sample, and none is skippe
 ) {
   starts = ["", "Mon ", "25DEC99", "Oct 15 ", "10:20", "sat 01/02/2024 ", "Wed Oct 10 20:19:24"]
   texts = ["2024", "01", "12", "-05", ":30", " ", " ", "-", "Mar", "pm", " AM", "Tue", " GMT", `\`]
-  var sample = copy starts[start % starts.size]
-  for piece in pieces.first_items(6) {
-    sample.add(texts[piece % texts.size])
+  for sample in growing_samples(starts, start, texts, pieces.first_items(6)) {
     proposed = patterns_for(sample)
     expect proposed == plain_patterns_for(sample)
     for text in proposed {
