@@ -46,12 +46,12 @@ test "a sample whose hour could be its year proposes nothing" {
   expect proposes_nothing([sample])
 }
 
-test only_pattern {
-  "25 Dec 99 10.20"              => "DD Mmm YY hh.mm"
-  "25-DEC-99 10.20.30.123456 AM" => "DD-Mmm-YY hh.mm.ss.ffffff AM"
-  "25DEC99:10:20:30"             => "DDMmmYY:hh:mm:ss"
-  "Dec 25, 99"                   => "Mmm DD, YY"
-  "Dec 25, 2023 10 AM"           => "Mmm DD, YYYY hh AM"
+test "a year that couldn't be an hour is still taken for the year" {
+  expect only_pattern("25 Dec 99 10.20") == "DD Mmm YY hh.mm"
+  expect only_pattern("25-DEC-99 10.20.30.123456 AM") == "DD-Mmm-YY hh.mm.ss.ffffff AM"
+  expect only_pattern("25DEC99:10:20:30") == "DDMmmYY:hh:mm:ss"
+  expect only_pattern("Dec 25, 99") == "Mmm DD, YY"
+  expect only_pattern("Dec 25, 2023 10 AM") == "Mmm DD, YYYY hh AM"
 }
 
 test "nothing fits a month's name and a day before a time, however the time is written" {
@@ -79,11 +79,11 @@ test "a sample whose offset could be the end of an interval proposes nothing" {
   expect proposes_nothing([sample])
 }
 
-test only_reading {
-  "2024-03-25T14:00-05:00"    => 1_711_393_200
-  "2024-03-25 14:00:00-05:00" => 1_711_393_200
-  "2024-03-25 14:00 -05:00"   => 1_711_393_200
-  "2024-03-25 14:00-0500"     => 1_711_393_200
+test "an offset that couldn't end an interval is still applied" {
+  expect only_reading("2024-03-25T14:00-05:00") == 1_711_393_200
+  expect only_reading("2024-03-25 14:00:00-05:00") == 1_711_393_200
+  expect only_reading("2024-03-25 14:00 -05:00") == 1_711_393_200
+  expect only_reading("2024-03-25 14:00-0500") == 1_711_393_200
 }
 
 test "a sample that proposes nothing is still read by another's layout, or the caller's" {
@@ -121,10 +121,10 @@ test "a file name whose offset could be a fraction proposes nothing" {
   expect proposes_nothing([each("2024-10-25T14-16-08-05-00", "20241025T14-16-08-05-00")])
 }
 
-test only_reading {
-  "2024-10-25T14-16-08-123Z"   => 1_729_865_768
-  "2024-10-25T14-16-08-123-05" => 1_729_883_768
-  "2024-10-25T14-16-08.12-05"  => 1_729_883_768
+test "a file name whose fraction couldn't be an offset is still read" {
+  expect only_reading("2024-10-25T14-16-08-123Z") == 1_729_865_768
+  expect only_reading("2024-10-25T14-16-08-123-05") == 1_729_883_768
+  expect only_reading("2024-10-25T14-16-08.12-05") == 1_729_883_768
 }
 
 test "a timestamp whose colons were replaced keeps its instant, or isn't read at all" {
@@ -152,11 +152,11 @@ test "a universal time with a local offset after it proposes nothing" {
   expect proposes_nothing([sample])
 }
 
-test only_reading {
-  "2024-03-25 14:08:30 GMT+0200"    => 1_711_368_510
-  "2024-03-25 14:08:30 UTC +02:00"  => 1_711_368_510
-  "2024-03-25 14:08:30 (UTC+02:00)" => 1_711_368_510
-  "2024-03-25 14:08:30 +0000 UTC"   => 1_711_375_710
+test "an offset that belongs to its UTC or GMT is still applied" {
+  expect only_reading("2024-03-25 14:08:30 GMT+0200") == 1_711_368_510
+  expect only_reading("2024-03-25 14:08:30 UTC +02:00") == 1_711_368_510
+  expect only_reading("2024-03-25 14:08:30 (UTC+02:00)") == 1_711_368_510
+  expect only_reading("2024-03-25 14:08:30 +0000 UTC") == 1_711_375_710
 }
 
 test "a time that's marked as universal stays so, whatever zone is named after it" {
@@ -190,12 +190,12 @@ test "a sample whose offset could be its year proposes nothing" {
   expect proposes_nothing([sample])
 }
 
-test only_reading {
-  "14:08:30 25-03-2024"       => 1_711_375_710
-  "14:08:30,25-Mar-2024"      => 1_711_375_710
-  "14:08:30 - 25-03-2024"     => 1_711_375_710
-  "14:08:30 2024-03-25"       => 1_711_375_710
-  "14:08:30 +0100 25/03/2024" => 1_711_372_110
+test "a year that couldn't be an offset is still read after a time" {
+  expect only_reading("14:08:30 25-03-2024") == 1_711_375_710
+  expect only_reading("14:08:30,25-Mar-2024") == 1_711_375_710
+  expect only_reading("14:08:30 - 25-03-2024") == 1_711_375_710
+  expect only_reading("14:08:30 2024-03-25") == 1_711_375_710
+  expect only_reading("14:08:30 +0100 25/03/2024") == 1_711_372_110
 }
 
 test "a year may follow a hyphen in a sample that has an offset too" {
@@ -226,14 +226,14 @@ test "a time that comes first is read with its offset and its own year, or not a
   }
 }
 
-// README.md gives these as its limit. They match no rule, so they keep their proposals.
-test only_pattern {
-  "Oct-15-13:15:36"        => "Mmm-DD-YY:hh:mm"
-  "25 Oct 1415"            => "DD Mmm YYYY"
-  "Oct 15 10"              => "Mmm DD YY"
-  "1400-1430"              => "hhmm+zzzz"
-  "2024-03-25T14:00-14:30" => "YYYY-MM-DDThh:mm+zz:zz"
-  "13:15:36 15-Oct-0700"   => "hh:mm:ss DD-Mmm-YYYY"
-  "14:08-02-Mar-24-0500"   => "hh:mm+zz-Mmm-DD-YYYY"
-  "2024-10-25T14-16-05-30" => "YYYY-MM-DDThh-mm-ss-ff"
+// These match none of the rules.
+test "the samples that README.md gives as its limit keep their wrong layouts" {
+  expect only_pattern("Oct-15-13:15:36") == "Mmm-DD-YY:hh:mm"
+  expect only_pattern("25 Oct 1415") == "DD Mmm YYYY"
+  expect only_pattern("Oct 15 10") == "Mmm DD YY"
+  expect only_pattern("1400-1430") == "hhmm+zzzz"
+  expect only_pattern("2024-03-25T14:00-14:30") == "YYYY-MM-DDThh:mm+zz:zz"
+  expect only_pattern("13:15:36 15-Oct-0700") == "hh:mm:ss DD-Mmm-YYYY"
+  expect only_pattern("14:08-02-Mar-24-0500") == "hh:mm+zz-Mmm-DD-YYYY"
+  expect only_pattern("2024-10-25T14-16-05-30") == "YYYY-MM-DDThh-mm-ss-ff"
 }
