@@ -2,15 +2,19 @@
 
 import stamps { Layout, Records, Unit }
 import time
+import ./plain
 import ./trials { check, check_proposals }
 
 fn main() {
-  trials.try_many(0)
+  for first_seed in [0, 3000] { trials.try_many(first_seed) }
   try_every_date()
   try_every_midnight()
   try_every_day_end()
+  try_every_weekday()
+  try_every_name()
   try_every_bad_sample()
   try_odd_samples()
+  try_odd_words()
 }
 
 // Reads one column of 4.6 million rows: every year, with months 0 to 13 and days 0 to 32.
@@ -78,6 +82,47 @@ fn try_every_day_end() {
   }
 }
 
+// Compares a time on every date with the standard library's HTTP dates, and with the same time in
+// digits. Then it gives each date another weekday.
+fn try_every_weekday() {
+  http = Layout("Www, DD Mmm YYYY hh:mm:ss GMT")
+  (clock, digits) = (Layout("WWW DD-MMM-YYYY hh:mm:ss am"), Layout("YYYYMMDDhhmmss"))
+  values = List.filled_by(3_652_425, day => (day - 719_528) * 86_400 + day * 7919 % 86_400)
+  known = values.map(value => time.format_http(Moment.from_seconds(value)))
+  cells = known.map(cell => cell[..])
+  check(http.write(values, ending: "").all() == known.join("").bytes, "writing weekdays")
+  check(http.read(cells).all() == values, "reading weekdays")
+  check(http.convert(cells, digits).all() == digits.write(values).all(), "converting to digits")
+
+  converted = http.convert(cells, clock, "")
+  records = Records { bytes: converted.all(), stride: clock.width() }
+  check(clock.read_records(records).all() == values, "reading a 12-hour clock back")
+
+  wrong = List.filled_by(known.size, row => {
+    known[(row + 1 + row % 6) % known.size][..3] + known[row][3..]
+  })
+
+  refused = http.read(wrong.map(cell => cell[..])).refusals
+  check(refused.count(each => each.reason is :wrong_weekday) == known.size, "refusing weekdays")
+}
+
+// Puts every three bytes from '@' to '{' in the place of a month, and of a weekday.
+fn try_every_name() {
+  for (pattern, rest) in [("MmmYYYY", "2024"), ("WwwYYYYMMDD", "20240229")] {
+    rows = List.filled_by(60 * 60 * 60, at => {
+      concat([['@' + u8(at / 3600), '@' + u8(at / 60 % 60), '@' + u8(at % 60)], rest])
+    })
+
+    bytes = rows.flat_map(row => row)
+    column = Layout(pattern).read_records(Records { bytes, stride: pattern.size })
+    for at, row in rows {
+      found = plain.outcome(() => column.get(at) catch refusal { fail refusal.reason })
+      expected = plain.outcome(() => plain.read(plain.Format { pattern }, row, 1))
+      check(found == expected, "reading {row.utf8_lossy()}")
+    }
+  }
+}
+
 // Puts the one sample that rules month-first out in each of the first 2,000 rows in turn, and then
 // around each multiple of 1,024 rows that follows the first batch.
 fn try_every_bad_sample() {
@@ -120,6 +165,28 @@ fn try_odd_samples() {
           }
 
           check_proposals(sample)
+        }
+      }
+    }
+  }
+}
+
+// The same, with awkward texts and words in every two places of some samples.
+fn try_odd_words() {
+  texts = ["", " ", "+", "-", ":", `\`, "T", "GMT", "Mar", " may ", "SUN", "pm", " AM ", "01"]
+  samples = [
+    "01 02 2003",
+    "01Mar02",
+    "Mar 01 02:03:04 +0506 2007",
+    "Mon 01/02/03 04:05",
+    "01:02 PM Mar 03 04",
+  ]
+  for usual in samples {
+    for second in 0..=usual.size {
+      for first in 0..=second {
+        for choice in 0..texts.size.pow(2) {
+          (early, late) = (texts[choice / texts.size], texts[choice % texts.size])
+          check_proposals("{usual[..first]}{early}{usual[first..second]}{late}{usual[second..]}")
         }
       }
     }

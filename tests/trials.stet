@@ -1,6 +1,5 @@
-// Compares the package with the plain version, on random layouts and rows. The tests and the
-// scripts in test/ all run these, since only a built program uses the processor's vector
-// instructions.
+// Compares the package with the plain version, on random layouts and rows. Both trials.tests and
+// built.stet run these, since only a built program uses the processor's vector instructions.
 
 import random { Rng }
 import stamps { IntColumn, Layout, Records, Refusal, TextColumn, Unit }
