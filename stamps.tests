@@ -156,6 +156,13 @@ test "a year that would read back as another is refused" {
   expect write_one(Layout(iso), far) fails :year_does_not_fit
 }
 
+test "a layout with no date still writes only the years 0000 to 9999" {
+  clock = Layout("hh:mm")
+  expect write_one(clock, 253_402_300_799) == "23:59"
+  expect write_one(clock, -62_167_219_200) == "00:00"
+  expect write_one(clock, each(253_402_300_800, -62_167_219_201)) fails :year_does_not_fit
+}
+
 test "converting moves the digits, and refuses impossible dates" {
   column =
     Layout("DD/MM/YY", 1950).convert(["31/12/49", "31/11/49", "01/01/50"], Layout("YYYY-MM-DD"))

@@ -54,6 +54,11 @@ test "a mistaken pattern is refused" {
   expect Pattern.parse("hh:mm.fff") fails :missing_field(:second)
 }
 
+test "a weekday's missing day is reported first, and then AM/PM's missing hour" {
+  expect Pattern.parse("Www AM") fails :missing_field(:day)
+  expect Pattern.parse(each("DD AM", "Www DD AM")) fails :missing_field(:hour)
+}
+
 data Symbol { text: Str, picture: Str, fields: List<(Field, Size, Size)> = [] }
 
 // Each field's first column is counted from the symbol's own start.

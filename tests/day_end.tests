@@ -1,6 +1,6 @@
 // 24:00, in reading, converting and inferring.
 
-import stamps { Layout, Records, Unit, infer, narrow }
+import stamps { Layout, Records, Refusal, Unit, infer, narrow }
 import ./helpers { convert_one, fitting, read_one, ruled_out }
 
 const iso = "YYYY-MM-DD hh:mm:ss"
@@ -69,6 +69,26 @@ test "24:00 keeps or changes its offset as any row does" {
   expect read_one(source, "2023-12-31T24:00:00+25:00") fails :no_such_offset
 }
 
+test "24:00 moves between the farthest offsets" {
+  pattern = "YYYY-MM-DD hh:mm"
+  (west, east) = (Layout(pattern, offset_minutes: -1439), Layout(pattern, offset_minutes: 1439))
+  expect convert_one(west, "2024-02-28 24:00", east) == "2024-03-01 23:58"
+  expect convert_one(west, "2024-02-28 23:59", east) == "2024-03-01 23:57"
+  expect convert_one(east, "2024-02-29 24:00", west) == "2024-02-28 00:02"
+}
+
+test "a record at 24:00 is converted to words at another offset, beside refused ones" {
+  source = Layout("YY-MM-DD hh:mm", 1970, 60)
+  target = Layout("Www DD Mmm YYYY hh:mm AM +zz:zz", offset_minutes: -210)
+  bytes = "a,24-02-28 24:00;b,23-02-29 10:00;c,24-03-01 04:30;d,24-03"
+  column = source.convert_records(Records { bytes, stride: 17, start: 2 }, target)
+  expect column.size() == 4
+  expect column.get(0) == "Wed 28 Feb 2024 07:30 PM -03:30"
+  expect column.get(1) fails Refusal { row: 1, reason: :no_such_day }
+  expect column.get(2) == "Fri 01 Mar 2024 12:00 AM -03:30"
+  expect column.get(3) fails Refusal { row: 3, reason: :wrong_width }
+}
+
 test "24:00 has the weekday of the date that it ends, until it's converted" {
   pattern = "Www DD Mmm YYYY hh:mm"
   expect read_one(Layout(pattern), "Sun 31 Dec 2023 24:00") == 1_704_067_200
@@ -87,6 +107,12 @@ test "it's the next day's year that the target has to show" {
   expect convert_one(Layout(iso), "9999-12-31 24:00:00", Layout(iso)) fails :year_does_not_fit
   expect convert_one(Layout(zoned), "9999-12-31T24:00:00+01:00", Layout(iso))
     == "9999-12-31 23:00:00"
+}
+
+test "the next day's year has to be in the calendar, even for a target with no date" {
+  (source, clock) = (Layout(iso), Layout("hh:mm"))
+  expect convert_one(source, "9999-12-30 24:00:00", clock) == "00:00"
+  expect convert_one(source, "9999-12-31 24:00:00", clock) fails :year_does_not_fit
 }
 
 test "the rows around one at 24:00 convert as they would without it" {

@@ -86,6 +86,12 @@ test "an offset that couldn't end an interval is still applied" {
   expect only_reading("2024-03-25 14:00-0500") == 1_711_393_200
 }
 
+test "the T of GMT rules out an interval, but that of a month or a weekday doesn't" {
+  expect only_pattern("2024-03-25 GMT14:00-14:30") == "YYYY-MM-DD GMThh:mm+zz:zz"
+  expect proposes_nothing([each("2024-25-OCT14:00-14:30", "SAT14:00-14:30 30/03/2024")])
+  expect only_pattern("2024-25-OCT14:00+14:30") == "YYYY-DD-Mmmhh:mm+zz:zz"
+}
+
 test "a sample that proposes nothing is still read by another's layout, or the caller's" {
   (minus, plus) = ("2024-03-25 14:00-05:00", "2024-03-25 14:00+01:00")
   layout = each(infer([minus, plus], 1970), infer([plus, minus], 1970)).only()

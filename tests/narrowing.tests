@@ -1,7 +1,7 @@
 // Which of the layouts that are tried fit the samples, and which row rules each other one out.
 
 import stamps { Layout, Reason, infer, narrow }
-import ./helpers { dates, doubt, fitting, ruled_out, swapped, times }
+import ./helpers { dates, doubt, fitting, ruled_out, swapped, times, write_one }
 import ./plain { Format }
 
 test "day-first and month-first are both reported while both fit" {
@@ -60,6 +60,15 @@ test "samples that say Z, UTC or GMT are universal, whatever offset infer is giv
     ("2024-03-25T10:20:30", 1_711_358_430),
   )
   expect infer([sample], 1970, 60).only().read([sample]).all() == [seconds]
+}
+
+test "infer gives its offset only to a layout whose rows state none" {
+  (sample, written) = each(
+    ("2024-03-25T10:00+01:00", "1970-01-01T00:00+00:00"),
+    ("2024-03-25T10:00Z", "1970-01-01T00:00Z"),
+    ("2024-03-25T10:00", "1970-01-01T05:30"),
+  )
+  expect write_one(infer([sample], 1970, 330).only(), 0) == written
 }
 
 test "a caller's own layouts can be narrowed" {

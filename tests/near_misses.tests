@@ -14,6 +14,15 @@ test "one mistyped date doesn't leave only() with the wrong layout" {
   expect doubt(inference) == ("YY/MM/DD", [("DD/MM/YY", 31, :no_such_day)])
 }
 
+test "only the samples of narrow's own call count toward a near miss" {
+  samples = march("24") + ["30/02/24"]
+  cells = samples.map(sample => sample[..])
+  earlier = infer(cells[..30], 1970)
+  expect fitting(earlier) == ["YY/MM/DD", "DD/MM/YY"]
+  expect narrow(earlier.fits, cells[30..]).only().pattern == "YY/MM/DD"
+  expect doubt(narrow(earlier.fits, cells)) == ("YY/MM/DD", [("DD/MM/YY", 31, :no_such_day)])
+}
+
 test "one leap second doesn't leave only() with the wrong layout" {
   inference = infer(copies(19, "20240315141552") + ["20240315235960"], 1970)
   expect fitting(inference) == ["YYDDMMhhmmssff"]

@@ -31,6 +31,16 @@ test "an offset may come last when the time comes first" {
   expect fitting(infer(["14:08 15/03/99 -0500"], 1970)) == ["hh:mm DD/MM/YY +zzzz"]
 }
 
+test "no proposal is preferred, even where no sample could decide" {
+  expect fitting(infer(["2024-03"], 1970)) == ["YYYY-MM", "hhmm+zz"]
+  expect fitting(infer(["2024-03-15-14"], 1970)) == ["YYYY-MM-DD-hh", "YYYY-MM-DD+zz"]
+}
+
+test "a date with two separators has to be set apart from its time" {
+  expect fitting(infer(["24/12-99 10:20"], 1970)) == ["DD/MM-YY hh:mm"]
+  expect proposed("24/12-99_10:20") == []
+}
+
 test "a negative year or time isn't read as a positive one" {
   expect fitting(infer([each("-0044-03-15", "-01:30", "10:20 25/12 -0500")], 1970)) == []
 }
