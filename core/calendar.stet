@@ -180,44 +180,3 @@ pub inline fn year_in_window(digits: u16, first_year: u16) -> u16 {
   year = first_year / 100 * 100 + digits
   if year < first_year { year + 100 } else { year }
 }
-
-// Together, these say that day numbers count real days from the epoch.
-pub proof fn days_are_counted_in_order(year: u16, month: u16, day: u16) {
-  require year <= 9999, exists(year, month, day)
-
-  spec tomorrow = day_number(year, month, day) + 1
-
-  claim day_number(1970, 1, 1) == epoch_day
-  claim if exists(year, month, day + 1) {
-    day_number(year, month, day + 1) == tomorrow
-  } else if month < 12 {
-    day_number(year, month + 1, 1) == tomorrow
-  } else {
-    day_number(year + 1, 1, 1) == tomorrow
-  }
-}
-
-pub proof fn date_of_undoes_day_number(number: u32) {
-  require first_day <= number <= last_day
-
-  spec date = date_of(number)
-
-  claim date.year <= 9999 and exists(date.year, date.month, date.day)
-  claim day_number(date.year, date.month, date.day) == number
-}
-
-// With `days_are_counted_in_order`, this says that converting moves a date by the days it should.
-pub proof fn nearby_counts_days(date: Date, days: i16) {
-  require date.year <= 9999, exists(date.year, date.month, date.day), -28 <= days <= 28
-  require date.year > 0 or date.month > 1 or date.day + days >= 1
-
-  spec moved = nearby(date, days)
-
-  claim exists(moved.year, moved.month, moved.day) and moved.year <= 10_000
-  claim Int(day_number(moved.year, moved.month, moved.day))
-    == Int(day_number(date.year, date.month, date.day)) + days
-
-  day_number_counts_from_epoch(date.year, date.month, date.day)
-  day_number_counts_from_epoch(moved.year, moved.month, moved.day)
-  cases Int(date.month)
-}

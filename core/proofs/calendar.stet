@@ -5,6 +5,32 @@ pub proof fn day_number_counts_from_epoch(year: u16, month: u16, day: u16) {
   claim day_number(year, month, day) == days_from_epoch(year, month, day) + epoch_day
 }
 
+// No proof needs this. It guards against a slip that `day_number` and `days_from_epoch` might
+// share, by saying that the epoch has its number and that each day is one more than the last.
+pub proof fn days_are_counted_in_order(year: u16, month: u16, day: u16) {
+  require year <= 9999, exists(year, month, day)
+
+  spec tomorrow = day_number(year, month, day) + 1
+
+  claim day_number(1970, 1, 1) == epoch_day
+  claim if exists(year, month, day + 1) {
+    day_number(year, month, day + 1) == tomorrow
+  } else if month < 12 {
+    day_number(year, month + 1, 1) == tomorrow
+  } else {
+    day_number(year + 1, 1, 1) == tomorrow
+  }
+}
+
+pub proof fn date_of_undoes_day_number(number: u32) {
+  require first_day <= number <= last_day
+
+  spec date = date_of(number)
+
+  claim date.year <= 9999 and exists(date.year, date.month, date.day)
+  claim day_number(date.year, date.month, date.day) == number
+}
+
 pub proof fn weekday_counts_days(year: u16, month: u16, day: u16) {
   require year <= 9999, exists(year, month, day)
   claim weekday(year, month, day) == weekday_of(year, month, day)
@@ -55,6 +81,22 @@ pub proof fn two_steps_find_the_date(number: u32) {
   spec date = date_in_century(steps.0, steps.1)
 
   claim if number <= last_day { date == date_at(number - epoch_day) } else { date.year == 10_000 }
+}
+
+// With `days_are_counted_in_order`, this says that converting moves a date by the days it should.
+pub proof fn nearby_counts_days(date: Date, days: i16) {
+  require date.year <= 9999, exists(date.year, date.month, date.day), -28 <= days <= 28
+  require date.year > 0 or date.month > 1 or date.day + days >= 1
+
+  spec moved = nearby(date, days)
+
+  claim exists(moved.year, moved.month, moved.day) and moved.year <= 10_000
+  claim Int(day_number(moved.year, moved.month, moved.day))
+    == Int(day_number(date.year, date.month, date.day)) + days
+
+  day_number_counts_from_epoch(date.year, date.month, date.day)
+  day_number_counts_from_epoch(moved.year, moved.month, moved.day)
+  cases Int(date.month)
 }
 
 // This covers the year 0 too. A date that leaves the calendar gets a year that no layout shows.
