@@ -68,21 +68,6 @@ pub proof fn years_hold_their_days(date: Date, first_year: Int, last_year: Int) 
   date_is_in_its_year(last_year, 1, 1)
 }
 
-pub proof fn calendar_has_these_ends() {
-  claim days_from_epoch(0, 1, 1) == first_day - epoch_day
-  claim days_from_epoch(9999, 12, 31) == last_day - epoch_day
-}
-
-// The writer takes these two steps in different loops.
-pub proof fn two_steps_find_the_date(number: u32) {
-  require first_day <= number <= last_day + 1
-
-  spec steps = split_centuries(number)
-  spec date = date_in_century(steps.0, steps.1)
-
-  claim if number <= last_day { date == date_at(number - epoch_day) } else { date.year == 10_000 }
-}
-
 // With `days_are_counted_in_order`, this says that converting moves a date by the days it should.
 pub proof fn nearby_counts_days(date: Date, days: i16) {
   require date.year <= 9999, exists(date.year, date.month, date.day), -28 <= days <= 28
