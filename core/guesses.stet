@@ -3,13 +3,8 @@
 // compile to.
 
 import ./pattern { universal_marks }
+import ./plans { Order, Plan, is_word }
 import ./words
-
-// The pattern symbols that a timestamp might have, and the order of its three parts.
-data Plan { date: List<Text>, time: List<Text>, offset: List<Text>, order: Order }
-
-// In the last of these, `date` has only the month and the day.
-type Order = date_time_offset | time_offset_date | time_date_offset | date_time_offset_year
 
 // A symbol, and the text between it and the symbol before it.
 data Placed { gap: Str, symbol: Str }
@@ -17,49 +12,14 @@ data Placed { gap: Str, symbol: Str }
 // A suspect pattern could read every row of a column, and still give the wrong times.
 data Proposal { pattern: Text, is_suspect: Bool }
 
-// Bit `n` stands for the place that has `n` digits before it.
-type Breaks = u32
-
-// `breaks` has the places where a symbol begins.
-data Listed { plan: Plan, breaks: Breaks }
-
-const most_digits = 27
-const plans_by_digits = List.filled_by(most_digits + 1, digits => plans_with(plans, digits))
-
-const named_plans_by_digits =
-  List.filled_by(most_digits + 1, digits => plans_with(named_plans, digits))
-
-const plans = all_plans("MM")
-const named_plans = all_plans("Mmm")
-
 pub fn patterns_for(sample: Str) -> List<Text> {
-  var digits = 0, breaks: Breaks = 0
-  for at, byte in sample.bytes {
-    if not byte.is_digit() { continue }
-    if digits == most_digits { return [] }
-    if at > 0 and not sample[at - 1].is_digit() { breaks |= u32(1) << digits }
-    digits += 1
-  }
-
+  outline = plans.outline_of(sample) else return []
   marked = mark_words(sample) else return []
-  listed_plans = if marked.has_month {
-    named_plans_by_digits[digits]
-  } else {
-    plans_by_digits[digits]
-  }
-
-  // Most plans would have punctuation inside a symbol, and needn't be tried.
-  proposals = listed_plans.filter_map(listed => {
-    if breaks & ~listed.breaks == 0 { listed.plan.proposal_for(marked) } else { none }
-  })
+  proposals = outline.plans(marked.has_month).filter_map(plan => proposal_for(plan, marked))
 
   // Dropping just the suspect ones could leave another wrong pattern as the only fit.
   if proposals.any(each => each.is_suspect) { return [] }
   proposals.map(each => each.pattern)
-}
-
-fn plans_with(all: [Plan], digits: Int) -> List<Listed> {
-  all.filter(plan => plan.digits() == digits).map(plan => Listed { plan, breaks: plan.breaks() })
 }
 
 // A sample with "mmm", "www" or "am" in place of each of its words. It has no other small letters.
@@ -97,110 +57,36 @@ fn is_taken_as_it_stands(run: [u8]) -> Bool {
     or universal_marks.any(mark => mark.bytes == run)
 }
 
-// `month` is the month's symbol. With a name, these are only the plans that have a month.
-fn all_plans(month: Str) -> List<Plan> {
-  is_named = month == "Mmm"
-  var days = List<Text>(), months: List<Text> = if is_named { [] } else { ["YYYY"] }
-  for year in ["YYYY", "YY"] {
-    days += ["{year} {month} DD", "{year} DD {month}", "DD {month} {year}", "{month} DD {year}"]
-
-    // Two digits beside a name may as well be a day.
-    if year == "YYYY" or not is_named { months += ["{year} {month}", "{month} {year}"] }
-  }
-
-  var times: List<Text> = ["hh mm", "hh mm ss"]
-  for places in 1..=9 { times.push("hh mm ss " + "f".repeat(places)) }
-
-  var all = months.map(date => Plan(date, "", ""))
-  for offset in ["", "zz", "zz zz"] {
-    for day in days {
-      all += [Plan(day, "", offset), Plan(day, "hh", offset)]
-      for time in times {
-        all += [Plan(day, time, offset), Plan(day, time, offset, :time_offset_date)]
-        if offset != "" { all.push(Plan(day, time, offset, :time_date_offset)) }
-      }
-    }
-
-    for time in times {
-      all.push(
-        if is_named {
-          Plan("Mmm DD", time, offset, :date_time_offset_year)
-        } else {
-          Plan("", time, offset)
-        }
-      )
-    }
-
-    if is_named {
-      all.push(Plan("Mmm DD", "hh", offset, :date_time_offset_year))
-    }
-  }
-
-  all
-}
-
-fn Plan.new(date: Str, time: Str, offset: Str, order: Order = :date_time_offset) -> Plan {
-  Plan { date: symbols(date), time: symbols(time), offset: symbols(offset), order }
-}
-
-fn symbols(text: Str) -> List<Text> { text.words().map(word => copy word) }
-
-fn Plan.digits(self) -> Int { digits_in(@in_order()) }
-
-fn digits_in(part: [Text]) -> Size { part.filter(symbol => not is_word(symbol)).join("").size }
-
-fn is_word(symbol: Str) -> Bool { symbol is "Mmm" | "Www" | "AM" }
-
-fn Plan.in_order(self) -> List<Text> {
-  match @order {
-    :date_time_offset => @date + @time + @offset
-    :time_offset_date => @time + @offset + @date
-    :time_date_offset => @time + @date + @offset
-    :date_time_offset_year => @date + @time + @offset + ["YYYY"]
-  }
-}
-
-fn Plan.breaks(self) -> Breaks {
-  in_order = @in_order()
-  starts = List.filled_by(in_order.size, at => digits_in(in_order[..at]))
-  var breaks: Breaks = 0
-  for digits in 0..most_digits {
-    if starts.has(digits) { breaks |= u32(1) << digits }
-  }
-
-  breaks
-}
-
 // Returns the symbols with the sample's weekday and AM/PM among them, or none if they have no day
 // or no time to go with.
-fn Plan.in_order_for(self, sample: Marked) -> List<Text>? {
-  var in_order = @in_order()
+fn in_order_for(plan: Plan, sample: Marked) -> List<Text>? {
+  var in_order = plan.in_order()
   if sample.has_am_pm {
-    last = try in_order.find_last_where(symbol => @time.has(symbol))
+    last = try in_order.find_last_where(symbol => plan.time.has(symbol))
     in_order.insert(last + 1, "AM")
   }
 
   if sample.has_weekday {
-    if not @date.has("DD") { return none }
+    if not plan.date.has("DD") { return none }
     in_order.insert(0, "Www")
   }
 
   in_order
 }
 
-fn Plan.proposal_for(self, sample: Marked) -> Proposal? {
-  in_order = try @in_order_for(sample)
+fn proposal_for(plan: Plan, sample: Marked) -> Proposal? {
+  in_order = try in_order_for(plan, sample)
   var rest = sample.text[..]
   placed = try place(in_order, edit rest)
-  date = placed.filter(each => @date.has(each.symbol))
-  time = placed.filter(each => @time.has(each.symbol))
-  offset = placed.filter(each => @offset.has(each.symbol))
+  date = placed.filter(each => plan.date.has(each.symbol))
+  time = placed.filter(each => plan.time.has(each.symbol))
+  offset = placed.filter(each => plan.offset.has(each.symbol))
   if drops_a_minus_sign(placed, date) { return none }
   if not (could_be_date(date) and could_be_time(time, date) and could_be_offset(offset)) {
     return none
   }
 
-  if not could_be_together(date, time, offset, @order) { return none }
+  if not could_be_together(date, time, offset, plan.order) { return none }
   if placed.any(each => each.symbol == "AM" and has_letter(each.gap)) { return none }
   if sample.has_month and could_lack_its_year(placed, rest) { return none }
 
@@ -210,11 +96,11 @@ fn Plan.proposal_for(self, sample: Marked) -> Proposal? {
   Proposal {
     // The sample's sign is only one of the two that the column may hold.
     pattern: (text + rest).replace("-zz", "+zz").replace(`\`, `\\`),
-    is_suspect: could_take_hour_for_year(date, time, @order)
+    is_suspect: could_take_hour_for_year(date, time, plan.order)
       or could_be_an_interval(placed)
       or could_take_offset_for_fraction(time, offset)
       or could_shift_universal_time(offset)
-      or could_take_offset_for_year(date, offset, @order),
+      or could_take_offset_for_year(date, offset, plan.order),
   }
 }
 

@@ -111,17 +111,7 @@ test "day-first and month-first are always proposed together" (start: u8, pieces
   }
 }
 
-test "each plan with a day has a twin with the day and the month swapped" {
-  for plan in plans {
-    if plan.date.has("DD") {
-      expect plans.has(Plan { ..plan, date: plan.date.map(swapped) })
-    }
-  }
-}
-
-expect (plans + named_plans).map(plan => plan.digits()).max() == most_digits
-
-const counted_plans = (plans + named_plans).map(plan => (plan.digits(), plan))
+const counted_plans = (plans.numbered + plans.named).map(plan => (plan.digits(), plan))
 
 // A sample, and the columns that a pattern takes for each of its fields.
 type Reading { sample: Str, spans: List<pattern.Span> }
@@ -211,7 +201,7 @@ fn plain_patterns_for(sample: Str) -> List<Text> {
 
   digits = sample.bytes.count(byte => byte.is_digit())
   texts = counted_plans.filter_map(((count, plan)) => if count == digits {
-    plan.proposal_for(marked)?.pattern
+    proposal_for(plan, marked)?.pattern
   } else {
     none
   })
