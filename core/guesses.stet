@@ -3,18 +3,15 @@
 // compile to.
 
 import ./pattern { universal_marks }
+import ./placing { Marked, Placed }
 import ./plans { Order, Plan, is_word }
-import ./words
-
-// A symbol, and the text between it and the symbol before it.
-data Placed { gap: Str, symbol: Str }
 
 // A suspect pattern could read every row of a column, and still give the wrong times.
 data Proposal { pattern: Text, is_suspect: Bool }
 
 pub fn patterns_for(sample: Str) -> List<Text> {
   outline = plans.outline_of(sample) else return []
-  marked = mark_words(sample) else return []
+  marked = placing.mark_words(sample) else return []
   proposals = outline.plans(marked.has_month).filter_map(plan => proposal_for(plan, marked))
 
   // Dropping just the suspect ones could leave another wrong pattern as the only fit.
@@ -22,65 +19,9 @@ pub fn patterns_for(sample: Str) -> List<Text> {
   proposals.map(each => each.pattern)
 }
 
-// A sample with "mmm", "www" or "am" in place of each of its words. It has no other small letters.
-data Marked { text: Text, has_month: Bool, has_weekday: Bool, has_am_pm: Bool }
-
-// Returns none for a word that no layout reads. Taking "EST" or "March" for punctuation would give
-// a layout that fits, and reads wrong times.
-fn mark_words(sample: Str) -> Marked? {
-  if not sample.is_ascii() { return none }
-
-  var bytes = List<u8>(), kinds = List<words.Kind>()
-  bytes.reserve(sample.size)
-  for run in sample.bytes.chunks_by(byte => byte.is_letter()) {
-    if words.kind_of(run) is some(kind) {
-      kinds.push(kind)
-      bytes.extend(kind.symbol.lower_ascii())
-    } else if is_taken_as_it_stands(run) {
-      bytes.extend(run)
-    } else {
-      return none
-    }
-  }
-
-  Marked {
-    text: bytes.utf8_lossy(),
-    has_month: kinds.has(:month),
-    has_weekday: kinds.has(:weekday),
-    has_am_pm: kinds.has(:am_pm),
-  }
-}
-
-fn is_taken_as_it_stands(run: [u8]) -> Bool {
-  not run.any(byte => byte.is_letter())
-    or run == "T".bytes
-    or universal_marks.any(mark => mark.bytes == run)
-}
-
-// Returns the symbols with the sample's weekday and AM/PM among them, or none if they have no day
-// or no time to go with.
-fn in_order_for(plan: Plan, sample: Marked) -> List<Text>? {
-  var in_order = plan.in_order()
-  if sample.has_am_pm {
-    last = try in_order.find_last_where(symbol => plan.time.has(symbol))
-    in_order.insert(last + 1, "AM")
-  }
-
-  if sample.has_weekday {
-    if not plan.date.has("DD") { return none }
-    in_order.insert(0, "Www")
-  }
-
-  in_order
-}
-
 fn proposal_for(plan: Plan, sample: Marked) -> Proposal? {
-  in_order = try in_order_for(plan, sample)
-  var rest = sample.text[..]
-  placed = try place(in_order, edit rest)
-  date = placed.filter(each => plan.date.has(each.symbol))
-  time = placed.filter(each => plan.time.has(each.symbol))
-  offset = placed.filter(each => plan.offset.has(each.symbol))
+  placement = try placing.place(plan, sample)
+  (placed, date, time, offset) = (placement.all, placement.date, placement.time, placement.offset)
   if drops_a_minus_sign(placed, date) { return none }
   if not (could_be_date(date) and could_be_time(time, date) and could_be_offset(offset)) {
     return none
@@ -88,42 +29,16 @@ fn proposal_for(plan: Plan, sample: Marked) -> Proposal? {
 
   if not could_be_together(date, time, offset, plan.order) { return none }
   if placed.any(each => each.symbol == "AM" and has_letter(each.gap)) { return none }
-  if sample.has_month and could_lack_its_year(placed, rest) { return none }
-
-  var text = ""
-  for each in placed { text.add(each.gap + each.symbol) }
+  if sample.has_month and could_lack_its_year(placed, placement.rest) { return none }
 
   Proposal {
-    // The sample's sign is only one of the two that the column may hold.
-    pattern: (text + rest).replace("-zz", "+zz").replace(`\`, `\\`),
+    pattern: placement.pattern(),
     is_suspect: could_take_hour_for_year(date, time, plan.order)
       or could_be_an_interval(placed)
       or could_take_offset_for_fraction(time, offset)
       or could_shift_universal_time(offset)
       or could_take_offset_for_year(date, offset, plan.order),
   }
-}
-
-// Takes each symbol's digits or word from the front of `rest`. Returns none if punctuation divides
-// some digits, or if a word is missing or out of place.
-fn place(in_order: [Text], edit rest: Str) -> List<Placed>? {
-  var placed = List<Placed>()
-  for symbol in in_order {
-    start = try rest.bytes.find_where(is_in_a_field)
-    found = try rest.bytes.slice(start, start + symbol.size)
-    if not is_picture_of(symbol, found) { return none }
-    placed.push(Placed { gap: rest[..start], symbol })
-    rest = rest[start + symbol.size..]
-  }
-
-  if rest.bytes.any(is_in_a_field) { none } else { placed }
-}
-
-fn is_in_a_field(byte: u8) -> Bool { byte.is_digit() or 'a' <= byte <= 'z' }
-
-fn is_picture_of(symbol: Str, found: [u8]) -> Bool {
-  if not is_word(symbol) { return found.all(byte => byte.is_digit()) }
-  found.all(is_in_a_field) and found.equals_no_case_ascii(symbol)
 }
 
 // A layout has no negative years or times, and would read "-0044-03-15" as the year 44.

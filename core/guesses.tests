@@ -197,7 +197,7 @@ fn Reading.has_offset_for_year(self) -> Bool {
 }
 
 fn plain_patterns_for(sample: Str) -> List<Text> {
-  marked = mark_words(sample) else return []
+  marked = placing.mark_words(sample) else return []
 
   digits = sample.bytes.count(byte => byte.is_digit())
   texts = counted_plans.filter_map(((count, plan)) => if count == digits {

@@ -103,17 +103,24 @@ fn symbols(text: Str) -> List<Text> { text.words().map(word => copy word) }
 
 pub fn Plan.digits(self) -> Int { digits_in(@in_order()) }
 
-fn digits_in(part: [Text]) -> Size { part.filter(symbol => not is_word(symbol)).join("").size }
+fn digits_in(part: [Str]) -> Size { part.filter(symbol => not is_word(symbol)).join("").size }
 
 pub fn is_word(symbol: Str) -> Bool { words.Kind.all.any(kind => kind.symbol == symbol) }
 
-pub fn Plan.in_order(self) -> List<Text> {
-  match @order {
-    :date_time_offset => @date + @time + @offset
-    :time_offset_date => @time + @offset + @date
-    :time_date_offset => @time + @date + @offset
-    :date_time_offset_year => @date + @time + @offset + ["YYYY"]
+pub fn Plan.in_order(self) -> List<Str> {
+  var all = List<Str>()
+  parts: [[Text]; 3] = match @order {
+    :date_time_offset | :date_time_offset_year => [@date, @time, @offset]
+    :time_offset_date => [@time, @offset, @date]
+    :time_date_offset => [@time, @date, @offset]
   }
+
+  for part in parts {
+    for symbol in part { all.push(symbol) }
+  }
+
+  if @order is :date_time_offset_year { all.push("YYYY") }
+  all
 }
 
 fn Plan.breaks(self) -> Breaks {
