@@ -1,4 +1,5 @@
 import ../tests/helpers { swapped }
+import ./pattern
 
 fn guessed(sample: Str) -> Text { patterns_for(sample).join(" | ") }
 
@@ -196,14 +197,15 @@ fn Reading.has_offset_for_year(self) -> Bool {
     and not is_exception
 }
 
+// Tries every plan with the sample's number of digits, and decides for itself what's suspect.
 fn plain_patterns_for(sample: Str) -> List<Text> {
   marked = placing.mark_words(sample) else return []
 
   digits = sample.bytes.count(byte => byte.is_digit())
-  texts = counted_plans.filter_map(((count, plan)) => if count == digits {
-    proposal_for(plan, marked)?.pattern
-  } else {
-    none
+  texts = counted_plans.filter_map(((count, plan)) => {
+    if count != digits { return none }
+    placement = try placing.place(plan, marked)
+    if judging.judge(placement) is :dropped { none } else { placement.pattern() }
   })
 
   readings = texts.map(text => Reading { sample, spans: pattern.Pattern.parse(text).spans })
