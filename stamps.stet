@@ -117,9 +117,9 @@ spec fn suits(
   century_window: CenturyWindow?,
   offset_minutes: Int,
 ) -> Bool {
-  (parsed.digits(:year) != 2 or century_window is not none)
-    and (parsed.digits(:offset_hour) == parsed.digits(:offset_minute) or offset_minutes % 60 == 0)
-    and (not parsed.says_universal or parsed.digits(:offset_sign) > 0 or offset_minutes == 0)
+  (parsed.size(:year) != 2 or century_window is not none)
+    and (parsed.size(:offset_hour) == parsed.size(:offset_minute) or offset_minutes % 60 == 0)
+    and (not parsed.says_universal or parsed.size(:offset_sign) > 0 or offset_minutes == 0)
 }
 
 // Rules 3 and 8: no option that's accepted is changed.
@@ -133,7 +133,7 @@ spec fn Layout.has_options(
 }
 
 spec fn Layout.follows(self, century_window: CenturyWindow?) -> Bool {
-  @format().pattern.digits(:year) != 2 or century_window == @format().first_year
+  @format().pattern.size(:year) != 2 or century_window == @format().first_year
 }
 
 // The number of bytes in each timestamp.

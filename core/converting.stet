@@ -55,8 +55,8 @@ pub spec fn Converting.stamps(self) -> Stamps { converted(@source.format, @line.
 
 // Says whether a row shows the same time in both formats.
 pub spec fn have_one_clock(source: Format, target: Format) -> Bool {
-  if source.pattern.digits(:offset_sign) > 0 { return target.keeps_offsets_of(source) }
-  target.pattern.digits(:offset_sign) == 0 and source.offset == target.offset
+  if source.pattern.size(:offset_sign) > 0 { return target.keeps_offsets_of(source) }
+  target.pattern.size(:offset_sign) == 0 and source.offset == target.offset
 }
 
 spec fn converted(source: Format, target: Format, rows: Rows) -> Stamps {

@@ -33,13 +33,13 @@ spec fn is_on_the_clock(format: Format, stamp: Stamp) -> Bool {
 pub spec fn carried(format: Format, stamp: Stamp) -> Stamp {
   pattern = format.pattern
   Stamp {
-    year: if pattern.digits(:year) > 0 { stamp.year } else { 1970 },
-    month: if pattern.digits(:month) > 0 { stamp.month } else { 1 },
-    day: if pattern.digits(:day) > 0 { stamp.day } else { 1 },
-    hour: if pattern.digits(:hour) > 0 { stamp.hour } else { 0 },
-    minute: if pattern.digits(:minute) > 0 { stamp.minute } else { 0 },
-    second: if pattern.digits(:second) > 0 { stamp.second } else { 0 },
-    nanosecond: to_places(stamp.nanosecond, pattern.digits(:fraction)),
+    year: if pattern.size(:year) > 0 { stamp.year } else { 1970 },
+    month: if pattern.size(:month) > 0 { stamp.month } else { 1 },
+    day: if pattern.size(:day) > 0 { stamp.day } else { 1 },
+    hour: if pattern.size(:hour) > 0 { stamp.hour } else { 0 },
+    minute: if pattern.size(:minute) > 0 { stamp.minute } else { 0 },
+    second: if pattern.size(:second) > 0 { stamp.second } else { 0 },
+    nanosecond: to_places(stamp.nanosecond, pattern.size(:fraction)),
     zone: stamp.zone,
   }
 }
@@ -77,7 +77,7 @@ pub proof fn only_nanoseconds_overflow(format: Format, text: [u8], per_second: I
 
 // A year that's read from two digits is in the century window.
 pub proof fn short_year_is_in_the_window(format: Format, text: [u8]) {
-  require format.pattern.digits(:year) == 2
+  require format.pattern.size(:year) == 2
   claim format.first_year <= format.stamp(text).year < format.first_year + 100
 }
 
@@ -160,8 +160,8 @@ pub spec fn differ_only_in_words(a: Format, b: Format) -> Bool {
   (a.first_year, a.offset) == (b.first_year, b.offset) and every field: Field {
     match field {
       :weekday | :am_pm => true
-      :month => (a.pattern.digits(field) > 0) == (b.pattern.digits(field) > 0)
-      else => a.pattern.digits(field) == b.pattern.digits(field)
+      :month => (a.pattern.size(field) > 0) == (b.pattern.size(field) > 0)
+      else => a.pattern.size(field) == b.pattern.size(field)
     }
   }
 }
@@ -185,7 +185,7 @@ pub proof fn words_read_as_digits_do(worded: Format, plain: Format, stamp: Stamp
 
 // 24:00 is accepted on every real date, in every layout that has minutes and no AM or PM.
 pub proof fn day_end_is_accepted(format: Format, midnight: Stamp) {
-  require format.is_valid(), format.pattern.digits(:minute) > 0, format.pattern.digits(:am_pm) == 0
+  require format.is_valid(), format.pattern.size(:minute) > 0, format.pattern.size(:am_pm) == 0
   require is_real(midnight), format.can_show(midnight.year), has_room_for(format, midnight.zone)
 
   spec end = Stamp { ..midnight, hour: 24, minute: 0, second: 0, nanosecond: 0 }
@@ -269,9 +269,9 @@ pub proof fn no_other_hour_is_accepted(format: Format, text: [u8]) {
 
   spec (hour, stamp) = (shown_hour(format, text), format.stamp(text))
 
-  claim if format.pattern.digits(:am_pm) > 0 { 1 <= hour <= 12 }
+  claim if format.pattern.size(:am_pm) > 0 { 1 <= hour <= 12 }
   claim if hour > 23 {
     (hour, stamp.minute, stamp.second, stamp.nanosecond) == (24, 0, 0, 0)
-      and format.pattern.digits(:minute) > 0
+      and format.pattern.size(:minute) > 0
   }
 }

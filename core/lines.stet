@@ -95,9 +95,8 @@ pub spec fn Line.is_ready(self, stamp: Stamp?, digits: Digits, row: Int) -> Bool
   pattern = @format.pattern
   laws.is_real(shown)
     and spellings.has_main(digits.main, row, shown)
-    and (pattern.digits(:fraction) == 0
-      or spellings.has_fraction(digits.fine, row, shown.nanosecond))
-    and (pattern.digits(:offset_sign) == 0
+    and (pattern.size(:fraction) == 0 or spellings.has_fraction(digits.fine, row, shown.nanosecond))
+    and (pattern.size(:offset_sign) == 0
       or if @keeps_offsets {
         every slot in 24..32 {
           not slots.is_for_offset(slot)

@@ -11,16 +11,16 @@ pub spec data Format { pattern: Pattern, first_year: Int, offset: Int }
 
 pub spec fn Format.is_valid(self) -> Bool {
   @pattern.is_valid()
-    and 0 <= @first_year <= (if @pattern.digits(:year) == 2 { 9900 } else { 0 })
+    and 0 <= @first_year <= (if @pattern.size(:year) == 2 { 9900 } else { 0 })
     and -1439 <= @offset <= 1439
-    and (@pattern.digits(:offset_hour) == @pattern.digits(:offset_minute) or @offset % 60 == 0)
+    and (@pattern.size(:offset_hour) == @pattern.size(:offset_minute) or @offset % 60 == 0)
 }
 
 pub spec fn Format.width(self) -> Int { @pattern.picture.size }
 
 // Says whether a row may show the end of its day as 24:00.
 pub spec fn Format.allows_day_end(self) -> Bool {
-  @pattern.digits(:minute) > 0 and not @pattern.is_word(:am_pm)
+  @pattern.size(:minute) > 0 and not @pattern.is_word(:am_pm)
 }
 
 // A timestamp's numbers, whether or not they're possible.
@@ -169,7 +169,7 @@ pub spec fn name_in(pattern: Pattern, text: [u8], field: Field) -> Name {
 
 // A field's digit, or 0 if it has no more.
 pub spec fn digit(pattern: Pattern, text: [u8], field: Field, at: Int) -> Int {
-  if at < pattern.digits(field) { (text.get(pattern.start(field) + at) else '0') - '0' } else { 0 }
+  if at < pattern.size(field) { (text.get(pattern.start(field) + at) else '0') - '0' } else { 0 }
 }
 
 pub spec fn two_digits(pattern: Pattern, text: [u8], field: Field, at: Int) -> Int {
@@ -187,7 +187,7 @@ pub spec fn year_ending_in(digits: Int, first_year: Int) -> Int {
 
 pub spec fn month_in(pattern: Pattern, text: [u8]) -> Int {
   if pattern.is_word(:month) { return month_named(name_in(pattern, text, :month)) }
-  if pattern.digits(:month) > 0 { two_digits(pattern, text, :month, 0) } else { 1 }
+  if pattern.size(:month) > 0 { two_digits(pattern, text, :month, 0) } else { 1 }
 }
 
 // The hour on a 24-hour clock. One that a 12-hour clock doesn't have becomes 24, which a
@@ -214,20 +214,20 @@ pub spec fn Format.stamp(self, text: [u8]) -> Stamp {
 
   pattern = @pattern
   Stamp {
-    year: match pattern.digits(:year) {
+    year: match pattern.size(:year) {
       0 => 1970
       2 => year_ending_in(two_digits(pattern, text, :year, 0), @first_year)
       else => 100 * two_digits(pattern, text, :year, 0) + two_digits(pattern, text, :year, 2)
     },
     month: month_in(pattern, text),
-    day: if pattern.digits(:day) > 0 { two_digits(pattern, text, :day, 0) } else { 1 },
+    day: if pattern.size(:day) > 0 { two_digits(pattern, text, :day, 0) } else { 1 },
     hour: hour_in(pattern, text),
     minute: two_digits(pattern, text, :minute, 0),
     second: two_digits(pattern, text, :second, 0),
     nanosecond: 1_000_000 * three_decimals(pattern, text, 0)
       + 1000 * three_decimals(pattern, text, 3)
       + three_decimals(pattern, text, 6),
-    zone: if pattern.digits(:offset_sign) == 0 {
+    zone: if pattern.size(:offset_sign) == 0 {
       zone_at(@offset)
     } else {
       Zone {
@@ -291,7 +291,7 @@ pub spec fn stamp_on(day: Int, second: Int, nanosecond: Int, offset: Int) -> Sta
 }
 
 pub spec fn Format.last_year(self) -> Int {
-  if @pattern.digits(:year) == 2 { @first_year + 99 } else { 9999 }
+  if @pattern.size(:year) == 2 { @first_year + 99 } else { 9999 }
 }
 
 pub spec fn Format.can_show(self, year: Int) -> Bool { @first_year <= year <= @last_year() }
@@ -319,7 +319,7 @@ pub spec fn Format.written(self, value: Int, per_second: Int) -> Stamp? {
 }
 
 pub spec fn Format.offset_digits(self) -> Int {
-  @pattern.digits(:offset_hour) + @pattern.digits(:offset_minute)
+  @pattern.size(:offset_hour) + @pattern.size(:offset_minute)
 }
 
 pub spec fn Format.keeps_offsets_of(self, source: Format) -> Bool {
@@ -381,7 +381,7 @@ pub spec fn Format.byte(self, stamp: Stamp, column: Int) -> u8 {
 
   field = @pattern.field_at(column) else return @pattern.picture.get(column) else 0
   at = column - @pattern.start(field)
-  after = @pattern.digits(field) - 1 - at
+  after = @pattern.size(field) - 1 - at
   value = match field {
     :year => decimal(stamp.year, after)
     :month if @pattern.is_word(:month) => return @cased(month_name(stamp.month).letter(at), column)

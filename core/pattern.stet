@@ -18,9 +18,9 @@ pub type Field =
   | am_pm
 
 // The columns of a timestamp that hold one field.
-pub data Span { field: Field, start: Size, size: FieldSize } where size <= most_digits(field)
+pub data Span { field: Field, start: Size, size: FieldSize } where size <= largest_size(field)
 
-pub table most_digits(field: Field) -> FieldSize {
+pub table largest_size(field: Field) -> FieldSize {
   :year              => 4
   :month or :weekday => 3
   :fraction          => 9
@@ -76,13 +76,13 @@ pub fn Pattern.width(self) -> Size { @picture.size }
 
 // Returns how many columns the field has, which is 0 if it's absent.
 pub fn Pattern.size_of(self, field: Field) -> Size {
-  claim result == @digits(field)
+  claim result == @size(field)
 
   @spans.first_where(span => span.field == field)?.size else 0
 }
 
 pub fn Pattern.has(self, field: Field) -> Bool {
-  claim result == (@digits(field) > 0)
+  claim result == (@size(field) > 0)
 
   @size_of(field) > 0
 }
@@ -107,14 +107,14 @@ pub fn Pattern.span_at(self, column: Size) -> Span? {
     span.start <= column < span.start + span.size
       and is_size_of(span.field, span.size)
       and span.start == @start(span.field)
-      and span.size == @digits(span.field)
+      and span.size == @size(span.field)
   }
 
   @spans.first_where(span => span.start <= column < span.start + span.size)
 }
 
 // The claims describe a pattern by each field's size and first column.
-pub spec fn Pattern.digits(self, field: Field) -> Int {
+pub spec fn Pattern.size(self, field: Field) -> Int {
   opaque
 
   claim 0 <= result <= 9
@@ -131,7 +131,7 @@ pub spec fn Pattern.start(self, field: Field) -> Int {
 }
 
 // Says whether the pattern has this field in letters.
-pub spec fn Pattern.is_word(self, field: Field) -> Bool { is_in_letters(field, @digits(field)) }
+pub spec fn Pattern.is_word(self, field: Field) -> Bool { is_in_letters(field, @size(field)) }
 
 pub spec fn is_in_letters(field: Field, size: Int) -> Bool {
   if field is :month { size == 3 } else { (field is :weekday | :am_pm) and size > 0 }
@@ -142,7 +142,7 @@ pub spec fn Pattern.is_worded(self) -> Bool {
 }
 
 pub spec fn Pattern.covers(self, field: Field, column: Int) -> Bool {
-  @start(field) <= column < @start(field) + @digits(field)
+  @start(field) <= column < @start(field) + @size(field)
 }
 
 // The field that a column belongs to. It's none for punctuation.
@@ -164,29 +164,29 @@ pub spec fn Pattern.is_valid(self) -> Bool {
 }
 
 pub spec fn Pattern.has_usual_sizes(self) -> Bool {
-  (@digits(:year) is 0 | 2 | 4)
-    and (@digits(:month) is 0 | 2 | 3)
-    and (@digits(:day) is 0 | 2)
-    and (@digits(:hour) is 0 | 2)
-    and (@digits(:minute) is 0 | 2)
-    and (@digits(:second) is 0 | 2)
-    and @digits(:offset_sign) <= 1
-    and @digits(:offset_hour) == 2 * @digits(:offset_sign)
-    and (@digits(:offset_minute) == 0 or @digits(:offset_minute) == @digits(:offset_hour))
-    and (@digits(:weekday) is 0 | 3)
-    and (@digits(:am_pm) is 0 | 2)
+  (@size(:year) is 0 | 2 | 4)
+    and (@size(:month) is 0 | 2 | 3)
+    and (@size(:day) is 0 | 2)
+    and (@size(:hour) is 0 | 2)
+    and (@size(:minute) is 0 | 2)
+    and (@size(:second) is 0 | 2)
+    and @size(:offset_sign) <= 1
+    and @size(:offset_hour) == 2 * @size(:offset_sign)
+    and (@size(:offset_minute) == 0 or @size(:offset_minute) == @size(:offset_hour))
+    and (@size(:weekday) is 0 | 3)
+    and (@size(:am_pm) is 0 | 2)
 }
 
 pub spec fn Pattern.has_no_gaps(self) -> Bool {
-  (@digits(:year) > 0 or @digits(:hour) > 0)
-    and (@digits(:month) == 0 or @digits(:year) > 0)
-    and (@digits(:day) == 0 or @digits(:month) > 0)
-    and (@digits(:hour) == 0 or @digits(:day) > 0 or @digits(:year) == 0)
-    and (@digits(:minute) == 0 or @digits(:hour) > 0)
-    and (@digits(:second) == 0 or @digits(:minute) > 0)
-    and (@digits(:fraction) == 0 or @digits(:second) > 0)
-    and (@digits(:weekday) == 0 or @digits(:day) > 0)
-    and (@digits(:am_pm) == 0 or @digits(:hour) > 0)
+  (@size(:year) > 0 or @size(:hour) > 0)
+    and (@size(:month) == 0 or @size(:year) > 0)
+    and (@size(:day) == 0 or @size(:month) > 0)
+    and (@size(:hour) == 0 or @size(:day) > 0 or @size(:year) == 0)
+    and (@size(:minute) == 0 or @size(:hour) > 0)
+    and (@size(:second) == 0 or @size(:minute) > 0)
+    and (@size(:fraction) == 0 or @size(:second) > 0)
+    and (@size(:weekday) == 0 or @size(:day) > 0)
+    and (@size(:am_pm) == 0 or @size(:hour) > 0)
 }
 
 type SymbolSize = Size where it > 0

@@ -105,16 +105,16 @@ pub type Reader {
   claim @format.is_valid() and @gather.pattern == @format.pattern and @width == @format.width()
   claim (@words is not none) == @format.pattern.is_worded()
   claim if @words is some(present) { present.are_of(@format.pattern) }
-  claim (@window is not none) == (@format.pattern.digits(:year) == 2)
+  claim (@window is not none) == (@format.pattern.size(:year) == 2)
   claim (@window else 0) == @format.first_year
-  claim @offset == if @format.pattern.digits(:offset_sign) > 0 { 0 } else { @format.offset }
+  claim @offset == if @format.pattern.size(:offset_sign) > 0 { 0 } else { @format.offset }
   claim @allows_day_end == @format.allows_day_end()
 
 // `window` is for a year of two digits.
 pub fn Reader.new(pattern: Pattern, window: CenturyWindow?, offset: Offset) -> Reader {
   spec format = Format { pattern, first_year: window else 0, offset }
 
-  proved require format.is_valid() and (window is not none) == (pattern.digits(:year) == 2)
+  proved require format.is_valid() and (window is not none) == (pattern.size(:year) == 2)
   claim result.format == format
 
   Reader {

@@ -66,7 +66,7 @@ pub inline fn put<T: Plain, n>(items: [T; n], edit out: [T]) {
 }
 
 fn uses_fine_plane(pattern: Pattern) -> Bool {
-  claim result == (pattern.digits(:fraction) > 0 or pattern.digits(:offset_sign) > 0)
+  claim result == (pattern.size(:fraction) > 0 or pattern.size(:offset_sign) > 0)
 
   pattern.has(:fraction) or pattern.has(:offset_sign)
 }
@@ -109,7 +109,7 @@ pub type Gather {
 }
   claim @pattern.is_valid()
   claim @misfit.size == max(@pattern.picture.size, half) and every byte in @misfit { byte == 0xff }
-  claim @has_fine == (@pattern.digits(:fraction) > 0 or @pattern.digits(:offset_sign) > 0)
+  claim @has_fine == (@pattern.size(:fraction) > 0 or @pattern.size(:offset_sign) > 0)
   claim @has_words == @pattern.is_worded()
   claim every k in 0..64 {
     @implied[k] == slots.implied_value(@pattern, k % vector_size)

@@ -123,7 +123,7 @@ pub spec fn slot_at(pattern: Pattern, column: Int) -> Int {
   opaque
 
   field = pattern.field_at(column) else return -1
-  slot_for(field, pattern.digits(field), column - pattern.start(field), pattern.is_word(:am_pm))
+  slot_for(field, pattern.size(field), column - pattern.start(field), pattern.is_word(:am_pm))
 }
 
 // The column for a slot's digit, or -1 if the pattern has none.
@@ -131,8 +131,8 @@ pub spec fn column_of(pattern: Pattern, slot: Int) -> Int {
   opaque
 
   field = field_in(pattern, slot) else return -1
-  digit = digit_in(slot, pattern.digits(field))
-  if 0 <= digit < pattern.digits(field) { pattern.start(field) + digit } else { -1 }
+  digit = digit_in(slot, pattern.size(field))
+  if 0 <= digit < pattern.size(field) { pattern.start(field) + digit } else { -1 }
 }
 
 // How far a text's byte is above the lowest that its column allows. It wraps around if it's below.
@@ -168,11 +168,11 @@ pub spec fn slot_value(pattern: Pattern, text: [u8], slot: Int) -> u8 {
 // The digits of the fields that a pattern lacks are those of 1970-01-01, at midnight.
 pub spec fn implied_value(pattern: Pattern, slot: Int) -> u8 {
   match slot {
-    0 if pattern.digits(:year) == 0 => 1
-    1 if pattern.digits(:year) == 0 => 9
-    2 if pattern.digits(:year) == 0 => 7
-    5 if pattern.digits(:month) == 0 => 1
-    7 if pattern.digits(:day) == 0 => 1
+    0 if pattern.size(:year) == 0 => 1
+    1 if pattern.size(:year) == 0 => 9
+    2 if pattern.size(:year) == 0 => 7
+    5 if pattern.size(:month) == 0 => 1
+    7 if pattern.size(:day) == 0 => 1
     else => 0
   }
 }

@@ -38,9 +38,9 @@ pub type Writer {
 } where first_day <= last_day and scatter.width > 0
   claim @format.is_valid() and @offset == @format.offset
   claim lines.are_for(@scatter.columns, @format, false)
-  claim (@keeping_scatter is not none) == (@format.pattern.digits(:offset_sign) > 0)
+  claim (@keeping_scatter is not none) == (@format.pattern.size(:offset_sign) > 0)
   claim if @keeping_scatter is some(keeping) { lines.are_for(keeping.columns, @format, true) }
-  claim @has_fraction == (@format.pattern.digits(:fraction) > 0)
+  claim @has_fraction == (@format.pattern.size(:fraction) > 0)
   claim @has_words == @format.pattern.is_worded()
   claim @first_year == @format.first_year and @last_year == @format.last_year()
   claim @first_day == calendar.days_from_epoch(@first_year, 1, 1) + calendar.epoch_day
@@ -50,7 +50,7 @@ pub type Writer {
 pub fn Writer.new(pattern: Pattern, window: CenturyWindow?, offset: Offset) -> Writer {
   spec format = Format { pattern, first_year: window else 0, offset }
 
-  proved require format.is_valid() and (window is not none) == (pattern.digits(:year) == 2)
+  proved require format.is_valid() and (window is not none) == (pattern.size(:year) == 2)
   claim result.format == format
 
   (first_year, last_year) = if window is some(year) { (year, year + 99) } else { (0, 9999) }
@@ -73,7 +73,7 @@ pub fn Writer.new(pattern: Pattern, window: CenturyWindow?, offset: Offset) -> W
 // Returns the shuffles for a timestamp and its ending.
 pub fn Writer.line(self, ending: Str, keeps_offsets: Bool = false) -> Line {
   claim result.format == @format and result.ending == ending.bytes
-  claim result.keeps_offsets == (keeps_offsets and @format.pattern.digits(:offset_sign) > 0)
+  claim result.keeps_offsets == (keeps_offsets and @format.pattern.size(:offset_sign) > 0)
 
   if keeps_offsets and @keeping_scatter is some(keeping) {
     return Line(keeping, @has_words, ending, @format, proof_only(true))

@@ -241,7 +241,7 @@ proof fn Writer.row_is_converted(
   require reader.is_loaded(source, cell, lane, found, row), digits.fine == found.fine
   require verdict == @verdict_after(lane.verdict, year)
   require if shares_clock {
-    keeps_clock(lane, found.main, digits.main, row, source.pattern.digits(:year) == 2, year)
+    keeps_clock(lane, found.main, digits.main, row, source.pattern.size(:year) == 2, year)
   } else {
     @is_moved(lane, digits.main, row, year)
   }
@@ -253,7 +253,7 @@ proof fn Writer.row_is_converted(
     laws.accepted_stamp_is_real(source, cell)
     if shares_clock {
       @kept_row_is_ready(source, line, source.stamp(cell), lane, found, digits, row, year)
-      if source.pattern.digits(:offset_sign) == 0 { stamp_is_its_own(@format, source.stamp(cell)) }
+      if source.pattern.size(:offset_sign) == 0 { stamp_is_its_own(@format, source.stamp(cell)) }
     } else {
       @moved_row_is_ready(source, line, source.stamp(cell), lane, found, digits, row, year)
     }
@@ -275,7 +275,7 @@ proof fn Writer.kept_row_is_ready(
 
   require 0 <= row < block_rows, source.is_valid(), @can_convert(source, true, line)
   require reader.has_stamp(source, stamp, found, row), digits.fine == found.fine
-  require keeps_clock(lane, found.main, digits.main, row, source.pattern.digits(:year) == 2, year)
+  require keeps_clock(lane, found.main, digits.main, row, source.pattern.size(:year) == 2, year)
   require laws.is_readable(stamp), lane.has(stamp, source.allows_day_end(), 0)
 
   claim year == shown.year and (year > 9999 or line.is_ready(shown, digits, row))

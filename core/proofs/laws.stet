@@ -2,8 +2,8 @@ part of laws
 
 // Says whether a format has room for this offset.
 pub spec fn has_room_for(format: Format, zone: Zone) -> Bool {
-  if format.pattern.digits(:offset_sign) == 0 { return zone == meaning.zone_at(format.offset) }
-  format.pattern.digits(:offset_minute) > 0 or zone.minutes == 0
+  if format.pattern.size(:offset_sign) == 0 { return zone == meaning.zone_at(format.offset) }
+  format.pattern.size(:offset_minute) > 0 or zone.minutes == 0
 }
 
 pub proof fn instant_is_kept(format: Format, seconds: Int, nanosecond: Int) {
@@ -26,7 +26,7 @@ proof fn digit_is_decimal(pattern: Pattern, text: [u8], field: Field, at: Int) {
 pub proof fn accepted_stamp_is_real(format: Format, text: [u8]) {
   require format.is_valid(), format.fault(text) is none
   claim is_readable(format.stamp(text))
-  claim format.pattern.digits(:offset_sign) > 0
+  claim format.pattern.size(:offset_sign) > 0
     or format.stamp(text).zone == meaning.zone_at(format.offset)
   claim has_room_for(format, format.stamp(text).zone)
 
@@ -67,7 +67,7 @@ proof fn text_is_well_formed(format: Format, stamp: Stamp) {
 
 // The text has this byte for one of a field's digits.
 proof fn field_is_in_the_text(format: Format, stamp: Stamp, field: Field, at: Int) {
-  require format.is_valid(), 0 <= at < format.pattern.digits(field)
+  require format.is_valid(), 0 <= at < format.pattern.size(field)
 
   spec column = format.pattern.start(field) + at
 
@@ -99,7 +99,7 @@ spec fn number_in(format: Format, stamp: Stamp, field: Field) -> Int {
 proof fn digit_reads_back(format: Format, stamp: Stamp, field: Field, at: Int) {
   require format.is_valid(), field != :offset_sign, not format.pattern.is_word(field), at >= 0
 
-  spec size = format.pattern.digits(field)
+  spec size = format.pattern.size(field)
   spec after = if field is :fraction { 8 - at } else { size - 1 - at }
 
   claim meaning.digit(format.pattern, format.text(stamp), field, at)
@@ -109,7 +109,7 @@ proof fn digit_reads_back(format: Format, stamp: Stamp, field: Field, at: Int) {
 }
 
 proof fn pair_reads_back(format: Format, stamp: Stamp, field: Field) {
-  spec size = format.pattern.digits(field)
+  spec size = format.pattern.size(field)
 
   require format.is_valid(),
     field != :offset_sign,
@@ -126,7 +126,7 @@ proof fn pair_reads_back(format: Format, stamp: Stamp, field: Field) {
 }
 
 proof fn letter_reads_back(format: Format, stamp: Stamp, field: Field, at: Int) {
-  require format.is_valid(), format.pattern.is_word(field), 0 <= at < format.pattern.digits(field)
+  require format.is_valid(), format.pattern.is_word(field), 0 <= at < format.pattern.size(field)
   claim meaning.letter(format.pattern, format.text(stamp), field, at) == match field {
     :month => meaning.month_name(stamp.month).letter(at)
     :weekday => stamp.weekday().letter(at)
@@ -192,7 +192,7 @@ proof fn fraction_reads_back(format: Format, stamp: Stamp) {
   require format.is_valid(), 0 <= stamp.nanosecond < 1_000_000_000
   claim format.stamp(format.text(stamp)).nanosecond == carried(format, stamp).nanosecond
 
-  places = format.pattern.digits(:fraction)
+  places = format.pattern.size(:fraction)
   prove every at in 0..9 {
     meaning.digit(format.pattern, format.text(stamp), :fraction, at)
       == place(stamp.nanosecond, places, at)
@@ -208,9 +208,7 @@ proof fn zone_reads_back(format: Format, stamp: Stamp) {
   claim format.stamp(format.text(stamp)).zone == stamp.zone
 
   pair_reads_back(format, stamp, :offset_hour)
-  if format.pattern.digits(:offset_sign) > 0 {
-    field_is_in_the_text(format, stamp, :offset_sign, 0)
-  }
+  if format.pattern.size(:offset_sign) > 0 { field_is_in_the_text(format, stamp, :offset_sign, 0) }
 }
 
 proof fn shown_stamp_reads_back(format: Format, stamp: Stamp) {

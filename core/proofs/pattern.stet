@@ -64,7 +64,7 @@ pub proof fn Pattern.field_has_its_columns(self, field: Field, column: Int) {
   require @is_valid()
   claim (@field_at(column) == field) == @covers(field, column)
   claim if @covers(field, column) {
-    0 <= column < @picture.size and is_zero_of(field, @digits(field), @picture[column])
+    0 <= column < @picture.size and is_zero_of(field, @size(field), @picture[column])
   }
 }
 

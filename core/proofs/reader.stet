@@ -64,7 +64,7 @@ pub spec fn is_loaded(
 pub spec fn has_stamp(format: Format, stamp: meaning.Stamp, digits: Digits, row: Int) -> Bool {
   require 0 <= row < block_rows
 
-  zone = if format.pattern.digits(:offset_sign) > 0 { stamp.zone } else { meaning.zone_at(0) }
+  zone = if format.pattern.size(:offset_sign) > 0 { stamp.zone } else { meaning.zone_at(0) }
   block.is_decimal(digits, row)
     and digits.slot(row, 24) != slots.comma
     and block.stamp_in(digits, row, format.first_year) == meaning.Stamp { ..stamp, zone }
@@ -143,7 +143,7 @@ proof fn decoded_row_is_loaded(
   require 0 <= row < block_rows,
     format.is_valid(),
     has_digits(format.pattern, cell, digits, mismatch, weekday, row)
-  require offset == if format.pattern.digits(:offset_sign) > 0 { 0 } else { format.offset }
+  require offset == if format.pattern.size(:offset_sign) > 0 { 0 } else { format.offset }
   require unchecked.is_decoded(
     digits,
     row,

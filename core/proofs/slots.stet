@@ -184,8 +184,8 @@ pub proof fn ranges_give_the_form(pattern: Pattern, text: [u8]) {
 // A slot's value in a well-formed text, in terms of its field's digits.
 pub spec fn digit_for(pattern: Pattern, text: [u8], slot: Int) -> Int {
   field = field_in(pattern, slot) else return 0
-  at = digit_in(slot, pattern.digits(field))
-  if pattern.digits(field) == 0 { return implied_value(pattern, slot) }
+  at = digit_in(slot, pattern.size(field))
+  if pattern.size(field) == 0 { return implied_value(pattern, slot) }
   if field is :offset_sign {
     return if text.get(pattern.start(field)) == '-' { minus } else { 0 }
   }
@@ -206,9 +206,9 @@ pub proof fn slot_has_its_digit(pattern: Pattern, text: [u8], slot: Int) {
 
 pub proof fn slot_has_its_letter(pattern: Pattern, text: [u8], field: Field, at: Int) {
   require pattern.is_valid(), meaning.is_well_formed(pattern, text)
-  require pattern.is_word(field), 0 <= at < pattern.digits(field)
+  require pattern.is_word(field), 0 <= at < pattern.size(field)
 
-  spec slot = slot_for(field, pattern.digits(field), at, false)
+  spec slot = slot_for(field, pattern.size(field), at, false)
 
   claim slot_value(pattern, text, slot) % 32 + 'a' == meaning.letter(pattern, text, field, at)
 
@@ -232,9 +232,9 @@ pub proof fn byte_has_its_slot(format: meaning.Format, stamp: Stamp, column: Int
   claim slot < 14
     or slot >= 32
     or if is_for_offset(slot) {
-      format.pattern.digits(:offset_sign) > 0
+      format.pattern.size(:offset_sign) > 0
     } else {
-      format.pattern.digits(:fraction) > 0 and 17 <= slot <= 27 and slot != 20
+      format.pattern.size(:fraction) > 0 and 17 <= slot <= 27 and slot != 20
     }
 
   if format.pattern.field_at(column) is some(field) {
