@@ -26,7 +26,7 @@ pub type Offset = Int where -1439 <= it <= 1439
 pub const seconds_per_day = 86_400
 
 // A Verdict, as wide as the numbers that decide it.
-pub type LaneVerdict = u16 where it <= 11
+pub type LaneVerdict = u16 where it <= refusals.last_verdict
 
 // A block's fields, with a lane for each row.
 pub data Block {

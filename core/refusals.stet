@@ -25,9 +25,10 @@ Refusal is Shown {
 }
 
 // What became of a row, in a byte: `accepted`, or one more than the position of its Reason.
-pub type Verdict = u8 where it <= 11
+pub type Verdict = u8 where it <= last_verdict
 
 pub const accepted: Verdict = 0
+pub const last_verdict = Reason.all.size
 
 pub inline fn refused(reason: Reason) -> Verdict { u8(Int(reason) + 1) }
 

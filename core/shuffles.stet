@@ -184,7 +184,7 @@ fn gather_piece(
 
     column = columns.get(at) else continue
     piece.lowest[lane] = column.lowest_read()
-    piece.range[lane] = column.range
+    piece.range[lane] = column.content.range
     slot = column.slot else continue
     if slot < vector_size {
       piece.to_main[slot] = u8(lane)

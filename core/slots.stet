@@ -19,9 +19,16 @@ pub type Slot = Int where 0 <= it < 48
 pub const comma = 1
 pub const minus = 2
 
+// What a column holds, and how far a byte that's read there may be above the lowest.
+//
 // A letter that's read has its distance from 'A', so the six marks between 'Z' and 'a' get past
 // `gather` too. One that's written has its place in the alphabet, and its column has the capitals.
-pub const letter_range = 57
+pub table Content | range: u8 {
+  punctuation     | 0
+  digit           | 9
+  sign            | minus
+  letter          | 'z' - 'A'
+}
 
 fn slot_of(span: Span, digit: Size, has_am_pm: Bool) -> Slot {
   require digit < span.size
@@ -43,12 +50,12 @@ fn slot_of(span: Span, digit: Size, has_am_pm: Bool) -> Slot {
   }
 }
 
-// A column is written as `lowest` plus its slot, and may hold any byte up to `range` above
-// `lowest_read()`.
-pub data Column { lowest: u8, range: u8 = 0, slot: Slot? = none }
+// A column is written as `lowest` plus its slot, and may hold any byte up to its content's range
+// above `lowest_read()`.
+pub data Column { lowest: u8, content: Content = :punctuation, slot: Slot? = none }
 
 pub fn Column.lowest_read(self) -> u8 {
-  if @range == letter_range { 'A' } else { @lowest }
+  if @content is :letter { 'A' } else { @lowest }
 }
 
 pub fn columns_of(pattern: Pattern) -> List<Column> {
@@ -65,13 +72,13 @@ fn column_in(pattern: Pattern, column: Size) -> Column {
 
   lowest = pattern.picture[column]
   span = pattern.span_at(column) else return Column { lowest }
-  range: u8 = match lowest {
-    '+' => minus
-    '0' => 9
-    else => letter_range
+  content: Content = match lowest {
+    '+' => :sign
+    '0' => :digit
+    else => :letter
   }
 
-  Column { lowest, range, slot: slot_of(span, column - span.start, pattern.has(:am_pm)) }
+  Column { lowest, content, slot: slot_of(span, column - span.start, pattern.has(:am_pm)) }
 }
 
 // Returns the column of those timestamps that state this offset, which then counts as punctuation.
@@ -103,7 +110,7 @@ pub spec fn are_columns_of(columns: [Column], pattern: Pattern) -> Bool {
 
 pub spec fn is_column(column: Column, pattern: Pattern, at: Int) -> Bool {
   pattern.picture.get(at) == column.lowest
-    and column.range == range_of(slot_at(pattern, at))
+    and column.content.range == range_of(slot_at(pattern, at))
     and (column.slot else -1) == slot_at(pattern, at)
 }
 
