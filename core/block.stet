@@ -8,7 +8,7 @@ import ./calendar
 import ./meaning { Stamp, Zone }
 import ./refusals { Reason, Verdict, accepted, refused }
 import ./shuffles { Digits, Lanes, Plane, Row, block_rows, slot_in }
-import ./slots
+import ./slots { Group, pair_of }
 
 pub table Unit | per_second: u32 {
   seconds      | 1
@@ -111,6 +111,13 @@ pub inline fn spelled(pair: u16) -> Number {
   (pair *% (10 * 256 + 1)) >> 8
 }
 
+// Returns the number that a part of the fraction spells.
+inline fn three_digits(pairs: SlotPairs, group: Group, row: Row) -> u16 {
+  proved require group is :milli | :micro | :nano
+
+  (pairs[pair_of(group)][row] >> 8) * 100 + spelled(pairs[pair_of(group) + 1][row])
+}
+
 // Overrules the row's verdict, so a row's reasons are tried from the last to the first.
 inline fn Block.refuse_if(edit self, row: Row, is_faulty: Bool, reason: Reason) {
   @verdict[row] = if is_faulty { refused(reason) } else { @verdict[row] }
@@ -161,13 +168,13 @@ pub inline fn decode(
     invariant every later in row..block_rows { block.lane(later) == begun.lane(later) }
 
     spec before = block
-    year = spelled(pairs[0][row]) * 100
-      + calendar.year_in_window(spelled(pairs[1][row]), u16(first_year))
-    month = spelled(pairs[2][row])
-    day = spelled(pairs[3][row])
-    hour = spelled(pairs[4][row])
-    minute = spelled(pairs[5][row])
-    second = spelled(pairs[6][row])
+    year = spelled(pairs[pair_of(:century)][row]) * 100
+      + calendar.year_in_window(spelled(pairs[pair_of(:year)][row]), u16(first_year))
+    month = spelled(pairs[pair_of(:month)][row])
+    day = spelled(pairs[pair_of(:day)][row])
+    hour = spelled(pairs[pair_of(:hour)][row])
+    minute = spelled(pairs[pair_of(:minute)][row])
+    second = spelled(pairs[pair_of(:second)][row])
     is_whole_second = (block.milli[row] == 0) & (block.micro[row] == 0) & (block.nano[row] == 0)
     is_whole_hour = (minute == 0) & (second == 0) & is_whole_second
     last_hour: u16 = if allows_day_end & is_whole_hour { 24 } else { 23 }
@@ -212,13 +219,13 @@ inline fn Block.decode_fine(edit self, digits: Digits, edit strays: Lanes, offse
         and strays[later] == (old strays)[later]
     }
 
-    @milli[row] = (pairs[0][row] >> 8) * 100 + spelled(pairs[1][row])
-    @micro[row] = (pairs[2][row] >> 8) * 100 + spelled(pairs[3][row])
-    @nano[row] = (pairs[4][row] >> 8) * 100 + spelled(pairs[5][row])
+    @milli[row] = three_digits(pairs, :milli, row)
+    @micro[row] = three_digits(pairs, :micro, row)
+    @nano[row] = three_digits(pairs, :nano, row)
 
-    sign = pairs[4][row] & 0xff
-    hours = spelled(pairs[6][row])
-    minutes = spelled(pairs[7][row])
+    sign = pairs[pair_of(:offset_sign)][row] & 0xff
+    hours = spelled(pairs[pair_of(:offset_hour)][row])
+    minutes = spelled(pairs[pair_of(:offset_minute)][row])
     strays[row] |= sign & slots.comma
     @refuse_if(row, (hours > 23) | (minutes > 59), :no_such_offset)
     distance = i16(hours * 60 + minutes)

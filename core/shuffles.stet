@@ -130,9 +130,13 @@ pub fn Gather.new(pattern: Pattern) -> Gather {
   )
 
   var implied: Quad = [0; 64]
-  if not pattern.has(:year) { (implied[0], implied[1], implied[2]) = (1, 9, 7) }
-  if not pattern.has(:month) { implied[5] = 1 }
-  if not pattern.has(:day) { implied[7] = 1 }
+  if not pattern.has(:year) {
+    imply(edit implied, :century, 19)
+    imply(edit implied, :year, 70)
+  }
+
+  if not pattern.has(:month) { imply(edit implied, :month, 1) }
+  if not pattern.has(:day) { imply(edit implied, :day, 1) }
   repeat_quarter(edit implied)
   Gather {
     pattern: known,
@@ -142,6 +146,12 @@ pub fn Gather.new(pattern: Pattern) -> Gather {
     implied,
     misfit: List.filled(reach, 0xff),
   }
+}
+
+// Puts a number's two digits in a group's slots.
+fn imply(edit implied: Quad, group: slots.Group, number: u8) {
+  first = slots.slot_of(group)
+  (implied[first], implied[first + 1]) = (number / 10, number % 10)
 }
 
 // The last piece overlaps the one before it, so that it stays inside the timestamp. A timestamp

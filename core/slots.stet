@@ -1,12 +1,8 @@
 // Gives each column of a pattern the bytes that it allows, and the standard slot for its digit.
 // A timestamp has 48 slots, and each holds the value of one digit or letter.
 //
-//   0 to 15    Y Y Y Y  M M D D  h h m m  s s . .
-//   16 to 31   . f f f  . f f f  ± f f f  z z z z
-//   32 to 47   M m m .  W w w .  A M h h  . . . .
-//
-// The fraction is grouped into milliseconds, microseconds and nanoseconds. The last row is for
-// words and the hour of a 12-hour clock, which words.stet turns into digits of the first, and back.
+// The code finds every slot through `Group`. The spec functions here and in proofs/ write out the
+// numbers for themselves, so that a slip in that table fails a proof.
 
 part proofs/slots
 
@@ -14,6 +10,40 @@ import ./meaning { Stamp, decimal }
 import ./pattern { Field, Pattern, Span }
 
 pub type Slot = Int where 0 <= it < 48
+
+// The slot map. Each group has two slots, or three for a name or for part of a fraction, and the
+// sign has one. The slots that no group has stay at 0.
+pub table Group | first: Slot {
+  // The main plane, from slot 0. `year` has the two digits after the century.
+  century       | 0
+  year          | 2
+  month         | 4
+  day           | 6
+  hour          | 8
+  minute        | 10
+  second        | 12
+
+  // The fine plane, from slot 16. Each part of the fraction has its hundreds at the end of one
+  // pair, and the rest in the next.
+  milli         | 17
+  micro         | 21
+  offset_sign   | 24
+  nano          | 25
+  offset_hour   | 28
+  offset_minute | 30
+
+  // The words' plane, from slot 32, which words.stet turns into digits of the main one, and back.
+  // `clock_hour` is the hour on a 12-hour clock.
+  month_name    | 32
+  weekday       | 36
+  am_pm         | 40
+  clock_hour    | 42
+}
+
+pub inline fn slot_of(group: Group) -> Slot { group.first }
+
+// Returns which of its plane's eight pairs of slots a group begins in.
+pub inline fn pair_of(group: Group) -> Size { group.first % 16 / 2 }
 
 // A sign's slot holds its distance from '+'. A comma lies between the two, and gets past `gather`.
 pub const comma = 1
@@ -30,24 +60,28 @@ pub table Content | range: u8 {
   letter          | 'z' - 'A'
 }
 
-fn slot_of(span: Span, digit: Size, has_am_pm: Bool) -> Slot {
-  require digit < span.size
-  claim result == slot_for(span.field, span.size, digit, has_am_pm)
+// Returns the slot for the column that's `at` places into a span.
+fn slot_in_span(span: Span, at: Size, has_am_pm: Bool) -> Slot {
+  require at < span.size
+  proved require span.field is not :year or (span.size is 2 | 4)
+  claim result == slot_for(span.field, span.size, at, has_am_pm)
 
-  match span.field {
-    :year => 4 - span.size + digit
-    :month => if span.size == 3 { 32 + digit } else { 4 + digit }
-    :day => 6 + digit
-    :hour => if has_am_pm { 42 + digit } else { 8 + digit }
-    :minute => 10 + digit
-    :second => 12 + digit
-    :fraction => 17 + digit + digit / 3
-    :offset_sign => 24
-    :offset_hour => 28 + digit
-    :offset_minute => 30 + digit
-    :weekday => 36 + digit
-    :am_pm => 40 + digit
+  group: Group = match span.field {
+    :year => if span.size == 2 { :year } else { :century }
+    :month => if span.size == 3 { :month_name } else { :month }
+    :day => :day
+    :hour => if has_am_pm { :clock_hour } else { :hour }
+    :minute => :minute
+    :second => :second
+    :fraction => if at < 3 { :milli } else if at < 6 { :micro } else { :nano }
+    :offset_sign => :offset_sign
+    :offset_hour => :offset_hour
+    :offset_minute => :offset_minute
+    :weekday => :weekday
+    :am_pm => :am_pm
   }
+
+  slot_of(group) + if span.field is :fraction { at % 3 } else { at }
 }
 
 // A column is written as `lowest` plus its slot, and may hold any byte up to its content's range
@@ -78,7 +112,7 @@ fn column_in(pattern: Pattern, column: Size) -> Column {
     else => :letter
   }
 
-  Column { lowest, content, slot: slot_of(span, column - span.start, pattern.has(:am_pm)) }
+  Column { lowest, content, slot: slot_in_span(span, column - span.start, pattern.has(:am_pm)) }
 }
 
 // Returns the column of those timestamps that state this offset, which then counts as punctuation.
@@ -92,15 +126,19 @@ pub fn Column.at_offset(self, minutes: Int) -> Column {
     result == self
   }
 
-  (hours, rest) = (minutes.abs() / 60, minutes.abs() % 60)
-  match @slot {
-    some(24) => Column { lowest: if minutes < 0 { '-' } else { '+' } }
-    some(28) => Column { lowest: '0' + u8(hours / 10) }
-    some(29) => Column { lowest: '0' + u8(hours % 10) }
-    some(30) => Column { lowest: '0' + u8(rest / 10) }
-    some(31) => Column { lowest: '0' + u8(rest % 10) }
-    else => self
+  if @slot == slot_of(:offset_sign) {
+    return Column { lowest: if minutes < 0 { '-' } else { '+' } }
   }
+
+  @showing(:offset_hour, minutes.abs() / 60).showing(:offset_minute, minutes.abs() % 60)
+}
+
+// If the column has one of this group's two digits, this fixes it at that digit of `number`.
+fn Column.showing(self, group: Group, number: Int) -> Column {
+  require 0 <= number < 100
+
+  if @slot == slot_of(group) { return Column { lowest: '0' + u8(number / 10) } }
+  if @slot == slot_of(group) + 1 { Column { lowest: '0' + u8(number % 10) } } else { self }
 }
 
 pub spec fn are_columns_of(columns: [Column], pattern: Pattern) -> Bool {

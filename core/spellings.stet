@@ -6,7 +6,7 @@ import ./block { SlotPairs }
 import ./calendar { Date }
 import ./meaning { Stamp, decimal }
 import ./shuffles { Digits, Lanes, Plane, Row, block_rows, slot_in }
-import ./slots { digit_of }
+import ./slots { digit_of, pair_of }
 
 // Fills a row's slots, from its year to its second. `minutes` counts from midnight.
 pub inline fn spell(edit main: SlotPairs, row: Row, date: Date, minutes: u16, second: u16) {
@@ -23,13 +23,13 @@ pub inline fn spell(edit main: SlotPairs, row: Row, date: Date, minutes: u16, se
       == main_pairs(date.year, date.month, date.day, minutes / 60, minutes % 60, second)
   }
 
-  main[0][row] = spelling(date.year / 100)
-  main[1][row] = spelling(date.year % 100)
-  main[2][row] = spelling(date.month)
-  main[3][row] = spelling(date.day)
-  main[4][row] = spelling(minutes / 60)
-  main[5][row] = spelling(minutes % 60)
-  main[6][row] = spelling(second)
+  main[pair_of(:century)][row] = spelling(date.year / 100)
+  main[pair_of(:year)][row] = spelling(date.year % 100)
+  main[pair_of(:month)][row] = spelling(date.month)
+  main[pair_of(:day)][row] = spelling(date.day)
+  main[pair_of(:hour)][row] = spelling(minutes / 60)
+  main[pair_of(:minute)][row] = spelling(minutes % 60)
+  main[pair_of(:second)][row] = spelling(second)
 }
 
 // Fills the slots for each row's fraction, and clears those for its offset.
@@ -43,9 +43,9 @@ pub inline fn store_fractions(edit fine: Plane, milli: Lanes, micro: Lanes, nano
 
   var pairs: SlotPairs = [[0; block_rows]; 8]
   for row in 0..block_rows {
-    (pairs[0][row], pairs[1][row]) = long_spelling(milli[row])
-    (pairs[2][row], pairs[3][row]) = long_spelling(micro[row])
-    (pairs[4][row], pairs[5][row]) = long_spelling(nano[row])
+    (pairs[pair_of(:milli)][row], pairs[pair_of(:milli) + 1][row]) = long_spelling(milli[row])
+    (pairs[pair_of(:micro)][row], pairs[pair_of(:micro) + 1][row]) = long_spelling(micro[row])
+    (pairs[pair_of(:nano)][row], pairs[pair_of(:nano) + 1][row]) = long_spelling(nano[row])
   }
 
   block.store_pairs(edit fine, pairs)
@@ -65,7 +65,7 @@ pub inline fn store_centuries(edit main: Plane, years: Lanes) {
 
   var pairs = block.load_pairs(main)
   spec loaded = pairs
-  for row in 0..block_rows { pairs[0][row] = spelling(years[row] / 100) }
+  for row in 0..block_rows { pairs[pair_of(:century)][row] = spelling(years[row] / 100) }
 
   block.store_pairs(edit main, pairs)
   prove every row in 0..block_rows { has_century(old main, main, row, years[row]) } by {

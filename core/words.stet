@@ -9,8 +9,8 @@ import ./laws
 import ./meaning { Name, Stamp }
 import ./pattern { Pattern }
 import ./refusals { verdict_for }
-import ./shuffles { Digits, Lanes, Plane, block_rows, slot_in }
-import ./slots
+import ./shuffles { Digits, Lanes, Plane, Row, block_rows, slot_in }
+import ./slots { Group, pair_of }
 import ./spellings { RowPairs, pair_for, pairs_in, spelling }
 
 // A name's three letters in one number, with five bits for each one's place in the alphabet.
@@ -126,17 +126,17 @@ pub simd fn Words.read(self, edit digits: Digits, edit mismatches: Lanes, edit w
         and mismatches[later] == (old mismatches)[later]
     }
 
-    mark = found[4][row]
-    is_right = are_letters(found[0][row], found[1][row])
-      & are_letters(found[2][row], found[3][row])
+    mark = found[pair_of(:am_pm)][row]
+    is_right = are_letters(name_pairs(found, :month_name, row))
+      & are_letters(name_pairs(found, :weekday, row))
       & (is_am_or_pm(mark) | (not @has_am_pm))
     mismatches[row] |= u16(not is_right)
 
-    month = spelling(month_with(key_in(found[0][row], found[1][row])))
-    main[2][row] = if @has_month { month } else { main[2][row] }
-    hour = spelling(hour_of_day(spelled(found[5][row]), mark % 32 == letter_p))
-    main[4][row] = if @has_am_pm { hour } else { main[4][row] }
-    weekdays[row] = key_in(found[2][row], found[3][row])
+    month = spelling(month_with(key_in(name_pairs(found, :month_name, row))))
+    main[pair_of(:month)][row] = if @has_month { month } else { main[pair_of(:month)][row] }
+    hour = spelling(hour_of_day(spelled(found[pair_of(:clock_hour)][row]), mark % 32 == letter_p))
+    main[pair_of(:hour)][row] = if @has_am_pm { hour } else { main[pair_of(:hour)][row] }
+    weekdays[row] = key_in(name_pairs(found, :weekday, row))
   }
 
   store_pairs(edit digits.main, main)
@@ -171,16 +171,31 @@ pub inline fn check_weekdays(edit each: Block, named: Lanes) {
   }
 }
 
-// A name is in two pairs of slots: `front` has two letters, and `back` has the third.
-inline fn are_letters(front: u16, back: u16) -> Bool {
+// A name is in two pairs of slots. The first has two letters, and the second has the third.
+type NamePairs = (u16, u16)
+
+inline fn name_pairs(pairs: SlotPairs, group: Group, row: Row) -> NamePairs {
+  proved require group is :month_name | :weekday
+
+  (pairs[pair_of(group)][row], pairs[pair_of(group) + 1][row])
+}
+
+inline fn are_letters(name: NamePairs) -> Bool {
+  (front, back) = name
   (front % 32 < 26) & (front / 256 % 32 < 26) & (back % 32 < 26)
 }
 
-inline fn key_in(front: u16, back: u16) -> Key {
+inline fn key_in(name: NamePairs) -> Key {
+  (front, back) = name
   front % 32 * 1024 + front / 256 % 32 * 32 + back % 32
 }
 
-inline fn pairs_for(key: Key) -> (u16, u16) { (key / 1024 + key / 32 % 32 * 256, key % 32) }
+inline fn put_name(edit pairs: SlotPairs, group: Group, row: Row, key: Key) {
+  proved require group is :month_name | :weekday
+
+  pairs[pair_of(group)][row] = key / 1024 + key / 32 % 32 * 256
+  pairs[pair_of(group) + 1][row] = key % 32
+}
 
 // Returns 0 if no month has this key.
 inline fn month_with(key: Key) -> u16 {
@@ -214,19 +229,20 @@ pub simd fn spell(main: Plane, edit words: Plane) {
       pairs_are_spelled(pairs_in(numbers, done), pairs_in(pairs, done))
     }
 
-    month = spelled(numbers[2][row])
-    (pairs[0][row], pairs[1][row]) = pairs_for(month_keys[month % 16])
+    month = spelled(numbers[pair_of(:month)][row])
+    put_name(edit pairs, :month_name, row, month_keys[month % 16])
 
-    year = spelled(numbers[0][row]) * 100 + spelled(numbers[1][row])
-    weekday = calendar.weekday(year, month, spelled(numbers[3][row]))
-    (pairs[2][row], pairs[3][row]) = pairs_for(weekday_keys[weekday])
+    year = spelled(numbers[pair_of(:century)][row]) * 100 + spelled(numbers[pair_of(:year)][row])
+    weekday = calendar.weekday(year, month, spelled(numbers[pair_of(:day)][row]))
+    put_name(edit pairs, :weekday, row, weekday_keys[weekday])
 
-    hour = spelled(numbers[4][row])
-    pairs[4][row] = (if hour < 12 { letter_a } else { letter_p }) + 256 * letter_m
-    pairs[5][row] = spelling(if hour == 0 { 12 } else if hour > 12 { hour - 12 } else { hour })
+    hour = spelled(numbers[pair_of(:hour)][row])
+    pairs[pair_of(:am_pm)][row] = (if hour < 12 { letter_a } else { letter_p }) + 256 * letter_m
+    pairs[pair_of(:clock_hour)][row] =
+      spelling(if hour == 0 { 12 } else if hour > 12 { hour - 12 } else { hour })
     prove pairs_are_spelled(pairs_in(numbers, row), pairs_in(pairs, row)) by {
       keys_have_the_month(month)
-      keys_have_the_weekday(year, month, spelled(numbers[3][row]))
+      keys_have_the_weekday(year, month, spelled(numbers[pair_of(:day)][row]))
     }
   }
 
