@@ -169,7 +169,7 @@ inline fn roll_over(each: Block, edit main: Plane) -> Lanes {
   var pairs: SlotPairs = [[0; block_rows]; 8], years: Lanes = [0; block_rows]
   for row in 0..block_rows {
     invariant every done in 0..row {
-      pairs_are_rolled_over(each.lane(done), pairs_in(pairs, done), years[done])
+      pairs_are_rolled_over(each.lane(done), main_pairs_in(pairs, done), years[done])
     }
 
     is_day_end = each.clock[row] == 1440
@@ -177,7 +177,7 @@ inline fn roll_over(each: Block, edit main: Plane) -> Lanes {
     date = calendar.nearby(read, i16(is_day_end))
     years[row] = date.year
     spell(edit pairs, row, date, if is_day_end { 0 } else { each.clock[row] }, each.second[row])
-    proof nearby_date_is_rolled_over(each.lane(row), read, date, pairs_in(pairs, row))
+    proof nearby_date_is_rolled_over(each.lane(row), read, date, main_pairs_in(pairs, row))
   }
 
   store_pairs(edit main, pairs)
@@ -195,7 +195,7 @@ inline fn Writer.move(self, each: Block, edit main: Plane) -> Lanes {
   var pairs: SlotPairs = [[0; block_rows]; 8], years: Lanes = [0; block_rows]
   for row in 0..block_rows {
     invariant every done in 0..row {
-      @pairs_are_moved(each.lane(done), pairs_in(pairs, done), years[done])
+      @pairs_are_moved(each.lane(done), main_pairs_in(pairs, done), years[done])
     }
 
     // Counting from two days before keeps the time positive, whatever the two offsets are.
@@ -204,7 +204,7 @@ inline fn Writer.move(self, each: Block, edit main: Plane) -> Lanes {
     date = calendar.nearby(read, i16(minutes / 1440) - 2)
     years[row] = date.year
     spell(edit pairs, row, date, minutes % 1440, each.second[row])
-    proof @nearby_date_is_moved(each.lane(row), read, minutes, date, pairs_in(pairs, row))
+    proof @nearby_date_is_moved(each.lane(row), read, minutes, date, main_pairs_in(pairs, row))
   }
 
   store_pairs(edit main, pairs)

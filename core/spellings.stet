@@ -11,7 +11,7 @@ import ./slots { digit_of, pair_of }
 // Fills a row's slots, from its year to its second. `minutes` counts from midnight.
 pub inline fn spell(edit main: SlotPairs, row: Row, date: Date, minutes: u16, second: u16) {
   claim every other in 0..block_rows {
-    other == row or pairs_in(main, other) == pairs_in(old main, other)
+    other == row or main_pairs_in(main, other) == main_pairs_in(old main, other)
   }
 
   claim if date.year <= 9999
@@ -19,7 +19,7 @@ pub inline fn spell(edit main: SlotPairs, row: Row, date: Date, minutes: u16, se
       and date.day < 100
       and minutes < 1440
       and second < 100 {
-    pairs_in(main, row)
+    main_pairs_in(main, row)
       == main_pairs(date.year, date.month, date.day, minutes / 60, minutes % 60, second)
   }
 

@@ -11,7 +11,7 @@ import ./pattern { Pattern }
 import ./refusals { verdict_for }
 import ./shuffles { Digits, Lanes, Plane, Row, block_rows, slot_in }
 import ./slots { Group, pair_of }
-import ./spellings { RowPairs, pair_for, pairs_in, spelling }
+import ./spellings { MainPairs, main_pairs_in, pair_for, spelling }
 
 // A name's three letters in one number, with five bits for each one's place in the alphabet.
 type Key = u16 where it < 32_768
@@ -112,17 +112,17 @@ pub simd fn Words.read(self, edit digits: Digits, edit mismatches: Lanes, edit w
   for row in 0..block_rows {
     invariant every done in 0..row {
       @pairs_are_read(
-        pairs_in(found, done),
-        pairs_in(loaded, done),
+        word_pairs_in(found, done),
+        main_pairs_in(loaded, done),
         (old mismatches)[done],
-        pairs_in(main, done),
+        main_pairs_in(main, done),
         mismatches[done],
         weekdays[done],
       )
     }
 
     invariant every later in row..block_rows {
-      pairs_in(main, later) == pairs_in(loaded, later)
+      main_pairs_in(main, later) == main_pairs_in(loaded, later)
         and mismatches[later] == (old mismatches)[later]
     }
 
@@ -226,7 +226,7 @@ pub simd fn spell(main: Plane, edit words: Plane) {
   var pairs: SlotPairs = [[0; block_rows]; 8]
   for row in 0..block_rows {
     invariant every done in 0..row {
-      pairs_are_spelled(pairs_in(numbers, done), pairs_in(pairs, done))
+      pairs_are_spelled(main_pairs_in(numbers, done), word_pairs_in(pairs, done))
     }
 
     month = spelled(numbers[pair_of(:month)][row])
@@ -240,7 +240,7 @@ pub simd fn spell(main: Plane, edit words: Plane) {
     pairs[pair_of(:am_pm)][row] = (if hour < 12 { letter_a } else { letter_p }) + 256 * letter_m
     pairs[pair_of(:clock_hour)][row] =
       spelling(if hour == 0 { 12 } else if hour > 12 { hour - 12 } else { hour })
-    prove pairs_are_spelled(pairs_in(numbers, row), pairs_in(pairs, row)) by {
+    prove pairs_are_spelled(main_pairs_in(numbers, row), word_pairs_in(pairs, row)) by {
       keys_have_the_month(month)
       keys_have_the_weekday(year, month, spelled(numbers[pair_of(:day)][row]))
     }

@@ -14,7 +14,7 @@ import ./scatter { Scatter }
 import ./sharing { Job }
 import ./shuffles { Digits, Lanes, Plane, block_rows }
 import ./slots
-import ./spellings { pairs_in, spell, store_fractions }
+import ./spellings { main_pairs_in, spell, store_fractions }
 
 type Year = u16 where it <= 9999
 type DayNumber = u32 where calendar.first_day <= it <= calendar.last_day
@@ -296,7 +296,7 @@ inline fn Writer.encode(
     invariant every done in 0..row {
       is_spelled(
         @stamp_of(values[done], per_second, nano[done]),
-        pairs_in(main, done),
+        main_pairs_in(main, done),
         each.verdict[done],
       )
     }
@@ -321,7 +321,7 @@ inline fn Writer.encode(
         date,
         minutes,
         second,
-        pairs_in(main, row),
+        main_pairs_in(main, row),
         each.verdict[row],
       )
     }

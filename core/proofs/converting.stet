@@ -58,7 +58,7 @@ spec fn own_stamp(lane: block.Lane) -> Stamp {
   }
 }
 
-spec fn pairs_are_rolled_over(lane: block.Lane, pairs: spellings.RowPairs, year: Int) -> Bool {
+spec fn pairs_are_rolled_over(lane: block.Lane, pairs: spellings.MainPairs, year: Int) -> Bool {
   opaque
 
   if not laws.is_readable(own_stamp(lane)) { return true }
@@ -80,7 +80,7 @@ proof fn nearby_date_is_rolled_over(
   lane: block.Lane,
   read: Date,
   date: Date,
-  pairs: spellings.RowPairs,
+  pairs: spellings.MainPairs,
 ) {
   spec minutes = if lane.clock == 1440 { 0 } else { lane.clock }
 
@@ -113,7 +113,7 @@ proof fn stored_pairs_are_rolled_over(
 ) {
   require 0 <= row < block_rows,
     block.are_pairs_of(pairs, main),
-    pairs_are_rolled_over(lane, pairs_in(pairs, row), year)
+    pairs_are_rolled_over(lane, main_pairs_in(pairs, row), year)
   claim is_rolled_over(lane, main, row, year)
 
   if laws.is_readable(own_stamp(lane)) and year <= 9999 {
@@ -136,7 +136,7 @@ spec fn Writer.moved(self, lane: block.Lane) -> Stamp? {
 spec fn Writer.pairs_are_moved(
   self,
   lane: block.Lane,
-  pairs: spellings.RowPairs,
+  pairs: spellings.MainPairs,
   year: Int,
 ) -> Bool {
   opaque
@@ -162,7 +162,7 @@ proof fn Writer.nearby_date_is_moved(
   read: Date,
   minutes: u16,
   date: Date,
-  pairs: spellings.RowPairs,
+  pairs: spellings.MainPairs,
 ) {
   require read.year == lane.year, read.month == lane.month, read.day == lane.day
   require minutes == (lane.minutes + @offset + 2 * 1440).floor_mod(65_536)
@@ -199,7 +199,7 @@ proof fn Writer.stored_pairs_are_moved(
 ) {
   require 0 <= row < block_rows,
     block.are_pairs_of(pairs, main),
-    @pairs_are_moved(lane, pairs_in(pairs, row), year)
+    @pairs_are_moved(lane, main_pairs_in(pairs, row), year)
   claim @is_moved(lane, main, row, year)
 
   if is_real(lane) and @moved(lane) is some(stamp) {

@@ -2,20 +2,28 @@ part of spellings
 
 pub spec fn pair_for(number: Int) -> Int { number / 10 + 256 * (number % 10) }
 
-// The first seven pairs of one row.
-pub spec data RowPairs { a: Int, b: Int, c: Int, d: Int, e: Int, f: Int, g: Int }
+// One row's pairs in the main plane.
+pub spec data MainPairs {
+  century: Int,
+  year: Int,
+  month: Int,
+  day: Int,
+  hour: Int,
+  minute: Int,
+  second: Int,
+}
 
-pub spec fn pairs_in(pairs: SlotPairs, row: Int) -> RowPairs {
+pub spec fn main_pairs_in(pairs: SlotPairs, row: Int) -> MainPairs {
   require 0 <= row < block_rows
 
-  RowPairs {
-    a: pairs[0][row],
-    b: pairs[1][row],
-    c: pairs[2][row],
-    d: pairs[3][row],
-    e: pairs[4][row],
-    f: pairs[5][row],
-    g: pairs[6][row],
+  MainPairs {
+    century: pairs[0][row],
+    year: pairs[1][row],
+    month: pairs[2][row],
+    day: pairs[3][row],
+    hour: pairs[4][row],
+    minute: pairs[5][row],
+    second: pairs[6][row],
   }
 }
 
@@ -26,27 +34,27 @@ pub spec fn main_pairs(
   hour: Int,
   minute: Int,
   second: Int,
-) -> RowPairs {
-  RowPairs {
-    a: pair_for(year / 100),
-    b: pair_for(year % 100),
-    c: pair_for(month),
-    d: pair_for(day),
-    e: pair_for(hour),
-    f: pair_for(minute),
-    g: pair_for(second),
+) -> MainPairs {
+  MainPairs {
+    century: pair_for(year / 100),
+    year: pair_for(year % 100),
+    month: pair_for(month),
+    day: pair_for(day),
+    hour: pair_for(hour),
+    minute: pair_for(minute),
+    second: pair_for(second),
   }
 }
 
-spec fn RowPairs.has_fraction(self, milli: Int, micro: Int, nano: Int) -> Bool {
-  if milli >= 1000 or micro >= 1000 or nano >= 1000 { return true }
-  (@a, @b) == (256 * (milli / 100), pair_for(milli % 100))
-    and (@c, @d) == (256 * (micro / 100), pair_for(micro % 100))
-    and (@e, @f) == (256 * (nano / 100), pair_for(nano % 100))
+// Says that two of a row's pairs, from the `n`th on, spell a number below 1,000.
+spec fn has_group(pairs: SlotPairs, row: Int, n: Int, number: Int) -> Bool {
+  require 0 <= row < block_rows, 0 <= n < 7
+
+  pairs[n][row] == 256 * (number / 100) and pairs[n + 1][row] == pair_for(number % 100)
 }
 
 // Says that a row's pairs spell a timestamp, from its year to its second.
-pub spec fn RowPairs.has_main(self, stamp: Stamp) -> Bool {
+pub spec fn MainPairs.has_main(self, stamp: Stamp) -> Bool {
   opaque
 
   0 <= stamp.year <= 9999
@@ -87,7 +95,7 @@ proof fn pair_has_two_digits(pairs: SlotPairs, plane: Plane, row: Int, n: Int, n
 pub proof fn stored_pairs_have_main(pairs: SlotPairs, main: Plane, row: Int, stamp: Stamp) {
   require 0 <= row < block_rows,
     block.are_pairs_of(pairs, main),
-    pairs_in(pairs, row).has_main(stamp)
+    main_pairs_in(pairs, row).has_main(stamp)
   claim has_main(main, row, stamp)
 
   pair_has_two_digits(pairs, main, row, 0, stamp.year / 100)
@@ -131,7 +139,9 @@ proof fn stored_pairs_have_fraction(
   require 0 <= row < block_rows,
     block.are_pairs_of(pairs, fine),
     are_groups_of(nanosecond, milli, micro, nano)
-  require pairs_in(pairs, row).has_fraction(milli, micro, nano)
+  require has_group(pairs, row, 0, milli),
+    has_group(pairs, row, 2, micro),
+    has_group(pairs, row, 4, nano)
 
   claim has_fraction(fine, row, nanosecond)
 

@@ -27,6 +27,29 @@ proof fn keys_have_the_weekday(year: u16, month: u16, day: u16) {
   }
 }
 
+// One row's pairs in the words' plane. A name's front has two letters, and its back has the third.
+spec data WordPairs {
+  month_front: Int,
+  month_back: Int,
+  weekday_front: Int,
+  weekday_back: Int,
+  am_pm: Int,
+  clock_hour: Int,
+}
+
+spec fn word_pairs_in(pairs: SlotPairs, row: Int) -> WordPairs {
+  require 0 <= row < block_rows
+
+  WordPairs {
+    month_front: pairs[0][row],
+    month_back: pairs[1][row],
+    weekday_front: pairs[2][row],
+    weekday_back: pairs[3][row],
+    am_pm: pairs[4][row],
+    clock_hour: pairs[5][row],
+  }
+}
+
 // The number that a pair of slots spells, if it has two digits.
 spec fn number_in(pair: Int) -> Int { 10 * (pair % 256) + pair / 256 }
 
@@ -47,10 +70,10 @@ spec fn hour_for(shown: Int, mark: Int) -> Int {
 // What `read` does to a row's pairs.
 spec fn Words.pairs_are_read(
   self,
-  found: RowPairs,
-  loaded: RowPairs,
+  found: WordPairs,
+  loaded: MainPairs,
   old_mismatch: Int,
-  main: RowPairs,
+  main: MainPairs,
   mismatch: Int,
   weekday: Int,
 ) -> Bool {
@@ -58,21 +81,22 @@ spec fn Words.pairs_are_read(
 
   (mismatch == 0)
       == (old_mismatch == 0
-        and is_in_alphabet(name_in(found.a, found.b))
-        and is_in_alphabet(name_in(found.c, found.d))
-        and (not @has_am_pm or ((found.e % 32 is 0 | 15) and found.e / 256 % 32 == 12)))
-    and name_for(weekday) == name_in(found.c, found.d)
-    and RowPairs { ..main, c: loaded.c, e: loaded.e } == loaded
-    and main.c
+        and is_in_alphabet(name_in(found.month_front, found.month_back))
+        and is_in_alphabet(name_in(found.weekday_front, found.weekday_back))
+        and (not @has_am_pm or ((found.am_pm % 32 is 0 | 15) and found.am_pm / 256 % 32 == 12)))
+    and name_for(weekday) == name_in(found.weekday_front, found.weekday_back)
+    and MainPairs { ..main, month: loaded.month, hour: loaded.hour } == loaded
+    and main.month
       == (if @has_month {
-        pair_for(meaning.month_named(name_in(found.a, found.b)))
+        pair_for(meaning.month_named(name_in(found.month_front, found.month_back)))
       } else {
-        loaded.c
+        loaded.month
       })
     and if @has_am_pm {
-      not is_decimal(found.f) or main.e == pair_for(hour_for(number_in(found.f), found.e))
+      not is_decimal(found.clock_hour)
+        or main.hour == pair_for(hour_for(number_in(found.clock_hour), found.am_pm))
     } else {
-      main.e == loaded.e
+      main.hour == loaded.hour
     }
 }
 
@@ -148,10 +172,10 @@ proof fn Words.stored_pairs_are_read(
   require block.are_pairs_of(found, before.words), block.are_pairs_of(loaded, before.main)
   require block.are_pairs_of(main, after.main)
   require @pairs_are_read(
-    pairs_in(found, row),
-    pairs_in(loaded, row),
+    word_pairs_in(found, row),
+    main_pairs_in(loaded, row),
     old_mismatch,
-    pairs_in(main, row),
+    main_pairs_in(main, row),
     mismatch,
     weekday,
   )
@@ -310,23 +334,28 @@ pub spec fn is_checked(before: block.Lane, named: Int, after: block.Lane) -> Boo
 }
 
 // What `spell` does to a row's pairs.
-spec fn pairs_are_spelled(numbers: RowPairs, pairs: RowPairs) -> Bool {
+spec fn pairs_are_spelled(numbers: MainPairs, pairs: WordPairs) -> Bool {
   opaque
 
-  (year, month) = (100 * number_in(numbers.a) + number_in(numbers.b), number_in(numbers.c))
-  (day, hour) = (number_in(numbers.d), number_in(numbers.e))
-  is_real = is_decimal(numbers.a)
-    and is_decimal(numbers.b)
-    and is_decimal(numbers.c)
-    and is_decimal(numbers.d)
-    and is_decimal(numbers.e)
+  (year, month) =
+    (100 * number_in(numbers.century) + number_in(numbers.year), number_in(numbers.month))
+  (day, hour) = (number_in(numbers.day), number_in(numbers.hour))
+  is_real = is_decimal(numbers.century)
+    and is_decimal(numbers.year)
+    and is_decimal(numbers.month)
+    and is_decimal(numbers.day)
+    and is_decimal(numbers.hour)
     and calendar.exists(year, month, day)
     and hour < 24
   not is_real
-    or (spell_name(pairs.a, pairs.b, meaning.month_name(month))
-      and spell_name(pairs.c, pairs.d, meaning.weekday_name(calendar.weekday_of(year, month, day)))
-      and pairs.e == (if hour < 12 { 0 } else { 15 }) + 256 * 12
-      and pairs.f == pair_for(meaning.clock_hour(hour)))
+    or (spell_name(pairs.month_front, pairs.month_back, meaning.month_name(month))
+      and spell_name(
+        pairs.weekday_front,
+        pairs.weekday_back,
+        meaning.weekday_name(calendar.weekday_of(year, month, day)),
+      )
+      and pairs.am_pm == (if hour < 12 { 0 } else { 15 }) + 256 * 12
+      and pairs.clock_hour == pair_for(meaning.clock_hour(hour)))
 }
 
 spec fn spell_name(front: Int, back: Int, name: Name) -> Bool {
@@ -362,7 +391,7 @@ proof fn stored_pairs_are_spelled(
   row: Int,
 ) {
   require 0 <= row < block_rows, block.are_pairs_of(numbers, main), block.are_pairs_of(pairs, words)
-  require pairs_are_spelled(pairs_in(numbers, row), pairs_in(pairs, row))
+  require pairs_are_spelled(main_pairs_in(numbers, row), word_pairs_in(pairs, row))
   claim are_spelled(main, words, row)
 
   prove every stamp: Stamp {

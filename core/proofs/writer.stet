@@ -197,7 +197,7 @@ proof fn Writer.stamp_is_for_its_days(self, seconds: Int, nanosecond: Int) {
   }
 }
 
-spec fn is_spelled(stamp: Stamp?, pairs: spellings.RowPairs, verdict: Int) -> Bool {
+spec fn is_spelled(stamp: Stamp?, pairs: spellings.MainPairs, verdict: Int) -> Bool {
   opaque
 
   shown = stamp else return verdict == verdict_for(:year_does_not_fit)
@@ -212,7 +212,7 @@ proof fn Writer.row_is_spelled(
   date: Date,
   minutes: u16,
   second: u16,
-  pairs: spellings.RowPairs,
+  pairs: spellings.MainPairs,
   verdict: Int,
 ) {
   require per_second is 1 | 1000 | 1_000_000, @is_date_of(@moment(value, per_second), date)
@@ -261,7 +261,8 @@ proof fn Writer.row_is_encoded(
   spec nanosecond = 1_000_000 * Int(milli) + 1000 * Int(micro) + nano
 
   require 0 <= row < block_rows, per_second is 1 | 1000 | 1_000_000, nano < 1000
-  require is_spelled(stamp, pairs_in(main, row), verdict), block.are_pairs_of(main, digits.main)
+  require is_spelled(stamp, main_pairs_in(main, row), verdict),
+    block.are_pairs_of(main, digits.main)
   require has_groups(@moment(value, per_second), per_second, milli, micro)
   require if @has_fraction and spellings.are_groups_of(nanosecond, milli, micro, nano) {
     spellings.has_fraction(digits.fine, row, nanosecond)
