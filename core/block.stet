@@ -23,6 +23,7 @@ pub type CenturyWindow = Int where 0 <= it <= 9900
 // Minutes ahead of universal time, up to 23:59 either way.
 pub type Offset = Int where -1439 <= it <= 1439
 
+pub const minutes_per_day = 1440
 pub const seconds_per_day = 86_400
 
 // A Verdict, as wide as the numbers that decide it.
@@ -46,6 +47,9 @@ pub data Block {
   micro: Lanes = [0; block_rows],
   nano: Lanes = [0; block_rows],
 }
+
+// The `clock` of a row at 24:00.
+pub const day_end = 24 * 60
 
 // Two slots spell up to 99, and more in a faulty row.
 pub type Number = u16 where it < 256
@@ -308,6 +312,13 @@ inline fn nanoseconds(seconds: Int, fraction: u32) -> (Int, Bool) {
 }
 
 inline fn Block.microseconds(self, row: Row) -> u32 { u32(@milli[row]) * 1000 + u32(@micro[row]) }
+
+// A faulty row may count too.
+pub inline fn Block.has_day_end(self) -> Bool {
+  claim result == any row in 0..block_rows { @clock[row] == day_end }
+
+  @clock.count(clock => clock == day_end) > 0
+}
 
 pub inline fn Block.put_verdicts(self, edit out: [Verdict]) {
   claim every row in 0..out.size {

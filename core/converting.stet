@@ -137,7 +137,7 @@ simd fn Writer.convert(
 }
 
 // Puts a block's dates and times in the main plane as this layout shows them, and returns the
-// years.
+// years. A block takes one of three paths.
 inline fn Writer.rewrite(
   self,
   each: Block,
@@ -149,67 +149,68 @@ inline fn Writer.rewrite(
     if shares_clock {
       keeps_clock(each.lane(row), old main, main, row, has_short_year, result[row])
     } else {
-      @is_moved(each.lane(row), main, row, result[row])
+      @is_at_offset(each.lane(row), main, row, result[row])
     }
   }
 
-  if not shares_clock { return @move(each, edit main) }
-  if each.clock.count(clock => clock == 1440) > 0 { return roll_over(each, edit main) }
+  // This layout shows another clock, so each row moves from universal time to its offset.
+  if not shares_clock {
+    return move(each, edit main, row => @shift_to_offset(each.minutes[row]))
+  }
 
+  // Each row keeps its own clock, but 24:00 has to become 00:00 on the next day.
+  if each.has_day_end() {
+    return move(each, edit main, row => shift_past_day_end(each.clock[row]))
+  }
+
+  // The digits are right as they are, apart from the century that a short year lacks.
   var years: Lanes = [0; block_rows]
   for row in 0..block_rows { years[row] = each.year[row] }
   if has_short_year { spellings.store_centuries(edit main, years) }
   years
 }
 
-// Turns 24:00 into 00:00 on the next day, and leaves each other row's time as it is.
-inline fn roll_over(each: Block, edit main: Plane) -> Lanes {
-  claim every row in 0..block_rows { is_rolled_over(each.lane(row), main, row, result[row]) }
+// Where a row moves to: so many days after its own date, and so many minutes after that midnight.
+data Shift { days: i16, minutes: u16 }
 
-  var pairs: SlotPairs = [[0; block_rows]; 8], years: Lanes = [0; block_rows]
-  for row in 0..block_rows {
-    invariant every done in 0..row {
-      pairs_are_rolled_over(each.lane(done), main_pairs_in(pairs, done), years[done])
-    }
-
-    is_day_end = each.clock[row] == 1440
-    read = Date { year: each.year[row], month: each.month[row], day: each.day[row] }
-    date = calendar.nearby(read, i16(is_day_end))
-    years[row] = date.year
-    spell(edit pairs, row, date, if is_day_end { 0 } else { each.clock[row] }, each.second[row])
-    proof nearby_date_is_rolled_over(each.lane(row), read, date, main_pairs_in(pairs, row))
-  }
-
-  store_pairs(edit main, pairs)
-  prove every row in 0..block_rows { is_rolled_over(each.lane(row), main, row, years[row]) } by {
-    stored_pairs_are_rolled_over(each.lane(row), pairs, main, row, years[row])
-  }
-
-  years
+// `universal` counts minutes from the start of the row's date.
+inline fn Writer.shift_to_offset(self, universal: i16) -> Shift {
+  // Counting from two days before keeps the time positive, whatever the two offsets are.
+  elapsed = u16.wrap(universal) +% u16(@offset + 2 * minutes_per_day)
+  Shift { days: i16(elapsed / minutes_per_day) - 2, minutes: elapsed % minutes_per_day }
 }
 
-// Moves each row to this layout's offset.
-inline fn Writer.move(self, each: Block, edit main: Plane) -> Lanes {
-  claim every row in 0..block_rows { @is_moved(each.lane(row), main, row, result[row]) }
+// Turns 24:00 into 00:00 on the next day, and leaves any other time as it is.
+inline fn shift_past_day_end(clock: u16) -> Shift {
+  is_day_end = clock == block.day_end
+  Shift { days: i16(is_day_end), minutes: if is_day_end { 0 } else { clock } }
+}
+
+// Spells each row at the date and time that its shift gives, and returns the years.
+inline fn move(each: Block, edit main: Plane, shift_of: fn(Row) -> Shift) -> Lanes {
+  claim every row in 0..block_rows {
+    is_moved(each.lane(row), shift_of(row), main, row, result[row])
+  }
 
   var pairs: SlotPairs = [[0; block_rows]; 8], years: Lanes = [0; block_rows]
   for row in 0..block_rows {
     invariant every done in 0..row {
-      @pairs_are_moved(each.lane(done), main_pairs_in(pairs, done), years[done])
+      pairs_are_moved(each.lane(done), shift_of(done), main_pairs_in(pairs, done), years[done])
     }
 
-    // Counting from two days before keeps the time positive, whatever the two offsets are.
-    minutes = u16.wrap(each.minutes[row]) +% u16(@offset + 2 * 1440)
+    shift = shift_of(row)
     read = Date { year: each.year[row], month: each.month[row], day: each.day[row] }
-    date = calendar.nearby(read, i16(minutes / 1440) - 2)
+    date = calendar.nearby(read, shift.days)
     years[row] = date.year
-    spell(edit pairs, row, date, minutes % 1440, each.second[row])
-    proof @nearby_date_is_moved(each.lane(row), read, minutes, date, main_pairs_in(pairs, row))
+    spell(edit pairs, row, date, shift.minutes, each.second[row])
+    proof nearby_date_is_moved(each.lane(row), shift, read, date, main_pairs_in(pairs, row))
   }
 
   store_pairs(edit main, pairs)
-  prove every row in 0..block_rows { @is_moved(each.lane(row), main, row, years[row]) } by {
-    @stored_pairs_are_moved(each.lane(row), pairs, main, row, years[row])
+  prove every row in 0..block_rows {
+    is_moved(each.lane(row), shift_of(row), main, row, years[row])
+  } by {
+    stored_pairs_are_moved(each.lane(row), shift_of(row), pairs, main, row, years[row])
   }
 
   years

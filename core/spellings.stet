@@ -17,7 +17,7 @@ pub inline fn spell(edit main: SlotPairs, row: Row, date: Date, minutes: u16, se
   claim if date.year <= 9999
       and date.month < 100
       and date.day < 100
-      and minutes < 1440
+      and minutes < block.minutes_per_day
       and second < 100 {
     main_pairs_in(main, row)
       == main_pairs(date.year, date.month, date.day, minutes / 60, minutes % 60, second)

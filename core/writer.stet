@@ -2,7 +2,9 @@
 
 part converting, proofs/converting, proofs/writer
 
-import ./block { Block, CenturyWindow, Offset, SlotPairs, Unit, seconds_per_day, store_pairs }
+import ./block {
+  Block, CenturyWindow, Offset, SlotPairs, Unit, minutes_per_day, seconds_per_day, store_pairs,
+}
 import ./calendar { Date }
 import ./laws
 import ./lines { Line, Stamps }
@@ -12,7 +14,7 @@ import ./reader { Gathered, Reader, Rows }
 import ./refusals { Refusal, Verdict, lists, verdict_for }
 import ./scatter { Scatter }
 import ./sharing { Job }
-import ./shuffles { Digits, Lanes, Plane, block_rows }
+import ./shuffles { Digits, Lanes, Plane, Row, block_rows }
 import ./slots
 import ./spellings { main_pairs_in, spell, store_fractions }
 

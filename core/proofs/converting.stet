@@ -27,6 +27,14 @@ spec fn is_kept(before: Plane, after: Plane, row: Int, has_short_year: Bool, yea
   if has_short_year { spellings.has_century(before, after, row, year) } else { after == before }
 }
 
+// What `rewrite` does to a row that shows another clock in this layout.
+spec fn Writer.is_at_offset(self, lane: block.Lane, main: Plane, row: Int, year: Int) -> Bool {
+  require 0 <= row < block_rows
+
+  i16.of(lane.minutes) is some(universal)
+    and is_moved(lane, @shift_to_offset(universal), main, row, year)
+}
+
 // What `rewrite` does to a row that shows the same clock in both layouts.
 spec fn keeps_clock(
   lane: block.Lane,
@@ -38,160 +46,80 @@ spec fn keeps_clock(
 ) -> Bool {
   require 0 <= row < block_rows
 
-  is_rolled_over(lane, after, row, year)
-    or (lane.clock != 1440
+  (u16.of(lane.clock) is some(clock)
+      and is_moved(lane, shift_past_day_end(clock), after, row, year))
+    or (lane.clock != block.day_end
       and year == lane.year
       and is_kept(before, after, row, has_short_year, year))
 }
 
-// A lane's own date and time, to the second.
-spec fn own_stamp(lane: block.Lane) -> Stamp {
-  Stamp {
-    year: lane.year,
-    month: lane.month,
-    day: lane.day,
-    hour: lane.clock / 60,
-    minute: lane.clock % 60,
-    second: lane.second,
-    nanosecond: 0,
-    zone: meaning.zone_at(0),
-  }
-}
-
-spec fn pairs_are_rolled_over(lane: block.Lane, pairs: spellings.MainPairs, year: Int) -> Bool {
-  opaque
-
-  if not laws.is_readable(own_stamp(lane)) { return true }
-  shown = own_stamp(lane).rolled_over()
-  year == shown.year and (year > 9999 or pairs.has_main(shown))
-}
-
-spec fn is_rolled_over(lane: block.Lane, main: Plane, row: Int, year: Int) -> Bool {
-  opaque
-
-  require 0 <= row < block_rows
-
-  if not laws.is_readable(own_stamp(lane)) { return true }
-  shown = own_stamp(lane).rolled_over()
-  year == shown.year and (year > 9999 or spellings.has_main(main, row, shown))
-}
-
-proof fn nearby_date_is_rolled_over(
-  lane: block.Lane,
-  read: Date,
-  date: Date,
-  pairs: spellings.MainPairs,
-) {
-  spec minutes = if lane.clock == 1440 { 0 } else { lane.clock }
-
-  require read.year == lane.year, read.month == lane.month, read.day == lane.day
-  require date == calendar.nearby(read, i16(lane.clock == 1440))
-  require if date.year <= 9999
-      and date.month < 100
-      and date.day < 100
-      and minutes < 1440
-      and lane.second < 100 {
-    pairs == spellings.main_pairs(
-      date.year,
-      date.month,
-      date.day,
-      minutes / 60,
-      minutes % 60,
-      lane.second,
-    )
-  }
-
-  claim pairs_are_rolled_over(lane, pairs, date.year)
-}
-
-proof fn stored_pairs_are_rolled_over(
-  lane: block.Lane,
-  pairs: SlotPairs,
-  main: Plane,
-  row: Int,
-  year: Int,
-) {
-  require 0 <= row < block_rows,
-    block.are_pairs_of(pairs, main),
-    pairs_are_rolled_over(lane, main_pairs_in(pairs, row), year)
-  claim is_rolled_over(lane, main, row, year)
-
-  if laws.is_readable(own_stamp(lane)) and year <= 9999 {
-    spellings.stored_pairs_have_main(pairs, main, row, own_stamp(lane).rolled_over())
-  }
-}
-
-// Says whether a lane has a real time, with an offset of less than a day.
-spec fn is_real(lane: block.Lane) -> Bool {
+// Says whether a lane has a real date and second, and its shift is to a real time near that date.
+spec fn can_move(lane: block.Lane, shift: Shift) -> Bool {
   0 <= lane.year <= 9999
     and calendar.exists(lane.year, lane.month, lane.day)
-    and -1439 <= lane.minutes <= 2879
     and 0 <= lane.second < 60
+    and -2 <= shift.days <= 2
+    and shift.minutes < minutes_per_day
 }
 
-spec fn Writer.moved(self, lane: block.Lane) -> Stamp? {
-  @format.stamp_for(lane.seconds(), 1_000_000 * lane.milli + 1000 * lane.micro + lane.nano)
+// The date and time that a shift takes a lane to, or none if that's outside the calendar.
+spec fn moved(lane: block.Lane, shift: Shift) -> Stamp? {
+  day = calendar.days_from_epoch(lane.year, lane.month, lane.day) + shift.days
+  if not calendar.is_in_calendar(day) { return none }
+  meaning.stamp_on(day, Int(shift.minutes) * 60 + lane.second, 0, 0)
 }
 
-spec fn Writer.pairs_are_moved(
-  self,
+// A timestamp's date and time alone, as `moved` gives them.
+spec fn to_the_second(stamp: Stamp) -> Stamp {
+  Stamp { ..stamp, nanosecond: 0, zone: meaning.zone_at(0) }
+}
+
+spec fn pairs_are_moved(
   lane: block.Lane,
+  shift: Shift,
   pairs: spellings.MainPairs,
   year: Int,
 ) -> Bool {
   opaque
 
-  if not is_real(lane) { return true }
-  stamp = @moved(lane) else return not @format.can_show(year)
-  @format.can_show(year) and pairs.has_main(stamp)
+  if not can_move(lane, shift) { return true }
+  stamp = moved(lane, shift) else return year > 9999
+  year == stamp.year and pairs.has_main(stamp)
 }
 
-spec fn Writer.is_moved(self, lane: block.Lane, main: Plane, row: Int, year: Int) -> Bool {
+spec fn is_moved(lane: block.Lane, shift: Shift, main: Plane, row: Int, year: Int) -> Bool {
   opaque
 
   require 0 <= row < block_rows
 
-  if not is_real(lane) { return true }
-  stamp = @moved(lane) else return not @format.can_show(year)
-  @format.can_show(year) and spellings.has_main(main, row, stamp)
+  if not can_move(lane, shift) { return true }
+  stamp = moved(lane, shift) else return year > 9999
+  year == stamp.year and spellings.has_main(main, row, stamp)
 }
 
-proof fn Writer.nearby_date_is_moved(
-  self,
+proof fn nearby_date_is_moved(
   lane: block.Lane,
+  shift: Shift,
   read: Date,
-  minutes: u16,
   date: Date,
   pairs: spellings.MainPairs,
 ) {
+  spec (hour, minute) = (shift.minutes / 60, shift.minutes % 60)
+
   require read.year == lane.year, read.month == lane.month, read.day == lane.day
-  require minutes == (lane.minutes + @offset + 2 * 1440).floor_mod(65_536)
-  require date == calendar.nearby(read, i16(minutes / 1440) - 2)
-  require if date.year <= 9999 and date.month < 100 and date.day < 100 and lane.second < 100 {
-    pairs == spellings.main_pairs(
-      date.year,
-      date.month,
-      date.day,
-      minutes % 1440 / 60,
-      minutes % 1440 % 60,
-      lane.second,
-    )
+  require date == calendar.nearby(read, shift.days)
+  require if date.year <= 9999 and date.month < 100 and date.day < 100 and can_move(lane, shift) {
+    pairs == spellings.main_pairs(date.year, date.month, date.day, hour, minute, lane.second)
   }
 
-  claim @pairs_are_moved(lane, pairs, date.year)
+  claim pairs_are_moved(lane, shift, pairs, date.year)
 
-  if is_real(lane) {
-    local = lane.seconds() + @offset * 60
-    day = calendar.days_from_epoch(read.year, read.month, read.day) + minutes / 1440 - 2
-    prove local.floor_div(seconds_per_day) == day
-    prove local.floor_mod(seconds_per_day) == Int(minutes % 1440) * 60 + lane.second
-    calendar.nearby_finds_the_date(read, i16(minutes / 1440) - 2)
-  }
+  if can_move(lane, shift) { calendar.nearby_finds_the_date(read, shift.days) }
 }
 
-proof fn Writer.stored_pairs_are_moved(
-  self,
+proof fn stored_pairs_are_moved(
   lane: block.Lane,
+  shift: Shift,
   pairs: SlotPairs,
   main: Plane,
   row: Int,
@@ -199,12 +127,37 @@ proof fn Writer.stored_pairs_are_moved(
 ) {
   require 0 <= row < block_rows,
     block.are_pairs_of(pairs, main),
-    @pairs_are_moved(lane, main_pairs_in(pairs, row), year)
-  claim @is_moved(lane, main, row, year)
+    pairs_are_moved(lane, shift, main_pairs_in(pairs, row), year)
+  claim is_moved(lane, shift, main, row, year)
 
-  if is_real(lane) and @moved(lane) is some(stamp) {
+  if can_move(lane, shift) and moved(lane, shift) is some(stamp) {
     spellings.stored_pairs_have_main(pairs, main, row, stamp)
   }
+}
+
+// A real date is the one that its own day has.
+proof fn date_is_its_own(stamp: Stamp) {
+  require 0 <= stamp.year <= 9999, calendar.exists(stamp.year, stamp.month, stamp.day)
+
+  spec date = Date { year: u16(stamp.year), month: u16(stamp.month), day: u16(stamp.day) }
+  spec day = calendar.days_from_epoch(stamp.year, stamp.month, stamp.day)
+
+  claim calendar.is_in_calendar(day) and calendar.date_at(day) == date
+
+  calendar.no_two_dates_share_a_day(date, calendar.date_at(day))
+}
+
+// Shifting a row past 24:00 does just what `rolled_over` says.
+proof fn shift_rolls_over(lane: block.Lane, stamp: Stamp, allows_day_end: Bool) {
+  require laws.is_readable(stamp), lane.has(stamp, allows_day_end, 0)
+
+  spec (shift, shown) = (shift_past_day_end(u16(lane.clock)), stamp.rolled_over())
+
+  claim can_move(lane, shift)
+  claim moved(lane, shift) == if shown.year <= 9999 { to_the_second(shown) } else { none }
+
+  laws.rolling_over_keeps_the_instant(stamp)
+  if shown.year <= 9999 { date_is_its_own(shown) }
 }
 
 // A timestamp that's already at a format's offset is its own instant's.
@@ -217,11 +170,7 @@ proof fn stamp_is_its_own(format: Format, stamp: Stamp) {
     == if format.can_show(shown.year) { shown } else { none }
 
   laws.rolling_over_keeps_the_instant(stamp)
-  if shown.year > 9999 { return }
-
-  date = Date { year: u16(shown.year), month: u16(shown.month), day: u16(shown.day) }
-  day = calendar.days_from_epoch(shown.year, shown.month, shown.day)
-  calendar.no_two_dates_share_a_day(date, calendar.date_at(day))
+  if shown.year <= 9999 { date_is_its_own(shown) }
 }
 
 proof fn Writer.row_is_converted(
@@ -243,7 +192,7 @@ proof fn Writer.row_is_converted(
   require if shares_clock {
     keeps_clock(lane, found.main, digits.main, row, source.pattern.size(:year) == 2, year)
   } else {
-    @is_moved(lane, digits.main, row, year)
+    @is_at_offset(lane, digits.main, row, year)
   }
 
   claim line.is_ready(@format.converted(source, cell), digits, row)
@@ -278,13 +227,17 @@ proof fn Writer.kept_row_is_ready(
   require keeps_clock(lane, found.main, digits.main, row, source.pattern.size(:year) == 2, year)
   require laws.is_readable(stamp), lane.has(stamp, source.allows_day_end(), 0)
 
-  claim year == shown.year and (year > 9999 or line.is_ready(shown, digits, row))
+  claim if shown.year > 9999 {
+    year > 9999
+  } else {
+    year == shown.year and line.is_ready(shown, digits, row)
+  }
 
   laws.rolling_over_keeps_the_instant(stamp)
   spellings.decimal_slots_spell_their_stamp(found, row, source.first_year)
-  prove own_stamp(lane) == Stamp { ..stamp, nanosecond: 0, zone: meaning.zone_at(0) }
-  prove year == shown.year
-  prove year > 9999 or spellings.has_main(digits.main, row, shown)
+  shift_rolls_over(lane, stamp, source.allows_day_end())
+  prove if shown.year > 9999 { year > 9999 } else { year == shown.year }
+  prove shown.year > 9999 or spellings.has_main(digits.main, row, shown)
 }
 
 proof fn Writer.moved_row_is_ready(
@@ -298,16 +251,23 @@ proof fn Writer.moved_row_is_ready(
   row: Int,
   year: Int,
 ) {
-  spec moved = @format.stamp_for(stamp.seconds(), stamp.nanosecond)
+  spec shown = @format.stamp_for(stamp.seconds(), stamp.nanosecond)
 
   require 0 <= row < block_rows, source.is_valid(), line.format == @format, not line.keeps_offsets
   require laws.is_readable(stamp)
   require reader.has_stamp(source, stamp, found, row), digits.fine == found.fine
-  require lane.has(stamp, source.allows_day_end(), 0), @is_moved(lane, digits.main, row, year)
+  require lane.has(stamp, source.allows_day_end(), 0), @is_at_offset(lane, digits.main, row, year)
 
-  claim line.is_ready(moved, digits, row) and (moved is none) == not @format.can_show(year)
+  claim line.is_ready(shown, digits, row) and (shown is none) == not @format.can_show(year)
 
   laws.instant_is_kept(@format, stamp.seconds(), stamp.nanosecond)
-  prove is_real(lane) and @moved(lane) == moved
+  shift = @shift_to_offset(i16(lane.minutes))
+  local = stamp.seconds() + @offset * 60
+  prove can_move(lane, shift)
+  prove local.floor_div(seconds_per_day)
+    == calendar.days_from_epoch(lane.year, lane.month, lane.day) + shift.days
+  prove local.floor_mod(seconds_per_day) == Int(shift.minutes) * 60 + lane.second
+  prove (shown is none) == not @format.can_show(year)
+  prove if shown is some(whole) { moved(lane, shift) == to_the_second(whole) }
   spellings.decimal_slots_spell_their_stamp(found, row, source.first_year)
 }
