@@ -80,24 +80,15 @@ pub fn infer(
 
     invariant every layout in inference.fits { patterns[..at].has(layout.pattern) }
 
-    inference.consider(candidate(text, century_window, offset_minutes), samples)
+    // Junk can propose about as many layouts as it has rows, so those ruled out aren't kept.
+    _ = inference.consider(candidate(text, century_window, offset_minutes), samples)
   }
 
+  // If a layout fits, the samples are alike and proposed only a few, which are compiled again.
   if inference.fits.size == 1 {
-    for at, each in inference.ruled_out {
-      invariant every miss in inference.near_misses {
-        inference.ruled_out.has(miss)
-          and candidate(miss.pattern, century_window, offset_minutes).reads_most(samples)
-      }
-
-      invariant every done in inference.ruled_out[..at] {
-        inference.near_misses.has(done)
-          or not candidate(done.pattern, century_window, offset_minutes).reads_most(samples)
-      }
-
-      layout = candidate(each.pattern, century_window, offset_minutes)
-      if layout.nearly_fits(samples) { inference.near_misses.push(each) }
-    }
+    others =
+      inference.ruled_out.map(each => candidate(each.pattern, century_window, offset_minutes))
+    inference.near_misses = near_misses_among(inference.ruled_out, others, samples)
   }
 
   inference
@@ -112,7 +103,8 @@ fn candidate(text: Str, century_window: CenturyWindow, offset_minutes: Offset) -
   Layout(text, century_window, offset) catch e { panic("a proposed pattern was refused: {e}") }
 }
 
-// Tries layouts of the caller's choice, such as those that fitted earlier samples.
+// Tries layouts of the caller's choice. Only this call's own samples count, toward a fit or a near
+// miss. So to narrow further when more samples arrive, pass the earlier ones again with them.
 pub fn narrow(layouts: [Layout], samples: [Str]) -> Inference {
   claim never panics
   claim terminates
@@ -126,28 +118,16 @@ pub fn narrow(layouts: [Layout], samples: [Str]) -> Inference {
       and every layout in layouts { layout.reads_all(samples) or not layout.reads_most(samples) })
 
   // `others` has the layout of each of `ruled_out`.
-  var inference = Inference {}, others = List<read Layout>()
+  var inference = Inference {}, others = List<Layout>()
   for at, layout in layouts {
     invariant inference.divides(layouts[..at], samples) and inference.near_misses.is_empty()
     invariant identical(others, layouts[..at].filter(each => not each.reads_all(samples)))
 
-    inference.consider(layout, samples)
-    if others.size < inference.ruled_out.size { others.push(layout) }
+    if inference.consider(layout, samples) is some(other) { others.push(other) }
   }
 
   if inference.fits.size == 1 {
-    for at, layout in others {
-      invariant rules_out(
-        inference.near_misses,
-        others[..at].filter(each => each.reads_most(samples)),
-        samples,
-      )
-      invariant inference.near_misses.is_empty()
-        == every done in 0..at { not others[done].reads_most(samples) }
-
-      if layout.nearly_fits(samples) { inference.near_misses.push(inference.ruled_out[at]) }
-    }
-
+    inference.near_misses = near_misses_among(inference.ruled_out, others, samples)
     prove identical(others[..others.size], layouts.filter(layout => not layout.reads_all(samples)))
     prove rules_out(inference.near_misses, others.filter(each => each.reads_most(samples)), samples)
     prove identical(
@@ -159,6 +139,31 @@ pub fn narrow(layouts: [Layout], samples: [Str]) -> Inference {
   }
 
   inference
+}
+
+// Returns those of `ruled_out` whose layouts read nearly every sample. `layouts` has each one's.
+fn near_misses_among(ruled_out: [RuledOut], layouts: [Layout], samples: [Str]) -> List<RuledOut> {
+  proved require rules_out(ruled_out, layouts, samples)
+  claim rules_out(result, layouts.filter(layout => layout.reads_most(samples)), samples)
+  claim result.is_empty() == every layout in layouts { not layout.reads_most(samples) }
+  claim every miss in result {
+    any at in 0..layouts.size { miss == ruled_out[at] and layouts[at].reads_most(samples) }
+  }
+
+  var found = List<RuledOut>()
+  for at, layout in layouts {
+    invariant rules_out(found, layouts[..at].filter(each => each.reads_most(samples)), samples)
+    invariant found.is_empty() == every done in 0..at { not layouts[done].reads_most(samples) }
+    invariant every miss in found {
+      any done in 0..at {
+        miss == ruled_out[done] and layouts[done].reads_most(samples)
+      }
+    }
+
+    if layout.nearly_fits(samples) { found.push(ruled_out[at]) }
+  }
+
+  found
 }
 
 spec fn Layout.reads_all(self, samples: [Str]) -> Bool {
@@ -236,7 +241,9 @@ pub fn Inference.only(self) -> Layout fails Undecided {
   }
 }
 
-fn Inference.consider(edit self, take layout: Layout, samples: [Str]) {
+// Adds a layout to `fits`, or else rules it out and hands it back.
+fn Inference.consider(edit self, take layout: Layout, samples: [Str]) -> Layout? {
+  claim identical(result, if layout.reads_all(samples) { none } else { layout })
   claim @near_misses == old @near_misses
   claim if layout.reads_all(samples) {
     identical(@fits, old @fits + [layout]) and @ruled_out == old @ruled_out
@@ -250,12 +257,16 @@ fn Inference.consider(edit self, take layout: Layout, samples: [Str]) {
 
   if layout.first_refusal(samples) is some(refusal) {
     @ruled_out.push(RuledOut { pattern: layout.pattern, refusal })
+    layout
   } else {
     @fits.push(layout)
+    none
   }
 }
 
-type BatchRows = Int where 0 < it <= 32_768
+const most_batch_rows = 32_768
+
+type BatchRows = Int where 0 < it <= most_batch_rows
 
 // Most candidates are refused early, so this reads one block, and then larger and larger batches.
 fn Layout.first_refusal(self, samples: [Str]) -> Refusal? {
@@ -287,7 +298,7 @@ fn Layout.first_refusal(self, samples: [Str]) -> Refusal? {
     }
 
     first_row += batch.size
-    batch_rows = min(32 * batch_rows, 32_768)
+    batch_rows = min(32 * batch_rows, most_batch_rows)
   }
 
   none
