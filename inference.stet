@@ -94,13 +94,16 @@ pub fn infer(
   inference
 }
 
+// Compiles a proposal. The caller's offset is only for one whose timestamps don't state theirs.
 fn candidate(text: Str, century_window: CenturyWindow, offset_minutes: Offset) -> Layout {
   claim result.pattern == text and result.follows(century_window)
 
-  // A proposal never escapes a letter, so any mark in it counts.
-  states_offset = text.contains("+zz") or pattern.universal_marks.any(mark => text.contains(mark))
-  offset = if states_offset { 0 } else { offset_minutes }
-  Layout(text, century_window, offset) catch e { panic("a proposed pattern was refused: {e}") }
+  {
+    parsed = pattern.Pattern.parse(text)
+    compile(text, parsed, century_window, if parsed.states_offset() { 0 } else { offset_minutes })
+  } catch e {
+    panic("a proposed pattern was refused: {e}")
+  }
 }
 
 // Tries layouts of the caller's choice. Only this call's own samples count, toward a fit or a near

@@ -84,7 +84,22 @@ pub fn Layout.new(
     succeeds == suits(parsed, century_window, offset_minutes)
   }
 
-  parsed = pattern.Pattern.parse(text)
+  compile(text, pattern.Pattern.parse(text), century_window, offset_minutes)
+}
+
+// Does the rest of `Layout.new`, once `text` is parsed.
+fn compile(
+  text: Str,
+  parsed: pattern.Pattern,
+  century_window: CenturyWindow?,
+  offset_minutes: Offset,
+) -> Layout fails OptionError {
+  proved require parsed.is_valid()
+  claim succeeds == suits(parsed, century_window, offset_minutes)
+  claim if succeeds {
+    result.pattern == text and result.has_options(parsed, century_window, offset_minutes)
+  }
+
   has_short_year = parsed.size_of(:year) == 2
   if has_short_year and century_window is none { fail OptionError.no_century_window }
 

@@ -99,6 +99,9 @@ pub fn Pattern.has_words(self) -> Bool {
   @has_month_name() or @has(:weekday) or @has(:am_pm)
 }
 
+// Says whether the timestamps give their own offset, in a field or by a mark of universal time.
+pub fn Pattern.states_offset(self) -> Bool { @has(:offset_sign) or @says_universal }
+
 // Returns the span that has this column, or none for punctuation.
 pub fn Pattern.span_at(self, column: Size) -> Span? {
   proved require @is_valid()
