@@ -86,8 +86,9 @@ pub fn infer(
 
   // If a layout fits, the samples are alike and proposed only a few, which are compiled again.
   if inference.fits.size == 1 {
-    others =
+    compiled =
       inference.ruled_out.map(each => candidate(each.pattern, century_window, offset_minutes))
+    others: List<read Layout> = compiled.map(layout => layout)
     inference.near_misses = near_misses_among(inference.ruled_out, others, samples)
   }
 
@@ -121,12 +122,12 @@ pub fn narrow(layouts: [Layout], samples: [Str]) -> Inference {
       and every layout in layouts { layout.reads_all(samples) or not layout.reads_most(samples) })
 
   // `others` has the layout of each of `ruled_out`.
-  var inference = Inference {}, others = List<Layout>()
+  var inference = Inference {}, others = List<read Layout>()
   for at, layout in layouts {
     invariant inference.divides(layouts[..at], samples) and inference.near_misses.is_empty()
     invariant identical(others, layouts[..at].filter(each => not each.reads_all(samples)))
 
-    if inference.consider(layout, samples) is some(other) { others.push(other) }
+    if not inference.consider(layout, samples) { others.push(layout) }
   }
 
   if inference.fits.size == 1 {
@@ -145,7 +146,11 @@ pub fn narrow(layouts: [Layout], samples: [Str]) -> Inference {
 }
 
 // Returns those of `ruled_out` whose layouts read nearly every sample. `layouts` has each one's.
-fn near_misses_among(ruled_out: [RuledOut], layouts: [Layout], samples: [Str]) -> List<RuledOut> {
+fn near_misses_among(
+  ruled_out: [RuledOut],
+  layouts: [read Layout],
+  samples: [Str],
+) -> List<RuledOut> {
   proved require rules_out(ruled_out, layouts, samples)
   claim rules_out(result, layouts.filter(layout => layout.reads_most(samples)), samples)
   claim result.is_empty() == every layout in layouts { not layout.reads_most(samples) }
@@ -244,9 +249,9 @@ pub fn Inference.only(self) -> Layout fails Undecided {
   }
 }
 
-// Adds a layout to `fits`, or else rules it out and hands it back.
-fn Inference.consider(edit self, take layout: Layout, samples: [Str]) -> Layout? {
-  claim identical(result, if layout.reads_all(samples) { none } else { layout })
+// Adds a layout to `fits` or to `ruled_out`, and says whether it fits.
+fn Inference.consider(edit self, layout: Layout, samples: [Str]) -> Bool {
+  claim result == layout.reads_all(samples)
   claim @near_misses == old @near_misses
   claim if layout.reads_all(samples) {
     identical(@fits, old @fits + [layout]) and @ruled_out == old @ruled_out
@@ -260,10 +265,10 @@ fn Inference.consider(edit self, take layout: Layout, samples: [Str]) -> Layout?
 
   if layout.first_refusal(samples) is some(refusal) {
     @ruled_out.push(RuledOut { pattern: layout.pattern, refusal })
-    layout
+    false
   } else {
     @fits.push(layout)
-    none
+    true
   }
 }
 
