@@ -50,11 +50,11 @@ These are proved for every layout, every row and any number of rows:
 - **Reading.** Each row gets exactly the integer that its own text means, or is refused with the first reason that applies. No other row affects it. A real timestamp is only refused if it's a leap second, or hour 24 in a layout with no minutes, or if its nanoseconds don't fit in an Int.
 - **Writing and converting.** Each line is exactly its timestamp and the ending, and reads back as the same instant, apart from the fields that the layout lacks. A row is only refused if it's no timestamp of the source's layout, or if its year is outside 0000 to 9999, or outside the century window for `YY`.
 - **Words.** They give the same integer as digits do. A row with a wrong weekday is never read, converted or written.
-- **24:00.** It's read and converted as 00:00 on the next day. No other time past hour 23 is accepted, and hour 24 is never written.
-- **Options.** A layout uses the `offset_minutes` that `Layout` accepted. A two-digit year is read in your century window, though an offset or 24:00 can then take the instant just outside it.
+- **24:00.** In a layout with minutes and no AM or PM, it's read and converted as 00:00 on the next day. No other time past hour 23 is accepted, and hour 24 is never written.
+- **Options.** A layout uses the `offset_minutes` that `Layout` accepted. A two-digit year is read in your century window, though an offset or 24:00 can then take the instant just outside it. No year outside the window is written with two digits.
 - **Columns.** `refusals` has each refused row once, in order, and `get` and `all` fail for just those.
 - **Narrowing.** A layout that's tried fits exactly if it reads every sample, and is otherwise ruled out by its first bad row. `only()` gives a layout exactly when it alone fits, and no other that was tried reads nineteen in twenty of the call's samples.
-- **No row stops a call.** `Layout`, `narrow` and the calls that read, write and convert always end and never panic. So does `infer`, apart from the one check below.
+- **No row stops a call.** `Layout`, `narrow` and the calls that read, write and convert always end and never panic. The same goes for `infer`, apart from the one check below, and `get` never panics for a row that the column has.
 
 These are only tested:
 - **Reading a pattern's text.** Random patterns test that a good one is accepted, and that each symbol is taken for what it says, where you wrote it.
