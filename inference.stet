@@ -160,14 +160,6 @@ fn near_misses_among(
 
   var found = List<RuledOut>()
   for at, layout in layouts {
-    invariant rules_out(found, layouts[..at].filter(each => each.reads_most(samples)), samples)
-    invariant found.is_empty() == every done in 0..at { not layouts[done].reads_most(samples) }
-    invariant every miss in found {
-      any done in 0..at {
-        miss == ruled_out[done] and layouts[done].reads_most(samples)
-      }
-    }
-
     if layout.nearly_fits(samples) { found.push(ruled_out[at]) }
   }
 

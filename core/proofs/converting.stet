@@ -199,7 +199,6 @@ proof fn Writer.row_is_converted(
     and @is_decided(source, cell, verdict)
 
   if source.fault(cell) is none {
-    laws.accepted_stamp_is_real(source, cell)
     if shares_clock {
       @kept_row_is_ready(source, line, source.stamp(cell), lane, found, digits, row, year)
       if source.pattern.size(:offset_sign) == 0 { stamp_is_its_own(@format, source.stamp(cell)) }
@@ -233,7 +232,6 @@ proof fn Writer.kept_row_is_ready(
     year == shown.year and line.is_ready(shown, digits, row)
   }
 
-  laws.rolling_over_keeps_the_instant(stamp)
   spellings.decimal_slots_spell_their_stamp(found, row, source.first_year)
   shift_rolls_over(lane, stamp, source.allows_day_end())
   prove if shown.year > 9999 { year > 9999 } else { year == shown.year }
@@ -266,8 +264,6 @@ proof fn Writer.moved_row_is_ready(
   prove can_move(lane, shift)
   prove local.floor_div(seconds_per_day)
     == calendar.days_from_epoch(lane.year, lane.month, lane.day) + shift.days
-  prove local.floor_mod(seconds_per_day) == Int(shift.minutes) * 60 + lane.second
-  prove (shown is none) == not @format.can_show(year)
   prove if shown is some(whole) { moved(lane, shift) == to_the_second(whole) }
   spellings.decimal_slots_spell_their_stamp(found, row, source.first_year)
 }
